@@ -1,4 +1,7 @@
 // Inputs that the tests share.
+import ./physics { Trip }
+import ./route { Grade, Pullout, Route, Stretch }
+import ./truck { Axle, Condition, Gear, Truck }
 
 pub const truck_json: [u8] = embed "../examples/truck.json"
 pub const route_json: [u8] = embed "../examples/route.json"
@@ -9,3 +12,48 @@ pub fn edited(source: [u8], from: Str, to: Str) -> Text {
   if not text.contains(from) { panic("the sample doesn't have that text") }
   text.replace(from, to)
 }
+
+pub fn example_trip() -> Trip {
+  Trip { truck: truck.parse(truck_json), route: route.parse(route_json) }
+}
+
+// A trip to work out by hand. The truck weighs 10 t, and 100 kJ warms its one axle by a degree.
+// Its brakes lose 1/1000 of their excess heat each second, and its engine gives no help. The route
+// is two hills, each of which drops 60 m.
+pub fn simple_trip() -> Trip {
+  axle = Axle {
+    name: "only",
+    load_kg: 10_000,
+    capacity_kj_per_c: 100.0,
+    parked_w_per_c: 100.0,
+    extra_w_per_c_per_kmh: 0.0,
+  }
+
+  hill = Stretch {
+    name: "first hill",
+    min_kmh: 36,
+    max_kmh: 36,
+    grades: [Grade { meters: 100, percent: -75.0 }],
+    pullout: Pullout { name: "the turnout", max_minutes: 10 },
+  }
+
+  Trip {
+    truck: Truck {
+      name: "Van",
+      limit_c: 200.0,
+      margin_c: 0.0,
+      emergency_m_per_s2: 9.81,
+      axles: [axle],
+      gears: [Gear { name: "low", low_kmh: 10, high_kmh: 50, low_kw: 0.0, high_kw: 0.0 }],
+      conditions: [Condition { name: "normal" }],
+    },
+    route: Route {
+      name: "Two hills",
+      air_c: 20.0,
+      start_c: 20.0,
+      stretches: [hill, Stretch { ..hill, name: "second hill", pullout: none }],
+    },
+  }
+}
+
+pub fn is_close(a: F64, b: F64) -> Bool { (a - b).abs() < 1e-6 }
