@@ -56,6 +56,16 @@ pub fn Trip.brake(self, condition: Size, axle: Size) -> Brake {
   }
 }
 
+// Returns every axle's brakes in every condition.
+pub fn Trip.brakes(self) -> List<Brake> {
+  var brakes = List<Brake>()
+  for condition in 0..@truck.conditions.size {
+    for axle in 0..@truck.axles.size { brakes.push(@brake(condition, axle)) }
+  }
+
+  brakes
+}
+
 // In a stop, the brakes absorb the truck's motion, and the height that it loses meanwhile. The
 // stop may run on into the next grade, so every stop is reckoned on the steepest.
 fn Trip.stop_joules_per_kmh2(self) -> F64 {

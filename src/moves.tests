@@ -1,0 +1,44 @@
+import ./route { Grade }
+import ./samples { example_trip, simple_trip }
+
+fn actions(trip: Trip, stretch: Stretch, step: Kmh) -> List<Action> {
+  driving_moves(trip, trip.brakes(), stretch, step).map(move => move.action)
+}
+
+fn slope(percent: F64, min_kmh: Kmh, max_kmh: Kmh) -> Stretch {
+  Stretch { name: "slope", min_kmh, max_kmh, grades: [Grade { meters: 3000, percent }] }
+}
+
+test "a descent is tried in the gear that brakes hardest" {
+  expect actions(example_trip(), slope(-7.0, 43, 63), 10)
+    == [:drive(43, 2), :drive(50, 2), :drive(52, 2), :drive(60, 3), :drive(63, 3)]
+}
+
+test "a climb is tried in the tallest gear" {
+  expect actions(example_trip(), slope(4.0, 43, 63), 10)
+    == [:drive(43, 2), :drive(50, 3), :drive(52, 3), :drive(60, 3), :drive(63, 4)]
+}
+
+test "a speed that no gear reaches isn't tried" {
+  expect actions(example_trip(), slope(0.0, 1, 20), 5) == [:drive(20, 0)]
+  expect actions(example_trip(), slope(0.0, 121, 130), 5) == []
+}
+
+test "a pullout offers each whole minute" {
+  trip = simple_trip()
+  moves = waiting_moves(trip, trip.brakes(), Pullout { name: "turnout", max_minutes: 3 })
+  expect moves.map(move => (move.action, move.ms))
+    == [(:wait(1), 60_000), (:wait(2), 120_000), (:wait(3), 180_000)]
+}
+
+test "the ceiling remembers a hot spot in the middle of a stretch" {
+  var trip = simple_trip()
+  edit stretch = trip.route.stretches[0]
+  stretch.grades.push(Grade { meters: 10_000_000, percent: 0.0 })
+  through = driving_moves(trip, trip.brakes(), trip.route.stretches[0], 5)[0].passages[0]
+
+  // The hill takes 10 s, and adds 58.57 degrees. The rest cools the brakes to the air's 20.
+  expect through.ceiling.to_fixed(1) == "142.6"
+  expect through.keep == 0.0
+  expect through.gain.to_fixed(2) == "28.25"
+}
