@@ -1,0 +1,107 @@
+// Many unfinished plans, driven side by side. A lane is one history of speeds, gears and stops
+// under one brake condition, and carries each axle's heat from one move to the next.
+import ./moves { Move, Passage, allowance_c }
+import ./truck { Celsius }
+
+const lanes = 16
+
+type Row = [F32; lanes]
+
+// Plans are kept in blocks of `lanes`. Spare lanes in the last block are driven too, and ignored.
+pub type Convoy {
+  pub readonly ms: List<Int>,  // how long each plan has taken
+  brake_count: Size,
+  kmh2: List<Row>,  // a row for each block: the squares of the speeds
+  heat: List<Row>,  // `brake_count` rows for each block
+}
+
+// A plan to carry on with, and the move that it makes. With none, it drives past a pullout.
+pub data Pick { plan: u32, move: u16? }
+
+// The one plan that hasn't begun.
+pub fn at_rest(brake_count: Size, start_c: Celsius) -> Convoy {
+  Convoy {
+    ms: [0],
+    brake_count,
+    kmh2: [[F32(0); lanes]],
+    heat: List.filled(brake_count, [F32(start_c + allowance_c); lanes]),
+  }
+}
+
+inline fn squared_speed(move: Move) -> F32 { F32(move.kmh() * move.kmh()) }
+
+// Speeding up raises the heat at once, since a stop would now be a harder one.
+inline fn on_entry(passage: Passage, heat: F32, speedup: F32) -> F32 {
+  heat + passage.stop_c_per_kmh2 * speedup
+}
+
+inline fn on_exit(passage: Passage, entry: F32) -> F32 { passage.keep * entry + passage.gain }
+
+inline fn greater(a: F32, b: F32) -> F32 {
+  if a > b { a } else { b }
+}
+
+// Drives every plan through the move. For each, it returns the heat of its hottest brake
+// afterward, or infinity if some brake loses its margin on the way.
+pub simd fn Convoy.try_move(self, move: Move) -> List<F32> {
+  require move.passages.size == @brake_count
+
+  kmh2 = squared_speed(move)
+  var results = List<F32>()
+  results.reserve(@kmh2.size * lanes)
+  for block, kmh2_before in @kmh2 {
+    var speedup = [F32(0); lanes], hottest = [-F32.infinity(); lanes]
+    for k in 0..lanes { speedup[k] = greater(kmh2 - kmh2_before[k], 0.0) }
+
+    rows = @heat[block * @brake_count..][..@brake_count]
+    for brake, passage in move.passages {
+      heat = rows[brake]
+      for k in 0..lanes {
+        entry = on_entry(passage, heat[k], speedup[k])
+        exit = if entry < passage.ceiling { on_exit(passage, entry) } else { F32.infinity() }
+        hottest[k] = greater(exit, hottest[k])
+      }
+    }
+
+    results.extend(hottest)
+  }
+
+  results.truncate(@ms.size)
+  results
+}
+
+// Returns the picked plans, each after its move.
+pub fn Convoy.advance(self, moves: [Move], picks: [Pick]) -> Convoy {
+  blocks = picks.size.ceil_div(lanes)
+  var next = Convoy {
+    ms: List<Int>(),
+    brake_count: @brake_count,
+    kmh2: List.filled(blocks, [F32(0); lanes]),
+    heat: List.filled(blocks * @brake_count, [F32(0); lanes]),
+  }
+
+  for at, pick in picks {
+    (from_block, from_lane) = (Int(pick.plan) / lanes, Int(pick.plan) % lanes)
+    (block, lane) = (at / lanes, at % lanes)
+    before = @heat[from_block * @brake_count..][..@brake_count]
+    edit after = next.heat[block * @brake_count..][..@brake_count]
+    kmh2_before = @kmh2[from_block][from_lane]
+
+    if pick.move is some(index) {
+      move = moves[index]
+      speedup = greater(squared_speed(move) - kmh2_before, 0.0)
+      for brake, passage in move.passages {
+        after[brake][lane] = on_exit(passage, on_entry(passage, before[brake][from_lane], speedup))
+      }
+
+      next.kmh2[block][lane] = squared_speed(move)
+      next.ms.push(@ms[pick.plan] + move.ms)
+    } else {
+      for brake, row in before { after[brake][lane] = row[from_lane] }
+      next.kmh2[block][lane] = kmh2_before
+      next.ms.push(@ms[pick.plan])
+    }
+  }
+
+  next
+}
