@@ -12,17 +12,17 @@
     {"name": "trailer 2", "load_kg": 7300, "capacity_kj_per_c": 46, "parked_w_per_c": 25, "extra_w_per_c_per_kmh": 0.45}
   ],
   "gears": [
-    {"name": "5th", "low_kmh": 18, "high_kmh": 28, "low_kw": 105, "high_kw": 200},
-    {"name": "6th", "low_kmh": 25, "high_kmh": 38, "low_kw": 105, "high_kw": 200},
-    {"name": "7th", "low_kmh": 34, "high_kmh": 52, "low_kw": 105, "high_kw": 200},
-    {"name": "8th", "low_kmh": 46, "high_kmh": 70, "low_kw": 105, "high_kw": 200},
-    {"name": "9th", "low_kmh": 62, "high_kmh": 95, "low_kw": 105, "high_kw": 200},
-    {"name": "10th", "low_kmh": 80, "high_kmh": 120, "low_kw": 105, "high_kw": 200}
+    {"name": "5th", "low_kmh": 18, "high_kmh": 28, "low_kw": 160, "high_kw": 300},
+    {"name": "6th", "low_kmh": 25, "high_kmh": 38, "low_kw": 160, "high_kw": 300},
+    {"name": "7th", "low_kmh": 34, "high_kmh": 52, "low_kw": 160, "high_kw": 300},
+    {"name": "8th", "low_kmh": 46, "high_kmh": 70, "low_kw": 160, "high_kw": 300},
+    {"name": "9th", "low_kmh": 62, "high_kmh": 95, "low_kw": 160, "high_kw": 300},
+    {"name": "10th", "low_kmh": 80, "high_kmh": 120, "low_kw": 160, "high_kw": 300}
   ],
   "conditions": [
     {"name": "as serviced"},
     {"name": "worn drums", "capacity_percent": 85, "cooling_percent": 90},
     {"name": "weak trailer", "grip_percent": {"trailer 1": 60, "trailer 2": 60}},
-    {"name": "weak engine brake", "engine_percent": 70}
+    {"name": "weak engine brake", "engine_percent": 75}
   ]
 }

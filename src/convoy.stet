@@ -105,3 +105,24 @@ pub fn Convoy.advance(self, moves: [Move], picks: [Pick]) -> Convoy {
 
   next
 }
+
+// Returns the plan that has taken least time, and of several such, the coolest.
+pub fn Convoy.quickest(self) -> Size {
+  require @ms.size > 0
+
+  var best: Size = 0
+  for plan, ms in @ms {
+    if ms < @ms[best] or (ms == @ms[best] and @hottest(plan) < @hottest(best)) { best = plan }
+  }
+
+  best
+}
+
+fn Convoy.hottest(self, plan: Size) -> F32 {
+  var hottest = -F32.infinity()
+  for row in @heat[plan / lanes * @brake_count..][..@brake_count] {
+    hottest = greater(row[plan % lanes], hottest)
+  }
+
+  hottest
+}

@@ -1,0 +1,190 @@
+// A slow model of the whole job, which shares no code with the program. It follows the truck in
+// small steps of time, and finds the quickest plan by trying them all.
+import random
+import ./physics { Trip }
+import ./plan { Leg }
+import ./route { Grade, Pullout, Route, Stretch }
+import ./truck { Axle, Condition, Gear, Truck }
+
+fn angle(grade: Grade) -> F64 { (-grade.percent / 100.0).atan() }
+
+// The energy that the brakes take in stopping from this speed, on the worst of the route's slopes.
+fn stop_joules(trip: Trip, mass: F64, kmh: Int) -> F64 {
+  speed = F64(kmh) * 1000.0 / 3600.0
+  distance = speed * speed / (2.0 * trip.truck.emergency_m_per_s2)
+  var height = 0.0
+  for stretch in trip.route.stretches {
+    for grade in stretch.grades { height = max(height, distance * angle(grade).sin()) }
+  }
+
+  1.05 * mass * speed * speed / 2.0 + mass * 9.81 * height
+}
+
+fn braking_watts(trip: Trip, state: Condition, mass: F64, grade: Grade, leg: Leg) -> F64 {
+  speed = F64(leg.kmh) * 1000.0 / 3600.0
+  gear = trip.truck.gears[leg.gear]
+  engine_kw = (
+    gear.low_kw * F64(gear.high_kmh - leg.kmh) + gear.high_kw * F64(leg.kmh - gear.low_kmh)
+  ) / F64(gear.high_kmh - gear.low_kmh)
+  force = mass * 9.81 * angle(grade).sin()
+    - mass * 9.81 * angle(grade).cos() * trip.truck.rolling_percent / 100.0
+    - 0.45 * trip.truck.drag_area_m2 * speed * speed
+    - engine_kw * 10.0 * state.engine_percent / speed
+  if force > 0.0 { force * speed } else { 0.0 }
+}
+
+// The highest temperature that an emergency stop could bring one axle to, at any step on the way.
+fn hottest(trip: Trip, legs: [Leg], state: Condition, axle: Axle, steps: Int) -> F64 {
+  var mass = 0.0, effort = 0.0
+  for other in trip.truck.axles {
+    mass += F64(other.load_kg)
+    effort += F64(other.load_kg) * (state.grip_percent.get(other.name) else 100.0)
+  }
+
+  share = F64(axle.load_kg) * (state.grip_percent.get(axle.name) else 100.0) / effort
+  capacity = axle.capacity_kj_per_c * 10.0 * state.capacity_percent
+  var celsius: F64 = trip.route.start_c, worst = celsius, last_stop = 0.0
+  for at, leg in legs {
+    stop = stop_joules(trip, mass, leg.kmh) * share / capacity
+    if stop < last_stop { celsius += last_stop - stop }
+    last_stop = stop
+    worst = max(worst, celsius + stop)
+
+    cooling = (axle.parked_w_per_c + axle.extra_w_per_c_per_kmh * F64(leg.kmh))
+      * state.cooling_percent / 100.0
+    for grade in trip.route.stretches[at].grades {
+      watts = share * braking_watts(trip, state, mass, grade, leg)
+      seconds = F64(grade.meters) * 3.6 / F64(leg.kmh) / F64(steps)
+      for _ in 0..steps {
+        celsius = later(celsius, seconds / capacity, watts, cooling, trip.route.air_c)
+        worst = max(worst, celsius + stop)
+      }
+    }
+
+    if leg.stop_minutes > 0 {
+      celsius += stop
+      last_stop = 0.0
+      parked = axle.parked_w_per_c * state.cooling_percent / 100.0
+      seconds = F64(leg.stop_minutes) * 60.0 / F64(steps)
+      for _ in 0..steps {
+        celsius = later(celsius, seconds / capacity, 0.0, parked, trip.route.air_c)
+      }
+    }
+  }
+
+  worst
+}
+
+// One step of the Runge-Kutta method.
+fn later(celsius: F64, c_per_watt: F64, watts: F64, cooling: F64, air_c: F64) -> F64 {
+  a = c_per_watt * (watts - cooling * (celsius - air_c))
+  b = c_per_watt * (watts - cooling * (celsius + a / 2.0 - air_c))
+  c = c_per_watt * (watts - cooling * (celsius + b / 2.0 - air_c))
+  d = c_per_watt * (watts - cooling * (celsius + c - air_c))
+  celsius + (a + 2.0 * b + 2.0 * c + d) / 6.0
+}
+
+// The least room under the limit after an emergency stop, with this many steps to each grade.
+pub fn least_margin(trip: Trip, legs: [Leg], steps: Int) -> F64 {
+  var worst = -F64.infinity()
+  for state in trip.truck.conditions {
+    for axle in trip.truck.axles { worst = max(worst, hottest(trip, legs, state, axle, steps)) }
+  }
+
+  trip.truck.limit_c - worst
+}
+
+pub fn seconds(trip: Trip, legs: [Leg]) -> F64 {
+  var total = 0.0
+  for at, leg in legs {
+    for grade in trip.route.stretches[at].grades { total += F64(grade.meters) * 3.6 / F64(leg.kmh) }
+    total += F64(leg.stop_minutes) * 60.0
+  }
+
+  total
+}
+
+// Every way to drive the route, at the speeds that README.md says are tested, and in any gear.
+fn all_plans(trip: Trip, step: Int) -> List<List<Leg>> {
+  var plans: List<List<Leg>> = [[]]
+  for stretch in trip.route.stretches {
+    extras = trip.truck.gears.map(gear => gear.high_kmh) + [stretch.min_kmh, stretch.max_kmh]
+    var longer = List<List<Leg>>()
+    for at, gear in trip.truck.gears {
+      for kmh in max(gear.low_kmh, stretch.min_kmh)..=min(gear.high_kmh, stretch.max_kmh) {
+        if kmh % step != 0 and not extras.has(kmh) { continue }
+        for stop_minutes in 0..=(stretch.pullout?.max_minutes else 0) {
+          for legs in plans { longer.push(legs + [Leg { kmh, gear: at, stop_minutes }]) }
+        }
+      }
+    }
+
+    plans = longer
+  }
+
+  plans
+}
+
+// The time of the quickest plan that has the margin, and `spare` degrees more.
+pub fn best_seconds(trip: Trip, step: Int, spare: F64) -> F64? {
+  legs = try all_plans(trip, step)
+    .sorted_by(legs => seconds(trip, legs))
+    .first_where(legs => least_margin(trip, legs, 4) > trip.truck.margin_c + spare)
+  seconds(trip, legs)
+}
+
+// A trip that's small enough to try every plan, with a limit that often forces a choice.
+pub fn small_trip(seed: u64) -> Trip {
+  var rng = random.new(seed)
+  axles = List.filled_by(2, at => Axle {
+    name: "axle {at}",
+    load_kg: rng.between(6000, 14_000),
+    capacity_kj_per_c: F64(rng.between(50, 90)),
+    parked_w_per_c: F64(rng.between(100, 200)),
+    extra_w_per_c_per_kmh: rng.float(),
+  })
+
+  stretches = List.filled_by(3, at => Stretch {
+    name: "stretch {at}",
+    min_kmh: rng.between(38, 45),
+    max_kmh: rng.between(45, 70),
+    grades: List.filled_by(rng.between(1, 2), _ => Grade {
+      meters: rng.between(200, 3000),
+      percent: F64(rng.between(-11, 0)),
+    }),
+    pullout: if at < 2 and rng.chance(0.8) {
+      Pullout { name: "pullout {at}", max_minutes: rng.between(0, 4) }
+    } else {
+      none
+    },
+  })
+
+  Trip {
+    truck: Truck {
+      name: "Small",
+      limit_c: F64(rng.between(170, 260)),
+      margin_c: F64(rng.between(0, 20)),
+      rolling_percent: rng.float(),
+      drag_area_m2: 6.0 * rng.float(),
+      axles,
+      gears: [
+        Gear { name: "low", low_kmh: 20, high_kmh: 48, low_kw: 30.0, high_kw: 100.0 },
+        Gear { name: "high", low_kmh: 44, high_kmh: 80, low_kw: 40.0, high_kw: 100.0 },
+      ],
+      conditions: [
+        Condition { name: "a", engine_percent: F64(rng.between(0, 100)), cooling_percent: 120.0 },
+        Condition {
+          name: "b",
+          capacity_percent: F64(rng.between(80, 100)),
+          grip_percent: Map.of_pairs([("axle 1", F64(rng.between(50, 130)))]),
+        },
+      ],
+    },
+    route: Route {
+      name: "Short",
+      air_c: F64(rng.between(-20, 40)),
+      start_c: F64(rng.between(-20, 100)),
+      stretches,
+    },
+  }
+}

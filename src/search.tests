@@ -1,0 +1,103 @@
+import ./model
+import ./samples { example_trip, simple_trip }
+
+const usual = Settings { step: 5, width: 256 }
+
+fn found(trip: Trip, settings: Settings) -> Plan? {
+  if search(trip, settings).0 is :found(plan) { plan } else { none }
+}
+
+fn stops(trip: Trip) -> List<Int>? {
+  (try found(trip, usual)).legs.map(leg => Int(leg.stop_minutes))
+}
+
+test "a stop is made only if it's needed, and is as short as it can be" {
+  // With no stop, an emergency at the bottom reaches 144.8 degrees. Pulling in adds 8.25, and each
+  // minute takes off 6% of the 66.8 by which the brakes are then warmer than the air.
+  var trip = simple_trip()
+  trip.truck.limit_c = 145.0
+  expect stops(trip) == [0, 0]
+  trip.truck.limit_c = 144.0
+  expect stops(trip) == [3, 0]
+  trip.truck.limit_c = 124.0
+  expect stops(trip) == [10, 0]
+  trip.truck.limit_c = 123.0
+  expect search(trip, usual).0 is :too_hot(1)
+}
+
+test "a pullout can't help the hill that comes before it" {
+  var trip = simple_trip()
+  trip.truck.limit_c = 80.0
+  expect search(trip, usual).0 is :too_hot(0)
+}
+
+test "a stretch that no gear suits is named" {
+  var trip = simple_trip()
+  trip.route.stretches[1].max_kmh = 90
+  trip.route.stretches[1].min_kmh = 51
+  expect search(trip, usual).0 is :no_gear(1)
+}
+
+test "a pullout at the very end, or one with no time to spare, isn't used" {
+  var trip = simple_trip()
+  trip.route.stretches[1].pullout = trip.route.stretches[0].pullout
+  trip.route.stretches[0].pullout = route.Pullout { name: "no waiting", max_minutes: 0 }
+  expect stops(trip) == [0, 0]
+}
+
+// The search and the model may differ about a plan that's within 0.02 degrees of the margin.
+test "a wide search finds the quickest of all plans" (seed: u64) {
+  trip = model.small_trip(seed)
+  (outcome, effort) = search(trip, Settings { step: 20, width: 100_000 })
+  expect effort.is_exhaustive
+
+  best = model.best_seconds(trip, 20, 0.02)
+  if outcome is :found(plan) {
+    seconds = model.seconds(trip, plan.legs)
+    expect seconds <= (best else F64.infinity()) + 0.01
+    expect (F64(plan.ms()) / 1000.0 - seconds).abs() < 0.01
+  } else {
+    expect best is none
+  }
+}
+
+test "however narrow the search, its plan is safe all the way" (seed: u64, width: u8) {
+  trip = model.small_trip(seed)
+  plan = found(trip, Settings { step: 5, width: 2 + width % 16 }) else return
+  margin = model.least_margin(trip, plan.legs, 50)
+  expect margin > trip.truck.margin_c
+
+  // The model also agrees about how much margin there is.
+  var least = F64.infinity()
+  for axles in plan.readings {
+    for trace in axles {
+      for reading in trace { least = min(least, reading.margin(trip.truck)) }
+    }
+  }
+
+  expect (least - margin).abs() < 1e-4
+}
+
+test "shortlists lose little on small trips, and never the only way through" {
+  var solved = 0, stopped = 0
+  for seed in 0..60 {
+    trip = model.small_trip(u64(seed))
+    best = found(trip, Settings { step: 10, width: 100_000 })
+    narrow = found(trip, Settings { step: 10, width: 16 })
+    expect (narrow is none) == (best is none)
+    if best is some(ideal) and narrow is some(plan) {
+      expect ideal.ms() <= plan.ms() <= ideal.ms() * 102 / 100
+      solved += 1
+      if ideal.legs.any(leg => leg.stop_minutes > 0) { stopped += 1 }
+    }
+  }
+
+  // The trips include every kind of answer.
+  expect 20 <= solved <= 55 and stopped >= 2
+}
+
+test "the example's plan is safe all the way" {
+  trip = example_trip()
+  plan = found(trip, Settings { step: 5, width: 32 }) else panic("the example has a plan")
+  expect model.least_margin(trip, plan.legs, 50) > trip.truck.margin_c
+}
