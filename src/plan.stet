@@ -10,7 +10,8 @@ pub data Leg { kmh: Kmh, gear: Size, stop_minutes: Minutes = 0 }
 // One axle's temperature at one point, in one condition.
 pub data Reading {
   stretch: Size,
-  meters: Int,  // from the start of the route
+  meters: Int,      // from the start of the route
+  is_parked: Bool,  // in the pullout at the stretch's end
   brake_c: F64,
   emergency_c: F64,  // what an emergency stop here would bring it to
 }
@@ -68,7 +69,7 @@ spec fn reading_count(stretches: [Stretch], legs: [Leg]) -> Int {
   reading_count(stretches, legs[..legs.size - 1])
     + 1
     + stretch.grades.size
-    + min(last.stop_minutes, 1)
+    + 2 * min(last.stop_minutes, 1)
 }
 
 // Returns none if the legs break any rule.
@@ -112,7 +113,7 @@ pub fn drive(trip: Trip, legs: [Leg]) -> List<List<List<Reading>>> {
   })
 }
 
-// Takes a reading as each stretch begins, at the end of each grade, and at the end of each stop.
+// Takes a reading as each stretch begins, at the end of each grade, and at both ends of each stop.
 // No point between two readings is hotter than both.
 fn follow(trip: Trip, legs: [Leg], brake: Brake) -> List<Reading> {
   require legs.size <= trip.route.stretches.size
@@ -124,26 +125,29 @@ fn follow(trip: Trip, legs: [Leg], brake: Brake) -> List<Reading> {
 
     celsius += brake.slowing_heat(kmh, leg.kmh)
     kmh = leg.kmh
-    readings.push(reading_at(at, meters, celsius, brake.stop_heat(kmh)))
+    readings.push(reading_at(at, meters, celsius, kmh, brake))
 
     for grade in trip.route.stretches[at].grades {
       celsius = brake.driving(grade, leg.kmh, trip.truck.gears[leg.gear]).on(celsius)
       meters += grade.meters
-      readings.push(reading_at(at, meters, celsius, brake.stop_heat(kmh)))
+      readings.push(reading_at(at, meters, celsius, kmh, brake))
     }
 
     if leg.stop_minutes > 0 {
-      celsius = brake.parked(leg.stop_minutes).on(celsius + brake.stop_heat(kmh))
+      celsius += brake.stop_heat(kmh)
       kmh = 0
-      readings.push(reading_at(at, meters, celsius, 0.0))
+      readings.push(reading_at(at, meters, celsius, kmh, brake))
+      celsius = brake.parked(leg.stop_minutes).on(celsius)
+      readings.push(reading_at(at, meters, celsius, kmh, brake))
     }
   }
 
   readings
 }
 
-fn reading_at(stretch: Size, meters: Int, celsius: F64, stop_heat: F64) -> Reading {
-  Reading { stretch, meters, brake_c: celsius, emergency_c: celsius + stop_heat }
+fn reading_at(stretch: Size, meters: Int, celsius: F64, kmh: Int, brake: Brake) -> Reading {
+  emergency_c = celsius + brake.stop_heat(kmh)
+  Reading { stretch, meters, is_parked: kmh == 0, brake_c: celsius, emergency_c }
 }
 
 // Times are whole milliseconds, so that they add up the same in any order.

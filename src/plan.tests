@@ -18,11 +18,12 @@ fn is_approved(trip: Trip) -> Bool { approve(trip, [straight_on, straight_on]) i
 test "heat is carried from one hill to the next, and pulling in adds to it" {
   trace = drive(uncooled_trip(200.0), [stopping(1), straight_on])[0][0]
   expect trace.map(reading => (reading.stretch, reading.meters))
-    == [(0, 0), (0, 100), (0, 100), (1, 100), (1, 200)]
+    == [(0, 0), (0, 100), (0, 100), (0, 100), (1, 100), (1, 200)]
   expect trace.map(reading => reading.brake_c.to_fixed(2))
-    == ["20.00", "78.86", "87.11", "87.11", "145.97"]
+    == ["20.00", "78.86", "87.11", "87.11", "87.11", "145.97"]
   expect trace.map(reading => reading.emergency_c.to_fixed(2))
-    == ["28.25", "87.11", "87.11", "95.36", "154.22"]
+    == ["28.25", "87.11", "87.11", "87.11", "95.36", "154.22"]
+  expect trace.map(reading => reading.is_parked) == [false, false, true, true, false, false]
 }
 
 test "slowing for the next stretch warms the brakes" {
