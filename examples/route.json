@@ -1,6 +1,6 @@
 {
   "name": "Silver Pass to Riverton",
-  "air_c": 12,
+  "air_c": 18,
   "start_c": 60,
   "stretches": [
     {"name": "Silver Pass climb", "max_kmh": 60,
@@ -10,7 +10,7 @@
      "grades": [{"meters": 2500, "percent": -5}, {"meters": 4000, "percent": -7}, {"meters": 1500, "percent": -6}],
      "pullout": {"name": "Miner's turnout", "max_minutes": 20}},
     {"name": "Lower canyon", "min_kmh": 50, "max_kmh": 80,
-     "grades": [{"meters": 3000, "percent": -6.5}, {"meters": 800, "percent": -2}, {"meters": 3500, "percent": -7}],
+     "grades": [{"meters": 3000, "percent": -7}, {"meters": 800, "percent": -2}, {"meters": 3500, "percent": -7}],
      "pullout": {"name": "Elk Creek rest area", "max_minutes": 45}},
     {"name": "Elk Flats", "min_kmh": 60, "max_kmh": 100,
      "grades": [{"meters": 9000, "percent": -0.5}, {"meters": 7000, "percent": 0.5}]},

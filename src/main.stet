@@ -5,16 +5,22 @@ import cli
 import io
 import json
 import system
+import ./physics { Trip }
 import ./route
-import ./truck
+import ./search { Settings, search }
+import ./sheet { planning_sheet }
+import ./shortlist { Width }
+import ./truck { Kmh }
 
 // Plans the speeds, gears and cooling stops that keep a truck's brakes under their limit.
 data Options {
-  truck: cli.File,  // the axles, gears and brake conditions, as JSON
-  route: cli.File,  // the grades and pullouts, as JSON
+  truck: cli.File,     // the axles, gears and brake conditions, as JSON
+  route: cli.File,     // the grades and pullouts, as JSON
+  step: Kmh = 5,       // test speeds this many km/h apart
+  width: Width = 512,  // follow up to this many plans at each speed
 }
 
-Options is cli.Cli { truck as "TRUCK", route as "ROUTE" }
+Options is cli.Cli { truck as "TRUCK", route as "ROUTE", step as "--step KMH" }
 
 data BadInput { message: Text }
 
@@ -23,10 +29,11 @@ fn load<T: Owned>(file: cli.File, parse: fn([u8]) -> T fails json.Error) -> T {
   parse(source) catch e { fail BadInput { message: "{file.path()}: {e}" } }
 }
 
-fn run(options: Options) -> Text {
-  rig = load(options.truck, source => truck.parse(source))
-  road = load(options.route, source => route.parse(source))
-  "{rig.name}, {rig.mass_kg()} kg, on {road.name}, {road.meters()} m\n"
+fn read_trip(options: Options) -> Trip {
+  Trip {
+    truck: load(options.truck, source => truck.parse(source)),
+    route: load(options.route, source => route.parse(source)),
+  }
 }
 
 fn report_error(exit_code: u8, message: Str) -> u8 {
@@ -35,7 +42,12 @@ fn report_error(exit_code: u8, message: Str) -> u8 {
 
 fn main() -> u8 {
   options = cli.read<Options>("brakes") catch e { return cli.report(e) }
-  sheet = run(options) catch e { return report_error(2, e.message) }
-  io.write_stdout(sheet) catch e { return report_error(3, "the sheet is incomplete: {e}") }
+  trip = read_trip(options) catch e { return report_error(2, e.message) }
+  (outcome, effort) = search(trip, Settings { step: options.step, width: options.width })
+  :found(plan) = outcome else return report_error(1, "no plan passes")
+  io.write_stdout(planning_sheet(plan, effort)) catch e {
+    return report_error(3, "the sheet is incomplete: {e}")
+  }
+
   0
 }

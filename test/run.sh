@@ -21,7 +21,7 @@ expect_text() {
 examples=$(dirname "$0")/../examples
 
 expect_exit 0 "$PROGRAM" "$examples/truck.json" "$examples/route.json"
-expect_text out 'Silver Pass to Riverton'
+diff "$examples/sheet.txt" out
 
 expect_exit 2 "$PROGRAM" missing "$examples/route.json"
 expect_text err 'no such file or folder'

@@ -1,0 +1,27 @@
+Backline rig: Silver Pass to Riverton
+Load        35400 kg (steer 5400, drive 1 7700, drive 2 7700, trailer 1 7300, trailer 2 7300)
+Route       64.0 km, 839 m up and 1778 m down
+Start       air at 18 C, brakes at 60 C
+Limit       260 C, with over 15 C to spare after an emergency stop
+Conditions  as serviced, worn drums, weak trailer, weak engine brake
+
+Quickest tested plan: 1:22:39, 14 min of it in pullouts
+At km  Stretch                         km/h  Gear    Takes  Peak C  End C  Margin C
+  0.0  Silver Pass climb                 60  8th   0:11:00      60     39       164
+ 11.0  Upper canyon                      52  7th   0:09:14     138    138        99
+ 19.0  STOP 14 min at Miner's turnout              0:14:00     161    110        99
+ 19.0  Lower canyon                      52  7th   0:08:25     214    214        23
+ 26.3  Elk Flats                         60  8th   0:16:00     214     88        16
+ 42.3  Crow Ridge climb                  55  8th   0:07:38      92     65       142
+ 49.3  The switchbacks                   38  6th   0:08:13     159    159        89
+ 54.5  Riverton grade                    70  8th   0:08:09     180    154        39
+
+Thinnest margins
+At km  Stretch           Axle     Condition          Brakes C  Emergency C  Margin C
+ 26.3  Elk Flats         drive 2  weak engine brake       214          244        16
+ 61.0  Riverton grade    drive 2  weak engine brake       180          221        39
+ 54.5  The switchbacks   drive 2  weak engine brake       159          171        89
+ 19.0  Upper canyon      drive 2  weak engine brake       138          161        99
+ 42.3  Crow Ridge climb  drive 2  weak engine brake        92          118       142
+
+Ran 320,904 trials, following only the most promising plans. A larger --width follows more.

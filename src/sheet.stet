@@ -1,0 +1,124 @@
+// The planning sheet, as text.
+import unicode
+import ./margins { Spot, Summary, summaries, thinnest_places }
+import ./physics { Trip }
+import ./plan { Plan, driving_ms, waiting_ms }
+import ./search { Effort }
+
+const places_listed = 5
+
+pub fn planning_sheet(plan: Plan, effort: Effort) -> Text {
+  driven = summaries(plan.readings, false)
+  stopped = plan.legs.sum(leg => leg.stop_minutes)
+  stops = if stopped > 0 { "{stopped} min of it in pullouts" } else { "with no stops" }
+  [
+    heading(plan.trip),
+    "Quickest tested plan: {clock(plan.ms())}, {stops}\n{schedule(plan, driven)}",
+    "Thinnest margins\n{places(plan.trip, thinnest_places(driven, places_listed))}",
+    coverage(effort),
+  ].join("\n")
+}
+
+// Repeats what was assumed, so that last night's load or a grade's wrong sign gets noticed.
+fn heading(trip: Trip) -> Text {
+  Trip { truck, route } = trip
+  var up = 0.0, down = 0.0
+  for stretch in route.stretches {
+    for grade in stretch.grades {
+      drop = grade.drop() * F64(grade.meters)
+      if drop > 0.0 { down += drop } else { up -= drop }
+    }
+  }
+
+  loads = truck.axles.map(axle => "{axle.name} {axle.load_kg}").join(", ")
+  """
+    {truck.name}: {route.name}
+    Load        {truck.mass_kg()} kg ({loads})
+    Route       {km(route.meters())} km, {up.to_fixed(0)} m up and {down.to_fixed(0)} m down
+    Start       air at {route.air_c} C, brakes at {route.start_c} C
+    Limit       {truck.limit_c} C, with over {truck.margin_c} C to spare after an emergency stop
+    Conditions  {truck.conditions.map(condition => condition.name).join(", ")}
+
+    """
+}
+
+fn schedule(plan: Plan, driven: Map<Size, Summary>) -> Text {
+  parked = summaries(plan.readings, true)
+  var rows: List<List<Text>> = [
+    ["At km", "Stretch", "km/h", "Gear", "Takes", "Peak C", "End C", "Margin C"],
+  ]
+
+  var meters = 0
+  for at, leg in plan.legs {
+    stretch = plan.trip.route.stretches[at]
+    gear = plan.trip.truck.gears[leg.gear]
+    time = clock(driving_ms(stretch, leg.kmh))
+    drive: List<Text> = [km(meters), stretch.name, "{leg.kmh}", gear.name, time]
+    rows.push(drive + heat_cells(plan.trip, driven.get(at) else panic("each leg has readings")))
+    meters += stretch.meters()
+
+    if leg.stop_minutes > 0 {
+      pullout = stretch.pullout else panic("a plan stops only at pullouts")
+      order = "STOP {leg.stop_minutes} min at {pullout.name}"
+      stop: List<Text> = [km(meters), order, "", "", clock(waiting_ms(leg.stop_minutes))]
+      rows.push(stop + heat_cells(plan.trip, parked.get(at) else panic("each stop has readings")))
+    }
+  }
+
+  unicode.format_table(rows, [:right, :left, :right, :left, :right, :right, :right, :right])
+}
+
+fn heat_cells(trip: Trip, summary: Summary) -> List<Text> {
+  margin = summary.thinnest.reading.margin(trip.truck)
+  ["{shown_heat(summary.peak_c)}", "{shown_heat(summary.end_c)}", "{shown_margin(margin)}"]
+}
+
+fn places(trip: Trip, spots: [Spot]) -> Text {
+  var rows: List<List<Text>> = [
+    ["At km", "Stretch", "Axle", "Condition", "Brakes C", "Emergency C", "Margin C"],
+  ]
+
+  for spot in spots {
+    rows.push([
+      km(spot.reading.meters),
+      trip.route.stretches[spot.reading.stretch].name,
+      trip.truck.axles[spot.axle].name,
+      trip.truck.conditions[spot.condition].name,
+      "{shown_heat(spot.reading.brake_c)}",
+      "{shown_heat(spot.reading.emergency_c)}",
+      "{shown_margin(spot.reading.margin(trip.truck))}",
+    ])
+  }
+
+  unicode.format_table(rows, [:right, :left, :left, :left, :right, :right, :right])
+}
+
+fn coverage(effort: Effort) -> Text {
+  reach = if effort.is_exhaustive {
+    "covering every combination of the tested speeds and stops"
+  } else {
+    "following only the most promising plans. A larger --width follows more"
+  }
+
+  "Ran {effort.lanes.with_commas()} trials, {reach}.\n"
+}
+
+// Temperatures are rounded up. Adding 0 turns -0 into 0.
+fn shown_heat(celsius: F64) -> F64 {
+  claim if not celsius.is_nan() { result >= celsius }
+
+  celsius.ceil() + 0.0
+}
+
+fn shown_margin(margin: F64) -> F64 {
+  claim if not margin.is_nan() { result <= margin }
+
+  margin.floor()
+}
+
+fn km(meters: Int) -> Text { (F64(meters) / 1000.0).to_fixed(1) }
+
+fn clock(ms: Int) -> Text {
+  seconds = (ms + 500) / 1000
+  "{seconds / 3600}:{(seconds / 60 % 60).zero_pad(2)}:{(seconds % 60).zero_pad(2)}"
+}
