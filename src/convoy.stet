@@ -118,6 +118,11 @@ pub fn Convoy.quickest(self) -> Size {
   best
 }
 
+pub fn Convoy.coolest(self) -> Size {
+  List.filled_by(@ms.size, plan => @hottest(plan)).find_min_by(heat => heat)
+    else panic("a convoy has a plan")
+}
+
 fn Convoy.hottest(self, plan: Size) -> F32 {
   var hottest = -F32.infinity()
   for row in @heat[plan / lanes * @brake_count..][..@brake_count] {

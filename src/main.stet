@@ -8,7 +8,7 @@ import system
 import ./physics { Trip }
 import ./route
 import ./search { Settings, search }
-import ./sheet { planning_sheet }
+import ./sheet { planning_sheet, refusal }
 import ./shortlist { Width }
 import ./truck { Kmh }
 
@@ -16,11 +16,14 @@ import ./truck { Kmh }
 data Options {
   truck: cli.File,     // the axles, gears and brake conditions, as JSON
   route: cli.File,     // the grades and pullouts, as JSON
+  loads: Text?,        // tonight's axle loads, in the order of the truck's axles
   step: Kmh = 5,       // test speeds this many km/h apart
   width: Width = 512,  // follow up to this many plans at each speed
 }
 
-Options is cli.Cli { truck as "TRUCK", route as "ROUTE", step as "--step KMH" }
+Options is cli.Cli {
+  truck as "TRUCK", route as "ROUTE", loads as "--loads KG,KG,...", step as "--step KMH"
+}
 
 data BadInput { message: Text }
 
@@ -30,10 +33,14 @@ fn load<T: Owned>(file: cli.File, parse: fn([u8]) -> T fails json.Error) -> T {
 }
 
 fn read_trip(options: Options) -> Trip {
-  Trip {
-    truck: load(options.truck, source => truck.parse(source)),
-    route: load(options.route, source => route.parse(source)),
+  var rig = load(options.truck, source => truck.parse(source))
+  if options.loads is some(loads) {
+    count = rig.axles.size.with_noun("load", "loads")
+    message = "--loads needs {count}, one for each axle, in whole kg from 1 to 1000000"
+    rig = rig.with_loads(loads) else fail BadInput { message }
   }
+
+  Trip { truck: rig, route: load(options.route, source => route.parse(source)) }
 }
 
 fn report_error(exit_code: u8, message: Str) -> u8 {
@@ -44,10 +51,17 @@ fn main() -> u8 {
   options = cli.read<Options>("brakes") catch e { return cli.report(e) }
   trip = read_trip(options) catch e { return report_error(2, e.message) }
   (outcome, effort) = search(trip, Settings { step: options.step, width: options.width })
-  :found(plan) = outcome else return report_error(1, "no plan passes")
-  io.write_stdout(planning_sheet(plan, effort)) catch e {
-    return report_error(3, "the sheet is incomplete: {e}")
-  }
+  match outcome {
+    :found(plan) => {
+      io.write_stdout(planning_sheet(plan, effort)) catch e {
+        return report_error(3, "the sheet is incomplete: {e}")
+      }
 
-  0
+      0
+    }
+    :blocked(obstacle) => {
+      io.print_error(refusal(trip, obstacle, effort).trim_end())
+      1
+    }
+  }
 }

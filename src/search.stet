@@ -2,9 +2,10 @@
 // shortlist of the results goes on to the next.
 import parallel
 import ./convoy { Convoy, Pick }
+import ./margins { Spot, summaries }
 import ./moves { Action, Move, driving_moves, waiting_moves }
 import ./physics { Trip }
-import ./plan { Leg, Plan, approve }
+import ./plan { Leg, Plan, approve, drive }
 import ./route { Minutes }
 import ./shortlist { Shortlist, Trial, Width, shortlist }
 import ./truck { Kmh }
@@ -14,7 +15,10 @@ pub data Settings { step: Kmh, width: Width }
 // `lanes` counts each time that one plan tried one move in one condition.
 pub data Effort { lanes: Int = 0, is_exhaustive: Bool = true }
 
-pub type Outcome = found(Plan) | no_gear(stretch: Size) | too_hot(stretch: Size)
+pub type Outcome = found(Plan) | blocked(Obstacle)
+
+// Why no plan got through a stretch. The spot is where a cautious attempt at it was hottest.
+pub type Obstacle = no_gear(stretch: Size) | too_hot(Spot)
 
 // How each plan in the convoy came from one in the convoy before.
 data Step { actions: List<Action>, picks: List<Pick> }
@@ -35,8 +39,10 @@ pub fn search(trip: Trip, settings: Settings) -> (Outcome, Effort) {
 
   for at, stretch in trip.route.stretches {
     moves = driving_moves(trip, brakes, stretch, settings.step)
-    if moves.is_empty() { return (:no_gear(at), state.effort) }
-    if not state.drive(moves) { return (:too_hot(at), state.effort) }
+    if moves.is_empty() { return (:blocked(:no_gear(at)), state.effort) }
+    if not state.drive(moves) {
+      return (:blocked(:too_hot(state.near_miss(trip, moves))), state.effort)
+    }
 
     // There's nothing to cool down for at the end of the route.
     if stretch.pullout is some(pullout) and at + 1 < trip.route.stretches.size {
@@ -86,6 +92,18 @@ fn Search.count(edit self, moves: [Move], lists: [Shortlist]) {
 fn Search.advance(edit self, moves: [Move], take picks: List<Pick>) {
   @convoy = @convoy.advance(moves, picks)
   @steps.push(Step { actions: moves.map(move => move.action), picks })
+}
+
+// Drives the coolest plan so far through each move, and returns the thinnest place on the best.
+fn Search.near_miss(self, trip: Trip, moves: [Move]) -> Spot {
+  legs = @legs_of(@convoy.coolest())
+  spots = parallel.map(moves, move => {
+    :drive(kmh, gear) = move.action else panic("only driving can block a route")
+    driven = summaries(drive(trip, legs + [Leg { kmh, gear }]), false)
+    (driven.get(legs.size) else panic("each leg has readings")).thinnest
+  })
+
+  spots.min_by(spot => spot.reading.emergency_c) else panic("some move was tried")
 }
 
 // Follows one plan of the convoy back to the start.

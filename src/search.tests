@@ -22,20 +22,20 @@ test "a stop is made only if it's needed, and is as short as it can be" {
   trip.truck.limit_c = 124.0
   expect stops(trip) == [10, 0]
   trip.truck.limit_c = 123.0
-  expect search(trip, usual).0 is :too_hot(1)
+  expect search(trip, usual).0 is :blocked(:too_hot(spot)) and spot.reading.meters == 200
 }
 
 test "a pullout can't help the hill that comes before it" {
   var trip = simple_trip()
   trip.truck.limit_c = 80.0
-  expect search(trip, usual).0 is :too_hot(0)
+  expect search(trip, usual).0 is :blocked(:too_hot(spot)) and spot.reading.meters == 100
 }
 
 test "a stretch that no gear suits is named" {
   var trip = simple_trip()
   trip.route.stretches[1].max_kmh = 90
   trip.route.stretches[1].min_kmh = 51
-  expect search(trip, usual).0 is :no_gear(1)
+  expect search(trip, usual).0 is :blocked(:no_gear(1))
 }
 
 test "a pullout at the very end, or one with no time to spare, isn't used" {

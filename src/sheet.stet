@@ -1,9 +1,9 @@
-// The planning sheet, as text.
+// The planning sheet, or the reason that there's none, as text.
 import unicode
 import ./margins { Spot, Summary, summaries, thinnest_places }
 import ./physics { Trip }
 import ./plan { Plan, driving_ms, waiting_ms }
-import ./search { Effort }
+import ./search { Effort, Obstacle }
 
 const places_listed = 5
 
@@ -91,6 +91,26 @@ fn places(trip: Trip, spots: [Spot]) -> Text {
   }
 
   unicode.format_table(rows, [:right, :left, :left, :left, :right, :right, :right])
+}
+
+// Says what's in the way. It gives no speeds or gears, which might be mistaken for a plan.
+pub fn refusal(trip: Trip, obstacle: Obstacle, effort: Effort) -> Text {
+  match obstacle {
+    :no_gear(at) => {
+      stretch = trip.route.stretches[at]
+      range = "{stretch.min_kmh} to {stretch.max_kmh} km/h"
+      "No plan is offered: no gear runs at the {range} that {stretch.name} allows."
+    }
+    :too_hot(spot) => {
+      stretch = trip.route.stretches[spot.reading.stretch]
+      verdict = "No plan is offered: none that was tested keeps its margin through {stretch.name}."
+      [
+        heading(trip),
+        "{verdict}\nThe coolest attempt fails here:\n{places(trip, [spot])}",
+        coverage(effort),
+      ].join("\n")
+    }
+  }
 }
 
 fn coverage(effort: Effort) -> Text {

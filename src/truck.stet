@@ -60,6 +60,20 @@ pub Truck is Json
 // A misspelled field is refused, since it would otherwise leave a condition milder than was meant.
 pub fn parse(source: [u8]) -> Truck { json.decode_strict<Truck>(source) }
 
+// Returns the truck with other axle loads, from a list such as "5400,7700". Returns none unless
+// that has a load for each axle, so that no axle keeps an old one by accident.
+pub fn Truck.with_loads(take self, list: Str) -> Truck? {
+  loads = list.split(',').list()
+  if loads.size != @axles.size { return none }
+
+  var axles = List<Axle>()
+  for at, axle in @axles {
+    axles.push(Axle { ..axle, load_kg: try Kilograms.of(try loads[at].trim().to_int()) })
+  }
+
+  Truck { ..self, axles }
+}
+
 pub fn Truck.mass_kg(self) -> Int { @axles.sum(axle => axle.load_kg) }
 
 pub fn Condition.grip(self, axle: Axle) -> F64 { (@grip_percent.get(axle.name) else 100.0) / 100.0 }

@@ -35,3 +35,11 @@ test "names are printable and can be told apart" {
   expect refusal("drive 2", "drive 1").contains("two axles")
   expect refusal("worn drums", "as serviced").contains("two conditions")
 }
+
+test "new loads replace all of the old ones, or are refused" {
+  rig = parse(truck_json)
+  lighter = rig.with_loads("1, 2,3,4,5") else panic("that's a load for each axle")
+  expect lighter.axles.map(axle => axle.load_kg) == [1, 2, 3, 4, 5]
+  expect rig.with_loads(each("", "1,2,3,4", "1,2,3,4,5,6", "1,2,,4,5", "1,2,0,4,5", "1,2,3t,4,5"))
+    is none
+}
