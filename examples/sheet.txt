@@ -5,23 +5,23 @@ Start       air at 18 C, brakes at 60 C
 Limit       260 C, with over 15 C to spare after an emergency stop
 Conditions  as serviced, worn drums, weak trailer, weak engine brake
 
-Quickest tested plan: 1:22:39, 14 min of it in pullouts
+Quickest tested plan: 1:22:39, 13 min of it in pullouts
 At km  Stretch                         km/h  Gear    Takes  Peak C  End C  Margin C
-  0.0  Silver Pass climb                 60  8th   0:11:00      60     39       164
- 11.0  Upper canyon                      52  7th   0:09:14     138    138        99
- 19.0  STOP 14 min at Miner's turnout              0:14:00     161    110        99
- 19.0  Lower canyon                      52  7th   0:08:25     214    214        23
- 26.3  Elk Flats                         60  8th   0:16:00     214     88        16
- 42.3  Crow Ridge climb                  55  8th   0:07:38      92     65       142
+  0.0  Silver Pass climb                 55  8th   0:12:00      60     38       169
+ 11.0  Upper canyon                      52  7th   0:09:14     135    135       103
+ 19.0  STOP 13 min at Miner's turnout              0:13:00     157    111       103
+ 19.0  Lower canyon                      52  7th   0:08:25     215    215        23
+ 26.3  Elk Flats                         60  8th   0:16:00     215     88        15
+ 42.3  Crow Ridge climb                  55  8th   0:07:38      93     65       142
  49.3  The switchbacks                   38  6th   0:08:13     159    159        89
  54.5  Riverton grade                    70  8th   0:08:09     180    154        39
 
 Thinnest margins
 At km  Stretch           Axle     Condition          Brakes C  Emergency C  Margin C
- 26.3  Elk Flats         drive 2  weak engine brake       214          244        16
+ 26.3  Elk Flats         drive 2  weak engine brake       215          245        15
  61.0  Riverton grade    drive 2  weak engine brake       180          221        39
  54.5  The switchbacks   drive 2  weak engine brake       159          171        89
- 19.0  Upper canyon      drive 2  weak engine brake       138          161        99
- 42.3  Crow Ridge climb  drive 2  weak engine brake        92          118       142
+ 19.0  Upper canyon      drive 2  weak engine brake       135          157       103
+ 42.3  Crow Ridge climb  drive 2  weak engine brake        93          118       142
 
-Ran 320,904 trials, following only the most promising plans. A larger --width follows more.
+Ran 578,492 trials, following only the most promising plans. A larger --width follows more.

@@ -3,17 +3,25 @@
 import ./moves { Move, Passage, allowance_c }
 import ./truck { Celsius }
 
-const lanes = 16
+pub const lanes = 16
 
-type Row = [F32; lanes]
+pub type Row = [F32; lanes]
 
-// Plans are kept in blocks of `lanes`. Spare lanes in the last block are driven too, and ignored.
+// Plans are kept quickest first, in blocks of `lanes`. The last block may have spare lanes.
 pub type Convoy {
   pub readonly ms: List<Int>,  // how long each plan has taken
   brake_count: Size,
   kmh2: List<Row>,  // a row for each block: the squares of the speeds
   heat: List<Row>,  // `brake_count` rows for each block
 }
+
+// The heats after one move, with `gauges` rows for each block: one for each brake, and last, one
+// for whichever is hottest. A plan that lost its margin on the way reads infinity on every gauge.
+pub data Trial { gauges: Size, heats: List<Row> }
+
+pub fn Trial.blocks(self) -> Int { @heats.size / @gauges }
+
+pub fn Trial.rows(self, block: Int) -> [Row] { @heats[block * @gauges..][..@gauges] }
 
 // A plan to carry on with, and the move that it makes. With none, it drives past a pullout.
 pub data Pick { plan: u32, move: u16? }
@@ -41,40 +49,55 @@ inline fn greater(a: F32, b: F32) -> F32 {
   if a > b { a } else { b }
 }
 
-// Drives every plan through the move. For each, it returns the heat of its hottest brake
-// afterward, or infinity if some brake loses its margin on the way.
-pub simd fn Convoy.try_move(self, move: Move) -> List<F32> {
+// Drives every plan through the move.
+pub simd fn Convoy.try_move(self, move: Move) -> Trial {
   require move.passages.size == @brake_count
 
   kmh2 = squared_speed(move)
-  var results = List<F32>()
-  results.reserve(@kmh2.size * lanes)
+  gauges = @brake_count + 1
+  var heats = List<Row>()
+  heats.reserve(@kmh2.size * gauges)
   for block, kmh2_before in @kmh2 {
-    var speedup = [F32(0); lanes], hottest = [-F32.infinity(); lanes]
+    var speedup = [F32(0); lanes], hottest = [F32(0); lanes]
     for k in 0..lanes { speedup[k] = greater(kmh2 - kmh2_before[k], 0.0) }
+
+    // Spare lanes count as having failed.
+    used = i32(min(@ms.size - block * lanes, lanes))
+    for k in 0..lanes {
+      hottest[k] = if i32(k) < used { -F32.infinity() } else { F32.infinity() }
+    }
 
     rows = @heat[block * @brake_count..][..@brake_count]
     for brake, passage in move.passages {
-      heat = rows[brake]
+      var heat = rows[brake]
       for k in 0..lanes {
         entry = on_entry(passage, heat[k], speedup[k])
-        exit = if entry < passage.ceiling { on_exit(passage, entry) } else { F32.infinity() }
-        hottest[k] = greater(exit, hottest[k])
+        heat[k] = if entry < passage.ceiling { on_exit(passage, entry) } else { F32.infinity() }
+        hottest[k] = greater(heat[k], hottest[k])
+      }
+
+      heats.push(heat)
+    }
+
+    // One brake that loses its margin rules out the whole plan.
+    for edit heat in heats[block * gauges..] {
+      for k in 0..lanes {
+        heat[k] = if hottest[k] < F32.infinity() { heat[k] } else { F32.infinity() }
       }
     }
 
-    results.extend(hottest)
+    heats.push(hottest)
   }
 
-  results.truncate(@ms.size)
-  results
+  Trial { gauges, heats }
 }
 
-// Returns the picked plans, each after its move.
-pub fn Convoy.advance(self, moves: [Move], picks: [Pick]) -> Convoy {
+// Returns the picked plans, each after its move, and puts the picks in their new order.
+pub fn Convoy.advance(self, moves: [Move], edit picks: List<Pick>) -> Convoy {
+  picks.sort_by_int(pick => @ms_after(moves, pick))
   blocks = picks.size.ceil_div(lanes)
   var next = Convoy {
-    ms: List<Int>(),
+    ms: picks.map(pick => @ms_after(moves, pick)),
     brake_count: @brake_count,
     kmh2: List.filled(blocks, [F32(0); lanes]),
     heat: List.filled(blocks * @brake_count, [F32(0); lanes]),
@@ -95,15 +118,17 @@ pub fn Convoy.advance(self, moves: [Move], picks: [Pick]) -> Convoy {
       }
 
       next.kmh2[block][lane] = squared_speed(move)
-      next.ms.push(@ms[pick.plan] + move.ms)
     } else {
       for brake, row in before { after[brake][lane] = row[from_lane] }
       next.kmh2[block][lane] = kmh2_before
-      next.ms.push(@ms[pick.plan])
     }
   }
 
   next
+}
+
+fn Convoy.ms_after(self, moves: [Move], pick: Pick) -> Int {
+  @ms[pick.plan] + if pick.move is some(index) { moves[index].ms } else { 0 }
 }
 
 // Returns the plan that has taken least time, and of several such, the coolest.

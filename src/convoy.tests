@@ -14,17 +14,22 @@ fn after_move(legs: [Leg], move: Move) -> List<Leg> {
   longer
 }
 
-// Drives the legs in the plain way. Returns the hottest heat at their end, and the least margin.
-fn plain_result(trip: Trip, legs: [Leg]) -> (F64, F64) {
-  var hottest = -F64.infinity(), margin = F64.infinity()
+// Drives the legs in the plain way. Returns what each gauge should read, and the least margin.
+fn plain_result(trip: Trip, legs: [Leg]) -> (List<F64>, F64) {
+  var heats = List<F64>(), hottest = -F64.infinity(), margin = F64.infinity()
   for axles in drive(trip, legs) {
     for trace in axles {
+      heats.push(trace[trace.size - 1].emergency_c)
       hottest = max(hottest, trace[trace.size - 1].emergency_c)
       for reading in trace { margin = min(margin, reading.margin(trip.truck)) }
     }
   }
 
-  (hottest, margin)
+  (heats + [hottest], margin)
+}
+
+fn gauges_of(trial: Trial, plan: Size) -> List<F32> {
+  trial.rows(plan / lanes).map(row => row[plan % lanes])
 }
 
 // Checks a few of the moves against the plain drive, for every plan. Then carries on with a random
@@ -39,15 +44,23 @@ fn random_step(
   var picks = List<Pick>()
   for index, move in moves {
     is_checked = rng.below(moves.size) < 2
-    for at, heat in convoy.try_move(move) {
+    trial = convoy.try_move(move)
+    for at in plans.size..plans.size.round_up(lanes) {
+      expect gauges_of(trial, at).all(heat => heat == F32.infinity())
+    }
+
+    for at in 0..plans.size {
+      heats = gauges_of(trial, at)
+      heat = heats[0]
       if heat.is_finite() { picks.push(Pick { plan: u32(at), move: u16(index) }) }
       if not is_checked { continue }
 
-      (hottest, margin) = plain_result(trip, after_move(plans[at], move))
+      (expected, margin) = plain_result(trip, after_move(plans[at], move))
       if heat.is_finite() {
         expect margin > trip.truck.margin_c
-        expect hottest < F64(heat) < hottest + 0.02
+        for gauge, plain in expected { expect plain < F64(heats[gauge]) < plain + 0.02 }
       } else {
+        expect heats.all(other => other == F32.infinity())
         expect margin < trip.truck.margin_c + 0.02
       }
     }
@@ -58,7 +71,8 @@ fn random_step(
   }
 
   picks = rng.sample(picks, min(picks.size, rng.between(1, 2 * lanes + 1)))
-  convoy = convoy.advance(moves, picks)
+  convoy = convoy.advance(moves, edit picks)
+  expect convoy.ms.is_sorted()
   plans = picks.map(pick => {
     if pick.move is some(index) {
       after_move(plans[pick.plan], moves[index])

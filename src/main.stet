@@ -18,7 +18,7 @@ data Options {
   route: cli.File,     // the grades and pullouts, as JSON
   loads: Text?,        // tonight's axle loads, in the order of the truck's axles
   step: Kmh = 5,       // test speeds this many km/h apart
-  width: Width = 512,  // follow up to this many plans at each speed
+  width: Width = 256,  // follow about this many plans for each brake and speed
 }
 
 Options is cli.Cli {

@@ -7,7 +7,7 @@ import ./moves { Action, Move, driving_moves, waiting_moves }
 import ./physics { Trip }
 import ./plan { Leg, Plan, approve, drive }
 import ./route { Minutes }
-import ./shortlist { Shortlist, Trial, Width, shortlist }
+import ./shortlist { Width, shortlist }
 import ./truck { Kmh }
 
 pub data Settings { step: Kmh, width: Width }
@@ -55,42 +55,35 @@ pub fn search(trip: Trip, settings: Settings) -> (Outcome, Effort) {
   (:found(plan), state.effort)
 }
 
-// Returns false if no plan gets through. Each speed has a shortlist of its own, since heats at
-// different speeds can't be compared.
+// Returns false if no plan gets through.
 fn Search.drive(edit self, moves: [Move]) -> Bool {
-  lists = parallel.map(moves, move => shortlist(@convoy.ms, [@trial(move)], @width))
-  var picks = List<Pick>()
-  for move, list in lists {
-    for entry in list.entries { picks.push(Pick { plan: u32(entry.plan), move: u16(move) }) }
-  }
-
-  @count(moves, lists)
+  picks = @try_moves(moves)
   if picks.is_empty() { return false }
   @advance(moves, picks)
   true
 }
 
-// Every plan may drive past. Those that stop are all at rest, so they share one shortlist.
 fn Search.offer_stop(edit self, moves: [Move]) {
-  list = shortlist(@convoy.ms, parallel.map(moves, move => @trial(move)), @width)
-  var picks = List.filled_by(@convoy.ms.size, plan => Pick { plan: u32(plan), move: none })
-  for entry in list.entries {
-    picks.push(Pick { plan: u32(entry.plan), move: u16(entry.trial) })
-  }
-
-  @count(moves, [list])
-  @advance(moves, picks)
+  driving_past = List.filled_by(@convoy.ms.size, plan => Pick { plan: u32(plan), move: none })
+  @advance(moves, driving_past + @try_moves(moves))
 }
 
-fn Search.trial(self, move: Move) -> Trial { Trial { ms: move.ms, heats: @convoy.try_move(move) } }
-
-fn Search.count(edit self, moves: [Move], lists: [Shortlist]) {
+// Each move has a shortlist of its own, since heats at different speeds can't be compared.
+fn Search.try_moves(edit self, moves: [Move]) -> List<Pick> {
+  lists = parallel.map(moves, move => shortlist(@convoy.try_move(move), @width))
   @effort.lanes += @convoy.ms.size * moves.size * @conditions
-  if not lists.all(list => list.is_complete) { @effort.is_exhaustive = false }
+
+  var picks = List<Pick>()
+  for move, list in lists {
+    if not list.is_complete { @effort.is_exhaustive = false }
+    for plan in list.plans { picks.push(Pick { plan: u32(plan), move: u16(move) }) }
+  }
+
+  picks
 }
 
 fn Search.advance(edit self, moves: [Move], take picks: List<Pick>) {
-  @convoy = @convoy.advance(moves, picks)
+  @convoy = @convoy.advance(moves, edit picks)
   @steps.push(Step { actions: moves.map(move => move.action), picks })
 }
 

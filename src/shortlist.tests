@@ -1,47 +1,43 @@
-// A heat of none is a plan that didn't get through. Small numbers make for many ties.
-data Sample { ms: u8, first: u8?, second: u8? }
-
-fn heat_of(heat: u8?) -> F32 {
-  if heat is some(celsius) { F32(celsius) } else { F32.infinity() }
-}
-
-test "the quickest and the coolest are kept, and nothing that failed" (
-  samples: List<Sample>,
-  size: u8,
-) {
-  width = Width(2 + size % 8)
-  ms = samples.map(sample => Int(sample.ms))
-  trials = [
-    Trial { ms: 0, heats: samples.map(sample => heat_of(sample.first)) },
-    Trial { ms: 7, heats: samples.map(sample => heat_of(sample.second)) },
-  ]
-
-  var passed = List<Entry>()
-  for plan, sample in samples {
-    if sample.first is some(heat) {
-      passed.push(Entry { trial: 0, plan, ms: sample.ms, heat: F32(heat) })
-    }
-
-    if sample.second is some(heat) {
-      passed.push(Entry { trial: 1, plan, ms: Int(sample.ms) + 7, heat: F32(heat) })
-    }
+// What two gauges read for each plan, or none for a plan that didn't get through.
+fn trial_of(plans: [(u8, u8)?]) -> Trial {
+  var heats = List.filled(2 * plans.size.ceil_div(lanes), [F32.infinity(); lanes])
+  for at, plan in plans {
+    (first, second) = plan else continue
+    heats[at / lanes * 2][at % lanes] = F32(first)
+    heats[at / lanes * 2 + 1][at % lanes] = F32(second)
   }
 
-  kept = shortlist(ms, trials, width)
-  expect kept.entries.size <= width
-  expect kept.entries.all(entry => passed.has(entry))
-  expect kept.is_complete == passed.all(entry => kept.entries.has(entry))
-  expect kept.entries.map(entry => entry.ms).min() == passed.map(entry => entry.ms).min()
-  expect kept.entries.min_by(entry => entry.heat)?.heat == passed.min_by(entry => entry.heat)?.heat
+  Trial { gauges: 2, heats }
 }
 
-test "a plan that's both slower and hotter is dropped" {
-  trial = Trial { ms: 0, heats: [100.0, 110.0, 111.0, 150.0, 190.0] }
-  kept = shortlist([50, 45, 40, 42, 10], [trial], 4)
-  expect kept.entries.map(entry => entry.plan) == [0, 2, 4]
+test "the quickest and each gauge's coolest are kept, and nothing that failed" (
+  some_plans: List<(u8, u8)?>,
+  more_plans: [(u8, u8)?; 20],
+  size: u8,
+) {
+  plans = some_plans + more_plans
+  width = Width(2 + size % 32)
+  passed = List.filled_by(plans.size, at => at).filter(at => plans[at] is not none)
+  list = shortlist(trial_of(plans), width)
+
+  expect list.plans.size <= 2 * (width + 2)
+  expect list.plans == passed.filter(at => list.plans.has(at))
+  expect list.is_complete == (list.plans == passed)
+  if passed.size <= width { expect list.is_complete }
+  expect list.plans.first() == passed.first()
+
+  all = plans.filter_map(plan => plan)
+  kept = list.plans.filter_map(at => plans[at])
+  expect kept.map(heats => heats.0).min() == all.map(heats => heats.0).min()
+  expect kept.map(heats => heats.1).min() == all.map(heats => heats.1).min()
+}
+
+test "a slower plan is kept only if it's a step cooler on some gauge" {
+  plans: List<(u8, u8)?> = [(200, 100), (190, 100), (140, 120), (210, 60), (150, 90), (100, 20)]
+  expect shortlist(trial_of(plans), 4).plans == [0, 2, 3, 5]
 }
 
 test "plans that are all equally hot come down to the quickest" {
-  kept = shortlist([3, 1, 2], [Trial { ms: 0, heats: [90.0, 90.0, 90.0] }], 2)
-  expect kept.entries.map(entry => entry.plan) == [1]
+  plans: List<(u8, u8)?> = [none, (90, 90), (90, 90), (90, 90)]
+  expect shortlist(trial_of(plans), 2).plans == [1]
 }

@@ -71,6 +71,7 @@ pub fn Truck.with_loads(take self, list: Str) -> Truck? {
     axles.push(Axle { ..axle, load_kg: try Kilograms.of(try loads[at].trim().to_int()) })
   }
 
+  // allow(slow-guard): this runs once.
   Truck { ..self, axles }
 }
 
