@@ -1,0 +1,23 @@
+#!/bin/sh
+# Plans far more road than a night's drive: 10,000 km of hills, in 2,000 stretches and 100,000
+# grades, with 1,000 pullouts.
+set -eu
+
+awk 'BEGIN {
+  split("4 3 -5 -6 -5 0", slope, " ")
+  printf "{\"name\": \"Long\", \"air_c\": 15, \"start_c\": 40, \"stretches\": ["
+  for (s = 0; s < 2000; s++) {
+    printf "%s{\"name\": \"hill %d\", \"min_kmh\": 30, \"max_kmh\": %d, \"grades\": [", s ? "," : "", s, 60 + 20 * (s % 7 % 3)
+    for (g = 0; g < 50; g++)
+      printf "%s{\"meters\": 100, \"percent\": %.1f}", g ? "," : "", slope[s % 6 + 1] + (s * 7 + g * 13) % 41 / 10 - 2
+    printf "]%s}", s % 2 ? ", \"pullout\": {\"name\": \"turnout\", \"max_minutes\": 45}" : ""
+  }
+  print "]}"
+}' > route.json
+
+timeout 120 "$PROGRAM" "$(dirname "$0")/../examples/truck.json" route.json > sheet
+grep -q '^Route  *10000.0 km' sheet
+
+# Each stretch is listed, and so are five thinnest places. All have the 15 degrees to spare.
+[ "$(grep -c ' hill [0-9]' sheet)" = 2005 ]
+awk '/ hill [0-9]| STOP / && $NF < 15 { print; exit 1 }' sheet
