@@ -129,7 +129,7 @@ fn all_plans(trip: Trip, step: Int) -> List<List<Leg>> {
 pub fn best_seconds(trip: Trip, step: Int, spare: F64) -> F64? {
   legs = try all_plans(trip, step)
     .sorted_by(legs => seconds(trip, legs))
-    .first_where(legs => least_margin(trip, legs, 4) > trip.truck.margin_c + spare)
+    .first_where(legs => least_margin(trip, legs, 12) > trip.truck.margin_c + spare)
   seconds(trip, legs)
 }
 
