@@ -13,3 +13,16 @@
 5. If no plan passes, I'm not given one.
 6. No tested plan that passes is quicker than the one on the sheet.
 7. The sheet never makes the brakes look cooler, or a margin wider, than was worked out.
+
+## Other rules
+- Axles share the braking in proportion to load times grip. Brakes don't fade below the limit.
+- Brakes lose heat in proportion to how much warmer they are than the air, whose temperature is the same all along the route.
+- A stop absorbs the truck's energy of motion, 5% more for its turning parts, and the height that it loses while stopping. Pulling in at a pullout heats the brakes as much as an emergency stop, and slowing for a stretch as much as that part of one.
+- Drag is reckoned in thin air, at 0.9 kg/m³.
+- Changing speed takes no time, and the truck is taken to hold its speed uphill. So times are a little short, and a slow climb should be given a low `max_kmh`.
+- At each speed, the gear that spares the brakes most is used. Where that makes no difference, it's the tallest.
+- The search errs hot by about 0.001 °C a stretch, so it may pass over a plan that only just has the margin.
+- Of equally quick plans that reach the end, the one that ends coolest is chosen.
+- A pullout at the end of the route is never used.
+- The sheet lists up to five thinnest places, and at most one from each stretch. Temperatures are rounded up to whole degrees, and margins down.
+- The number of axles, gears, conditions, stretches and grades isn't limited. Each figure has a wide range, such as speeds up to 300 km/h, temperatures from -100 to 1,000 °C and stops of up to a day, and an error gives the range.
