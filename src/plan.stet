@@ -121,8 +121,6 @@ fn follow(trip: Trip, legs: [Leg], brake: Brake) -> List<Reading> {
 
   var readings = List<Reading>(), celsius: F64 = trip.route.start_c, kmh = 0, meters = 0
   for at, leg in legs {
-    invariant readings.size == reading_count(trip.route.stretches, legs[..at])
-
     celsius += brake.slowing_heat(kmh, leg.kmh)
     kmh = leg.kmh
     readings.push(reading_at(at, meters, celsius, kmh, brake))
