@@ -52,7 +52,7 @@ The sheet is only as good as your numbers and a simple heat model, which hasn't 
 - Each speed is one that the stretch and the gear allow.
 - Every axle, in every condition, has as many temperature readings as the grades and stops call for. All are under the limit, and all leave more than the margin after an emergency stop.
 
-**Proved.** The sheet's rounding never lowers a temperature or widens a margin.
+**Proved.** Rounding to whole degrees never lowers a temperature or widens a margin. That the sheet rounds the right figures is only tested.
 
 **Only tested.**
 - Working out the readings, and that nothing between two readings is hotter. They're compared with sums done by hand, and with a separate model that takes small steps of time.
