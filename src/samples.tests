@@ -1,4 +1,5 @@
 // Inputs that the tests share.
+import random
 import ./physics { Trip }
 import ./route { Grade, Pullout, Route, Stretch }
 import ./truck { Axle, Condition, Gear, Truck }
@@ -57,3 +58,44 @@ pub fn simple_trip() -> Trip {
 }
 
 pub fn is_close(a: F64, b: F64) -> Bool { (a - b).abs() < 1e-6 }
+
+// A trip over several hills. Its brakes fill less or more than a row of lanes, some of its grades
+// are the same length, and its round numbers make many plans tie in time or in heat.
+pub fn hilly_trip(seed: u64) -> Trip {
+  var trip = example_trip(), rng = random.new(seed)
+  trip.truck.limit_c = F64(rng.between(170, 330))
+  trip.truck.conditions = List.filled_by(
+    if rng.chance(0.3) { rng.between(4, 14) } else { 2 },
+    at => {
+      Condition {
+        name: "condition {at}",
+        engine_percent: F64(rng.between(0, 10) * 10),
+        cooling_percent: if rng.chance(0.1) { 1000.0 } else { F64(rng.between(0, 8) * 25) },
+        capacity_percent: F64(rng.between(8, 12) * 10),
+        grip_percent: Map.of_pairs([("steer", F64(rng.between(0, 6) * 20))]),
+      }
+    },
+  )
+
+  trip.truck.axles.truncate(rng.between(2, 5))
+  trip.route.stretches = List.filled_by(rng.between(1, 7), at => {
+    min_kmh = rng.between(3, 11) * 5
+    slope = rng.between(-8, 3)
+    Stretch {
+      name: "stretch {at}",
+      min_kmh,
+      max_kmh: min_kmh + rng.between(0, 35),
+      grades: List.filled_by(rng.between(1, 4), _ => Grade {
+        meters: if rng.chance(0.7) { 1000 } else { rng.between(1, 2000) },
+        percent: F64(slope + rng.between(-2, 2)),
+      }),
+      pullout: if rng.chance(0.6) {
+        Pullout { name: "pullout {at}", max_minutes: rng.between(0, 8) }
+      } else {
+        none
+      },
+    }
+  })
+
+  trip
+}

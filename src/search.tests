@@ -1,5 +1,6 @@
 import ./model
-import ./samples { example_trip, simple_trip }
+import ./plain
+import ./samples { example_trip, hilly_trip, simple_trip }
 
 const usual = Settings { step: 5, width: 256 }
 
@@ -100,4 +101,22 @@ test "the example's plan is safe all the way" {
   trip = example_trip()
   plan = found(trip, Settings { step: 5, width: 32 }) else panic("the example has a plan")
   expect model.least_margin(trip, plan.legs, 50) > trip.truck.margin_c
+}
+
+fn expect_plain_answer(trip: Trip, settings: Settings) {
+  (outcome, effort) = search(trip, settings)
+  answer: plain.Outcome = match outcome {
+    :found(plan) => :found(plan.legs)
+    :blocked(obstacle) => :blocked(obstacle)
+  }
+
+  expect (answer, effort) == plain.search(trip, settings)
+}
+
+test "the search gives the plain version's answer" (seed: u64, width: u8, step: u8) {
+  expect_plain_answer(hilly_trip(seed), Settings { step: 2 + step % 9, width: 2 + width % 40 })
+}
+
+test "the example gets the plain version's answer" {
+  expect_plain_answer(example_trip(), Settings { step: 5, width: each(2, 64) })
 }

@@ -1,0 +1,313 @@
+// The planner written plainly, one number at a time. The program has to give exactly its answers,
+// down to the last bit, so the order of each sum here matters. It shares only types with the
+// program.
+import ./margins { Spot, Summary }
+import ./physics { Trip }
+import ./plan { Leg, Reading }
+import ./route { Grade, Minutes, Stretch }
+import ./search { Effort, Obstacle, Settings }
+import ./truck { Gear, Kmh }
+
+const allowance_c = 0.001
+
+data Brake {
+  engine: F64,
+  c_per_joule: F64,
+  parked_rate: F64,
+  extra_rate_per_kmh: F64,
+  stop_c_per_kmh2: F64,
+}
+
+data Effect { keep: F64, gain: F64 }
+
+fn drop(grade: Grade) -> F64 { -grade.percent / grade.percent.hypot(100.0) }
+
+fn mass(trip: Trip) -> F64 { F64(trip.truck.axles.sum(axle => axle.load_kg)) }
+
+fn brakes(trip: Trip) -> List<Brake> {
+  var steepest = 0.0
+  for stretch in trip.route.stretches {
+    for grade in stretch.grades { steepest = max(steepest, drop(grade)) }
+  }
+
+  downhill = 9.81 * steepest / trip.truck.emergency_m_per_s2
+  stop_joules = 0.5 * mass(trip) * (1.05 + downhill) / (3.6 * 3.6)
+  trip.truck.conditions.flat_map(state => trip.truck.axles.map(own => {
+    var all_effort = 0.0
+    for other in trip.truck.axles { all_effort += F64(other.load_kg) * state.grip(other) }
+    share = F64(own.load_kg) * state.grip(own) / all_effort
+    joules_per_c = own.capacity_kj_per_c * 1000.0 * state.capacity_percent / 100.0
+    cooling = state.cooling_percent / 100.0 / joules_per_c
+    Brake {
+      engine: state.engine_percent / 100.0,
+      c_per_joule: share / joules_per_c,
+      parked_rate: own.parked_w_per_c * cooling,
+      extra_rate_per_kmh: own.extra_w_per_c_per_kmh * cooling,
+      stop_c_per_kmh2: stop_joules * share / joules_per_c,
+    }
+  }))
+}
+
+fn stop_heat(brake: Brake, kmh: Int) -> F64 { brake.stop_c_per_kmh2 * F64(kmh) * F64(kmh) }
+
+fn settle(trip: Trip, seconds: F64, rate: F64, c_per_second: F64) -> Effect {
+  decay = rate * seconds
+  lost = -(-decay).expm1()
+  still_there = if decay > 0.0 { lost / decay } else { 1.0 }
+  Effect { keep: 1.0 - lost, gain: lost * trip.route.air_c + c_per_second * seconds * still_there }
+}
+
+fn driving(trip: Trip, brake: Brake, grade: Grade, kmh: Kmh, gear: Gear) -> Effect {
+  speed = F64(kmh) / 3.6
+  rolling = trip.truck.rolling_percent / 100.0
+  pull = mass(trip) * 9.81 * (drop(grade) - rolling * (1.0 - drop(grade) * drop(grade)).sqrt())
+  drag = 0.5 * 0.9 * trip.truck.drag_area_m2 * speed * speed
+  along = F64(kmh - gear.low_kmh) / F64(gear.high_kmh - gear.low_kmh)
+  engine_watts = 1000.0 * (gear.low_kw + along * (gear.high_kw - gear.low_kw))
+  watts = max((pull - drag) * speed - brake.engine * engine_watts, 0.0)
+  rate = brake.parked_rate + brake.extra_rate_per_kmh * F64(kmh)
+  settle(trip, F64(grade.meters) / speed, rate, watts * brake.c_per_joule)
+}
+
+fn parked(trip: Trip, brake: Brake, minutes: Minutes) -> Effect {
+  settle(trip, F64(minutes) * 60.0, brake.parked_rate, 0.0)
+}
+
+// Takes a reading as each stretch begins, at the end of each grade, and at both ends of each stop.
+// Returns them for each axle of the first condition, then of the second, and so on.
+pub fn readings(trip: Trip, legs: [Leg]) -> List<List<Reading>> {
+  brakes(trip).map(brake => {
+    var trace = List<Reading>(), celsius: F64 = trip.route.start_c, kmh = 0, meters = 0
+    for at, leg in legs {
+      if leg.kmh < kmh { celsius += stop_heat(brake, kmh) - stop_heat(brake, leg.kmh) }
+      kmh = leg.kmh
+      trace.push(reading(brake, at, meters, celsius, kmh))
+      for grade in trip.route.stretches[at].grades {
+        effect = driving(trip, brake, grade, leg.kmh, trip.truck.gears[leg.gear])
+        celsius = effect.keep * celsius + effect.gain
+        meters += grade.meters
+        trace.push(reading(brake, at, meters, celsius, kmh))
+      }
+
+      if leg.stop_minutes > 0 {
+        celsius += stop_heat(brake, kmh)
+        kmh = 0
+        trace.push(reading(brake, at, meters, celsius, kmh))
+        effect = parked(trip, brake, leg.stop_minutes)
+        celsius = effect.keep * celsius + effect.gain
+        trace.push(reading(brake, at, meters, celsius, kmh))
+      }
+    }
+
+    trace
+  })
+}
+
+fn reading(brake: Brake, stretch: Size, meters: Int, celsius: F64, kmh: Int) -> Reading {
+  emergency_c = celsius + stop_heat(brake, kmh)
+  Reading { stretch, meters, is_parked: kmh == 0, brake_c: celsius, emergency_c }
+}
+
+// The worst of the readings in one stretch, or in the stop at its end.
+pub fn summary(trip: Trip, traces: [List<Reading>], stretch: Size, is_parked: Bool) -> Summary? {
+  var spots = List<Spot>(), ends = List<F64>()
+  for brake, trace in traces {
+    (condition, axle) = (brake / trip.truck.axles.size, brake % trip.truck.axles.size)
+    here = trace.filter(each => each.stretch == stretch and each.is_parked == is_parked)
+    for each in here { spots.push(Spot { condition, axle, reading: each }) }
+    ends.push((try here.last()).brake_c)
+  }
+
+  Summary {
+    thinnest: try spots.min_by(spot => -spot.reading.emergency_c),
+    peak_c: try spots.map(spot => spot.reading.brake_c).max(),
+    end_c: try ends.max(),
+  }
+}
+
+data Passage { stop_c_per_kmh2: F32, ceiling: F32, keep: F32, gain: F32 }
+
+// A wait has no leg.
+data Move { leg: Leg?, minutes: Minutes = 0, ms: Int, passages: List<Passage> }
+
+fn passage(trip: Trip, brake: Brake, kmh: Int, effects: [Effect]) -> Passage {
+  reserve = stop_heat(brake, kmh)
+  allowed = trip.truck.limit_c - trip.truck.margin_c - reserve - allowance_c
+  var ceiling = allowed, keep = 1.0, gain = 0.0
+  for effect in reverse effects {
+    start = if effect.keep > 0.0 {
+      (ceiling - effect.gain) / effect.keep
+    } else if effect.gain < ceiling {
+      F64.infinity()
+    } else {
+      -F64.infinity()
+    }
+
+    (ceiling, keep, gain) = (min(allowed, start), keep * effect.keep, keep * effect.gain + gain)
+  }
+
+  Passage {
+    stop_c_per_kmh2: F32(brake.stop_c_per_kmh2),
+    ceiling: F32(ceiling + reserve - allowance_c),
+    keep: F32(keep),
+    gain: F32(keep * -reserve + gain + reserve + allowance_c),
+  }
+}
+
+fn driving_moves(trip: Trip, all: [Brake], stretch: Stretch, step: Kmh) -> List<Move> {
+  gears = trip.truck.gears
+  var moves = List<Move>()
+  for kmh in stretch.min_kmh..=stretch.max_kmh {
+    extras = gears.map(gear => gear.high_kmh) + [stretch.min_kmh, stretch.max_kmh]
+    if kmh % step != 0 and not extras.has(kmh) { continue }
+
+    var best: Move? = none
+    for gear in List.filled_by(gears.size, at => at).sorted_by(at => -gears[at].high_kmh) {
+      if not (gears[gear].low_kmh <= kmh <= gears[gear].high_kmh) { continue }
+      passages = all.map(brake => {
+        effects = stretch.grades.map(grade => driving(trip, brake, grade, kmh, gears[gear]))
+        passage(trip, brake, kmh, effects)
+      })
+
+      if best is some(taller) and is_as_cool(taller.passages, passages) { continue }
+      ms = (stretch.grades.sum(grade => grade.meters) * 3600).ceil_div(kmh)
+      best = Move { leg: Leg { kmh, gear }, ms, passages }
+    }
+
+    if take best is some(move) { moves.push(move) }
+  }
+
+  moves
+}
+
+fn is_as_cool(these: [Passage], those: [Passage]) -> Bool {
+  for at, this in these {
+    if this.gain > those[at].gain or this.ceiling < those[at].ceiling { return false }
+  }
+
+  true
+}
+
+fn waiting_moves(trip: Trip, all: [Brake], max_minutes: Minutes) -> List<Move> {
+  List.filled_by(max_minutes, at => {
+    passages = all.map(brake => passage(trip, brake, 0, [parked(trip, brake, at + 1)]))
+    Move { leg: none, minutes: at + 1, ms: (at + 1) * 60_000, passages }
+  })
+}
+
+// An unfinished plan. It has a gauge for each brake, and last, one for whichever is hottest.
+data Draft { legs: List<Leg>, ms: Int, kmh: Int, gauges: List<F32> }
+
+fn gauges_after(draft: Draft, move: Move) -> List<F32>? {
+  kmh = move.leg?.kmh else 0
+  speedup = F32(max(kmh * kmh - draft.kmh * draft.kmh, 0))
+  var gauges = List<F32>(), hottest = -F32.infinity()
+  for brake, through in move.passages {
+    entry = draft.gauges[brake] + through.stop_c_per_kmh2 * speedup
+    if entry >= through.ceiling { return none }
+    gauges.push(through.keep * entry + through.gain)
+    hottest = max(hottest, gauges[brake])
+  }
+
+  gauges.push(hottest)
+  gauges
+}
+
+// Says which of the plans to keep, given their gauges. They come quickest first.
+pub fn shortlist(plans: [List<F32>], width: Int) -> List<Size> {
+  if plans.size <= width { return List.filled_by(plans.size, at => at) }
+
+  var lows = copy plans[0], highs = copy plans[0]
+  for heats in plans {
+    for gauge, heat in heats {
+      (lows[gauge], highs[gauge]) = (min(lows[gauge], heat), max(highs[gauge], heat))
+    }
+  }
+
+  var kept = List<Size>(), bars = List.filled(lows.size, F32.infinity())
+  for at, heats in plans {
+    var is_under = false
+    for gauge, heat in heats { is_under = is_under or heat < bars[gauge] }
+    if not is_under { continue }
+
+    kept.push(at)
+    for gauge, heat in heats {
+      step = (highs[gauge] - lows[gauge]) / F32(width)
+      floor = lows[gauge].nextafter(F32.infinity())
+      bars[gauge] = min(bars[gauge], min(heat, max(heat - step, floor)))
+    }
+  }
+
+  kept
+}
+
+fn try_moves(
+  trip: Trip,
+  drafts: [Draft],
+  moves: [Move],
+  width: Int,
+  edit effort: Effort,
+) -> List<Draft> {
+  effort.lanes += drafts.size * moves.size * trip.truck.conditions.size
+  var next = List<Draft>()
+  for move in moves {
+    var passed = List<Size>(), heats = List<List<F32>>()
+    for at, draft in drafts {
+      heats.push(gauges_after(draft, move) else continue)
+      passed.push(at)
+    }
+
+    kept = shortlist(heats, width)
+    if kept.size < passed.size { effort.is_exhaustive = false }
+    for at in kept {
+      draft = drafts[passed[at]]
+      var legs = copy draft.legs
+      if move.leg is some(leg) { legs.push(leg) }
+      legs[legs.size - 1].stop_minutes = move.minutes
+      next.push(Draft {
+        legs,
+        ms: draft.ms + move.ms,
+        kmh: move.leg?.kmh else 0,
+        gauges: heats[at],
+      })
+    }
+  }
+
+  next
+}
+
+pub type Outcome = found(List<Leg>) | blocked(Obstacle)
+
+pub fn search(trip: Trip, settings: Settings) -> (Outcome, Effort) {
+  all = brakes(trip)
+  gauges = List.filled(all.size + 1, F32(trip.route.start_c + allowance_c))
+  var drafts: List<Draft> = [Draft { legs: [], ms: 0, kmh: 0, gauges }], effort = Effort {}
+  for at, stretch in trip.route.stretches {
+    moves = driving_moves(trip, all, stretch, settings.step)
+    if moves.is_empty() { return (:blocked(:no_gear(at)), effort) }
+    next = try_moves(trip, drafts, moves, settings.width, edit effort)
+    if next.is_empty() {
+      coolest = drafts.min_by(draft => draft.gauges[all.size]) else panic("there's a plan")
+      return (:blocked(:too_hot(near_miss(trip, coolest.legs, moves))), effort)
+    }
+
+    drafts = next.sorted_by(draft => draft.ms)
+    if stretch.pullout is some(pullout) and at + 1 < trip.route.stretches.size {
+      waits = waiting_moves(trip, all, pullout.max_minutes)
+      drafts.append(try_moves(trip, drafts, waits, settings.width, edit effort))
+      drafts.sort_by(draft => draft.ms)
+    }
+  }
+
+  best = drafts.min_by(draft => (draft.ms, draft.gauges[all.size])) else panic("there's a plan")
+  (:found(best.legs), effort)
+}
+
+fn near_miss(trip: Trip, legs: [Leg], moves: [Move]) -> Spot {
+  spots = moves.map(move => {
+    traces = readings(trip, legs + [move.leg else panic("only driving can block a route")])
+    (summary(trip, traces, legs.size, false) else panic("each leg has readings")).thinnest
+  })
+
+  spots.min_by(spot => spot.reading.emergency_c) else panic("some move was tried")
+}
