@@ -1,7 +1,8 @@
 import random
 import ./moves { driving_moves, waiting_moves }
 import ./physics { Trip }
-import ./plan { Leg, drive }
+import ./plain
+import ./plan { Leg }
 import ./samples { example_trip }
 
 fn after_move(legs: [Leg], move: Move) -> List<Leg> {
@@ -17,12 +18,10 @@ fn after_move(legs: [Leg], move: Move) -> List<Leg> {
 // Drives the legs in the plain way. Returns what each gauge should read, and the least margin.
 fn plain_result(trip: Trip, legs: [Leg]) -> (List<F64>, F64) {
   var heats = List<F64>(), hottest = -F64.infinity(), margin = F64.infinity()
-  for axles in drive(trip, legs) {
-    for trace in axles {
-      heats.push(trace[trace.size - 1].emergency_c)
-      hottest = max(hottest, trace[trace.size - 1].emergency_c)
-      for reading in trace { margin = min(margin, reading.margin(trip.truck)) }
-    }
+  for trace in plain.readings(trip, legs) {
+    heats.push(trace[trace.size - 1].emergency_c)
+    hottest = max(hottest, trace[trace.size - 1].emergency_c)
+    for reading in trace { margin = min(margin, reading.margin(trip.truck)) }
   }
 
   (heats + [hottest], margin)
@@ -58,7 +57,7 @@ fn random_step(
       (expected, margin) = plain_result(trip, after_move(plans[at], move))
       if heat.is_finite() {
         expect margin > trip.truck.margin_c
-        for gauge, plain in expected { expect plain < F64(heats[gauge]) < plain + 0.02 }
+        for gauge, exact in expected { expect exact < F64(heats[gauge]) < exact + 0.02 }
       } else {
         expect heats.all(other => other == F32.infinity())
         expect margin < trip.truck.margin_c + 0.02

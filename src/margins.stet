@@ -1,5 +1,5 @@
 // Sums up a drive's readings: the worst of each stretch and stop, and the thinnest places of all.
-import ./plan { Reading }
+import ./plan { Reading, Trace }
 
 // A reading, and whose it is.
 pub data Spot { condition: Size, axle: Size, reading: Reading }
@@ -8,27 +8,22 @@ pub data Spot { condition: Size, axle: Size, reading: Reading }
 pub data Summary { thinnest: Spot, peak_c: F64, end_c: F64 }
 
 // Returns the summary of each stretch that was driven, or with `parked`, of the stop at its end.
-pub fn summaries(readings: [List<List<Reading>>], parked: Bool) -> Map<Size, Summary> {
+pub fn summaries(traces: [Trace], axles: Size, parked: Bool) -> Map<Size, Summary> {
   var by_stretch = Map<Size, Summary>()
-  for condition, axles in readings {
-    for axle, trace in axles {
-      for at, reading in trace {
-        if reading.is_parked != parked { continue }
+  for brake, trace in traces {
+    for tally in trace.tallies {
+      if tally.thinnest.is_parked != parked { continue }
 
-        spot = Spot { condition, axle, reading }
-        edit summary = by_stretch.get_or_insert(reading.stretch, Summary {
-          thinnest: spot,
-          peak_c: reading.brake_c,
-          end_c: -F64.infinity(),
-        })
+      spot = Spot { condition: brake / axles, axle: brake % axles, reading: tally.thinnest }
+      edit summary = by_stretch.get_or_insert(spot.reading.stretch, Summary {
+        thinnest: spot,
+        peak_c: tally.peak_c,
+        end_c: tally.end_c,
+      })
 
-        if reading.emergency_c > summary.thinnest.reading.emergency_c { summary.thinnest = spot }
-        summary.peak_c = max(summary.peak_c, reading.brake_c)
-        goes_on = trace.get(at + 1) is some(next)
-          and next.stretch == reading.stretch
-          and next.is_parked == parked
-        if not goes_on { summary.end_c = max(summary.end_c, reading.brake_c) }
-      }
+      if spot.reading.emergency_c > summary.thinnest.reading.emergency_c { summary.thinnest = spot }
+      summary.peak_c = max(summary.peak_c, tally.peak_c)
+      summary.end_c = max(summary.end_c, tally.end_c)
     }
   }
 

@@ -28,6 +28,7 @@ pub fn driving_moves(trip: Trip, brakes: [Brake], stretch: Stretch, step: Kmh) -
   gears = trip.truck.gears
   tallest_first = List.filled_by(gears.size, at => at).sorted_by(at => -gears[at].high_kmh)
 
+  slopes = trip.slopes(stretch)
   var moves = List<Move>()
   for speed in stretch.min_kmh..=stretch.max_kmh {
     kmh = Kmh(speed)
@@ -37,8 +38,9 @@ pub fn driving_moves(trip: Trip, brakes: [Brake], stretch: Stretch, step: Kmh) -
     var best: Move? = none
     for gear in tallest_first {
       if not (gears[gear].low_kmh <= kmh <= gears[gear].high_kmh) { continue }
+      pace = trip.pace(kmh, gears[gear])
       passages = brakes.map(brake => {
-        effects = stretch.grades.map(grade => brake.driving(grade, kmh, gears[gear]))
+        effects = slopes.map(slope => brake.driving(slope, pace, brake.cooling(kmh, slope.meters)))
         passage(trip, brake, kmh, effects)
       })
 

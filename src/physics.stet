@@ -1,7 +1,7 @@
 // How brakes heat and cool. Each axle's brakes are one lump of metal, which takes a share of the
 // braking work, and loses heat in proportion to how much warmer it is than the air.
-import ./route { Grade, Minutes, Route }
-import ./truck { Gear, Kmh, Truck }
+import ./route { Minutes, Route, Stretch }
+import ./truck { Axle, Condition, Gear, Kmh, Truck }
 
 const gravity = 9.81
 const air_kg_per_m3 = 0.9   // This is thin air, at about 3,000 m, so drag isn't overrated.
@@ -16,9 +16,6 @@ pub fn Effect.on(self, celsius: F64) -> F64 { @keep * celsius + @gain }
 
 // One axle's brakes, in one condition.
 pub type Brake {
-  mass_kg: F64,
-  rolling: F64,
-  drag_area_m2: F64,
   engine: F64,
   air_c: F64,
   // How far these brakes warm for each joule that the whole truck's brakes absorb.
@@ -30,12 +27,18 @@ pub type Brake {
   pub readonly stop_c_per_kmh2: F64,
 }
 
-pub fn Trip.brake(self, condition: Size, axle: Size) -> Brake {
-  require condition < @truck.conditions.size, axle < @truck.axles.size
+// Returns every axle's brakes in the first condition, then in the second, and so on.
+pub fn Trip.brakes(self) -> List<Brake> {
+  stop_joules_per_kmh2 = @stop_joules_per_kmh2()
+  var brakes = List<Brake>()
+  for state in @truck.conditions {
+    for own in @truck.axles { brakes.push(@brake_for(state, own, stop_joules_per_kmh2)) }
+  }
 
-  state = @truck.conditions[condition]
-  own = @truck.axles[axle]
+  brakes
+}
 
+fn Trip.brake_for(self, state: Condition, own: Axle, stop_joules_per_kmh2: F64) -> Brake {
   // Work is shared by load, so an axle that grips badly leaves more to the others.
   var all_effort = 0.0
   for other in @truck.axles { all_effort += F64(other.load_kg) * state.grip(other) }
@@ -44,26 +47,13 @@ pub fn Trip.brake(self, condition: Size, axle: Size) -> Brake {
   joules_per_c = own.capacity_kj_per_c * 1000.0 * state.capacity_percent / 100.0
   cooling = state.cooling_percent / 100.0 / joules_per_c
   Brake {
-    mass_kg: F64(@truck.mass_kg()),
-    rolling: @truck.rolling_percent / 100.0,
-    drag_area_m2: @truck.drag_area_m2,
     engine: state.engine_percent / 100.0,
     air_c: @route.air_c,
     c_per_joule: share / joules_per_c,
     parked_rate: own.parked_w_per_c * cooling,
     extra_rate_per_kmh: own.extra_w_per_c_per_kmh * cooling,
-    stop_c_per_kmh2: @stop_joules_per_kmh2() * share / joules_per_c,
+    stop_c_per_kmh2: stop_joules_per_kmh2 * share / joules_per_c,
   }
-}
-
-// Returns every axle's brakes in every condition.
-pub fn Trip.brakes(self) -> List<Brake> {
-  var brakes = List<Brake>()
-  for condition in 0..@truck.conditions.size {
-    for axle in 0..@truck.axles.size { brakes.push(@brake(condition, axle)) }
-  }
-
-  brakes
 }
 
 // In a stop, the brakes absorb the truck's motion, and the height that it loses meanwhile. The
@@ -86,31 +76,63 @@ pub fn Brake.slowing_heat(self, from_kmh: Int, to_kmh: Int) -> F64 {
   if to_kmh < from_kmh { @stop_heat(from_kmh) - @stop_heat(to_kmh) } else { 0.0 }
 }
 
-// The brakes hold back whatever the tires, the air and the engine don't.
-pub fn Brake.driving(self, grade: Grade, kmh: Kmh, gear: Gear) -> Effect {
+// A grade, and the force with which it pulls the truck on, less what the tires hold back.
+pub data Slope { meters: Int, pull: F64 }
+
+pub fn Trip.slopes(self, stretch: Stretch) -> List<Slope> {
+  weight = F64(@truck.mass_kg()) * gravity
+  rolling = @truck.rolling_percent / 100.0
+  stretch.grades.map(grade => {
+    drop = grade.drop()
+    Slope { meters: grade.meters, pull: weight * (drop - rolling * (1.0 - drop * drop).sqrt()) }
+  })
+}
+
+// What holds the truck back at one speed and in one gear. The speed is in meters a second.
+pub data Pace { speed: F64, drag: F64, engine_watts: F64 }
+
+pub fn Trip.pace(self, kmh: Kmh, gear: Gear) -> Pace {
   speed = F64(kmh) / 3.6
-  drop = grade.drop()
-  pull = @mass_kg * gravity * (drop - @rolling * (1.0 - drop * drop).sqrt())
-  drag = 0.5 * air_kg_per_m3 * @drag_area_m2 * speed * speed
-  watts = max((pull - drag) * speed - @engine * engine_watts(gear, kmh), 0.0)
+  along = F64(kmh - gear.low_kmh) / F64(gear.high_kmh - gear.low_kmh)
+  Pace {
+    speed,
+    drag: 0.5 * air_kg_per_m3 * @truck.drag_area_m2 * speed * speed,
+    engine_watts: 1000.0 * (gear.low_kw + along * (gear.high_kw - gear.low_kw)),
+  }
+}
+
+// How a brake loses heat over some time. It's slow to work out, but doesn't depend on the slope or
+// the gear, so one serves for a run of grades that are the same length.
+pub data Cooling {
+  seconds: F64,
+  keep: F64,
+  from_air: F64,
+  still_there: F64,  // the share of the heat that's added meanwhile which is left at the end
+}
+
+pub fn Brake.cooling(self, kmh: Kmh, meters: Int) -> Cooling {
   rate = @parked_rate + @extra_rate_per_kmh * F64(kmh)
-  @settle(F64(grade.meters) / speed, rate, watts * @c_per_joule)
+  @settle(F64(meters) / (F64(kmh) / 3.6), rate)
+}
+
+// The brakes hold back whatever the tires, the air and the engine don't.
+pub inline fn Brake.driving(self, slope: Slope, pace: Pace, cooling: Cooling) -> Effect {
+  excess = (slope.pull - pace.drag) * pace.speed - @engine * pace.engine_watts
+  watts = if excess > 0.0 { excess } else { 0.0 }
+  added = watts * @c_per_joule * cooling.seconds * cooling.still_there
+  Effect { keep: cooling.keep, gain: cooling.from_air + added }
 }
 
 pub fn Brake.parked(self, minutes: Minutes) -> Effect {
-  @settle(F64(minutes) * 60.0, @parked_rate, 0.0)
-}
-
-fn engine_watts(gear: Gear, kmh: Kmh) -> F64 {
-  along = F64(kmh - gear.low_kmh) / F64(gear.high_kmh - gear.low_kmh)
-  1000.0 * (gear.low_kw + along * (gear.high_kw - gear.low_kw))
+  cooling = @settle(F64(minutes) * 60.0, @parked_rate)
+  Effect { keep: cooling.keep, gain: cooling.from_air }
 }
 
 // Solves dT/dt = c_per_second - rate * (T - air) exactly. T moves only one way meanwhile, so a
 // grade's hottest point is at one of its ends.
-fn Brake.settle(self, seconds: F64, rate: F64, c_per_second: F64) -> Effect {
+fn Brake.settle(self, seconds: F64, rate: F64) -> Cooling {
   decay = rate * seconds
   lost = -(-decay).expm1()
   still_there = if decay > 0.0 { lost / decay } else { 1.0 }
-  Effect { keep: 1.0 - lost, gain: lost * @air_c + c_per_second * seconds * still_there }
+  Cooling { seconds, keep: 1.0 - lost, from_air: lost * @air_c, still_there }
 }

@@ -1,9 +1,13 @@
 import ./samples { example_trip, is_close, simple_trip }
 
-const hill = Grade { meters: 100, percent: -75.0 }
+fn Trip.brake(self, condition: Size, axle: Size) -> Brake {
+  @brakes()[condition * @truck.axles.size + axle]
+}
 
 fn after_hill(trip: Trip) -> F64 {
-  trip.brake(0, 0).driving(hill, 36, trip.truck.gears[0]).on(20.0)
+  hill = trip.slopes(trip.route.stretches[0])[0]
+  brake = trip.brake(0, 0)
+  brake.driving(hill, trip.pace(36, trip.truck.gears[0]), brake.cooling(36, 100)).on(20.0)
 }
 
 fn uncooled_trip() -> Trip {

@@ -1,6 +1,7 @@
 // What makes a plan fit to offer. The search only proposes legs. Here they're driven again, a grade
 // at a time and in the plainest way, and only `approve` can make them a Plan.
-import ./physics { Brake, Trip }
+import parallel
+import ./physics { Brake, Slope, Trip }
 import ./route { Minutes, Stretch }
 import ./truck { Kmh, Truck }
 
@@ -16,11 +17,26 @@ pub data Reading {
   emergency_c: F64,  // what an emergency stop here would bring it to
 }
 
-// `readings[condition][axle]` runs from the start of the route to its end.
+// The worst of one brake's readings in a stretch, or in the stop at its end.
+pub data Tally { thinnest: Reading, peak_c: F64, end_c: F64 }
+
+// How one brake stands at some point on the route. The speed is 0 for a truck at rest.
+pub data State { celsius: F64, kmh: Int, meters: Int }
+
+// One axle's way along the route, in one condition. Each reading is checked and tallied as it's
+// taken, so only proofs need the readings themselves.
+pub data Trace {
+  state: State,
+  tallies: List<Tally> = [],
+  is_safe: Bool = true,
+  readings: ProofOnly<List<Reading>> = proof_only([]),
+}
+
+// There's a trace for each axle in the first condition, then in the second, and so on.
 pub type Plan {
   pub readonly trip: Trip,
   pub readonly legs: List<Leg>,
-  pub readonly readings: List<List<List<Reading>>>,
+  pub readonly traces: List<Trace>,
 }
   claim @legs.size == @trip.route.stretches.size
 
@@ -39,27 +55,22 @@ pub type Plan {
   }
 
   // No condition, axle, grade or stop is left out.
-  claim @readings.size == @trip.truck.conditions.size
-  claim every axles in @readings { axles.size == @trip.truck.axles.size }
-  claim every axles in @readings {
-    every trace in axles { trace.size == reading_count(@trip.route.stretches, @legs) }
+  tested claim @traces.size == @trip.truck.conditions.size * @trip.truck.axles.size
+  tested claim every trace in @traces {
+    trace.readings.size == reading_count(@trip.route.stretches, @legs)
   }
 
   // An emergency stop always leaves more than the margin.
-  claim every axles in @readings {
-    every trace in axles {
-      every reading in trace {
-        @trip.truck.limit_c - reading.emergency_c > @trip.truck.margin_c
-      }
+  tested claim every trace in @traces {
+    every reading in trace.readings {
+      @trip.truck.limit_c - reading.emergency_c > @trip.truck.margin_c
     }
   }
 
   // The brakes never reach the limit, with or without that stop.
-  claim every axles in @readings {
-    every trace in axles {
-      every reading in trace {
-        reading.brake_c < @trip.truck.limit_c and reading.emergency_c < @trip.truck.limit_c
-      }
+  tested claim every trace in @traces {
+    every reading in trace.readings {
+      reading.brake_c < @trip.truck.limit_c and reading.emergency_c < @trip.truck.limit_c
     }
   }
 
@@ -81,12 +92,9 @@ pub fn approve(trip: Trip, legs: [Leg]) -> Plan? {
     if not leg.is_allowed(trip.truck, trip.route.stretches[at]) { return none }
   }
 
-  readings = drive(trip, legs)
-  if not readings.all(axles => axles.all(trace => trace.all(each => each.passes(trip.truck)))) {
-    return none
-  }
-
-  Plan { trip, legs: copy legs, readings }
+  traces = drive(trip, legs)
+  if not traces.all(trace => trace.is_safe) { return none }
+  Plan { trip, legs: copy legs, traces }
 }
 
 fn Leg.is_allowed(self, rig: Truck, stretch: Stretch) -> Bool {
@@ -103,49 +111,68 @@ fn Reading.passes(self, rig: Truck) -> Bool {
   @margin(rig) > rig.margin_c and @brake_c < rig.limit_c
 }
 
-// Returns the readings for each condition, and within that for each axle. The legs may cover just
-// the first part of the route.
-pub fn drive(trip: Trip, legs: [Leg]) -> List<List<List<Reading>>> {
+// Returns a trace for each of `trip.brakes()`. The legs may cover just the first part of the route.
+pub fn drive(trip: Trip, legs: [Leg]) -> List<Trace> {
   require legs.size <= trip.route.stretches.size
 
-  List.filled_by(trip.truck.conditions.size, condition => {
-    List.filled_by(trip.truck.axles.size, axle => follow(trip, legs, trip.brake(condition, axle)))
+  road = parallel.filled_by(legs.size, at => trip.slopes(trip.route.stretches[at]))
+  parallel.map(trip.brakes(), brake => {
+    var trace = Trace { state: State { celsius: trip.route.start_c, kmh: 0, meters: 0 } }
+    for at, leg in legs { trace.follow(trip, brake, at, road[at], leg) }
+    trace
   })
 }
 
-// Takes a reading as each stretch begins, at the end of each grade, and at both ends of each stop.
+// Takes a reading as the stretch begins, at the end of each grade, and at both ends of its stop.
 // No point between two readings is hotter than both.
-fn follow(trip: Trip, legs: [Leg], brake: Brake) -> List<Reading> {
-  require legs.size <= trip.route.stretches.size
-  claim result.size == reading_count(trip.route.stretches, legs)
+pub fn Trace.follow(edit self, trip: Trip, brake: Brake, stretch: Size, slopes: [Slope], leg: Leg) {
+  require slopes.size > 0
 
-  var readings = List<Reading>(), celsius: F64 = trip.route.start_c, kmh = 0, meters = 0
-  for at, leg in legs {
-    celsius += brake.slowing_heat(kmh, leg.kmh)
-    kmh = leg.kmh
-    readings.push(reading_at(at, meters, celsius, kmh, brake))
+  @state.celsius += brake.slowing_heat(@state.kmh, leg.kmh)
+  @state.kmh = leg.kmh
+  var tally = @start_tally(trip.truck, brake, stretch)
 
-    for grade in trip.route.stretches[at].grades {
-      celsius = brake.driving(grade, leg.kmh, trip.truck.gears[leg.gear]).on(celsius)
-      meters += grade.meters
-      readings.push(reading_at(at, meters, celsius, kmh, brake))
+  pace = trip.pace(leg.kmh, trip.truck.gears[leg.gear])
+  var meters = slopes[0].meters, cooling = brake.cooling(leg.kmh, meters)
+  for slope in slopes {
+    if slope.meters != meters {
+      (meters, cooling) = (slope.meters, brake.cooling(leg.kmh, slope.meters))
     }
 
-    if leg.stop_minutes > 0 {
-      celsius += brake.stop_heat(kmh)
-      kmh = 0
-      readings.push(reading_at(at, meters, celsius, kmh, brake))
-      celsius = brake.parked(leg.stop_minutes).on(celsius)
-      readings.push(reading_at(at, meters, celsius, kmh, brake))
-    }
+    @state.celsius = brake.driving(slope, pace, cooling).on(@state.celsius)
+    @state.meters += slope.meters
+    tally.add(@take_reading(trip.truck, brake, stretch))
   }
 
-  readings
+  @tallies.push(tally)
+  if leg.stop_minutes > 0 {
+    @state.celsius += brake.stop_heat(leg.kmh)
+    @state.kmh = 0
+    tally = @start_tally(trip.truck, brake, stretch)
+    @state.celsius = brake.parked(leg.stop_minutes).on(@state.celsius)
+    tally.add(@take_reading(trip.truck, brake, stretch))
+    @tallies.push(tally)
+  }
 }
 
-fn reading_at(stretch: Size, meters: Int, celsius: F64, kmh: Int, brake: Brake) -> Reading {
+inline fn Trace.take_reading(edit self, rig: Truck, brake: Brake, stretch: Size) -> Reading {
+  State { celsius, kmh, meters } = @state
   emergency_c = celsius + brake.stop_heat(kmh)
-  Reading { stretch, meters, is_parked: kmh == 0, brake_c: celsius, emergency_c }
+  reading = Reading { stretch, meters, is_parked: kmh == 0, brake_c: celsius, emergency_c }
+  if not reading.passes(rig) { @is_safe = false }
+  @readings = proof_only(@readings + [reading])
+  reading
+}
+
+fn Trace.start_tally(edit self, rig: Truck, brake: Brake, stretch: Size) -> Tally {
+  first = @take_reading(rig, brake, stretch)
+  Tally { thinnest: first, peak_c: first.brake_c, end_c: first.brake_c }
+}
+
+inline fn Tally.add(edit self, reading: Reading) {
+  if reading.emergency_c > @thinnest.emergency_c { @thinnest = reading }
+  if reading.brake_c > @peak_c { @peak_c = reading.brake_c }
+  @end_c = reading.brake_c
 }
 
 // Times are whole milliseconds, so that they add up the same in any order.

@@ -1,4 +1,7 @@
-import ./samples { is_close, simple_trip }
+import random
+import ./margins { summaries }
+import ./plain
+import ./samples { hilly_trip, is_close, simple_trip }
 import ./truck { Condition }
 
 const straight_on = Leg { kmh: 36, gear: 0 }
@@ -15,8 +18,39 @@ fn uncooled_trip(limit_c: truck.Celsius) -> Trip {
 
 fn is_approved(trip: Trip) -> Bool { approve(trip, [straight_on, straight_on]) is not none }
 
+// Returns the plain version's readings, having checked that `drive` sums up just those.
+fn readings_of(trip: Trip, legs: [Leg]) -> List<List<Reading>> {
+  readings = plain.readings(trip, legs)
+  traces = drive(trip, legs)
+  expect traces.map(trace => trace.is_safe) == readings.map(own => own.all(each => {
+    trip.truck.limit_c - each.emergency_c > trip.truck.margin_c
+      and each.brake_c < trip.truck.limit_c
+  }))
+
+  for parked in [false, true] {
+    by_stretch = summaries(traces, trip.truck.axles.size, parked)
+    for at in 0..legs.size {
+      expect by_stretch.get(at) == plain.summary(trip, readings, at, parked)
+    }
+  }
+
+  readings
+}
+
+test "a drive is summed up as its plain readings would be" (seed: u64) {
+  trip = hilly_trip(seed)
+  var rng = random.new(seed)
+  legs = trip.route.stretches.map(_ => {
+    gear = rng.below(trip.truck.gears.size)
+    kmh = rng.between(trip.truck.gears[gear].low_kmh, trip.truck.gears[gear].high_kmh)
+    Leg { kmh, gear, stop_minutes: rng.below(3) }
+  })
+
+  _ = readings_of(trip, legs)
+}
+
 test "heat is carried from one hill to the next, and pulling in adds to it" {
-  trace = drive(uncooled_trip(200.0), [stopping(1), straight_on])[0][0]
+  trace = readings_of(uncooled_trip(200.0), [stopping(1), straight_on])[0]
   expect trace.map(reading => (reading.stretch, reading.meters))
     == [(0, 0), (0, 100), (0, 100), (0, 100), (1, 100), (1, 200)]
   expect trace.map(reading => reading.brake_c.to_fixed(2))
@@ -27,7 +61,7 @@ test "heat is carried from one hill to the next, and pulling in adds to it" {
 }
 
 test "slowing for the next stretch warms the brakes" {
-  trace = drive(uncooled_trip(200.0), [straight_on, Leg { kmh: 18, gear: 0 }])[0][0]
+  trace = readings_of(uncooled_trip(200.0), [straight_on, Leg { kmh: 18, gear: 0 }])[0]
   expect is_close(trace[2].brake_c, 78.86 + 0.75 * 8.25)
 }
 
@@ -43,7 +77,7 @@ test "a plan needs room for an emergency stop, and the margin on top" {
 }
 
 test "touching the limit isn't staying under it" {
-  hottest = drive(uncooled_trip(200.0), [straight_on, straight_on])[0][0][3].emergency_c
+  hottest = readings_of(uncooled_trip(200.0), [straight_on, straight_on])[0][3].emergency_c
   expect not is_approved(uncooled_trip(hottest))
 }
 

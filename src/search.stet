@@ -4,8 +4,8 @@ import parallel
 import ./convoy { Convoy, Pick }
 import ./margins { Spot, summaries }
 import ./moves { Action, Move, driving_moves, waiting_moves }
-import ./physics { Trip }
-import ./plan { Leg, Plan, approve, drive }
+import ./physics { Brake, Trip }
+import ./plan { Leg, Plan, Trace, approve, drive }
 import ./route { Minutes }
 import ./shortlist { Width, shortlist }
 import ./truck { Kmh }
@@ -41,7 +41,7 @@ pub fn search(trip: Trip, settings: Settings) -> (Outcome, Effort) {
     moves = driving_moves(trip, brakes, stretch, settings.step)
     if moves.is_empty() { return (:blocked(:no_gear(at)), state.effort) }
     if not state.drive(moves) {
-      return (:blocked(:too_hot(state.near_miss(trip, moves))), state.effort)
+      return (:blocked(:too_hot(state.near_miss(trip, brakes, moves))), state.effort)
     }
 
     // There's nothing to cool down for at the end of the route.
@@ -88,11 +88,18 @@ fn Search.advance(edit self, moves: [Move], take picks: List<Pick>) {
 }
 
 // Drives the coolest plan so far through each move, and returns the thinnest place on the best.
-fn Search.near_miss(self, trip: Trip, moves: [Move]) -> Spot {
+fn Search.near_miss(self, trip: Trip, brakes: [Brake], moves: [Move]) -> Spot {
   legs = @legs_of(@convoy.coolest())
+  so_far = drive(trip, legs)
+  slopes = trip.slopes(trip.route.stretches[legs.size])
   spots = parallel.map(moves, move => {
     :drive(kmh, gear) = move.action else panic("only driving can block a route")
-    driven = summaries(drive(trip, legs + [Leg { kmh, gear }]), false)
+    var traces = so_far.map(trace => Trace { state: trace.state })
+    for at, edit trace in traces {
+      trace.follow(trip, brakes[at], legs.size, slopes, Leg { kmh, gear })
+    }
+
+    driven = summaries(traces, trip.truck.axles.size, false)
     (driven.get(legs.size) else panic("each leg has readings")).thinnest
   })
 

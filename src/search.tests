@@ -70,10 +70,8 @@ test "however narrow the search, its plan is safe all the way" (seed: u64, width
 
   // The model also agrees about how much margin there is.
   var least = F64.infinity()
-  for axles in plan.readings {
-    for trace in axles {
-      for reading in trace { least = min(least, reading.margin(trip.truck)) }
-    }
+  for trace in plan.traces {
+    for tally in trace.tallies { least = min(least, tally.thinnest.margin(trip.truck)) }
   }
 
   expect (least - margin).abs() < 1e-4

@@ -8,7 +8,7 @@ import ./search { Effort, Obstacle }
 const places_listed = 5
 
 pub fn planning_sheet(plan: Plan, effort: Effort) -> Text {
-  driven = summaries(plan.readings, false)
+  driven = summaries(plan.traces, plan.trip.truck.axles.size, false)
   stopped = plan.legs.sum(leg => leg.stop_minutes)
   stops = if stopped > 0 { "{stopped} min of it in pullouts" } else { "with no stops" }
   [
@@ -43,7 +43,7 @@ fn heading(trip: Trip) -> Text {
 }
 
 fn schedule(plan: Plan, driven: Map<Size, Summary>) -> Text {
-  parked = summaries(plan.readings, true)
+  parked = summaries(plan.traces, plan.trip.truck.axles.size, true)
   var rows: List<List<Text>> = [
     ["At km", "Stretch", "km/h", "Gear", "Takes", "Peak C", "End C", "Margin C"],
   ]
