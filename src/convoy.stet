@@ -1,11 +1,8 @@
 // Many unfinished plans, driven side by side. A lane is one history of speeds, gears and stops
 // under one brake condition, and carries each axle's heat from one move to the next.
-import ./moves { Move, Passage, allowance_c }
+import ./moves { Move, allowance_c }
+import ./rows { Row, lanes }
 import ./truck { Celsius }
-
-pub const lanes = 16
-
-pub type Row = [F32; lanes]
 
 // Plans are kept quickest first, in blocks of `lanes`. The last block may have spare lanes.
 pub type Convoy {
@@ -38,6 +35,18 @@ pub fn at_rest(brake_count: Size, start_c: Celsius) -> Convoy {
 
 inline fn squared_speed(move: Move) -> F32 { F32(move.kmh() * move.kmh()) }
 
+data Passage { stop_c_per_kmh2: F32, ceiling: F32, keep: F32, gain: F32 }
+
+inline fn passage_of(move: Move, brake: Size) -> Passage {
+  (row, k) = (move.passages[brake / lanes], brake % lanes)
+  Passage {
+    stop_c_per_kmh2: row.stop_c_per_kmh2[k],
+    ceiling: row.ceiling[k],
+    keep: row.keep[k],
+    gain: row.gain[k],
+  }
+}
+
 // Speeding up raises the heat at once, since a stop would now be a harder one.
 inline fn on_entry(passage: Passage, heat: F32, speedup: F32) -> F32 {
   heat + passage.stop_c_per_kmh2 * speedup
@@ -51,8 +60,7 @@ inline fn greater(a: F32, b: F32) -> F32 {
 
 // Drives every plan through the move.
 pub simd fn Convoy.try_move(self, move: Move) -> Trial {
-  require move.passages.size == @brake_count
-
+  passages = List.filled_by(@brake_count, brake => passage_of(move, brake))
   kmh2 = squared_speed(move)
   gauges = @brake_count + 1
   var heats = List<Row>()
@@ -68,7 +76,7 @@ pub simd fn Convoy.try_move(self, move: Move) -> Trial {
     }
 
     rows = @heat[block * @brake_count..][..@brake_count]
-    for brake, passage in move.passages {
+    for brake, passage in passages {
       var heat = rows[brake]
       for k in 0..lanes {
         entry = on_entry(passage, heat[k], speedup[k])
@@ -113,7 +121,8 @@ pub fn Convoy.advance(self, moves: [Move], edit picks: List<Pick>) -> Convoy {
     if pick.move is some(index) {
       move = moves[index]
       speedup = greater(squared_speed(move) - kmh2_before, 0.0)
-      for brake, passage in move.passages {
+      for brake in 0..@brake_count {
+        passage = passage_of(move, brake)
         after[brake][lane] = on_exit(passage, on_entry(passage, before[brake][from_lane], speedup))
       }
 

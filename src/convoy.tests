@@ -1,9 +1,8 @@
 import random
-import ./moves { driving_moves, waiting_moves }
 import ./physics { Trip }
 import ./plain
 import ./plan { Leg }
-import ./samples { example_trip }
+import ./samples { driving_moves, example_trip, waiting_moves }
 
 fn after_move(legs: [Leg], move: Move) -> List<Leg> {
   var longer = copy legs

@@ -3,9 +3,10 @@
 //
 // Here a brake's *heat* is the temperature that an emergency stop would bring it to. Slowing down
 // or pulling in only spends the room that was kept for that stop, so neither changes it.
-import ./physics { Brake, Effect, Trip }
+import ./physics { Brake, Cooling, Effect, Pace, Slope, Trip, braking_watts }
 import ./plan { driving_ms, waiting_ms }
 import ./route { Minutes, Pullout, Stretch }
+import ./rows { Lane, Row, brake_at, lanes, rows_for }
 import ./truck { Gear, Kmh }
 
 // The lanes work in F32, which rounds a move by less than 0.0005 degrees at up to 1,000. Erring
@@ -14,8 +15,9 @@ pub const allowance_c = 0.001
 
 pub type Action = drive(kmh: Kmh, gear: Size) | wait(minutes: Minutes)
 
-// What a move does to one brake. It gets through only if it enters with less heat than `ceiling`.
-pub data Passage { stop_c_per_kmh2: F32, ceiling: F32, keep: F32, gain: F32 }
+// What a move does to a row of brakes. Each gets through only if it enters with less heat than its
+// `ceiling`.
+pub data Passage { stop_c_per_kmh2: Row, ceiling: Row, keep: Row, gain: Row }
 
 pub data Move { action: Action, ms: Int, passages: List<Passage> }
 
@@ -23,36 +25,19 @@ pub fn Move.kmh(self) -> Int {
   if @action is :drive(kmh, _) { kmh } else { 0 }
 }
 
-// Returns a move for each speed that's to be tested, slowest first, in the best gear for it.
-pub fn driving_moves(trip: Trip, brakes: [Brake], stretch: Stretch, step: Kmh) -> List<Move> {
-  gears = trip.truck.gears
-  tallest_first = List.filled_by(gears.size, at => at).sorted_by(at => -gears[at].high_kmh)
-
-  slopes = trip.slopes(stretch)
-  var moves = List<Move>()
-  for speed in stretch.min_kmh..=stretch.max_kmh {
-    kmh = Kmh(speed)
-    if not is_tested(kmh, stretch, gears, step) { continue }
-
-    // Gears take the same time, so a lower one is chosen only where it spares the brakes.
-    var best: Move? = none
-    for gear in tallest_first {
-      if not (gears[gear].low_kmh <= kmh <= gears[gear].high_kmh) { continue }
-      pace = trip.pace(kmh, gears[gear])
-      passages = brakes.map(brake => {
-        effects = slopes.map(slope => brake.driving(slope, pace, brake.cooling(kmh, slope.meters)))
-        passage(trip, brake, kmh, effects)
-      })
-
-      if best is some(taller) and is_as_cool(taller.passages, passages) { continue }
-      best = Move { action: :drive(kmh, gear), ms: driving_ms(stretch, kmh), passages }
+// Returns each speed that's to be tested and that some gear runs at, slowest first.
+pub fn tested_speeds(stretch: Stretch, gears: [Gear], step: Kmh) -> List<Kmh> {
+  var speeds = List<Kmh>()
+  for kmh in stretch.min_kmh..=stretch.max_kmh {
+    if is_tested(kmh, stretch, gears, step) and gears.any(gear => runs_at(gear, kmh)) {
+      speeds.push(kmh)
     }
-
-    if take best is some(move) { moves.push(move) }
   }
 
-  moves
+  speeds
 }
+
+fn runs_at(gear: Gear, kmh: Kmh) -> Bool { gear.low_kmh <= kmh <= gear.high_kmh }
 
 // Besides the round numbers, the best speeds are often a stretch's own limits, or the top of a
 // gear, where the engine brakes hardest.
@@ -63,47 +48,186 @@ fn is_tested(kmh: Kmh, stretch: Stretch, gears: [Gear], step: Kmh) -> Bool {
     or gears.any(gear => gear.high_kmh == kmh)
 }
 
-// Returns a move for each whole number of minutes that the pullout allows.
-pub fn waiting_moves(trip: Trip, brakes: [Brake], pullout: Pullout) -> List<Move> {
-  List.filled_by(pullout.max_minutes, at => {
-    minutes = Minutes(at + 1)
-    Move {
-      action: :wait(minutes),
-      ms: waiting_ms(minutes),
-      passages: brakes.map(brake => passage(trip, brake, 0, [brake.parked(minutes)])),
-    }
-  })
+// Returns the move that drives the stretch at one of its tested speeds, in the best gear for that.
+pub fn driving_move(
+  trip: Trip,
+  brakes: [Brake],
+  stretch: Stretch,
+  slopes: [Slope],
+  kmh: Kmh,
+) -> Move {
+  gears = trip.truck.gears
+  var usable = List.filled_by(gears.size, at => at).filter(at => runs_at(gears[at], kmh))
+  usable.sort_by(at => -gears[at].high_kmh)
+  paces = usable.map(at => trip.pace(kmh, gears[at]))
+
+  // Gears take the same time, so a lower one is chosen only where it spares the brakes.
+  tried = if needs_brakes(brakes, slopes, paces[0]) { paces[..] } else { paces[..1] }
+  var choices = drive_through(trip, brakes, slopes, kmh, tried), best = 0
+  for at in 1..choices.size {
+    if not is_as_cool(choices[best], choices[at]) { best = at }
+  }
+
+  Move {
+    action: :drive(kmh, usable[best]),
+    ms: driving_ms(stretch, kmh),
+    passages: choices.swap_remove(best),
+  }
 }
 
-// Joins the effects into one, working back from the last to find the ceiling.
-fn passage(trip: Trip, brake: Brake, kmh: Int, effects: [Effect]) -> Passage {
-  reserve = brake.stop_heat(kmh)
-  allowed = trip.truck.limit_c - trip.truck.margin_c - reserve - allowance_c
-  var ceiling = allowed, whole = Effect { keep: 1.0, gain: 0.0 }
-  for effect in reverse effects {
-    ceiling = min(allowed, hottest_start(effect, ceiling))
-    whole = Effect { keep: whole.keep * effect.keep, gain: whole.on(effect.gain) }
+fn needs_brakes(brakes: [Brake], slopes: [Slope], pace: Pace) -> Bool {
+  weakest = brakes.min_by(brake => brake.engine) else panic("a truck has brakes")
+  slopes.any(slope => braking_watts(slope, pace, weakest.engine) > 0.0)
+}
+
+pub fn waiting_move(trip: Trip, brakes: [Brake], minutes: Minutes) -> Move {
+  passages = List.filled_by(rows_for(brakes.size), row => {
+    var rest = rest_of_nothing(trip, brakes, row, 0)
+    for k in 0..lanes {
+      rest.prepend(k, brakes[brake_at(row, k, brakes.size)].parked(minutes))
+    }
+
+    rest.passage()
+  })
+
+  Move { action: :wait(minutes), ms: waiting_ms(minutes), passages }
+}
+
+type WideRow = [F64; lanes]
+
+// The rest of a move from some point on, for a row of brakes. It's built up back from the end,
+// since how hot a brake may be at a point depends on what's still to come.
+data Rest {
+  stop_c_per_kmh2: WideRow,
+  reserve: WideRow,  // the room that an emergency stop needs
+  allowed: WideRow,
+  ceiling: WideRow,
+  keep: WideRow,
+  gain: WideRow,
+}
+
+fn rest_of_nothing(trip: Trip, brakes: [Brake], row: Size, kmh: Int) -> Rest {
+  var stop_c_per_kmh2 = [0.0; lanes], reserve = [0.0; lanes], allowed = [0.0; lanes]
+  for k in 0..lanes {
+    brake = brakes[brake_at(row, k, brakes.size)]
+    (stop_c_per_kmh2[k], reserve[k]) = (brake.stop_c_per_kmh2, brake.stop_heat(kmh))
+    allowed[k] = trip.truck.limit_c - trip.truck.margin_c - reserve[k] - allowance_c
   }
 
-  Passage {
-    stop_c_per_kmh2: F32(brake.stop_c_per_kmh2),
-    ceiling: F32(ceiling + reserve - allowance_c),
-    keep: F32(whole.keep),
-    gain: F32(whole.on(-reserve) + reserve + allowance_c),
+  Rest {
+    stop_c_per_kmh2,
+    reserve,
+    allowed,
+    ceiling: allowed,
+    keep: [1.0; lanes],
+    gain: [0.0; lanes],
   }
+}
+
+inline fn Rest.prepend(edit self, k: Lane, effect: Effect) {
+  start = hottest_start(effect, @ceiling[k])
+  @ceiling[k] = if start < @allowed[k] { start } else { @allowed[k] }
+  @gain[k] = @keep[k] * effect.gain + @gain[k]
+  @keep[k] *= effect.keep
 }
 
 // The temperature from which the effect would just reach `end`.
-fn hottest_start(effect: Effect, end: F64) -> F64 {
-  if effect.keep > 0.0 { return (end - effect.gain) / effect.keep }
-  if effect.gain < end { F64.infinity() } else { -F64.infinity() }
+inline fn hottest_start(effect: Effect, end: F64) -> F64 {
+  start = (end - effect.gain) / effect.keep
+  if_forgotten = if effect.gain < end { F64.infinity() } else { -F64.infinity() }
+  if effect.keep > 0.0 { start } else { if_forgotten }
+}
+
+inline fn Rest.passage(self) -> Passage {
+  zeros = [F32(0); lanes]
+  var passage = Passage { stop_c_per_kmh2: zeros, ceiling: zeros, keep: zeros, gain: zeros }
+  for k in 0..lanes {
+    passage.stop_c_per_kmh2[k] = F32(@stop_c_per_kmh2[k])
+    passage.ceiling[k] = F32(@ceiling[k] + @reserve[k] - allowance_c)
+    passage.keep[k] = F32(@keep[k])
+    passage.gain[k] = F32(@keep[k] * -@reserve[k] + @gain[k] + @reserve[k] + allowance_c)
+  }
+
+  passage
+}
+
+// Returns the passages for each pace. Paces at one speed share their cooling, which is the slow
+// part.
+simd fn drive_through(
+  trip: Trip,
+  brakes: [Brake],
+  slopes: [Slope],
+  kmh: Kmh,
+  paces: [Pace],
+) -> List<List<Passage>> {
+  var choices = List.filled(paces.size, List<Passage>())
+  for row in 0..rows_for(brakes.size) {
+    var engine = [0.0; lanes], c_per_joule = [0.0; lanes]
+    for k in 0..lanes {
+      brake = brakes[brake_at(row, k, brakes.size)]
+      (engine[k], c_per_joule[k]) = (brake.engine, brake.c_per_joule)
+    }
+
+    var rests = List.filled(paces.size, rest_of_nothing(trip, brakes, row, kmh))
+    var meters = 0
+    var seconds = 0.0
+    var keep = [0.0; lanes]
+    var from_air = [0.0; lanes]
+    var still_there = [0.0; lanes]
+    for slope in reverse slopes {
+      if slope.meters != meters {
+        meters = slope.meters
+        coolings = cooling_row(brakes, row, kmh, meters)
+        (seconds, keep, from_air, still_there) =
+          (coolings.seconds, coolings.keep, coolings.from_air, coolings.still_there)
+      }
+
+      for at, edit rest in rests {
+        pace = paces[at]
+        for k in 0..lanes {
+          cooling = Cooling {
+            seconds,
+            keep: keep[k],
+            from_air: from_air[k],
+            still_there: still_there[k],
+          }
+
+          rest.prepend(k, cooling.with_heat(braking_watts(slope, pace, engine[k]) * c_per_joule[k]))
+        }
+      }
+    }
+
+    for at, rest in rests { choices[at].push(rest.passage()) }
+  }
+
+  choices
+}
+
+data CoolingRow { seconds: F64, keep: WideRow, from_air: WideRow, still_there: WideRow }
+
+fn cooling_row(brakes: [Brake], row: Size, kmh: Kmh, meters: Int) -> CoolingRow {
+  zeros = [0.0; lanes]
+  var all = CoolingRow { seconds: 0.0, keep: zeros, from_air: zeros, still_there: zeros }
+  var cooling = brakes[row * lanes].cooling(kmh, meters)
+  for k in 0..lanes {
+    if 0 < k < brakes.size - row * lanes { cooling = brakes[row * lanes + k].cooling(kmh, meters) }
+    (all.keep[k], all.from_air[k], all.still_there[k]) =
+      (cooling.keep, cooling.from_air, cooling.still_there)
+  }
+
+  all.seconds = cooling.seconds
+  all
 }
 
 fn is_as_cool(these: [Passage], those: [Passage]) -> Bool {
   require these.size == those.size
 
-  for at, this in these {
-    if this.gain > those[at].gain or this.ceiling < those[at].ceiling { return false }
+  for row, this in these {
+    for k in 0..lanes {
+      if this.gain[k] > those[row].gain[k] or this.ceiling[k] < those[row].ceiling[k] {
+        return false
+      }
+    }
   }
 
   true

@@ -1,5 +1,5 @@
-import ./route { Grade }
-import ./samples { example_trip, simple_trip }
+import ./route { Grade, Pullout }
+import ./samples { driving_moves, waiting_moves, example_trip, simple_trip }
 
 fn actions(trip: Trip, stretch: Stretch, step: Kmh) -> List<Action> {
   driving_moves(trip, trip.brakes(), stretch, step).map(move => move.action)
@@ -38,7 +38,7 @@ test "the ceiling remembers a hot spot in the middle of a stretch" {
   through = driving_moves(trip, trip.brakes(), trip.route.stretches[0], 5)[0].passages[0]
 
   // The hill takes 10 s, and adds 58.57 degrees. The rest cools the brakes to the air's 20.
-  expect through.ceiling.to_fixed(1) == "142.6"
-  expect through.keep == 0.0
-  expect through.gain.to_fixed(2) == "28.25"
+  expect through.ceiling[0].to_fixed(1) == "142.6"
+  expect through.keep[0] == 0.0
+  expect through.gain[0].to_fixed(2) == "28.25"
 }

@@ -16,10 +16,10 @@ pub fn Effect.on(self, celsius: F64) -> F64 { @keep * celsius + @gain }
 
 // One axle's brakes, in one condition.
 pub type Brake {
-  engine: F64,
+  pub readonly engine: F64,
   air_c: F64,
   // How far these brakes warm for each joule that the whole truck's brakes absorb.
-  c_per_joule: F64,
+  pub readonly c_per_joule: F64,
   // The share of their excess heat that they lose each second.
   parked_rate: F64,
   extra_rate_per_kmh: F64,
@@ -115,17 +115,23 @@ pub fn Brake.cooling(self, kmh: Kmh, meters: Int) -> Cooling {
   @settle(F64(meters) / (F64(kmh) / 3.6), rate)
 }
 
-// The brakes hold back whatever the tires, the air and the engine don't.
+// The brakes hold back whatever the tires, the air and the engine don't. `engine` is the share of
+// its usual braking that the engine gives.
+pub inline fn braking_watts(slope: Slope, pace: Pace, engine: F64) -> F64 {
+  excess = (slope.pull - pace.drag) * pace.speed - engine * pace.engine_watts
+  if excess > 0.0 { excess } else { 0.0 }
+}
+
+pub inline fn Cooling.with_heat(self, c_per_second: F64) -> Effect {
+  Effect { keep: @keep, gain: @from_air + c_per_second * @seconds * @still_there }
+}
+
 pub inline fn Brake.driving(self, slope: Slope, pace: Pace, cooling: Cooling) -> Effect {
-  excess = (slope.pull - pace.drag) * pace.speed - @engine * pace.engine_watts
-  watts = if excess > 0.0 { excess } else { 0.0 }
-  added = watts * @c_per_joule * cooling.seconds * cooling.still_there
-  Effect { keep: cooling.keep, gain: cooling.from_air + added }
+  cooling.with_heat(braking_watts(slope, pace, @engine) * @c_per_joule)
 }
 
 pub fn Brake.parked(self, minutes: Minutes) -> Effect {
-  cooling = @settle(F64(minutes) * 60.0, @parked_rate)
-  Effect { keep: cooling.keep, gain: cooling.from_air }
+  @settle(F64(minutes) * 60.0, @parked_rate).with_heat(0.0)
 }
 
 // Solves dT/dt = c_per_second - rate * (T - air) exactly. T moves only one way meanwhile, so a

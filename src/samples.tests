@@ -1,8 +1,9 @@
 // Inputs that the tests share.
 import random
-import ./physics { Trip }
+import ./moves { Move, driving_move, tested_speeds, waiting_move }
+import ./physics { Brake, Trip }
 import ./route { Grade, Pullout, Route, Stretch }
-import ./truck { Axle, Condition, Gear, Truck }
+import ./truck { Axle, Condition, Gear, Kmh, Truck }
 
 pub const truck_json: [u8] = embed "../examples/truck.json"
 pub const route_json: [u8] = embed "../examples/route.json"
@@ -98,4 +99,13 @@ pub fn hilly_trip(seed: u64) -> Trip {
   })
 
   trip
+}
+
+pub fn driving_moves(trip: Trip, brakes: [Brake], stretch: Stretch, step: Kmh) -> List<Move> {
+  speeds = tested_speeds(stretch, trip.truck.gears, step)
+  speeds.map(kmh => driving_move(trip, brakes, stretch, trip.slopes(stretch), kmh))
+}
+
+pub fn waiting_moves(trip: Trip, brakes: [Brake], pullout: Pullout) -> List<Move> {
+  List.filled_by(pullout.max_minutes, less => waiting_move(trip, brakes, less + 1))
 }

@@ -3,7 +3,7 @@
 import parallel
 import ./convoy { Convoy, Pick }
 import ./margins { Spot, summaries }
-import ./moves { Action, Move, driving_moves, waiting_moves }
+import ./moves { Action, Move, driving_move, tested_speeds, waiting_move }
 import ./physics { Brake, Trip }
 import ./plan { Leg, Plan, Trace, approve, drive }
 import ./route { Minutes }
@@ -38,7 +38,9 @@ pub fn search(trip: Trip, settings: Settings) -> (Outcome, Effort) {
   }
 
   for at, stretch in trip.route.stretches {
-    moves = driving_moves(trip, brakes, stretch, settings.step)
+    slopes = trip.slopes(stretch)
+    speeds = tested_speeds(stretch, trip.truck.gears, settings.step)
+    moves = parallel.map(speeds, kmh => driving_move(trip, brakes, stretch, slopes, kmh))
     if moves.is_empty() { return (:blocked(:no_gear(at)), state.effort) }
     if not state.drive(moves) {
       return (:blocked(:too_hot(state.near_miss(trip, brakes, moves))), state.effort)
@@ -46,7 +48,9 @@ pub fn search(trip: Trip, settings: Settings) -> (Outcome, Effort) {
 
     // There's nothing to cool down for at the end of the route.
     if stretch.pullout is some(pullout) and at + 1 < trip.route.stretches.size {
-      state.offer_stop(waiting_moves(trip, brakes, pullout))
+      state.offer_stop(
+        List.filled_by(pullout.max_minutes, less => waiting_move(trip, brakes, less + 1))
+      )
     }
   }
 

@@ -2,7 +2,8 @@
 //
 // A slower plan is worth keeping if it leaves some brake cooler than any quicker one does. Every
 // brake gets a say, since the one that's hottest now needn't be the one that limits a later hill.
-import ./convoy { Row, Trial, lanes }
+import ./convoy { Trial }
+import ./rows { Row, lanes }
 
 pub type Width = Int where 2 <= it <= 1_000_000
 
