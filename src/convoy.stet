@@ -1,167 +1,189 @@
-// Many unfinished plans, driven side by side. A lane is one history of speeds, gears and stops
-// under one brake condition, and carries each axle's heat from one move to the next.
-import ./moves { Move, allowance_c }
-import ./rows { Row, lanes }
+// The unfinished plans that the search is following. A lane is one history of speeds, gears and
+// stops for one axle in one brake condition, and carries its heat from one move to the next.
+//
+// There can be hundreds of thousands of plans, but they come from far fewer *parents*. So a plan is
+// just a parent's number, in the *group* for the move that it made, and its heats are worked out
+// when they're wanted. Most never are, since the bounds on a *block* of plans show that none
+// matters.
+import ./history { History, Link }
+import ./moves { Move, allowance_c, no_move }
+import ./plan { Leg }
+import ./rows { Row, greater_row, greatest, lesser_row, row_of, rows_for }
 import ./truck { Celsius }
 
-// Plans are kept quickest first, in blocks of `lanes`. The last block may have spare lanes.
-pub type Convoy {
-  pub readonly ms: List<Int>,  // how long each plan has taken
-  brake_count: Size,
-  kmh2: List<Row>,  // a row for each block: the squares of the speeds
-  heat: List<Row>,  // `brake_count` rows for each block
+pub const block_size = 16
+
+pub data Parent { ms: Int, kmh2: F32 }
+
+// The parents that some groups share, quickest first. Each has a link and a few rows of heats.
+pub data Family { parents: List<Parent> = [], heats: List<Row> = [], links: List<Link> = [] }
+
+// The plans that made the same last move, quickest first.
+pub type Group {
+  pub readonly move: Move,
+  pub readonly parents: List<u32>,
+  // The least and greatest heats in each block, and after those, in the whole group.
+  lows: List<Row>,
+  highs: List<Row>,
+  family: Size = 0,
+  action: u32 = 0,
 }
 
-// The heats after one move, with `gauges` rows for each block: one for each brake, and last, one
-// for whichever is hottest. A plan that lost its margin on the way reads infinity on every gauge.
-pub data Trial { gauges: Size, heats: List<Row> }
+// Where a block begins.
+pub data Block { ms: Int, group: u32, number: u32 }
 
-pub fn Trial.blocks(self) -> Int { @heats.size / @gauges }
-
-pub fn Trial.rows(self, block: Int) -> [Row] { @heats[block * @gauges..][..@gauges] }
-
-// A plan to carry on with, and the move that it makes. With none, it drives past a pullout.
-pub data Pick { plan: u32, move: u16? }
+// Plans are in order of time. Those that tie are in the order of their groups.
+pub type Convoy {
+  pub readonly rows: Size,  // how many rows of heats a plan has
+  pub readonly size: Int = 0,
+  pub readonly groups: List<Group> = [],
+  families: List<Family> = [],
+  first_links: List<Size> = [],  // where each family's links are in the history
+  history: History = History.new(),
+}
 
 // The one plan that hasn't begun.
-pub fn at_rest(brake_count: Size, start_c: Celsius) -> Convoy {
-  Convoy {
-    ms: [0],
-    brake_count,
-    kmh2: [[F32(0); lanes]],
-    heat: List.filled(brake_count, [F32(start_c + allowance_c); lanes]),
+pub fn at_rest(brakes: Size, start_c: Celsius) -> Convoy {
+  rows = rows_for(brakes)
+  family = Family {
+    parents: [Parent { ms: 0, kmh2: 0.0 }],
+    heats: List.filled(rows, row_of(F32(start_c + allowance_c))),
   }
+
+  var convoy = Convoy { rows }
+  convoy.add(family, [Group(family, no_move(rows), [0])])
+  convoy.first_links = [0]
+  convoy
 }
 
-inline fn squared_speed(move: Move) -> F32 { F32(move.kmh() * move.kmh()) }
-
-data Passage { stop_c_per_kmh2: F32, ceiling: F32, keep: F32, gain: F32 }
-
-inline fn passage_of(move: Move, brake: Size) -> Passage {
-  (row, k) = (move.passages[brake / lanes], brake % lanes)
-  Passage {
-    stop_c_per_kmh2: row.stop_c_per_kmh2[k],
-    ceiling: row.ceiling[k],
-    keep: row.keep[k],
-    gain: row.gain[k],
-  }
-}
-
-// Speeding up raises the heat at once, since a stop would now be a harder one.
-inline fn on_entry(passage: Passage, heat: F32, speedup: F32) -> F32 {
-  heat + passage.stop_c_per_kmh2 * speedup
-}
-
-inline fn on_exit(passage: Passage, entry: F32) -> F32 { passage.keep * entry + passage.gain }
-
-inline fn greater(a: F32, b: F32) -> F32 {
-  if a > b { a } else { b }
-}
-
-// Drives every plan through the move.
-pub simd fn Convoy.try_move(self, move: Move) -> Trial {
-  passages = List.filled_by(@brake_count, brake => passage_of(move, brake))
-  kmh2 = squared_speed(move)
-  gauges = @brake_count + 1
-  var heats = List<Row>()
-  heats.reserve(@kmh2.size * gauges)
-  for block, kmh2_before in @kmh2 {
-    var speedup = [F32(0); lanes], hottest = [F32(0); lanes]
-    for k in 0..lanes { speedup[k] = greater(kmh2 - kmh2_before[k], 0.0) }
-
-    // Spare lanes count as having failed.
-    used = i32(min(@ms.size - block * lanes, lanes))
-    for k in 0..lanes {
-      hottest[k] = if i32(k) < used { -F32.infinity() } else { F32.infinity() }
-    }
-
-    rows = @heat[block * @brake_count..][..@brake_count]
-    for brake, passage in passages {
-      var heat = rows[brake]
-      for k in 0..lanes {
-        entry = on_entry(passage, heat[k], speedup[k])
-        heat[k] = if entry < passage.ceiling { on_exit(passage, entry) } else { F32.infinity() }
-        hottest[k] = greater(heat[k], hottest[k])
+pub simd fn Group.new(family: Family, take move: Move, take parents: List<u32>) -> Group {
+  rows = move.passages.size
+  blocks = parents.size.ceil_div(block_size)
+  var lows = List.filled((blocks + 1) * rows, row_of(0.0)), highs = copy lows
+  for row, passage in move.passages {
+    var lowest = row_of(F32.infinity()), highest = row_of(-F32.infinity())
+    for block in 0..blocks {
+      var low = row_of(F32.infinity()), high = row_of(-F32.infinity())
+      for parent in parents.chunk_up_to(block, block_size) {
+        speedup = move.speedup(family.parents[parent].kmh2)
+        entry = passage.on_entry(family.heats[Int(parent) * rows + row], speedup)
+        (low, high) = (lesser_row(low, entry), greater_row(high, entry))
       }
 
-      heats.push(heat)
+      (low, high) = (passage.on_exit(low), passage.on_exit(high))
+      (lows[block * rows + row], highs[block * rows + row]) = (low, high)
+      (lowest, highest) = (lesser_row(lowest, low), greater_row(highest, high))
     }
 
-    // One brake that loses its margin rules out the whole plan.
-    for edit heat in heats[block * gauges..] {
-      for k in 0..lanes {
-        heat[k] = if hottest[k] < F32.infinity() { heat[k] } else { F32.infinity() }
-      }
-    }
-
-    heats.push(hottest)
+    (lows[blocks * rows + row], highs[blocks * rows + row]) = (lowest, highest)
   }
 
-  Trial { gauges, heats }
+  Group { move, parents, lows, highs }
 }
 
-// Returns the picked plans, each after its move, and puts the picks in their new order.
-pub fn Convoy.advance(self, moves: [Move], edit picks: List<Pick>) -> Convoy {
-  picks.sort_by_int(pick => @ms_after(moves, pick))
-  blocks = picks.size.ceil_div(lanes)
-  var next = Convoy {
-    ms: picks.map(pick => @ms_after(moves, pick)),
-    brake_count: @brake_count,
-    kmh2: List.filled(blocks, [F32(0); lanes]),
-    heat: List.filled(blocks * @brake_count, [F32(0); lanes]),
+pub inline fn Group.blocks(self) -> Int { @parents.size.ceil_div(block_size) }
+
+// The plans in a block run from the first of these up to the second.
+pub inline fn Group.span(self, block: Int) -> (Int, Int) {
+  (block * block_size, min((block + 1) * block_size, @parents.size))
+}
+
+// No plan in the block is cooler than this in any lane. Block `blocks()` stands for all of them.
+pub inline fn Group.low(self, block: Int, rows: Size) -> [Row] { @lows[block * rows..][..rows] }
+
+pub inline fn Group.high(self, block: Int, rows: Size) -> [Row] { @highs[block * rows..][..rows] }
+
+// Adds plans that come from this convoy's, such as those that waited at a pullout.
+pub fn Convoy.add(edit self, take family: Family, take groups: List<Group>) {
+  for group in take groups {
+    @size += group.parents.size
+    action = @history.add_action(group.move.action)
+    @groups.push(Group { ..group, family: @families.size, action })
   }
 
-  for at, pick in picks {
-    (from_block, from_lane) = (Int(pick.plan) / lanes, Int(pick.plan) % lanes)
-    (block, lane) = (at / lanes, at % lanes)
-    before = @heat[from_block * @brake_count..][..@brake_count]
-    edit after = next.heat[block * @brake_count..][..@brake_count]
-    kmh2_before = @kmh2[from_block][from_lane]
+  @first_links.push(@history.add_links(family.links.take()))
+  @families.push(family)
+}
 
-    if pick.move is some(index) {
-      move = moves[index]
-      speedup = greater(squared_speed(move) - kmh2_before, 0.0)
-      for brake in 0..@brake_count {
-        passage = passage_of(move, brake)
-        after[brake][lane] = on_exit(passage, on_entry(passage, before[brake][from_lane], speedup))
-      }
+// Drops the plans, but keeps their history for those that came from them.
+pub fn Convoy.clear(edit self) {
+  @size = 0
+  @groups.clear()
+  @families.clear()
+  @first_links.clear()
+}
 
-      next.kmh2[block][lane] = squared_speed(move)
-    } else {
-      for brake, row in before { after[brake][lane] = row[from_lane] }
-      next.kmh2[block][lane] = kmh2_before
+pub inline fn Convoy.family_of(self, group: Group) -> read Family { @families[group.family] }
+
+pub inline fn Group.ms_of(self, family: Family, plan: Int) -> Int {
+  family.parents[@parents[plan]].ms + @move.ms
+}
+
+// Writes a plan's heats.
+pub inline fn Group.work_out(self, family: Family, plan: Int, edit heats: [Row]) {
+  rows = heats.size
+  parent = Int(@parents[plan])
+  speedup = @move.speedup(family.parents[parent].kmh2)
+  before = family.heats[parent * rows..][..rows]
+  for row, passage in @move.passages[..rows] {
+    heats[row] = passage.on_exit(passage.on_entry(before[row], speedup))
+  }
+}
+
+pub inline fn Convoy.link_of(self, group: Group, plan: Int) -> Link {
+  Link { before: u32(@first_links[group.family] + group.parents[plan]), action: group.action }
+}
+
+// Returns every group's blocks, in order of time.
+pub fn Convoy.blocks(self) -> List<Block> {
+  var blocks = List<Block>()
+  for at, group in @groups {
+    family = @family_of(group)
+    for number in 0..group.blocks() {
+      blocks.push(Block {
+        ms: group.ms_of(family, number * block_size),
+        group: u32(at),
+        number: u32(number),
+      })
     }
   }
 
-  next
-}
-
-fn Convoy.ms_after(self, moves: [Move], pick: Pick) -> Int {
-  @ms[pick.plan] + if pick.move is some(index) { moves[index].ms } else { 0 }
+  blocks.sort_by_int(block => block.ms)
+  blocks
 }
 
 // Returns the plan that has taken least time, and of several such, the coolest.
-pub fn Convoy.quickest(self) -> Size {
-  require @ms.size > 0
+pub fn Convoy.quickest(self) -> List<Leg> { @first_by((ms, hottest) => (ms, hottest)) }
 
-  var best: Size = 0
-  for plan, ms in @ms {
-    if ms < @ms[best] or (ms == @ms[best] and @hottest(plan) < @hottest(best)) { best = plan }
+// Returns the coolest plan, and of several such, the quickest.
+pub fn Convoy.coolest(self) -> List<Leg> { @first_by((ms, hottest) => (hottest, ms)) }
+
+// A key has to grow with both the time and the hottest brake's heat, so that a block's bounds can
+// rule it out.
+fn Convoy.first_by<K: Ordered + Plain>(self, key: fn(Int, F32) -> K) -> List<Leg> {
+  var best: (K, Link)? = none, heats = List.filled(@rows, row_of(0.0))
+  for group in @groups {
+    family = @family_of(group)
+    for block in 0..group.blocks() {
+      (start, end) = group.span(block)
+      bound = key(group.ms_of(family, start), hottest_of(group.low(block, @rows)))
+      if best is some((least, _)) and least <= bound { continue }
+
+      for plan in start..end {
+        group.work_out(family, plan, edit heats)
+        own = key(group.ms_of(family, plan), hottest_of(heats))
+        if best is some((least, _)) and least <= own { continue }
+        best = (own, @link_of(group, plan))
+      }
+    }
   }
 
-  best
+  (_, link) = best else panic("a convoy has a plan")
+  @history.legs_of(link)
 }
 
-pub fn Convoy.coolest(self) -> Size {
-  List.filled_by(@ms.size, plan => @hottest(plan)).find_min_by(heat => heat)
-    else panic("a convoy has a plan")
-}
-
-fn Convoy.hottest(self, plan: Size) -> F32 {
-  var hottest = -F32.infinity()
-  for row in @heat[plan / lanes * @brake_count..][..@brake_count] {
-    hottest = greater(row[plan % lanes], hottest)
-  }
-
-  hottest
+pub inline fn hottest_of(heats: [Row]) -> F32 {
+  var hottest = row_of(-F32.infinity())
+  for row in heats { hottest = greater_row(row, hottest) }
+  greatest(hottest)
 }

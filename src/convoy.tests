@@ -1,12 +1,14 @@
 import random
+import ./moves { Action }
 import ./physics { Trip }
 import ./plain
-import ./plan { Leg }
+import ./rows { brake_at, lanes }
 import ./samples { driving_moves, example_trip, waiting_moves }
+import ./shortlist { shortlists }
 
-fn after_move(legs: [Leg], move: Move) -> List<Leg> {
+fn after_move(legs: [Leg], action: Action) -> List<Leg> {
   var longer = copy legs
-  match move.action {
+  match action {
     :drive(kmh, gear) => longer.push(Leg { kmh, gear })
     :wait(minutes) => longer[legs.size - 1].stop_minutes = minutes
   }
@@ -14,70 +16,55 @@ fn after_move(legs: [Leg], move: Move) -> List<Leg> {
   longer
 }
 
-// Drives the legs in the plain way. Returns what each gauge should read, and the least margin.
+// Drives the legs in the plain way. Returns each brake's heat at the end, and the least margin.
 fn plain_result(trip: Trip, legs: [Leg]) -> (List<F64>, F64) {
-  var heats = List<F64>(), hottest = -F64.infinity(), margin = F64.infinity()
+  var heats = List<F64>(), margin = F64.infinity()
   for trace in plain.readings(trip, legs) {
     heats.push(trace[trace.size - 1].emergency_c)
-    hottest = max(hottest, trace[trace.size - 1].emergency_c)
     for reading in trace { margin = min(margin, reading.margin(trip.truck)) }
   }
 
-  (heats + [hottest], margin)
+  (heats, margin)
 }
 
-fn gauges_of(trial: Trial, plan: Size) -> List<F32> {
-  trial.rows(plan / lanes).map(row => row[plan % lanes])
+// Each plan's legs, and its heats.
+fn Convoy.plans(self) -> List<(List<Leg>, List<Row>)> {
+  @groups.flat_map(group => List.filled_by(group.parents.size, plan => {
+    var heats = List.filled(@rows, row_of(0.0))
+    group.work_out(@family_of(group), plan, edit heats)
+    (@history.legs_of(@link_of(group, plan)), heats)
+  }))
 }
 
-// Checks a few of the moves against the plain drive, for every plan. Then carries on with a random
-// few of the plans that pass.
-fn random_step(
-  trip: Trip,
-  moves: [Move],
-  edit convoy: Convoy,
-  edit plans: List<List<Leg>>,
-  edit rng: random.Rng,
-) {
-  var picks = List<Pick>()
-  for index, move in moves {
-    is_checked = rng.below(moves.size) < 2
-    trial = convoy.try_move(move)
-    for at in plans.size..plans.size.round_up(lanes) {
-      expect gauges_of(trial, at).all(heat => heat == F32.infinity())
-    }
+// Checks a few of the moves against the plain drive, for every plan. Then carries on with a few
+// plans from each. Returns false if there are none.
+fn random_step(trip: Trip, moves: [Move], edit convoy: Convoy, edit rng: random.Rng) -> Bool {
+  chosen = rng.sample(moves, 2)
+  tried = convoy.plans().flat_map(((legs, _)) => chosen.map(move => after_move(legs, move.action)))
 
-    for at in 0..plans.size {
-      heats = gauges_of(trial, at)
-      heat = heats[0]
-      if heat.is_finite() { picks.push(Pick { plan: u32(at), move: u16(index) }) }
-      if not is_checked { continue }
-
-      (expected, margin) = plain_result(trip, after_move(plans[at], move))
-      if heat.is_finite() {
-        expect margin > trip.truck.margin_c
-        for gauge, exact in expected { expect exact < F64(heats[gauge]) < exact + 0.02 }
-      } else {
-        expect heats.all(other => other == F32.infinity())
-        expect margin < trip.truck.margin_c + 0.02
+  var wide = copy convoy
+  all = shortlists(convoy, convoy.blocks(), chosen, 1000)
+  wide.clear()
+  wide.add(all.family, all.groups)
+  passed = wide.plans()
+  expect passed.all(((legs, _)) => tried.has(legs))
+  for legs in tried {
+    (expected, margin) = plain_result(trip, legs)
+    if passed.first_where(plan => plan.0 == legs) is some((_, heats)) {
+      expect margin > trip.truck.margin_c
+      for k in 0..lanes {
+        exact = expected[brake_at(0, k, expected.size)]
+        expect exact < F64(heats[0][k]) < exact + 0.02
       }
-    }
-  }
-
-  if moves[0].action is :wait(_) {
-    for at in 0..plans.size { picks.push(Pick { plan: u32(at), move: none }) }
-  }
-
-  picks = rng.sample(picks, min(picks.size, rng.between(1, 2 * lanes + 1)))
-  convoy = convoy.advance(moves, edit picks)
-  expect convoy.ms.is_sorted()
-  plans = picks.map(pick => {
-    if pick.move is some(index) {
-      after_move(plans[pick.plan], moves[index])
     } else {
-      plans[pick.plan]
+      expect margin < trip.truck.margin_c + 0.02
     }
-  })
+  }
+
+  few = shortlists(convoy, convoy.blocks(), chosen, rng.between(2, 12))
+  if moves[0].action is :drive(_, _) { convoy.clear() }
+  convoy.add(few.family, few.groups)
+  convoy.size > 0
 }
 
 test "each lane is a shade hotter than the plain drive, and never cooler" (seed: u64) {
@@ -86,11 +73,14 @@ test "each lane is a shade hotter than the plain drive, and never cooler" (seed:
   trip.truck.conditions = rng.sample(trip.truck.conditions, 2)
   brakes = trip.brakes()
 
-  var convoy = at_rest(brakes.size, trip.route.start_c), plans: List<List<Leg>> = [[]]
+  var convoy = at_rest(brakes.size, trip.route.start_c)
   for stretch in trip.route.stretches {
-    random_step(trip, driving_moves(trip, brakes, stretch, 20), edit convoy, edit plans, edit rng)
+    if not random_step(trip, driving_moves(trip, brakes, stretch, 20), edit convoy, edit rng) {
+      return
+    }
+
     if stretch.pullout is some(pullout) {
-      random_step(trip, waiting_moves(trip, brakes, pullout), edit convoy, edit plans, edit rng)
+      _ = random_step(trip, waiting_moves(trip, brakes, pullout), edit convoy, edit rng)
     }
   }
 }

@@ -6,7 +6,7 @@
 import ./physics { Brake, Cooling, Effect, Pace, Slope, Trip, braking_watts }
 import ./plan { driving_ms, waiting_ms }
 import ./route { Minutes, Pullout, Stretch }
-import ./rows { Lane, Row, brake_at, lanes, rows_for }
+import ./rows { Lane, Row, brake_at, greater, lanes, row_of, rows_for }
 import ./truck { Gear, Kmh }
 
 // The lanes work in F32, which rounds a move by less than 0.0005 degrees at up to 1,000. Erring
@@ -19,10 +19,34 @@ pub type Action = drive(kmh: Kmh, gear: Size) | wait(minutes: Minutes)
 // `ceiling`.
 pub data Passage { stop_c_per_kmh2: Row, ceiling: Row, keep: Row, gain: Row }
 
-pub data Move { action: Action, ms: Int, passages: List<Passage> }
+// Speeding up raises the heat at once, since a stop would now be a harder one.
+pub inline fn Passage.on_entry(self, heats: Row, speedup: F32) -> Row {
+  var entry = row_of(0.0)
+  for k in 0..lanes { entry[k] = heats[k] + @stop_c_per_kmh2[k] * speedup }
+  entry
+}
 
-pub fn Move.kmh(self) -> Int {
-  if @action is :drive(kmh, _) { kmh } else { 0 }
+pub inline fn Passage.on_exit(self, entry: Row) -> Row {
+  var exit = row_of(0.0)
+  for k in 0..lanes { exit[k] = @keep[k] * entry[k] + @gain[k] }
+  exit
+}
+
+// `kmh2` is the square of the speed.
+pub data Move { action: Action, ms: Int, kmh2: F32, passages: List<Passage> }
+
+pub inline fn Move.speedup(self, kmh2_before: F32) -> F32 { greater(@kmh2 - kmh2_before, 0.0) }
+
+// A move that any plan gets through, and that changes nothing.
+pub fn no_move(rows: Size) -> Move {
+  passage = Passage {
+    stop_c_per_kmh2: row_of(0.0),
+    ceiling: row_of(F32.infinity()),
+    keep: row_of(1.0),
+    gain: row_of(0.0),
+  }
+
+  Move { action: :wait(0), ms: 0, kmh2: 0.0, passages: List.filled(rows, passage) }
 }
 
 // Returns each speed that's to be tested and that some gear runs at, slowest first.
@@ -71,6 +95,7 @@ pub fn driving_move(
   Move {
     action: :drive(kmh, usable[best]),
     ms: driving_ms(stretch, kmh),
+    kmh2: F32(kmh * kmh),
     passages: choices.swap_remove(best),
   }
 }
@@ -90,7 +115,7 @@ pub fn waiting_move(trip: Trip, brakes: [Brake], minutes: Minutes) -> Move {
     rest.passage()
   })
 
-  Move { action: :wait(minutes), ms: waiting_ms(minutes), passages }
+  Move { action: :wait(minutes), ms: waiting_ms(minutes), kmh2: 0.0, passages }
 }
 
 type WideRow = [F64; lanes]
@@ -139,7 +164,7 @@ inline fn hottest_start(effect: Effect, end: F64) -> F64 {
 }
 
 inline fn Rest.passage(self) -> Passage {
-  zeros = [F32(0); lanes]
+  zeros = row_of(0.0)
   var passage = Passage { stop_c_per_kmh2: zeros, ceiling: zeros, keep: zeros, gain: zeros }
   for k in 0..lanes {
     passage.stop_c_per_kmh2[k] = F32(@stop_c_per_kmh2[k])

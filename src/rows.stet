@@ -11,3 +11,45 @@ pub fn rows_for(brakes: Size) -> Size { brakes.ceil_div(lanes) }
 
 // Says which of the brakes is in this lane.
 pub fn brake_at(row: Size, lane: Size, brakes: Size) -> Int { min(row * lanes + lane, brakes - 1) }
+
+pub inline fn row_of(value: F32) -> Row { [value; lanes] }
+
+// No heat is ever NaN, so these can be single instructions, which `min` and `max` can't.
+pub inline fn lesser(a: F32, b: F32) -> F32 {
+  if a < b { a } else { b }
+}
+
+pub inline fn greater(a: F32, b: F32) -> F32 {
+  if a > b { a } else { b }
+}
+
+pub inline fn lesser_row(a: Row, b: Row) -> Row {
+  var row = row_of(0.0)
+  for k in 0..lanes { row[k] = lesser(a[k], b[k]) }
+  row
+}
+
+pub inline fn greater_row(a: Row, b: Row) -> Row {
+  var row = row_of(0.0)
+  for k in 0..lanes { row[k] = greater(a[k], b[k]) }
+  row
+}
+
+pub inline fn greatest(row: Row) -> F32 {
+  var eight = [F32(0); 8], four = [F32(0); 4]
+  for k in 0..8 { eight[k] = greater(row[k], row[k + 8]) }
+  for k in 0..4 { four[k] = greater(eight[k], eight[k + 4]) }
+  greater(greater(four[0], four[2]), greater(four[1], four[3]))
+}
+
+// A mask that has a bit for every lane.
+pub const all_lanes: u16 = 0xffff
+
+pub inline fn lanes_below(row: Row, bars: Row) -> u16 {
+  var mask: u16 = 0
+  for k in 0..lanes {
+    mask |= if row[k] < bars[k] { u16(1) << k } else { 0 }
+  }
+
+  mask
+}

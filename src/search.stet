@@ -1,14 +1,18 @@
 // Looks for the quickest plan, a stretch at a time. Every plan so far tries every move, and a
 // shortlist of the results goes on to the next.
 import parallel
-import ./convoy { Convoy, Pick }
+import ./convoy { Convoy }
 import ./margins { Spot, summaries }
-import ./moves { Action, Move, driving_move, tested_speeds, waiting_move }
+import ./moves { Move, driving_move, tested_speeds, waiting_move }
 import ./physics { Brake, Trip }
 import ./plan { Leg, Plan, Trace, approve, drive }
-import ./route { Minutes }
-import ./shortlist { Width, shortlist }
+import ./shortlist { Shortlists, Width, shortlists }
 import ./truck { Kmh }
+
+// The moves at each step are split into this many batches, which run on separate cores. Moves in a
+// batch share much of their work, but unequal batches leave cores idle. It doesn't affect the
+// answer.
+const batches = 8
 
 pub data Settings { step: Kmh, width: Width }
 
@@ -20,84 +24,79 @@ pub type Outcome = found(Plan) | blocked(Obstacle)
 // Why no plan got through a stretch. The spot is where a cautious attempt at it was hottest.
 pub type Obstacle = no_gear(stretch: Size) | too_hot(Spot)
 
-// How each plan in the convoy came from one in the convoy before.
-data Step { actions: List<Action>, picks: List<Pick> }
-
-type Search { convoy: Convoy, steps: List<Step>, effort: Effort, width: Width, conditions: Size }
-
 pub fn search(trip: Trip, settings: Settings) -> (Outcome, Effort) {
-  claim if result.0 is :found(plan) { identical(plan.trip, trip) }
+  tested claim if result.0 is :found(plan) { identical(plan.trip, trip) }
 
   brakes = trip.brakes()
-  var state = Search {
-    convoy: convoy.at_rest(brakes.size, trip.route.start_c),
-    steps: [],
-    effort: Effort {},
-    width: settings.width,
-    conditions: trip.truck.conditions.size,
-  }
-
+  conditions = trip.truck.conditions.size
+  var followed = convoy.at_rest(brakes.size, trip.route.start_c), effort = Effort {}
   for at, stretch in trip.route.stretches {
-    slopes = trip.slopes(stretch)
     speeds = tested_speeds(stretch, trip.truck.gears, settings.step)
-    moves = parallel.map(speeds, kmh => driving_move(trip, brakes, stretch, slopes, kmh))
-    if moves.is_empty() { return (:blocked(:no_gear(at)), state.effort) }
-    if not state.drive(moves) {
-      return (:blocked(:too_hot(state.near_miss(trip, brakes, moves))), state.effort)
+    if speeds.is_empty() { return (:blocked(:no_gear(at)), effort) }
+
+    slopes = trip.slopes(stretch)
+    effort.lanes += followed.size * speeds.size * conditions
+    driven = try_moves(
+      followed,
+      speeds.size,
+      settings.width,
+      move => driving_move(trip, brakes, stretch, slopes, speeds[move]),
+    )
+    if driven.all(batch => batch.groups.is_empty()) {
+      return (:blocked(:too_hot(near_miss(trip, brakes, followed.coolest(), speeds))), effort)
     }
 
-    // There's nothing to cool down for at the end of the route.
+    followed.clear()
+    carry_on(edit followed, edit effort, driven)
+
+    // There's nothing to cool down for at the end of the route. Plans that drive past stay as they
+    // are.
     if stretch.pullout is some(pullout) and at + 1 < trip.route.stretches.size {
-      state.offer_stop(
-        List.filled_by(pullout.max_minutes, less => waiting_move(trip, brakes, less + 1))
+      effort.lanes += followed.size * pullout.max_minutes * conditions
+      waited = try_moves(
+        followed,
+        pullout.max_minutes,
+        settings.width,
+        move => waiting_move(trip, brakes, move + 1),
       )
+      carry_on(edit followed, edit effort, waited)
     }
   }
 
-  plan = approve(trip, state.legs_of(state.convoy.quickest()))
+  plan = approve(trip, followed.quickest())
     else panic("the lanes err on the hot side, so their plan is approved")
-  (:found(plan), state.effort)
+  (:found(plan), effort)
 }
 
-// Returns false if no plan gets through.
-fn Search.drive(edit self, moves: [Move]) -> Bool {
-  picks = @try_moves(moves)
-  if picks.is_empty() { return false }
-  @advance(moves, picks)
-  true
+inline fn try_moves(
+  followed: Convoy,
+  count: Size,
+  width: Width,
+  move: pure fn(Int) -> Move,
+) -> List<Shortlists> {
+  blocks = followed.blocks()
+  parts = min(batches, count)
+  parallel.filled_by(parts, part => {
+    (first, end) = (part * count / parts, (part + 1) * count / parts)
+    shortlists(followed, blocks, List.filled_by(end - first, at => move(first + at)), width)
+  })
 }
 
-fn Search.offer_stop(edit self, moves: [Move]) {
-  driving_past = List.filled_by(@convoy.ms.size, plan => Pick { plan: u32(plan), move: none })
-  @advance(moves, driving_past + @try_moves(moves))
-}
-
-// Each move has a shortlist of its own, since heats at different speeds can't be compared.
-fn Search.try_moves(edit self, moves: [Move]) -> List<Pick> {
-  lists = parallel.map(moves, move => shortlist(@convoy.try_move(move), @width))
-  @effort.lanes += @convoy.ms.size * moves.size * @conditions
-
-  var picks = List<Pick>()
-  for move, list in lists {
-    if not list.is_complete { @effort.is_exhaustive = false }
-    for plan in list.plans { picks.push(Pick { plan: u32(plan), move: u16(move) }) }
+fn carry_on(edit followed: Convoy, edit effort: Effort, take lists: List<Shortlists>) {
+  for batch in take lists {
+    if not batch.is_complete { effort.is_exhaustive = false }
+    followed.add(take batch.family, take batch.groups)
   }
-
-  picks
 }
 
-fn Search.advance(edit self, moves: [Move], take picks: List<Pick>) {
-  @convoy = @convoy.advance(moves, edit picks)
-  @steps.push(Step { actions: moves.map(move => move.action), picks })
-}
-
-// Drives the coolest plan so far through each move, and returns the thinnest place on the best.
-fn Search.near_miss(self, trip: Trip, brakes: [Brake], moves: [Move]) -> Spot {
-  legs = @legs_of(@convoy.coolest())
+// Drives on from the legs at each speed, and returns the thinnest place on the best attempt.
+fn near_miss(trip: Trip, brakes: [Brake], legs: [Leg], speeds: [Kmh]) -> Spot {
   so_far = drive(trip, legs)
-  slopes = trip.slopes(trip.route.stretches[legs.size])
-  spots = parallel.map(moves, move => {
-    :drive(kmh, gear) = move.action else panic("only driving can block a route")
+  stretch = trip.route.stretches[legs.size]
+  slopes = trip.slopes(stretch)
+  spots = parallel.map(speeds, speed => {
+    :drive(kmh, gear) =
+      driving_move(trip, brakes, stretch, slopes, speed).action else panic("that's a drive")
     var traces = so_far.map(trace => Trace { state: trace.state })
     for at, edit trace in traces {
       trace.follow(trip, brakes[at], legs.size, slopes, Leg { kmh, gear })
@@ -107,24 +106,5 @@ fn Search.near_miss(self, trip: Trip, brakes: [Brake], moves: [Move]) -> Spot {
     (driven.get(legs.size) else panic("each leg has readings")).thinnest
   })
 
-  spots.min_by(spot => spot.reading.emergency_c) else panic("some move was tried")
-}
-
-// Follows one plan of the convoy back to the start.
-fn Search.legs_of(self, plan: Size) -> List<Leg> {
-  var legs = List<Leg>(), at = plan, stop_minutes: Minutes = 0
-  for step in reverse @steps {
-    pick = step.picks[at]
-    at = pick.plan
-    match step.actions[pick.move else continue] {
-      :wait(minutes) => stop_minutes = minutes
-      :drive(kmh, gear) => {
-        legs.push(Leg { kmh, gear, stop_minutes })
-        stop_minutes = 0
-      }
-    }
-  }
-
-  legs.reverse()
-  legs
+  spots.min_by(spot => spot.reading.emergency_c) else panic("some speed was tried")
 }

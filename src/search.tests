@@ -1,6 +1,7 @@
 import ./model
 import ./plain
 import ./samples { example_trip, hilly_trip, simple_trip }
+import ./route
 
 const usual = Settings { step: 5, width: 256 }
 

@@ -2,104 +2,145 @@
 //
 // A slower plan is worth keeping if it leaves some brake cooler than any quicker one does. Every
 // brake gets a say, since the one that's hottest now needn't be the one that limits a later hill.
-import ./convoy { Trial }
-import ./rows { Row, lanes }
+// So there's a *gauge* for each brake, and one more for whichever is hottest.
+import ./convoy { Block, Convoy, Family, Group, Parent, hottest_of }
+import ./lineup { Lineup }
+import ./moves { Move }
+import ./rows { Row, all_lanes, greater, greater_row, greatest, lanes, lanes_below, lesser, row_of }
+import ./spread { Spread, least_hottest, spread_of }
 
 pub type Width = Int where 2 <= it <= 1_000_000
 
-pub data Shortlist { plans: List<Size>, is_complete: Bool }
+// A group for each move that some plan got through. They're complete if they have every such plan.
+pub data Shortlists { family: Family, groups: List<Group>, is_complete: Bool }
 
-// The lowest and highest that a gauge reads, among the plans that got through.
-data Spread { low: F32, high: F32 }
+// A plan is kept if it gets under some gauge's bar. The bars then drop to a step below what it
+// reads. Only a gauge's coolest plan can drop its bar past the floor, since a later hill may need
+// it.
+data Gauge { bar: F32, step: F32, floor: F32 }
+data Gauges { bar: Row, step: Row, floor: Row }
 
-// Keeps every plan that got through, if there are no more than `width`. Otherwise it keeps the
-// quickest, the coolest on each gauge, and up to about `width` steps between them for each gauge.
-pub fn shortlist(trial: Trial, width: Width) -> Shortlist {
-  count = passing_count(trial)
-  plans = if count <= width { all_passing(trial) } else { trade_offs(trial, spreads(trial), width) }
-  Shortlist { is_complete: plans.size == count, plans }
+// One move's shortlist so far. Each move has its own, since heats at different speeds can't be
+// compared.
+data Sieve {
+  move: Move,
+  passing: Int,
+  keeps_all: Bool,
+  brakes: List<Gauges>,
+  hottest: Gauge,
+  kept: List<u32> = [],
 }
 
-inline fn passing_lanes(row: Row) -> u32 { lanes_below(row, F32.infinity()) }
+// For each move, keeps every plan that gets through, if there are no more than `width`. Otherwise
+// it keeps the quickest, the coolest on each gauge, and up to about `width` steps between them for
+// each gauge. `blocks` is `convoy.blocks()`.
+pub simd fn shortlists(
+  convoy: Convoy,
+  blocks: [Block],
+  take moves: List<Move>,
+  width: Width,
+) -> Shortlists {
+  // With a literal number of rows, the loops over them are unrolled.
+  match convoy.rows {
+    1 => sift(convoy, blocks, moves, width, 1)
+    2 => sift(convoy, blocks, moves, width, 2)
+    3 => sift(convoy, blocks, moves, width, 3)
+    else => sift(convoy, blocks, moves, width, convoy.rows)
+  }
+}
 
-inline fn lanes_below(row: Row, bar: F32) -> u32 {
-  var mask: u32 = 0
-  for k in 0..lanes {
-    mask |= if row[k] < bar { u32(1) << k } else { 0 }
+inline fn sift(
+  convoy: Convoy,
+  blocks: [Block],
+  take moves: List<Move>,
+  width: Width,
+  rows: Size,
+) -> Shortlists {
+  var sieves = List<Sieve>()
+  for move in take moves {
+    spread = spread_of(convoy, move, rows)
+    if spread.count == 0 { continue }
+    least = least_hottest(convoy, move, rows)
+    sieves.push(Sieve(move, spread, least, width))
   }
 
-  mask
-}
-
-simd fn passing_count(trial: Trial) -> Int {
-  var count = 0
-  for block in 0..trial.blocks() { count += passing_lanes(trial.rows(block)[0]).count_ones() }
-  count
-}
-
-fn all_passing(trial: Trial) -> List<Size> {
-  var plans = List<Size>()
-  for block in 0..trial.blocks() {
-    for lane, heat in trial.rows(block)[0] {
-      if heat < F32.infinity() { plans.push(block * lanes + lane) }
-    }
-  }
-
-  plans
-}
-
-simd fn spreads(trial: Trial) -> List<Spread> {
-  var lows = List.filled(trial.gauges, [F32.infinity(); lanes])
-  var highs = List.filled(trial.gauges, [-F32.infinity(); lanes])
-  for block in 0..trial.blocks() {
-    for gauge, row in trial.rows(block) {
-      var low = lows[gauge], high = highs[gauge]
-      for k in 0..lanes {
-        low[k] = if row[k] < low[k] { row[k] } else { low[k] }
-        high[k] = if (row[k] > high[k]) & (row[k] < F32.infinity()) { row[k] } else { high[k] }
+  var family = Family {}, lineup = Lineup(convoy, blocks)
+  while not sieves.is_empty() and not lineup.is_finished(blocks) {
+    for at in 0..lineup.advance(convoy, blocks, rows) {
+      (candidate, heats) = (lineup.candidate(at), lineup.heats_of(at, rows))
+      var is_kept = false
+      for edit sieve in sieves {
+        if not sieve.offer(heats, candidate.kmh2) { continue }
+        sieve.kept.push(u32(family.parents.size))
+        is_kept = true
       }
 
-      (lows[gauge], highs[gauge]) = (low, high)
+      if is_kept {
+        family.parents.push(Parent { ms: candidate.ms, kmh2: candidate.kmh2 })
+        family.links.push(candidate.link)
+        for row in heats { family.heats.push(row) }
+      }
     }
   }
 
-  var all = List<Spread>()
-  for gauge in 0..trial.gauges {
-    var low = F32.infinity(), high = -F32.infinity()
+  is_complete = sieves.all(sieve => sieve.kept.size == sieve.passing)
+  var groups = List<Group>()
+  for sieve in take sieves { groups.push(Group(family, take sieve.move, take sieve.kept)) }
+  Shortlists { family, groups, is_complete }
+}
+
+fn Gauge.new(low: F32, high: F32, width: Width) -> Gauge {
+  Gauge {
+    bar: F32.infinity(),
+    step: (high - low) / F32(width),
+    floor: low.nextafter(F32.infinity()),
+  }
+}
+
+fn Sieve.new(take move: Move, spread: Spread, least_hottest: F32, width: Width) -> Sieve {
+  brakes = List.filled_by(spread.lows.size, row => {
+    var gauges = Gauges { bar: row_of(0.0), step: row_of(0.0), floor: row_of(0.0) }
     for k in 0..lanes {
-      (low, high) = (min(low, lows[gauge][k]), max(high, highs[gauge][k]))
+      gauge = Gauge(spread.lows[row][k], spread.highs[row][k], width)
+      (gauges.bar[k], gauges.step[k], gauges.floor[k]) = (gauge.bar, gauge.step, gauge.floor)
     }
 
-    all.push(Spread { low, high })
-  }
+    gauges
+  })
 
-  all
+  hottest = Gauge(least_hottest, hottest_of(spread.highs), width)
+  Sieve { move, passing: spread.count, keeps_all: spread.count <= width, brakes, hottest }
 }
 
-// Goes through the plans, quickest first, and keeps each one that gets under some gauge's bar. The
-// bars then drop to a step below what that plan reads, so it can't be picked twice.
-simd fn trade_offs(trial: Trial, spreads: [Spread], width: Width) -> List<Size> {
-  steps = spreads.map(spread => (spread.high - spread.low) / F32(width))
+inline fn dropped(bar: F32, step: F32, floor: F32, heat: F32) -> F32 {
+  lesser(lesser(heat, greater(heat - step, floor)), bar)
+}
 
-  // Only a gauge's coolest plan can drop its bar past this, since a later hill may need that plan.
-  floors = spreads.map(spread => spread.low.nextafter(F32.infinity()))
+// Drives a plan through the move, and says whether to keep it. Plans have to come quickest first.
+inline fn Sieve.offer(edit self, heats: [Row], kmh2: F32) -> Bool {
+  passages = @move.passages[..heats.size]
+  edit brakes = @brakes[..heats.size]
+  speedup = @move.speedup(kmh2)
+  var passing = all_lanes, under: u16 = 0, hottest = row_of(-F32.infinity())
+  for row, passage in passages {
+    entry = passage.on_entry(heats[row], speedup)
+    exit = passage.on_exit(entry)
+    passing &= lanes_below(entry, passage.ceiling)
+    under |= lanes_below(exit, brakes[row].bar)
+    hottest = greater_row(exit, hottest)
+  }
 
-  var plans = List<Size>(), bars = List.filled(trial.gauges, F32.infinity())
-  for block in 0..trial.blocks() {
-    rows = trial.rows(block)
-    for _ in 0..lanes {
-      var under: u32 = 0
-      for gauge, row in rows { under |= lanes_below(row, bars[gauge]) }
-      if under == 0 { break }
+  is_under = (under != 0) | (lanes_below(hottest, row_of(@hottest.bar)) == all_lanes)
+  if not (is_under & (passing == all_lanes)) { return false }
+  if @keeps_all { return true }
 
-      lane = under.trailing_zeros()
-      plans.push(block * lanes + lane)
-      for gauge, row in rows {
-        heat = row[lane]
-        bars[gauge] = min(bars[gauge], min(heat, max(heat - steps[gauge], floors[gauge])))
-      }
+  for row, edit gauges in brakes {
+    exit = passages[row].on_exit(passages[row].on_entry(heats[row], speedup))
+    for k in 0..lanes {
+      gauges.bar[k] = dropped(gauges.bar[k], gauges.step[k], gauges.floor[k], exit[k])
     }
   }
 
-  plans
+  @hottest.bar = dropped(@hottest.bar, @hottest.step, @hottest.floor, greatest(hottest))
+  true
 }

@@ -1,13 +1,26 @@
-// What two gauges read for each plan, or none for a plan that didn't get through.
-fn trial_of(plans: [(u8, u8)?]) -> Trial {
-  var heats = List.filled(2 * plans.size.ceil_div(lanes), [F32.infinity(); lanes])
+import ./history { Link }
+import ./moves { no_move }
+import ./plain
+
+// Shortlists plans that have two brakes and are a millisecond apart, for a move that leaves their
+// heats as they are. None stands for a plan that's too hot to get through it.
+fn shortlist(plans: [(u8, u8)?], width: Width) -> (List<Size>, Bool) {
+  var family = Family {}
   for at, plan in plans {
-    (first, second) = plan else continue
-    heats[at / lanes * 2][at % lanes] = F32(first)
-    heats[at / lanes * 2 + 1][at % lanes] = F32(second)
+    var heats = row_of(if plan is some((_, second)) { F32(second) } else { 300.0 })
+    heats[0] = F32(plan?.0 else 0)
+    family.parents.push(Parent { ms: at, kmh2: 0.0 })
+    family.heats.push(heats)
+    family.links.push(Link { before: 0, action: 0 })
   }
 
-  Trial { gauges: 2, heats }
+  var all = convoy.at_rest(2, 0.0), move = no_move(1)
+  all.clear()
+  all.add(family, [Group(family, move, List.filled_by(plans.size, at => u32(at)))])
+  move.passages[0].ceiling = row_of(300.0)
+  lists = shortlists(all, all.blocks(), [move], width)
+  kept = lists.groups.flat_map(group => group.parents.map(at => Size(lists.family.parents[at].ms)))
+  (kept, lists.is_complete)
 }
 
 test "the quickest and each gauge's coolest are kept, and nothing that failed" (
@@ -18,26 +31,35 @@ test "the quickest and each gauge's coolest are kept, and nothing that failed" (
   plans = some_plans + more_plans
   width = Width(2 + size % 32)
   passed = List.filled_by(plans.size, at => at).filter(at => plans[at] is not none)
-  list = shortlist(trial_of(plans), width)
+  (list, is_complete) = shortlist(plans, width)
 
-  expect list.plans.size <= 2 * (width + 2)
-  expect list.plans == passed.filter(at => list.plans.has(at))
-  expect list.is_complete == (list.plans == passed)
-  if passed.size <= width { expect list.is_complete }
-  expect list.plans.first() == passed.first()
+  expect list.size <= 3 * (width + 2)
+  expect list == passed.filter(at => list.has(at))
+  expect is_complete == (list == passed)
+  if passed.size <= width { expect is_complete }
+  expect list.first() == passed.first()
 
   all = plans.filter_map(plan => plan)
-  kept = list.plans.filter_map(at => plans[at])
+  kept = list.filter_map(at => plans[at])
   expect kept.map(heats => heats.0).min() == all.map(heats => heats.0).min()
   expect kept.map(heats => heats.1).min() == all.map(heats => heats.1).min()
+  expect kept.map(((a, b)) => max(a, b)).min() == all.map(((a, b)) => max(a, b)).min()
+
+  gauges = all.map(((a, b)) => [F32(a), F32(b), F32(max(a, b))].list())
+  expect list == plain.shortlist(gauges, width).map(at => passed[at])
 }
 
 test "a slower plan is kept only if it's a step cooler on some gauge" {
   plans: List<(u8, u8)?> = [(200, 100), (190, 100), (140, 120), (210, 60), (150, 90), (100, 20)]
-  expect shortlist(trial_of(plans), 4).plans == [0, 2, 3, 5]
+  expect shortlist(plans, 4).0 == [0, 2, 3, 5]
+}
+
+test "a plan may be kept just for its hottest brake" {
+  plans: List<(u8, u8)?> = [(200, 20), (20, 200), (100, 100), (110, 110), (120, 120)]
+  expect shortlist(plans, 4).0 == [0, 1, 2]
 }
 
 test "plans that are all equally hot come down to the quickest" {
   plans: List<(u8, u8)?> = [none, (90, 90), (90, 90), (90, 90)]
-  expect shortlist(trial_of(plans), 2).plans == [1]
+  expect shortlist(plans, 2).0 == [1]
 }
