@@ -2,6 +2,7 @@
 import masks
 import sorted/numbers
 import ./convoy { Block, Convoy }
+import ./gate { Gate }
 import ./history { Link }
 import ./rows { Row, row_of }
 
@@ -40,10 +41,19 @@ pub inline fn Lineup.is_finished(self, blocks: [Block]) -> Bool {
 }
 
 // Moves on to the next window, and returns how many candidates it has.
-pub inline fn Lineup.advance(edit self, convoy: Convoy, blocks: [Block], rows: Size) -> Size {
+pub inline fn Lineup.advance(
+  edit self,
+  convoy: Convoy,
+  blocks: [Block],
+  gate: Gate,
+  rows: Size,
+) -> Size {
   for block in blocks[@next_block..].first_items(blocks_per_window) {
     @next_block += 1
-    (start, end) = convoy.groups[block.group].span(block.number)
+    group = convoy.groups[block.group]
+    if not gate.admits(group.low(block.number, rows), group.move.kmh2) { continue }
+
+    (start, end) = group.span(block.number)
     edit cursor = @cursors[block.group]
     if cursor.next == cursor.end { cursor.next = start }
     cursor.end = end
@@ -57,7 +67,7 @@ pub inline fn Lineup.advance(edit self, convoy: Convoy, blocks: [Block], rows: S
     while bits != 0 {
       bit = masks.first_set_bit(bits)
       bits = masks.clear_first_set_bit(bits)
-      count = @gather(convoy, word * 64 + bit, until_ms, count, rows)
+      count = @gather(convoy, gate, word * 64 + bit, until_ms, count, rows)
       cursor = @cursors[word * 64 + bit]
       @pending[word] ^= u64(Int(cursor.next == cursor.end)) << bit
     }
@@ -72,6 +82,7 @@ pub inline fn Lineup.advance(edit self, convoy: Convoy, blocks: [Block], rows: S
 inline fn Lineup.gather(
   edit self,
   convoy: Convoy,
+  gate: Gate,
   number: Int,
   until_ms: Int,
   count: Size,
@@ -90,7 +101,7 @@ inline fn Lineup.gather(
     group.work_out(family, plan, edit @heats[place * rows..][..rows])
     @keys[place] = ((ms - @from_ms) << place_bits) + place
     @candidates[place] = Candidate { ms, kmh2: group.move.kmh2, link: convoy.link_of(group, plan) }
-    place += 1
+    place += Int(gate.admits(@heats[place * rows..][..rows], group.move.kmh2))
     plan += 1
   }
 

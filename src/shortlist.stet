@@ -4,6 +4,7 @@
 // brake gets a say, since the one that's hottest now needn't be the one that limits a later hill.
 // So there's a *gauge* for each brake, and one more for whichever is hottest.
 import ./convoy { Block, Convoy, Family, Group, Parent, hottest_of }
+import ./gate { Gate, growth }
 import ./lineup { Lineup }
 import ./moves { Move }
 import ./rows { Row, all_lanes, greater, greater_row, greatest, lanes, lanes_below, lesser, row_of }
@@ -18,7 +19,7 @@ pub data Shortlists { family: Family, groups: List<Group>, is_complete: Bool }
 // reads. Only a gauge's coolest plan can drop its bar past the floor, since a later hill may need
 // it.
 data Gauge { bar: F32, step: F32, floor: F32 }
-data Gauges { bar: Row, step: Row, floor: Row }
+data Gauges { bar: Row, step: Row, floor: Row, growth: Row }
 
 // One move's shortlist so far. Each move has its own, since heats at different speeds can't be
 // compared.
@@ -64,9 +65,20 @@ inline fn sift(
     sieves.push(Sieve(move, spread, least, width))
   }
 
-  var family = Family {}, lineup = Lineup(convoy, blocks)
-  while not sieves.is_empty() and not lineup.is_finished(blocks) {
-    for at in 0..lineup.advance(convoy, blocks, rows) {
+  if sieves.is_empty() {
+    return Shortlists { family: Family {}, groups: [], is_complete: true }
+  }
+
+  var family = Family {}, lineup = Lineup(convoy, blocks), gate = Gate(sieves[0].move)
+  while not lineup.is_finished(blocks) {
+    gate.close(rows)
+    for sieve in sieves {
+      for row, gauges in sieve.brakes[..rows] {
+        gate.open_for(sieve.move, row, gauges.growth, gauges.bar, sieve.hottest.bar)
+      }
+    }
+
+    for at in 0..lineup.advance(convoy, blocks, gate, rows) {
       (candidate, heats) = (lineup.candidate(at), lineup.heats_of(at, rows))
       var is_kept = false
       for edit sieve in sieves {
@@ -99,7 +111,13 @@ fn Gauge.new(low: F32, high: F32, width: Width) -> Gauge {
 
 fn Sieve.new(take move: Move, spread: Spread, least_hottest: F32, width: Width) -> Sieve {
   brakes = List.filled_by(spread.lows.size, row => {
-    var gauges = Gauges { bar: row_of(0.0), step: row_of(0.0), floor: row_of(0.0) }
+    var gauges = Gauges {
+      bar: row_of(0.0),
+      step: row_of(0.0),
+      floor: row_of(0.0),
+      growth: growth(move.passages[row]),
+    }
+
     for k in 0..lanes {
       gauge = Gauge(spread.lows[row][k], spread.highs[row][k], width)
       (gauges.bar[k], gauges.step[k], gauges.floor[k]) = (gauge.bar, gauge.step, gauge.floor)

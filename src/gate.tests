@@ -1,0 +1,48 @@
+import random
+import ./rows { greatest }
+
+fn random_row(edit rng: random.Rng, low: F64, high: F64) -> Row {
+  var row = row_of(0.0)
+  for k in 0..lanes { row[k] = F32(low + rng.float() * (high - low)) }
+  row
+}
+
+// The closest call is a plan that's under one bar by the last bit, and well over all the others.
+test "a plan that's only just under a bar is let through" (seed: u64, kmh: u8, before: u8) {
+  var rng = random.new(seed)
+  (kmh2, before2) = (F32(Int(kmh) * kmh), F32(Int(before) * before))
+  most_keep = [0.0, 1e-35, 1e-6, 0.1, 1.0, 1.0][rng.below(6)]
+  passage = Passage {
+    stop_c_per_kmh2: random_row(edit rng, 0.0, 500.0 / F64(max(kmh2, before2) + 1.0)),
+    ceiling: row_of(1000.0),
+    keep: random_row(edit rng, 0.0, most_keep),
+    gain: random_row(edit rng, -100.0, 500.0),
+  }
+
+  move = Move { action: :wait(0), ms: 0, kmh2, passages: [passage] }
+  heats = random_row(edit rng, -100.0, 499.0)
+  exit = passage.on_exit(passage.on_entry(heats, move.speedup(before2)))
+  var gate = Gate(move)
+  expect not gate.admits([heats], before2)
+
+  for lane in 0..lanes {
+    var bars = row_of(-2000.0)
+    bars[lane] = exit[lane].nextafter(F32.infinity())
+    gate.close(1)
+    gate.open_for(move, 0, growth(passage), bars, -2000.0)
+    expect gate.admits([heats], before2)
+  }
+
+  for hottest_bar in [greatest(exit).nextafter(F32.infinity()), F32.infinity()] {
+    gate.close(1)
+    gate.open_for(move, 0, growth(passage), row_of(-2000.0), hottest_bar)
+    expect gate.admits([heats], before2)
+  }
+
+  // A gate that let everything through would pass the checks above.
+  var lower = copy exit
+  for k in 0..lanes { lower[k] -= 0.1 }
+  gate.close(1)
+  gate.open_for(move, 0, growth(passage), lower, greatest(lower))
+  if most_keep > 1e-30 { expect not gate.admits([heats], before2) }
+}
