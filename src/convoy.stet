@@ -3,8 +3,7 @@
 //
 // There can be hundreds of thousands of plans, but they come from far fewer *parents*. So a plan is
 // just a parent's number, in the *group* for the move that it made, and its heats are worked out
-// when they're wanted. Most never are, since the bounds on a *block* of plans show that none
-// matters.
+// when they're wanted. Most never are, since the bounds on its *block* show that it doesn't matter.
 import ./history { History, Link }
 import ./moves { Move, allowance_c, no_move }
 import ./plan { Leg }
@@ -15,17 +14,22 @@ pub const block_size = 16
 
 pub data Parent { ms: Int, kmh2: F32 }
 
-// The parents that some groups share, quickest first. Each has a link and a few rows of heats.
-pub data Family { parents: List<Parent> = [], heats: List<Row> = [], links: List<Link> = [] }
+// The parents that some groups share, quickest first. Each has a few rows of heats.
+pub data Family { parents: List<Parent> = [], heats: List<Row> = [] }
 
-// The plans that made the same last move, quickest first.
+// The parents that are to make a move, quickest first, and the least and greatest heats that each
+// block of them comes out with.
+pub type Picks { pub readonly parents: List<u32> = [], lows: List<Row> = [], highs: List<Row> = [] }
+
+// The plans that made the same last move. After each block's bounds come those of the whole group.
 pub type Group {
   pub readonly move: Move,
+  pub readonly family: Frozen<Family>,
   pub readonly parents: List<u32>,
-  // The least and greatest heats in each block, and after those, in the whole group.
   lows: List<Row>,
   highs: List<Row>,
-  family: Size = 0,
+  // Where the history has the family's first parent, and the move.
+  first_link: Size = 0,
   action: u32 = 0,
 }
 
@@ -37,111 +41,123 @@ pub type Convoy {
   pub readonly rows: Size,  // how many rows of heats a plan has
   pub readonly size: Int = 0,
   pub readonly groups: List<Group> = [],
-  families: List<Family> = [],
-  first_links: List<Size> = [],  // where each family's links are in the history
   history: History = History.new(),
 }
 
 // The one plan that hasn't begun.
 pub fn at_rest(brakes: Size, start_c: Celsius) -> Convoy {
   rows = rows_for(brakes)
-  family = Family {
-    parents: [Parent { ms: 0, kmh2: 0.0 }],
-    heats: List.filled(rows, row_of(F32(start_c + allowance_c))),
-  }
-
-  var convoy = Convoy { rows }
-  convoy.add(family, [Group(family, no_move(rows), [0])])
-  convoy.first_links = [0]
-  convoy
+  heats = List.filled(rows, row_of(F32(start_c + allowance_c)))
+  var picks = Picks(1, rows)
+  picks.push(0, rows, row => heats[row])
+  family = Frozen.of(Family { parents: [Parent { ms: 0, kmh2: 0.0 }], heats })
+  Convoy { rows, size: 1, groups: [Group(no_move(rows), family, picks)] }
 }
 
-pub simd fn Group.new(family: Family, take move: Move, take parents: List<u32>) -> Group {
-  rows = move.passages.size
-  blocks = parents.size.ceil_div(block_size)
-  var lows = List.filled((blocks + 1) * rows, row_of(0.0)), highs = copy lows
-  for row, passage in move.passages {
-    var lowest = row_of(F32.infinity()), highest = row_of(-F32.infinity())
-    for block in 0..blocks {
-      var low = row_of(F32.infinity()), high = row_of(-F32.infinity())
-      for parent in parents.chunk_up_to(block, block_size) {
-        speedup = move.speedup(family.parents[parent].kmh2)
-        entry = passage.on_entry(family.heats[Int(parent) * rows + row], speedup)
-        (low, high) = (lesser_row(low, entry), greater_row(high, entry))
-      }
+// Makes room for about this many.
+pub fn Picks.new(plans: Size, rows: Size) -> Picks {
+  var picks = Picks {}
+  picks.parents.reserve(plans)
+  picks.lows.reserve((plans / block_size + 2) * rows)
+  picks.highs.reserve((plans / block_size + 2) * rows)
+  picks
+}
 
-      (low, high) = (passage.on_exit(low), passage.on_exit(high))
-      (lows[block * rows + row], highs[block * rows + row]) = (low, high)
-      (lowest, highest) = (lesser_row(lowest, low), greater_row(highest, high))
+// `exit` gives each row of the heats that the parent comes out with.
+pub inline fn Picks.push(edit self, parent: u32, rows: Size, exit: fn(Int) -> Row) {
+  if @parents.size % block_size == 0 {
+    for _ in 0..rows {
+      @lows.push(row_of(F32.infinity()))
+      @highs.push(row_of(-F32.infinity()))
     }
-
-    (lows[blocks * rows + row], highs[blocks * rows + row]) = (lowest, highest)
   }
 
-  Group { move, parents, lows, highs }
+  edit lows = @lows[@lows.size - rows..]
+  edit highs = @highs[@highs.size - rows..]
+  for row in 0..rows {
+    heats = exit(row)
+    (lows[row], highs[row]) = (lesser_row(heats, lows[row]), greater_row(heats, highs[row]))
+  }
+
+  @parents.push(parent)
+}
+
+pub simd fn Group.new(take move: Move, take family: Frozen<Family>, take picks: Picks) -> Group {
+  var lows = take picks.lows, highs = take picks.highs
+  (rows, end) = (move.passages.size, lows.size)
+  for row in 0..rows {
+    var lowest = row_of(F32.infinity()), highest = row_of(-F32.infinity())
+    for at in row..end by rows {
+      (lowest, highest) = (lesser_row(lows[at], lowest), greater_row(highs[at], highest))
+    }
+
+    lows.push(lowest)
+    highs.push(highest)
+  }
+
+  Group { move, family, parents: take picks.parents, lows, highs }
 }
 
 pub inline fn Group.blocks(self) -> Int { @parents.size.ceil_div(block_size) }
 
-// The plans in a block run from the first of these up to the second.
-pub inline fn Group.span(self, block: Int) -> (Int, Int) {
-  (block * block_size, min((block + 1) * block_size, @parents.size))
-}
+// The parents of the plans in a block.
+pub inline fn Group.block(self, number: Int) -> [u32] { @parents.chunk_up_to(number, block_size) }
 
 // No plan in the block is cooler than this in any lane. Block `blocks()` stands for all of them.
 pub inline fn Group.low(self, block: Int, rows: Size) -> [Row] { @lows[block * rows..][..rows] }
 
 pub inline fn Group.high(self, block: Int, rows: Size) -> [Row] { @highs[block * rows..][..rows] }
 
-// Adds plans that come from this convoy's, such as those that waited at a pullout.
-pub fn Convoy.add(edit self, take family: Family, take groups: List<Group>) {
+// Another core probably wrote these, so they take a long time to arrive.
+pub inline fn Group.prefetch_block(self, block: Int, rows: Size) {
+  for row in 0..rows { @lows.prefetch(block * rows + row) }
+  @parents.prefetch(block * block_size)
+}
+
+pub inline fn Group.prefetch_plan(self, parent: u32, rows: Size) {
+  @family.parents.prefetch(parent)
+  for row in 0..rows { @family.heats.prefetch(Int(parent) * rows + row) }
+}
+
+pub inline fn Group.ms_of(self, parent: u32) -> Int { @family.parents[parent].ms + @move.ms }
+
+// Writes a plan's heats.
+pub inline fn Group.work_out(self, parent: u32, edit heats: [Row]) {
+  rows = heats.size
+  speedup = @move.speedup(@family.parents[parent].kmh2)
+  before = @family.heats[Int(parent) * rows..][..rows]
+  for row, passage in @move.passages[..rows] {
+    heats[row] = passage.on_exit(passage.on_entry(before[row], speedup))
+  }
+}
+
+pub inline fn Group.link_of(self, parent: u32) -> Link {
+  Link { before: u32(@first_link + parent), action: @action }
+}
+
+// Adds groups that share a family. It has to have come from this convoy's plans, by these links.
+pub fn Convoy.add(edit self, take groups: List<Group>, links: [Link]) {
+  first_link = @history.add_links(links)
   for group in take groups {
     @size += group.parents.size
     action = @history.add_action(group.move.action)
-    @groups.push(Group { ..group, family: @families.size, action })
+    @groups.push(Group { ..group, first_link, action })
   }
-
-  @first_links.push(@history.add_links(family.links.take()))
-  @families.push(family)
 }
 
 // Drops the plans, but keeps their history for those that came from them.
 pub fn Convoy.clear(edit self) {
   @size = 0
   @groups.clear()
-  @families.clear()
-  @first_links.clear()
-}
-
-pub inline fn Convoy.family_of(self, group: Group) -> read Family { @families[group.family] }
-
-pub inline fn Group.ms_of(self, family: Family, plan: Int) -> Int {
-  family.parents[@parents[plan]].ms + @move.ms
-}
-
-// Writes a plan's heats.
-pub inline fn Group.work_out(self, family: Family, plan: Int, edit heats: [Row]) {
-  rows = heats.size
-  parent = Int(@parents[plan])
-  speedup = @move.speedup(family.parents[parent].kmh2)
-  before = family.heats[parent * rows..][..rows]
-  for row, passage in @move.passages[..rows] {
-    heats[row] = passage.on_exit(passage.on_entry(before[row], speedup))
-  }
-}
-
-pub inline fn Convoy.link_of(self, group: Group, plan: Int) -> Link {
-  Link { before: u32(@first_links[group.family] + group.parents[plan]), action: group.action }
 }
 
 // Returns every group's blocks, in order of time.
 pub fn Convoy.blocks(self) -> List<Block> {
   var blocks = List<Block>()
   for at, group in @groups {
-    family = @family_of(group)
     for number in 0..group.blocks() {
       blocks.push(Block {
-        ms: group.ms_of(family, number * block_size),
+        ms: group.ms_of(group.block(number)[0]),
         group: u32(at),
         number: u32(number),
       })
@@ -163,17 +179,15 @@ pub fn Convoy.coolest(self) -> List<Leg> { @first_by((ms, hottest) => (hottest, 
 fn Convoy.first_by<K: Ordered + Plain>(self, key: fn(Int, F32) -> K) -> List<Leg> {
   var best: (K, Link)? = none, heats = List.filled(@rows, row_of(0.0))
   for group in @groups {
-    family = @family_of(group)
     for block in 0..group.blocks() {
-      (start, end) = group.span(block)
-      bound = key(group.ms_of(family, start), hottest_of(group.low(block, @rows)))
+      bound = key(group.ms_of(group.block(block)[0]), hottest_of(group.low(block, @rows)))
       if best is some((least, _)) and least <= bound { continue }
 
-      for plan in start..end {
-        group.work_out(family, plan, edit heats)
-        own = key(group.ms_of(family, plan), hottest_of(heats))
+      for parent in group.block(block) {
+        group.work_out(parent, edit heats)
+        own = key(group.ms_of(parent), hottest_of(heats))
         if best is some((least, _)) and least <= own { continue }
-        best = (own, @link_of(group, plan))
+        best = (own, group.link_of(parent))
       }
     }
   }

@@ -29,10 +29,10 @@ fn plain_result(trip: Trip, legs: [Leg]) -> (List<F64>, F64) {
 
 // Each plan's legs, and its heats.
 fn Convoy.plans(self) -> List<(List<Leg>, List<Row>)> {
-  @groups.flat_map(group => List.filled_by(group.parents.size, plan => {
+  @groups.flat_map(group => group.parents.map(parent => {
     var heats = List.filled(@rows, row_of(0.0))
-    group.work_out(@family_of(group), plan, edit heats)
-    (@history.legs_of(@link_of(group, plan)), heats)
+    group.work_out(parent, edit heats)
+    (@history.legs_of(group.link_of(parent)), heats)
   }))
 }
 
@@ -45,7 +45,7 @@ fn random_step(trip: Trip, moves: [Move], edit convoy: Convoy, edit rng: random.
   var wide = copy convoy
   all = shortlists(convoy, convoy.blocks(), chosen, 1000)
   wide.clear()
-  wide.add(all.family, all.groups)
+  wide.add(all.groups, all.links)
   passed = wide.plans()
   expect passed.all(((legs, _)) => tried.has(legs))
   for legs in tried {
@@ -63,7 +63,7 @@ fn random_step(trip: Trip, moves: [Move], edit convoy: Convoy, edit rng: random.
 
   few = shortlists(convoy, convoy.blocks(), chosen, rng.between(2, 12))
   if moves[0].action is :drive(_, _) { convoy.clear() }
-  convoy.add(few.family, few.groups)
+  convoy.add(few.groups, few.links)
   convoy.size > 0
 }
 

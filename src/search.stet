@@ -12,7 +12,7 @@ import ./truck { Kmh }
 // The moves at each step are split into this many batches, which run on separate cores. Moves in a
 // batch share much of their work, but unequal batches leave cores idle. It doesn't affect the
 // answer.
-const batches = 8
+const batches = 4
 
 pub data Settings { step: Kmh, width: Width }
 
@@ -85,7 +85,7 @@ inline fn try_moves(
 fn carry_on(edit followed: Convoy, edit effort: Effort, take lists: List<Shortlists>) {
   for batch in take lists {
     if not batch.is_complete { effort.is_exhaustive = false }
-    followed.add(take batch.family, take batch.groups)
+    followed.add(take batch.groups, batch.links)
   }
 }
 

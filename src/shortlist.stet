@@ -3,17 +3,19 @@
 // A slower plan is worth keeping if it leaves some brake cooler than any quicker one does. Every
 // brake gets a say, since the one that's hottest now needn't be the one that limits a later hill.
 // So there's a *gauge* for each brake, and one more for whichever is hottest.
-import ./convoy { Block, Convoy, Family, Group, Parent, hottest_of }
+import masks
+import ./convoy { Block, Convoy, Family, Group, Parent, Picks, hottest_of }
 import ./gate { Gate, growth }
-import ./lineup { Lineup }
+import ./history { Link }
+import ./lineup { Lineup, Member }
 import ./moves { Move }
 import ./rows { Row, all_lanes, greater, greater_row, greatest, lanes, lanes_below, lesser, row_of }
-import ./spread { Spread, least_hottest, spread_of }
+import ./spread { Spread, gets_through, least_hottest, spread_of }
 
 pub type Width = Int where 2 <= it <= 1_000_000
 
 // A group for each move that some plan got through. They're complete if they have every such plan.
-pub data Shortlists { family: Family, groups: List<Group>, is_complete: Bool }
+pub data Shortlists { groups: List<Group>, links: List<Link>, is_complete: Bool }
 
 // A plan is kept if it gets under some gauge's bar. The bars then drop to a step below what it
 // reads. Only a gauge's coolest plan can drop its bar past the floor, since a later hill may need
@@ -29,8 +31,14 @@ data Sieve {
   keeps_all: Bool,
   brakes: List<Gauges>,
   hottest: Gauge,
-  kept: List<u32> = [],
+  kept: Picks,
 }
+
+// Moves that share one pass through the convoy, and the family of the plans that they've kept.
+data Batch { sieves: List<Sieve>, gate: Gate, family: Family = Family {}, links: List<Link> = [] }
+
+// The gate is set again after this many plans.
+const run_size = 32
 
 // For each move, keeps every plan that gets through, if there are no more than `width`. Otherwise
 // it keeps the quickest, the coolest on each gauge, and up to about `width` steps between them for
@@ -66,39 +74,70 @@ inline fn sift(
   }
 
   if sieves.is_empty() {
-    return Shortlists { family: Family {}, groups: [], is_complete: true }
+    return Shortlists { groups: [], links: [], is_complete: true }
   }
 
-  var family = Family {}, lineup = Lineup(convoy, blocks), gate = Gate(sieves[0].move)
+  var batch = Batch { gate: Gate(sieves[0].move), sieves }, lineup = Lineup(convoy, blocks)
+  var run = List.filled(run_size * rows, row_of(0.0))
+  batch.family.heats.reserve(4 * min(width, convoy.size) * rows)
+  batch.set_gate(rows)
   while not lineup.is_finished(blocks) {
-    gate.close(rows)
-    for sieve in sieves {
-      for row, gauges in sieve.brakes[..rows] {
-        gate.open_for(sieve.move, row, gauges.growth, gauges.bar, sieve.hottest.bar)
-      }
-    }
-
-    for at in 0..lineup.advance(convoy, blocks, gate, rows) {
-      (candidate, heats) = (lineup.candidate(at), lineup.heats_of(at, rows))
-      var is_kept = false
-      for edit sieve in sieves {
-        if not sieve.offer(heats, candidate.kmh2) { continue }
-        sieve.kept.push(u32(family.parents.size))
-        is_kept = true
+    count = lineup.advance(convoy, blocks, batch.gate, rows)
+    for first in 0..count by run_size {
+      // Whether a plan is admitted is hard to predict, so a whole run is tested without a branch.
+      var admitted: u64 = 0
+      for at in 0..min(run_size, count - first) {
+        Member { group, parent } = lineup.plan(first + at)
+        edit heats = run[at * rows..][..rows]
+        convoy.groups[group].work_out(parent, edit heats)
+        admitted |= u64(Int(batch.gate.admits(heats, convoy.groups[group].move.kmh2))) << at
       }
 
-      if is_kept {
-        family.parents.push(Parent { ms: candidate.ms, kmh2: candidate.kmh2 })
-        family.links.push(candidate.link)
-        for row in heats { family.heats.push(row) }
+      before = batch.links.size
+      while admitted != 0 {
+        at = masks.first_set_bit(admitted)
+        admitted = masks.clear_first_set_bit(admitted)
+        Member { group, parent } = lineup.plan(first + at)
+        batch.offer(convoy.groups[group], parent, run[at * rows..][..rows])
       }
+
+      if batch.links.size > before { batch.set_gate(rows) }
     }
   }
 
-  is_complete = sieves.all(sieve => sieve.kept.size == sieve.passing)
+  batch.finish()
+}
+
+inline fn Batch.set_gate(edit self, rows: Size) {
+  @gate.close(rows)
+  for sieve in @sieves {
+    for row, gauges in sieve.brakes[..rows] {
+      @gate.open_for(sieve.move, row, gauges.growth, gauges.bar, sieve.hottest.bar)
+    }
+  }
+}
+
+// Offers a plan to each move. If any keeps it, it joins the family.
+inline fn Batch.offer(edit self, group: Group, parent: u32, heats: [Row]) {
+  (number, kmh2) = (u32(@links.size), group.move.kmh2)
+  var is_kept = false
+  for edit sieve in @sieves {
+    if sieve.offer(number, heats, kmh2) { is_kept = true }
+  }
+
+  if not is_kept { return }
+  @family.parents.push(Parent { ms: group.ms_of(parent), kmh2 })
+  for row in heats { @family.heats.push(row) }
+  @links.push(group.link_of(parent))
+}
+
+fn Batch.finish(take self) -> Shortlists {
+  Batch { sieves, family, links, .. } = take self
+  is_complete = sieves.all(sieve => sieve.kept.parents.size == sieve.passing)
+  shared = Frozen.of(family)
   var groups = List<Group>()
-  for sieve in take sieves { groups.push(Group(family, take sieve.move, take sieve.kept)) }
-  Shortlists { family, groups, is_complete }
+  for sieve in take sieves { groups.push(Group(take sieve.move, shared, take sieve.kept)) }
+  Shortlists { groups, links, is_complete }
 }
 
 fn Gauge.new(low: F32, high: F32, width: Width) -> Gauge {
@@ -127,7 +166,14 @@ fn Sieve.new(take move: Move, spread: Spread, least_hottest: F32, width: Width) 
   })
 
   hottest = Gauge(least_hottest, hottest_of(spread.highs), width)
-  Sieve { move, passing: spread.count, keeps_all: spread.count <= width, brakes, hottest }
+  Sieve {
+    move,
+    passing: spread.count,
+    keeps_all: spread.count <= width,
+    brakes,
+    hottest,
+    kept: Picks(min(spread.count, 2 * width), spread.lows.size),
+  }
 }
 
 inline fn dropped(bar: F32, step: F32, floor: F32, heat: F32) -> F32 {
@@ -135,30 +181,35 @@ inline fn dropped(bar: F32, step: F32, floor: F32, heat: F32) -> F32 {
 }
 
 // Drives a plan through the move, and says whether to keep it. Plans have to come quickest first.
-inline fn Sieve.offer(edit self, heats: [Row], kmh2: F32) -> Bool {
+inline fn Sieve.offer(edit self, parent: u32, heats: [Row], kmh2: F32) -> Bool {
   passages = @move.passages[..heats.size]
   edit brakes = @brakes[..heats.size]
   speedup = @move.speedup(kmh2)
-  var passing = all_lanes, under: u16 = 0, hottest = row_of(-F32.infinity())
+  var under: u16 = 0, hottest = row_of(-F32.infinity())
   for row, passage in passages {
-    entry = passage.on_entry(heats[row], speedup)
-    exit = passage.on_exit(entry)
-    passing &= lanes_below(entry, passage.ceiling)
+    exit = passage.on_exit(passage.on_entry(heats[row], speedup))
     under |= lanes_below(exit, brakes[row].bar)
     hottest = greater_row(exit, hottest)
   }
 
   is_under = (under != 0) | (lanes_below(hottest, row_of(@hottest.bar)) == all_lanes)
-  if not (is_under & (passing == all_lanes)) { return false }
-  if @keeps_all { return true }
+  if not is_under or not gets_through(passages, heats, speedup) { return false }
 
-  for row, edit gauges in brakes {
-    exit = passages[row].on_exit(passages[row].on_entry(heats[row], speedup))
-    for k in 0..lanes {
-      gauges.bar[k] = dropped(gauges.bar[k], gauges.step[k], gauges.floor[k], exit[k])
+  if not @keeps_all {
+    for row, edit gauges in brakes {
+      exit = passages[row].on_exit(passages[row].on_entry(heats[row], speedup))
+      for k in 0..lanes {
+        gauges.bar[k] = dropped(gauges.bar[k], gauges.step[k], gauges.floor[k], exit[k])
+      }
     }
+
+    @hottest.bar = dropped(@hottest.bar, @hottest.step, @hottest.floor, greatest(hottest))
   }
 
-  @hottest.bar = dropped(@hottest.bar, @hottest.step, @hottest.floor, greatest(hottest))
+  @kept.push(
+    parent,
+    heats.size,
+    row => passages[row].on_exit(passages[row].on_entry(heats[row], speedup)),
+  )
   true
 }

@@ -1,25 +1,28 @@
-import ./history { Link }
 import ./moves { no_move }
 import ./plain
 
 // Shortlists plans that have two brakes and are a millisecond apart, for a move that leaves their
 // heats as they are. None stands for a plan that's too hot to get through it.
 fn shortlist(plans: [(u8, u8)?], width: Width) -> (List<Size>, Bool) {
-  var family = Family {}
+  var family = Family {}, picks = Picks(plans.size, 1)
   for at, plan in plans {
     var heats = row_of(if plan is some((_, second)) { F32(second) } else { 300.0 })
     heats[0] = F32(plan?.0 else 0)
     family.parents.push(Parent { ms: at, kmh2: 0.0 })
     family.heats.push(heats)
-    family.links.push(Link { before: 0, action: 0 })
+    picks.push(u32(at), 1, _ => heats)
   }
 
   var all = convoy.at_rest(2, 0.0), move = no_move(1)
   all.clear()
-  all.add(family, [Group(family, move, List.filled_by(plans.size, at => u32(at)))])
+  all.add([Group(move, Frozen.of(family), picks)], List.filled(plans.size, Link {
+    before: 0,
+    action: 0,
+  }))
+
   move.passages[0].ceiling = row_of(300.0)
   lists = shortlists(all, all.blocks(), [move], width)
-  kept = lists.groups.flat_map(group => group.parents.map(at => Size(lists.family.parents[at].ms)))
+  kept = lists.groups.flat_map(group => group.parents.map(at => Size(group.family.parents[at].ms)))
   (kept, lists.is_complete)
 }
 

@@ -35,9 +35,8 @@ pub inline fn spread_of(convoy: Convoy, move: Move, rows: Size) -> Spread {
     for block in 0..whole {
       if not gets_through(passages, group.low(block, rows), speedup) { continue }
 
-      (start, end) = group.span(block)
       if gets_through(passages, group.high(block, rows), speedup) {
-        count += end - start
+        count += group.block(block).size
         widen(
           passages,
           group.low(block, rows),
@@ -49,8 +48,8 @@ pub inline fn spread_of(convoy: Convoy, move: Move, rows: Size) -> Spread {
         continue
       }
 
-      for plan in start..end {
-        group.work_out(convoy.family_of(group), plan, edit heats[..rows])
+      for parent in group.block(block) {
+        group.work_out(parent, edit heats[..rows])
         if not gets_through(passages, heats[..rows], speedup) { continue }
         count += 1
         widen(
@@ -68,7 +67,7 @@ pub inline fn spread_of(convoy: Convoy, move: Move, rows: Size) -> Spread {
   Spread { count, lows, highs }
 }
 
-inline fn gets_through(passages: [Passage], heats: [Row], speedup: F32) -> Bool {
+pub inline fn gets_through(passages: [Passage], heats: [Row], speedup: F32) -> Bool {
   var passing = all_lanes
   for row, passage in passages {
     passing &= lanes_below(passage.on_entry(heats[row], speedup), passage.ceiling)
@@ -99,7 +98,7 @@ pub inline fn least_hottest(convoy: Convoy, move: Move, rows: Size) -> F32 {
 
   // The slowest plans are among the coolest, so starting with those rules out most of the others.
   for group in convoy.groups {
-    group.work_out(convoy.family_of(group), group.parents.size - 1, edit heats[..rows])
+    group.work_out(group.parents[group.parents.size - 1], edit heats[..rows])
     least =
       hottest_below(passages, heats[..rows], move.speedup(group.move.kmh2), least) else continue
   }
@@ -110,9 +109,8 @@ pub inline fn least_hottest(convoy: Convoy, move: Move, rows: Size) -> F32 {
     for block in reverse 0..group.blocks() {
       if hottest_below(passages, group.low(block, rows), speedup, least) is none { continue }
 
-      (start, end) = group.span(block)
-      for plan in reverse start..end {
-        group.work_out(convoy.family_of(group), plan, edit heats[..rows])
+      for parent in reverse group.block(block) {
+        group.work_out(parent, edit heats[..rows])
         least = hottest_below(passages, heats[..rows], speedup, least) else continue
       }
     }
