@@ -151,6 +151,13 @@ pub fn Convoy.clear(edit self) {
   @groups.clear()
 }
 
+// Lets go of the history of plans that came to nothing.
+pub fn Convoy.prune(edit self) {
+  if not @history.is_overgrown() { return }
+  dropped = @history.prune(@groups[0].first_link)
+  for edit group in @groups { group.first_link -= dropped }
+}
+
 // Returns every group's blocks, in order of time.
 pub fn Convoy.blocks(self) -> List<Block> {
   var blocks = List<Block>()

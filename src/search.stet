@@ -48,6 +48,7 @@ pub fn search(trip: Trip, settings: Settings) -> (Outcome, Effort) {
 
     followed.clear()
     carry_on(edit followed, edit effort, driven)
+    followed.prune()
 
     // There's nothing to cool down for at the end of the route. Plans that drive past stay as they
     // are.
