@@ -10,7 +10,7 @@ import ./plan { Leg }
 import ./rows { Row, greater_row, greatest, lesser_row, row_of, rows_for }
 import ./truck { Celsius }
 
-pub const block_size = 16
+pub const block_size = 32
 
 pub data Parent { ms: Int, kmh2: F32 }
 

@@ -50,7 +50,7 @@ pub inline fn Lineup.advance(
   gate: Gate,
   rows: Size,
 ) -> Size {
-  size = (convoy.groups.size / 2).clamp(fewest_blocks, most_blocks)
+  size = (convoy.groups.size / 3).clamp(fewest_blocks, most_blocks)
   window = blocks[@next_block..].first_items(size)
   @next_block += window.size
   for block in blocks[@next_block..].first_items(size) {

@@ -34,8 +34,8 @@ data Sieve {
   kept: Picks,
 }
 
-// Moves that share one pass through the convoy, and the family of the plans that they've kept.
-data Batch { sieves: List<Sieve>, gate: Gate, family: Family = Family {}, links: List<Link> = [] }
+// Moves that share one pass through the convoy, and the plans that any of them has kept.
+data Batch { sieves: List<Sieve>, gate: Gate, kept: List<Member> = [] }
 
 // The gate is set again after this many plans.
 const run_size = 32
@@ -79,7 +79,6 @@ inline fn sift(
 
   var batch = Batch { gate: Gate(sieves[0].move), sieves }, lineup = Lineup(convoy, blocks)
   var run = List.filled(run_size * rows, row_of(0.0))
-  batch.family.heats.reserve(4 * min(width, convoy.size) * rows)
   batch.set_gate(rows)
   while not lineup.is_finished(blocks) {
     count = lineup.advance(convoy, blocks, batch.gate, rows)
@@ -93,19 +92,19 @@ inline fn sift(
         admitted |= u64(Int(batch.gate.admits(heats, convoy.groups[group].move.kmh2))) << at
       }
 
-      before = batch.links.size
+      before = batch.kept.size
       while admitted != 0 {
         at = masks.first_set_bit(admitted)
         admitted = masks.clear_first_set_bit(admitted)
-        Member { group, parent } = lineup.plan(first + at)
-        batch.offer(convoy.groups[group], parent, run[at * rows..][..rows])
+        member = lineup.plan(first + at)
+        batch.offer(member, run[at * rows..][..rows], convoy.groups[member.group].move.kmh2)
       }
 
-      if batch.links.size > before { batch.set_gate(rows) }
+      if batch.kept.size > before { batch.set_gate(rows) }
     }
   }
 
-  batch.finish()
+  batch.finish(convoy, rows)
 }
 
 inline fn Batch.set_gate(edit self, rows: Size) {
@@ -117,22 +116,35 @@ inline fn Batch.set_gate(edit self, rows: Size) {
   }
 }
 
-// Offers a plan to each move. If any keeps it, it joins the family.
-inline fn Batch.offer(edit self, group: Group, parent: u32, heats: [Row]) {
-  (number, kmh2) = (u32(@links.size), group.move.kmh2)
+inline fn Batch.offer(edit self, member: Member, heats: [Row], kmh2: F32) {
+  number = u32(@kept.size)
   var is_kept = false
   for edit sieve in @sieves {
     if sieve.offer(number, heats, kmh2) { is_kept = true }
   }
 
-  if not is_kept { return }
-  @family.parents.push(Parent { ms: group.ms_of(parent), kmh2 })
-  for row in heats { @family.heats.push(row) }
-  @links.push(group.link_of(parent))
+  if is_kept { @kept.push(member) }
 }
 
-fn Batch.finish(take self) -> Shortlists {
-  Batch { sieves, family, links, .. } = take self
+// The kept plans become a family. Working out their heats again lets that be made at its full size.
+inline fn Batch.finish(take self, convoy: Convoy, rows: Size) -> Shortlists {
+  Batch { sieves, kept, .. } = take self
+  var family = Family {}, links = List<Link>(), heats = List.filled(rows, row_of(0.0))
+  family.parents.reserve_exact(kept.size)
+  family.heats.reserve_exact(kept.size * rows)
+  links.reserve_exact(kept.size)
+  for at, member in kept {
+    if kept.get(at + 8) is some(later) {
+      convoy.groups[later.group].prefetch_plan(later.parent, rows)
+    }
+
+    group = convoy.groups[member.group]
+    group.work_out(member.parent, edit heats[..rows])
+    for row in heats[..rows] { family.heats.push(row) }
+    family.parents.push(Parent { ms: group.ms_of(member.parent), kmh2: group.move.kmh2 })
+    links.push(group.link_of(member.parent))
+  }
+
   is_complete = sieves.all(sieve => sieve.kept.parents.size == sieve.passing)
   shared = Frozen.of(family)
   var groups = List<Group>()
