@@ -26,6 +26,7 @@ pub type Group {
   pub readonly move: Move,
   pub readonly family: Frozen<Family>,
   pub readonly parents: List<u32>,
+  starts: List<Int>,  // the time of each block's first plan
   lows: List<Row>,
   highs: List<Row>,
   // Where the history has the family's first parent, and the move.
@@ -95,10 +96,11 @@ pub simd fn Group.new(take move: Move, take family: Frozen<Family>, take picks: 
     highs.push(highest)
   }
 
-  Group { move, family, parents: take picks.parents, lows, highs }
+  starts = picks.parents.chunks(block_size).map(block => family.parents[block[0]].ms + move.ms)
+  Group { move, family, parents: take picks.parents, starts, lows, highs }
 }
 
-pub inline fn Group.blocks(self) -> Int { @parents.size.ceil_div(block_size) }
+pub inline fn Group.blocks(self) -> Int { @starts.size }
 
 // The parents of the plans in a block.
 pub inline fn Group.block(self, number: Int) -> [u32] { @parents.chunk_up_to(number, block_size) }
@@ -162,12 +164,8 @@ pub fn Convoy.prune(edit self) {
 pub fn Convoy.blocks(self) -> List<Block> {
   var blocks = List<Block>()
   for at, group in @groups {
-    for number in 0..group.blocks() {
-      blocks.push(Block {
-        ms: group.ms_of(group.block(number)[0]),
-        group: u32(at),
-        number: u32(number),
-      })
+    for number, ms in group.starts {
+      blocks.push(Block { ms, group: u32(at), number: u32(number) })
     }
   }
 
@@ -187,7 +185,7 @@ fn Convoy.first_by<K: Ordered + Plain>(self, key: fn(Int, F32) -> K) -> List<Leg
   var best: (K, Link)? = none, heats = List.filled(@rows, row_of(0.0))
   for group in @groups {
     for block in 0..group.blocks() {
-      bound = key(group.ms_of(group.block(block)[0]), hottest_of(group.low(block, @rows)))
+      bound = key(group.starts[block], hottest_of(group.low(block, @rows)))
       if best is some((least, _)) and least <= bound { continue }
 
       for parent in group.block(block) {

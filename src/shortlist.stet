@@ -37,8 +37,8 @@ data Sieve {
 // Moves that share one pass through the convoy, and the plans that any of them has kept.
 data Batch { sieves: List<Sieve>, gate: Gate, kept: List<Member> = [] }
 
-// The gate is set again after this many plans.
-const run_size = 32
+// The gate is set again after this many plans, which each have a bit in one mask.
+const run_size = 64
 
 // For each move, keeps every plan that gets through, if there are no more than `width`. Otherwise
 // it keeps the quickest, the coolest on each gauge, and up to about `width` steps between them for
