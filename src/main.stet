@@ -2,12 +2,13 @@
 //
 // Reads a truck and a route, and prints a planning sheet.
 import cli
+import cores
 import io
 import json
 import system
 import ./physics { Trip }
 import ./route
-import ./search { Settings, search }
+import ./search { Settings, fewest_batches, search }
 import ./sheet { planning_sheet, refusal }
 import ./shortlist { Width }
 import ./truck { Kmh }
@@ -50,7 +51,8 @@ fn report_error(exit_code: u8, message: Str) -> u8 {
 fn main() -> u8 {
   options = cli.read<Options>("brakes") catch e { return cli.report(e) }
   trip = read_trip(options) catch e { return report_error(2, e.message) }
-  (outcome, effort) = search(trip, Settings { step: options.step, width: options.width })
+  batches = max(cores.count(), fewest_batches)
+  (outcome, effort) = search(trip, Settings { step: options.step, width: options.width, batches })
   match outcome {
     :found(plan) => {
       io.write_stdout(planning_sheet(plan, effort)) catch e {

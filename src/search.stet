@@ -9,12 +9,13 @@ import ./plan { Leg, Plan, Trace, approve, drive }
 import ./shortlist { Shortlists, Width, shortlists }
 import ./truck { Kmh }
 
-// The moves at each step are split into this many batches, which run on separate cores. Moves in a
-// batch share much of their work, but unequal batches leave cores idle. It doesn't affect the
-// answer.
-const batches = 4
+// Moves in a batch share much of their work, but each has to look at plans that only the others
+// want. So fewer batches than this are no quicker, even on one core.
+pub const fewest_batches = 4
 
-pub data Settings { step: Kmh, width: Width }
+// The moves at each step are split into `batches`, which run side by side. That never changes the
+// answer.
+pub data Settings { step: Kmh, width: Width, batches: Size where it > 0 = fewest_batches }
 
 // `lanes` counts each time that one plan tried one move in one condition.
 pub data Effort { lanes: Int = 0, is_exhaustive: Bool = true }
@@ -39,7 +40,7 @@ pub fn search(trip: Trip, settings: Settings) -> (Outcome, Effort) {
     driven = try_moves(
       followed,
       speeds.size,
-      settings.width,
+      settings,
       move => driving_move(trip, brakes, stretch, slopes, speeds[move]),
     )
     if driven.all(batch => batch.groups.is_empty()) {
@@ -57,7 +58,7 @@ pub fn search(trip: Trip, settings: Settings) -> (Outcome, Effort) {
       waited = try_moves(
         followed,
         pullout.max_minutes,
-        settings.width,
+        settings,
         move => waiting_move(trip, brakes, move + 1),
       )
       carry_on(edit followed, edit effort, waited)
@@ -72,14 +73,19 @@ pub fn search(trip: Trip, settings: Settings) -> (Outcome, Effort) {
 inline fn try_moves(
   followed: Convoy,
   count: Size,
-  width: Width,
+  settings: Settings,
   move: pure fn(Int) -> Move,
 ) -> List<Shortlists> {
   blocks = followed.blocks()
-  parts = min(batches, count)
+  parts = min(settings.batches, count)
   parallel.filled_by(parts, part => {
     (first, end) = (part * count / parts, (part + 1) * count / parts)
-    shortlists(followed, blocks, List.filled_by(end - first, at => move(first + at)), width)
+    shortlists(
+      followed,
+      blocks,
+      List.filled_by(end - first, at => move(first + at)),
+      settings.width,
+    )
   })
 }
 

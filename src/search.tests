@@ -112,10 +112,38 @@ fn expect_plain_answer(trip: Trip, settings: Settings) {
   expect (answer, effort) == plain.search(trip, settings)
 }
 
-test "the search gives the plain version's answer" (seed: u64, width: u8, step: u8) {
-  expect_plain_answer(hilly_trip(seed), Settings { step: 2 + step % 9, width: 2 + width % 40 })
+test "the search gives the plain version's answer" (seed: u64, width: u8, step: u8, batches: u8) {
+  settings = Settings { step: 2 + step % 9, width: 2 + width % 40, batches: 1 + batches % 9 }
+  expect_plain_answer(hilly_trip(seed), settings)
 }
 
 test "the example gets the plain version's answer" {
   expect_plain_answer(example_trip(), Settings { step: 5, width: each(2, 64) })
+}
+
+test "plans that are years apart get the plain version's answer" {
+  var trip = example_trip()
+  trip.truck.gears[0].low_kmh = 1
+  trip.truck.conditions[1].cooling_percent = 0.0
+  trip.route.stretches.truncate(4)
+  for edit stretch in trip.route.stretches {
+    stretch.min_kmh = 1
+    stretch.grades.insert(0, route.Grade { meters: 10_000_000, percent: 0.0 })
+  }
+
+  expect_plain_answer(trip, Settings { step: 3, width: 12 })
+}
+
+test "a long stop, with many groups and many rows of brakes, gets the plain version's answer" {
+  var trip = example_trip()
+  trip.truck.conditions = List.filled_by(each(7, 14), at => truck.Condition {
+    name: "condition {at}",
+    engine_percent: 100.0 - F64(at),
+    cooling_percent: 80.0 + 3.0 * F64(at),
+  })
+
+  trip.route.stretches.truncate(4)
+  trip.route.stretches[1].pullout = route.Pullout { name: "campground", max_minutes: 140 }
+  trip.route.stretches[2].pullout = none
+  expect_plain_answer(trip, Settings { step: 10, width: 8 })
 }
