@@ -29,6 +29,8 @@ pub type Brake {
 
 // Returns every axle's brakes in the first condition, then in the second, and so on.
 pub fn Trip.brakes(self) -> List<Brake> {
+  claim result.size == @truck.conditions.size * @truck.axles.size
+
   stop_joules_per_kmh2 = @stop_joules_per_kmh2()
   var brakes = List<Brake>()
   for state in @truck.conditions {
@@ -80,6 +82,8 @@ pub fn Brake.slowing_heat(self, from_kmh: Int, to_kmh: Int) -> F64 {
 pub data Slope { meters: Int, pull: F64 }
 
 pub fn Trip.slopes(self, stretch: Stretch) -> List<Slope> {
+  claim result.size == stretch.grades.size
+
   weight = F64(@truck.mass_kg()) * gravity
   rolling = @truck.rolling_percent / 100.0
   stretch.grades.map(grade => {

@@ -1,5 +1,5 @@
 // What makes a plan fit to offer. The search only proposes legs. Here they're driven again, a grade
-// at a time and in the plainest way, and only `approve` can make them a Plan.
+// at a time and in plain code, and only `approve` can make them a Plan.
 import parallel
 import ./physics { Brake, Slope, Trip }
 import ./route { Minutes, Stretch }
@@ -55,20 +55,20 @@ pub type Plan {
   }
 
   // No condition, axle, grade or stop is left out.
-  tested claim @traces.size == @trip.truck.conditions.size * @trip.truck.axles.size
-  tested claim every trace in @traces {
+  claim @traces.size == @trip.truck.conditions.size * @trip.truck.axles.size
+  claim every trace in @traces {
     trace.readings.size == reading_count(@trip.route.stretches, @legs)
   }
 
   // An emergency stop always leaves more than the margin.
-  tested claim every trace in @traces {
+  claim every trace in @traces {
     every reading in trace.readings {
       @trip.truck.limit_c - reading.emergency_c > @trip.truck.margin_c
     }
   }
 
   // The brakes never reach the limit, with or without that stop.
-  tested claim every trace in @traces {
+  claim every trace in @traces {
     every reading in trace.readings {
       reading.brake_c < @trip.truck.limit_c and reading.emergency_c < @trip.truck.limit_c
     }
@@ -111,22 +111,50 @@ fn Reading.passes(self, rig: Truck) -> Bool {
   @margin(rig) > rig.margin_c and @brake_c < rig.limit_c
 }
 
+// A trace is only marked safe if all of its readings pass.
+spec fn is_honest(trace: Trace, rig: Truck) -> Bool {
+  if trace.is_safe {
+    every reading in trace.readings { reading.passes(rig) }
+  }
+}
+
 // Returns a trace for each of `trip.brakes()`. The legs may cover just the first part of the route.
 pub fn drive(trip: Trip, legs: [Leg]) -> List<Trace> {
   require legs.size <= trip.route.stretches.size
+  claim result.size == trip.truck.conditions.size * trip.truck.axles.size
+  claim every trace in result {
+    trace.readings.size == reading_count(trip.route.stretches, legs)
+  }
 
-  road = parallel.filled_by(legs.size, at => trip.slopes(trip.route.stretches[at]))
-  parallel.map(trip.brakes(), brake => {
-    var trace = Trace { state: State { celsius: trip.route.start_c, kmh: 0, meters: 0 } }
-    for at, leg in legs { trace.follow(trip, brake, at, road[at], leg) }
-    trace
-  })
+  claim every trace in result { is_honest(trace, trip.truck) }
+
+  road = List.filled_by(legs.size, at => trip.slopes(trip.route.stretches[at]))
+  parallel.map(trip.brakes(), brake => trace_for(trip, road, legs, brake))
+}
+
+fn trace_for(trip: Trip, road: [List<Slope>], legs: [Leg], brake: Brake) -> Trace {
+  require road.size == legs.size <= trip.route.stretches.size
+  proved require every at, slopes in road { slopes.size == trip.route.stretches[at].grades.size }
+  claim result.readings.size == reading_count(trip.route.stretches, legs)
+  claim is_honest(result, trip.truck)
+
+  var trace = Trace { state: State { celsius: trip.route.start_c, kmh: 0, meters: 0 } }
+  for at, leg in legs {
+    invariant trace.readings.size == reading_count(trip.route.stretches, legs[..at])
+    invariant is_honest(trace, trip.truck)
+
+    trace.follow(trip, brake, at, road[at], leg)
+  }
+
+  trace
 }
 
 // Takes a reading as the stretch begins, at the end of each grade, and at both ends of its stop.
 // No point between two readings is hotter than both.
 pub fn Trace.follow(edit self, trip: Trip, brake: Brake, stretch: Size, slopes: [Slope], leg: Leg) {
   require slopes.size > 0
+  claim @readings.size == (old @readings).size + 1 + slopes.size + 2 * min(leg.stop_minutes, 1)
+  claim if is_honest(old self, trip.truck) { is_honest(self, trip.truck) }
 
   @state.celsius += brake.slowing_heat(@state.kmh, leg.kmh)
   @state.kmh = leg.kmh
@@ -134,7 +162,10 @@ pub fn Trace.follow(edit self, trip: Trip, brake: Brake, stretch: Size, slopes: 
 
   pace = trip.pace(leg.kmh, trip.truck.gears[leg.gear])
   var meters = slopes[0].meters, cooling = brake.cooling(leg.kmh, meters)
-  for slope in slopes {
+  for at, slope in slopes {
+    invariant @readings.size == (old @readings).size + 1 + at
+    invariant if is_honest(old self, trip.truck) { is_honest(self, trip.truck) }
+
     if slope.meters != meters {
       (meters, cooling) = (slope.meters, brake.cooling(leg.kmh, slope.meters))
     }

@@ -26,7 +26,7 @@ pub type Outcome = found(Plan) | blocked(Obstacle)
 pub type Obstacle = no_gear(stretch: Size) | too_hot(Spot)
 
 pub fn search(trip: Trip, settings: Settings) -> (Outcome, Effort) {
-  tested claim if result.0 is :found(plan) { identical(plan.trip, trip) }
+  claim if result.0 is :found(plan) { identical(plan.trip, trip) }
 
   brakes = trip.brakes()
   conditions = trip.truck.conditions.size
