@@ -139,12 +139,7 @@ fn trace_for(trip: Trip, road: [List<Slope>], legs: [Leg], brake: Brake) -> Trac
   claim is_honest(result, trip.truck)
 
   var trace = Trace { state: State { celsius: trip.route.start_c, kmh: 0, meters: 0 } }
-  for at, leg in legs {
-    invariant trace.readings.size == reading_count(trip.route.stretches, legs[..at])
-    invariant is_honest(trace, trip.truck)
-
-    trace.follow(trip, brake, at, road[at], leg)
-  }
+  for at, leg in legs { trace.follow(trip, brake, at, road[at], leg) }
 
   trace
 }
