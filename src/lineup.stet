@@ -1,6 +1,5 @@
 // Merges a convoy's groups, to give their plans in order of time, a short window at a time. It
 // leaves out the blocks that a gate turns away, so most plans are never sorted.
-import hint
 import masks
 import sorted/numbers
 import ./convoy { Block, Convoy, block_size }
@@ -84,7 +83,6 @@ pub inline fn Lineup.advance(
 
 // Lines up the pending plans that take less than this long.
 fn Lineup.fill(edit self, convoy: Convoy, until_ms: Int) {
-  hint.no_inline()
   @keys.clear()
   @members.clear()
   for word, edit pending in @pending {

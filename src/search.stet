@@ -17,7 +17,7 @@ pub const fewest_batches = 4
 // answer.
 pub data Settings { step: Kmh, width: Width, batches: Size where it > 0 = fewest_batches }
 
-// `lanes` counts each time that one plan tried one move in one condition.
+// `lanes` counts each plan, move and condition that was tried, even where bounds gave the answer.
 pub data Effort { lanes: Int = 0, is_exhaustive: Bool = true }
 
 pub type Outcome = found(Plan) | blocked(Obstacle)

@@ -12,59 +12,53 @@ pub data Spread { count: Int, lows: List<Row>, highs: List<Row> }
 
 pub inline fn spread_of(convoy: Convoy, move: Move, rows: Size) -> Spread {
   passages = move.passages[..rows]
-  var count = 0, heats = List.filled(rows, row_of(0.0))
-  var lows = List.filled(rows, row_of(F32.infinity()))
-  var highs = List.filled(rows, row_of(-F32.infinity()))
+  var heats = List.filled(rows, row_of(0.0))
+  var spread = Spread {
+    count: 0,
+    lows: List.filled(rows, row_of(F32.infinity())),
+    highs: List.filled(rows, row_of(-F32.infinity())),
+  }
+
   for group in convoy.groups {
     speedup = move.speedup(group.move.kmh2)
-    whole = group.blocks()
-    if gets_through(passages, group.high(whole, rows), speedup) {
-      count += group.parents.size
-      widen(
-        passages,
-        group.low(whole, rows),
-        group.high(whole, rows),
-        speedup,
-        edit lows[..rows],
-        edit highs[..rows],
-      )
-      continue
-    }
+    (low, high) = (group.low(group.blocks(), rows), group.high(group.blocks(), rows))
+    if spread.settle(passages, speedup, group.parents.size, low, high) { continue }
 
-    if not gets_through(passages, group.low(whole, rows), speedup) { continue }
-    for block in 0..whole {
-      if not gets_through(passages, group.low(block, rows), speedup) { continue }
+    for block in 0..group.blocks() {
+      parents = group.block(block)
+      (block_low, block_high) = (group.low(block, rows), group.high(block, rows))
+      if spread.settle(passages, speedup, parents.size, block_low, block_high) { continue }
 
-      if gets_through(passages, group.high(block, rows), speedup) {
-        count += group.block(block).size
-        widen(
-          passages,
-          group.low(block, rows),
-          group.high(block, rows),
-          speedup,
-          edit lows[..rows],
-          edit highs[..rows],
-        )
-        continue
-      }
-
-      for parent in group.block(block) {
+      for parent in parents {
         group.work_out(parent, edit heats[..rows])
-        if not gets_through(passages, heats[..rows], speedup) { continue }
-        count += 1
-        widen(
-          passages,
-          heats[..rows],
-          heats[..rows],
-          speedup,
-          edit lows[..rows],
-          edit highs[..rows],
-        )
+        _ = spread.settle(passages, speedup, 1, heats[..rows], heats[..rows])
       }
     }
   }
 
-  Spread { count, lows, highs }
+  spread
+}
+
+// Accounts for some plans by their bounds. Returns false, having done nothing, unless those show
+// that all of them get through or that none does.
+inline fn Spread.settle(
+  edit self,
+  passages: [Passage],
+  speedup: F32,
+  plans: Size,
+  low: [Row],
+  high: [Row],
+) -> Bool {
+  if not gets_through(passages, low, speedup) { return true }
+  if not gets_through(passages, high, speedup) { return false }
+
+  @count += plans
+  for row, passage in passages {
+    @lows[row] = lesser_row(passage.on_exit(passage.on_entry(low[row], speedup)), @lows[row])
+    @highs[row] = greater_row(passage.on_exit(passage.on_entry(high[row], speedup)), @highs[row])
+  }
+
+  true
 }
 
 pub inline fn gets_through(passages: [Passage], heats: [Row], speedup: F32) -> Bool {
@@ -74,20 +68,6 @@ pub inline fn gets_through(passages: [Passage], heats: [Row], speedup: F32) -> B
   }
 
   passing == all_lanes
-}
-
-inline fn widen(
-  passages: [Passage],
-  low: [Row],
-  high: [Row],
-  speedup: F32,
-  edit lows: [Row],
-  edit highs: [Row],
-) {
-  for row, passage in passages {
-    lows[row] = lesser_row(passage.on_exit(passage.on_entry(low[row], speedup)), lows[row])
-    highs[row] = greater_row(passage.on_exit(passage.on_entry(high[row], speedup)), highs[row])
-  }
 }
 
 // Returns how cool the hottest brake can be after the move. Different plans may be coolest in
