@@ -22,6 +22,7 @@
 - Changing speed takes no time, and the truck is taken to hold its speed uphill. So times are a little short, and a slow climb should be given a low `max_kmh`.
 - At each speed, the gear that spares the brakes most is used. Where that makes no difference, it's the tallest.
 - The search errs hot by about 0.001 °C a stretch, so it may pass over a plan that only just has the margin.
+- The sheet's count of trials has one for each plan, move and condition that was tried. Most are settled many at a time, by bounds that give just the answer that driving each would.
 - Of equally quick plans that reach the end, the one that ends coolest is chosen.
 - A pullout at the end of the route is never used.
 - The sheet lists up to five thinnest places, and at most one from each stretch. Temperatures are rounded up to whole degrees, and margins down.

@@ -21,9 +21,17 @@ Peak and End are the hottest brake's temperature in any condition. Margin is how
 |-|-|
 | `--loads KG,KG,...` | Tonight's axle loads, in the order of the truck's axles. |
 | `--step KMH` | Tests each multiple of this speed (5 by default), as well as each stretch's two limits and each gear's top speed. |
-| `--width N` | After each speed or wait, follows up to about this many plans for each brake (256 by default). Time and memory grow with it, to gigabytes near its limit of a million. |
+| `--width N` | After each speed or wait, follows up to about this many plans for each brake (256 by default). Time and memory grow with it, and can reach gigabytes near its limit of a million. |
 
-It exits with 0 for a plan, 1 if none passes, 2 for bad input, and 3 if the sheet couldn't be written. With no plan, standard output is empty, and standard error says which stretch is in the way. On four cores, 750 km in 150 stretches takes about 0.2 s, and 10,000 km about 2 s and 260 MB.
+It exits with 0 for a plan, 1 if none passes, 2 for bad input, and 3 if the sheet couldn't be written. With no plan, standard output is empty, and standard error says which stretch is in the way.
+
+On four cores, a night of 800 km in 170 stretches, with five axles and eight conditions, takes about this much. A route of 10,000 km takes about 0.4 s and 18 MB.
+
+| Options | Time | Memory |
+|-|-|-|
+| None | 0.04 s | 15 MB |
+| `--step 1` | 0.12 s | 20 MB |
+| `--step 1 --width 1024` | 0.4 s | 65 MB |
 
 ## What the crew supplies
 Both files are JSON, in metric units. Start from the examples, whose numbers are made up. An unknown field is refused.
@@ -58,7 +66,19 @@ The sheet is only as good as your numbers and a simple heat model, which hasn't 
 - Working out the readings, and that nothing between two readings is hotter. They're compared with sums done by hand, and with a separate model that takes small steps of time.
 - That the lanes run a shade hotter than that second drive, and never cooler.
 - That the plan is the quickest tested, and that a plan is found when there is one. On small trips, the search is compared with trying every plan. On longer ones it follows only the most promising, and the sheet says so.
-- Reading the files, choosing the thinnest places, and the sheet's text.
+- That the search's shortcuts change nothing. Its plan, its refusal and its count of trials are compared with those of a plain version, src/plain.tests, that drives every trial. They're also compared with answers that were recorded on a whole tour.
+- Reading the files, finding the worst of each stretch's readings, choosing the thinnest places, and the sheet's text.
 
 ## The code
-In src/, `truck` and `route` read the files, and `physics` is the heat model. `search` takes the route a stretch at a time: `moves` lists the choices, `convoy` drives them in lanes, and `shortlist` picks the plans to go on with. `plan` checks the answer, and `margins` and `sheet` write it up.
+In src/, `truck` and `route` read the files, and `physics` is the heat model. `plan` checks the search's answer, and `margins` and `sheet` write it up. `search` takes the route a stretch at a time, with these:
+
+| Module | |
+|-|-|
+| `rows` | The vector. A lane is one plan's speeds, gears and stops, for one axle in one condition. |
+| `moves` | Boils each speed, gear and wait down to one step for each brake. |
+| `convoy`, `history` | Hold the plans that are being followed, and how each came to be. |
+| `shortlist` | Picks the plans to go on with, for a batch of moves on each core. |
+| `spread` | Finds the range of heats that a move leads to, mostly from bounds on blocks of plans. |
+| `lineup`, `gate` | Give `shortlist` the plans in order of time, less those that no move could keep. |
+
+bench/ has a tour to time it on, and bench/tour.sh says how. That and test/tour.sh need Python 3.
