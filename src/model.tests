@@ -188,3 +188,38 @@ pub fn small_trip(seed: u64) -> Trip {
     },
   }
 }
+
+pub fn stop_count(legs: [Leg]) -> Int { legs.count(leg => leg.stop_minutes > 0) }
+
+// A small trip that has a plan at this step, but none with fewer than this many stops. Its limit is
+// put between what can be done with that many and what can be done with fewer.
+pub fn trip_needing(stops: Int, step: Int, seed: u64) -> Trip {
+  var rng = random.new(seed)
+  for _ in 0..100 {
+    var trip = small_trip(u64(rng.below(1 << 40)))
+    for edit stretch in trip.route.stretches[..2] {
+      stretch.pullout = Pullout { name: "pullout", max_minutes: rng.between(2, 4) }
+    }
+
+    for edit stretch in trip.route.stretches {
+      stretch.grades[0] = Grade {
+        meters: rng.between(1500, 3000),
+        percent: F64(rng.between(-11, -7)),
+      }
+    }
+
+    var with_fewer = -F64.infinity(), with_enough = -F64.infinity()
+    for legs in all_plans(trip, step) {
+      if stop_count(legs) > stops { continue }
+      edit best = if stop_count(legs) < stops { with_fewer } else { with_enough }
+      best = max(best, least_margin(trip, legs, 12))
+    }
+
+    if with_enough < with_fewer + 1.0 { continue }
+    margin = with_fewer + (with_enough - with_fewer) * (0.1 + 0.8 * rng.float())
+    trip.truck.limit_c += trip.truck.margin_c - margin
+    return trip
+  }
+
+  panic("stops help on most of these trips")
+}

@@ -47,9 +47,9 @@ test "a pullout at the very end, or one with no time to spare, isn't used" {
   expect stops(trip) == [0, 0]
 }
 
-// The search and the model may differ about a plan that's within 0.02 degrees of the margin.
-test "a wide search finds the quickest of all plans" (seed: u64) {
-  trip = model.small_trip(seed)
+// Compares a wide search with trying every plan, and returns the legs that it found. The search and
+// the model may differ about a plan that's within 0.02 degrees of the margin.
+fn expect_quickest_of_all(trip: Trip) -> List<Leg>? {
   (outcome, effort) = search(trip, Settings { step: 20, width: 100_000 })
   expect effort.is_exhaustive
 
@@ -58,8 +58,22 @@ test "a wide search finds the quickest of all plans" (seed: u64) {
     seconds = model.seconds(trip, plan.legs)
     expect seconds <= (best else F64.infinity()) + 0.01
     expect (F64(plan.ms()) / 1000.0 - seconds).abs() < 0.01
+    expect model.least_margin(trip, plan.legs, 50) > trip.truck.margin_c
+    plan.legs
   } else {
     expect best is none
+    none
+  }
+}
+
+test "a wide search finds the quickest of all plans" (seed: u64) {
+  _ = expect_quickest_of_all(model.small_trip(seed))
+}
+
+test "a wide search finds the quickest of all plans where that takes one stop, or two" (seed: u64) {
+  for needed in [1, 2] {
+    legs = expect_quickest_of_all(model.trip_needing(needed, 20, seed))
+    expect legs is some(chosen) and model.stop_count(chosen) >= needed
   }
 }
 
@@ -94,6 +108,30 @@ test "shortlists lose little on small trips, and never the only way through" {
 
   // The trips include every kind of answer.
   expect 20 <= solved <= 55 and stopped >= 2
+}
+
+test "shortlists lose little on trips that need one stop, or two" {
+  needed = each(1, 2)
+  var shortened = 0, ideal_ms = 0, narrow_ms = 0
+  for seed in 0..20 {
+    trip = model.trip_needing(needed, 10, u64(seed))
+    ideal = found(trip, Settings { step: 10, width: 100_000 }) else panic("the trip has a plan")
+    (outcome, effort) = search(trip, Settings { step: 10, width: 16 })
+    :found(plan) = outcome else panic("a shortlist lost the only way through")
+
+    expect model.stop_count(plan.legs) >= needed
+    expect model.least_margin(trip, plan.legs, 50) > trip.truck.margin_c
+    expect_plain_answer(trip, Settings { step: 10, width: 16 })
+    expect ideal.ms() <= plan.ms()
+    if effort.is_exhaustive { expect plan.ms() == ideal.ms() } else { shortened += 1 }
+    (ideal_ms, narrow_ms) = (ideal_ms + ideal.ms(), narrow_ms + plan.ms())
+  }
+
+  // One trip may lose 3% at this width, when the plan that only just passes is between two steps.
+  expect narrow_ms <= ideal_ms * 101 / 100
+
+  // A trip on which few plans get through needs no shortlist, and shows nothing here.
+  expect shortened >= 10
 }
 
 test "the example's plan is safe all the way" {
