@@ -1,6 +1,6 @@
 // How brakes heat and cool. Each axle's brakes are one lump of metal, which takes a share of the
 // braking work, and loses heat in proportion to how much warmer it is than the air.
-import ./route { Minutes, Route, Stretch }
+import ./route { Grade, Minutes, Route, Stretch }
 import ./truck { Axle, Condition, Gear, Kmh, Truck }
 
 const gravity = 9.81
@@ -30,14 +30,27 @@ pub type Brake {
 // Returns every axle's brakes in the first condition, then in the second, and so on.
 pub fn Trip.brakes(self) -> List<Brake> {
   claim result.size == @truck.conditions.size * @truck.axles.size
+  claim every number, brake in result { identical(brake, @numbered_brake(number)) }
 
   stop_joules_per_kmh2 = @stop_joules_per_kmh2()
-  var brakes = List<Brake>()
-  for state in @truck.conditions {
-    for own in @truck.axles { brakes.push(@brake_for(state, own, stop_joules_per_kmh2)) }
-  }
+  axles = @truck.axles.size
+  List.filled_by(@truck.conditions.size * axles, number => {
+    @brake_for(
+      @truck.conditions[number / axles],
+      @truck.axles[number % axles],
+      stop_joules_per_kmh2,
+    )
+  })
+}
 
-  brakes
+pub spec fn Trip.brake_of(self, state: Condition, own: Axle) -> Brake {
+  @brake_for(state, own, @stop_joules_per_kmh2())
+}
+
+pub spec fn Trip.numbered_brake(self, number: Int) -> Brake {
+  require 0 <= number < @truck.conditions.size * @truck.axles.size
+
+  @brake_of(@truck.conditions[number / @truck.axles.size], @truck.axles[number % @truck.axles.size])
 }
 
 fn Trip.brake_for(self, state: Condition, own: Axle, stop_joules_per_kmh2: F64) -> Brake {
@@ -83,13 +96,18 @@ pub data Slope { meters: Int, pull: F64 }
 
 pub fn Trip.slopes(self, stretch: Stretch) -> List<Slope> {
   claim result.size == stretch.grades.size
+  claim every at, grade in stretch.grades { identical(result[at], @slope(grade)) }
+
+  stretch.grades.map(grade => @slope(grade))
+}
+
+pub fn Trip.slope(self, grade: Grade) -> Slope {
+  claim result.meters == grade.meters
 
   weight = F64(@truck.mass_kg()) * gravity
   rolling = @truck.rolling_percent / 100.0
-  stretch.grades.map(grade => {
-    drop = grade.drop()
-    Slope { meters: grade.meters, pull: weight * (drop - rolling * (1.0 - drop * drop).sqrt()) }
-  })
+  drop = grade.drop()
+  Slope { meters: grade.meters, pull: weight * (drop - rolling * (1.0 - drop * drop).sqrt()) }
 }
 
 // What holds the truck back at one speed and in one gear. The speed is in meters a second.

@@ -1,6 +1,7 @@
 // What makes a plan fit to offer. The search only proposes legs. Here they're driven again, a grade
 // at a time and in plain code, and only `approve` can make them a Plan.
 import parallel
+import ./heat { Run, run_from, run_of }
 import ./physics { Brake, Slope, Trip }
 import ./route { Minutes, Stretch }
 import ./truck { Kmh, Truck }
@@ -20,17 +21,19 @@ pub data Reading {
 // The worst of one brake's readings in a stretch, or in the stop at its end.
 pub data Tally { thinnest: Reading, peak_c: F64, end_c: F64 }
 
-// How one brake stands at some point on the route. The speed is 0 for a truck at rest.
-pub data State { celsius: F64, kmh: Int, meters: Int }
+// The speed is 0 for a truck at rest.
+pub type Speed = Int where 0 <= it <= 300
+
+pub spec fn Leg.end_kmh(self) -> Speed {
+  if @stop_minutes > 0 { 0 } else { @kmh }
+}
+
+// How one brake stands at some point on the route.
+pub data State { celsius: F64, kmh: Speed, meters: Int }
 
 // One axle's way along the route, in one condition. Each reading is checked and tallied as it's
-// taken, so only proofs need the readings themselves.
-pub data Trace {
-  state: State,
-  tallies: List<Tally> = [],
-  is_safe: Bool = true,
-  readings: ProofOnly<List<Reading>> = proof_only([]),
-}
+// taken, and none is kept.
+pub data Trace { state: State, tallies: List<Tally> = [], is_safe: Bool = true }
 
 // There's a trace for each axle in the first condition, then in the second, and so on.
 pub type Plan {
@@ -54,38 +57,39 @@ pub type Plan {
       and @trip.truck.gears[leg.gear].low_kmh <= leg.kmh <= @trip.truck.gears[leg.gear].high_kmh
   }
 
-  // No condition, axle, grade or stop is left out.
+  // Every axle, in every condition, is under the limit at every reading, and an emergency stop
+  // there leaves more than the margin.
+  claim keeps_margin(@trip, @legs)
+
   claim @traces.size == @trip.truck.conditions.size * @trip.truck.axles.size
-  claim every trace in @traces {
-    trace.readings.size == reading_count(@trip.route.stretches, @legs)
-  }
 
-  // An emergency stop always leaves more than the margin.
-  claim every trace in @traces {
-    every reading in trace.readings {
-      @trip.truck.limit_c - reading.emergency_c > @trip.truck.margin_c
+pub spec fn keeps_margin(trip: Trip, legs: [Leg]) -> Bool {
+  require legs.size <= trip.route.stretches.size
+
+  every state in trip.truck.conditions {
+    every axle in trip.truck.axles {
+      is_safe_for(trip, trip.brake_of(state, axle), legs, legs.size)
     }
   }
+}
 
-  // The brakes never reach the limit, with or without that stop.
-  claim every trace in @traces {
-    every reading in trace.readings {
-      reading.brake_c < @trip.truck.limit_c and reading.emergency_c < @trip.truck.limit_c
-    }
-  }
+// The brake is safe on the first `count` legs.
+spec fn is_safe_for(trip: Trip, brake: Brake, legs: [Leg], count: Int) -> Bool {
+  require count <= legs.size <= trip.route.stretches.size
 
-spec fn reading_count(stretches: [Stretch], legs: [Leg]) -> Int {
-  last = legs.last() else return 0
-  stretch = stretches.get(legs.size - 1) else return 0
-  reading_count(stretches, legs[..legs.size - 1])
-    + 1
-    + stretch.grades.size
-    + 2 * min(last.stop_minutes, 1)
+  every at in 0..count { run_of(trip, brake, legs, at).is_safe() }
 }
 
 // Returns none if the legs break any rule.
 pub fn approve(trip: Trip, legs: [Leg]) -> Plan? {
   claim if result is some(plan) { plan.legs == legs and identical(plan.trip, trip) }
+
+  // Legs that keep the rules are never refused.
+  claim if result is none {
+    legs.size != trip.route.stretches.size
+      or (any at, leg in legs { not leg.is_allowed(trip.truck, trip.route.stretches[at]) })
+      or not keeps_margin(trip, legs)
+  }
 
   if legs.size != trip.route.stretches.size { return none }
   for at, leg in legs {
@@ -93,8 +97,25 @@ pub fn approve(trip: Trip, legs: [Leg]) -> Plan? {
   }
 
   traces = drive(trip, legs)
+  proof numbers_cover_the_brakes(trip, legs)
   if not traces.all(trace => trace.is_safe) { return none }
   Plan { trip, legs: copy legs, traces }
+}
+
+proof fn numbers_cover_the_brakes(trip: Trip, legs: [Leg]) {
+  require legs.size <= trip.route.stretches.size
+  claim keeps_margin(trip, legs)
+    == every number in 0..trip.truck.conditions.size * trip.truck.axles.size {
+      is_safe_for(trip, trip.numbered_brake(number), legs, legs.size)
+    }
+
+  axles = trip.truck.axles
+  prove every row, state in trip.truck.conditions {
+    every column, axle in axles {
+      0 <= row * axles.size + column < trip.truck.conditions.size * axles.size
+        and identical(trip.brake_of(state, axle), trip.numbered_brake(row * axles.size + column))
+    }
+  }
 }
 
 fn Leg.is_allowed(self, rig: Truck, stretch: Stretch) -> Bool {
@@ -111,45 +132,63 @@ fn Reading.passes(self, rig: Truck) -> Bool {
   @margin(rig) > rig.margin_c and @brake_c < rig.limit_c
 }
 
-// A trace is only marked safe if all of its readings pass.
-spec fn is_honest(trace: Trace, rig: Truck) -> Bool {
-  if trace.is_safe {
-    every reading in trace.readings { reading.passes(rig) }
-  }
-}
-
 // Returns a trace for each of `trip.brakes()`. The legs may cover just the first part of the route.
 pub fn drive(trip: Trip, legs: [Leg]) -> List<Trace> {
   require legs.size <= trip.route.stretches.size
   claim result.size == trip.truck.conditions.size * trip.truck.axles.size
-  claim every trace in result {
-    trace.readings.size == reading_count(trip.route.stretches, legs)
+  claim every number, trace in result {
+    trace.is_safe == is_safe_for(trip, trip.numbered_brake(number), legs, legs.size)
   }
-
-  claim every trace in result { is_honest(trace, trip.truck) }
 
   road = List.filled_by(legs.size, at => trip.slopes(trip.route.stretches[at]))
   parallel.map(trip.brakes(), brake => trace_for(trip, road, legs, brake))
 }
 
+pub spec fn are_slopes_of(trip: Trip, stretch: Stretch, slopes: [Slope]) -> Bool {
+  slopes.size == stretch.grades.size
+    and every at, grade in stretch.grades { identical(slopes[at], trip.slope(grade)) }
+}
+
 fn trace_for(trip: Trip, road: [List<Slope>], legs: [Leg], brake: Brake) -> Trace {
   require road.size == legs.size <= trip.route.stretches.size
-  proved require every at, slopes in road { slopes.size == trip.route.stretches[at].grades.size }
-  claim result.readings.size == reading_count(trip.route.stretches, legs)
-  claim is_honest(result, trip.truck)
+  proved require every at, slopes in road { are_slopes_of(trip, trip.route.stretches[at], slopes) }
+  claim result.is_safe == is_safe_for(trip, brake, legs, legs.size)
 
   var trace = Trace { state: State { celsius: trip.route.start_c, kmh: 0, meters: 0 } }
-  for at, leg in legs { trace.follow(trip, brake, at, road[at], leg) }
+  for at, leg in legs {
+    invariant trace.is_safe == is_safe_for(trip, brake, legs, at)
+    invariant if at == 0 {
+      identical(trace.state.celsius, F64(trip.route.start_c)) and trace.state.kmh == 0
+    } else {
+      trace.state.is_end_of(run_of(trip, brake, legs, at - 1))
+    }
+
+    prove identical(trace.state.run(trip, brake, at, leg), run_of(trip, brake, legs, at))
+    trace.follow(trip, brake, at, road[at], leg)
+  }
 
   trace
+}
+
+spec fn State.is_end_of(self, run: Run) -> Bool {
+  identical(@celsius, run.end_c()) and @kmh == run.leg.end_kmh()
+}
+
+// The run that begins in this state.
+spec fn State.run(self, trip: Trip, brake: Brake, stretch: Int, leg: Leg) -> Run {
+  require 0 <= stretch < trip.route.stretches.size
+
+  run_from(trip, brake, trip.route.stretches[stretch], leg, @celsius, @kmh)
 }
 
 // Takes a reading as the stretch begins, at the end of each grade, and at both ends of its stop.
 // No point between two readings is hotter than both.
 pub fn Trace.follow(edit self, trip: Trip, brake: Brake, stretch: Size, slopes: [Slope], leg: Leg) {
-  require slopes.size > 0
-  claim @readings.size == (old @readings).size + 1 + slopes.size + 2 * min(leg.stop_minutes, 1)
-  claim if is_honest(old self, trip.truck) { is_honest(self, trip.truck) }
+  require slopes.size > 0, stretch < trip.route.stretches.size
+  proved require are_slopes_of(trip, trip.route.stretches[stretch], slopes)
+  spec run = (old @state).run(trip, brake, stretch, leg)
+  claim @state.is_end_of(run)
+  claim @is_safe == (old @is_safe and run.is_safe())
 
   @state.celsius += brake.slowing_heat(@state.kmh, leg.kmh)
   @state.kmh = leg.kmh
@@ -158,8 +197,9 @@ pub fn Trace.follow(edit self, trip: Trip, brake: Brake, stretch: Size, slopes: 
   pace = trip.pace(leg.kmh, trip.truck.gears[leg.gear])
   var meters = slopes[0].meters, cooling = brake.cooling(leg.kmh, meters)
   for at, slope in slopes {
-    invariant @readings.size == (old @readings).size + 1 + at
-    invariant if is_honest(old self, trip.truck) { is_honest(self, trip.truck) }
+    invariant identical(cooling, brake.cooling(leg.kmh, meters))
+    invariant identical(@state.celsius, run.moving_c(at)) and @state.kmh == leg.kmh
+    invariant @is_safe == (old @is_safe and run.is_safe_until(at))
 
     if slope.meters != meters {
       (meters, cooling) = (slope.meters, brake.cooling(leg.kmh, slope.meters))
@@ -186,7 +226,6 @@ inline fn Trace.take_reading(edit self, rig: Truck, brake: Brake, stretch: Size)
   emergency_c = celsius + brake.stop_heat(kmh)
   reading = Reading { stretch, meters, is_parked: kmh == 0, brake_c: celsius, emergency_c }
   if not reading.passes(rig) { @is_safe = false }
-  @readings = proof_only(@readings + [reading])
   reading
 }
 

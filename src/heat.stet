@@ -1,0 +1,85 @@
+// How hot a plan makes each brake, at every point where a reading is taken. Nothing here is built:
+// these are the terms that the claims about a plan are stated in. What one grade, wait or stop does
+// comes from `physics`.
+import ./physics { Brake, Trip }
+import ./plan { Leg, Speed }
+import ./route { Stretch }
+
+// One brake's way through one stretch. It has `start_c` once the truck has slowed for the stretch.
+pub spec data Run { trip: Trip, brake: Brake, stretch: Stretch, leg: Leg, start_c: F64 }
+
+// The run that begins with the brake at this temperature, and the truck at this speed.
+pub spec fn run_from(
+  trip: Trip,
+  brake: Brake,
+  stretch: Stretch,
+  leg: Leg,
+  celsius: F64,
+  kmh: Speed,
+) -> Run {
+  Run { trip, brake, stretch, leg, start_c: celsius + brake.slowing_heat(kmh, leg.kmh) }
+}
+
+// The truck sets off from rest, and each run begins as the one before it ended.
+pub spec fn run_of(trip: Trip, brake: Brake, legs: [Leg], at: Int) -> Run {
+  require 0 <= at < legs.size <= trip.route.stretches.size
+
+  stretch = trip.route.stretches[at]
+  if at == 0 {
+    return run_from(trip, brake, stretch, legs[at], trip.route.start_c, 0)
+  }
+
+  before = run_of(trip, brake, legs, at - 1)
+  run_from(trip, brake, stretch, legs[at], before.end_c(), before.leg.end_kmh())
+}
+
+// The temperature after this many of the stretch's grades.
+pub spec fn Run.moving_c(self, done: Int) -> F64 {
+  decreases done
+
+  if not (0 < done <= @stretch.grades.size) { return @start_c }
+  grade = @stretch.grades[done - 1]
+  gear = @trip.truck.gears.get(@leg.gear) else return @start_c
+  cooling = @brake.cooling(@leg.kmh, grade.meters)
+  effect = @brake.driving(@trip.slope(grade), @trip.pace(@leg.kmh, gear), cooling)
+  effect.keep * @moving_c(done - 1) + effect.gain
+}
+
+// What an emergency stop would bring it to there.
+pub spec fn Run.emergency_c(self, done: Int) -> F64 { @moving_c(done) + @brake.stop_heat(@leg.kmh) }
+
+// Pulling in heats the brakes as much as an emergency stop.
+pub spec fn Run.pulled_in_c(self) -> F64 { @emergency_c(@stretch.grades.size) }
+
+// The temperature after the last grade, and after any wait.
+pub spec fn Run.end_c(self) -> F64 {
+  if @leg.stop_minutes == 0 { return @moving_c(@stretch.grades.size) }
+  effect = @brake.parked(@leg.stop_minutes)
+  effect.keep * @pulled_in_c() + effect.gain
+}
+
+// The brake is under the limit at every reading, and an emergency stop leaves more than the margin.
+pub spec fn Run.is_safe(self) -> Bool {
+  opaque
+
+  @is_safe_until(@stretch.grades.size)
+    and if @leg.stop_minutes > 0 { @has_room(@pulled_in_c(), 0) and @has_room(@end_c(), 0) }
+}
+
+// The same, for the readings up to the end of this many grades.
+pub spec fn Run.is_safe_until(self, done: Int) -> Bool {
+  decreases done
+  claim if result {
+    every earlier in 0..=done { @has_room(@moving_c(earlier), @leg.kmh) }
+  }
+
+  @has_room(@moving_c(done), @leg.kmh) and (done <= 0 or @is_safe_until(done - 1))
+}
+
+pub spec fn Run.has_room(self, celsius: F64, kmh: Speed) -> Bool {
+  // Even with no margin, an emergency stop never reaches the limit.
+  claim if result { celsius + @brake.stop_heat(kmh) < @trip.truck.limit_c }
+
+  celsius < @trip.truck.limit_c
+    and @trip.truck.limit_c - (celsius + @brake.stop_heat(kmh)) > @trip.truck.margin_c
+}
