@@ -2,35 +2,55 @@
 // these are the terms that the claims about a plan are stated in. What one grade, wait or stop does
 // comes from `physics`.
 import ./physics { Brake, Trip }
-import ./plan { Leg, Speed }
+import ./plan { Leg, Speed, State }
 import ./route { Stretch }
 
 // One brake's way through one stretch. It has `start_c` once the truck has slowed for the stretch.
-pub spec data Run { trip: Trip, brake: Brake, stretch: Stretch, leg: Leg, start_c: F64 }
-
-// The run that begins with the brake at this temperature, and the truck at this speed.
-pub spec fn run_from(
+pub spec data Run {
   trip: Trip,
   brake: Brake,
   stretch: Stretch,
   leg: Leg,
-  celsius: F64,
-  kmh: Speed,
-) -> Run {
-  Run { trip, brake, stretch, leg, start_c: celsius + brake.slowing_heat(kmh, leg.kmh) }
+  start_c: F64,
+  start_meters: Int,
+}
+
+// The run that begins with the brake and the truck in this state.
+pub spec fn run_from(trip: Trip, brake: Brake, stretch: Stretch, leg: Leg, state: State) -> Run {
+  start_c = state.celsius + brake.slowing_heat(state.kmh, leg.kmh)
+  Run { trip, brake, stretch, leg, start_c, start_meters: state.meters }
 }
 
 // The truck sets off from rest, and each run begins as the one before it ended.
 pub spec fn run_of(trip: Trip, brake: Brake, legs: [Leg], at: Int) -> Run {
   require 0 <= at < legs.size <= trip.route.stretches.size
 
-  stretch = trip.route.stretches[at]
+  (stretch, leg) = (trip.route.stretches[at], legs[at])
   if at == 0 {
-    return run_from(trip, brake, stretch, legs[at], trip.route.start_c, 0)
+    return run_from(trip, brake, stretch, leg, State {
+      celsius: trip.route.start_c,
+      kmh: 0,
+      meters: 0,
+    })
   }
 
   before = run_of(trip, brake, legs, at - 1)
-  run_from(trip, brake, stretch, legs[at], before.end_c(), before.leg.end_kmh())
+  start_c = before.end_c() + brake.slowing_heat(before.leg.end_kmh(), leg.kmh)
+  Run {
+    trip,
+    brake,
+    stretch,
+    leg,
+    start_c,
+    start_meters: before.meters(before.stretch.grades.size),
+  }
+}
+
+// How far the truck is along the route after this many of the stretch's grades.
+pub spec fn Run.meters(self, done: Int) -> Int {
+  require 0 <= done <= @stretch.grades.size
+
+  @start_meters + @stretch.grades[..done].sum(grade => grade.meters)
 }
 
 // The temperature after this many of the stretch's grades.

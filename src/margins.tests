@@ -1,29 +1,32 @@
-import ./plan { State, Tally }
+import ./plan { State, Tallies }
 
 fn moving(stretch: Size, meters: Int, brake_c: F64, emergency_c: F64) -> Reading {
   Reading { stretch, meters, is_parked: false, brake_c, emergency_c }
 }
 
-fn parked(brake_c: F64) -> Reading {
+fn at_rest(brake_c: F64) -> Reading {
   Reading { stretch: 0, meters: 20, is_parked: true, brake_c, emergency_c: brake_c }
 }
 
-fn trace_of(tallies: [Tally]) -> Trace {
-  Trace { state: State { celsius: 0.0, kmh: 0, meters: 0 }, tallies: copy tallies }
+fn trace_of(driving: Tally, stop: Tally) -> Trace {
+  Trace {
+    state: State { celsius: 0.0, kmh: 0, meters: 0 },
+    tallies: [Tallies { driving, parked: stop }],
+  }
 }
 
 test "each figure comes from whichever brake is worst for it" {
   light = Tally { thinnest: moving(0, 10, 150.0, 180.0), peak_c: 150.0, end_c: 90.0 }
   heavy = Tally { thinnest: moving(0, 10, 160.0, 170.0), peak_c: 160.0, end_c: 100.0 }
   traces = [
-    trace_of([heavy, Tally { thinnest: parked(110.0), peak_c: 110.0, end_c: 95.0 }]),
-    trace_of([light, Tally { thinnest: parked(120.0), peak_c: 120.0, end_c: 70.0 }]),
+    trace_of(heavy, Tally { thinnest: at_rest(110.0), peak_c: 110.0, end_c: 95.0 }),
+    trace_of(light, Tally { thinnest: at_rest(120.0), peak_c: 120.0, end_c: 70.0 }),
   ]
 
   thinnest = Spot { condition: 1, axle: 0, reading: light.thinnest }
-  expect summaries(traces, 1, false).get(0) == Summary { thinnest, peak_c: 160.0, end_c: 100.0 }
+  expect driven(traces, 1, 0) == Summary { thinnest, peak_c: 160.0, end_c: 100.0 }
 
-  stop = summaries(traces, 1, true).get(0) else panic("there's a stop")
+  stop = parked(traces, 1, 0)
   expect (stop.peak_c, stop.end_c) == (120.0, 95.0)
 }
 
@@ -36,9 +39,8 @@ test "places come thinnest first, and a shared boundary is listed once" {
     moving(4, 50, 0.0, 60.0),
   ]
 
-  trace = trace_of(thinnest.map(each => Tally { thinnest: each, peak_c: 0.0, end_c: 0.0 }))
-  driven = summaries([trace], 1, false)
-  places = thinnest_places(driven, 5).map(spot => (spot.reading.stretch, spot.reading.meters))
+  stretches = thinnest.map(each => summary([Tally { thinnest: each, peak_c: 0.0, end_c: 0.0 }], 1))
+  places = thinnest_places(stretches, 5).map(spot => (spot.reading.stretch, spot.reading.meters))
   expect places == [(3, 30), (0, 10), (4, 50)]
-  expect thinnest_places(driven, 2).size == 2
+  expect thinnest_places(stretches, 2).size == 2
 }

@@ -1,5 +1,5 @@
 import random
-import ./margins { summaries }
+import ./margins
 import ./plain
 import ./samples { hilly_trip, is_close, simple_trip }
 import ./truck { Condition }
@@ -27,11 +27,12 @@ fn readings_of(trip: Trip, legs: [Leg]) -> List<List<Reading>> {
       and each.brake_c < trip.truck.limit_c
   }))
 
-  for parked in [false, true] {
-    by_stretch = summaries(traces, trip.truck.axles.size, parked)
-    for at in 0..legs.size {
-      expect by_stretch.get(at) == plain.summary(trip, readings, at, parked)
-    }
+  axles = trip.truck.axles.size
+  for at, leg in legs {
+    expect margins.driven(traces, axles, at) == plain.summary(trip, readings, at, false)
+    expect traces.all(trace => (trace.tallies[at].parked is none) == (leg.stop_minutes == 0))
+    stop = if leg.stop_minutes > 0 { margins.parked(traces, axles, at) } else { none }
+    expect stop == plain.summary(trip, readings, at, true)
   }
 
   readings

@@ -2,7 +2,7 @@
 // shortlist of the results goes on to the next.
 import parallel
 import ./convoy { Convoy }
-import ./margins { Spot, summaries }
+import ./margins { Spot }
 import ./moves { Move, driving_move, tested_speeds, waiting_move }
 import ./physics { Brake, Trip }
 import ./plan { Leg, Plan, Trace, approve, drive }
@@ -109,8 +109,7 @@ fn near_miss(trip: Trip, brakes: [Brake], legs: [Leg], speeds: [Kmh]) -> Spot {
       trace.follow(trip, brakes[at], legs.size, slopes, Leg { kmh, gear })
     }
 
-    driven = summaries(traces, trip.truck.axles.size, false)
-    (driven.get(legs.size) else panic("each leg has readings")).thinnest
+    margins.driven(traces, trip.truck.axles.size, 0).thinnest
   })
 
   spots.min_by(spot => spot.reading.emergency_c) else panic("some speed was tried")

@@ -86,7 +86,10 @@ test "however narrow the search, its plan is safe all the way" (seed: u64, width
   // The model also agrees about how much margin there is.
   var least = F64.infinity()
   for trace in plan.traces {
-    for tally in trace.tallies { least = min(least, tally.thinnest.margin(trip.truck)) }
+    for tallies in trace.tallies {
+      least = min(least, tallies.driving.thinnest.margin(trip.truck))
+      if tallies.parked is some(tally) { least = min(least, tally.thinnest.margin(trip.truck)) }
+    }
   }
 
   expect (least - margin).abs() < 1e-4

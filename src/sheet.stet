@@ -1,6 +1,6 @@
 // The planning sheet, or the reason that there's none, as text.
 import unicode
-import ./margins { Spot, Summary, summaries, thinnest_places }
+import ./margins { Spot, Summary, thinnest_places }
 import ./physics { Trip }
 import ./plan { Plan, driving_ms, waiting_ms }
 import ./search { Effort, Obstacle }
@@ -8,7 +8,10 @@ import ./search { Effort, Obstacle }
 const places_listed = 5
 
 pub fn planning_sheet(plan: Plan, effort: Effort) -> Text {
-  driven = summaries(plan.traces, plan.trip.truck.axles.size, false)
+  driven = List.filled_by(
+    plan.legs.size,
+    at => margins.driven(plan.traces, plan.trip.truck.axles.size, at),
+  )
   stopped = plan.legs.sum(leg => leg.stop_minutes)
   stops = if stopped > 0 { "{stopped} min of it in pullouts" } else { "with no stops" }
   [
@@ -42,8 +45,7 @@ fn heading(trip: Trip) -> Text {
     """
 }
 
-fn schedule(plan: Plan, driven: Map<Size, Summary>) -> Text {
-  parked = summaries(plan.traces, plan.trip.truck.axles.size, true)
+fn schedule(plan: Plan, driven: [Summary]) -> Text {
   var rows: List<List<Text>> = [
     ["At km", "Stretch", "km/h", "Gear", "Takes", "Peak C", "End C", "Margin C"],
   ]
@@ -54,14 +56,16 @@ fn schedule(plan: Plan, driven: Map<Size, Summary>) -> Text {
     gear = plan.trip.truck.gears[leg.gear]
     time = clock(driving_ms(stretch, leg.kmh))
     drive: List<Text> = [km(meters), stretch.name, "{leg.kmh}", gear.name, time]
-    rows.push(drive + heat_cells(plan.trip, driven.get(at) else panic("each leg has readings")))
+    rows.push(drive + heat_cells(plan.trip, driven[at]))
     meters += stretch.meters()
 
     if leg.stop_minutes > 0 {
       pullout = stretch.pullout else panic("a plan stops only at pullouts")
       order = "STOP {leg.stop_minutes} min at {pullout.name}"
       stop: List<Text> = [km(meters), order, "", "", clock(waiting_ms(leg.stop_minutes))]
-      rows.push(stop + heat_cells(plan.trip, parked.get(at) else panic("each stop has readings")))
+      rows.push(
+        stop + heat_cells(plan.trip, margins.parked(plan.traces, plan.trip.truck.axles.size, at))
+      )
     }
   }
 
