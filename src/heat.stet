@@ -2,8 +2,28 @@
 // these are the terms that the claims about a plan are stated in. What one grade, wait or stop does
 // comes from `physics`.
 import ./physics { Brake, Trip }
-import ./plan { Leg, Speed, State }
+import ./plan { Leg }
 import ./route { Stretch }
+import ./tracing { State }
+import ./truck { Speed }
+
+// Rules 1 and 2, at every reading of every axle in every condition.
+pub spec fn keeps_margin(trip: Trip, legs: [Leg]) -> Bool {
+  require legs.size <= trip.route.stretches.size
+
+  every state in trip.truck.conditions {
+    every axle in trip.truck.axles {
+      is_safe_for(trip, trip.brake_of(state, axle), legs, legs.size)
+    }
+  }
+}
+
+// The brake is safe on the first `count` legs.
+pub spec fn is_safe_for(trip: Trip, brake: Brake, legs: [Leg], count: Int) -> Bool {
+  require count <= legs.size <= trip.route.stretches.size
+
+  every at in 0..count { run_of(trip, brake, legs, at).is_safe() }
+}
 
 // One brake's way through one stretch. It has `start_c` once the truck has slowed for the stretch.
 pub spec data Run {
@@ -35,7 +55,7 @@ pub spec fn run_of(trip: Trip, brake: Brake, legs: [Leg], at: Int) -> Run {
   }
 
   before = run_of(trip, brake, legs, at - 1)
-  start_c = before.end_c() + brake.slowing_heat(before.leg.end_kmh(), leg.kmh)
+  start_c = before.end_c() + brake.slowing_heat(before.end_kmh(), leg.kmh)
   Run {
     trip,
     brake,
@@ -76,6 +96,10 @@ pub spec fn Run.end_c(self) -> F64 {
   if @leg.stop_minutes == 0 { return @moving_c(@stretch.grades.size) }
   effect = @brake.parked(@leg.stop_minutes)
   effect.keep * @pulled_in_c() + effect.gain
+}
+
+pub spec fn Run.end_kmh(self) -> Speed {
+  if @leg.stop_minutes > 0 { 0 } else { @leg.kmh }
 }
 
 // The brake is under the limit at every reading, and an emergency stop leaves more than the margin.

@@ -1,5 +1,5 @@
 // Sums up a drive's readings: the worst of each stretch and stop, and the thinnest places of all.
-import ./plan { Reading, Tally, Trace }
+import ./tracing { Reading, Tally, Trace }
 
 // A reading, and whose it is.
 pub data Spot { condition: Size, axle: Size, reading: Reading }

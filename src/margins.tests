@@ -1,4 +1,4 @@
-import ./plan { State, Tallies }
+import ./tracing { State, Tallies }
 
 fn moving(stretch: Size, meters: Int, brake_c: F64, emergency_c: F64) -> Reading {
   Reading { stretch, meters, is_parked: false, brake_c, emergency_c }

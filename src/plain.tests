@@ -3,9 +3,10 @@
 // program.
 import ./margins { Spot, Summary }
 import ./physics { Trip }
-import ./plan { Leg, Reading }
+import ./plan { Leg }
 import ./route { Grade, Minutes, Stretch }
 import ./search { Effort, Obstacle, Settings }
+import ./tracing { Reading }
 import ./truck { Gear, Kmh }
 
 const allowance_c = 0.001

@@ -2,6 +2,7 @@ import random
 import ./margins
 import ./plain
 import ./samples { hilly_trip, is_close, simple_trip }
+import ./tracing { Reading }
 import ./truck { Condition }
 
 const straight_on = Leg { kmh: 36, gear: 0 }

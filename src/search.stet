@@ -5,8 +5,9 @@ import ./convoy { Convoy }
 import ./margins { Spot }
 import ./moves { Move, driving_move, tested_speeds, waiting_move }
 import ./physics { Brake, Trip }
-import ./plan { Leg, Plan, Trace, approve, drive }
+import ./plan { Leg, Plan, approve }
 import ./shortlist { Shortlists, Width, shortlists }
+import ./tracing { Trace, drive }
 import ./truck { Kmh }
 
 // Moves in a batch share much of their work, but each has to look at plans that only the others

@@ -6,6 +6,7 @@ import json { Json }
 import ./names { Name, are_distinct }
 
 pub type Kmh = Int where 1 <= it <= 300
+pub type Speed = Int where 0 <= it <= 300  // This may be a truck at rest.
 pub type Kilograms = Int where 1 <= it <= 1_000_000
 pub type Celsius = F64 where -100.0 <= it <= 1000.0
 pub type Percent = F64 where 0.0 <= it <= 1000.0

@@ -1,0 +1,260 @@
+// Drives some legs a grade at a time and in plain code, to take the readings that `heat` defines.
+import parallel
+import ./heat { Run, is_safe_for, run_from, run_of }
+import ./physics { Brake, Slope, Trip }
+import ./plan { Leg }
+import ./route { Minutes, Stretch }
+import ./truck { Speed, Truck }
+
+// One axle's temperature at one point, in one condition.
+pub data Reading {
+  stretch: Size,
+  meters: Int,      // from the start of the route
+  is_parked: Bool,  // in the pullout at the stretch's end
+  brake_c: F64,
+  emergency_c: F64,  // what an emergency stop here would bring it to
+}
+
+// The worst of one brake's readings in a stretch, or in the stop at its end.
+pub data Tally { thinnest: Reading, peak_c: F64, end_c: F64 }
+
+// A leg has a `parked` tally if it ends with a stop.
+pub data Tallies { driving: Tally, parked: Tally? }
+
+// How one brake stands at some point on the route.
+pub data State { celsius: F64, kmh: Speed, meters: Int }
+
+// One axle's way along the route, in one condition. Each reading is checked and tallied as it's
+// taken, and none is kept.
+pub data Trace { state: State, tallies: List<Tallies> = [], is_safe: Bool = true }
+
+// The trace has true tallies for the first `count` legs.
+pub spec fn Trace.sums_up(self, trip: Trip, brake: Brake, legs: [Leg], count: Int) -> Bool {
+  require count <= legs.size <= trip.route.stretches.size
+
+  @tallies.size == count
+    and every at, tallies in @tallies { tallies.sum_up(run_of(trip, brake, legs, at), at) }
+}
+
+pub spec fn Tallies.sum_up(self, run: Run, stretch: Int) -> Bool {
+  opaque
+
+  @driving.sums_up_drive(run, stretch, run.stretch.grades.size)
+    and (@parked is not none) == (run.leg.stop_minutes > 0)
+    and if @parked is some(tally) { tally.sums_up_stop(run) }
+}
+
+// No reading up to the end of this many grades is worse than the tally, and each of the tally's
+// figures is from one of them.
+pub spec fn Tally.sums_up_drive(self, run: Run, stretch: Int, count: Int) -> Bool {
+  require 0 <= count <= run.stretch.grades.size
+
+  (every done in 0..=count {
+    @peak_c >= run.moving_c(done) and @thinnest.emergency_c >= run.emergency_c(done)
+  })
+    and (any done in 0..=count { @peak_c == run.moving_c(done) })
+    and (any done in 0..=count { @thinnest.is_taken_on(run, done) })
+    and @thinnest.stretch == stretch
+    and @end_c == run.moving_c(count)
+}
+
+pub spec fn Tally.sums_up_stop(self, run: Run) -> Bool {
+  at_rest = run.brake.stop_heat(0)
+  @peak_c == max(run.pulled_in_c(), run.end_c())
+    and @thinnest.emergency_c == max(run.pulled_in_c() + at_rest, run.end_c() + at_rest)
+    and @end_c == run.end_c()
+}
+
+// This is the run's reading after that many grades.
+pub spec fn Reading.is_taken_on(self, run: Run, done: Int) -> Bool {
+  require 0 <= done <= run.stretch.grades.size
+
+  @meters == run.meters(done)
+    and identical(@brake_c, run.moving_c(done))
+    and identical(@emergency_c, run.emergency_c(done))
+}
+
+// How far under the limit the brakes would be after an emergency stop.
+pub fn Reading.margin(self, rig: Truck) -> F64 { rig.limit_c - @emergency_c }
+
+fn Reading.passes(self, rig: Truck) -> Bool {
+  @margin(rig) > rig.margin_c and @brake_c < rig.limit_c
+}
+
+// Returns a trace for each of `trip.brakes()`. The legs may cover just the first part of the route.
+pub fn drive(trip: Trip, legs: [Leg]) -> List<Trace> {
+  require legs.size <= trip.route.stretches.size
+  claim result.size == trip.truck.conditions.size * trip.truck.axles.size
+  claim every number, trace in result {
+    trace.is_safe == is_safe_for(trip, trip.numbered_brake(number), legs, legs.size)
+  }
+
+  claim every number, trace in result {
+    if trace.is_safe {
+      trace.sums_up(trip, trip.numbered_brake(number), legs, legs.size)
+    }
+  }
+
+  road = List.filled_by(legs.size, at => trip.slopes(trip.route.stretches[at]))
+  parallel.map(trip.brakes(), brake => trace_for(trip, road, legs, brake))
+}
+
+pub spec fn are_slopes_of(trip: Trip, stretch: Stretch, slopes: [Slope]) -> Bool {
+  slopes.size == stretch.grades.size
+    and every at, grade in stretch.grades { identical(slopes[at], trip.slope(grade)) }
+}
+
+fn trace_for(trip: Trip, road: [List<Slope>], legs: [Leg], brake: Brake) -> Trace {
+  require road.size == legs.size <= trip.route.stretches.size
+  proved require every at, slopes in road { are_slopes_of(trip, trip.route.stretches[at], slopes) }
+  claim result.is_safe == is_safe_for(trip, brake, legs, legs.size)
+  claim if result.is_safe { result.sums_up(trip, brake, legs, legs.size) }
+
+  var trace = Trace { state: State { celsius: trip.route.start_c, kmh: 0, meters: 0 } }
+  trace.tallies.reserve_exact(legs.size)
+  for at, leg in legs {
+    invariant trace.is_safe == is_safe_for(trip, brake, legs, at)
+    invariant if trace.is_safe { trace.sums_up(trip, brake, legs, at) }
+    invariant if at == 0 {
+      identical(trace.state, State { celsius: trip.route.start_c, kmh: 0, meters: 0 })
+    } else {
+      trace.state.is_end_of(run_of(trip, brake, legs, at - 1))
+    }
+
+    prove identical(
+      run_from(trip, brake, trip.route.stretches[at], leg, trace.state),
+      run_of(trip, brake, legs, at),
+    )
+    trace.follow(trip, brake, at, road[at], leg)
+  }
+
+  trace
+}
+
+spec fn State.is_on(self, run: Run, done: Int) -> Bool {
+  require 0 <= done <= run.stretch.grades.size
+
+  identical(@celsius, run.moving_c(done)) and @kmh == run.leg.kmh and @meters == run.meters(done)
+}
+
+spec fn State.is_end_of(self, run: Run) -> Bool {
+  identical(@celsius, run.end_c())
+    and @kmh == run.end_kmh()
+    and @meters == run.meters(run.stretch.grades.size)
+}
+
+// Takes a reading as the stretch begins, at the end of each grade, and at both ends of its stop.
+// No point between two readings is hotter than both.
+pub fn Trace.follow(edit self, trip: Trip, brake: Brake, stretch: Size, slopes: [Slope], leg: Leg) {
+  require slopes.size > 0, stretch < trip.route.stretches.size
+  proved require are_slopes_of(trip, trip.route.stretches[stretch], slopes)
+  spec run = run_from(trip, brake, trip.route.stretches[stretch], leg, old @state)
+  claim @state.is_end_of(run)
+  claim @is_safe == (old @is_safe and run.is_safe())
+  claim @tallies.size == old @tallies.size + 1
+  claim every at, tallies in old @tallies { identical(@tallies[at], tallies) }
+  claim if @is_safe { @tallies[old @tallies.size].sum_up(run, stretch) }
+
+  driving = @drive_through(trip, brake, stretch, slopes, leg)
+  parked = if leg.stop_minutes > 0 {
+    @pull_in(trip.truck, brake, stretch, leg.stop_minutes, proof_only(run))
+  } else {
+    none
+  }
+
+  @tallies.push(Tallies { driving, parked })
+}
+
+fn Trace.drive_through(
+  edit self,
+  trip: Trip,
+  brake: Brake,
+  stretch: Size,
+  slopes: [Slope],
+  leg: Leg,
+) -> Tally {
+  require slopes.size > 0, stretch < trip.route.stretches.size
+  proved require are_slopes_of(trip, trip.route.stretches[stretch], slopes)
+  spec run = run_from(trip, brake, trip.route.stretches[stretch], leg, old @state)
+  claim @state.is_on(run, slopes.size)
+  claim @is_safe == (old @is_safe and run.is_safe_until(slopes.size))
+  claim if @is_safe { result.sums_up_drive(run, stretch, slopes.size) }
+
+  @state.celsius += brake.slowing_heat(@state.kmh, leg.kmh)
+  @state.kmh = leg.kmh
+  var tally = Tally(@take_reading(trip.truck, brake, stretch))
+
+  pace = trip.pace(leg.kmh, trip.truck.gears[leg.gear])
+  var meters = slopes[0].meters, cooling = brake.cooling(leg.kmh, meters)
+  for at, slope in slopes {
+    invariant identical(cooling, brake.cooling(leg.kmh, meters))
+    invariant @state.is_on(run, at)
+    invariant @is_safe == (old @is_safe and run.is_safe_until(at))
+    invariant if @is_safe { tally.sums_up_drive(run, stretch, at) }
+
+    if slope.meters != meters {
+      (meters, cooling) = (slope.meters, brake.cooling(leg.kmh, slope.meters))
+    }
+
+    @state.celsius = brake.driving(slope, pace, cooling).on(@state.celsius)
+    @state.meters += slope.meters
+    prove @state.is_on(run, at + 1)
+    reading = @take_reading(trip.truck, brake, stretch)
+    proof if @is_safe { one_more_grade(tally, reading, run, stretch, at) }
+    tally = tally.including(reading)
+  }
+
+  tally
+}
+
+proof fn one_more_grade(tally: Tally, reading: Reading, run: Run, stretch: Int, done: Int) {
+  require 0 <= done < run.stretch.grades.size, tally.sums_up_drive(run, stretch, done)
+  require reading.is_taken_on(run, done + 1), reading.stretch == stretch
+  require reading.passes(run.trip.truck)
+  claim tally.including(reading).sums_up_drive(run, stretch, done + 1)
+}
+
+fn Trace.pull_in(
+  edit self,
+  rig: Truck,
+  brake: Brake,
+  stretch: Size,
+  minutes: Minutes,
+  run: ProofOnly<Run>,
+) -> Tally {
+  proved require identical(run.trip.truck, rig),
+    identical(run.brake, brake),
+    run.leg.stop_minutes == minutes,
+    minutes > 0
+  proved require @state.is_on(run, run.stretch.grades.size)
+  claim @state.is_end_of(run)
+  claim @is_safe
+    == (old @is_safe and run.has_room(run.pulled_in_c(), 0) and run.has_room(run.end_c(), 0))
+  claim if @is_safe { result.sums_up_stop(run) }
+
+  @state.celsius += brake.stop_heat(@state.kmh)
+  @state.kmh = 0
+  tally = Tally(@take_reading(rig, brake, stretch))
+  @state.celsius = brake.parked(minutes).on(@state.celsius)
+  tally.including(@take_reading(rig, brake, stretch))
+}
+
+inline fn Trace.take_reading(edit self, rig: Truck, brake: Brake, stretch: Size) -> Reading {
+  State { celsius, kmh, meters } = @state
+  emergency_c = celsius + brake.stop_heat(kmh)
+  reading = Reading { stretch, meters, is_parked: kmh == 0, brake_c: celsius, emergency_c }
+  if not reading.passes(rig) { @is_safe = false }
+  reading
+}
+
+fn Tally.new(first: Reading) -> Tally {
+  Tally { thinnest: first, peak_c: first.brake_c, end_c: first.brake_c }
+}
+
+inline fn Tally.including(self, reading: Reading) -> Tally {
+  Tally {
+    thinnest: if reading.emergency_c > @thinnest.emergency_c { reading } else { @thinnest },
+    peak_c: if reading.brake_c > @peak_c { reading.brake_c } else { @peak_c },
+    end_c: reading.brake_c,
+  }
+}
