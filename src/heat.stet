@@ -44,6 +44,8 @@ pub spec fn run_from(trip: Trip, brake: Brake, stretch: Stretch, leg: Leg, state
 // The truck sets off from rest, and each run begins as the one before it ended.
 pub spec fn run_of(trip: Trip, brake: Brake, legs: [Leg], at: Int) -> Run {
   require 0 <= at < legs.size <= trip.route.stretches.size
+  claim identical(result.trip, trip) and identical(result.brake, brake) and result.leg == legs[at]
+  claim identical(result.stretch, trip.route.stretches[at])
 
   (stretch, leg) = (trip.route.stretches[at], legs[at])
   if at == 0 {
@@ -124,6 +126,10 @@ pub spec fn Run.has_room(self, celsius: F64, kmh: Speed) -> Bool {
   // Even with no margin, an emergency stop never reaches the limit.
   claim if result { celsius + @brake.stop_heat(kmh) < @trip.truck.limit_c }
 
-  celsius < @trip.truck.limit_c
-    and @trip.truck.limit_c - (celsius + @brake.stop_heat(kmh)) > @trip.truck.margin_c
+  celsius < @trip.truck.limit_c and @margin_c(celsius, kmh) > @trip.truck.margin_c
+}
+
+// How far under the limit an emergency stop would leave the brake.
+pub spec fn Run.margin_c(self, celsius: F64, kmh: Speed) -> F64 {
+  @trip.truck.limit_c - (celsius + @brake.stop_heat(kmh))
 }

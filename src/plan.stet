@@ -1,6 +1,6 @@
 // What makes a plan fit to offer. The search only proposes legs. They're driven again by `tracing`,
 // and only `approve` can make them a Plan.
-import ./heat { is_safe_for, keeps_margin }
+import ./heat { Run, is_safe_for, keeps_margin, run_of }
 import ./physics { Trip }
 import ./route { Minutes, Stretch }
 import ./tracing { Trace, drive }
@@ -40,6 +40,13 @@ pub type Plan {
   claim every number, trace in @traces {
     trace.sums_up(@trip, @trip.numbered_brake(number), @legs, @legs.size)
   }
+
+// One brake's way through one stretch of the plan.
+pub spec fn Plan.run(self, number: Int, at: Int) -> Run {
+  require 0 <= number < @traces.size, 0 <= at < @legs.size
+
+  run_of(@trip, @trip.numbered_brake(number), @legs, at)
+}
 
 // Returns none if the legs break any rule.
 pub fn approve(trip: Trip, legs: [Leg]) -> Plan? {

@@ -1,6 +1,7 @@
 // The planning sheet, or the reason that there's none, as text.
 import unicode
-import ./margins { Spot, Summary, thinnest_places }
+import ./figures { Line, shown_heat, shown_margin }
+import ./margins { Spot, thinnest_places }
 import ./physics { Trip }
 import ./plan { Plan, driving_ms, waiting_ms }
 import ./search { Effort, Obstacle }
@@ -16,7 +17,7 @@ pub fn planning_sheet(plan: Plan, effort: Effort) -> Text {
   stops = if stopped > 0 { "{stopped} min of it in pullouts" } else { "with no stops" }
   [
     heading(plan.trip),
-    "Quickest tested plan: {clock(plan.ms())}, {stops}\n{schedule(plan, driven)}",
+    "Quickest tested plan: {clock(plan.ms())}, {stops}\n{schedule(plan)}",
     "Thinnest margins\n{places(plan.trip, thinnest_places(driven, places_listed))}",
     coverage(effort),
   ].join("\n")
@@ -45,37 +46,32 @@ fn heading(trip: Trip) -> Text {
     """
 }
 
-fn schedule(plan: Plan, driven: [Summary]) -> Text {
+fn schedule(plan: Plan) -> Text {
   var rows: List<List<Text>> = [
     ["At km", "Stretch", "km/h", "Gear", "Takes", "Peak C", "End C", "Margin C"],
   ]
 
   var meters = 0
-  for at, leg in plan.legs {
-    stretch = plan.trip.route.stretches[at]
-    gear = plan.trip.truck.gears[leg.gear]
-    time = clock(driving_ms(stretch, leg.kmh))
-    drive: List<Text> = [km(meters), stretch.name, "{leg.kmh}", gear.name, time]
-    rows.push(drive + heat_cells(plan.trip, driven[at]))
-    meters += stretch.meters()
-
-    if leg.stop_minutes > 0 {
+  for line in figures.lines(plan) {
+    (stretch, leg) = (plan.trip.route.stretches[line.stretch], plan.legs[line.stretch])
+    if line.is_stop {
       pullout = stretch.pullout else panic("a plan stops only at pullouts")
       order = "STOP {leg.stop_minutes} min at {pullout.name}"
       stop: List<Text> = [km(meters), order, "", "", clock(waiting_ms(leg.stop_minutes))]
-      rows.push(
-        stop + heat_cells(plan.trip, margins.parked(plan.traces, plan.trip.truck.axles.size, at))
-      )
+      rows.push(stop + heat_cells(line))
+    } else {
+      gear = plan.trip.truck.gears[leg.gear]
+      time = clock(driving_ms(stretch, leg.kmh))
+      drive: List<Text> = [km(meters), stretch.name, "{leg.kmh}", gear.name, time]
+      rows.push(drive + heat_cells(line))
+      meters += stretch.meters()
     }
   }
 
   unicode.format_table(rows, [:right, :left, :right, :left, :right, :right, :right, :right])
 }
 
-fn heat_cells(trip: Trip, summary: Summary) -> List<Text> {
-  margin = summary.thinnest.reading.margin(trip.truck)
-  ["{shown_heat(summary.peak_c)}", "{shown_heat(summary.end_c)}", "{shown_margin(margin)}"]
-}
+fn heat_cells(line: Line) -> List<Text> { ["{line.peak_c}", "{line.end_c}", "{line.margin_c}"] }
 
 fn places(trip: Trip, spots: [Spot]) -> Text {
   var rows: List<List<Text>> = [
@@ -125,19 +121,6 @@ fn coverage(effort: Effort) -> Text {
   }
 
   "Ran {effort.lanes.with_commas()} trials, {reach}.\n"
-}
-
-// Temperatures are rounded up. Adding 0 turns -0 into 0.
-fn shown_heat(celsius: F64) -> F64 {
-  claim if not celsius.is_nan() { result >= celsius }
-
-  celsius.ceil() + 0.0
-}
-
-fn shown_margin(margin: F64) -> F64 {
-  claim if not margin.is_nan() { result <= margin }
-
-  margin.floor()
 }
 
 fn km(meters: Int) -> Text { (F64(meters) / 1000.0).to_fixed(1) }

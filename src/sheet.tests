@@ -1,5 +1,7 @@
+import ./plain
 import ./plan { Leg, approve }
-import ./samples { simple_trip }
+import ./samples { hilly_trip, simple_trip }
+import ./search { Settings, search }
 
 // By hand: each hill adds 58.57 degrees, and a stop 8.25. Three minutes parked keep 83.5% of the
 // excess over 20. So the readings are 78.57, 86.82, 75.81 and 133.82, with 142.07 in an emergency.
@@ -28,6 +30,44 @@ test "the sheet for two hills and a stop" {
     Ran 1,234 trials, covering every combination of the tested speeds and stops.
 
     """
+}
+
+// The cells of each row of the table that's under this title.
+fn table_in(sheet: Str, title: Str) -> List<List<Text>> {
+  all = sheet.lines()
+  rest =
+    all[(all.find_where(line => line.starts_with(title)) else panic("it has that title")) + 2..]
+  rest[..rest.find_where(line => line.is_empty()) else rest.size].map(line => {
+    line.split_text("  ").filter(cell => not cell.is_blank()).map(cell => "{cell.trim()}")
+  })
+}
+
+fn whole(number: F64) -> Text { "{number.to_int() else panic("it's a temperature")}" }
+
+test "the schedule has the plan's legs, and the worst of the plain readings on each" (seed: u64) {
+  trip = hilly_trip(seed)
+  (:found(plan), effort) = search(trip, Settings { step: 10, width: 8 }) else return
+  readings = plain.readings(trip, plan.legs)
+  var expected = List<List<Text>>()
+  for at, leg in plan.legs {
+    for is_stop in [false, true] {
+      worst = plain.summary(trip, readings, at, is_stop) else continue
+      margin = trip.truck.limit_c - worst.thinnest.reading.emergency_c
+      order: List<Text> = if is_stop {
+        ["STOP {leg.stop_minutes} min at pullout {at}"]
+      } else {
+        ["stretch {at}", "{leg.kmh}", trip.truck.gears[leg.gear].name]
+      }
+
+      expected.push(
+        order + [whole(worst.peak_c.ceil()), whole(worst.end_c.ceil()), whole(margin.floor())]
+      )
+    }
+  }
+
+  // This leaves out the distance and the time.
+  rows = table_in(planning_sheet(plan, effort), "Quickest tested plan")
+  expect rows.map(row => row[1..row.size - 4] + row[row.size - 3..]) == expected
 }
 
 expect "{shown_heat(-0.5)} {shown_heat(99.01)} {shown_margin(15.99)}" == "0 100 15"

@@ -39,6 +39,10 @@ pub spec fn Trace.sums_up(self, trip: Trip, brake: Brake, legs: [Leg], count: In
 pub spec fn Tallies.sum_up(self, run: Run, stretch: Int) -> Bool {
   opaque
 
+  claim if result {
+    @driving.has_numbers() and if @parked is some(tally) { tally.has_numbers() }
+  }
+
   @driving.sums_up_drive(run, stretch, run.stretch.grades.size)
     and (@parked is not none) == (run.leg.stop_minutes > 0)
     and if @parked is some(tally) { tally.sums_up_stop(run) }
@@ -63,6 +67,11 @@ pub spec fn Tally.sums_up_stop(self, run: Run) -> Bool {
   @peak_c == max(run.pulled_in_c(), run.end_c())
     and @thinnest.emergency_c == max(run.pulled_in_c() + at_rest, run.end_c() + at_rest)
     and @end_c == run.end_c()
+}
+
+// A NaN is neither hotter nor cooler than anything, so it would slip past a comparison.
+pub spec fn Tally.has_numbers(self) -> Bool {
+  not (@peak_c.is_nan() or @end_c.is_nan() or @thinnest.emergency_c.is_nan())
 }
 
 // This is the run's reading after that many grades.
