@@ -1,7 +1,9 @@
 // The sheet's temperatures and margins, in whole degrees. Each is proved to be no kinder than the
 // readings that it stands for, which is rule 7.
+part proofs/figures
+
 import ./heat { Run, run_of }
-import ./margins { Summary }
+import ./margins { Spot, Summary, thinnest_places }
 import ./plan { Plan }
 import ./tracing { Tallies }
 import ./truck { Celsius, Truck }
@@ -63,7 +65,7 @@ fn driving_line(plan: Plan, at: Size) -> Line {
   require at < plan.legs.size
   claim result.stretch == at and not result.is_stop and result.covers_every_brake(plan)
 
-  summary = margins.driven(plan.traces, plan.trip.truck.axles.size, at)
+  summary = driven_summary(plan, at)
   line = Line(plan.trip.truck, at, false, summary)
   prove every number, trace in plan.traces { line.covers(plan.run(number, at)) } by {
     covers_run(summary, trace.tallies[at], plan.run(number, at), at, false)
@@ -85,34 +87,6 @@ fn stop_line(plan: Plan, at: Size) -> Line {
   line
 }
 
-proof fn covers_run(summary: Summary, tallies: Tallies, run: Run, at: Size, is_stop: Bool) {
-  require tallies.sum_up(run, at)
-  require if is_stop {
-    tallies.parked is some(tally) and summary.covers(tally)
-  } else {
-    summary.covers(tallies.driving)
-  }
-
-  claim Line(run.trip.truck, at, is_stop, summary).covers(run)
-
-  (limit_c, worst_c) = (run.trip.truck.limit_c, summary.thinnest.reading.emergency_c)
-  if is_stop {
-    hotter_is_thinner(limit_c, worst_c, run.pulled_in_c() + run.brake.stop_heat(0))
-    hotter_is_thinner(limit_c, worst_c, run.end_c() + run.brake.stop_heat(0))
-  } else {
-    prove every done in 0..=run.stretch.grades.size {
-      shown_margin(limit_c - worst_c) <= limit_c - run.emergency_c(done)
-    } by {
-      hotter_is_thinner(limit_c, worst_c, run.emergency_c(done))
-    }
-  }
-}
-
-proof fn hotter_is_thinner(limit_c: Celsius, hotter_c: F64, cooler_c: F64) {
-  require hotter_c >= cooler_c
-  claim shown_margin(limit_c - hotter_c) <= limit_c - cooler_c
-}
-
 fn Line.new(rig: Truck, stretch: Size, is_stop: Bool, summary: Summary) -> Line {
   Line {
     stretch,
@@ -123,14 +97,110 @@ fn Line.new(rig: Truck, stretch: Size, is_stop: Bool, summary: Summary) -> Line 
   }
 }
 
+// A place where the margin is thin, and whose brakes it's thin for.
+pub data Place {
+  stretch: Size,
+  meters: Int,
+  condition: Size,
+  axle: Size,
+  brake_c: F64,
+  emergency_c: F64,
+  margin_c: F64,
+}
+
+// Returns up to `count` places on the road, thinnest first.
+pub fn places(plan: Plan, count: Size) -> List<Place> {
+  require count > 0
+  claim every place in result {
+    place.is_a_reading_of(plan) and place.is_as_thin_as(plan, place.stretch)
+  }
+
+  claim result.first() is some(first)
+    and every at in 0..plan.legs.size { first.is_as_thin_as(plan, at) }
+
+  driven = List.filled_by(plan.legs.size, at => driven_summary(plan, at))
+  spots = thinnest_places(driven, count)
+  rig = plan.trip.truck
+  prove every spot in spots {
+    Place(rig, spot).is_a_reading_of(plan)
+      and Place(rig, spot).is_as_thin_as(plan, spot.reading.stretch)
+  } by {
+    prove every at, summary in driven {
+      if spot.stands_for(summary.thinnest) {
+        Place(rig, spot).is_a_reading_of(plan)
+          and spot.reading.stretch == at
+          and Place(rig, spot).is_as_thin_as(plan, at)
+      }
+    } by {
+      is_a_reading(plan, at, summary, spot)
+      is_as_thin(plan, at, summary, spot)
+    }
+  }
+
+  prove every at, summary in driven { Place(rig, spots[0]).is_as_thin_as(plan, at) } by {
+    is_as_thin(plan, at, summary, spots[0])
+  }
+
+  spots.map(spot => Place(rig, spot))
+}
+
+// The axle that it names has a reading there, in the condition that it names, which is no hotter.
+pub spec fn Place.is_a_reading_of(self, plan: Plan) -> Bool {
+  opaque
+
+  state = plan.trip.truck.conditions.get(@condition) else return false
+  own = plan.trip.truck.axles.get(@axle) else return false
+  if @stretch >= plan.legs.size { return false }
+  run = run_of(plan.trip, plan.trip.brake_of(state, own), plan.legs, @stretch)
+  any done in 0..=run.stretch.grades.size {
+    @meters == run.meters(done)
+      and @brake_c >= run.moving_c(done)
+      and @emergency_c >= run.emergency_c(done)
+  }
+}
+
+// No brake has a thinner margin at any reading on the way through that stretch.
+pub spec fn Place.is_as_thin_as(self, plan: Plan, stretch: Int) -> Bool {
+  opaque
+
+  0 <= stretch < plan.legs.size
+    and every number in 0..plan.traces.size { has_margin(plan.run(number, stretch), @margin_c) }
+}
+
+spec fn has_margin(run: Run, margin_c: F64) -> Bool {
+  every done in 0..=run.stretch.grades.size {
+    margin_c <= run.margin_c(run.moving_c(done), run.leg.kmh)
+  }
+}
+
+fn driven_summary(plan: Plan, at: Size) -> Summary {
+  require at < plan.legs.size
+  claim is_summary_of(result, plan, at)
+
+  margins.driven(plan.traces, plan.trip.truck.axles.size, at)
+}
+
+pub fn Place.new(rig: Truck, spot: Spot) -> Place {
+  Spot { condition, axle, reading } = spot
+  Place {
+    stretch: reading.stretch,
+    meters: reading.meters,
+    condition,
+    axle,
+    brake_c: shown_heat(reading.brake_c),
+    emergency_c: shown_heat(reading.emergency_c),
+    margin_c: shown_margin(reading.margin(rig)),
+  }
+}
+
 // Temperatures are rounded up. Adding 0 turns -0 into 0.
-pub fn shown_heat(celsius: F64) -> F64 {
+fn shown_heat(celsius: F64) -> F64 {
   claim if not celsius.is_nan() { result >= celsius }
 
   celsius.ceil() + 0.0
 }
 
-pub fn shown_margin(margin: F64) -> F64 {
+fn shown_margin(margin: F64) -> F64 {
   claim if not margin.is_nan() { result <= margin }
 
   margin.floor()

@@ -4,6 +4,9 @@ import ./tracing { Reading, Tally, Trace }
 // A reading, and whose it is.
 pub data Spot { condition: Size, axle: Size, reading: Reading }
 
+// Its brake's place in `Trip.brakes`.
+pub spec fn Spot.brake(self, axles: Int) -> Int { @condition * axles + @axle }
+
 // The worst of some readings, over all axles and conditions.
 pub data Summary { thinnest: Spot, peak_c: F64, end_c: F64 }
 
@@ -17,6 +20,8 @@ pub spec fn Summary.covers(self, tally: Tally) -> Bool {
 // Sums up one tally from each brake, in the order of `Trip.brakes`.
 pub fn summary(tallies: [Tally], axles: Size) -> Summary {
   require tallies.size > 0, axles > 0
+  claim result.thinnest.axle < axles and result.thinnest.brake(axles) < tallies.size
+  claim identical(result.thinnest.reading, tallies[result.thinnest.brake(axles)].thinnest)
   claim if every tally in tallies { tally.has_numbers() } {
     every tally in tallies { result.covers(tally) }
   }
@@ -47,6 +52,11 @@ pub fn summary(tallies: [Tally], axles: Size) -> Summary {
 // Sums up the driving on one leg.
 pub fn driven(traces: [Trace], axles: Size, leg: Size) -> Summary {
   require traces.all(trace => leg < trace.tallies.size)
+  claim result.thinnest.axle < axles and result.thinnest.brake(axles) < traces.size
+  claim identical(
+    result.thinnest.reading,
+    traces[result.thinnest.brake(axles)].tallies[leg].driving.thinnest,
+  )
   claim if every trace in traces { trace.tallies[leg].driving.has_numbers() } {
     every trace in traces { result.covers(trace.tallies[leg].driving) }
   }
@@ -74,18 +84,53 @@ pub fn parked(traces: [Trace], axles: Size, leg: Size) -> Summary {
 // Returns up to `count` places, thinnest first, and at most one from each stretch. The foot of one
 // stretch and the head of the next are the same place, so they're listed once.
 pub fn thinnest_places(stretches: [Summary], count: Size) -> List<Spot> {
+  proved require every stretch in stretches { not stretch.thinnest.reading.emergency_c.is_nan() }
+  claim every spot in result { spot.is_from(stretches) }
+  claim if count > 0 {
+    every stretch in stretches {
+      result.first() is some(first)
+        and first.reading.emergency_c >= stretch.thinnest.reading.emergency_c
+    }
+  }
+
   var spots = List<Spot>()
-  for stretch in stretches {
+  for at, stretch in stretches {
+    invariant every spot in spots { spot.is_from(stretches) }
+    invariant every done in 0..at { is_covered(stretches[done].thinnest, spots) }
+
     spot = stretch.thinnest
+    prove spot.stands_for(stretches[at].thinnest)
     if edit spots.last() is some(last) and last.reading.meters == spot.reading.meters {
-      // Slowing down leaves the margin as it was, apart from rounding.
-      if spot.reading.emergency_c > last.reading.emergency_c + 1e-9 { last = spot }
+      // Slowing down leaves the margin as it was, apart from rounding. That mustn't decide which
+      // stretch is named, but it can take a degree off the margin that's shown.
+      if spot.reading.emergency_c > last.reading.emergency_c + 1e-9 {
+        last = spot
+      } else {
+        last.reading.emergency_c = max(last.reading.emergency_c, spot.reading.emergency_c)
+      }
     } else {
       spots.push(spot)
     }
   }
 
   spots.sort_by(spot => -spot.reading.emergency_c)
+  prove every spot in spots { spots[0].reading.emergency_c >= spot.reading.emergency_c }
   spots.truncate(count)
   spots
+}
+
+spec fn is_covered(spot: Spot, listed: [Spot]) -> Bool {
+  any other in listed { other.reading.emergency_c >= spot.reading.emergency_c }
+}
+
+pub spec fn Spot.is_from(self, stretches: [Summary]) -> Bool {
+  any stretch in stretches { @stands_for(stretch.thinnest) }
+}
+
+// It's the same reading of the same brake, though its margin may be thinner.
+pub spec fn Spot.stands_for(self, other: Spot) -> Bool {
+  (@condition, @axle, @reading.stretch, @reading.meters)
+      == (other.condition, other.axle, other.reading.stretch, other.reading.meters)
+    and identical(@reading.brake_c, other.reading.brake_c)
+    and @reading.emergency_c >= other.reading.emergency_c
 }

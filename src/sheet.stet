@@ -1,7 +1,6 @@
 // The planning sheet, or the reason that there's none, as text.
 import unicode
-import ./figures { Line, shown_heat, shown_margin }
-import ./margins { Spot, thinnest_places }
+import ./figures { Line, Place }
 import ./physics { Trip }
 import ./plan { Plan, driving_ms, waiting_ms }
 import ./search { Effort, Obstacle }
@@ -9,16 +8,12 @@ import ./search { Effort, Obstacle }
 const places_listed = 5
 
 pub fn planning_sheet(plan: Plan, effort: Effort) -> Text {
-  driven = List.filled_by(
-    plan.legs.size,
-    at => margins.driven(plan.traces, plan.trip.truck.axles.size, at),
-  )
   stopped = plan.legs.sum(leg => leg.stop_minutes)
   stops = if stopped > 0 { "{stopped} min of it in pullouts" } else { "with no stops" }
   [
     heading(plan.trip),
     "Quickest tested plan: {clock(plan.ms())}, {stops}\n{schedule(plan)}",
-    "Thinnest margins\n{places(plan.trip, thinnest_places(driven, places_listed))}",
+    "Thinnest margins\n{places(plan.trip, figures.places(plan, places_listed))}",
     coverage(effort),
   ].join("\n")
 }
@@ -73,20 +68,20 @@ fn schedule(plan: Plan) -> Text {
 
 fn heat_cells(line: Line) -> List<Text> { ["{line.peak_c}", "{line.end_c}", "{line.margin_c}"] }
 
-fn places(trip: Trip, spots: [Spot]) -> Text {
+fn places(trip: Trip, listed: [Place]) -> Text {
   var rows: List<List<Text>> = [
     ["At km", "Stretch", "Axle", "Condition", "Brakes C", "Emergency C", "Margin C"],
   ]
 
-  for spot in spots {
+  for place in listed {
     rows.push([
-      km(spot.reading.meters),
-      trip.route.stretches[spot.reading.stretch].name,
-      trip.truck.axles[spot.axle].name,
-      trip.truck.conditions[spot.condition].name,
-      "{shown_heat(spot.reading.brake_c)}",
-      "{shown_heat(spot.reading.emergency_c)}",
-      "{shown_margin(spot.reading.margin(trip.truck))}",
+      km(place.meters),
+      trip.route.stretches[place.stretch].name,
+      trip.truck.axles[place.axle].name,
+      trip.truck.conditions[place.condition].name,
+      "{place.brake_c}",
+      "{place.emergency_c}",
+      "{place.margin_c}",
     ])
   }
 
@@ -106,7 +101,7 @@ pub fn refusal(trip: Trip, obstacle: Obstacle, effort: Effort) -> Text {
       verdict = "No plan is offered: none that was tested keeps its margin through {stretch.name}."
       [
         heading(trip),
-        "{verdict}\nThe coolest attempt fails here:\n{places(trip, [spot])}",
+        "{verdict}\nThe coolest attempt fails here:\n{places(trip, [Place(trip.truck, spot)])}",
         coverage(effort),
       ].join("\n")
     }

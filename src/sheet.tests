@@ -1,5 +1,6 @@
 import ./plain
 import ./plan { Leg, approve }
+import ./route
 import ./samples { hilly_trip, simple_trip }
 import ./search { Settings, search }
 
@@ -70,5 +71,26 @@ test "the schedule has the plan's legs, and the worst of the plain readings on e
   expect rows.map(row => row[1..row.size - 4] + row[row.size - 3..]) == expected
 }
 
-expect "{shown_heat(-0.5)} {shown_heat(99.01)} {shown_margin(15.99)}" == "0 100 15"
 expect [clock(59_499), clock(59_500), clock(90_061_000)] == ["0:00:59", "0:01:00", "25:01:01"]
+
+// Slowing down leaves the margin as it was, but rounding can make it thinner by the last bit.
+test "where two stretches meet, the thinner of their margins is listed" {
+  var trip = simple_trip(), close_calls = 0
+  trip.route.stretches[1].min_kmh = 10
+  trip.route.stretches[1].grades = [route.Grade { meters: 100, percent: 0.0 }]
+  for first_kmh in 36..=50 {
+    trip.route.stretches[0].max_kmh = first_kmh
+    for kmh in 10..36 {
+      legs = [Leg { kmh: first_kmh, gear: 0 }, Leg { kmh, gear: 0 }]
+      [_, foot, head, _] = plain.readings(trip, legs)[0] else panic("each stretch has two readings")
+      trip.truck.limit_c = foot.emergency_c + 20.0
+      if head.emergency_c <= foot.emergency_c { continue }
+
+      close_calls += 1
+      sheet = planning_sheet(approve(trip, legs) else panic("that has room"), Effort {})
+      expect table_in(sheet, "Thinnest margins").map(row => copy row[6]) == ["19"]
+    }
+  }
+
+  expect close_calls > 0
+}
