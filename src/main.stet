@@ -13,6 +13,15 @@ import ./sheet { planning_sheet, refusal }
 import ./shortlist { Width }
 import ./truck { Kmh }
 
+// Apart from the help, all that's printed is the sheet for a Plan, and for the trip that was read.
+claim before io.write_stdout(text) {
+  any planning_sheet(plan, _) returned sheet {
+    text == sheet.bytes and any read_trip(_) returned trip { identical(plan.trip, trip) }
+  }
+}
+
+claim never uses Stdout except [io.write_stdout, cli.read, cli.report]
+
 // Plans the speeds, gears and cooling stops that keep a truck's brakes under their limit.
 data Options {
   truck: cli.File,     // the axles, gears and brake conditions, as JSON
