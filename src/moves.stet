@@ -21,15 +21,41 @@ pub data Passage { stop_c_per_kmh2: Row, ceiling: Row, keep: Row, gain: Row }
 
 // Speeding up raises the heat at once, since a stop would now be a harder one.
 pub inline fn Passage.on_entry(self, heats: Row, speedup: F32) -> Row {
+  claim every k in 0..lanes { identical(result[k], @entry(k, heats[k], speedup)) }
+
   var entry = row_of(0.0)
   for k in 0..lanes { entry[k] = heats[k] + @stop_c_per_kmh2[k] * speedup }
   entry
 }
 
 pub inline fn Passage.on_exit(self, entry: Row) -> Row {
+  claim every k in 0..lanes { identical(result[k], @exit(k, entry[k])) }
+
   var exit = row_of(0.0)
   for k in 0..lanes { exit[k] = @keep[k] * entry[k] + @gain[k] }
   exit
+}
+
+// The same two steps for one lane, which is how claims speak of them.
+pub spec fn Passage.entry(self, k: Lane, heat: F32, speedup: F32) -> F32 {
+  heat + @stop_c_per_kmh2[k] * speedup
+}
+
+pub spec fn Passage.exit(self, k: Lane, entry: F32) -> F32 { @keep[k] * entry + @gain[k] }
+
+pub spec fn Passage.after(self, k: Lane, heat: F32, speedup: F32) -> F32 {
+  @exit(k, @entry(k, heat, speedup))
+}
+
+// A plan with these heats gets through a move.
+pub spec fn is_under_ceilings(passages: [Passage], heats: [Row], speedup: F32) -> Bool {
+  require passages.size <= heats.size
+
+  every row, passage in passages {
+    every k in 0..lanes {
+      passage.entry(k, heats[row][k], speedup) < passage.ceiling[k]
+    }
+  }
 }
 
 // `kmh2` is the square of the speed.

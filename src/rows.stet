@@ -24,12 +24,16 @@ pub inline fn greater(a: F32, b: F32) -> F32 {
 }
 
 pub inline fn lesser_row(a: Row, b: Row) -> Row {
+  claim every k in 0..lanes { identical(result[k], lesser(a[k], b[k])) }
+
   var row = row_of(0.0)
   for k in 0..lanes { row[k] = lesser(a[k], b[k]) }
   row
 }
 
 pub inline fn greater_row(a: Row, b: Row) -> Row {
+  claim every k in 0..lanes { identical(result[k], greater(a[k], b[k])) }
+
   var row = row_of(0.0)
   for k in 0..lanes { row[k] = greater(a[k], b[k]) }
   row
@@ -46,6 +50,9 @@ pub inline fn greatest(row: Row) -> F32 {
 pub const all_lanes: u16 = 0xffff
 
 pub inline fn lanes_below(row: Row, bars: Row) -> u16 {
+  claim (result == all_lanes) == every k in 0..lanes { row[k] < bars[k] }
+  claim (result != 0) == any k in 0..lanes { row[k] < bars[k] }
+
   var mask: u16 = 0
   for k in 0..lanes {
     mask |= if row[k] < bars[k] { u16(1) << k } else { 0 }

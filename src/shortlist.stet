@@ -5,7 +5,7 @@
 // So there's a *gauge* for each brake, and one more for whichever is hottest.
 import masks
 import ./convoy { Block, Convoy, Family, Group, Parent, Picks, hottest_of }
-import ./gate { Gate, growth }
+import ./gate { Gate, growth, is_growth_of, is_in_range, would_keep }
 import ./history { Link }
 import ./lineup { Lineup, Member }
 import ./moves { Move }
@@ -25,7 +25,7 @@ data Gauges { bar: Row, step: Row, floor: Row, growth: Row }
 
 // One move's shortlist so far. Each move has its own, since heats at different speeds can't be
 // compared.
-data Sieve {
+type Sieve {
   move: Move,
   passing: Int,
   keeps_all: Bool,
@@ -33,6 +33,10 @@ data Sieve {
   hottest: Gauge,
   kept: Picks,
 }
+  claim @brakes.size <= @move.passages.size
+  claim every row, gauges in @brakes { is_growth_of(gauges.growth, @move.passages[row]) }
+
+spec fn Sieve.bars(self) -> [Row] { @brakes.map(gauges => gauges.bar) }
 
 // Moves that share one pass through the convoy, and the plans that any of them has kept.
 data Batch { sieves: List<Sieve>, gate: Gate, kept: List<Member> = [] }
@@ -108,12 +112,25 @@ inline fn sift(
 }
 
 inline fn Batch.set_gate(edit self, rows: Size) {
+  claim every sieve in @sieves { sieve.has_opened(@gate, rows) }
+
   @gate.close(rows)
-  for sieve in @sieves {
+  for at, sieve in @sieves {
+    invariant every done in 0..at { @sieves[done].has_opened(@gate, rows) }
+
     for row, gauges in sieve.brakes[..rows] {
+      invariant every done in 0..at { @sieves[done].has_opened(@gate, rows) }
+      invariant sieve.has_opened(@gate, row)
+
       @gate.open_for(sieve.move, row, gauges.growth, gauges.bar, sieve.hottest.bar)
     }
   }
+}
+
+// The gate is open for the sieve's bars, in this many rows.
+spec fn Sieve.has_opened(self, gate: Gate, rows: Int) -> Bool {
+  rows <= @brakes.size
+    and every row in 0..rows { gate.is_open_for(@move, row, @brakes[row].bar, @hottest.bar) }
 }
 
 inline fn Batch.offer(edit self, member: Member, heats: [Row], kmh2: F32) {
@@ -194,11 +211,31 @@ inline fn dropped(bar: F32, step: F32, floor: F32, heat: F32) -> F32 {
 
 // Drives a plan through the move, and says whether to keep it. Plans have to come quickest first.
 inline fn Sieve.offer(edit self, parent: u32, heats: [Row], kmh2: F32) -> Bool {
+  // The gate's proof is about just such a plan.
+  claim if result
+      and heats.size == @brakes.size == @move.passages.size
+      and is_in_range(@move, heats, kmh2) {
+    would_keep(@move, (old self).bars(), old @hottest.bar, heats, kmh2)
+  }
+
   passages = @move.passages[..heats.size]
   edit brakes = @brakes[..heats.size]
   speedup = @move.speedup(kmh2)
   var under: u16 = 0, hottest = row_of(-F32.infinity())
   for row, passage in passages {
+    invariant (under != 0) == any done in 0..row {
+      any k in 0..lanes {
+        passages[done].after(k, heats[done][k], speedup) < brakes[done].bar[k]
+      }
+    }
+
+    invariant every k in 0..lanes { not hottest[k].is_nan() }
+    invariant every done in 0..row {
+      every k in 0..lanes {
+        not (passages[done].after(k, heats[done][k], speedup) > hottest[k])
+      }
+    }
+
     exit = passage.on_exit(passage.on_entry(heats[row], speedup))
     under |= lanes_below(exit, brakes[row].bar)
     hottest = greater_row(exit, hottest)

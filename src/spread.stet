@@ -4,7 +4,7 @@
 // a block give exactly the least and greatest heats that its plans would, and single plans only
 // have to be driven where some in a block get through and others don't.
 import ./convoy { Convoy, Group, hottest_of }
-import ./moves { Move, Passage }
+import ./moves { Move, Passage, is_under_ceilings }
 import ./rows { Row, all_lanes, greater_row, greatest, lanes_below, lesser_row, row_of }
 
 // How many plans get through, and the lowest and highest heats that they come out with.
@@ -62,8 +62,13 @@ inline fn Spread.settle(
 }
 
 pub inline fn gets_through(passages: [Passage], heats: [Row], speedup: F32) -> Bool {
+  require passages.size <= heats.size
+  claim result == is_under_ceilings(passages, heats, speedup)
+
   var passing = all_lanes
   for row, passage in passages {
+    invariant (passing == all_lanes) == is_under_ceilings(passages[..row], heats, speedup)
+
     passing &= lanes_below(passage.on_entry(heats[row], speedup), passage.ceiling)
   }
 
