@@ -44,6 +44,8 @@ pub type Convoy {
   pub readonly groups: List<Group> = [],
   history: History = History.new(),
 }
+  // No group's links come before the first one's.
+  claim every group in @groups { @groups[0].first_link <= group.first_link <= @history.size() }
 
 // The one plan that hasn't begun.
 pub fn at_rest(brakes: Size, start_c: Celsius) -> Convoy {
@@ -155,6 +157,19 @@ pub fn Convoy.clear(edit self) {
 
 // Lets go of the history of plans that came to nothing.
 pub fn Convoy.prune(edit self) {
+  claim @groups.size == old @groups.size
+
+  // Every plan that's being followed has the legs that it had.
+  claim every at, was in old @groups {
+    identical(@groups[at], Group { ..was, first_link: @groups[at].first_link })
+      and every parent in was.parents {
+        if was.first_link + parent < (old @history).size() {
+          @history.plan(@groups[at].first_link + parent, was.action)
+            == (old @history).plan(was.first_link + parent, was.action)
+        }
+      }
+  }
+
   if not @history.is_overgrown() { return }
   dropped = @history.prune(@groups[0].first_link)
   for edit group in @groups { group.first_link -= dropped }
