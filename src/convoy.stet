@@ -4,10 +4,15 @@
 // There can be hundreds of thousands of plans, but they come from far fewer *parents*. So a plan is
 // just a parent's number, in the *group* for the move that it made, and its heats are worked out
 // when they're wanted. Most never are, since the bounds on its *block* show that it doesn't matter.
+part proofs/convoy
+
 import ./history { History, Link }
 import ./moves { Move, allowance_c, no_move }
 import ./plan { Leg }
-import ./rows { Row, greater_row, greatest, lesser_row, row_of, rows_for }
+import ./rows {
+  Row, greater_row, greatest, has_no_nan, is_between, lesser_row, row_in, row_of, takes_in,
+  rows_for,
+}
 import ./truck { Celsius }
 
 pub const block_size = 32
@@ -20,6 +25,7 @@ pub data Family { parents: List<Parent> = [], heats: List<Row> = [] }
 // The parents that are to make a move, quickest first, and the least and greatest heats that each
 // block of them comes out with.
 pub type Picks { pub readonly parents: List<u32> = [], lows: List<Row> = [], highs: List<Row> = [] }
+  claim are_bounds(@lows, @highs)
 
 // The plans that made the same last move. After each block's bounds come those of the whole group.
 pub type Group {
@@ -33,6 +39,42 @@ pub type Group {
   first_link: Size = 0,
   action: u32 = 0,
 }
+  claim @starts.size == blocks_for(@parents.size)
+  claim @lows.size == @highs.size == (@starts.size + 1) * @move.passages.size
+
+  // Each plan's heats are within its block's bounds, and within the whole group's.
+  claim every at, parent in @parents {
+    is_within(@move, @family, parent, @lows, @highs, at / block_size)
+      and is_within(@move, @family, parent, @lows, @highs, @starts.size)
+  }
+
+// One row of the heats of the plan that comes from this parent by this move.
+pub spec fn heats_after(move: Move, family: Family, parent: Int, row: Int) -> Row {
+  before = family.parents.get(parent) else return row_of(0.0)
+  move.exit_row(row, row_in(family.heats, parent, move.passages.size, row), before.kmh2)
+}
+
+pub spec fn Group.heats(self, parent: Int, row: Int) -> Row {
+  heats_after(@move, @family, parent, row)
+}
+
+spec fn is_within(
+  move: Move,
+  family: Family,
+  parent: Int,
+  lows: [Row],
+  highs: [Row],
+  block: Int,
+) -> Bool {
+  rows = move.passages.size
+  every row in 0..rows {
+    is_between(
+      heats_after(move, family, parent, row),
+      row_in(lows, block, rows, row),
+      row_in(highs, block, rows, row),
+    )
+  }
+}
 
 // Where a block begins.
 pub data Block { ms: Int, group: u32, number: u32 }
@@ -44,6 +86,8 @@ pub type Convoy {
   pub readonly groups: List<Group> = [],
   history: History = History.new(),
 }
+  claim every group in @groups { group.move.passages.size == @rows }
+
   // No group's links come before the first one's.
   claim every group in @groups { @groups[0].first_link <= group.first_link <= @history.size() }
 
@@ -51,14 +95,21 @@ pub type Convoy {
 pub fn at_rest(brakes: Size, start_c: Celsius) -> Convoy {
   rows = rows_for(brakes)
   heats = List.filled(rows, row_of(F32(start_c + allowance_c)))
+  move = no_move(rows)
   var picks = Picks(1, rows)
-  picks.push(0, rows, row => heats[row])
+  picks.push(
+    0,
+    rows,
+    row => move.passages[row].on_exit(move.passages[row].on_entry(heats[row], move.speedup(0.0))),
+  )
   family = Frozen.of(Family { parents: [Parent { ms: 0, kmh2: 0.0 }], heats })
-  Convoy { rows, size: 1, groups: [Group(no_move(rows), family, picks)] }
+  Convoy { rows, size: 1, groups: [Group(move, family, picks)] }
 }
 
 // Makes room for about this many.
 pub fn Picks.new(plans: Size, rows: Size) -> Picks {
+  claim result.parents.is_empty() and result.has_rows(rows)
+
   var picks = Picks {}
   picks.parents.reserve(plans)
   picks.lows.reserve((plans / block_size + 2) * rows)
@@ -68,29 +119,86 @@ pub fn Picks.new(plans: Size, rows: Size) -> Picks {
 
 // `exit` gives each row of the heats that the parent comes out with.
 pub inline fn Picks.push(edit self, parent: u32, rows: Size, exit: fn(Int) -> Row) {
+  proved require @has_rows(rows)
+  claim @has_rows(rows) and @parents == old @parents + [parent]
+  claim @is_as_wide_as(old self)
+  claim every row in 0..rows { @covers(old @parents.size, rows, row, exit(row)) }
+
   if @parents.size % block_size == 0 {
-    for _ in 0..rows {
+    for added in 0..rows {
+      invariant @lows.size == old @lows.size + added and are_bounds(@lows, @highs)
+      invariant are_as_wide(@lows, @highs, old @lows, old @highs)
+
       @lows.push(row_of(F32.infinity()))
       @highs.push(row_of(-F32.infinity()))
     }
   }
 
-  edit lows = @lows[@lows.size - rows..]
-  edit highs = @highs[@highs.size - rows..]
-  for row in 0..rows {
-    heats = exit(row)
-    (lows[row], highs[row]) = (lesser_row(heats, lows[row]), greater_row(heats, highs[row]))
+  spec first = @parents.size / block_size * rows
+  prove @lows.size == first + rows
+  spec (all_lows, all_highs) = (@lows, @highs)
+  widen(edit @lows[@lows.size - rows..], edit @highs[@highs.size - rows..], rows, exit)
+  prove every at in 0..@lows.size {
+    has_no_nan(@lows[at])
+      and has_no_nan(@highs[at])
+      and takes_in(@lows[at], @highs[at], all_lows[at], all_highs[at])
+  } by {
+    cases at < first
+  }
+
+  prove every row in 0..rows {
+    is_between(exit(row), @lows[first + row], @highs[first + row])
   }
 
   @parents.push(parent)
 }
 
-pub simd fn Group.new(take move: Move, take family: Frozen<Family>, take picks: Picks) -> Group {
-  var lows = take picks.lows, highs = take picks.highs
-  (rows, end) = (move.passages.size, lows.size)
+inline fn widen(edit lows: [Row], edit highs: [Row], rows: Size, exit: fn(Int) -> Row) {
+  proved require lows.size == rows, are_bounds(lows, highs)
+  claim are_bounds(lows, highs) and are_as_wide(lows, highs, old lows, old highs)
+  claim every row in 0..rows { is_between(exit(row), lows[row], highs[row]) }
+
   for row in 0..rows {
+    invariant are_bounds(lows, highs) and are_as_wide(lows, highs, old lows, old highs)
+    invariant every done in 0..row { is_between(exit(done), lows[done], highs[done]) }
+
+    heats = exit(row)
+    (lows[row], highs[row]) = (lesser_row(heats, lows[row]), greater_row(heats, highs[row]))
+  }
+}
+
+pub simd fn Group.new(take move: Move, take family: Frozen<Family>, take picks: Picks) -> Group {
+  proved require picks.are_bounded(move, family)
+  claim result.move.passages.size == move.passages.size
+
+  spec (parents, block_lows, block_highs) = (picks.parents, picks.lows, picks.highs)
+  var lows = take picks.lows, highs = take picks.highs
+  (rows, blocks) = (move.passages.size, picks.parents.size.ceil_div(block_size))
+  for row in 0..rows {
+    invariant lows.size == highs.size == blocks * rows + row
+    invariant every at in 0..blocks * rows {
+      identical(lows[at], block_lows[at]) and identical(highs[at], block_highs[at])
+    }
+
+    invariant every done in 0..row {
+      takes_in_blocks(
+        lows[blocks * rows + done],
+        highs[blocks * rows + done],
+        block_lows,
+        block_highs,
+        blocks,
+        rows,
+        done,
+      )
+    }
+
     var lowest = row_of(F32.infinity()), highest = row_of(-F32.infinity())
-    for at in row..end by rows {
+    for block in 0..blocks {
+      invariant has_no_nan(lowest) and has_no_nan(highest)
+      invariant takes_in_blocks(lowest, highest, block_lows, block_highs, block, rows, row)
+
+      at = block * rows + row
+      prove at < blocks * rows
       (lowest, highest) = (lesser_row(lows[at], lowest), greater_row(highs[at], highest))
     }
 
@@ -98,6 +206,7 @@ pub simd fn Group.new(take move: Move, take family: Frozen<Family>, take picks: 
     highs.push(highest)
   }
 
+  proof whole_takes_in_each(move, family, parents, block_lows, block_highs, lows, highs)
   starts = picks.parents.chunks(block_size).map(block => family.parents[block[0]].ms + move.ms)
   Group { move, family, parents: take picks.parents, starts, lows, highs }
 }
@@ -105,7 +214,11 @@ pub simd fn Group.new(take move: Move, take family: Frozen<Family>, take picks: 
 pub inline fn Group.blocks(self) -> Int { @starts.size }
 
 // The parents of the plans in a block.
-pub inline fn Group.block(self, number: Int) -> [u32] { @parents.chunk_up_to(number, block_size) }
+pub inline fn Group.block(self, number: Int) -> [u32] {
+  claim result == @parents[number * block_size..min((number + 1) * block_size, @parents.size)]
+
+  @parents.chunk_up_to(number, block_size)
+}
 
 // No plan in the block is cooler than this in any lane. Block `blocks()` stands for all of them.
 pub inline fn Group.low(self, block: Int, rows: Size) -> [Row] { @lows[block * rows..][..rows] }
@@ -127,6 +240,10 @@ pub inline fn Group.ms_of(self, parent: u32) -> Int { @family.parents[parent].ms
 
 // Writes a plan's heats.
 pub inline fn Group.work_out(self, parent: u32, edit heats: [Row]) {
+  claim if heats.size == @move.passages.size {
+    every row, own in heats { identical(own, @heats(parent, row)) }
+  }
+
   rows = heats.size
   speedup = @move.speedup(@family.parents[parent].kmh2)
   before = @family.heats[Int(parent) * rows..][..rows]
@@ -141,8 +258,10 @@ pub inline fn Group.link_of(self, parent: u32) -> Link {
 
 // Adds groups that share a family. It has to have come from this convoy's plans, by these links.
 pub fn Convoy.add(edit self, take groups: List<Group>, links: [Link]) {
+  // allow(slow-guard): checking a link costs far less than making it did.
   first_link = @history.add_links(links)
   for group in take groups {
+    if group.move.passages.size != @rows { panic("every move has a row for each row of brakes") }
     @size += group.parents.size
     action = @history.add_action(group.move.action)
     @groups.push(Group { ..group, first_link, action })

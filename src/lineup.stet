@@ -4,6 +4,7 @@ import masks
 import sorted/numbers
 import ./convoy { Block, Convoy, block_size }
 import ./gate { Gate }
+import ./rows { Row, row_of }
 
 // A short window has its blocks judged by fresher bars, and a long one visits each group less
 // often.
@@ -16,6 +17,19 @@ const longest_window_ms = 1 << 30
 
 // A plan, as the numbers of its group and its parent.
 pub data Member { group: u32, parent: u32 }
+
+// One row of its heats.
+pub spec fn Member.heats(self, convoy: Convoy, row: Int) -> Row {
+  opaque
+
+  group = convoy.groups.get(@group) else return row_of(0.0)
+  group.heats(@parent, row)
+}
+
+// The square of its speed.
+pub spec fn Member.kmh2(self, convoy: Convoy) -> F32 {
+  convoy.groups.get(@group)?.move.kmh2 else 0.0
+}
 
 // The plans in a group from `next` up to `end` have yet to be lined up.
 data Cursor { next: Int = 0, end: Int = 0 }
@@ -113,5 +127,13 @@ fn Lineup.fill(edit self, convoy: Convoy, until_ms: Int) {
 
 // The window's plans come quickest first.
 pub inline fn Lineup.plan(self, at: Size) -> Member {
+  claim result == @member(at)
+
   @members[@keys[at] & ((1 << place_bits) - 1)]
+}
+
+pub spec fn Lineup.member(self, at: Int) -> Member {
+  opaque
+
+  @members.get((@keys.get(at) else 0) & ((1 << place_bits) - 1)) else Member { group: 0, parent: 0 }
 }

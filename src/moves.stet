@@ -63,8 +63,16 @@ pub data Move { action: Action, ms: Int, kmh2: F32, passages: List<Passage> }
 
 pub inline fn Move.speedup(self, kmh2_before: F32) -> F32 { greater(@kmh2 - kmh2_before, 0.0) }
 
+// What the move makes of one row of a plan's heats.
+pub spec fn Move.exit_row(self, row: Int, heats: Row, kmh2_before: F32) -> Row {
+  passage = @passages.get(row) else return heats
+  passage.on_exit(passage.on_entry(heats, @speedup(kmh2_before)))
+}
+
 // A move that any plan gets through, and that changes nothing.
 pub fn no_move(rows: Size) -> Move {
+  claim result.passages.size == rows
+
   passage = Passage {
     stop_c_per_kmh2: row_of(0.0),
     ceiling: row_of(F32.infinity()),

@@ -60,3 +60,22 @@ pub inline fn lanes_below(row: Row, bars: Row) -> u16 {
 
   mask
 }
+
+// A row of the item with this number, in a list that has `rows` rows for each item.
+pub spec fn row_in(list: [Row], number: Int, rows: Int, row: Int) -> Row {
+  list.get(number * rows + row) else row_of(0.0)
+}
+
+// Each lane is within its bounds, unless it's NaN.
+pub spec fn is_between(row: Row, low: Row, high: Row) -> Bool {
+  every k in 0..lanes { row[k].is_nan() or low[k] <= row[k] <= high[k] }
+}
+
+pub spec fn has_no_nan(row: Row) -> Bool {
+  every k in 0..lanes { not row[k].is_nan() }
+}
+
+// The first bounds take in the second.
+pub spec fn takes_in(low: Row, high: Row, other_low: Row, other_high: Row) -> Bool {
+  every k in 0..lanes { low[k] <= other_low[k] and high[k] >= other_high[k] }
+}

@@ -3,13 +3,19 @@
 // A slower plan is worth keeping if it leaves some brake cooler than any quicker one does. Every
 // brake gets a say, since the one that's hottest now needn't be the one that limits a later hill.
 // So there's a *gauge* for each brake, and one more for whichever is hottest.
+part proofs/shortlist
+
 import masks
-import ./convoy { Block, Convoy, Family, Group, Parent, Picks, hottest_of }
+import ./convoy {
+  Block, Convoy, Family, Group, Parent, Picks, heats_after, hottest_of, still_covers,
+}
 import ./gate { Gate, growth, is_growth_of, is_in_range, would_keep }
 import ./history { Link }
 import ./lineup { Lineup, Member }
 import ./moves { Move }
-import ./rows { Row, all_lanes, greater, greater_row, greatest, lanes, lanes_below, lesser, row_of }
+import ./rows {
+  Row, all_lanes, greater, greater_row, greatest, lanes, lanes_below, lesser, row_in, row_of,
+}
 import ./spread { Spread, gets_through, least_hottest, spread_of }
 
 pub type Width = Int where 2 <= it <= 1_000_000
@@ -69,8 +75,13 @@ inline fn sift(
   width: Width,
   rows: Size,
 ) -> Shortlists {
+  proved require rows == convoy.rows
+
   var sieves = List<Sieve>()
   for move in take moves {
+    invariant every sieve in sieves { sieve.is_bounded(convoy, []) }
+
+    if move.passages.size != rows { panic("every move has a row for each row of brakes") }
     spread = spread_of(convoy, move, rows)
     if spread.count == 0 { continue }
     least = least_hottest(convoy, move, rows)
@@ -85,23 +96,24 @@ inline fn sift(
   var run = List.filled(run_size * rows, row_of(0.0))
   batch.set_gate(rows)
   while not lineup.is_finished(blocks) {
+    invariant batch.is_bounded(convoy)
+
     count = lineup.advance(convoy, blocks, batch.gate, rows)
     for first in 0..count by run_size {
-      // Whether a plan is admitted is hard to predict, so a whole run is tested without a branch.
-      var admitted: u64 = 0
-      for at in 0..min(run_size, count - first) {
-        Member { group, parent } = lineup.plan(first + at)
-        edit heats = run[at * rows..][..rows]
-        convoy.groups[group].work_out(parent, edit heats)
-        admitted |= u64(Int(batch.gate.admits(heats, convoy.groups[group].move.kmh2))) << at
-      }
+      invariant batch.is_bounded(convoy)
 
+      size = min(run_size, count - first)
+      var admitted = test_run(convoy, lineup, first, size, batch.gate, edit run, rows)
       before = batch.kept.size
       while admitted != 0 {
+        invariant batch.is_bounded(convoy)
+          and every at in size..run_size { not has_bit(admitted, at) }
+
         at = masks.first_set_bit(admitted)
         admitted = masks.clear_first_set_bit(admitted)
         member = lineup.plan(first + at)
-        batch.offer(member, run[at * rows..][..rows], convoy.groups[member.group].move.kmh2)
+        prove has_heats(run, at, rows, convoy, member)
+        batch.offer(convoy, member, run[at * rows..][..rows])
       }
 
       if batch.kept.size > before { batch.set_gate(rows) }
@@ -109,6 +121,45 @@ inline fn sift(
   }
 
   batch.finish(convoy, rows)
+}
+
+// Writes the heats of some of the lineup's plans to `run`, and returns a bit for each that the gate
+// admits. That's hard to predict, so a whole run is tested without a branch.
+inline fn test_run(
+  convoy: Convoy,
+  lineup: Lineup,
+  first: Size,
+  size: Size,
+  gate: Gate,
+  edit run: [Row],
+  rows: Size,
+) -> u64 {
+  proved require size <= run_size, rows == convoy.rows
+  claim every at in 0..size { has_heats(run, at, rows, convoy, lineup.member(first + at)) }
+  claim every at in size..run_size { not has_bit(result, at) }
+
+  var admitted: u64 = 0
+  for at in 0..size {
+    invariant every done in 0..at {
+      has_heats(run, done, rows, convoy, lineup.member(first + done))
+    }
+
+    invariant every later in at..run_size { not has_bit(admitted, later) }
+
+    Member { group, parent } = lineup.plan(first + at)
+    spec earlier = run
+    edit heats = run[at * rows..][..rows]
+    convoy.groups[group].work_out(parent, edit heats)
+    admitted |= u64(Int(gate.admits(heats, convoy.groups[group].move.kmh2))) << at
+    prove has_heats(run, at, rows, convoy, lineup.member(first + at))
+    prove every done in 0..at {
+      has_heats(run, done, rows, convoy, lineup.member(first + done))
+    } by {
+      keeps_heats(earlier, run, done, at, rows, convoy, lineup.member(first + done))
+    }
+  }
+
+  admitted
 }
 
 inline fn Batch.set_gate(edit self, rows: Size) {
@@ -133,11 +184,22 @@ spec fn Sieve.has_opened(self, gate: Gate, rows: Int) -> Bool {
     and every row in 0..rows { gate.is_open_for(@move, row, @brakes[row].bar, @hottest.bar) }
 }
 
-inline fn Batch.offer(edit self, member: Member, heats: [Row], kmh2: F32) {
-  number = u32(@kept.size)
+inline fn Batch.offer(edit self, convoy: Convoy, member: Member, heats: [Row]) {
+  proved require @is_bounded(convoy), heats.size == convoy.rows
+  proved require every row, own in heats { identical(own, member.heats(convoy, row)) }
+  claim @is_bounded(convoy)
+
+  (number, kmh2) = (u32(@kept.size), convoy.groups[member.group].move.kmh2)
   var is_kept = false
-  for edit sieve in @sieves {
-    if sieve.offer(number, heats, kmh2) { is_kept = true }
+  for at, edit sieve in @sieves {
+    invariant every later in at..@sieves.size { @sieves[later].is_bounded(convoy, @kept) }
+    invariant every done in 0..at { @sieves[done].is_bounded(convoy, @kept + [member]) }
+    invariant is_kept or every done in 0..at { @sieves[done].is_bounded(convoy, @kept) }
+
+    spec was = sieve
+    is_taken = sieve.offer(number, heats, kmh2)
+    proof stays_bounded(was, sieve, is_taken, convoy, @kept, member, heats)
+    if is_taken { is_kept = true }
   }
 
   if is_kept { @kept.push(member) }
@@ -145,12 +207,18 @@ inline fn Batch.offer(edit self, member: Member, heats: [Row], kmh2: F32) {
 
 // The kept plans become a family. Working out their heats again lets that be made at its full size.
 inline fn Batch.finish(take self, convoy: Convoy, rows: Size) -> Shortlists {
+  proved require @is_bounded(convoy), rows == convoy.rows
+
   Batch { sieves, kept, .. } = take self
   var family = Family {}, links = List<Link>(), heats = List.filled(rows, row_of(0.0))
   family.parents.reserve_exact(kept.size)
   family.heats.reserve_exact(kept.size * rows)
   links.reserve_exact(kept.size)
   for at, member in kept {
+    invariant family.parents.size == at and family.heats.size == at * rows and heats.size == rows
+    invariant every done in 0..at { has_parent(family, done, convoy, kept[done]) }
+
+    spec earlier = family
     if kept.get(at + 8) is some(later) {
       convoy.groups[later.group].prefetch_plan(later.parent, rows)
     }
@@ -158,11 +226,17 @@ inline fn Batch.finish(take self, convoy: Convoy, rows: Size) -> Shortlists {
     group = convoy.groups[member.group]
     group.work_out(member.parent, edit heats[..rows])
     for row in heats[..rows] { family.heats.push(row) }
+    prove identical(family.heats, earlier.heats + heats)
     family.parents.push(Parent { ms: group.ms_of(member.parent), kmh2: group.move.kmh2 })
     links.push(group.link_of(member.parent))
+    proof one_more_parent(earlier, family, heats, convoy, kept)
   }
 
   is_complete = sieves.all(sieve => sieve.kept.parents.size == sieve.passing)
+  prove every sieve in sieves { sieve.kept.are_bounded(sieve.move, family) } by {
+    bounds_suit_the_family(sieve, family, convoy, kept)
+  }
+
   shared = Frozen.of(family)
   var groups = List<Group>()
   for sieve in take sieves { groups.push(Group(take sieve.move, shared, take sieve.kept)) }
@@ -178,6 +252,10 @@ fn Gauge.new(low: F32, high: F32, width: Width) -> Gauge {
 }
 
 fn Sieve.new(take move: Move, spread: Spread, least_hottest: F32, width: Width) -> Sieve {
+  claim identical(result.move, move)
+    and result.kept.parents.is_empty()
+    and result.kept.has_rows(spread.lows.size)
+
   brakes = List.filled_by(spread.lows.size, row => {
     var gauges = Gauges {
       bar: row_of(0.0),
@@ -211,6 +289,9 @@ inline fn dropped(bar: F32, step: F32, floor: F32, heat: F32) -> F32 {
 
 // Drives a plan through the move, and says whether to keep it. Plans have to come quickest first.
 inline fn Sieve.offer(edit self, parent: u32, heats: [Row], kmh2: F32) -> Bool {
+  proved require @kept.has_rows(heats.size)
+  claim @has_offered(old self, result, parent, heats, kmh2)
+
   // The gate's proof is about just such a plan.
   claim if result
       and heats.size == @brakes.size == @move.passages.size

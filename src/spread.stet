@@ -11,6 +11,8 @@ import ./rows { Row, all_lanes, greater_row, greatest, lanes_below, lesser_row, 
 pub data Spread { count: Int, lows: List<Row>, highs: List<Row> }
 
 pub inline fn spread_of(convoy: Convoy, move: Move, rows: Size) -> Spread {
+  claim result.lows.size == rows
+
   passages = move.passages[..rows]
   var heats = List.filled(rows, row_of(0.0))
   var spread = Spread {
