@@ -10,7 +10,7 @@ import ./history { History, Link }
 import ./moves { Move, allowance_c, no_move }
 import ./plan { Leg }
 import ./rows {
-  Row, greater_row, greatest, has_no_nan, is_between, lesser_row, row_in, row_of, takes_in,
+  Row, greater_row, greatest, has_no_nan, is_between, lanes, lesser_row, row_in, row_of, takes_in,
   rows_for,
 }
 import ./truck { Celsius }
@@ -211,7 +211,11 @@ pub simd fn Group.new(take move: Move, take family: Frozen<Family>, take picks: 
   Group { move, family, parents: take picks.parents, starts, lows, highs }
 }
 
-pub inline fn Group.blocks(self) -> Int { @starts.size }
+pub inline fn Group.blocks(self) -> Int {
+  claim result == blocks_for(@parents.size)
+
+  @starts.size
+}
 
 // The parents of the plans in a block.
 pub inline fn Group.block(self, number: Int) -> [u32] {
@@ -221,9 +225,47 @@ pub inline fn Group.block(self, number: Int) -> [u32] {
 }
 
 // No plan in the block is cooler than this in any lane. Block `blocks()` stands for all of them.
-pub inline fn Group.low(self, block: Int, rows: Size) -> [Row] { @lows[block * rows..][..rows] }
+pub inline fn Group.low(self, block: Int, rows: Size) -> [Row] {
+  claim result.size == rows
+  claim if rows == @move.passages.size {
+    every at, parent in @parents {
+      if @is_in(at, block) { @is_at_least(parent, result) }
+    }
+  }
 
-pub inline fn Group.high(self, block: Int, rows: Size) -> [Row] { @highs[block * rows..][..rows] }
+  @lows[block * rows..][..rows]
+}
+
+pub inline fn Group.high(self, block: Int, rows: Size) -> [Row] {
+  claim result.size == rows
+  claim if rows == @move.passages.size {
+    every at, parent in @parents {
+      if @is_in(at, block) { @is_at_most(parent, result) }
+    }
+  }
+
+  @highs[block * rows..][..rows]
+}
+
+pub spec fn Group.is_in(self, at: Int, block: Int) -> Bool {
+  block == at / block_size or block == @starts.size
+}
+
+pub spec fn Group.is_at_least(self, parent: Int, low: [Row]) -> Bool {
+  every row, bound in low {
+    every k in 0..lanes {
+      @heats(parent, row)[k].is_nan() or bound[k] <= @heats(parent, row)[k]
+    }
+  }
+}
+
+pub spec fn Group.is_at_most(self, parent: Int, high: [Row]) -> Bool {
+  every row, bound in high {
+    every k in 0..lanes {
+      @heats(parent, row)[k].is_nan() or @heats(parent, row)[k] <= bound[k]
+    }
+  }
+}
 
 // Another core probably wrote these, so they take a long time to arrive.
 pub inline fn Group.prefetch_block(self, block: Int, rows: Size) {
