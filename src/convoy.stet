@@ -169,7 +169,7 @@ inline fn widen(edit lows: [Row], edit highs: [Row], rows: Size, exit: fn(Int) -
 
 pub simd fn Group.new(take move: Move, take family: Frozen<Family>, take picks: Picks) -> Group {
   proved require picks.are_bounded(move, family)
-  claim result.move.passages.size == move.passages.size
+  claim result.move.passages.size == move.passages.size and result.parents == picks.parents
 
   spec (parents, block_lows, block_highs) = (picks.parents, picks.lows, picks.highs)
   var lows = take picks.lows, highs = take picks.highs

@@ -91,6 +91,8 @@ inline fn try_moves(
 }
 
 fn carry_on(edit followed: Convoy, edit effort: Effort, take lists: List<Shortlists>) {
+  claim effort.is_exhaustive == (old effort.is_exhaustive and lists.all(batch => batch.is_complete))
+
   for batch in take lists {
     if not batch.is_complete { effort.is_exhaustive = false }
     followed.add(take batch.groups, batch.links)

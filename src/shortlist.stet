@@ -16,7 +16,7 @@ import ./moves { Move }
 import ./rows {
   Row, all_lanes, greater, greater_row, greatest, lanes, lanes_below, lesser, row_in, row_of,
 }
-import ./spread { Spread, gets_through, least_hottest, spread_of }
+import ./spread { Spread, count_through, gets_through, has_only_numbers, least_hottest, spread_of }
 
 pub type Width = Int where 2 <= it <= 1_000_000
 
@@ -59,6 +59,11 @@ pub simd fn shortlists(
   take moves: List<Move>,
   width: Width,
 ) -> Shortlists {
+  // It only says that it's complete if it has as many plans as get through, whatever the gate did.
+  claim if result.is_complete and has_only_numbers(convoy) {
+    result.groups.sum(group => group.parents.size) == moves.sum(move => count_through(convoy, move))
+  }
+
   // With a literal number of rows, the loops over them are unrolled.
   match convoy.rows {
     1 => sift(convoy, blocks, moves, width, 1)
@@ -76,9 +81,16 @@ inline fn sift(
   rows: Size,
 ) -> Shortlists {
   proved require rows == convoy.rows
+  claim if result.is_complete and has_only_numbers(convoy) {
+    result.groups.sum(group => group.parents.size) == moves.sum(move => count_through(convoy, move))
+  }
 
   var sieves = List<Sieve>()
-  for move in take moves {
+  for at, move in take moves {
+    invariant if has_only_numbers(convoy) {
+      all_passing(sieves) == (old moves)[..at].sum(each => count_through(convoy, each))
+    }
+
     invariant every sieve in sieves { sieve.is_bounded(convoy, []) }
 
     if move.passages.size != rows { panic("every move has a row for each row of brakes") }
@@ -92,21 +104,23 @@ inline fn sift(
     return Shortlists { groups: [], links: [], is_complete: true }
   }
 
+  spec passing = all_passing(sieves)
   var batch = Batch { gate: Gate(sieves[0].move), sieves }, lineup = Lineup(convoy, blocks)
   var run = List.filled(run_size * rows, row_of(0.0))
   batch.set_gate(rows)
   while not lineup.is_finished(blocks) {
-    invariant batch.is_bounded(convoy)
+    invariant batch.is_bounded(convoy) and all_passing(batch.sieves) == passing
 
     count = lineup.advance(convoy, blocks, batch.gate, rows)
     for first in 0..count by run_size {
-      invariant batch.is_bounded(convoy)
+      invariant batch.is_bounded(convoy) and all_passing(batch.sieves) == passing
 
       size = min(run_size, count - first)
       var admitted = test_run(convoy, lineup, first, size, batch.gate, edit run, rows)
       before = batch.kept.size
       while admitted != 0 {
         invariant batch.is_bounded(convoy)
+          and all_passing(batch.sieves) == passing
           and every at in size..run_size { not has_bit(admitted, at) }
 
         at = masks.first_set_bit(admitted)
@@ -187,11 +201,12 @@ spec fn Sieve.has_opened(self, gate: Gate, rows: Int) -> Bool {
 inline fn Batch.offer(edit self, convoy: Convoy, member: Member, heats: [Row]) {
   proved require @is_bounded(convoy), heats.size == convoy.rows
   proved require every row, own in heats { identical(own, member.heats(convoy, row)) }
-  claim @is_bounded(convoy)
+  claim @is_bounded(convoy) and all_passing(@sieves) == all_passing(old @sieves)
 
   (number, kmh2) = (u32(@kept.size), convoy.groups[member.group].move.kmh2)
   var is_kept = false
   for at, edit sieve in @sieves {
+    invariant all_passing(@sieves) == all_passing(old @sieves)
     invariant every later in at..@sieves.size { @sieves[later].is_bounded(convoy, @kept) }
     invariant every done in 0..at { @sieves[done].is_bounded(convoy, @kept + [member]) }
     invariant is_kept or every done in 0..at { @sieves[done].is_bounded(convoy, @kept) }
@@ -208,6 +223,9 @@ inline fn Batch.offer(edit self, convoy: Convoy, member: Member, heats: [Row]) {
 // The kept plans become a family. Working out their heats again lets that be made at its full size.
 inline fn Batch.finish(take self, convoy: Convoy, rows: Size) -> Shortlists {
   proved require @is_bounded(convoy), rows == convoy.rows
+  claim if result.is_complete {
+    result.groups.sum(group => group.parents.size) == all_passing(@sieves)
+  }
 
   Batch { sieves, kept, .. } = take self
   var family = Family {}, links = List<Link>(), heats = List.filled(rows, row_of(0.0))
@@ -239,7 +257,15 @@ inline fn Batch.finish(take self, convoy: Convoy, rows: Size) -> Shortlists {
 
   shared = Frozen.of(family)
   var groups = List<Group>()
-  for sieve in take sieves { groups.push(Group(take sieve.move, shared, take sieve.kept)) }
+  spec all = sieves
+  for at, sieve in take sieves {
+    invariant if is_complete {
+      groups.sum(group => group.parents.size) == all_passing(all[..at])
+    }
+
+    groups.push(Group(take sieve.move, shared, take sieve.kept))
+  }
+
   Shortlists { groups, links, is_complete }
 }
 
@@ -252,6 +278,7 @@ fn Gauge.new(low: F32, high: F32, width: Width) -> Gauge {
 }
 
 fn Sieve.new(take move: Move, spread: Spread, least_hottest: F32, width: Width) -> Sieve {
+  claim result.passing == spread.count
   claim identical(result.move, move)
     and result.kept.parents.is_empty()
     and result.kept.has_rows(spread.lows.size)

@@ -19,9 +19,7 @@ pub inline fn spread_of(convoy: Convoy, move: Move, rows: Size) -> Spread {
   claim result.lows.size == rows
 
   // The count is just what driving each plan would give.
-  claim if every group in convoy.groups { has_numbers(group) } {
-    result.count == convoy.groups.sum(group => passing(group, move, 0, group.parents.size))
-  }
+  claim if has_only_numbers(convoy) { result.count == count_through(convoy, move) }
 
   var heats = List.filled(rows, row_of(0.0))
   var spread = Spread {
@@ -32,7 +30,7 @@ pub inline fn spread_of(convoy: Convoy, move: Move, rows: Size) -> Spread {
 
   for at, group in convoy.groups {
     invariant spread.lows.size == rows and heats.size == rows
-    invariant if every each in convoy.groups { has_numbers(each) } {
+    invariant if has_only_numbers(convoy) {
       spread.count == convoy.groups[..at].sum(each => passing(each, move, 0, each.parents.size))
     }
 
@@ -42,8 +40,15 @@ pub inline fn spread_of(convoy: Convoy, move: Move, rows: Size) -> Spread {
   spread
 }
 
-// How many of the group's plans between these positions get through the move.
-pub spec fn passing(group: Group, move: Move, from: Int, to: Int) -> Int {
+// How many of the convoy's plans get through the move.
+pub spec fn count_through(convoy: Convoy, move: Move) -> Int {
+  opaque
+
+  convoy.groups.sum(group => passing(group, move, 0, group.parents.size))
+}
+
+// The same, for one group's plans between these positions.
+spec fn passing(group: Group, move: Move, from: Int, to: Int) -> Int {
   require 0 <= from <= to <= group.parents.size
 
   group.parents[from..to].count(parent => passes(group, move, parent))
@@ -60,7 +65,12 @@ spec fn passes(group: Group, move: Move, parent: Int) -> Bool {
   }
 }
 
-pub spec fn has_numbers(group: Group) -> Bool {
+// None of the heats is NaN.
+pub spec fn has_only_numbers(convoy: Convoy) -> Bool {
+  every group in convoy.groups { has_numbers(group) }
+}
+
+spec fn has_numbers(group: Group) -> Bool {
   opaque
 
   every parent in group.parents {

@@ -67,6 +67,7 @@ spec fn Sieve.has_offered(
   kmh2: F32,
 ) -> Bool {
   identical(@move, was.move)
+    and @passing == was.passing
     and if is_taken {
       @kept.has_rows(heats.size)
         and @kept.parents == was.kept.parents + [parent]
@@ -167,3 +168,5 @@ proof fn bounds_suit_the_family(sieve: Sieve, family: Family, convoy: Convoy, ke
       and has_parent(family, parent, convoy, kept[parent])
   }
 }
+
+spec fn all_passing(sieves: [Sieve]) -> Int { sieves.sum(sieve => sieve.passing) }
