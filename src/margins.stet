@@ -51,7 +51,7 @@ pub fn summary(tallies: [Tally], axles: Size) -> Summary {
 
 // Sums up the driving on one leg.
 pub fn driven(traces: [Trace], axles: Size, leg: Size) -> Summary {
-  require traces.all(trace => leg < trace.tallies.size)
+  proved require every trace in traces { leg < trace.tallies.size }
   claim result.thinnest.axle < axles and result.thinnest.brake(axles) < traces.size
   claim identical(
     result.thinnest.reading,
@@ -66,7 +66,7 @@ pub fn driven(traces: [Trace], axles: Size, leg: Size) -> Summary {
 
 // Sums up the stop at the end of a leg that has one.
 pub fn parked(traces: [Trace], axles: Size, leg: Size) -> Summary {
-  require traces.all(trace => leg < trace.tallies.size)
+  proved require every trace in traces { leg < trace.tallies.size }
   claim if every trace in traces {
     trace.tallies[leg].parked is some(tally) and tally.has_numbers()
   } {

@@ -3,11 +3,13 @@
 //
 // Here a brake's *heat* is the temperature that an emergency stop would bring it to. Slowing down
 // or pulling in only spends the room that was kept for that stop, so neither changes it.
+part proofs/moves
+
 import ./physics { Brake, Cooling, Effect, Pace, Slope, Trip, braking_watts }
 import ./plan { driving_ms, waiting_ms }
 import ./route { Minutes, Pullout, Stretch }
 import ./rows { Lane, Row, brake_at, greater, lanes, row_of, rows_for }
-import ./truck { Gear, Kmh }
+import ./truck { Gear, Kmh, Speed }
 
 // The lanes work in F32, which rounds a move by less than 0.0005 degrees at up to 1,000. Erring
 // this much on the hot side means that whatever passes in a lane will be approved.
@@ -114,6 +116,11 @@ pub fn driving_move(
   slopes: [Slope],
   kmh: Kmh,
 ) -> Move {
+  proved require every slope in slopes { slope.meters > 0 }
+  claim result.action is :drive(speed, gear)
+    and speed == kmh
+    and result.drives(trip, brakes, slopes, kmh, gear)
+
   gears = trip.truck.gears
   var usable = List.filled_by(gears.size, at => at).filter(at => runs_at(gears[at], kmh))
   usable.sort_by(at => -gears[at].high_kmh)
@@ -140,16 +147,36 @@ fn needs_brakes(brakes: [Brake], slopes: [Slope], pace: Pace) -> Bool {
 }
 
 pub fn waiting_move(trip: Trip, brakes: [Brake], minutes: Minutes) -> Move {
-  passages = List.filled_by(rows_for(brakes.size), row => {
-    var rest = rest_of_nothing(trip, brakes, row, 0)
-    for k in 0..lanes {
-      rest.prepend(k, brakes[brake_at(row, k, brakes.size)].parked(minutes))
-    }
+  claim result.action == :wait(minutes) and result.waits(trip, brakes, minutes)
 
-    rest.passage()
-  })
-
+  passages = List.filled_by(rows_for(brakes.size), row => wait_through(trip, brakes, row, minutes))
   Move { action: :wait(minutes), ms: waiting_ms(minutes), kmh2: 0.0, passages }
+}
+
+fn wait_through(trip: Trip, brakes: [Brake], row: Size, minutes: Minutes) -> Passage {
+  require brakes.size > 0
+  claim result.waits(trip, brakes, row, minutes)
+
+  var rest = rest_of_nothing(trip, brakes, row, 0)
+  rest.prepend(k => brake_in(brakes, row, k).parked(minutes))
+  prove every k in 0..lanes {
+    brake = brake_in(brakes, row, k)
+    rest.is_from(k, trip, brake, 0, [brake.parked(minutes)], 0)
+  } by {
+    unfold tail_of(
+      allowed_c(trip, brake_in(brakes, row, k), 0),
+      [brake_in(brakes, row, k).parked(minutes)],
+      0,
+    ) 2
+  }
+
+  rest.passage()
+}
+
+pub inline fn brake_in(brakes: [Brake], row: Size, k: Lane) -> Brake {
+  require brakes.size > 0
+
+  brakes[brake_at(row, k, brakes.size)]
 }
 
 type WideRow = [F64; lanes]
@@ -165,10 +192,15 @@ data Rest {
   gain: WideRow,
 }
 
-fn rest_of_nothing(trip: Trip, brakes: [Brake], row: Size, kmh: Int) -> Rest {
+fn rest_of_nothing(trip: Trip, brakes: [Brake], row: Size, kmh: Speed) -> Rest {
+  require brakes.size > 0
+  claim every k in 0..lanes {
+    result.is_from(k, trip, brake_in(brakes, row, k), kmh, [], 0)
+  }
+
   var stop_c_per_kmh2 = [0.0; lanes], reserve = [0.0; lanes], allowed = [0.0; lanes]
   for k in 0..lanes {
-    brake = brakes[brake_at(row, k, brakes.size)]
+    brake = brake_in(brakes, row, k)
     (stop_c_per_kmh2[k], reserve[k]) = (brake.stop_c_per_kmh2, brake.stop_heat(kmh))
     allowed[k] = trip.truck.limit_c - trip.truck.margin_c - reserve[k] - allowance_c
   }
@@ -183,21 +215,39 @@ fn rest_of_nothing(trip: Trip, brakes: [Brake], row: Size, kmh: Int) -> Rest {
   }
 }
 
-inline fn Rest.prepend(edit self, k: Lane, effect: Effect) {
-  start = hottest_start(effect, @ceiling[k])
-  @ceiling[k] = if start < @allowed[k] { start } else { @allowed[k] }
-  @gain[k] = @keep[k] * effect.gain + @gain[k]
-  @keep[k] *= effect.keep
+inline fn Rest.prepend(edit self, effect_in: fn(Lane) -> Effect) {
+  claim identical(self, Rest { ..old self, ceiling: @ceiling, keep: @keep, gain: @gain })
+  claim every k in 0..lanes {
+    identical(@tail(k), (old self).tail(k).after(effect_in(k), @allowed[k]))
+  }
+
+  for k in 0..lanes {
+    invariant every done in 0..k {
+      identical(@tail(done), (old self).tail(done).after(effect_in(done), @allowed[done]))
+    }
+
+    invariant every later in k..lanes { identical(@tail(later), (old self).tail(later)) }
+
+    effect = effect_in(k)
+    start = hottest_start(effect, @ceiling[k])
+    @ceiling[k] = if start < @allowed[k] { start } else { @allowed[k] }
+    @gain[k] = @keep[k] * effect.gain + @gain[k]
+    @keep[k] *= effect.keep
+  }
 }
 
 // The temperature from which the effect would just reach `end`.
-inline fn hottest_start(effect: Effect, end: F64) -> F64 {
+pub inline fn hottest_start(effect: Effect, end: F64) -> F64 {
   start = (end - effect.gain) / effect.keep
   if_forgotten = if effect.gain < end { F64.infinity() } else { -F64.infinity() }
   if effect.keep > 0.0 { start } else { if_forgotten }
 }
 
 inline fn Rest.passage(self) -> Passage {
+  claim every k in 0..lanes {
+    result.is_made_of(k, @stop_c_per_kmh2[k], @reserve[k], @tail(k))
+  }
+
   zeros = row_of(0.0)
   var passage = Passage { stop_c_per_kmh2: zeros, ceiling: zeros, keep: zeros, gain: zeros }
   for k in 0..lanes {
@@ -219,56 +269,127 @@ simd fn drive_through(
   kmh: Kmh,
   paces: [Pace],
 ) -> List<List<Passage>> {
+  require brakes.size > 0
+  proved require every slope in slopes { slope.meters > 0 }
+  claim result.size == paces.size
+  claim every at, passages in result {
+    are_passages_for(passages, rows_for(brakes.size), trip, brakes, slopes, kmh, paces[at])
+  }
+
   var choices = List.filled(paces.size, List<Passage>())
   for row in 0..rows_for(brakes.size) {
-    var engine = [0.0; lanes], c_per_joule = [0.0; lanes]
-    for k in 0..lanes {
-      brake = brakes[brake_at(row, k, brakes.size)]
-      (engine[k], c_per_joule[k]) = (brake.engine, brake.c_per_joule)
+    invariant choices.size == paces.size
+    invariant every at, passages in choices {
+      are_passages_for(passages, row, trip, brakes, slopes, kmh, paces[at])
     }
 
-    var rests = List.filled(paces.size, rest_of_nothing(trip, brakes, row, kmh))
-    var meters = 0
-    var seconds = 0.0
-    var keep = [0.0; lanes]
-    var from_air = [0.0; lanes]
-    var still_there = [0.0; lanes]
-    for slope in reverse slopes {
-      if slope.meters != meters {
-        meters = slope.meters
-        coolings = cooling_row(brakes, row, kmh, meters)
-        (seconds, keep, from_air, still_there) =
-          (coolings.seconds, coolings.keep, coolings.from_air, coolings.still_there)
+    rests = drive_row(trip, brakes, row, slopes, kmh, paces)
+    for at, rest in rests {
+      invariant choices.size == paces.size
+      invariant every done in 0..at {
+        are_passages_for(choices[done], row + 1, trip, brakes, slopes, kmh, paces[done])
       }
 
-      for at, edit rest in rests {
-        pace = paces[at]
-        for k in 0..lanes {
-          cooling = Cooling {
-            seconds,
-            keep: keep[k],
-            from_air: from_air[k],
-            still_there: still_there[k],
-          }
-
-          rest.prepend(k, cooling.with_heat(braking_watts(slope, pace, engine[k]) * c_per_joule[k]))
-        }
+      invariant every later in at..paces.size {
+        are_passages_for(choices[later], row, trip, brakes, slopes, kmh, paces[later])
       }
+
+      passage = rest.passage()
+      prove passage.drives(trip, brakes, row, slopes, kmh, paces[at])
+      choices[at].push(passage)
     }
-
-    for at, rest in rests { choices[at].push(rest.passage()) }
   }
 
   choices
 }
 
+inline fn drive_row(
+  trip: Trip,
+  brakes: [Brake],
+  row: Size,
+  slopes: [Slope],
+  kmh: Kmh,
+  paces: [Pace],
+) -> List<Rest> {
+  require brakes.size > 0
+  proved require every slope in slopes { slope.meters > 0 }
+  claim result.size == paces.size
+  claim every at, rest in result { rest.drives(trip, brakes, row, slopes, kmh, paces[at], 0) }
+
+  var engine = [0.0; lanes], c_per_joule = [0.0; lanes]
+  for k in 0..lanes {
+    brake = brake_in(brakes, row, k)
+    (engine[k], c_per_joule[k]) = (brake.engine, brake.c_per_joule)
+  }
+
+  prove every k in 0..lanes {
+    identical(engine[k], brake_in(brakes, row, k).engine)
+      and identical(c_per_joule[k], brake_in(brakes, row, k).c_per_joule)
+  }
+
+  var rests = List.filled(paces.size, rest_of_nothing(trip, brakes, row, kmh))
+  zeros = [0.0; lanes]
+  var meters = 0
+  var coolings = CoolingRow { seconds: 0.0, keep: zeros, from_air: zeros, still_there: zeros }
+  for from, slope in reverse slopes {
+    invariant rests.size == paces.size
+      and (meters == 0 or coolings.is_for(brakes, row, kmh, meters))
+    invariant every at, rest in rests {
+      rest.drives(trip, brakes, row, slopes, kmh, paces[at], from)
+    }
+
+    if slope.meters != meters {
+      (meters, coolings) = (slope.meters, cooling_row(brakes, row, kmh, slope.meters))
+    }
+
+    for at, edit rest in rests {
+      invariant every done in 0..at {
+        rests[done].drives(trip, brakes, row, slopes, kmh, paces[done], from)
+      }
+
+      invariant every later in at..paces.size {
+        rests[later].drives(trip, brakes, row, slopes, kmh, paces[later], from + 1)
+      }
+
+      pace = paces[at]
+      spec was = rest
+      rest.prepend(
+        k => coolings.lane(k).with_heat(braking_watts(slope, pace, engine[k]) * c_per_joule[k])
+      )
+      proof one_more_slope(was, rest, trip, brakes, row, slopes, kmh, pace, from)
+    }
+  }
+
+  rests
+}
+
 data CoolingRow { seconds: F64, keep: WideRow, from_air: WideRow, still_there: WideRow }
 
+inline fn CoolingRow.lane(self, k: Lane) -> Cooling {
+  Cooling {
+    seconds: @seconds,
+    keep: @keep[k],
+    from_air: @from_air[k],
+    still_there: @still_there[k],
+  }
+}
+
 fn cooling_row(brakes: [Brake], row: Size, kmh: Kmh, meters: Int) -> CoolingRow {
+  require brakes.size > 0
+  claim result.is_for(brakes, row, kmh, meters)
+
   zeros = [0.0; lanes]
   var all = CoolingRow { seconds: 0.0, keep: zeros, from_air: zeros, still_there: zeros }
   var cooling = brakes[row * lanes].cooling(kmh, meters)
   for k in 0..lanes {
+    invariant identical(cooling, brake_in(brakes, row, max(k - 1, 0)).cooling(kmh, meters))
+    invariant every done in 0..k {
+      own = brake_in(brakes, row, done).cooling(kmh, meters)
+      identical(all.keep[done], own.keep)
+        and identical(all.from_air[done], own.from_air)
+        and identical(all.still_there[done], own.still_there)
+    }
+
     if 0 < k < brakes.size - row * lanes { cooling = brakes[row * lanes + k].cooling(kmh, meters) }
     (all.keep[k], all.from_air[k], all.still_there[k]) =
       (cooling.keep, cooling.from_air, cooling.still_there)

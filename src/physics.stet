@@ -95,7 +95,7 @@ pub fn Brake.slowing_heat(self, from_kmh: Int, to_kmh: Int) -> F64 {
 pub data Slope { meters: Int, pull: F64 }
 
 pub fn Trip.slopes(self, stretch: Stretch) -> List<Slope> {
-  claim result.size == stretch.grades.size
+  claim result.size == stretch.grades.size and every slope in result { slope.meters > 0 }
   claim every at, grade in stretch.grades { identical(result[at], @slope(grade)) }
 
   stretch.grades.map(grade => @slope(grade))

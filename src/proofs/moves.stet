@@ -1,0 +1,197 @@
+// What a move holds for each brake, one lane at a time. `allowance` proves that it never runs cool.
+part of moves
+
+// The rest of a move for one brake, from some point on.
+pub spec data Tail { ceiling: F64, keep: F64, gain: F64 }
+
+// The tail that begins one effect earlier.
+pub spec fn Tail.after(self, effect: Effect, allowed: F64) -> Tail {
+  start = hottest_start(effect, @ceiling)
+  Tail {
+    ceiling: if start < allowed { start } else { allowed },
+    keep: @keep * effect.keep,
+    gain: @keep * effect.gain + @gain,
+  }
+}
+
+pub spec fn tail_of(allowed: F64, effects: [Effect], from: Int) -> Tail {
+  decreases effects.size - from
+
+  if not (0 <= from < effects.size) { return Tail { ceiling: allowed, keep: 1.0, gain: 0.0 } }
+  tail_of(allowed, effects, from + 1).after(effects[from], allowed)
+}
+
+// How hot the lanes let a brake be at this speed.
+pub spec fn allowed_c(trip: Trip, brake: Brake, kmh: Speed) -> F64 {
+  trip.truck.limit_c - trip.truck.margin_c - brake.stop_heat(kmh) - allowance_c
+}
+
+pub spec fn effects_of(brake: Brake, slopes: [Slope], kmh: Kmh, pace: Pace) -> [Effect] {
+  slopes.map(slope => brake.driving(slope, pace, brake.cooling(kmh, slope.meters)))
+}
+
+pub spec fn Passage.is_made_of(
+  self,
+  k: Lane,
+  stop_c_per_kmh2: F64,
+  reserve: F64,
+  tail: Tail,
+) -> Bool {
+  identical(@stop_c_per_kmh2[k], F32(stop_c_per_kmh2))
+    and identical(@ceiling[k], F32(tail.ceiling + reserve - allowance_c))
+    and identical(@keep[k], F32(tail.keep))
+    and identical(@gain[k], F32(tail.keep * -reserve + tail.gain + reserve + allowance_c))
+}
+
+// The lane takes this brake through these effects.
+pub spec fn Passage.is_for(
+  self,
+  k: Lane,
+  trip: Trip,
+  brake: Brake,
+  kmh: Speed,
+  effects: [Effect],
+) -> Bool {
+  @is_made_of(
+    k,
+    brake.stop_c_per_kmh2,
+    brake.stop_heat(kmh),
+    tail_of(allowed_c(trip, brake, kmh), effects, 0),
+  )
+}
+
+pub spec fn Passage.drives(
+  self,
+  trip: Trip,
+  brakes: [Brake],
+  row: Size,
+  slopes: [Slope],
+  kmh: Kmh,
+  pace: Pace,
+) -> Bool {
+  opaque
+
+  brakes.size > 0 and every k in 0..lanes {
+    brake = brake_in(brakes, row, k)
+    @is_for(k, trip, brake, kmh, effects_of(brake, slopes, kmh, pace))
+  }
+}
+
+pub spec fn Passage.waits(self, trip: Trip, brakes: [Brake], row: Size, minutes: Minutes) -> Bool {
+  opaque
+
+  brakes.size > 0 and every k in 0..lanes {
+    brake = brake_in(brakes, row, k)
+    @is_for(k, trip, brake, 0, [brake.parked(minutes)])
+  }
+}
+
+spec fn are_passages_for(
+  passages: [Passage],
+  rows: Size,
+  trip: Trip,
+  brakes: [Brake],
+  slopes: [Slope],
+  kmh: Kmh,
+  pace: Pace,
+) -> Bool {
+  passages.size == rows
+    and every row in 0..rows { passages[row].drives(trip, brakes, row, slopes, kmh, pace) }
+}
+
+// Each lane of the move takes its own brake over the slopes, at this speed and in this gear.
+pub spec fn Move.drives(
+  self,
+  trip: Trip,
+  brakes: [Brake],
+  slopes: [Slope],
+  kmh: Kmh,
+  gear: Size,
+) -> Bool {
+  chosen = trip.truck.gears.get(gear) else return false
+  identical(@kmh2, F32(kmh * kmh))
+    and are_passages_for(
+      @passages,
+      rows_for(brakes.size),
+      trip,
+      brakes,
+      slopes,
+      kmh,
+      trip.pace(kmh, chosen),
+    )
+}
+
+// Each lane of the move parks its own brake for this long.
+pub spec fn Move.waits(self, trip: Trip, brakes: [Brake], minutes: Minutes) -> Bool {
+  identical(@kmh2, F32(0.0))
+    and @passages.size == rows_for(brakes.size)
+    and every row in 0..rows_for(brakes.size) { @passages[row].waits(trip, brakes, row, minutes) }
+}
+
+spec fn Rest.tail(self, k: Lane) -> Tail {
+  Tail { ceiling: @ceiling[k], keep: @keep[k], gain: @gain[k] }
+}
+
+spec fn Rest.is_from(
+  self,
+  k: Lane,
+  trip: Trip,
+  brake: Brake,
+  kmh: Speed,
+  effects: [Effect],
+  from: Int,
+) -> Bool {
+  allowed = allowed_c(trip, brake, kmh)
+  identical(@stop_c_per_kmh2[k], brake.stop_c_per_kmh2)
+    and identical(@reserve[k], brake.stop_heat(kmh))
+    and identical(@allowed[k], allowed)
+    and identical(@tail(k), tail_of(allowed, effects, from))
+}
+
+spec fn Rest.drives(
+  self,
+  trip: Trip,
+  brakes: [Brake],
+  row: Size,
+  slopes: [Slope],
+  kmh: Kmh,
+  pace: Pace,
+  from: Int,
+) -> Bool {
+  opaque
+
+  brakes.size > 0 and every k in 0..lanes {
+    brake = brake_in(brakes, row, k)
+    @is_from(k, trip, brake, kmh, effects_of(brake, slopes, kmh, pace), from)
+  }
+}
+
+spec fn CoolingRow.is_for(self, brakes: [Brake], row: Size, kmh: Kmh, meters: Int) -> Bool {
+  brakes.size > 0 and every k in 0..lanes {
+    identical(@lane(k), brake_in(brakes, row, k).cooling(kmh, meters))
+  }
+}
+
+proof fn one_more_slope(
+  was: Rest,
+  rest: Rest,
+  trip: Trip,
+  brakes: [Brake],
+  row: Size,
+  slopes: [Slope],
+  kmh: Kmh,
+  pace: Pace,
+  from: Int,
+) {
+  require brakes.size > 0,
+    0 <= from < slopes.size,
+    was.drives(trip, brakes, row, slopes, kmh, pace, from + 1)
+  require identical(rest, Rest { ..was, ceiling: rest.ceiling, keep: rest.keep, gain: rest.gain })
+  require every k in 0..lanes {
+    brake = brake_in(brakes, row, k)
+    effect = brake.driving(slopes[from], pace, brake.cooling(kmh, slopes[from].meters))
+    identical(rest.tail(k), was.tail(k).after(effect, rest.allowed[k]))
+  }
+
+  claim rest.drives(trip, brakes, row, slopes, kmh, pace, from)
+}
