@@ -6,8 +6,9 @@
 // when they're wanted. Most never are, since the bounds on its *block* show that it doesn't matter.
 part proofs/convoy
 
+import ./allowance { allowance_c }
 import ./history { History, Link }
-import ./moves { Move, allowance_c, no_move }
+import ./moves { Move, no_move }
 import ./plan { Leg }
 import ./rows {
   Row, greater_row, greatest, has_no_nan, is_between, lanes, lesser_row, row_in, row_of, takes_in,

@@ -133,3 +133,20 @@ pub spec fn Run.has_room(self, celsius: F64, kmh: Speed) -> Bool {
 pub spec fn Run.margin_c(self, celsius: F64, kmh: Speed) -> F64 {
   @trip.truck.limit_c - (celsius + @brake.stop_heat(kmh))
 }
+
+// Going by the numbers in `Trip.brakes` leaves out no axle and no condition.
+pub proof fn numbers_cover_the_brakes(trip: Trip, legs: [Leg]) {
+  require legs.size <= trip.route.stretches.size
+  claim keeps_margin(trip, legs)
+    == every number in 0..trip.truck.conditions.size * trip.truck.axles.size {
+      is_safe_for(trip, trip.numbered_brake(number), legs, legs.size)
+    }
+
+  axles = trip.truck.axles
+  prove every row, state in trip.truck.conditions {
+    every column, axle in axles {
+      0 <= row * axles.size + column < trip.truck.conditions.size * axles.size
+        and identical(trip.brake_of(state, axle), trip.numbered_brake(row * axles.size + column))
+    }
+  }
+}

@@ -5,15 +5,12 @@
 // or pulling in only spends the room that was kept for that stop, so neither changes it.
 part proofs/moves
 
+import ./allowance { allowance_c }
 import ./physics { Brake, Cooling, Effect, Pace, Slope, Trip, braking_watts }
 import ./plan { driving_ms, waiting_ms }
 import ./route { Minutes, Pullout, Stretch }
 import ./rows { Lane, Row, brake_at, greater, lanes, row_of, rows_for }
 import ./truck { Gear, Kmh, Speed }
-
-// The lanes work in F32, which rounds a move by less than 0.0005 degrees at up to 1,000. Erring
-// this much on the hot side means that whatever passes in a lane will be approved.
-pub const allowance_c = 0.001
 
 pub type Action = drive(kmh: Kmh, gear: Size) | wait(minutes: Minutes)
 

@@ -1,6 +1,6 @@
 // What makes a plan fit to offer. The search only proposes legs. They're driven again by `tracing`,
 // and only `approve` can make them a Plan.
-import ./heat { Run, is_safe_for, keeps_margin, run_of }
+import ./heat { Run, keeps_margin, numbers_cover_the_brakes, run_of }
 import ./physics { Trip }
 import ./route { Minutes, Stretch }
 import ./tracing { Trace, drive }
@@ -68,22 +68,6 @@ pub fn approve(trip: Trip, legs: [Leg]) -> Plan? {
   proof numbers_cover_the_brakes(trip, legs)
   if not traces.all(trace => trace.is_safe) { return none }
   Plan { trip, legs: copy legs, traces }
-}
-
-proof fn numbers_cover_the_brakes(trip: Trip, legs: [Leg]) {
-  require legs.size <= trip.route.stretches.size
-  claim keeps_margin(trip, legs)
-    == every number in 0..trip.truck.conditions.size * trip.truck.axles.size {
-      is_safe_for(trip, trip.numbered_brake(number), legs, legs.size)
-    }
-
-  axles = trip.truck.axles
-  prove every row, state in trip.truck.conditions {
-    every column, axle in axles {
-      0 <= row * axles.size + column < trip.truck.conditions.size * axles.size
-        and identical(trip.brake_of(state, axle), trip.numbered_brake(row * axles.size + column))
-    }
-  }
 }
 
 fn Leg.is_allowed(self, rig: Truck, stretch: Stretch) -> Bool {
