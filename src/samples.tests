@@ -109,3 +109,78 @@ pub fn driving_moves(trip: Trip, brakes: [Brake], stretch: Stretch, step: Kmh) -
 pub fn waiting_moves(trip: Trip, brakes: [Brake], pullout: Pullout) -> List<Move> {
   List.filled_by(pullout.max_minutes, less => waiting_move(trip, brakes, less + 1))
 }
+
+// One end of the range, or a number between that's as likely to be of one size as another.
+fn any_size(edit rng: random.Rng, low: F64, high: F64) -> F64 {
+  match rng.below(5) {
+    0 => low
+    1 => high
+    else => low + (high - low) * F64(10.0).pow(-6.0 * rng.float())
+  }
+}
+
+fn any_whole_size(edit rng: random.Rng, low: Int, high: Int) -> Int {
+  any_size(edit rng, F64(low), F64(high)).to_int_clamped(low, high)
+}
+
+// A trip whose figures are anywhere in the ranges that the files allow. Many of these have no plan.
+pub fn wild_trip(seed: u64) -> Trip {
+  var rng = random.new(seed)
+  axles = List.filled_by(rng.between(1, 3), at => Axle {
+    name: "axle {at}",
+    load_kg: any_whole_size(edit rng, 1, 1_000_000),
+    capacity_kj_per_c: any_size(edit rng, 1.0, 10_000.0),
+    parked_w_per_c: any_size(edit rng, 0.0, 10_000.0),
+    extra_w_per_c_per_kmh: any_size(edit rng, 0.0, 10_000.0),
+  })
+
+  gears = List.filled_by(rng.between(1, 3), at => Gear {
+    name: "gear {at}",
+    low_kmh: if at == 0 { 1 } else { rng.between(1, 150) },
+    high_kmh: if at == 0 { 300 } else { rng.between(151, 300) },
+    low_kw: any_size(edit rng, 0.0, 10_000.0),
+    high_kw: any_size(edit rng, 0.0, 10_000.0),
+  })
+
+  conditions = List.filled_by([1, 2, 7][rng.below(3)], at => Condition {
+    name: "condition {at}",
+    engine_percent: any_size(edit rng, 0.0, 1000.0),
+    cooling_percent: any_size(edit rng, 0.0, 1000.0),
+    capacity_percent: any_size(edit rng, 1.0, 1000.0),
+    grip_percent: Map.of_pairs([("axle 0", any_size(edit rng, 1e-300, 1000.0))]),
+  })
+
+  stretches = List.filled_by(rng.between(1, 4), at => {
+    min_kmh = any_whole_size(edit rng, 1, 300)
+    Stretch {
+      name: "stretch {at}",
+      min_kmh,
+      max_kmh: any_whole_size(edit rng, min_kmh, 300),
+      grades: List.filled_by(any_whole_size(edit rng, 1, 12), _ => Grade {
+        meters: any_whole_size(edit rng, 1, 10_000_000),
+        percent: any_size(edit rng, 0.0, 100.0) * if rng.chance(0.7) { -1.0 } else { 1.0 },
+      }),
+      pullout: Pullout { name: "pullout {at}", max_minutes: rng.between(0, 5) },
+    }
+  })
+
+  Trip {
+    truck: Truck {
+      name: "Wild",
+      limit_c: 1000.0 - any_size(edit rng, 0.0, 900.0),
+      margin_c: any_size(edit rng, 0.0, 100.0),
+      emergency_m_per_s2: any_size(edit rng, 0.1, 20.0),
+      rolling_percent: any_size(edit rng, 0.0, 10.0),
+      drag_area_m2: any_size(edit rng, 0.0, 100.0),
+      axles,
+      gears,
+      conditions,
+    },
+    route: Route {
+      name: "Wild",
+      air_c: any_size(edit rng, -100.0, 1000.0),
+      start_c: any_size(edit rng, -100.0, 1000.0),
+      stretches,
+    },
+  }
+}

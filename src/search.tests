@@ -1,6 +1,6 @@
 import ./model
 import ./plain
-import ./samples { example_trip, hilly_trip, simple_trip }
+import ./samples { example_trip, hilly_trip, simple_trip, wild_trip }
 import ./route
 
 const usual = Settings { step: 5, width: 256 }
@@ -187,4 +187,37 @@ test "a long stop, with many groups and many rows of brakes, gets the plain vers
   trip.route.stretches[1].pullout = route.Pullout { name: "campground", max_minutes: 140 }
   trip.route.stretches[2].pullout = none
   expect_plain_answer(trip, Settings { step: 10, width: 8 })
+}
+
+test "figures anywhere in their ranges get the plain version's answer" (seed: u64, width: u8) {
+  expect_plain_answer(wild_trip(seed), Settings { step: 40, width: 2 + width % 8 })
+}
+
+fn hottest_reading(trip: Trip, legs: [Leg]) -> F64 {
+  all = plain.readings(trip, legs).flatten().map(reading => reading.emergency_c)
+  all.max() else panic("each leg has readings")
+}
+
+// If the lanes ran cool, they'd take the same plan under a limit that it only just reaches, and the
+// search would panic. If they ran far too hot, they'd miss it under a limit that it just keeps.
+test "a plan is taken or left by a hair's breadth, whatever the figures" {
+  var close_calls = 0
+  settings = Settings { step: 150, width: 100_000 }
+  for seed in 0..300 {
+    var trip = wild_trip(u64(seed))
+    plan = found(trip, settings) else continue
+    reached = hottest_reading(trip, plan.legs) + trip.truck.margin_c
+    if reached > 999.0 { continue }
+
+    close_calls += 1
+    trip.truck.limit_c = reached
+    if found(trip, settings) is some(other) {
+      expect trip.truck.limit_c - hottest_reading(trip, other.legs) > trip.truck.margin_c
+    }
+
+    trip.truck.limit_c = reached + 0.02
+    expect found(trip, settings)?.ms() == plan.ms()
+  }
+
+  expect close_calls >= 50
 }
