@@ -3,7 +3,7 @@ import ./moves { Action }
 import ./physics { Trip }
 import ./plain
 import ./rows { brake_at, lanes }
-import ./samples { driving_moves, example_trip, waiting_moves }
+import ./samples { driving_moves, example_trip, stages, waiting_moves }
 import ./shortlist { shortlists }
 
 fn after_move(legs: [Leg], action: Action) -> List<Leg> {
@@ -82,5 +82,19 @@ test "each lane is a shade hotter than the plain drive, and never cooler" (seed:
     if stretch.pullout is some(pullout) {
       _ = random_step(trip, waiting_moves(trip, brakes, pullout), edit convoy, edit rng)
     }
+  }
+}
+
+test "the quickest and the coolest are the ones that a look at every plan finds" (seed: u64) {
+  for stage in stages(seed) {
+    times = stage.convoy.groups.flat_map(group => group.parents.map(parent => group.ms_of(parent)))
+    var plans = List<(List<Leg>, Int, F32)>()
+    for at, plan in stage.convoy.plans() {
+      hottest = plan.1.flat_map(row => row.list()).max() else panic("a plan has heats")
+      plans.push((plan.0, times[at], hottest))
+    }
+
+    expect stage.convoy.quickest() == plans.min_by(((_, ms, hottest)) => (ms, hottest))?.0
+    expect stage.convoy.coolest() == plans.min_by(((_, ms, hottest)) => (hottest, ms))?.0
   }
 }

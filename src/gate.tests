@@ -1,5 +1,6 @@
 import random
 import ./rows { greatest }
+import ./samples { heats_of, stages }
 
 fn random_row(edit rng: random.Rng, low: F64, high: F64) -> Row {
   var row = row_of(0.0)
@@ -45,4 +46,24 @@ test "a plan that's only just under a bar is let through" (seed: u64, kmh: u8, b
   gate.close(1)
   gate.open_for(move, 0, growth(passage), lower, greatest(lower))
   if most_keep > 1e-30 { expect not gate.admits([heats], before2) }
+}
+
+// Stet tries the claim on each call. It's what `never_turns_away` takes for granted.
+fn try_stages(_seed: u64) {
+  tested claim every stage in stages(_seed) {
+    every move in stage.moves {
+      Gate(stage.moves[0]).suits(move) and every group in stage.convoy.groups {
+        every parent in group.parents.first_items(2) + group.parents.last_items(2) {
+          heats = heats_of(group, parent)
+          if is_under_ceilings(move.passages, heats, move.speedup(group.move.kmh2)) {
+            is_in_range(move, heats, group.move.kmh2)
+          }
+        }
+      }
+    }
+  }
+}
+
+test "a plan that gets through a move is in the range that the slack covers" (seed: u64) {
+  try_stages(seed)
 }

@@ -1,8 +1,11 @@
 // Inputs that the tests share.
 import random
+import ./convoy { Convoy, Group, at_rest }
 import ./moves { Move, driving_move, tested_speeds, waiting_move }
 import ./physics { Brake, Trip }
 import ./route { Grade, Pullout, Route, Stretch }
+import ./rows { Row, row_of }
+import ./shortlist { shortlists }
 import ./truck { Axle, Condition, Gear, Kmh, Truck }
 
 pub const truck_json: [u8] = embed "../examples/truck.json"
@@ -183,4 +186,41 @@ pub fn wild_trip(seed: u64) -> Trip {
       stretches,
     },
   }
+}
+
+// The plans that a search is following at some step, and the moves that they're to try.
+pub data Stage { convoy: Convoy, moves: List<Move> }
+
+// Returns each step of a search of a hilly trip, or for an odd seed, a wild one.
+pub fn stages(seed: u64) -> List<Stage> {
+  (trip, step) = if seed % 2 == 0 {
+    (hilly_trip(seed), Kmh(10))
+  } else {
+    (wild_trip(seed), Kmh(75))
+  }
+
+  brakes = trip.brakes()
+  var all = List<Stage>(), convoy = at_rest(brakes.size, trip.route.start_c)
+  for stretch in trip.route.stretches {
+    drives = driving_moves(trip, brakes, stretch, step)
+    all.push(Stage { convoy, moves: drives })
+    driven = shortlists(convoy, convoy.blocks(), drives, 40)
+    if driven.groups.is_empty() { break }
+    convoy.clear()
+    convoy.add(driven.groups, driven.links)
+    convoy.prune()
+
+    waits = waiting_moves(trip, brakes, stretch.pullout else continue)
+    all.push(Stage { convoy, moves: waits })
+    waited = shortlists(convoy, convoy.blocks(), waits, 40)
+    convoy.add(waited.groups, waited.links)
+  }
+
+  all
+}
+
+pub fn heats_of(group: Group, parent: u32) -> List<Row> {
+  var heats = List.filled(group.move.passages.size, row_of(0.0))
+  group.work_out(parent, edit heats)
+  heats
 }
