@@ -84,6 +84,16 @@ pub fn no_move(rows: Size) -> Move {
 
 // Returns each speed that's to be tested and that some gear runs at, slowest first.
 pub fn tested_speeds(stretch: Stretch, gears: [Gear], step: Kmh) -> List<Kmh> {
+  claim every kmh: Kmh {
+    result.has(kmh)
+      == (stretch.min_kmh <= kmh <= stretch.max_kmh
+        and (any gear in gears { gear.low_kmh <= kmh <= gear.high_kmh })
+        and (kmh % step == 0
+          or kmh == stretch.min_kmh
+          or kmh == stretch.max_kmh
+          or any gear in gears { kmh == gear.high_kmh }))
+  }
+
   var speeds = List<Kmh>()
   for kmh in stretch.min_kmh..=stretch.max_kmh {
     if is_tested(kmh, stretch, gears, step) and gears.any(gear => runs_at(gear, kmh)) {
