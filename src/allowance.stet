@@ -33,7 +33,6 @@ pub proof fn lanes_never_run_cool(trip: Trip, brakes: [Brake], legs: [Leg], rout
   claim keeps_margin(trip, legs)
 
   prove every number, brake in brakes { is_safe_for(trip, brake, legs, legs.size) } by {
-    prove identical(brake_in(brakes, number / lanes, number % lanes), brake)
     lane_stays_hot(trip, brakes, legs, route, number / lanes, number % lanes, legs.size)
   }
 

@@ -160,9 +160,6 @@ inline fn widen(edit lows: [Row], edit highs: [Row], rows: Size, exit: fn(Int) -
   claim every row in 0..rows { is_between(exit(row), lows[row], highs[row]) }
 
   for row in 0..rows {
-    invariant are_bounds(lows, highs) and are_as_wide(lows, highs, old lows, old highs)
-    invariant every done in 0..row { is_between(exit(done), lows[done], highs[done]) }
-
     heats = exit(row)
     (lows[row], highs[row]) = (lesser_row(heats, lows[row]), greater_row(heats, highs[row]))
   }

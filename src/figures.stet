@@ -18,9 +18,6 @@ pub fn lines(plan: Plan) -> List<Line> {
 
   var all = List<Line>()
   for at, leg in plan.legs {
-    invariant every line in all { line.covers_every_brake(plan) }
-    invariant all.map(line => (Int(line.stretch), line.is_stop)) == labels(plan, at)
-
     all.push(driving_line(plan, at))
     if leg.stop_minutes > 0 { all.push(stop_line(plan, at)) }
   }
@@ -133,7 +130,6 @@ pub fn places(plan: Plan, count: Size) -> List<Place> {
       }
     } by {
       is_a_reading(plan, at, summary, spot)
-      is_as_thin(plan, at, summary, spot)
     }
   }
 

@@ -93,7 +93,6 @@ fn needed_links(links: [Link], first: Size) -> List<u64> {
   claim has_recent(links, result, first) and has_parents(links, result, 0)
 
   var needed = List.filled(links.size.ceil_div(64), u64(0))
-  proof zero_has_no_bits()
   set_bit(edit needed, 0)
   for at in first..links.size {
     invariant has_recent(links, needed, links.size)
@@ -103,6 +102,7 @@ fn needed_links(links: [Link], first: Size) -> List<u64> {
   }
 
   for word in reverse 0..needed.size {
+    // A link only names an earlier one, so one pass from the end finds them all.
     invariant has_recent(links, needed, first) and has_parents(links, needed, word * 64)
 
     var bits = needed[word]
@@ -117,16 +117,10 @@ fn needed_links(links: [Link], first: Size) -> List<u64> {
 
       bit = bits.bit_width() - 1
       proof highest_bit(bits, bit)
-      prove every at in word * 64 + bit + 1..word * 64 + end { not is_set(needed, at) }
-      prove is_set(needed, word * 64 + bit)
       set_bit(edit needed, links[word * 64 + bit].before)
       bits = needed[word] & bits_below(bit)
-      proof lower_bits(needed[word], bit)
       spec end = bit
     }
-
-    proof zero_has_no_bits()
-    prove every at in word * 64..word * 64 + end { not is_set(needed, at) }
   }
 
   needed
@@ -158,9 +152,7 @@ fn keep_only(edit links: List<Link>, needed: [u64]) {
 
       spec lowest = masks.first_set_bit(bits)
       proof skips_a_gap(old links, needed, links, word * 64 + start, word * 64 + lowest)
-      prove is_set(needed, word * 64 + lowest)
       link = links[word * 64 + masks.first_set_bit(bits)]
-      prove link == (old links)[word * 64 + lowest]
       bits = masks.clear_first_set_bit(bits)
       (home, bit) = (link.before / 64, link.before % 64)
       proof rank_in_word(needed, home, bit)
@@ -175,11 +167,9 @@ fn keep_only(edit links: List<Link>, needed: [u64]) {
       spec start = lowest + 1
     }
 
-    proof zero_has_no_bits()
     proof skips_a_gap(old links, needed, links, word * 64 + start, word * 64 + 64)
   }
 
-  proof rank_skips_a_gap(needed, links.size, needed.size * 64)
   proof ranks_rise(needed, links.size)
   links.truncate(size)
 }
@@ -190,7 +180,6 @@ inline fn set_bit(edit words: [u64], at: Size) {
   }
 
   words[at / 64] |= u64(1) << (at % 64)
-  proof one_more_bit((old words)[at / 64], at % 64)
 }
 
 inline fn bits_below(bit: Int) -> u64 { (u64(1) << bit) - 1 }

@@ -28,7 +28,6 @@ pub fn summary(tallies: [Tally], axles: Size) -> Summary {
 
   var thinnest = 0, peak_c = tallies[0].peak_c, end_c = tallies[0].end_c
   for brake, tally in tallies {
-    invariant 0 <= thinnest < tallies.size
     invariant if every each in tallies { each.has_numbers() } {
       not peak_c.is_nan() and not end_c.is_nan() and every each in tallies[..brake] {
         tallies[thinnest].thinnest.emergency_c >= each.thinnest.emergency_c
@@ -114,7 +113,6 @@ pub fn thinnest_places(stretches: [Summary], count: Size) -> List<Spot> {
   }
 
   spots.sort_by(spot => -spot.reading.emergency_c)
-  prove every spot in spots { spots[0].reading.emergency_c >= spot.reading.emergency_c }
   spots.truncate(count)
   spots
 }

@@ -166,16 +166,6 @@ fn wait_through(trip: Trip, brakes: [Brake], row: Size, minutes: Minutes) -> Pas
 
   var rest = rest_of_nothing(trip, brakes, row, 0)
   rest.prepend(k => brake_in(brakes, row, k).parked(minutes))
-  prove every k in 0..lanes {
-    brake = brake_in(brakes, row, k)
-    rest.is_from(k, trip, brake, 0, [brake.parked(minutes)], 0)
-  } by {
-    unfold tail_of(
-      allowed_c(trip, brake_in(brakes, row, k), 0),
-      [brake_in(brakes, row, k).parked(minutes)],
-      0,
-    ) 2
-  }
 
   rest.passage()
 }
@@ -233,8 +223,6 @@ inline fn Rest.prepend(edit self, effect_in: fn(Lane) -> Effect) {
       identical(@tail(done), (old self).tail(done).after(effect_in(done), @allowed[done]))
     }
 
-    invariant every later in k..lanes { identical(@tail(later), (old self).tail(later)) }
-
     effect = effect_in(k)
     start = hottest_start(effect, @ceiling[k])
     @ceiling[k] = if start < @allowed[k] { start } else { @allowed[k] }
@@ -285,18 +273,8 @@ simd fn drive_through(
 
   var choices = List.filled(paces.size, List<Passage>())
   for row in 0..rows_for(brakes.size) {
-    invariant choices.size == paces.size
-    invariant every at, passages in choices {
-      are_passages_for(passages, row, trip, brakes, slopes, kmh, paces[at])
-    }
-
     rests = drive_row(trip, brakes, row, slopes, kmh, paces)
     for at, rest in rests {
-      invariant choices.size == paces.size
-      invariant every done in 0..at {
-        are_passages_for(choices[done], row + 1, trip, brakes, slopes, kmh, paces[done])
-      }
-
       invariant every later in at..paces.size {
         are_passages_for(choices[later], row, trip, brakes, slopes, kmh, paces[later])
       }
@@ -327,11 +305,6 @@ inline fn drive_row(
   for k in 0..lanes {
     brake = brake_in(brakes, row, k)
     (engine[k], c_per_joule[k]) = (brake.engine, brake.c_per_joule)
-  }
-
-  prove every k in 0..lanes {
-    identical(engine[k], brake_in(brakes, row, k).engine)
-      and identical(c_per_joule[k], brake_in(brakes, row, k).c_per_joule)
   }
 
   var rests = List.filled(paces.size, rest_of_nothing(trip, brakes, row, kmh))

@@ -113,16 +113,10 @@ inline fn sift(
 
     count = lineup.advance(convoy, blocks, batch.gate, rows)
     for first in 0..count by run_size {
-      invariant batch.is_bounded(convoy) and all_passing(batch.sieves) == passing
-
       size = min(run_size, count - first)
       var admitted = test_run(convoy, lineup, first, size, batch.gate, edit run, rows)
       before = batch.kept.size
       while admitted != 0 {
-        invariant batch.is_bounded(convoy)
-          and all_passing(batch.sieves) == passing
-          and every at in size..run_size { not has_bit(admitted, at) }
-
         at = masks.first_set_bit(admitted)
         admitted = masks.clear_first_set_bit(admitted)
         member = lineup.plan(first + at)
@@ -158,19 +152,10 @@ inline fn test_run(
       has_heats(run, done, rows, convoy, lineup.member(first + done))
     }
 
-    invariant every later in at..run_size { not has_bit(admitted, later) }
-
     Member { group, parent } = lineup.plan(first + at)
-    spec earlier = run
     edit heats = run[at * rows..][..rows]
     convoy.groups[group].work_out(parent, edit heats)
     admitted |= u64(Int(gate.admits(heats, convoy.groups[group].move.kmh2))) << at
-    prove has_heats(run, at, rows, convoy, lineup.member(first + at))
-    prove every done in 0..at {
-      has_heats(run, done, rows, convoy, lineup.member(first + done))
-    } by {
-      keeps_heats(earlier, run, done, at, rows, convoy, lineup.member(first + done))
-    }
   }
 
   admitted
@@ -180,11 +165,8 @@ inline fn Batch.set_gate(edit self, rows: Size) {
   claim every sieve in @sieves { sieve.has_opened(@gate, rows) }
 
   @gate.close(rows)
-  for at, sieve in @sieves {
-    invariant every done in 0..at { @sieves[done].has_opened(@gate, rows) }
-
+  for sieve in @sieves {
     for row, gauges in sieve.brakes[..rows] {
-      invariant every done in 0..at { @sieves[done].has_opened(@gate, rows) }
       invariant sieve.has_opened(@gate, row)
 
       @gate.open_for(sieve.move, row, gauges.growth, gauges.bar, sieve.hottest.bar)
@@ -206,9 +188,6 @@ inline fn Batch.offer(edit self, convoy: Convoy, member: Member, heats: [Row]) {
   (number, kmh2) = (u32(@kept.size), convoy.groups[member.group].move.kmh2)
   var is_kept = false
   for at, edit sieve in @sieves {
-    invariant all_passing(@sieves) == all_passing(old @sieves)
-    invariant every later in at..@sieves.size { @sieves[later].is_bounded(convoy, @kept) }
-    invariant every done in 0..at { @sieves[done].is_bounded(convoy, @kept + [member]) }
     invariant is_kept or every done in 0..at { @sieves[done].is_bounded(convoy, @kept) }
 
     spec was = sieve
@@ -233,9 +212,6 @@ inline fn Batch.finish(take self, convoy: Convoy, rows: Size) -> Shortlists {
   family.heats.reserve_exact(kept.size * rows)
   links.reserve_exact(kept.size)
   for at, member in kept {
-    invariant family.parents.size == at and family.heats.size == at * rows and heats.size == rows
-    invariant every done in 0..at { has_parent(family, done, convoy, kept[done]) }
-
     spec earlier = family
     if kept.get(at + 8) is some(later) {
       convoy.groups[later.group].prefetch_plan(later.parent, rows)
@@ -244,7 +220,6 @@ inline fn Batch.finish(take self, convoy: Convoy, rows: Size) -> Shortlists {
     group = convoy.groups[member.group]
     group.work_out(member.parent, edit heats[..rows])
     for row in heats[..rows] { family.heats.push(row) }
-    prove identical(family.heats, earlier.heats + heats)
     family.parents.push(Parent { ms: group.ms_of(member.parent), kmh2: group.move.kmh2 })
     links.push(group.link_of(member.parent))
     proof one_more_parent(earlier, family, heats, convoy, kept)
@@ -257,14 +232,7 @@ inline fn Batch.finish(take self, convoy: Convoy, rows: Size) -> Shortlists {
 
   shared = Frozen.of(family)
   var groups = List<Group>()
-  spec all = sieves
-  for at, sieve in take sieves {
-    invariant if is_complete {
-      groups.sum(group => group.parents.size) == all_passing(all[..at])
-    }
-
-    groups.push(Group(take sieve.move, shared, take sieve.kept))
-  }
+  for sieve in take sieves { groups.push(Group(take sieve.move, shared, take sieve.kept)) }
 
   Shortlists { groups, links, is_complete }
 }
@@ -337,7 +305,6 @@ inline fn Sieve.offer(edit self, parent: u32, heats: [Row], kmh2: F32) -> Bool {
       }
     }
 
-    invariant every k in 0..lanes { not hottest[k].is_nan() }
     invariant every done in 0..row {
       every k in 0..lanes {
         not (passages[done].after(k, heats[done][k], speedup) > hottest[k])

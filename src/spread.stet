@@ -28,14 +28,7 @@ pub inline fn spread_of(convoy: Convoy, move: Move, rows: Size) -> Spread {
     highs: List.filled(rows, row_of(-F32.infinity())),
   }
 
-  for at, group in convoy.groups {
-    invariant spread.lows.size == rows and heats.size == rows
-    invariant if has_only_numbers(convoy) {
-      spread.count == convoy.groups[..at].sum(each => passing(each, move, 0, each.parents.size))
-    }
-
-    spread.add(group, move, rows, edit heats)
-  }
+  for group in convoy.groups { spread.add(group, move, rows, edit heats) }
 
   spread
 }
@@ -95,24 +88,18 @@ inline fn Spread.add(edit self, group: Group, move: Move, rows: Size, edit heats
   for block in 0..group.blocks() {
     spec start = min(block * block_size, group.parents.size)
 
-    invariant @lows.size == old @lows.size
     invariant if has_numbers(group) { @count == old @count + passing(group, move, 0, start) }
 
     parents = group.block(block)
     (block_low, block_high) = (group.low(block, rows), group.high(block, rows))
     proof bounds_decide(group, move, start, start + parents.size, block_low, block_high)
-    prove passing(group, move, 0, start + parents.size)
-      == passing(group, move, 0, start) + passing(group, move, start, start + parents.size)
     if @settle(passages, speedup, parents.size, block_low, block_high) { continue }
 
     for at, parent in parents {
-      invariant @lows.size == old @lows.size
       invariant if has_numbers(group) { @count == old @count + passing(group, move, 0, start + at) }
 
       group.work_out(parent, edit heats[..rows])
       prove passes(group, move, parent) == is_under_ceilings(passages, heats[..rows], speedup)
-      prove passing(group, move, 0, start + at + 1)
-        == passing(group, move, 0, start + at) + Int(passes(group, move, parent))
       _ = @settle(passages, speedup, 1, heats[..rows], heats[..rows])
     }
   }

@@ -122,6 +122,7 @@ fn trace_for(trip: Trip, road: [List<Slope>], legs: [Leg], brake: Brake) -> Trac
   var trace = Trace { state: State { celsius: trip.route.start_c, kmh: 0, meters: 0 } }
   trace.tallies.reserve_exact(legs.size)
   for at, leg in legs {
+    // The trace is right about the legs so far, and stands where the last of them ended.
     invariant trace.is_safe == is_safe_for(trip, brake, legs, at)
     invariant if trace.is_safe { trace.sums_up(trip, brake, legs, at) }
     invariant if at == 0 {

@@ -44,8 +44,6 @@ proof fn sums_agree(celsius: F64, effect: Effect, tail: Tail, allowed: F64, last
 
   claim 0.0 <= longer.keep <= 1.0
   claim (last - (longer.keep * celsius + longer.gain)).abs() <= apart + 2e-11
-
-  prove effect.gain.abs() <= 1300.0 and tail.gain.abs() <= 1300.0
 }
 
 // These are the temperatures before, between and after the effects.
@@ -204,9 +202,6 @@ proof fn under_the_ceiling(entry: F32, start: F64, reserve: F64, ceiling: F64) {
     start + reserve <= F64(entry) + 0.0005
   require ceiling <= 1000.0, entry < F32(ceiling + reserve - allowance_c)
   claim reserve <= 1203.0 and start < ceiling
-
-  prove start <= 1003.0 and reserve <= 1203.0
-  prove ceiling >= -1500.0
 }
 
 proof fn allowed_has_room(limit_c: F64, margin_c: F64, reserve: F64, celsius: F64) {

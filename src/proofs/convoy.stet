@@ -46,8 +46,6 @@ pub proof fn still_covers(picks: Picks, wider: Picks, at: Int, rows: Int, row: I
     0 <= row < rows
   require picks.covers(at, rows, row, heats)
   claim wider.covers(at, rows, row, heats)
-
-  prove 0 <= at / block_size * rows + row < picks.lows.size
 }
 
 spec fn takes_in_blocks(
@@ -101,28 +99,5 @@ proof fn whole_takes_in_each(
   claim every at, parent in parents {
     is_within(move, family, parent, lows, highs, at / block_size)
       and is_within(move, family, parent, lows, highs, blocks)
-  } by {
-    block = at / block_size
-    prove 0 <= block < blocks
-    prove every row in 0..rows {
-      is_between(
-        heats_after(move, family, parent, row),
-        row_in(lows, block, rows, row),
-        row_in(highs, block, rows, row),
-      )
-        and is_between(
-          heats_after(move, family, parent, row),
-          row_in(lows, blocks, rows, row),
-          row_in(highs, blocks, rows, row),
-        )
-    } by {
-      prove 0 <= block * rows + row < blocks * rows
-      prove takes_in(
-        lows[blocks * rows + row],
-        highs[blocks * rows + row],
-        row_in(block_lows, block, rows, row),
-        row_in(block_highs, block, rows, row),
-      )
-    }
   }
 }

@@ -41,13 +41,7 @@ proof fn is_a_reading(plan: Plan, at: Size, summary: Summary, spot: Spot) {
 
   rig = plan.trip.truck
   number = spot.brake(rig.axles.size)
-  prove number / rig.axles.size == spot.condition and number % rig.axles.size == spot.axle
-  prove spot.condition < rig.conditions.size
   run = plan.run(number, at)
-  prove identical(
-    plan.trip.numbered_brake(number),
-    plan.trip.brake_of(rig.conditions[spot.condition], rig.axles[spot.axle]),
-  )
   prove plan.traces[number].tallies[at].sum_up(run, at)
   prove plan.traces[number].tallies[at].driving.sums_up_drive(run, at, run.stretch.grades.size)
 }

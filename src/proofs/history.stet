@@ -46,24 +46,10 @@ spec fn is_moved_up_to(before: [Link], set: [u64], after: [Link], end: Int) -> B
   }
 }
 
-proof fn one_more_bit(word: u64, bit: Int) {
-  require 0 <= bit < 64
-  claim every k in 0..64 {
-    has_bit(word | (u64(1) << bit), k) == (k == bit or has_bit(word, k))
-  } by bits
-}
-
 proof fn highest_bit(word: u64, bit: Int) {
   require word != 0, bit == word.bit_width() - 1
   claim 0 <= bit < 64 and has_bit(word, bit)
   claim every k in 0..64 { k <= bit or not has_bit(word, k) }
-}
-
-proof fn lower_bits(word: u64, bit: Int) {
-  require 0 <= bit < 64
-  claim every k in 0..64 {
-    has_bit(word & bits_below(bit), k) == (k < bit and has_bit(word, k))
-  } by bits
 }
 
 proof fn counts_one_more_bit(word: u64, bit: Int) {
@@ -91,20 +77,10 @@ proof fn ranks_rise(set: [u64], end: Int) {
   if end > 0 { ranks_rise(set, end - 1) }
 }
 
-proof fn rank_skips_a_gap(set: [u64], from: Int, to: Int) {
-  require 0 <= from <= to, every at in from..to { not is_set(set, at) }
-  decreases to - from
-  claim rank(set, to) == rank(set, from)
-
-  if from < to { rank_skips_a_gap(set, from, to - 1) }
-}
-
 proof fn skips_a_gap(before: [Link], set: [u64], after: [Link], from: Int, to: Int) {
   require 0 <= from <= to, every at in from..to { not is_set(set, at) }
   require is_moved_up_to(before, set, after, from)
   claim rank(set, to) == rank(set, from) and is_moved_up_to(before, set, after, to)
-
-  rank_skips_a_gap(set, from, to)
 }
 
 proof fn moves_one(before: [Link], set: [u64], earlier: [Link], after: [Link], at: Int) {
@@ -114,8 +90,6 @@ proof fn moves_one(before: [Link], set: [u64], earlier: [Link], after: [Link], a
   require after[rank(set, at)].action == before[at].action,
     after[rank(set, at)].before == rank(set, before[at].before)
   claim rank(set, at + 1) == rank(set, at) + 1 and is_moved_up_to(before, set, after, at + 1)
-
-  ranks_rise(set, at)
 }
 
 proof fn rank_counts_a_run(set: [u64], from: Int, to: Int) {
@@ -151,7 +125,6 @@ proof fn path_is_kept(before: [Link], set: [u64], after: [Link], at: Int) {
 
   if at > 0 {
     ranks_rise(set, at)
-    prove 0 <= rank(set, before[at].before) < rank(set, at)
     path_is_kept(before, set, after, before[at].before)
   }
 }
@@ -169,7 +142,6 @@ proof fn paths_are_kept(before: [Link], set: [u64], after: [Link], first: Size) 
   }
 
   rank_counts_a_run(set, first, before.size)
-  path_is_kept(before, set, after, 0)
   prove every number, link in after { link.before < max(number, 1) } by {
     path_is_kept(before, set, after, with_rank(set, number, before.size))
   }

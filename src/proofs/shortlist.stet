@@ -8,27 +8,6 @@ spec fn has_heats(list: [Row], number: Int, rows: Int, convoy: Convoy, member: M
   }
 }
 
-proof fn keeps_heats(
-  earlier: [Row],
-  list: [Row],
-  number: Int,
-  count: Int,
-  rows: Int,
-  convoy: Convoy,
-  member: Member,
-) {
-  require 0 <= number < count, 0 <= rows, count * rows <= earlier.size <= list.size
-  require every at in 0..count * rows { identical(list[at], earlier[at]) }
-  require has_heats(earlier, number, rows, convoy, member)
-  claim has_heats(list, number, rows, convoy, member)
-
-  prove every row in 0..rows {
-    identical(row_in(list, number, rows, row), row_in(earlier, number, rows, row))
-  } by {
-    prove 0 <= number * rows + row < count * rows
-  }
-}
-
 // The sieve's bounds take in what its move makes of each plan that it has kept.
 spec fn Sieve.is_bounded(self, convoy: Convoy, kept: [Member]) -> Bool {
   opaque
@@ -99,7 +78,6 @@ proof fn stays_bounded(
     prove every at, parent in was.kept.parents {
       parent < kept.size and sieve.covers(at, convoy, kept[parent])
     } by {
-      prove parent < kept.size and was.covers(at, convoy, kept[parent])
       prove every row in 0..convoy.rows {
         sieve.kept.covers(
           at,
@@ -118,8 +96,6 @@ proof fn stays_bounded(
         )
       }
     }
-
-    prove sieve.covers(was.kept.parents.size, convoy, member)
   }
 }
 
@@ -146,27 +122,13 @@ proof fn one_more_parent(
   require every at, parent in earlier.parents { identical(family.parents[at], parent) }
   require identical(family.parents[count].kmh2, kept[count].kmh2(convoy))
 
-  claim every done in 0..count + 1 { has_parent(family, done, convoy, kept[done]) } by {
-    if done < count {
-      keeps_heats(earlier.heats, family.heats, done, count, convoy.rows, convoy, kept[done])
-    }
-  }
+  claim every done in 0..count + 1 { has_parent(family, done, convoy, kept[done]) }
 }
 
 proof fn bounds_suit_the_family(sieve: Sieve, family: Family, convoy: Convoy, kept: [Member]) {
   require sieve.is_bounded(convoy, kept),
     every at, member in kept { has_parent(family, at, convoy, member) }
   claim sieve.kept.are_bounded(sieve.move, family)
-
-  prove every at, parent in sieve.kept.parents {
-    every row in 0..convoy.rows {
-      sieve.kept.covers(at, convoy.rows, row, heats_after(sieve.move, family, parent, row))
-    }
-  } by {
-    prove parent < kept.size
-      and sieve.covers(at, convoy, kept[parent])
-      and has_parent(family, parent, convoy, kept[parent])
-  }
 }
 
 spec fn all_passing(sieves: [Sieve]) -> Int { sieves.sum(sieve => sieve.passing) }
