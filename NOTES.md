@@ -25,5 +25,5 @@
 - The sheet's count of trials has one for each plan, move and condition that was tried. Most are settled many at a time, by bounds that give just the answer that driving each would.
 - Of equally quick plans that reach the end, the one that ends coolest is chosen.
 - A pullout at the end of the route is never used.
-- The sheet lists up to five thinnest places, and at most one from each stretch. Temperatures are rounded up to whole degrees, and margins down.
+- The sheet lists up to five thinnest places, and at most one from each stretch. Where two stretches meet, the place is listed once, with the thinner of their margins. Temperatures are rounded up to whole degrees, and margins down.
 - The number of axles, gears, conditions, stretches and grades isn't limited. Each figure has a wide range, such as speeds up to 300 km/h, temperatures from -100 to 1,000 °C and stops of up to a day, and an error gives the range.

@@ -25,7 +25,7 @@ Peak and End are the hottest brake's temperature in any condition. Margin is how
 
 It exits with 0 for a plan, 1 if none passes, 2 for bad input, and 3 if the sheet couldn't be written. With no plan, standard output is empty, and standard error says which stretch is in the way.
 
-On four cores, a night of 800 km in 170 stretches, with five axles and eight conditions, takes about this much. A route of 10,000 km takes about 0.4 s and 18 MB.
+On four cores, a night of 800 km in 170 stretches, with five axles and eight conditions, takes about this much. A route of 10,000 km takes about 0.4 s and 20 MB.
 
 | Options | Time | Memory |
 |-|-|-|
@@ -55,27 +55,43 @@ Both files are JSON, in metric units. Start from the examples, whose numbers are
 ## How far to trust it
 The sheet is only as good as your numbers and a simple heat model, which hasn't been compared with real brakes. It says nothing about stopping distance or grip on the road. [NOTES.md](NOTES.md) has its assumptions.
 
-**Checked on every run, with a proof that no plan can be made without the check.** The search's answer is driven again, a grade at a time, and is a plan only if:
+A *reading* is one axle's temperature in one condition. One is taken as each stretch begins, at the end of each grade, and at both ends of each stop. src/heat.stet defines them from the truck, the route and the plan, with the heat carried from each to the next. The proofs take what one grade, wait or stop does from src/physics.stet, which is only tested.
+
+**Checked on every run, with a proof that no plan is printed without the check.** The search's answer is driven again, a grade at a time, and is a plan just if:
 - It stops only at listed pullouts, for whole minutes, and no longer than they allow.
 - Each speed is one that the stretch and the gear allow.
-- Every axle, in every condition, has as many temperature readings as the grades and stops call for. All are under the limit, and all leave more than the margin after an emergency stop.
+- Every reading of every axle, in every condition, is under the limit, and leaves more than the margin after an emergency stop.
 
-**Proved.** Rounding to whole degrees never lowers a temperature or widens a margin. That the sheet rounds the right figures is only tested.
+**Proved of the sheet's figures,** up to where they're turned into text.
+- The schedule has a line for each stretch and each stop, in order. No reading there is hotter than its Peak or has less than its Margin, and no brake ends hotter than its End.
+- Each thinnest place is a reading of the axle and condition that it names, at that distance, and isn't shown cooler than that reading. No reading on the way through its stretch has less margin, and for the first place, none on the way through any stretch.
+
+**Proved of the search's parts.** That they add up to the quickest plan is only tested.
+
+| Proved | Where the proof stops |
+|-|-|
+| The speeds to be tested are those that `--step` describes above, wherever the road and some gear allow them. | Choosing the gear for each is only tested. |
+| The lanes never run cool: legs that get through them keep their margin in the second drive. | It takes for granted at most a million grades in a stretch, and some ranges that `is_ordinary` in src/allowance.stet lists. Those ranges are only tested, and so is that the search keeps each plan's heats with its own legs. If any of that failed, the program could panic, but wouldn't print an unsafe plan. |
+| Each plan's heats are within its block's bounds. Counting the plans that get through a move by those bounds gives what driving each would. | It takes for granted that no heat is NaN, which is tested. |
+| A shortlist is only called complete if it has as many plans as get through its moves. The sheet's "covering every combination" rests on that. | The same. That no plan is in it twice, and that every speed and wait is given a move, are only tested. |
+| Once it's set for a move's bars, the gate never turns away a plan that the move would keep, or a block that has one. Its slack of 0.002 °C covers the rounding. | It takes for granted the ranges that `is_in_range` in src/gate.stet lists, and that a batch's moves have the same brakes. Both are tested, as is the loop that sets the gate and offers the plans. |
+| Pruning the history leaves the legs of each plan that's being followed as they were. | That they were the right legs is only tested. That a new link names an earlier one is checked on every call. |
 
 **Only tested.**
-- Working out the readings, and that nothing between two readings is hotter. They're compared with sums done by hand, and with a separate model that takes small steps of time.
-- That the lanes run a shade hotter than that second drive, and never cooler.
-- That the plan is the quickest tested, and that a plan is found when there is one. On small trips, the search is compared with trying every plan. On longer ones it follows only the most promising, and the sheet says so.
-- That the search's shortcuts change nothing. Its plan, its refusal and its count of trials are compared with those of a plain version, src/plain.tests, that drives every trial. They're also compared with answers that were recorded on a whole tour.
-- Reading the files, finding the worst of each stretch's readings, choosing the thinnest places, and the sheet's text.
+- The heat model, and that nothing between two readings is hotter. They're compared with sums done by hand, and with a separate model that takes small steps of time.
+- That the plan is the quickest tested, and that a plan is found when there is one. On small trips, the search is compared with trying every plan, including trips that are made to need one stop, or two. On longer ones it follows only the most promising, and the sheet says so.
+- That the lanes run only a shade hot. A plan with 0.02 °C to spare is still found, on short trips with figures from anywhere in their ranges.
+- That the shortcuts together change nothing. The search's plan, its refusal and its count of trials are compared with those of a plain version, src/plain.tests, that drives every trial. They're also compared with answers that were recorded on a whole tour. The order of the plans, the range of their heats and the last choice among them are each compared with a look at every plan.
+- That the sheet's figures are no more cautious than rounding makes them, and which places come after the first.
+- Reading the files, the times, the sheet's text, and the figures in a refusal.
 
 ## The code
-In src/, `truck` and `route` read the files, and `physics` is the heat model. `plan` checks the search's answer, and `margins` and `sheet` write it up. `search` takes the route a stretch at a time, with these:
+In src/, `truck` and `route` read the files, and `physics` is the heat model. `plan` checks the search's answer, which `tracing` drives again to take the readings that `heat` defines. `margins`, `figures` and `sheet` write it up. The longer proofs are in src/proofs/. `search` takes the route a stretch at a time, with these:
 
 | Module | |
 |-|-|
 | `rows` | The vector. A lane is one plan's speeds, gears and stops, for one axle in one condition. |
-| `moves` | Boils each speed, gear and wait down to one step for each brake. |
+| `moves`, `allowance` | Boil each speed, gear and wait down to one step for each brake, which errs hot. |
 | `convoy`, `history` | Hold the plans that are being followed, and how each came to be. |
 | `shortlist` | Picks the plans to go on with, for a batch of moves on each core. |
 | `spread` | Finds the range of heats that a move leads to, mostly from bounds on blocks of plans. |
