@@ -57,7 +57,7 @@ The sheet is only as good as your numbers and a simple heat model, which hasn't 
 
 A *reading* is one axle's temperature in one condition. One is taken as each stretch begins, at the end of each grade, and at both ends of each stop. src/heat.stet defines them from the truck, the route and the plan, with the heat carried from each to the next. The proofs take what one grade, wait or stop does from src/physics.stet, which is only tested.
 
-**Checked on every run, with a proof that no plan is printed without the check.** The search's answer is driven again, a grade at a time, and is a plan just if:
+**Checked on every run, with a proof that no plan is printed without the check.** The search's answer is driven again, a grade at a time, and is a plan only if:
 - It stops only at listed pullouts, for whole minutes, and no longer than they allow.
 - Each speed is one that the stretch and the gear allow.
 - Every reading of every axle, in every condition, is under the limit, and leaves more than the margin after an emergency stop.
