@@ -14,6 +14,13 @@ test "a descent is tried in the gear that brakes hardest" {
     == [:drive(43, 2), :drive(50, 2), :drive(52, 2), :drive(60, 3), :drive(63, 3)]
 }
 
+test "so is a descent whose heat is long gone by the end of the stretch" {
+  var stretch = slope(-6.0, 65, 65)
+  stretch.grades.insert(0, Grade { meters: 20_000, percent: 0.0 })
+  stretch.grades.push(Grade { meters: 300_000, percent: 0.0 })
+  expect actions(example_trip(), stretch, 5) == [:drive(65, 3)]
+}
+
 test "a climb is tried in the tallest gear" {
   expect actions(example_trip(), slope(4.0, 43, 63), 10)
     == [:drive(43, 2), :drive(50, 3), :drive(52, 3), :drive(60, 3), :drive(63, 4)]
