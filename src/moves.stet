@@ -127,6 +127,7 @@ pub fn driving_move(
   claim result.action is :drive(speed, gear)
     and speed == kmh
     and result.drives(trip, brakes, slopes, kmh, gear)
+    and spares_most(trip, brakes, slopes, kmh, gear)
 
   gears = trip.truck.gears
   var usable = List.filled_by(gears.size, at => at).filter(at => runs_at(gears[at], kmh))
@@ -145,6 +146,21 @@ pub fn driving_move(
     ms: driving_ms(stretch, kmh),
     kmh2: F32(kmh * kmh),
     passages: choices.swap_remove(best),
+  }
+}
+
+// No other gear for this speed would leave less work to any brake, on any of the slopes.
+spec fn spares_most(trip: Trip, brakes: [Brake], slopes: [Slope], kmh: Kmh, gear: Int) -> Bool {
+  chosen = trip.truck.gears.get(gear) else return false
+  every other in trip.truck.gears {
+    if runs_at(other, kmh) {
+      every brake in brakes {
+        every slope in slopes {
+          braking_watts(slope, trip.pace(kmh, chosen), brake.engine)
+            <= braking_watts(slope, trip.pace(kmh, other), brake.engine)
+        }
+      }
+    }
   }
 }
 
