@@ -70,7 +70,7 @@ A *reading* is one axle's temperature in one condition. One is taken as each str
 
 | Proved | Where the proof stops |
 |-|-|
-| The speeds to be tested are those that `--step` describes above, wherever the road and some gear allow them. | Choosing the gear for each is only tested. |
+| The speeds to be tested are those that `--step` describes above, wherever the road and some gear allow them. Each is tried in a gear that leaves no brake more work, on any grade, than another gear would. | That it's the tallest such gear is only tested. |
 | The lanes never run cool: legs that get through them keep their margin in the second drive. | It takes for granted at most a million grades in a stretch, and some ranges that `is_ordinary` in src/allowance.stet lists. Those ranges are only tested, and so is that the search keeps each plan's heats with its own legs. If any of that failed, the program could panic, but wouldn't print an unsafe plan. |
 | Each plan's heats are within its block's bounds. Counting the plans that get through a move by those bounds gives what driving each would. | It takes for granted that no heat is NaN, which is tested. |
 | A shortlist is only called complete if it has as many plans as get through its moves. The sheet's "covering every combination" rests on that. | The same. That no plan is in it twice, and that every speed and wait is given a move, are only tested. |

@@ -129,24 +129,53 @@ pub fn driving_move(
     and result.drives(trip, brakes, slopes, kmh, gear)
     and spares_most(trip, brakes, slopes, kmh, gear)
 
+  gear = best_gear(trip, brakes, slopes, kmh)
+  paces = [trip.pace(kmh, trip.truck.gears[gear])]
+  var choices = drive_through(trip, brakes, slopes, kmh, paces)
+  Move {
+    action: :drive(kmh, gear),
+    ms: driving_ms(stretch, kmh),
+    kmh2: F32(kmh * kmh),
+    passages: choices.swap_remove(0),
+  }
+}
+
+// Gears take the same time, so a lower one is chosen only where it spares the brakes. That's judged
+// by the work on each slope, since a passage forgets a hill that's far from both of its ends.
+pub fn best_gear(trip: Trip, brakes: [Brake], slopes: [Slope], kmh: Kmh) -> Size {
+  claim spares_most(trip, brakes, slopes, kmh, result)
+
   gears = trip.truck.gears
   var usable = List.filled_by(gears.size, at => at).filter(at => runs_at(gears[at], kmh))
   usable.sort_by(at => -gears[at].high_kmh)
-  paces = usable.map(at => trip.pace(kmh, gears[at]))
-
-  // Gears take the same time, so a lower one is chosen only where it spares the brakes.
-  tried = if needs_brakes(brakes, slopes, paces[0]) { paces[..] } else { paces[..1] }
-  var choices = drive_through(trip, brakes, slopes, kmh, tried), best = 0
-  for at in 1..choices.size {
-    if not is_as_cool(choices[best], choices[at]) { best = at }
+  prove every at, gear in gears {
+    if runs_at(gear, kmh) { usable.has(at) }
   }
 
-  Move {
-    action: :drive(kmh, usable[best]),
-    ms: driving_ms(stretch, kmh),
-    kmh2: F32(kmh * kmh),
-    passages: choices.swap_remove(best),
+  var best = usable[0]
+  for tried, at in usable {
+    invariant 0 <= best < gears.size
+    invariant every done in usable[..tried] {
+      spares_as_much(brakes, slopes, trip.pace(kmh, gears[best]), trip.pace(kmh, gears[done]))
+    }
+
+    (lower, taller) = (trip.pace(kmh, gears[at]), trip.pace(kmh, gears[best]))
+    proof more_engine_is_less_work(trip, brakes, slopes, kmh, gears[at], gears[best])
+    proof more_engine_is_less_work(trip, brakes, slopes, kmh, gears[best], gears[at])
+    if lower.engine_watts > taller.engine_watts and spares_some(brakes, slopes, lower, taller) {
+      best = at
+    }
   }
+
+  best
+}
+
+fn spares_some(brakes: [Brake], slopes: [Slope], pace: Pace, other: Pace) -> Bool {
+  claim result or spares_as_much(brakes, slopes, other, pace)
+
+  slopes.any(slope => brakes.any(brake => {
+    braking_watts(slope, pace, brake.engine) < braking_watts(slope, other, brake.engine)
+  }))
 }
 
 // No other gear for this speed would leave less work to any brake, on any of the slopes.
@@ -154,19 +183,17 @@ spec fn spares_most(trip: Trip, brakes: [Brake], slopes: [Slope], kmh: Kmh, gear
   chosen = trip.truck.gears.get(gear) else return false
   every other in trip.truck.gears {
     if runs_at(other, kmh) {
-      every brake in brakes {
-        every slope in slopes {
-          braking_watts(slope, trip.pace(kmh, chosen), brake.engine)
-            <= braking_watts(slope, trip.pace(kmh, other), brake.engine)
-        }
-      }
+      spares_as_much(brakes, slopes, trip.pace(kmh, chosen), trip.pace(kmh, other))
     }
   }
 }
 
-fn needs_brakes(brakes: [Brake], slopes: [Slope], pace: Pace) -> Bool {
-  weakest = brakes.min_by(brake => brake.engine) else panic("a truck has brakes")
-  slopes.any(slope => braking_watts(slope, pace, weakest.engine) > 0.0)
+spec fn spares_as_much(brakes: [Brake], slopes: [Slope], pace: Pace, other: Pace) -> Bool {
+  every brake in brakes {
+    every slope in slopes {
+      braking_watts(slope, pace, brake.engine) <= braking_watts(slope, other, brake.engine)
+    }
+  }
 }
 
 pub fn waiting_move(trip: Trip, brakes: [Brake], minutes: Minutes) -> Move {
@@ -393,18 +420,4 @@ fn cooling_row(brakes: [Brake], row: Size, kmh: Kmh, meters: Int) -> CoolingRow 
 
   all.seconds = cooling.seconds
   all
-}
-
-fn is_as_cool(these: [Passage], those: [Passage]) -> Bool {
-  require these.size == those.size
-
-  for row, this in these {
-    for k in 0..lanes {
-      if this.gain[k] > those[row].gain[k] or this.ceiling[k] < those[row].ceiling[k] {
-        return false
-      }
-    }
-  }
-
-  true
 }

@@ -26,6 +26,7 @@ pub type Brake {
   // The heat of a stop grows with the square of the speed.
   pub readonly stop_c_per_kmh2: F64,
 }
+  claim 0.0 <= @engine <= 10.0
 
 // Returns every axle's brakes in the first condition, then in the second, and so on.
 pub fn Trip.brakes(self) -> List<Brake> {

@@ -58,16 +58,20 @@ fn settle(trip: Trip, seconds: F64, rate: F64, c_per_second: F64) -> Effect {
   Effect { keep: 1.0 - lost, gain: lost * trip.route.air_c + c_per_second * seconds * still_there }
 }
 
-fn driving(trip: Trip, brake: Brake, grade: Grade, kmh: Kmh, gear: Gear) -> Effect {
+fn watts(trip: Trip, brake: Brake, grade: Grade, kmh: Kmh, gear: Gear) -> F64 {
   speed = F64(kmh) / 3.6
   rolling = trip.truck.rolling_percent / 100.0
   pull = mass(trip) * 9.81 * (drop(grade) - rolling * (1.0 - drop(grade) * drop(grade)).sqrt())
   drag = 0.5 * 0.9 * trip.truck.drag_area_m2 * speed * speed
   along = F64(kmh - gear.low_kmh) / F64(gear.high_kmh - gear.low_kmh)
   engine_watts = 1000.0 * (gear.low_kw + along * (gear.high_kw - gear.low_kw))
-  watts = max((pull - drag) * speed - brake.engine * engine_watts, 0.0)
+  max((pull - drag) * speed - brake.engine * engine_watts, 0.0)
+}
+
+fn driving(trip: Trip, brake: Brake, grade: Grade, kmh: Kmh, gear: Gear) -> Effect {
+  seconds = F64(grade.meters) / (F64(kmh) / 3.6)
   rate = brake.parked_rate + brake.extra_rate_per_kmh * F64(kmh)
-  settle(trip, F64(grade.meters) / speed, rate, watts * brake.c_per_joule)
+  settle(trip, seconds, rate, watts(trip, brake, grade, kmh, gear) * brake.c_per_joule)
 }
 
 fn parked(trip: Trip, brake: Brake, minutes: Minutes) -> Effect {
@@ -162,31 +166,26 @@ fn driving_moves(trip: Trip, all: [Brake], stretch: Stretch, step: Kmh) -> List<
     extras = gears.map(gear => gear.high_kmh) + [stretch.min_kmh, stretch.max_kmh]
     if kmh % step != 0 and not extras.has(kmh) { continue }
 
-    var best: Move? = none
-    for gear in List.filled_by(gears.size, at => at).sorted_by(at => -gears[at].high_kmh) {
-      if not (gears[gear].low_kmh <= kmh <= gears[gear].high_kmh) { continue }
-      passages = all.map(brake => {
-        effects = stretch.grades.map(grade => driving(trip, brake, grade, kmh, gears[gear]))
-        passage(trip, brake, kmh, effects)
-      })
+    // It's the tallest of the gears that leave the least work, on every grade and in every
+    // condition.
+    usable = List
+      .filled_by(gears.size, at => at)
+      .filter(at => gears[at].low_kmh <= kmh <= gears[at].high_kmh)
+      .sorted_by(at => -gears[at].high_kmh)
+    gear = usable.min_by(at => {
+      all.flat_map(brake => stretch.grades.map(grade => watts(trip, brake, grade, kmh, gears[at])))
+    }) else continue
 
-      if best is some(taller) and is_as_cool(taller.passages, passages) { continue }
-      ms = (stretch.grades.sum(grade => grade.meters) * 3600).ceil_div(kmh)
-      best = Move { leg: Leg { kmh, gear }, ms, passages }
-    }
+    passages = all.map(brake => {
+      effects = stretch.grades.map(grade => driving(trip, brake, grade, kmh, gears[gear]))
+      passage(trip, brake, kmh, effects)
+    })
 
-    if take best is some(move) { moves.push(move) }
+    ms = (stretch.grades.sum(grade => grade.meters) * 3600).ceil_div(kmh)
+    moves.push(Move { leg: Leg { kmh, gear }, ms, passages })
   }
 
   moves
-}
-
-fn is_as_cool(these: [Passage], those: [Passage]) -> Bool {
-  for at, this in these {
-    if this.gain > those[at].gain or this.ceiling < those[at].ceiling { return false }
-  }
-
-  true
 }
 
 fn waiting_moves(trip: Trip, all: [Brake], max_minutes: Minutes) -> List<Move> {

@@ -195,3 +195,51 @@ proof fn one_more_slope(
 
   claim rest.drives(trip, brakes, row, slopes, kmh, pace, from)
 }
+
+proof fn more_engine_is_less_work(
+  trip: Trip,
+  brakes: [Brake],
+  slopes: [Slope],
+  kmh: Kmh,
+  gear: Gear,
+  other: Gear,
+) {
+  require runs_at(gear, kmh), runs_at(other, kmh)
+  claim if not (trip.pace(kmh, gear).engine_watts < trip.pace(kmh, other).engine_watts) {
+    spares_as_much(brakes, slopes, trip.pace(kmh, gear), trip.pace(kmh, other))
+  }
+
+  engine_is_finite(trip, kmh, gear)
+  engine_is_finite(trip, kmh, other)
+  (pace, weaker) = (trip.pace(kmh, gear), trip.pace(kmh, other))
+  prove identical(pace.speed, weaker.speed) and identical(pace.drag, weaker.drag)
+  prove every brake in brakes {
+    every slope in slopes {
+      if pace.engine_watts >= weaker.engine_watts {
+        braking_watts(slope, pace, brake.engine) <= braking_watts(slope, weaker, brake.engine)
+      }
+    }
+  } by {
+    less_excess(
+      (slope.pull - pace.drag) * pace.speed,
+      brake.engine,
+      pace.engine_watts,
+      weaker.engine_watts,
+    )
+  }
+}
+
+proof fn less_excess(pull: F64, engine: F64, watts: F64, other_watts: F64) {
+  require 0.0 <= engine <= 10.0, -1e11 <= other_watts <= watts <= 1e11
+  claim if pull - engine * watts > 0.0 { pull - engine * watts <= pull - engine * other_watts }
+
+  prove -1e13 <= engine * other_watts <= engine * watts <= 1e13
+}
+
+proof fn engine_is_finite(trip: Trip, kmh: Kmh, gear: Gear) {
+  require runs_at(gear, kmh)
+  claim -1e11 <= trip.pace(kmh, gear).engine_watts <= 1e11
+
+  prove 0.0 <= F64(kmh - gear.low_kmh) <= 300.0
+    and 1.0 <= F64(gear.high_kmh - gear.low_kmh) <= 300.0
+}
