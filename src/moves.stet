@@ -130,13 +130,11 @@ pub fn driving_move(
     and spares_most(trip, brakes, slopes, kmh, gear)
 
   gear = best_gear(trip, brakes, slopes, kmh)
-  paces = [trip.pace(kmh, trip.truck.gears[gear])]
-  var choices = drive_through(trip, brakes, slopes, kmh, paces)
   Move {
     action: :drive(kmh, gear),
     ms: driving_ms(stretch, kmh),
     kmh2: F32(kmh * kmh),
-    passages: choices.swap_remove(0),
+    passages: drive_through(trip, brakes, slopes, kmh, trip.pace(kmh, trip.truck.gears[gear])),
   }
 }
 
@@ -298,37 +296,27 @@ inline fn Rest.passage(self) -> Passage {
   passage
 }
 
-// Returns the passages for each pace. Paces at one speed share their cooling, which is the slow
-// part.
 simd fn drive_through(
   trip: Trip,
   brakes: [Brake],
   slopes: [Slope],
   kmh: Kmh,
-  paces: [Pace],
-) -> List<List<Passage>> {
+  pace: Pace,
+) -> List<Passage> {
   require brakes.size > 0
   proved require every slope in slopes { slope.meters > 0 }
-  claim result.size == paces.size
-  claim every at, passages in result {
-    are_passages_for(passages, rows_for(brakes.size), trip, brakes, slopes, kmh, paces[at])
-  }
+  claim are_passages_for(result, rows_for(brakes.size), trip, brakes, slopes, kmh, pace)
 
-  var choices = List.filled(paces.size, List<Passage>())
+  var passages = List<Passage>()
   for row in 0..rows_for(brakes.size) {
-    rests = drive_row(trip, brakes, row, slopes, kmh, paces)
-    for at, rest in rests {
-      invariant every later in at..paces.size {
-        are_passages_for(choices[later], row, trip, brakes, slopes, kmh, paces[later])
-      }
+    invariant are_passages_for(passages, row, trip, brakes, slopes, kmh, pace)
 
-      passage = rest.passage()
-      prove passage.drives(trip, brakes, row, slopes, kmh, paces[at])
-      choices[at].push(passage)
-    }
+    passage = drive_row(trip, brakes, row, slopes, kmh, pace).passage()
+    prove passage.drives(trip, brakes, row, slopes, kmh, pace)
+    passages.push(passage)
   }
 
-  choices
+  passages
 }
 
 inline fn drive_row(
@@ -337,12 +325,11 @@ inline fn drive_row(
   row: Size,
   slopes: [Slope],
   kmh: Kmh,
-  paces: [Pace],
-) -> List<Rest> {
+  pace: Pace,
+) -> Rest {
   require brakes.size > 0
   proved require every slope in slopes { slope.meters > 0 }
-  claim result.size == paces.size
-  claim every at, rest in result { rest.drives(trip, brakes, row, slopes, kmh, paces[at], 0) }
+  claim result.drives(trip, brakes, row, slopes, kmh, pace, 0)
 
   var engine = [0.0; lanes], c_per_joule = [0.0; lanes]
   for k in 0..lanes {
@@ -350,40 +337,26 @@ inline fn drive_row(
     (engine[k], c_per_joule[k]) = (brake.engine, brake.c_per_joule)
   }
 
-  var rests = List.filled(paces.size, rest_of_nothing(trip, brakes, row, kmh))
+  var rest = rest_of_nothing(trip, brakes, row, kmh)
   zeros = [0.0; lanes]
   var meters = 0
   var coolings = CoolingRow { seconds: 0.0, keep: zeros, from_air: zeros, still_there: zeros }
   for from, slope in reverse slopes {
-    invariant rests.size == paces.size
-      and (meters == 0 or coolings.is_for(brakes, row, kmh, meters))
-    invariant every at, rest in rests {
-      rest.drives(trip, brakes, row, slopes, kmh, paces[at], from)
-    }
+    invariant meters == 0 or coolings.is_for(brakes, row, kmh, meters)
+    invariant rest.drives(trip, brakes, row, slopes, kmh, pace, from)
 
     if slope.meters != meters {
       (meters, coolings) = (slope.meters, cooling_row(brakes, row, kmh, slope.meters))
     }
 
-    for at, edit rest in rests {
-      invariant every done in 0..at {
-        rests[done].drives(trip, brakes, row, slopes, kmh, paces[done], from)
-      }
-
-      invariant every later in at..paces.size {
-        rests[later].drives(trip, brakes, row, slopes, kmh, paces[later], from + 1)
-      }
-
-      pace = paces[at]
-      spec was = rest
-      rest.prepend(
-        k => coolings.lane(k).with_heat(braking_watts(slope, pace, engine[k]) * c_per_joule[k])
-      )
-      proof one_more_slope(was, rest, trip, brakes, row, slopes, kmh, pace, from)
-    }
+    spec was = rest
+    rest.prepend(
+      k => coolings.lane(k).with_heat(braking_watts(slope, pace, engine[k]) * c_per_joule[k])
+    )
+    proof one_more_slope(was, rest, trip, brakes, row, slopes, kmh, pace, from)
   }
 
-  rests
+  rest
 }
 
 data CoolingRow { seconds: F64, keep: WideRow, from_air: WideRow, still_there: WideRow }
