@@ -33,6 +33,16 @@ test "a pullout can't help the hill that comes before it" {
   expect search(trip, usual).0 is :blocked(:too_hot(spot)) and spot.reading.meters == 100
 }
 
+test "a refusal doesn't show a stop that only makes things worse" {
+  // The brakes reach the turnout cold. Driving past, an emergency at the bottom reaches 86.82.
+  // Pulling in adds 8.25, and ten minutes take off less than half of that.
+  var trip = simple_trip()
+  trip.route.stretches[0].grades[0].percent = 0.0
+  trip.truck.limit_c = 80.0
+  :blocked(:too_hot(spot)) = search(trip, usual).0 else panic("the hill is too much")
+  expect spot.reading.emergency_c.to_fixed(2) == "86.82"
+}
+
 test "a stretch that no gear suits is named" {
   var trip = simple_trip()
   trip.route.stretches[1].max_kmh = 90
