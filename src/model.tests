@@ -133,6 +133,19 @@ pub fn best_seconds(trip: Trip, step: Int, spare: F64) -> F64? {
   seconds(trip, legs)
 }
 
+// The most margin that any plan has up to the end of this stretch, if it has to get there with the
+// margin, and `spare` degrees more.
+pub fn best_margin(trip: Trip, step: Int, stretch: Size, spare: F64) -> F64? {
+  var shorter = copy trip
+  shorter.route.stretches.truncate(stretch + 1)
+  all_plans(shorter, step)
+    .filter(
+      legs => stretch == 0 or least_margin(trip, legs[..stretch], 12) > trip.truck.margin_c + spare
+    )
+    .map(legs => least_margin(trip, legs, 12))
+    .max()
+}
+
 // A trip that's small enough to try every plan, with a limit that often forces a choice.
 pub fn small_trip(seed: u64) -> Trip {
   var rng = random.new(seed)

@@ -87,6 +87,25 @@ test "a wide search finds the quickest of all plans where that takes one stop, o
   }
 }
 
+test "a refusal shows the coolest of all attempts at the first stretch that none passes" (
+  seed: u64,
+) {
+  var trip = model.small_trip(seed)
+  loop {
+    (outcome, effort) = search(trip, Settings { step: 20, width: 100_000 })
+    if outcome is :blocked(:too_hot(spot)) {
+      expect effort.is_exhaustive
+      (stretch, shown) = (spot.reading.stretch, spot.reading.margin(trip.truck))
+      expect shown < trip.truck.margin_c + 0.02
+      expect model.best_margin(trip, 20, stretch, -0.02) is some(most) and shown < most + 0.02
+      if model.best_margin(trip, 20, stretch, 0.02) is some(least) { expect shown > least - 0.02 }
+      return
+    }
+
+    trip.truck.limit_c -= 10.0
+  }
+}
+
 test "however narrow the search, its plan is safe all the way" (seed: u64, width: u8) {
   trip = model.small_trip(seed)
   plan = found(trip, Settings { step: 5, width: 2 + width % 16 }) else return
