@@ -24,6 +24,7 @@
 - The search errs hot by about 0.001 °C a stretch, so it may pass over a plan that only just has the margin.
 - The sheet's count of trials has one for each plan, move and condition that was tried. Most are settled many at a time, by bounds that give just the answer that driving each would.
 - Of equally quick plans that reach the end, the one that ends coolest is chosen.
+- A refusal shows the coolest attempt at the stretch that's in the way: of all the plans that were followed that far, at all of its tested speeds, the one with the most margin at its worst point.
 - A pullout at the end of the route is never used.
 - The sheet lists up to five thinnest places, and at most one from each stretch. Where two stretches meet, the place is listed once, with the thinner of their margins. Temperatures are rounded up to whole degrees, and margins down.
 - The number of axles, gears, conditions, stretches and grades isn't limited. Each figure has a wide range, such as speeds up to 300 km/h, temperatures from -100 to 1,000 °C and stops of up to a day, and an error gives the range.

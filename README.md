@@ -83,7 +83,8 @@ A *reading* is one axle's temperature in one condition. One is taken as each str
 - That the lanes run only a shade hot. A plan with 0.02 °C to spare is still found, on short trips with figures from anywhere in their ranges.
 - That the shortcuts together change nothing. The search's plan, its refusal and its count of trials are compared with those of a plain version, src/plain.tests, that drives every trial. They're also compared with answers that were recorded on a whole tour. The order of the plans, the range of their heats and the last choice among them are each compared with a look at every plan.
 - That the sheet's figures are no more cautious than rounding makes them, and which places come after the first.
-- Reading the files, the times, the sheet's text, and the figures in a refusal.
+- That a refusal shows the coolest attempt. On small trips, it's compared with trying every plan.
+- Reading the files, the times, and the text of the sheet or a refusal.
 
 ## The code
 In src/, `truck` and `route` read the files, and `physics` is the heat model. `plan` checks the search's answer, which `tracing` drives again to take the readings that `heat` defines. `margins`, `figures` and `sheet` write it up. The longer proofs are in src/proofs/. `search` takes the route a stretch at a time, with these:

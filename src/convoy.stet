@@ -347,32 +347,42 @@ pub fn Convoy.blocks(self) -> List<Block> {
   blocks
 }
 
-// Returns the plan that has taken least time, and of several such, the coolest.
-pub fn Convoy.quickest(self) -> List<Leg> { @first_by((ms, hottest) => (ms, hottest)) }
+// Returns the plan that has taken least time, and of several such, the one with the least heat.
+pub fn Convoy.quickest(self) -> List<Leg> { @first_by((ms, heats, _) => (ms, hottest_of(heats))).1 }
 
-// Returns the coolest plan, and of several such, the quickest.
-pub fn Convoy.coolest(self) -> List<Leg> { @first_by((ms, hottest) => (hottest, ms)) }
+// Returns the least key, and the first plan that has it. A key is made from a plan's time, its
+// heats and the square of its speed. It mustn't fall as the time or any heat grows, so that bounds
+// can rule plans out.
+pub fn Convoy.first_by<K: Ordered + Plain>(self, key: fn(Int, [Row], F32) -> K) -> (K, List<Leg>) {
+  var heats = List.filled(@rows, row_of(0.0))
 
-// A key has to grow with both the time and the hottest brake's heat, so that a block's bounds can
-// rule it out.
-fn Convoy.first_by<K: Ordered + Plain>(self, key: fn(Int, F32) -> K) -> List<Leg> {
-  var best: (K, Link)? = none, heats = List.filled(@rows, row_of(0.0))
-  for group in @groups {
+  // The slowest plans are among the coolest, so where heat comes first they rule out most others.
+  var best = List
+      .filled_by(@groups.size, at => {
+        group = @groups[at]
+        parent = group.parents[group.parents.size - 1]
+        group.work_out(parent, edit heats)
+        (key(group.ms_of(parent), heats, group.move.kmh2), at, parent)
+      })
+      .min()
+    else panic("a convoy has a plan")
+
+  for at, group in @groups {
+    kmh2 = group.move.kmh2
+    if best.0 < key(group.starts[0], group.low(group.blocks(), @rows), kmh2) { continue }
     for block in 0..group.blocks() {
-      bound = key(group.starts[block], hottest_of(group.low(block, @rows)))
-      if best is some((least, _)) and least <= bound { continue }
+      if best.0 < key(group.starts[block], group.low(block, @rows), kmh2) { continue }
 
       for parent in group.block(block) {
         group.work_out(parent, edit heats)
-        own = key(group.ms_of(parent), hottest_of(heats))
-        if best is some((least, _)) and least <= own { continue }
-        best = (own, group.link_of(parent))
+        own = (key(group.ms_of(parent), heats, kmh2), at, parent)
+        if own < best { best = own }
       }
     }
   }
 
-  (_, link) = best else panic("a convoy has a plan")
-  @history.legs_of(link)
+  (least, group, parent) = best
+  (least, @history.legs_of(@groups[group].link_of(parent)))
 }
 
 pub inline fn hottest_of(heats: [Row]) -> F32 {

@@ -95,6 +95,7 @@ test "the quickest and the coolest are the ones that a look at every plan finds"
     }
 
     expect stage.convoy.quickest() == plans.min_by(((_, ms, hottest)) => (ms, hottest))?.0
-    expect stage.convoy.coolest() == plans.min_by(((_, ms, hottest)) => (hottest, ms))?.0
+    coolest = stage.convoy.first_by((ms, heats, _) => (hottest_of(heats), ms)).1
+    expect coolest == plans.min_by(((_, ms, hottest)) => (hottest, ms))?.0
   }
 }

@@ -287,8 +287,7 @@ pub fn search(trip: Trip, settings: Settings) -> (Outcome, Effort) {
     if moves.is_empty() { return (:blocked(:no_gear(at)), effort) }
     next = try_moves(trip, drafts, moves, settings.width, edit effort)
     if next.is_empty() {
-      coolest = drafts.min_by(draft => draft.gauges[all.size]) else panic("there's a plan")
-      return (:blocked(:too_hot(near_miss(trip, coolest.legs, moves))), effort)
+      return (:blocked(:too_hot(near_miss(trip, all, at, drafts, moves))), effort)
     }
 
     drafts = next.sorted_by(draft => draft.ms)
@@ -303,11 +302,30 @@ pub fn search(trip: Trip, settings: Settings) -> (Outcome, Effort) {
   (:found(best.legs), effort)
 }
 
-fn near_miss(trip: Trip, legs: [Leg], moves: [Move]) -> Spot {
-  spots = moves.map(move => {
-    traces = readings(trip, legs + [move.leg else panic("only driving can block a route")])
-    (summary(trip, traces, legs.size, false) else panic("each leg has readings")).thinnest
+// Drives every plan through the stretch by every move, and sums up the attempt that stays coolest.
+fn near_miss(trip: Trip, all: [Brake], at: Size, drafts: [Draft], moves: [Move]) -> Spot {
+  attempts = moves.flat_map(move => {
+    leg = move.leg else panic("only driving can block a route")
+    effects = all.map(brake => trip.route.stretches[at].grades.map(grade => {
+      driving(trip, brake, grade, leg.kmh, trip.truck.gears[leg.gear])
+    }))
+
+    drafts.map(draft => {
+      var peak = -F64.infinity()
+      slower = min(draft.kmh, leg.kmh)
+      for number, brake in all {
+        var celsius = F64(draft.gauges[number]) - brake.stop_c_per_kmh2 * F64(slower * slower)
+        peak = max(peak, celsius + stop_heat(brake, leg.kmh))
+        for effect in effects[number] {
+          celsius = effect.keep * celsius + effect.gain
+          peak = max(peak, celsius + stop_heat(brake, leg.kmh))
+        }
+      }
+
+      (peak, draft.legs + [leg])
+    })
   })
 
-  spots.min_by(spot => spot.reading.emergency_c) else panic("some move was tried")
+  (_, legs) = attempts.min_by(attempt => attempt.0) else panic("some move was tried")
+  (summary(trip, readings(trip, legs), at, false) else panic("each leg has readings")).thinnest
 }

@@ -3,11 +3,12 @@
 import parallel
 import ./convoy { Convoy }
 import ./margins { Spot }
-import ./moves { Move, driving_move, tested_speeds, waiting_move }
-import ./physics { Brake, Trip }
+import ./moves { Move, best_gear, driving_move, tested_speeds, waiting_move }
+import ./physics { Brake, Effect, Trip }
 import ./plan { Leg, Plan, approve }
+import ./rows { Row, lanes }
 import ./shortlist { Shortlists, Width, shortlists }
-import ./tracing { Trace, drive }
+import ./tracing { drive }
 import ./truck { Kmh }
 
 // Moves in a batch share much of their work, but each has to look at plans that only the others
@@ -23,7 +24,7 @@ pub data Effort { lanes: Int = 0, is_exhaustive: Bool = true }
 
 pub type Outcome = found(Plan) | blocked(Obstacle)
 
-// Why no plan got through a stretch. The spot is where a cautious attempt at it was hottest.
+// Why no plan got through a stretch. The spot is where the coolest attempt at it was hottest.
 pub type Obstacle = no_gear(stretch: Size) | too_hot(Spot)
 
 pub fn search(trip: Trip, settings: Settings) -> (Outcome, Effort) {
@@ -45,7 +46,7 @@ pub fn search(trip: Trip, settings: Settings) -> (Outcome, Effort) {
       move => driving_move(trip, brakes, stretch, slopes, speeds[move]),
     )
     if driven.all(batch => batch.groups.is_empty()) {
-      return (:blocked(:too_hot(near_miss(trip, brakes, followed.coolest(), speeds))), effort)
+      return (:blocked(:too_hot(near_miss(trip, brakes, followed, at, speeds))), effort)
     }
 
     followed.clear()
@@ -99,21 +100,48 @@ fn carry_on(edit followed: Convoy, edit effort: Effort, take lists: List<Shortli
   }
 }
 
-// Drives on from the legs at each speed, and returns the thinnest place on the best attempt.
-fn near_miss(trip: Trip, brakes: [Brake], legs: [Leg], speeds: [Kmh]) -> Spot {
-  so_far = drive(trip, legs)
-  stretch = trip.route.stretches[legs.size]
-  slopes = trip.slopes(stretch)
-  spots = parallel.map(speeds, speed => {
-    :drive(kmh, gear) =
-      driving_move(trip, brakes, stretch, slopes, speed).action else panic("that's a drive")
-    var traces = so_far.map(trace => Trace { state: trace.state })
-    for at, edit trace in traces {
-      trace.follow(trip, brakes[at], legs.size, slopes, Leg { kmh, gear })
-    }
+// Returns the thinnest place on the coolest attempt at a stretch, by any plan at any of the speeds.
+// Which plan that is depends on the speed, and on which brakes the stretch is hard on.
+fn near_miss(trip: Trip, brakes: [Brake], followed: Convoy, at: Size, speeds: [Kmh]) -> Spot {
+  slopes = trip.slopes(trip.route.stretches[at])
+  attempts = parallel.map(speeds, kmh => {
+    gear = best_gear(trip, brakes, slopes, kmh)
+    pace = trip.pace(kmh, trip.truck.gears[gear])
+    effects = brakes.map(brake => {
+      slopes.map(slope => brake.driving(slope, pace, brake.cooling(kmh, slope.meters)))
+    })
 
-    margins.driven(traces, trip.truck.axles.size, 0).thinnest
+    ((peak, _), legs) =
+      followed.first_by((ms, heats, kmh2) => (peak_heat(brakes, effects, kmh, heats, kmh2), ms))
+    (peak, legs + [Leg { kmh, gear }])
   })
 
-  spots.min_by(spot => spot.reading.emergency_c) else panic("some speed was tried")
+  (_, legs) = attempts.min_by(attempt => attempt.0) else panic("some speed was tried")
+  margins.driven(drive(trip, legs), trip.truck.axles.size, legs.size - 1).thinnest
+}
+
+// The most heat that any brake has on the way through its effects, for a plan that arrives with
+// these heats.
+fn peak_heat(
+  brakes: [Brake],
+  effects: [List<Effect>],
+  kmh: Kmh,
+  heats: [Row],
+  kmh2_before: F32,
+) -> F64 {
+  // This is the part of the room for an emergency stop that slowing down hasn't spent.
+  unspent = min(F64(kmh2_before), F64(kmh * kmh))
+  var peak = -F64.infinity()
+  for number, brake in brakes {
+    var celsius = F64(heats[number / lanes][number % lanes]) - brake.stop_c_per_kmh2 * unspent
+    var hottest = celsius
+    for effect in effects[number] {
+      celsius = effect.on(celsius)
+      if celsius > hottest { hottest = celsius }
+    }
+
+    peak = max(peak, hottest + brake.stop_heat(kmh))
+  }
+
+  peak
 }

@@ -94,6 +94,7 @@ fn Reading.passes(self, rig: Truck) -> Bool {
 pub fn drive(trip: Trip, legs: [Leg]) -> List<Trace> {
   require legs.size <= trip.route.stretches.size
   claim result.size == trip.truck.conditions.size * trip.truck.axles.size
+  claim every trace in result { trace.tallies.size == legs.size }
   claim every number, trace in result {
     trace.is_safe == is_safe_for(trip, trip.numbered_brake(number), legs, legs.size)
   }
@@ -116,6 +117,7 @@ pub spec fn are_slopes_of(trip: Trip, stretch: Stretch, slopes: [Slope]) -> Bool
 fn trace_for(trip: Trip, road: [List<Slope>], legs: [Leg], brake: Brake) -> Trace {
   require road.size == legs.size <= trip.route.stretches.size
   proved require every at, slopes in road { are_slopes_of(trip, trip.route.stretches[at], slopes) }
+  claim result.tallies.size == legs.size
   claim result.is_safe == is_safe_for(trip, brake, legs, legs.size)
   claim if result.is_safe { result.sums_up(trip, brake, legs, legs.size) }
 
@@ -155,7 +157,7 @@ spec fn State.is_end_of(self, run: Run) -> Bool {
 
 // Takes a reading as the stretch begins, at the end of each grade, and at both ends of its stop.
 // No point between two readings is hotter than both.
-pub fn Trace.follow(edit self, trip: Trip, brake: Brake, stretch: Size, slopes: [Slope], leg: Leg) {
+fn Trace.follow(edit self, trip: Trip, brake: Brake, stretch: Size, slopes: [Slope], leg: Leg) {
   require slopes.size > 0, stretch < trip.route.stretches.size
   proved require are_slopes_of(trip, trip.route.stretches[stretch], slopes)
   spec run = run_from(trip, brake, trip.route.stretches[stretch], leg, old @state)
