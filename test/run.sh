@@ -26,5 +26,9 @@ diff "$examples/sheet.txt" out
 expect_exit 2 "$PROGRAM" missing "$examples/route.json"
 expect_text err 'no such file or folder'
 
+# A sheet that can't be written mustn't look like a plan, or like a refusal.
+expect_exit 3 sh -c '"$@" >&-' sh "$PROGRAM" "$examples/truck.json" "$examples/route.json"
+expect_text err 'the sheet is incomplete'
+
 expect_exit 0 "$PROGRAM" --help
 expect_text out usage
