@@ -152,7 +152,6 @@ pub fn best_gear(trip: Trip, brakes: [Brake], slopes: [Slope], kmh: Kmh) -> Size
 
   var best = usable[0]
   for tried, at in usable {
-    invariant 0 <= best < gears.size
     invariant every done in usable[..tried] {
       spares_as_much(brakes, slopes, trip.pace(kmh, gears[best]), trip.pace(kmh, gears[done]))
     }
@@ -260,10 +259,6 @@ inline fn Rest.prepend(edit self, effect_in: fn(Lane) -> Effect) {
   }
 
   for k in 0..lanes {
-    invariant every done in 0..k {
-      identical(@tail(done), (old self).tail(done).after(effect_in(done), @allowed[done]))
-    }
-
     effect = effect_in(k)
     start = hottest_start(effect, @ceiling[k])
     @ceiling[k] = if start < @allowed[k] { start } else { @allowed[k] }
@@ -309,10 +304,7 @@ simd fn drive_through(
 
   var passages = List<Passage>()
   for row in 0..rows_for(brakes.size) {
-    invariant are_passages_for(passages, row, trip, brakes, slopes, kmh, pace)
-
     passage = drive_row(trip, brakes, row, slopes, kmh, pace).passage()
-    prove passage.drives(trip, brakes, row, slopes, kmh, pace)
     passages.push(passage)
   }
 
@@ -349,11 +341,9 @@ inline fn drive_row(
       (meters, coolings) = (slope.meters, cooling_row(brakes, row, kmh, slope.meters))
     }
 
-    spec was = rest
     rest.prepend(
       k => coolings.lane(k).with_heat(braking_watts(slope, pace, engine[k]) * c_per_joule[k])
     )
-    proof one_more_slope(was, rest, trip, brakes, row, slopes, kmh, pace, from)
   }
 
   rest

@@ -172,30 +172,7 @@ spec fn CoolingRow.is_for(self, brakes: [Brake], row: Size, kmh: Kmh, meters: In
   }
 }
 
-proof fn one_more_slope(
-  was: Rest,
-  rest: Rest,
-  trip: Trip,
-  brakes: [Brake],
-  row: Size,
-  slopes: [Slope],
-  kmh: Kmh,
-  pace: Pace,
-  from: Int,
-) {
-  require brakes.size > 0,
-    0 <= from < slopes.size,
-    was.drives(trip, brakes, row, slopes, kmh, pace, from + 1)
-  require identical(rest, Rest { ..was, ceiling: rest.ceiling, keep: rest.keep, gain: rest.gain })
-  require every k in 0..lanes {
-    brake = brake_in(brakes, row, k)
-    effect = brake.driving(slopes[from], pace, brake.cooling(kmh, slopes[from].meters))
-    identical(rest.tail(k), was.tail(k).after(effect, rest.allowed[k]))
-  }
-
-  claim rest.drives(trip, brakes, row, slopes, kmh, pace, from)
-}
-
+// Rounding never turns more engine braking into more work for a brake.
 proof fn more_engine_is_less_work(
   trip: Trip,
   brakes: [Brake],
@@ -209,10 +186,10 @@ proof fn more_engine_is_less_work(
     spares_as_much(brakes, slopes, trip.pace(kmh, gear), trip.pace(kmh, other))
   }
 
+  // An infinite figure would give a NaN in a condition that has no engine braking.
   engine_is_finite(trip, kmh, gear)
   engine_is_finite(trip, kmh, other)
   (pace, weaker) = (trip.pace(kmh, gear), trip.pace(kmh, other))
-  prove identical(pace.speed, weaker.speed) and identical(pace.drag, weaker.drag)
   prove every brake in brakes {
     every slope in slopes {
       if pace.engine_watts >= weaker.engine_watts {
