@@ -2,6 +2,8 @@
 
 ## Open questions about the spec
 - **How far does "tested" have to reach?** A long route has too many combinations to drive them all. The search drives them all while it can, and after that carries on only the best trade-offs between time and heat. So a quicker plan may exist, or one may exist where none is offered. The sheet says which kind of search it was.
+- **Should a gear's lowest speed be tested too?** Today it's only tested if it's a multiple of `--step` or a stretch's limit. So the example truck, which can go down to 18 km/h, is tried no slower than 20. If one condition has no engine braking, it's refused 3.6 km at -5%, which `--step 1` gets down. Testing those speeds would add up to one for each gear, and could change today's sheets.
+- **May a plan that only just passes be missed?** The search errs hot by about 0.001 °C a stretch. So rule 6 doesn't hold of a plan with less than that to spare, and a refusal can say that none keeps its margin when such a plan does. The alternative is to drive the close calls again exactly.
 - **How much room does an emergency stop need?** The spec doesn't say. Here it's a full stop from the planned speed, at any point, reckoned on the route's steepest downgrade and with no help from the engine, the air or the tires.
 - **Where may the driver change speed and gear?** Shifting on a downgrade is risky, so the crew decides, by dividing the route into stretches. A plan holds one speed and one gear through each.
 
@@ -11,7 +13,7 @@
 3. I'm only told to stop at a listed pullout, for whole minutes, and for no longer than it allows.
 4. I'm never told to drive at a speed that the road or the gear doesn't allow.
 5. If no plan passes, I'm not given one.
-6. No tested plan that passes is quicker than the one on the sheet.
+6. No tested plan that passes is quicker than the one on the sheet, apart from the close calls above.
 7. The sheet never makes the brakes look cooler, or a margin wider, than was worked out.
 
 ## Other rules
@@ -21,9 +23,8 @@
 - Drag is reckoned in thin air, at 0.9 kg/m³.
 - Changing speed takes no time, and the truck is taken to hold its speed uphill. So times are a little short, and a slow climb should be given a low `max_kmh`.
 - At each speed, the gear that spares the brakes most is used. Where that makes no difference, it's the tallest.
-- The search errs hot by about 0.001 °C a stretch, so it may pass over a plan that only just has the margin.
 - The sheet's count of trials has one for each plan, move and condition that was tried. Most are settled many at a time, by bounds that give just the answer that driving each would.
-- Of equally quick plans that reach the end, the one that ends coolest is chosen.
+- Of equally quick plans that are followed to the end, the one that ends with the most margin is chosen.
 - A refusal shows the coolest attempt at the stretch that's in the way: of all the plans that were followed that far, at all of its tested speeds, the one with the most margin at its worst point.
 - A pullout at the end of the route is never used.
 - The sheet lists up to five thinnest places, and at most one from each stretch. Where two stretches meet, the place is listed once, with the thinner of their margins. Temperatures are rounded up to whole degrees, and margins down.

@@ -23,7 +23,7 @@ Peak and End are the hottest brake's temperature in any condition. Margin is how
 | `--step KMH` | Tests each multiple of this speed (5 by default), as well as each stretch's two limits and each gear's top speed. |
 | `--width N` | After each speed or wait, follows up to about this many plans for each brake (256 by default). Time and memory grow with it, and can reach gigabytes near its limit of a million. |
 
-It exits with 0 for a plan, 1 if none passes, 2 for bad input, and 3 if the sheet couldn't be written. With no plan, standard output is empty, and standard error says which stretch is in the way.
+It exits with 0 for a plan, 1 if none passes, 2 for bad input, and 3 if the sheet couldn't be written. With no plan, standard output is empty, and standard error says which stretch is in the way. A smaller `--step` may still find one.
 
 On four cores, a night of 800 km in 170 stretches, with five axles and eight conditions, takes about this much. A route of 10,000 km takes about 0.4 s and 20 MB.
 
@@ -57,7 +57,7 @@ The sheet is only as good as your numbers and a simple heat model, which hasn't 
 
 A *reading* is one axle's temperature in one condition. One is taken as each stretch begins, at the end of each grade, and at both ends of each stop. src/heat.stet defines them from the truck, the route and the plan, with the heat carried from each to the next. The proofs take what one grade, wait or stop does from src/physics.stet, which is only tested.
 
-**Checked on every run, with a proof that no plan is printed without the check.** The search's answer is driven again, a grade at a time, and is a plan only if:
+**Checked on every run, with a proof that no sheet reaches standard output without the check.** The search's answer is driven again, a grade at a time, and is a plan only if:
 - It stops only at listed pullouts, for whole minutes, and no longer than they allow.
 - Each speed is one that the stretch and the gear allow.
 - Every reading of every axle, in every condition, is under the limit, and leaves more than the margin after an emergency stop.
