@@ -357,16 +357,14 @@ pub fn Convoy.first_by<K: Ordered + Plain>(self, key: fn(Int, [Row], F32) -> K) 
   var heats = List.filled(@rows, row_of(0.0))
 
   // The slowest plans are among the coolest, so where heat comes first they rule out most others.
-  var best = List
-      .filled_by(@groups.size, at => {
-        group = @groups[at]
-        parent = group.parents[group.parents.size - 1]
-        group.work_out(parent, edit heats)
-        (key(group.ms_of(parent), heats, group.move.kmh2), at, parent)
-      })
-      .min()
-    else panic("a convoy has a plan")
+  slowest = List.filled_by(@groups.size, at => {
+    group = @groups[at]
+    parent = group.parents[group.parents.size - 1]
+    group.work_out(parent, edit heats)
+    (key(group.ms_of(parent), heats, group.move.kmh2), at, parent)
+  })
 
+  var best = slowest.min() else panic("a convoy has a plan")
   for at, group in @groups {
     kmh2 = group.move.kmh2
     if best.0 < key(group.starts[0], group.low(group.blocks(), @rows), kmh2) { continue }
