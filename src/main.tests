@@ -1,6 +1,8 @@
 // These tests run the real main on a simulated machine.
 import server/scenarios { CommandResult, run_command, write_file }
+import ./route { Grade, Pullout, Route, Stretch }
 import ./samples { edited, route_json, truck_json }
+import ./truck { Condition, Gear, Truck }
 
 const example_sheet: [u8] = embed "../examples/sheet.txt"
 
@@ -66,5 +68,150 @@ test "bad input exits with 2, and says where it is" with scenarios {
     expect run_command("truck.json").exit_code == 2
     expect run_command("truck.json route.json --step 0").exit_code == 2
     expect run_command("truck.json route.json --width 1").exit_code == 2
+  })
+}
+
+// The example truck with one more condition, in which only its brakes hold it back.
+fn without_engine_brake() -> Truck {
+  var rig = truck.parse(truck_json)
+  rig.conditions.push(Condition { name: "no engine brake", engine_percent: 0.0 })
+  rig
+}
+
+fn hill(meters: Int, min_kmh: Kmh = 1, max_kmh: Kmh = 80) -> Stretch {
+  Stretch { name: "The hill", min_kmh, max_kmh, grades: [Grade { meters, percent: -5.0 }] }
+}
+
+fn write_trip(rig: Truck, take stretches: List<Stretch>) {
+  write_file("truck.json", json.encode(rig))
+  write_file("route.json", json.encode(Route {
+    name: "Hills",
+    air_c: 18.0,
+    start_c: 60.0,
+    stretches,
+  }))
+}
+
+// What a sheet or a refusal says after its heading.
+fn verdict(printed: Str) -> Text { printed.lines()[7..].join("\n") }
+
+fn plan_for(options: Str) -> Text {
+  ended = run_command("truck.json route.json {options}")
+  expect (ended.exit_code, ended.stderr) == (0, "")
+  verdict(ended.stdout)
+}
+
+test "a hill that takes the slowest crawl has a plan, whatever the step" with scenarios {
+  (options, trials) = each(("", 85), ("--step 300", 30))
+  with_tool(() => {
+    write_trip(without_engine_brake(), [hill(3600)])
+    expect plan_for(options) == """
+      Quickest tested plan: 0:12:00, with no stops
+      At km  Stretch   km/h  Gear    Takes  Peak C  End C  Margin C
+        0.0  The hill    18  5th   0:12:00     239    239        18
+
+      Thinnest margins
+      At km  Stretch   Axle     Condition        Brakes C  Emergency C  Margin C
+        3.6  The hill  drive 2  no engine brake       239          242        18
+
+      Ran {trials} trials, covering every combination of the tested speeds and stops.
+      """
+  })
+}
+
+test "a crawl that the step already reaches is tried just once" with scenarios {
+  with_tool(() => {
+    write_trip(without_engine_brake(), [hill(3600)])
+    expect plan_for("--step 1") == """
+      Quickest tested plan: 0:11:22, with no stops
+      At km  Stretch   km/h  Gear    Takes  Peak C  End C  Margin C
+        0.0  The hill    19  5th   0:11:22     242    242        16
+
+      Thinnest margins
+      At km  Stretch   Axle     Condition        Brakes C  Emergency C  Margin C
+        3.6  The hill  drive 2  no engine brake       242          244        16
+
+      Ran 315 trials, covering every combination of the tested speeds and stops.
+      """
+  })
+}
+
+test "where the minimum is between two gears, the crawl is in the taller" with scenarios {
+  with_tool(() => {
+    var rig = without_engine_brake()
+    rig.gears = [
+      Gear { name: "high", low_kmh: 46, high_kmh: 70, low_kw: 160.0, high_kw: 300.0 },
+      Gear { name: "middle", low_kmh: 33, high_kmh: 52, low_kw: 160.0, high_kw: 300.0 },
+      Gear { name: "low", low_kmh: 18, high_kmh: 28, low_kw: 160.0, high_kw: 300.0 },
+    ]
+
+    write_trip(rig, [hill(3120, min_kmh: 30)])
+    expect plan_for("") == """
+      Quickest tested plan: 0:05:40, with no stops
+      At km  Stretch   km/h  Gear      Takes  Peak C  End C  Margin C
+        0.0  The hill    33  middle  0:05:40     236    236        16
+
+      Thinnest margins
+      At km  Stretch   Axle     Condition        Brakes C  Emergency C  Margin C
+        3.1  The hill  drive 2  no engine brake       236          244        16
+
+      Ran 50 trials, covering every combination of the tested speeds and stops.
+      """
+  })
+}
+
+test "a crawl can follow a stop" with scenarios {
+  with_tool(() => {
+    pullout = Pullout { name: "The turnout", max_minutes: 10 }
+    upper = Stretch { ..hill(3000, max_kmh: 30), name: "Upper hill", pullout }
+    lower = Stretch { ..hill(1740, max_kmh: 30), name: "Lower hill" }
+    write_trip(without_engine_brake(), [upper, lower])
+    expect plan_for("") == """
+      Quickest tested plan: 0:24:48, 10 min of it in pullouts
+      At km  Stretch                     km/h  Gear    Takes  Peak C  End C  Margin C
+        0.0  Upper hill                    20  5th   0:09:00     219    219        38
+        3.0  STOP 10 min at The turnout              0:10:00     222    167        38
+        3.0  Lower hill                    18  5th   0:05:48     242    242        16
+
+      Thinnest margins
+      At km  Stretch     Axle     Condition        Brakes C  Emergency C  Margin C
+        4.7  Lower hill  drive 2  no engine brake       242          244        16
+        3.0  Upper hill  drive 2  no engine brake       219          222        38
+
+      Ran 1,650 trials, covering every combination of the tested speeds and stops.
+      """
+  })
+}
+
+fn refusal_of(stretch: Stretch) -> Text {
+  write_trip(without_engine_brake(), [stretch])
+  ended = run_command("truck.json route.json")
+  expect (ended.exit_code, ended.stdout) == (1, "")
+  verdict(ended.stderr)
+}
+
+test "a crawl that the road doesn't allow isn't offered" with scenarios {
+  with_tool(() => {
+    expect refusal_of(hill(3600, min_kmh: 20)) == """
+      No plan is offered: none that was tested keeps its margin through The hill.
+      The coolest attempt fails here:
+      At km  Stretch   Axle     Condition        Brakes C  Emergency C  Margin C
+        3.6  The hill  drive 2  no engine brake       244          247        13
+
+      Ran 80 trials, covering every combination of the tested speeds and stops.
+      """
+  })
+}
+
+test "a crawl can be a refusal's coolest attempt" with scenarios {
+  with_tool(() => {
+    expect refusal_of(hill(5000)) == """
+      No plan is offered: none that was tested keeps its margin through The hill.
+      The coolest attempt fails here:
+      At km  Stretch   Axle     Condition        Brakes C  Emergency C  Margin C
+        5.0  The hill  drive 2  no engine brake       289          291       -31
+
+      Ran 85 trials, covering every combination of the tested speeds and stops.
+      """
   })
 }
