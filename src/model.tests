@@ -202,6 +202,37 @@ pub fn small_trip(seed: u64) -> Trip {
   }
 }
 
+// A small trip whose gears come in any order, and may overlap or leave gaps. Some gear suits each
+// stretch, but often not at the stretch's minimum.
+pub fn oddly_geared_trip(seed: u64) -> Trip {
+  var trip = small_trip(seed), rng = random.new(~seed)
+  trip.truck.gears = List.filled_by(rng.between(1, 4), at => {
+    low_kmh = rng.between(15, 60)
+    high_kmh = low_kmh + rng.between(1, 15)
+    Gear { name: "gear {at}", low_kmh, high_kmh, low_kw: F64(rng.between(0, 60)), high_kw: 60.0 }
+  })
+
+  for edit stretch in trip.route.stretches {
+    gear = rng.choice(trip.truck.gears) else panic("there's a gear")
+    suited = rng.between(gear.low_kmh, gear.high_kmh)
+    (min_kmh, max_kmh) = (rng.between(1, suited), suited + rng.between(0, 15))
+    stretch = Stretch { ..stretch, min_kmh, max_kmh }
+  }
+
+  trip
+}
+
+// The slowest way to drive a stretch, if there's any.
+pub fn crawl(trip: Trip, stretch: Stretch) -> Leg? {
+  var legs = List<Leg>()
+  for at, gear in trip.truck.gears {
+    kmh = max(gear.low_kmh, stretch.min_kmh)
+    if kmh <= min(gear.high_kmh, stretch.max_kmh) { legs.push(Leg { kmh, gear: at }) }
+  }
+
+  legs.min_by(leg => leg.kmh)
+}
+
 pub fn stop_count(legs: [Leg]) -> Int { legs.count(leg => leg.stop_minutes > 0) }
 
 // A small trip that has a plan at this step, but none with fewer than this many stops. Its limit is

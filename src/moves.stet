@@ -94,6 +94,16 @@ pub fn tested_speeds(stretch: Stretch, gears: [Gear], step: Kmh) -> List<Kmh> {
           or any gear in gears { kmh == gear.high_kmh }))
   }
 
+  // The truck can't go slower than every speed that's tested.
+  claim every kmh: Kmh {
+    if is_drivable(kmh, stretch, gears) {
+      any tested in result { tested <= kmh }
+    }
+  }
+
+  // No speed is tested twice.
+  claim every at in 1..result.size { result[at - 1] < result[at] }
+
   var speeds = List<Kmh>()
   for kmh in stretch.min_kmh..=stretch.max_kmh {
     if is_tested(kmh, stretch, gears, step) and gears.any(gear => runs_at(gear, kmh)) {
@@ -102,6 +112,12 @@ pub fn tested_speeds(stretch: Stretch, gears: [Gear], step: Kmh) -> List<Kmh> {
   }
 
   speeds
+}
+
+// The road and some gear both allow this speed.
+spec fn is_drivable(kmh: Int, stretch: Stretch, gears: [Gear]) -> Bool {
+  stretch.min_kmh <= kmh <= stretch.max_kmh
+    and any gear in gears { gear.low_kmh <= kmh <= gear.high_kmh }
 }
 
 fn runs_at(gear: Gear, kmh: Kmh) -> Bool { gear.low_kmh <= kmh <= gear.high_kmh }

@@ -106,6 +106,17 @@ test "a refusal shows the coolest of all attempts at the first stretch that none
   }
 }
 
+test "a route that can be crawled down is never refused, whatever the step" (seed: u64, step: Kmh) {
+  var trip = model.oddly_geared_trip(seed)
+  legs =
+    trip.route.stretches.map(stretch => model.crawl(trip, stretch) else panic("a gear suits it"))
+
+  // The crawl only just passes.
+  trip.truck.limit_c += trip.truck.margin_c + 0.05 - model.least_margin(trip, legs, 50)
+  plan = found(trip, Settings { step, width: 100_000 })
+  expect plan is some(chosen) and model.least_margin(trip, chosen.legs, 50) > trip.truck.margin_c
+}
+
 test "however narrow the search, its plan is safe all the way" (seed: u64, width: u8) {
   trip = model.small_trip(seed)
   plan = found(trip, Settings { step: 5, width: 2 + width % 16 }) else return
