@@ -2,7 +2,6 @@
 
 ## Open questions about the spec
 - **How far does "tested" have to reach?** A long route has too many combinations to drive them all. The search drives them all while it can, and after that carries on only the best trade-offs between time and heat. So a quicker plan may exist, or one may exist where none is offered. The sheet says which kind of search it was.
-- **Should a gear's lowest speed be tested too?** Today it's only tested if it's a multiple of `--step` or a stretch's limit. So the example truck, which can go down to 18 km/h, is tried no slower than 20. If one condition has no engine braking, it's refused 3.6 km at -5%, which `--step 1` gets down. Testing those speeds would add up to one for each gear, and could change today's sheets.
 - **May a plan that only just passes be missed?** The search errs hot by about 0.001 °C a stretch. So rule 6 doesn't hold of a plan with less than that to spare, and a refusal can say that none keeps its margin when such a plan does. The alternative is to drive the close calls again exactly.
 - **How much room does an emergency stop need?** The spec doesn't say. Here it's a full stop from the planned speed, at any point, reckoned on the route's steepest downgrade and with no help from the engine, the air or the tires.
 - **Where may the driver change speed and gear?** Shifting on a downgrade is risky, so the crew decides, by dividing the route into stretches. A plan holds one speed and one gear through each.
@@ -15,6 +14,7 @@
 5. If no plan passes, I'm not given one.
 6. No tested plan that passes is quicker than the one on the sheet, apart from the close calls above.
 7. The sheet never makes the brakes look cooler, or a margin wider, than was worked out.
+8. In every stretch that's tried, the slowest speed that the road and my gears allow is among those tested.
 
 ## Other rules
 - Axles share the braking in proportion to load times grip. Brakes don't fade below the limit.

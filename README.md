@@ -20,7 +20,7 @@ Peak and End are the hottest brake's temperature in any condition. Margin is how
 | Option | |
 |-|-|
 | `--loads KG,KG,...` | Tonight's axle loads, in the order of the truck's axles. |
-| `--step KMH` | Tests each multiple of this speed (5 by default), as well as each stretch's two limits and each gear's top speed. |
+| `--step KMH` | Tests each multiple of this speed (5 by default), as well as each stretch's two limits and each gear's top speed, wherever the road and some gear allow them. Whatever the step, it also tests the slowest speed that the stretch and some gear allow. |
 | `--width N` | After each speed or wait, follows up to about this many plans for each brake (256 by default). Time and memory grow with it, and can reach gigabytes near its limit of a million. |
 
 It exits with 0 for a plan, 1 if none passes, 2 for bad input, and 3 if the sheet couldn't be written. With no plan, standard output is empty, and standard error says which stretch is in the way. A smaller `--step` may still find one.
@@ -70,7 +70,7 @@ A *reading* is one axle's temperature in one condition. One is taken as each str
 
 | Proved | Where the proof stops |
 |-|-|
-| The speeds to be tested are those that `--step` describes above, wherever the road and some gear allow them. Each is tried in a gear that leaves no brake more work, on any grade, than another gear would. | That it's the tallest such gear is only tested. |
+| The speeds to be tested are just those that `--step` describes above, each once. So a stretch's slowest crawl is always among them. Each is tried in a gear that leaves no brake more work, on any grade, than another gear would. | That it's the tallest such gear is only tested, and so is that the search goes through the whole list. |
 | The lanes never run cool: legs that get through them keep their margin in the second drive. | It takes for granted at most a million grades in a stretch, and some ranges that `is_ordinary` in src/allowance.stet lists. Those ranges are only tested, and so is that the search keeps each plan's heats with its own legs. If any of that failed, the program could panic, but wouldn't print an unsafe plan. |
 | Each plan's heats are within its block's bounds. Counting the plans that get through a move by those bounds gives what driving each would. | It takes for granted that no heat is NaN, which is tested. |
 | A shortlist is only called complete if it has as many plans as get through its moves. The sheet's "covering every combination" rests on that. | The same. That no plan is in it twice, and that every speed and wait is given a move, are only tested. |
@@ -79,7 +79,7 @@ A *reading* is one axle's temperature in one condition. One is taken as each str
 
 **Only tested.**
 - The heat model, and that nothing between two readings is hotter. They're compared with sums done by hand, and with a separate model that takes small steps of time.
-- That the plan is the quickest tested, and that a plan is found when there is one. On small trips, the search is compared with trying every plan, including trips that are made to need one stop, or two. On longer ones it follows only the most promising, and the sheet says so.
+- That the plan is the quickest tested, and that a plan is found when there is one. On small trips, the search is compared with trying every plan, including trips that are made to need one stop, or two, and trucks with gaps between their gears. On longer ones it follows only the most promising, and the sheet says so.
 - That the lanes run only a shade hot. A plan with 0.02 °C to spare is still found, on short trips with figures from anywhere in their ranges.
 - That the shortcuts together change nothing. The search's plan, its refusal and its count of trials are compared with those of a plain version, src/plain.tests, that drives every trial. They're also compared with answers that were recorded on a whole tour. The order of the plans, the range of their heats and the last choice among them are each compared with a look at every plan.
 - That the sheet's figures are no more cautious than rounding makes them, and which places come after the first.

@@ -24,4 +24,4 @@ At km  Stretch           Axle     Condition          Brakes C  Emergency C  Marg
  19.0  Upper canyon      drive 2  weak engine brake       135          157       103
  42.3  Crow Ridge climb  drive 2  weak engine brake        93          118       142
 
-Ran 578,492 trials, following only the most promising plans. A larger --width follows more.
+Ran 590,936 trials, following only the most promising plans. A larger --width follows more.

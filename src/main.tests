@@ -209,7 +209,7 @@ test "a crawl can be a refusal's coolest attempt" with scenarios {
       No plan is offered: none that was tested keeps its margin through The hill.
       The coolest attempt fails here:
       At km  Stretch   Axle     Condition        Brakes C  Emergency C  Margin C
-        5.0  The hill  drive 2  no engine brake       289          291       -31
+        5.0  The hill  drive 2  no engine brake       288          291       -31
 
       Ran 85 trials, covering every combination of the tested speeds and stops.
       """

@@ -109,10 +109,11 @@ fn all_plans(trip: Trip, step: Int) -> List<List<Leg>> {
   var plans: List<List<Leg>> = [[]]
   for stretch in trip.route.stretches {
     extras = trip.truck.gears.map(gear => gear.high_kmh) + [stretch.min_kmh, stretch.max_kmh]
+    slowest = crawl(trip, stretch)?.kmh
     var longer = List<List<Leg>>()
     for at, gear in trip.truck.gears {
       for kmh in max(gear.low_kmh, stretch.min_kmh)..=min(gear.high_kmh, stretch.max_kmh) {
-        if kmh % step != 0 and not extras.has(kmh) { continue }
+        if kmh % step != 0 and not extras.has(kmh) and slowest != kmh { continue }
         for stop_minutes in 0..=(stretch.pullout?.max_minutes else 0) {
           for legs in plans { longer.push(legs + [Leg { kmh, gear: at, stop_minutes }]) }
         }

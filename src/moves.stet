@@ -85,13 +85,7 @@ pub fn no_move(rows: Size) -> Move {
 // Returns each speed that's to be tested and that some gear runs at, slowest first.
 pub fn tested_speeds(stretch: Stretch, gears: [Gear], step: Kmh) -> List<Kmh> {
   claim every kmh: Kmh {
-    result.has(kmh)
-      == (stretch.min_kmh <= kmh <= stretch.max_kmh
-        and (any gear in gears { gear.low_kmh <= kmh <= gear.high_kmh })
-        and (kmh % step == 0
-          or kmh == stretch.min_kmh
-          or kmh == stretch.max_kmh
-          or any gear in gears { kmh == gear.high_kmh }))
+    result.has(kmh) == is_to_be_tested(kmh, stretch, gears, step)
   }
 
   // The truck can't go slower than every speed that's tested.
@@ -106,12 +100,31 @@ pub fn tested_speeds(stretch: Stretch, gears: [Gear], step: Kmh) -> List<Kmh> {
 
   var speeds = List<Kmh>()
   for kmh in stretch.min_kmh..=stretch.max_kmh {
-    if is_tested(kmh, stretch, gears, step) and gears.any(gear => runs_at(gear, kmh)) {
-      speeds.push(kmh)
+    invariant every each: Kmh {
+      speeds.has(each) == (each < kmh and is_to_be_tested(each, stretch, gears, step))
     }
+
+    invariant every slower in 1..kmh {
+      if is_drivable(slower, stretch, gears) { speeds.size > 0 and speeds[0] <= slower }
+    }
+
+    if not gears.any(gear => runs_at(gear, kmh)) { continue }
+
+    is_slowest = speeds.is_empty()
+    if is_slowest or is_worth_testing(kmh, stretch, gears, step) { speeds.push(kmh) }
   }
 
   speeds
+}
+
+// These are the speeds that README.md lists for `--step`.
+spec fn is_to_be_tested(kmh: Kmh, stretch: Stretch, gears: [Gear], step: Kmh) -> Bool {
+  is_drivable(kmh, stretch, gears)
+    and (kmh % step == 0
+      or kmh == stretch.min_kmh
+      or kmh == stretch.max_kmh
+      or (any gear in gears { kmh == gear.high_kmh })
+      or every slower in 1..kmh { not is_drivable(slower, stretch, gears) })
 }
 
 // The road and some gear both allow this speed.
@@ -122,13 +135,10 @@ spec fn is_drivable(kmh: Int, stretch: Stretch, gears: [Gear]) -> Bool {
 
 fn runs_at(gear: Gear, kmh: Kmh) -> Bool { gear.low_kmh <= kmh <= gear.high_kmh }
 
-// Besides the round numbers, the best speeds are often a stretch's own limits, or the top of a
-// gear, where the engine brakes hardest.
-fn is_tested(kmh: Kmh, stretch: Stretch, gears: [Gear], step: Kmh) -> Bool {
-  kmh % step == 0
-    or kmh == stretch.min_kmh
-    or kmh == stretch.max_kmh
-    or gears.any(gear => gear.high_kmh == kmh)
+// Besides the slowest and the round numbers, the best speeds are often a stretch's maximum, or the
+// top of a gear, where the engine brakes hardest.
+fn is_worth_testing(kmh: Kmh, stretch: Stretch, gears: [Gear], step: Kmh) -> Bool {
+  kmh % step == 0 or kmh == stretch.max_kmh or gears.any(gear => gear.high_kmh == kmh)
 }
 
 // Returns the move that drives the stretch at one of its tested speeds, in the best gear for that.

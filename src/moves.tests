@@ -27,8 +27,20 @@ test "a climb is tried in the tallest gear" {
 }
 
 test "a speed that no gear reaches isn't tried" {
-  expect actions(example_trip(), slope(0.0, 1, 20), 5) == [:drive(20, 0)]
+  expect actions(example_trip(), slope(0.0, 1, 20), 5) == [:drive(18, 0), :drive(20, 0)]
   expect actions(example_trip(), slope(0.0, 121, 130), 5) == []
+}
+
+test "only the slowest gear that suits a stretch is tried at its lowest speed" {
+  gears = [(46, 70), (18, 28), (33, 52)].map(((low_kmh, high_kmh)) => {
+    Gear { name: "gear", low_kmh, high_kmh, low_kw: 0.0, high_kw: 0.0 }
+  })
+
+  expect tested_speeds(slope(0.0, 1, 60), gears, 300) == [18, 28, 52, 60]
+  expect tested_speeds(slope(0.0, 28, 60), gears, 300) == [28, 52, 60]
+  expect tested_speeds(slope(0.0, 29, 60), gears, 300) == [33, 52, 60]
+  expect tested_speeds(slope(0.0, 29, 33), gears, 11) == [33]
+  expect tested_speeds(slope(0.0, 29, 32), gears, 1) == []
 }
 
 test "a pullout offers each whole minute" {

@@ -161,10 +161,14 @@ fn passage(trip: Trip, brake: Brake, kmh: Int, effects: [Effect]) -> Passage {
 
 fn driving_moves(trip: Trip, all: [Brake], stretch: Stretch, step: Kmh) -> List<Move> {
   gears = trip.truck.gears
+  slowest = gears
+    .filter(gear => gear.high_kmh >= stretch.min_kmh)
+    .map(gear => max(gear.low_kmh, stretch.min_kmh))
+    .min()
   var moves = List<Move>()
   for kmh in stretch.min_kmh..=stretch.max_kmh {
     extras = gears.map(gear => gear.high_kmh) + [stretch.min_kmh, stretch.max_kmh]
-    if kmh % step != 0 and not extras.has(kmh) { continue }
+    if kmh % step != 0 and not extras.has(kmh) and slowest != kmh { continue }
 
     // It's the tallest of the gears that leave the least work, on every grade and in every
     // condition.

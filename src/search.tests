@@ -87,10 +87,14 @@ test "a wide search finds the quickest of all plans where that takes one stop, o
   }
 }
 
+test "a wide search finds the quickest of all plans, however the gears lie" (seed: u64) {
+  _ = expect_quickest_of_all(model.oddly_geared_trip(seed))
+}
+
 test "a refusal shows the coolest of all attempts at the first stretch that none passes" (
   seed: u64,
 ) {
-  var trip = model.small_trip(seed)
+  var trip = if each(false, true) { model.oddly_geared_trip(seed) } else { model.small_trip(seed) }
   loop {
     (outcome, effort) = search(trip, Settings { step: 20, width: 100_000 })
     if outcome is :blocked(:too_hot(spot)) {
@@ -196,6 +200,10 @@ fn expect_plain_answer(trip: Trip, settings: Settings) {
 test "the search gives the plain version's answer" (seed: u64, width: u8, step: u8, batches: u8) {
   settings = Settings { step: 2 + step % 9, width: 2 + width % 40, batches: 1 + batches % 9 }
   expect_plain_answer(hilly_trip(seed), settings)
+}
+
+test "gears with gaps between them get the plain version's answer" (seed: u64, step: Kmh) {
+  expect_plain_answer(model.oddly_geared_trip(seed), Settings { step, width: 8 })
 }
 
 test "the example gets the plain version's answer" {
