@@ -1,10 +1,7 @@
 # Notes
 
 ## Open questions about the spec
-- **How far does "tested" have to reach?** A long route has too many combinations to drive them all. The search drives them all while it can, and after that carries on only the best trade-offs between time and heat. So a quicker plan may exist, or one may exist where none is offered. The sheet says which kind of search it was.
-- **May a plan that only just passes be missed?** The search errs hot by about 0.001 °C a stretch. So rule 6 doesn't hold of a plan with less than that to spare, and a refusal can say that none keeps its margin when such a plan does. The alternative is to drive the close calls again exactly.
-- **How much room does an emergency stop need?** The spec doesn't say. Here it's a full stop from the planned speed, at any point, reckoned on the route's steepest downgrade and with no help from the engine, the air or the tires.
-- **Where may the driver change speed and gear?** Shifting on a downgrade is risky, so the crew decides, by dividing the route into stretches. A plan holds one speed and one gear through each.
+None.
 
 ## Rules that must always hold
 1. On a recommended plan, no axle's brakes reach the temperature limit, anywhere on the route, in any of the brake conditions.
@@ -12,11 +9,16 @@
 3. I'm only told to stop at a listed pullout, for whole minutes, and for no longer than it allows.
 4. I'm never told to drive at a speed that the road or the gear doesn't allow.
 5. If no plan passes, I'm not given one.
-6. No tested plan that passes is quicker than the one on the sheet, apart from the close calls above.
+6. No tested plan that passes is quicker than the one on the sheet, unless it passes by less than the search's allowance for rounding.
 7. The sheet never makes the brakes look cooler, or a margin wider, than was worked out.
 8. In every stretch that's tried, the slowest speed that the road and my gears allow is among those tested.
+9. If the search followed only the most promising plans, the sheet or the refusal says so. A refusal for a stretch that no gear suits needn't, since that holds of every plan.
 
 ## Other rules
+- The search tries every combination while it can, and after that follows only the best trade-offs between time and heat. Then a quicker plan may exist, or one may exist where none is offered.
+- The search errs hot, by an allowance for rounding of about 0.001 °C a stretch. A plan that passes by less than that may be missed, even if it's the only one.
+- A plan holds one speed and one gear through each stretch. Shifting on a downgrade is risky, so the crew decides where it may be done, by how they divide the route.
+- An emergency stop is a full stop from the planned speed, at any point, with no help from the engine, the air or the tires. Every emergency stop and pull-in is reckoned on the route's steepest downgrade.
 - Axles share the braking in proportion to load times grip. Brakes don't fade below the limit.
 - Brakes lose heat in proportion to how much warmer they are than the air, whose temperature is the same all along the route.
 - A stop absorbs the truck's energy of motion, 5% more for its turning parts, and the height that it loses while stopping. Pulling in at a pullout heats the brakes as much as an emergency stop, and slowing for a stretch as much as that part of one.

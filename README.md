@@ -55,6 +55,8 @@ Both files are JSON, in metric units. Start from the examples, whose numbers are
 ## How far to trust it
 The sheet is only as good as your numbers and a simple heat model, which hasn't been compared with real brakes. It says nothing about stopping distance or grip on the road. [NOTES.md](NOTES.md) has its assumptions.
 
+**Even a short steep ramp makes the whole plan more cautious.** Every emergency stop and every pull-in is reckoned on the route's steepest downgrade, however short that is and however far away. So one ramp can mean lower speeds or longer stops anywhere on the route, or no plan at all.
+
 A *reading* is one axle's temperature in one condition. One is taken as each stretch begins, at the end of each grade, and at both ends of each stop. src/heat.stet defines them from the truck, the route and the plan, with the heat carried from each to the next. The proofs take what one grade, wait or stop does from src/physics.stet, which is only tested.
 
 **Checked on every run, with a proof that no sheet reaches standard output without the check.** The search's answer is driven again, a grade at a time, and is a plan only if:

@@ -36,6 +36,7 @@ test "if no plan passes, none is printed" with scenarios {
       At km  Stretch       Axle     Condition          Brakes C  Emergency C  Margin C
        26.3  Lower canyon  drive 2  weak engine brake       201          223       -23
       """
+    expect ended.stderr.contains("trials, following only the most promising plans.")
   })
 }
 
