@@ -4,21 +4,23 @@
 None.
 
 ## Rules that must always hold
-1. On a recommended plan, no axle's brakes reach the temperature limit, anywhere on the route, in any of the brake conditions.
+1. On a recommended plan, no axle's brakes reach the temperature limit, anywhere on the way, in any of the brake conditions.
 2. Wherever I have to make an emergency stop, the brakes are still under the limit afterward, by more than the margin that I asked for.
 3. I'm only told to stop at a listed pullout, for whole minutes, and for no longer than it allows.
 4. I'm never told to drive at a speed that the road or the gear doesn't allow.
 5. If no plan passes, I'm not given one.
 6. No tested plan that passes is quicker than the one on the sheet, unless it passes by less than the search's allowance for rounding.
-7. The sheet never makes the brakes look cooler, or a margin wider, than was worked out.
+7. The sheet never makes the brakes look cooler, or a margin wider, than was measured or worked out.
 8. In every stretch that's tried, the slowest speed that the road and my gears allow is among those tested.
-9. If the search followed only the most promising plans, the sheet or the refusal says so. A refusal for a stretch that no gear suits needn't, since that holds of every plan.
+9. If the search followed only the most promising plans, the sheet or the refusal says so. A refusal for a stretch that no gear suits needn't, nor one for a measurement that's too hot, since those hold of every plan.
+10. A plan from measured brakes keeps its margin from those very measurements onward, on every axle and in every condition.
+11. An opening wait never takes my whole stay past what the pullout allows.
 
 ## Other rules
 - The search tries every combination while it can, and after that follows only the best trade-offs between time and heat. Then a quicker plan may exist, or one may exist where none is offered.
 - The search errs hot, by an allowance for rounding of about 0.001 °C a stretch. A plan that passes by less than that may be missed, even if it's the only one.
 - A plan holds one speed and one gear through each stretch. Shifting on a downgrade is risky, so the crew decides where it may be done, by how they divide the route.
-- An emergency stop is a full stop from the planned speed, at any point, with no help from the engine, the air or the tires. Every emergency stop and pull-in is reckoned on the route's steepest downgrade.
+- An emergency stop is a full stop from the planned speed, at any point, with no help from the engine, the air or the tires. Every emergency stop and pull-in is reckoned on the whole route's steepest downgrade, even if that's behind the truck.
 - Axles share the braking in proportion to load times grip. Brakes don't fade below the limit.
 - Brakes lose heat in proportion to how much warmer they are than the air, whose temperature is the same all along the route.
 - A stop absorbs the truck's energy of motion, 5% more for its turning parts, and the height that it loses while stopping. Pulling in at a pullout heats the brakes as much as an emergency stop, and slowing for a stretch as much as that part of one.
@@ -29,5 +31,10 @@ None.
 - Of equally quick plans that are followed to the end, the one that ends with the most margin is chosen.
 - A refusal shows the coolest attempt at the stretch that's in the way: of all the plans that were followed that far, at all of its tested speeds, the one with the most margin at its worst point.
 - A pullout at the end of the route is never used.
+- A plan from a pullout sets off from rest, and the measurements already include the heat of pulling in. Only the stretches ahead are driven, so one behind can't cause a refusal, or be a thinnest place.
+- An opening wait is tested for each whole minute, and counted in the trials, like any other. It's the sheet's first STOP row, whose Peak and Margin take in the measurements. It counts toward the total and the minutes in pullouts, and `--waited` counts toward neither.
+- A measurement that leaves too little margin is refused ahead of any other refusal. That names the hottest axle, and the first of them on a tie.
+- A measurement that's just on a threshold, as its decimals are written, counts as on it: 68.1 is 50 above 18.1. So differences of under 0.00000000001 °C are ignored there.
+- A refusal for a stretch that no gear suits is one line. It has no heading, and so no Check lines.
 - The sheet lists up to five thinnest places, and at most one from each stretch. Where two stretches meet, the place is listed once, with the thinner of their margins. Temperatures are rounded up to whole degrees, and margins down.
 - The number of axles, gears, conditions, stretches and grades isn't limited. Each figure has a wide range, such as speeds up to 300 km/h, temperatures from -100 to 1,000 °C and stops of up to a day, and an error gives the range.
