@@ -20,6 +20,7 @@ Peak and End are the hottest brake's temperature in any condition. Margin is how
 | Option | |
 |-|-|
 | `--loads KG,KG,...` | Tonight's axle loads, in the order of the truck's axles. |
+| `--temps C,C,...` | Each axle's measured temperature, in the same order, from -100 to 1,000. Decimals are allowed. These replace `start_c` in every condition. |
 | `--step KMH` | Tests each multiple of this speed (5 by default), as well as each stretch's two limits and each gear's top speed, wherever the road and some gear allow them. Whatever the step, it also tests the slowest speed that the stretch and some gear allow. |
 | `--width N` | After each speed or wait, follows up to about this many plans for each brake (256 by default). Time and memory grow with it, and can reach gigabytes near its limit of a million. |
 

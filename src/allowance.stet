@@ -27,7 +27,9 @@ pub proof fn lanes_never_run_cool(trip: Trip, brakes: [Brake], legs: [Leg], rout
   }
 
   require every row in 0..rows_for(brakes.size) {
-    every k in 0..lanes { lane_after(trip, legs, route, row, k, legs.size) is not none }
+    every k in 0..lanes {
+      lane_after(brake_in(brakes, row, k), legs, route, row, k, legs.size) is not none
+    }
   }
 
   claim keeps_margin(trip, legs)
@@ -50,9 +52,11 @@ pub spec fn Moves.are_for(self, trip: Trip, brakes: [Brake], at: Int, leg: Leg) 
 // A lane's heat, and the square of its plan's speed.
 pub spec data Heat { celsius: F32, kmh2: F32 }
 
-// One lane after the first `count` legs, or none if it doesn't get through them.
+pub spec fn starting_heat(brake: Brake) -> F32 { F32(brake.start_c + allowance_c) }
+
+// This brake's lane after the first `count` legs, or none if it doesn't get through them.
 pub spec fn lane_after(
-  trip: Trip,
+  brake: Brake,
   legs: [Leg],
   route: [Moves],
   row: Size,
@@ -62,11 +66,9 @@ pub spec fn lane_after(
   require route.size == legs.size
   decreases count
 
-  if not (0 < count <= legs.size) {
-    return Heat { celsius: F32(trip.route.start_c + allowance_c), kmh2: 0.0 }
-  }
+  if not (0 < count <= legs.size) { return Heat { celsius: starting_heat(brake), kmh2: 0.0 } }
 
-  before = lane_after(trip, legs, route, row, k, count - 1) else return none
+  before = lane_after(brake, legs, route, row, k, count - 1) else return none
   driven = before.through(route[count - 1].drive, row, k) else return none
   if legs[count - 1].stop_minutes > 0 {
     driven.through(route[count - 1].wait, row, k)

@@ -6,15 +6,15 @@
 // when they're wanted. Most never are, since the bounds on its *block* show that it doesn't matter.
 part proofs/convoy
 
-import ./allowance { allowance_c }
+import ./allowance { allowance_c, starting_heat }
 import ./history { History, Link }
-import ./moves { Move, no_move }
+import ./moves { Move, brake_in, no_move }
+import ./physics { Brake }
 import ./plan { Leg }
 import ./rows {
   Row, greater_row, greatest, has_no_nan, is_between, lanes, lesser_row, row_in, row_of, takes_in,
   rows_for,
 }
-import ./truck { Celsius }
 
 pub const block_size = 32
 
@@ -93,9 +93,11 @@ pub type Convoy {
   claim every group in @groups { @groups[0].first_link <= group.first_link <= @history.size() }
 
 // The one plan that hasn't begun.
-pub fn at_rest(brakes: Size, start_c: Celsius) -> Convoy {
-  rows = rows_for(brakes)
-  heats = List.filled(rows, row_of(F32(start_c + allowance_c)))
+pub fn at_rest(brakes: [Brake]) -> Convoy {
+  require brakes.size > 0
+
+  rows = rows_for(brakes.size)
+  heats = List.filled_by(rows, row => starting_heats(brakes, row))
   move = no_move(rows)
   var picks = Picks(1, rows)
   picks.push(
@@ -105,6 +107,20 @@ pub fn at_rest(brakes: Size, start_c: Celsius) -> Convoy {
   )
   family = Frozen.of(Family { parents: [Parent { ms: 0, kmh2: 0.0 }], heats })
   Convoy { rows, size: 1, groups: [Group(move, family, picks)] }
+}
+
+fn starting_heats(brakes: [Brake], row: Size) -> Row {
+  require brakes.size > 0
+  claim every k in 0..lanes {
+    identical(result[k], starting_heat(brake_in(brakes, row, k)))
+  }
+
+  var heats = row_of(0.0)
+  for k in 0..lanes {
+    heats[k] = F32(brake_in(brakes, row, k).start_c + allowance_c)
+  }
+
+  heats
 }
 
 // Makes room for about this many.

@@ -73,7 +73,7 @@ test "each lane is a shade hotter than the plain drive, and never cooler" (seed:
   trip.truck.conditions = rng.sample(trip.truck.conditions, 2)
   brakes = trip.brakes()
 
-  var convoy = at_rest(brakes.size, trip.route.start_c)
+  var convoy = at_rest(brakes)
   for stretch in trip.route.stretches {
     if not random_step(trip, driving_moves(trip, brakes, stretch, 20), edit convoy, edit rng) {
       return

@@ -145,9 +145,8 @@ pub spec fn Place.is_a_reading_of(self, plan: Plan) -> Bool {
   opaque
 
   state = plan.trip.truck.conditions.get(@condition) else return false
-  own = plan.trip.truck.axles.get(@axle) else return false
-  if @stretch >= plan.legs.size { return false }
-  run = run_of(plan.trip, plan.trip.brake_of(state, own), plan.legs, @stretch)
+  if @axle >= plan.trip.truck.axles.size or @stretch >= plan.legs.size { return false }
+  run = run_of(plan.trip, plan.trip.brake_of(state, @axle), plan.legs, @stretch)
   any done in 0..=run.stretch.grades.size {
     @meters == run.meters(done)
       and @brake_c >= run.moving_c(done)

@@ -12,7 +12,7 @@ pub spec fn keeps_margin(trip: Trip, legs: [Leg]) -> Bool {
   require legs.size <= trip.route.stretches.size
 
   every state in trip.truck.conditions {
-    every axle in trip.truck.axles {
+    every axle in 0..trip.truck.axles.size {
       is_safe_for(trip, trip.brake_of(state, axle), legs, legs.size)
     }
   }
@@ -49,11 +49,7 @@ pub spec fn run_of(trip: Trip, brake: Brake, legs: [Leg], at: Int) -> Run {
 
   (stretch, leg) = (trip.route.stretches[at], legs[at])
   if at == 0 {
-    return run_from(trip, brake, stretch, leg, State {
-      celsius: trip.route.start_c,
-      kmh: 0,
-      meters: 0,
-    })
+    return run_from(trip, brake, stretch, leg, State { celsius: brake.start_c, kmh: 0, meters: 0 })
   }
 
   before = run_of(trip, brake, legs, at - 1)
@@ -144,9 +140,9 @@ pub proof fn numbers_cover_the_brakes(trip: Trip, legs: [Leg]) {
 
   axles = trip.truck.axles
   prove every row, state in trip.truck.conditions {
-    every column, axle in axles {
+    every column in 0..axles.size {
       0 <= row * axles.size + column < trip.truck.conditions.size * axles.size
-        and identical(trip.brake_of(state, axle), trip.numbered_brake(row * axles.size + column))
+        and identical(trip.brake_of(state, column), trip.numbered_brake(row * axles.size + column))
     }
   }
 }

@@ -6,6 +6,7 @@ import cores
 import io
 import json
 import system
+import ./measured
 import ./physics { Trip }
 import ./route
 import ./search { Settings, fewest_batches, search }
@@ -27,12 +28,17 @@ data Options {
   truck: cli.File,     // the axles, gears and brake conditions, as JSON
   route: cli.File,     // the grades and pullouts, as JSON
   loads: Text?,        // tonight's axle loads, in the order of the truck's axles
+  temps: Text?,        // the brakes' measured temperatures, in the same order
   step: Kmh = 5,       // test speeds this many km/h apart
   width: Width = 256,  // follow about this many plans for each brake and speed
 }
 
 Options is cli.Cli {
-  truck as "TRUCK", route as "ROUTE", loads as "--loads KG,KG,...", step as "--step KMH"
+  truck as "TRUCK",
+  route as "ROUTE",
+  loads as "--loads KG,KG,...",
+  temps as "--temps C,C,...",
+  step as "--step KMH"
 }
 
 data BadInput { message: Text }
@@ -50,7 +56,14 @@ fn read_trip(options: Options) -> Trip {
     rig = rig.with_loads(loads) else fail BadInput { message }
   }
 
-  Trip { truck: rig, route: load(options.route, source => route.parse(source)) }
+  var trip = Trip { truck: rig, route: load(options.route, source => route.parse(source)) }
+  if options.temps is some(temps) {
+    count = trip.truck.axles.size.with_noun("temperature", "temperatures")
+    message = "--temps needs {count}, one for each axle, in C from -100 to 1000"
+    trip.measured_c = measured.parse(trip.truck, temps) else fail BadInput { message }
+  }
+
+  trip
 }
 
 fn report_error(exit_code: u8, message: Str) -> u8 {

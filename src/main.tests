@@ -216,3 +216,22 @@ test "a crawl can be a refusal's coolest attempt" with scenarios {
       """
   })
 }
+
+test "measured brakes replace the route's, and the whole route is planned" with scenarios {
+  with_tool(() => {
+    write_trip(truck.parse(truck_json), [hill(3600)])
+    usual = run_command("truck.json route.json").stdout
+    heading = "brakes as measured (steer 60, drive 1 60, drive 2 60, trailer 1 60, trailer 2 60)"
+    expect run_command("truck.json route.json --temps 60,60,60,60,60")
+      == CommandResult { stdout: usual.replace("brakes at 60 C", heading) }
+    expect plan_for("--temps 180,180,200.5,180,180") != verdict(usual)
+  })
+}
+
+test "bad temperatures exit with 2" with scenarios {
+  temps = each("60,60,60,60", "60,60,60,60,1001", "60,60,hot,60,60")
+  with_tool(() => {
+    expect run_command("truck.json route.json --temps {temps}")
+      == refused("--temps needs 5 temperatures, one for each axle, in C from -100 to 1000")
+  })
+}

@@ -34,7 +34,8 @@ fn braking_watts(trip: Trip, state: Condition, mass: F64, grade: Grade, leg: Leg
 }
 
 // The highest temperature that an emergency stop could bring one axle to, at any step on the way.
-fn hottest(trip: Trip, legs: [Leg], state: Condition, axle: Axle, steps: Int) -> F64 {
+fn hottest(trip: Trip, legs: [Leg], state: Condition, number: Size, steps: Int) -> F64 {
+  axle = trip.truck.axles[number]
   var mass = 0.0, effort = 0.0
   for other in trip.truck.axles {
     mass += F64(other.load_kg)
@@ -43,7 +44,8 @@ fn hottest(trip: Trip, legs: [Leg], state: Condition, axle: Axle, steps: Int) ->
 
   share = F64(axle.load_kg) * (state.grip_percent.get(axle.name) else 100.0) / effort
   capacity = axle.capacity_kj_per_c * 10.0 * state.capacity_percent
-  var celsius: F64 = trip.route.start_c, worst = celsius, last_stop = 0.0
+  start_c = if trip.measured_c is some(temps) { temps[number] } else { trip.route.start_c }
+  var celsius: F64 = start_c, worst = celsius, last_stop = 0.0
   for at, leg in legs {
     stop = stop_joules(trip, mass, leg.kmh) * share / capacity
     if stop < last_stop { celsius += last_stop - stop }
@@ -88,7 +90,9 @@ fn later(celsius: F64, c_per_watt: F64, watts: F64, cooling: F64, air_c: F64) ->
 pub fn least_margin(trip: Trip, legs: [Leg], steps: Int) -> F64 {
   var worst = -F64.infinity()
   for state in trip.truck.conditions {
-    for axle in trip.truck.axles { worst = max(worst, hottest(trip, legs, state, axle, steps)) }
+    for axle in 0..trip.truck.axles.size {
+      worst = max(worst, hottest(trip, legs, state, axle, steps))
+    }
   }
 
   trip.truck.limit_c - worst

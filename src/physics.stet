@@ -1,13 +1,15 @@
 // How brakes heat and cool. Each axle's brakes are one lump of metal, which takes a share of the
 // braking work, and loses heat in proportion to how much warmer it is than the air.
 import ./route { Grade, Minutes, Route, Stretch }
-import ./truck { Axle, Condition, Gear, Kmh, Truck }
+import ./truck { Celsius, Condition, Gear, Kmh, Truck }
 
 const gravity = 9.81
 const air_kg_per_m3 = 0.9   // This is thin air, at about 3,000 m, so drag isn't overrated.
 const turning_parts = 1.05  // Wheels and shafts add to the energy of a moving truck.
 
-pub data Trip { truck: Truck, route: Route }
+// Any measured temperatures take the place of the route's `start_c`.
+pub data Trip { truck: Truck, route: Route, measured_c: List<Celsius>? = none }
+  where (measured_c?.size else truck.axles.size) == truck.axles.size
 
 // What some time on the road, or parked, does to a temperature.
 pub data Effect { keep: F64, gain: F64 }
@@ -16,6 +18,7 @@ pub fn Effect.on(self, celsius: F64) -> F64 { @keep * celsius + @gain }
 
 // One axle's brakes, in one condition.
 pub type Brake {
+  pub readonly start_c: Celsius,
   pub readonly engine: F64,
   air_c: F64,
   // How far these brakes warm for each joule that the whole truck's brakes absorb.
@@ -36,25 +39,30 @@ pub fn Trip.brakes(self) -> List<Brake> {
   stop_joules_per_kmh2 = @stop_joules_per_kmh2()
   axles = @truck.axles.size
   List.filled_by(@truck.conditions.size * axles, number => {
-    @brake_for(
-      @truck.conditions[number / axles],
-      @truck.axles[number % axles],
-      stop_joules_per_kmh2,
-    )
+    @brake_for(@truck.conditions[number / axles], number % axles, stop_joules_per_kmh2)
   })
 }
 
-pub spec fn Trip.brake_of(self, state: Condition, own: Axle) -> Brake {
-  @brake_for(state, own, @stop_joules_per_kmh2())
+pub spec fn Trip.brake_of(self, state: Condition, axle: Int) -> Brake {
+  require 0 <= axle < @truck.axles.size
+
+  // An axle starts from its own measurement, whatever the condition.
+  claim if @measured_c is some(temps) { result.start_c == temps[axle] }
+
+  @brake_for(state, axle, @stop_joules_per_kmh2())
 }
 
 pub spec fn Trip.numbered_brake(self, number: Int) -> Brake {
   require 0 <= number < @truck.conditions.size * @truck.axles.size
 
-  @brake_of(@truck.conditions[number / @truck.axles.size], @truck.axles[number % @truck.axles.size])
+  @brake_of(@truck.conditions[number / @truck.axles.size], number % @truck.axles.size)
 }
 
-fn Trip.brake_for(self, state: Condition, own: Axle, stop_joules_per_kmh2: F64) -> Brake {
+fn Trip.brake_for(self, state: Condition, axle: Size, stop_joules_per_kmh2: F64) -> Brake {
+  require axle < @truck.axles.size
+
+  own = @truck.axles[axle]
+
   // Work is shared by load, so an axle that grips badly leaves more to the others.
   var all_effort = 0.0
   for other in @truck.axles { all_effort += F64(other.load_kg) * state.grip(other) }
@@ -63,6 +71,7 @@ fn Trip.brake_for(self, state: Condition, own: Axle, stop_joules_per_kmh2: F64) 
   joules_per_c = own.capacity_kj_per_c * 1000.0 * state.capacity_percent / 100.0
   cooling = state.cooling_percent / 100.0 / joules_per_c
   Brake {
+    start_c: if @measured_c is some(temps) { temps[axle] } else { @route.start_c },
     engine: state.engine_percent / 100.0,
     air_c: @route.air_c,
     c_per_joule: share / joules_per_c,

@@ -12,6 +12,7 @@ import ./truck { Gear, Kmh }
 const allowance_c = 0.001
 
 data Brake {
+  start_c: F64,
   engine: F64,
   c_per_joule: F64,
   parked_rate: F64,
@@ -33,13 +34,16 @@ fn brakes(trip: Trip) -> List<Brake> {
 
   downhill = 9.81 * steepest / trip.truck.emergency_m_per_s2
   stop_joules = 0.5 * mass(trip) * (1.05 + downhill) / (3.6 * 3.6)
-  trip.truck.conditions.flat_map(state => trip.truck.axles.map(own => {
+  temps = trip.measured_c else List.filled(trip.truck.axles.size, trip.route.start_c)
+  trip.truck.conditions.flat_map(state => List.filled_by(temps.size, axle => {
+    own = trip.truck.axles[axle]
     var all_effort = 0.0
     for other in trip.truck.axles { all_effort += F64(other.load_kg) * state.grip(other) }
     share = F64(own.load_kg) * state.grip(own) / all_effort
     joules_per_c = own.capacity_kj_per_c * 1000.0 * state.capacity_percent / 100.0
     cooling = state.cooling_percent / 100.0 / joules_per_c
     Brake {
+      start_c: temps[axle],
       engine: state.engine_percent / 100.0,
       c_per_joule: share / joules_per_c,
       parked_rate: own.parked_w_per_c * cooling,
@@ -82,7 +86,7 @@ fn parked(trip: Trip, brake: Brake, minutes: Minutes) -> Effect {
 // Returns them for each axle of the first condition, then of the second, and so on.
 pub fn readings(trip: Trip, legs: [Leg]) -> List<List<Reading>> {
   brakes(trip).map(brake => {
-    var trace = List<Reading>(), celsius: F64 = trip.route.start_c, kmh = 0, meters = 0
+    var trace = List<Reading>(), celsius = brake.start_c, kmh = 0, meters = 0
     for at, leg in legs {
       if leg.kmh < kmh { celsius += stop_heat(brake, kmh) - stop_heat(brake, leg.kmh) }
       kmh = leg.kmh
@@ -284,7 +288,8 @@ pub type Outcome = found(List<Leg>) | blocked(Obstacle)
 
 pub fn search(trip: Trip, settings: Settings) -> (Outcome, Effort) {
   all = brakes(trip)
-  gauges = List.filled(all.size + 1, F32(trip.route.start_c + allowance_c))
+  heats = all.map(brake => F32(brake.start_c + allowance_c))
+  gauges = heats + [heats.max() else panic("there's a brake")]
   var drafts: List<Draft> = [Draft { legs: [], ms: 0, kmh: 0, gauges }], effort = Effort {}
   for at, stretch in trip.route.stretches {
     moves = driving_moves(trip, all, stretch, settings.step)

@@ -19,7 +19,7 @@ pub data Stretch {
   pullout: Pullout? = none,
 } where min_kmh <= max_kmh, "min_kmh is above max_kmh", grades.size > 0, "needs at least one grade"
 
-// The truck starts from rest, with all of its brakes at `start_c`.
+// The truck starts from rest, with all of its brakes at `start_c` unless they've been measured.
 pub data Route { name: Name, air_c: Celsius, start_c: Celsius, stretches: List<Stretch> }
   where stretches.size > 0, "needs at least one stretch"
 

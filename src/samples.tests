@@ -6,7 +6,7 @@ import ./physics { Brake, Trip }
 import ./route { Grade, Pullout, Route, Stretch }
 import ./rows { Row, row_of }
 import ./shortlist { shortlists }
-import ./truck { Axle, Condition, Gear, Kmh, Truck }
+import ./truck { Axle, Celsius, Condition, Gear, Kmh, Truck }
 
 pub const truck_json: [u8] = embed "../examples/truck.json"
 pub const route_json: [u8] = embed "../examples/route.json"
@@ -102,6 +102,18 @@ pub fn hilly_trip(seed: u64) -> Trip {
   })
 
   trip
+}
+
+// The trip with its brakes measured: each axle at a temperature of its own, which is often near the
+// limit, and sometimes below the air's.
+pub fn as_measured(trip: Trip, seed: u64) -> Trip {
+  var rng = random.new(seed ^ 0x5eed)
+  hottest_c = max(trip.truck.limit_c - trip.truck.margin_c - 1.0, -100.0)
+  temps = trip.truck.axles.map(_ => {
+    Celsius(hottest_c - (hottest_c + 100.0) * rng.float() * rng.float())
+  })
+
+  Trip { ..trip, measured_c: temps }
 }
 
 pub fn driving_moves(trip: Trip, brakes: [Brake], stretch: Stretch, step: Kmh) -> List<Move> {
@@ -200,7 +212,7 @@ pub fn stages(seed: u64) -> List<Stage> {
   }
 
   brakes = trip.brakes()
-  var all = List<Stage>(), convoy = at_rest(brakes.size, trip.route.start_c)
+  var all = List<Stage>(), convoy = at_rest(brakes)
   for stretch in trip.route.stretches {
     drives = driving_moves(trip, brakes, stretch, step)
     all.push(Stage { convoy, moves: drives })

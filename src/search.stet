@@ -32,7 +32,7 @@ pub fn search(trip: Trip, settings: Settings) -> (Outcome, Effort) {
 
   brakes = trip.brakes()
   conditions = trip.truck.conditions.size
-  var followed = convoy.at_rest(brakes.size, trip.route.start_c), effort = Effort {}
+  var followed = convoy.at_rest(brakes), effort = Effort {}
   for at, stretch in trip.route.stretches {
     speeds = tested_speeds(stretch, trip.truck.gears, settings.step)
     if speeds.is_empty() { return (:blocked(:no_gear(at)), effort) }

@@ -1,6 +1,6 @@
 import ./model
 import ./plain
-import ./samples { example_trip, hilly_trip, simple_trip, wild_trip }
+import ./samples { as_measured, example_trip, hilly_trip, simple_trip, wild_trip }
 import ./route
 
 const usual = Settings { step: 5, width: 256 }
@@ -89,6 +89,10 @@ test "a wide search finds the quickest of all plans where that takes one stop, o
 
 test "a wide search finds the quickest of all plans, however the gears lie" (seed: u64) {
   _ = expect_quickest_of_all(model.oddly_geared_trip(seed))
+}
+
+test "a wide search finds the quickest of all plans from measured brakes" (seed: u64) {
+  _ = expect_quickest_of_all(as_measured(model.small_trip(seed), seed))
 }
 
 test "a refusal shows the coolest of all attempts at the first stretch that none passes" (
@@ -200,6 +204,11 @@ fn expect_plain_answer(trip: Trip, settings: Settings) {
 test "the search gives the plain version's answer" (seed: u64, width: u8, step: u8, batches: u8) {
   settings = Settings { step: 2 + step % 9, width: 2 + width % 40, batches: 1 + batches % 9 }
   expect_plain_answer(hilly_trip(seed), settings)
+}
+
+test "measured brakes get the plain version's answer" (seed: u64, width: u8) {
+  (trip, step) = each((hilly_trip(seed), Kmh(10)), (wild_trip(seed), Kmh(40)))
+  expect_plain_answer(as_measured(trip, seed), Settings { step, width: 2 + width % 16 })
 }
 
 test "gears with gaps between them get the plain version's answer" (seed: u64, step: Kmh) {

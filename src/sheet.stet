@@ -20,7 +20,7 @@ pub fn planning_sheet(plan: Plan, effort: Effort) -> Text {
 
 // Repeats what was assumed, so that last night's load or a grade's wrong sign gets noticed.
 fn heading(trip: Trip) -> Text {
-  Trip { truck, route } = trip
+  Trip { truck, route, .. } = trip
   var up = 0.0, down = 0.0
   for stretch in route.stretches {
     for grade in stretch.grades {
@@ -34,11 +34,17 @@ fn heading(trip: Trip) -> Text {
     {truck.name}: {route.name}
     Load        {truck.mass_kg()} kg ({loads})
     Route       {km(route.meters())} km, {up.to_fixed(0)} m up and {down.to_fixed(0)} m down
-    Start       air at {route.air_c} C, brakes at {route.start_c} C
+    Start       air at {route.air_c} C, brakes {starting_temps(trip)}
     Limit       {truck.limit_c} C, with over {truck.margin_c} C to spare after an emergency stop
     Conditions  {truck.conditions.map(condition => condition.name).join(", ")}
 
     """
+}
+
+fn starting_temps(trip: Trip) -> Text {
+  temps = trip.measured_c else return "at {trip.route.start_c} C"
+  by_axle = List.filled_by(temps.size, at => "{trip.truck.axles[at].name} {temps[at]}")
+  "as measured ({by_axle.join(", ")})"
 }
 
 fn schedule(plan: Plan) -> Text {

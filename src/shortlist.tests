@@ -1,5 +1,6 @@
 import ./moves { no_move }
 import ./plain
+import ./samples { simple_trip }
 
 // Shortlists plans that have two brakes and are a millisecond apart, for a move that leaves their
 // heats as they are. None stands for a plan that's too hot to get through it.
@@ -13,7 +14,7 @@ fn shortlist(plans: [(u8, u8)?], width: Width) -> (List<Size>, Bool) {
     picks.push(u32(at), 1, _ => heats)
   }
 
-  var all = convoy.at_rest(2, 0.0), move = no_move(1)
+  var all = convoy.at_rest(simple_trip().brakes()), move = no_move(1)
   all.clear()
   all.add([Group(move, Frozen.of(family), picks)], List.filled(plans.size, Link {
     before: 0,

@@ -121,14 +121,14 @@ fn trace_for(trip: Trip, road: [List<Slope>], legs: [Leg], brake: Brake) -> Trac
   claim result.is_safe == is_safe_for(trip, brake, legs, legs.size)
   claim if result.is_safe { result.sums_up(trip, brake, legs, legs.size) }
 
-  var trace = Trace { state: State { celsius: trip.route.start_c, kmh: 0, meters: 0 } }
+  var trace = Trace { state: State { celsius: brake.start_c, kmh: 0, meters: 0 } }
   trace.tallies.reserve_exact(legs.size)
   for at, leg in legs {
     // The trace is right about the legs so far, and stands where the last of them ended.
     invariant trace.is_safe == is_safe_for(trip, brake, legs, at)
     invariant if trace.is_safe { trace.sums_up(trip, brake, legs, at) }
     invariant if at == 0 {
-      identical(trace.state, State { celsius: trip.route.start_c, kmh: 0, meters: 0 })
+      identical(trace.state, State { celsius: brake.start_c, kmh: 0, meters: 0 })
     } else {
       trace.state.is_end_of(run_of(trip, brake, legs, at - 1))
     }

@@ -324,7 +324,7 @@ proof fn lane_stays_hot(
   require every at in 0..legs.size { is_ordinary(run_of(trip, brake, legs, at)) }
   decreases count
 
-  claim if lane_after(trip, legs, route, row, k, count) is some(heat) {
+  claim if lane_after(brake, legs, route, row, k, count) is some(heat) {
     is_safe_for(trip, brake, legs, count)
       and if count > 0 {
         run = run_of(trip, brake, legs, count - 1)
@@ -332,14 +332,14 @@ proof fn lane_stays_hot(
       }
   }
 
-  if count > 0 and lane_after(trip, legs, route, row, k, count - 1) is some(heat) {
+  if count > 0 and lane_after(brake, legs, route, row, k, count - 1) is some(heat) {
     lane_stays_hot(trip, brakes, legs, route, row, k, count - 1)
     (run, moves) = (run_of(trip, brake, legs, count - 1), route[count - 1])
     prove moves.are_for(trip, brakes, count - 1, legs[count - 1]) and is_ordinary(run)
     if count == 1 {
       prove brake.stop_heat(0) == 0.0
-      prove heat.covers(brake, trip.route.start_c, 0)
-      drive_is_hot(run, brakes, moves, row, k, heat, trip.route.start_c, 0)
+      prove heat.covers(brake, brake.start_c, 0)
+      drive_is_hot(run, brakes, moves, row, k, heat, brake.start_c, 0)
     } else {
       before = run_of(trip, brake, legs, count - 2)
       drive_is_hot(run, brakes, moves, row, k, heat, before.end_c(), before.end_kmh())
@@ -347,7 +347,7 @@ proof fn lane_stays_hot(
 
     if heat.through(moves.drive, row, k) is some(driven) {
       if run.leg.stop_minutes > 0 { wait_is_hot(run, brakes, moves.wait, row, k, driven) }
-      prove if lane_after(trip, legs, route, row, k, count) is some(after) {
+      prove if lane_after(brake, legs, route, row, k, count) is some(after) {
         run.is_safe() and after.covers(brake, run.end_c(), run.end_kmh())
       }
     }
