@@ -20,11 +20,11 @@ Peak and End are the hottest brake's temperature in any condition. Margin is how
 | Option | |
 |-|-|
 | `--loads KG,KG,...` | Tonight's axle loads, in the order of the truck's axles. |
-| `--temps C,C,...` | Each axle's measured temperature, in the same order, from -100 to 1,000. Decimals are allowed. These replace `start_c` in every condition. |
+| `--temps C,C,...` | Each axle's measured temperature, in the same order, from -100 to 1,000. Decimals are allowed. These replace `start_c` in every condition. If one is at or above the limit less the margin, there's no plan: let the brakes cool, and measure again. |
 | `--step KMH` | Tests each multiple of this speed (5 by default), as well as each stretch's two limits and each gear's top speed, wherever the road and some gear allow them. Whatever the step, it also tests the slowest speed that the stretch and some gear allow. |
 | `--width N` | After each speed or wait, follows up to about this many plans for each brake (256 by default). Time and memory grow with it, and can reach gigabytes near its limit of a million. |
 
-It exits with 0 for a plan, 1 if none passes, 2 for bad input, and 3 if the sheet couldn't be written. With no plan, standard output is empty, and standard error says which stretch is in the way. A smaller `--step` may still find one.
+It exits with 0 for a plan, 1 if none passes, 2 for bad input, and 3 if the sheet couldn't be written. With no plan, standard output is empty, and standard error says which stretch or measurement is in the way. A smaller `--step` may still find one.
 
 On four cores, a night of 800 km in 170 stretches, with five axles and eight conditions, takes about this much. A route of 10,000 km takes about 0.4 s and 20 MB.
 

@@ -235,3 +235,22 @@ test "bad temperatures exit with 2" with scenarios {
       == refused("--temps needs 5 temperatures, one for each axle, in C from -100 to 1000")
   })
 }
+
+test "a measurement with too little margin is refused, ahead of any other refusal" with scenarios {
+  with_tool(() => {
+    write_trip(truck.parse(truck_json), [hill(3600, max_kmh: 10)])
+    stderr = """
+      Backline rig: Hills
+      Load        35400 kg (steer 5400, drive 1 7700, drive 2 7700, trailer 1 7300, trailer 2 7300)
+      Route       3.6 km, 0 m up and 180 m down
+      Start       air at 18 C, brakes as measured (steer 245, drive 1 250.5, drive 2 250.5, trailer 1 181, trailer 2 183)
+      Limit       260 C, with over 15 C to spare after an emergency stop
+      Conditions  as serviced, worn drums, weak trailer, weak engine brake
+
+      No plan is offered: drive 1 measures 250.5 C, which leaves too little margin. Let the brakes cool, and measure again.
+
+      """
+    expect run_command("truck.json route.json --temps 245,250.5,250.5,181,183")
+      == CommandResult { exit_code: 1, stderr }
+  })
+}

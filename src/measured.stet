@@ -1,6 +1,10 @@
 // Brake temperatures that the driver has measured, one for each axle in the truck's order.
 import ./truck { Celsius, Truck }
 
+// Decimals aren't exact in an F64, where 68.1 - 18.1 is just under 50. So a figure that's this
+// close to a threshold counts as on it.
+const rounding_c = 1e-11
+
 // Reads a list such as "170,188.5". Returns none unless it has a temperature for each axle.
 pub fn parse(rig: Truck, list: Str) -> List<Celsius>? {
   figures = list.split(',').list()
@@ -13,4 +17,19 @@ pub fn parse(rig: Truck, list: Str) -> List<Celsius>? {
   }
 
   temps
+}
+
+// Returns the hottest axle, or the first of several, if it's at or above the limit less the margin.
+pub fn too_hot_axle(rig: Truck, temps: [Celsius]) -> Size? {
+  claim if result is some(axle) {
+    axle < temps.size
+      and rig.limit_c - temps[axle] <= rig.margin_c + 1e-11
+      and (every other in temps { other <= temps[axle] })
+      and every earlier in temps[..axle] { earlier < temps[axle] }
+  } else {
+    every celsius in temps { rig.limit_c - celsius > rig.margin_c }
+  }
+
+  hottest = try temps.find_max_by(celsius => celsius)
+  if rig.limit_c - temps[hottest] > rig.margin_c + rounding_c { none } else { hottest }
 }

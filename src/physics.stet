@@ -1,5 +1,6 @@
 // How brakes heat and cool. Each axle's brakes are one lump of metal, which takes a share of the
 // braking work, and loses heat in proportion to how much warmer it is than the air.
+import ./measured
 import ./route { Grade, Minutes, Route, Stretch }
 import ./truck { Celsius, Condition, Gear, Kmh, Truck }
 
@@ -10,6 +11,9 @@ const turning_parts = 1.05  // Wheels and shafts add to the energy of a moving t
 // Any measured temperatures take the place of the route's `start_c`.
 pub data Trip { truck: Truck, route: Route, measured_c: List<Celsius>? = none }
   where (measured_c?.size else truck.axles.size) == truck.axles.size
+
+// The axle whose measurement leaves too little margin for any plan, if there's one.
+pub fn Trip.too_hot_axle(self) -> Size? { measured.too_hot_axle(@truck, try @measured_c) }
 
 // What some time on the road, or parked, does to a temperature.
 pub data Effect { keep: F64, gain: F64 }

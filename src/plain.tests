@@ -287,6 +287,13 @@ fn try_moves(
 pub type Outcome = found(List<Leg>) | blocked(Obstacle)
 
 pub fn search(trip: Trip, settings: Settings) -> (Outcome, Effort) {
+  temps = trip.measured_c else []
+  for axle, celsius in temps {
+    if celsius >= trip.truck.limit_c - trip.truck.margin_c and temps.max() == celsius {
+      return (:blocked(:measured_hot(axle)), Effort {})
+    }
+  }
+
   all = brakes(trip)
   heats = all.map(brake => F32(brake.start_c + allowance_c))
   gauges = heats + [heats.max() else panic("there's a brake")]

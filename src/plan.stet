@@ -35,6 +35,11 @@ pub type Plan {
   // there leaves more than the margin.
   claim keeps_margin(@trip, @legs)
 
+  // The measurements themselves leave more than the margin, however long the brakes then cool.
+  claim if @trip.measured_c is some(temps) {
+    every celsius in temps { @trip.truck.limit_c - celsius > @trip.truck.margin_c }
+  }
+
   // Each brake has its own trace, which has the worst of its readings on each leg.
   claim @traces.size == @trip.truck.conditions.size * @trip.truck.axles.size
   claim every number, trace in @traces {
@@ -56,10 +61,11 @@ pub fn approve(trip: Trip, legs: [Leg]) -> Plan? {
   claim if result is none {
     legs.size != trip.route.stretches.size
       or (any at, leg in legs { not leg.is_allowed(trip.truck, trip.route.stretches[at]) })
+      or trip.too_hot_axle() is not none
       or not keeps_margin(trip, legs)
   }
 
-  if legs.size != trip.route.stretches.size { return none }
+  if legs.size != trip.route.stretches.size or trip.too_hot_axle() is not none { return none }
   for at, leg in legs {
     if not leg.is_allowed(trip.truck, trip.route.stretches[at]) { return none }
   }

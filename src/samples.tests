@@ -104,11 +104,11 @@ pub fn hilly_trip(seed: u64) -> Trip {
   trip
 }
 
-// The trip with its brakes measured: each axle at a temperature of its own, which is often near the
-// limit, and sometimes below the air's.
+// The trip with its brakes measured: each axle at a temperature of its own, which may be below the
+// air's, or leave too little margin.
 pub fn as_measured(trip: Trip, seed: u64) -> Trip {
   var rng = random.new(seed ^ 0x5eed)
-  hottest_c = max(trip.truck.limit_c - trip.truck.margin_c - 1.0, -100.0)
+  hottest_c = min(trip.truck.limit_c - trip.truck.margin_c + 2.0, 1000.0)
   temps = trip.truck.axles.map(_ => {
     Celsius(hottest_c - (hottest_c + 100.0) * rng.float() * rng.float())
   })

@@ -24,11 +24,14 @@ pub data Effort { lanes: Int = 0, is_exhaustive: Bool = true }
 
 pub type Outcome = found(Plan) | blocked(Obstacle)
 
-// Why no plan got through a stretch. The spot is where the coolest attempt at it was hottest.
-pub type Obstacle = no_gear(stretch: Size) | too_hot(Spot)
+// Why no plan set off, or got through a stretch. The spot is where the coolest attempt at it was
+// hottest.
+pub type Obstacle = measured_hot(axle: Size) | no_gear(stretch: Size) | too_hot(Spot)
 
 pub fn search(trip: Trip, settings: Settings) -> (Outcome, Effort) {
   claim if result.0 is :found(plan) { identical(plan.trip, trip) }
+
+  if trip.too_hot_axle() is some(axle) { return (:blocked(:measured_hot(axle)), Effort {}) }
 
   brakes = trip.brakes()
   conditions = trip.truck.conditions.size

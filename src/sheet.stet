@@ -97,6 +97,12 @@ fn places(trip: Trip, listed: [Place]) -> Text {
 // Says what's in the way. It gives no speeds or gears, which might be mistaken for a plan.
 pub fn refusal(trip: Trip, obstacle: Obstacle, effort: Effort) -> Text {
   match obstacle {
+    :measured_hot(axle) => {
+      temps = trip.measured_c else panic("only a measurement is refused this way")
+      fault =
+        "{trip.truck.axles[axle].name} measures {temps[axle]} C, which leaves too little margin"
+      "{heading(trip)}\nNo plan is offered: {fault}. Let the brakes cool, and measure again."
+    }
     :no_gear(at) => {
       stretch = trip.route.stretches[at]
       range = "{stretch.min_kmh} to {stretch.max_kmh} km/h"
