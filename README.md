@@ -34,6 +34,13 @@ On four cores, a night of 800 km in 170 stretches, with five axles and eight con
 | `--step 1` | 0.12 s | 20 MB |
 | `--step 1 --width 1024` | 0.4 s | 65 MB |
 
+## Planning from measured brakes
+A cold brake among hot ones has often failed. So when the hottest of the `--temps` is at least 50 degrees above the air, each axle that's less than half as far above the air gets a line in the heading:
+
+    Check       trailer 2 is cold, and may not be braking
+
+**That changes neither the plan nor the exit code, so the plan still counts on that axle's brakes.** To plan without them, set the axle's grip to 0 in every condition in the truck's file, as in `"grip_percent": {"trailer 2": 0}`, and run the command again. The other axles then take its share of the heat. Lower `emergency_m_per_s2` too, if the truck can no longer stop that hard.
+
 ## What the crew supplies
 Both files are JSON, in metric units. Start from the examples, whose numbers are made up. An unknown field is refused.
 

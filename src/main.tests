@@ -2,7 +2,7 @@
 import server/scenarios { CommandResult, run_command, write_file }
 import ./route { Grade, Pullout, Route, Stretch }
 import ./samples { edited, route_json, truck_json }
-import ./truck { Condition, Gear, Truck }
+import ./truck { Celsius, Condition, Gear, Truck }
 
 const example_sheet: [u8] = embed "../examples/sheet.txt"
 
@@ -252,5 +252,63 @@ test "a measurement with too little margin is refused, ahead of any other refusa
       """
     expect run_command("truck.json route.json --temps 245,250.5,250.5,181,183")
       == CommandResult { exit_code: 1, stderr }
+  })
+}
+
+// Each grade is its meters and its percent.
+fn road(name: Str, min_kmh: Kmh, max_kmh: Kmh, grades: [(Int, F64)]) -> Stretch {
+  Stretch {
+    name,
+    min_kmh,
+    max_kmh,
+    grades: grades.map(((meters, percent)) => Grade { meters, percent }),
+  }
+}
+
+fn write_canyon(take stretches: List<Stretch>, air_c: Celsius = 18.0) {
+  write_file("route.json", json.encode(Route {
+    name: "Canyon road",
+    air_c,
+    start_c: 60.0,
+    stretches,
+  }))
+}
+
+test "each cold brake gets a Check line, and there's still a plan" with scenarios {
+  with_tool(() => {
+    write_canyon([road("The hill", 50, 60, [(3000, -7.0), (1000, -3.0)])], air_c: -12.0)
+    stdout = """
+      Backline rig: Canyon road
+      Load        35400 kg (steer 5400, drive 1 7700, drive 2 7700, trailer 1 7300, trailer 2 7300)
+      Route       4.0 km, 0 m up and 239 m down
+      Start       air at -12 C, brakes as measured (steer -12, drive 1 38, drive 2 36.5, trailer 1 13, trailer 2 12.5)
+      Check       steer is cold, and may not be braking
+      Check       trailer 2 is cold, and may not be braking
+      Limit       260 C, with over 15 C to spare after an emergency stop
+      Conditions  as serviced, worn drums, weak trailer, weak engine brake
+
+      Quickest tested plan: 0:04:00, with no stops
+      At km  Stretch   km/h  Gear    Takes  Peak C  End C  Margin C
+        0.0  The hill    60  8th   0:04:00     160    149        72
+
+      Thinnest margins
+      At km  Stretch   Axle     Condition          Brakes C  Emergency C  Margin C
+        3.0  The hill  drive 1  weak engine brake       160          188        72
+
+      Ran 16 trials, covering every combination of the tested speeds and stops.
+
+      """
+    expect run_command("truck.json route.json --temps -12,38,36.5,13,12.5")
+      == CommandResult { stdout }
+  })
+}
+
+test "a refusal has its Check lines too" with scenarios {
+  hottest = each(244, 245)
+  with_tool(() => {
+    write_canyon([road("The hill", 50, 60, [(3000, -7.0)])])
+    ended = run_command("truck.json route.json --temps 200,{hottest},200,200,31")
+    expect (ended.exit_code, ended.stdout) == (1, "")
+    expect ended.stderr.lines()[4] == "Check       trailer 2 is cold, and may not be braking"
   })
 }

@@ -5,6 +5,9 @@ import ./truck { Celsius, Truck }
 // close to a threshold counts as on it.
 const rounding_c = 1e-11
 
+// Until some brake is this far above the air, a cold one tells nothing.
+const telling_rise_c = 50.0
+
 // Reads a list such as "170,188.5". Returns none unless it has a temperature for each axle.
 pub fn parse(rig: Truck, list: Str) -> List<Celsius>? {
   figures = list.split(',').list()
@@ -32,4 +35,12 @@ pub fn too_hot_axle(rig: Truck, temps: [Celsius]) -> Size? {
 
   hottest = try temps.find_max_by(celsius => celsius)
   if rig.limit_c - temps[hottest] > rig.margin_c + rounding_c { none } else { hottest }
+}
+
+// Returns the axles that are less than half as far above the air as the hottest, in order. A cold
+// brake among hot ones has often failed.
+pub fn cold_axles(temps: [Celsius], air_c: Celsius) -> List<Int> {
+  rise_c = (temps.max() else return []) - air_c
+  if rise_c < telling_rise_c - rounding_c { return [] }
+  List.filled_by(temps.size, at => at).filter(at => temps[at] - air_c < rise_c / 2.0 - rounding_c)
 }

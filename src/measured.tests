@@ -26,3 +26,20 @@ test "that holds of the decimals as they're written" {
     }
   }
 }
+
+test "an axle is cold if it's under half as far above the air as one that's 50 above" {
+  expect cold_axles([-12.0, 38.0, 36.5, 13.0, 12.5], -12.0) == [0, 4]
+  expect cold_axles([-40.0, 37.9], -12.0) == []
+  expect cold_axles([200.0, 200.0], 18.0) == []
+  expect cold_axles([-100.0, 0.0], 18.0) == []
+}
+
+test "cold axles are those that sums in whole tenths of a degree give" {
+  for air in -200..400 {
+    for rise in [499, 500, 501, 502, 1234] {
+      counts = [air + rise / 2 - 1, air + rise / 2, air + rise, air + rise / 2 + 1]
+      cold = [0, 1, 2, 3].filter(at => rise >= 500 and 2 * (counts[at] - air) < rise)
+      expect cold_axles(counts.map(count => tenths(count)), tenths(air)) == cold
+    }
+  }
+}

@@ -1,6 +1,7 @@
 // The planning sheet, or the reason that there's none, as text.
 import unicode
 import ./figures { Line, Place }
+import ./measured { cold_axles }
 import ./physics { Trip }
 import ./plan { Plan, driving_ms, waiting_ms }
 import ./search { Effort, Obstacle }
@@ -34,17 +35,26 @@ fn heading(trip: Trip) -> Text {
     {truck.name}: {route.name}
     Load        {truck.mass_kg()} kg ({loads})
     Route       {km(route.meters())} km, {up.to_fixed(0)} m up and {down.to_fixed(0)} m down
-    Start       air at {route.air_c} C, brakes {starting_temps(trip)}
+    {start_lines(trip).join("\n")}
     Limit       {truck.limit_c} C, with over {truck.margin_c} C to spare after an emergency stop
     Conditions  {truck.conditions.map(condition => condition.name).join(", ")}
 
     """
 }
 
-fn starting_temps(trip: Trip) -> Text {
-  temps = trip.measured_c else return "at {trip.route.start_c} C"
-  by_axle = List.filled_by(temps.size, at => "{trip.truck.axles[at].name} {temps[at]}")
-  "as measured ({by_axle.join(", ")})"
+// The lines of the heading that say how the truck stands as the plan begins.
+fn start_lines(trip: Trip) -> List<Text> {
+  Trip { truck, route, .. } = trip
+  start = "Start       air at {route.air_c} C, brakes"
+  temps = trip.measured_c else return ["{start} at {route.start_c} C"]
+
+  by_axle = List.filled_by(temps.size, at => "{truck.axles[at].name} {temps[at]}")
+  var lines: List<Text> = ["{start} as measured ({by_axle.join(", ")})"]
+  for axle in cold_axles(temps, route.air_c) {
+    lines.push("Check       {truck.axles[axle].name} is cold, and may not be braking")
+  }
+
+  lines
 }
 
 fn schedule(plan: Plan) -> Text {
