@@ -21,6 +21,8 @@ Peak and End are the hottest brake's temperature in any condition. Margin is how
 |-|-|
 | `--loads KG,KG,...` | Tonight's axle loads, in the order of the truck's axles. |
 | `--temps C,C,...` | Each axle's measured temperature, in the same order, from -100 to 1,000. Decimals are allowed. These replace `start_c` in every condition. If one is at or above the limit less the margin, there's no plan: let the brakes cool, and measure again. |
+| `--from PULLOUT` | The truck is parked at the pullout with exactly this name, so only the road after it is planned. It needs `--temps`. |
+| `--waited MIN` | The whole minutes already spent there when the brakes were measured, from 0 (the default) to 1,440. It needs `--from`. |
 | `--step KMH` | Tests each multiple of this speed (5 by default), as well as each stretch's two limits and each gear's top speed, wherever the road and some gear allow them. Whatever the step, it also tests the slowest speed that the stretch and some gear allow. |
 | `--width N` | After each speed or wait, follows up to about this many plans for each brake (256 by default). Time and memory grow with it, and can reach gigabytes near its limit of a million. |
 

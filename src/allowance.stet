@@ -18,7 +18,7 @@ pub spec data Moves { slopes: List<Slope>, drive: Move, wait: Move }
 
 // If every lane gets through the moves for some legs, those legs keep their margin.
 pub proof fn lanes_never_run_cool(trip: Trip, brakes: [Brake], legs: [Leg], route: [Moves]) {
-  require route.size == legs.size <= trip.route.stretches.size
+  require route.size == legs.size <= trip.ahead().size
   require brakes.size == trip.truck.conditions.size * trip.truck.axles.size
   require every number, brake in brakes { identical(brake, trip.numbered_brake(number)) }
   require every at, moves in route { moves.are_for(trip, brakes, at, legs[at]) }
@@ -43,7 +43,7 @@ pub proof fn lanes_never_run_cool(trip: Trip, brakes: [Brake], legs: [Leg], rout
 
 // They're what `driving_move` and `waiting_move` make for the leg.
 pub spec fn Moves.are_for(self, trip: Trip, brakes: [Brake], at: Int, leg: Leg) -> Bool {
-  stretch = trip.route.stretches.get(at) else return false
+  stretch = trip.ahead().get(at) else return false
   are_slopes_of(trip, stretch, @slopes)
     and @drive.drives(trip, brakes, @slopes, leg.kmh, leg.gear)
     and if leg.stop_minutes > 0 { @wait.waits(trip, brakes, leg.stop_minutes) }

@@ -9,7 +9,7 @@ import ./truck { Speed }
 
 // Rules 1 and 2, at every reading of every axle in every condition.
 pub spec fn keeps_margin(trip: Trip, legs: [Leg]) -> Bool {
-  require legs.size <= trip.route.stretches.size
+  require legs.size <= trip.ahead().size
 
   every state in trip.truck.conditions {
     every axle in 0..trip.truck.axles.size {
@@ -20,7 +20,7 @@ pub spec fn keeps_margin(trip: Trip, legs: [Leg]) -> Bool {
 
 // The brake is safe on the first `count` legs.
 pub spec fn is_safe_for(trip: Trip, brake: Brake, legs: [Leg], count: Int) -> Bool {
-  require count <= legs.size <= trip.route.stretches.size
+  require count <= legs.size <= trip.ahead().size
 
   every at in 0..count { run_of(trip, brake, legs, at).is_safe() }
 }
@@ -43,13 +43,17 @@ pub spec fn run_from(trip: Trip, brake: Brake, stretch: Stretch, leg: Leg, state
 
 // The truck sets off from rest, and each run begins as the one before it ended.
 pub spec fn run_of(trip: Trip, brake: Brake, legs: [Leg], at: Int) -> Run {
-  require 0 <= at < legs.size <= trip.route.stretches.size
+  require 0 <= at < legs.size <= trip.ahead().size
   claim identical(result.trip, trip) and identical(result.brake, brake) and result.leg == legs[at]
-  claim identical(result.stretch, trip.route.stretches[at])
+  claim identical(result.stretch, trip.ahead()[at])
 
-  (stretch, leg) = (trip.route.stretches[at], legs[at])
+  (stretch, leg) = (trip.ahead()[at], legs[at])
   if at == 0 {
-    return run_from(trip, brake, stretch, leg, State { celsius: brake.start_c, kmh: 0, meters: 0 })
+    return run_from(trip, brake, stretch, leg, State {
+      celsius: brake.start_c,
+      kmh: 0,
+      meters: trip.start_meters(),
+    })
   }
 
   before = run_of(trip, brake, legs, at - 1)
@@ -132,7 +136,7 @@ pub spec fn Run.margin_c(self, celsius: F64, kmh: Speed) -> F64 {
 
 // Going by the numbers in `Trip.brakes` leaves out no axle and no condition.
 pub proof fn numbers_cover_the_brakes(trip: Trip, legs: [Leg]) {
-  require legs.size <= trip.route.stretches.size
+  require legs.size <= trip.ahead().size
   claim keeps_margin(trip, legs)
     == every number in 0..trip.truck.conditions.size * trip.truck.axles.size {
       is_safe_for(trip, trip.numbered_brake(number), legs, legs.size)

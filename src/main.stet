@@ -7,8 +7,8 @@ import io
 import json
 import system
 import ./measured
-import ./physics { Trip }
-import ./route
+import ./physics { Stay, Trip }
+import ./route { Minutes }
 import ./search { Settings, fewest_batches, search }
 import ./sheet { planning_sheet, refusal }
 import ./shortlist { Width }
@@ -29,15 +29,21 @@ data Options {
   route: cli.File,     // the grades and pullouts, as JSON
   loads: Text?,        // tonight's axle loads, in the order of the truck's axles
   temps: Text?,        // the brakes' measured temperatures, in the same order
+  from: Text?,         // plan from the pullout with this name, where they were measured
+  waited: Minutes?,    // the minutes already spent there by then
   step: Kmh = 5,       // test speeds this many km/h apart
   width: Width = 256,  // follow about this many plans for each brake and speed
 }
+  where from is none or temps is not none, "--from needs --temps",
+    waited is none or from is not none, "--waited needs --from"
 
 Options is cli.Cli {
   truck as "TRUCK",
   route as "ROUTE",
   loads as "--loads KG,KG,...",
   temps as "--temps C,C,...",
+  from as "--from PULLOUT",
+  waited as "--waited MIN",
   step as "--step KMH"
 }
 
@@ -61,6 +67,14 @@ fn read_trip(options: Options) -> Trip {
     count = trip.truck.axles.size.with_noun("temperature", "temperatures")
     message = "--temps needs {count}, one for each axle, in C from -100 to 1000"
     trip.measured_c = measured.parse(trip.truck, temps) else fail BadInput { message }
+  }
+
+  if options.from is some(name) {
+    stretch = trip.route.find_pullout(name) catch e {
+      fail BadInput { message: "--from: {e.reason}" }
+    }
+
+    trip.stay = Stay { stretch, waited: options.waited else 0 }
   }
 
   trip

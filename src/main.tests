@@ -312,3 +312,116 @@ test "a refusal has its Check lines too" with scenarios {
     expect ended.stderr.lines()[4] == "Check       trailer 2 is cold, and may not be braking"
   })
 }
+
+fn ending_at(take stretch: Stretch, name: Str, max_minutes: Minutes) -> Stretch {
+  Stretch { ..stretch, pullout: Pullout { name, max_minutes } }
+}
+
+fn upper_canyon(max_minutes: Minutes = 20) -> Stretch {
+  grades = [(2500, -5.0), (4000, -7.0), (1500, -6.0)]
+  ending_at(road("Upper canyon", 40, 80, grades), "Miner's turnout", max_minutes)
+}
+
+fn lower_canyon() -> Stretch {
+  road("Lower canyon", 50, 55, [(3000, -7.0), (800, -2.0), (3500, -7.0)])
+}
+
+fn elk_flats() -> Stretch { road("Elk Flats", 60, 70, [(4000, -1.0)]) }
+
+fn from_turnout(options: Str) -> CommandResult {
+  run_command(`truck.json route.json --from "Miner's turnout" ` + options)
+}
+
+// No gear suits the ramp, but it's the steepest downgrade.
+test "a ramp that's behind isn't driven, but stops are still reckoned on it" with scenarios {
+  with_tool(() => {
+    write_canyon([
+      road("Yard ramp", 5, 10, [(200, -12.0)]),
+      upper_canyon(),
+      ending_at(road("Valley grade", 50, 70, [(3000, -6.0), (1000, -1.0)]), "Elk Creek", 3),
+      elk_flats(),
+    ])
+
+    stdout = """
+      Backline rig: Canyon road
+      Load        35400 kg (steer 5400, drive 1 7700, drive 2 7700, trailer 1 7300, trailer 2 7300)
+      Route       16.2 km, 0 m up and 748 m down
+      From        Miner's turnout at km 8.2, parked 25 of 20 min
+      Start       air at 18 C, brakes as measured (steer 120, drive 1 141.5, drive 2 150, trailer 1 138, trailer 2 139)
+      Limit       260 C, with over 15 C to spare after an emergency stop
+      Conditions  as serviced, worn drums, weak trailer, weak engine brake
+
+      Quickest tested plan: 0:08:03, with no stops
+      At km  Stretch       km/h  Gear    Takes  Peak C  End C  Margin C
+        8.2  Valley grade    52  7th   0:04:37     158    148        78
+       12.2  Elk Flats       70  9th   0:03:26     148    120        68
+
+      Thinnest margins
+      At km  Stretch       Axle     Condition          Brakes C  Emergency C  Margin C
+       12.2  Elk Flats     drive 2  weak engine brake       148          192        68
+       11.2  Valley grade  drive 2  weak engine brake       158          182        78
+
+      Ran 144 trials, covering every combination of the tested speeds and stops.
+
+      """
+    expect from_turnout("--temps 120,141.5,150,138,139 --waited 25") == CommandResult { stdout }
+  })
+}
+
+test "a refusal from a pullout names a stretch ahead, at its distance on the route" with scenarios {
+  with_tool(() => {
+    write_canyon([upper_canyon(), lower_canyon()])
+    ended = from_turnout("--temps 170,188,190,181,183 --waited 20")
+    expect (ended.exit_code, ended.stdout) == (1, "")
+    lines = ended.stderr.lines()
+    expect lines[3] == "From        Miner's turnout at km 8.0, parked 20 of 20 min"
+    expect lines[8].ends_with("through Lower canyon.")
+      and lines[11].starts_with(" 15.3  Lower canyon")
+
+    write_canyon([upper_canyon(), road("Yard ramp", 5, 10, [(200, -12.0)])])
+    stderr = "No plan is offered: no gear runs at the 5 to 10 km/h that Yard ramp allows.\n"
+    expect from_turnout("--temps 60,60,60,60,60") == CommandResult { exit_code: 1, stderr }
+  })
+}
+
+test "no wait makes up for a measurement with too little margin" with scenarios {
+  with_tool(() => {
+    write_canyon([upper_canyon(1440), lower_canyon()])
+    ended = from_turnout("--temps 170,245,245,181,183")
+    expect (ended.exit_code, ended.stdout) == (1, "")
+    expect ended.stderr.ends_with(
+      "\n\nNo plan is offered: drive 1 measures 245 C, which leaves too little margin. "
+        + "Let the brakes cool, and measure again.\n"
+    )
+  })
+}
+
+test "--from has to name just one pullout, with road after it" with scenarios {
+  temps = "--temps 170,188,190,181,183"
+  with_tool(() => {
+    expect run_command(`truck.json route.json --from "miner's turnout" ` + temps)
+      == refused("--from: no pullout has that name")
+    write_canyon([upper_canyon(), ending_at(lower_canyon(), "Miner's turnout", 10), elk_flats()])
+    expect from_turnout(temps) == refused("--from: several pullouts have that name")
+    write_canyon([upper_canyon(), upper_canyon()])
+    expect from_turnout(temps) == refused("--from: several pullouts have that name")
+    write_canyon([lower_canyon(), upper_canyon()])
+    expect from_turnout(temps) == refused("--from: that pullout is at the end of the route")
+  })
+}
+
+test "an option that's missing or out of range is named" with scenarios {
+  (options, message) = each(
+    (`--from "Miner's turnout"`, "--from needs --temps"),
+    ("--temps 60,60,60,60,60 --waited 0", "--waited needs --from"),
+    (`--from "Miner's turnout" --temps 60,60,60,60,60 --waited -1`, "--waited"),
+    (`--from "Miner's turnout" --temps 60,60,60,60,60 --waited 1441`, "--waited"),
+    (`--from "Miner's turnout" --temps 60,60,60,60,60 --waited 2.5`, "--waited"),
+  )
+
+  with_tool(() => {
+    ended = run_command("truck.json route.json {options}")
+    expect (ended.exit_code, ended.stdout) == (2, "")
+    expect ended.stderr.lines()[0].contains(message)
+  })
+}

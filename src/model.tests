@@ -8,6 +8,9 @@ import ./truck { Axle, Condition, Gear, Truck }
 
 fn angle(grade: Grade) -> F64 { (-grade.percent / 100.0).atan() }
 
+// The stretches after the pullout that the truck is in, or else all of them.
+fn ahead(trip: Trip) -> [Stretch] { trip.route.stretches[(trip.stay?.stretch else -1) + 1..] }
+
 // The energy that the brakes take in stopping from this speed, on the worst of the route's slopes.
 fn stop_joules(trip: Trip, mass: F64, kmh: Int) -> F64 {
   speed = F64(kmh) * 1000.0 / 3600.0
@@ -54,7 +57,7 @@ fn hottest(trip: Trip, legs: [Leg], state: Condition, number: Size, steps: Int) 
 
     cooling = (axle.parked_w_per_c + axle.extra_w_per_c_per_kmh * F64(leg.kmh))
       * state.cooling_percent / 100.0
-    for grade in trip.route.stretches[at].grades {
+    for grade in ahead(trip)[at].grades {
       watts = share * braking_watts(trip, state, mass, grade, leg)
       seconds = F64(grade.meters) * 3.6 / F64(leg.kmh) / F64(steps)
       for _ in 0..steps {
@@ -101,17 +104,18 @@ pub fn least_margin(trip: Trip, legs: [Leg], steps: Int) -> F64 {
 pub fn seconds(trip: Trip, legs: [Leg]) -> F64 {
   var total = 0.0
   for at, leg in legs {
-    for grade in trip.route.stretches[at].grades { total += F64(grade.meters) * 3.6 / F64(leg.kmh) }
+    for grade in ahead(trip)[at].grades { total += F64(grade.meters) * 3.6 / F64(leg.kmh) }
     total += F64(leg.stop_minutes) * 60.0
   }
 
   total
 }
 
-// Every way to drive the route, at the speeds that README.md says are tested, and in any gear.
-fn all_plans(trip: Trip, step: Int) -> List<List<Leg>> {
+// Every way to drive these stretches, at the speeds that README.md says are tested, and in any
+// gear.
+fn all_plans(trip: Trip, stretches: [Stretch], step: Int) -> List<List<Leg>> {
   var plans: List<List<Leg>> = [[]]
-  for stretch in trip.route.stretches {
+  for stretch in stretches {
     extras = trip.truck.gears.map(gear => gear.high_kmh) + [stretch.min_kmh, stretch.max_kmh]
     slowest = crawl(trip, stretch)?.kmh
     var longer = List<List<Leg>>()
@@ -132,7 +136,7 @@ fn all_plans(trip: Trip, step: Int) -> List<List<Leg>> {
 
 // The time of the quickest plan that has the margin, and `spare` degrees more.
 pub fn best_seconds(trip: Trip, step: Int, spare: F64) -> F64? {
-  legs = try all_plans(trip, step)
+  legs = try all_plans(trip, ahead(trip), step)
     .sorted_by(legs => seconds(trip, legs))
     .first_where(legs => least_margin(trip, legs, 12) > trip.truck.margin_c + spare)
   seconds(trip, legs)
@@ -141,9 +145,7 @@ pub fn best_seconds(trip: Trip, step: Int, spare: F64) -> F64? {
 // The most margin that any plan has up to the end of this stretch, if it has to get there with the
 // margin, and `spare` degrees more.
 pub fn best_margin(trip: Trip, step: Int, stretch: Size, spare: F64) -> F64? {
-  var shorter = copy trip
-  shorter.route.stretches.truncate(stretch + 1)
-  all_plans(shorter, step)
+  all_plans(trip, ahead(trip)[..stretch + 1], step)
     .filter(
       legs => stretch == 0 or least_margin(trip, legs[..stretch], 12) > trip.truck.margin_c + spare
     )
@@ -258,7 +260,7 @@ pub fn trip_needing(stops: Int, step: Int, seed: u64) -> Trip {
     }
 
     var with_fewer = -F64.infinity(), with_enough = -F64.infinity()
-    for legs in all_plans(trip, step) {
+    for legs in all_plans(trip, ahead(trip), step) {
       if stop_count(legs) > stops { continue }
       edit best = if stop_count(legs) < stops { with_fewer } else { with_enough }
       best = max(best, least_margin(trip, legs, 12))

@@ -1,16 +1,41 @@
 // How brakes heat and cool. Each axle's brakes are one lump of metal, which takes a share of the
 // braking work, and loses heat in proportion to how much warmer it is than the air.
 import ./measured
-import ./route { Grade, Minutes, Route, Stretch }
+import ./route { Grade, Minutes, Pullout, Route, Stretch }
 import ./truck { Celsius, Condition, Gear, Kmh, Truck }
 
 const gravity = 9.81
 const air_kg_per_m3 = 0.9   // This is thin air, at about 3,000 m, so drag isn't overrated.
 const turning_parts = 1.05  // Wheels and shafts add to the energy of a moving truck.
 
-// Any measured temperatures take the place of the route's `start_c`.
-pub data Trip { truck: Truck, route: Route, measured_c: List<Celsius>? = none }
-  where (measured_c?.size else truck.axles.size) == truck.axles.size
+// Any measured temperatures take the place of the route's `start_c`. With a `stay`, the trip begins
+// at that pullout.
+pub data Trip { truck: Truck, route: Route, measured_c: List<Celsius>? = none, stay: Stay? = none }
+  where (measured_c?.size else truck.axles.size) == truck.axles.size,
+    stay is not some(own) or route.can_set_off_after(own.stretch)
+
+// The truck is in the pullout at the end of this stretch of the route, and had been for `waited`
+// when its brakes were measured.
+pub data Stay { stretch: Size, waited: Minutes }
+
+fn Trip.stretches_behind(self) -> Size {
+  claim result < @route.stretches.size
+
+  if @stay is some(stay) { stay.stretch + 1 } else { 0 }
+}
+
+// The stretches that are to be driven. Legs and readings number their stretches from the first of
+// these.
+pub fn Trip.ahead(self) -> [Stretch] { @route.stretches[@stretches_behind()..] }
+
+// How far along the route the trip begins.
+pub fn Trip.start_meters(self) -> Int {
+  @route.stretches[..@stretches_behind()].sum(stretch => stretch.meters())
+}
+
+pub fn Trip.pullout_of(self, stay: Stay) -> read Pullout {
+  @route.stretches[stay.stretch].pullout else panic("a stay is at a pullout")
+}
 
 // The axle whose measurement leaves too little margin for any plan, if there's one.
 pub fn Trip.too_hot_axle(self) -> Size? { measured.too_hot_axle(@truck, try @measured_c) }
@@ -86,7 +111,7 @@ fn Trip.brake_for(self, state: Condition, axle: Size, stop_joules_per_kmh2: F64)
 }
 
 // In a stop, the brakes absorb the truck's motion, and the height that it loses meanwhile. The
-// stop may run on into the next grade, so every stop is reckoned on the steepest.
+// stop may run on into the next grade, so every stop is reckoned on the whole route's steepest.
 fn Trip.stop_joules_per_kmh2(self) -> F64 {
   var steepest = 0.0
   for stretch in @route.stretches {

@@ -24,6 +24,10 @@ data Effect { keep: F64, gain: F64 }
 
 fn drop(grade: Grade) -> F64 { -grade.percent / grade.percent.hypot(100.0) }
 
+fn behind(trip: Trip) -> Int { (trip.stay?.stretch else -1) + 1 }
+
+fn ahead(trip: Trip) -> [Stretch] { trip.route.stretches[behind(trip)..] }
+
 fn mass(trip: Trip) -> F64 { F64(trip.truck.axles.sum(axle => axle.load_kg)) }
 
 fn brakes(trip: Trip) -> List<Brake> {
@@ -87,11 +91,15 @@ fn parked(trip: Trip, brake: Brake, minutes: Minutes) -> Effect {
 pub fn readings(trip: Trip, legs: [Leg]) -> List<List<Reading>> {
   brakes(trip).map(brake => {
     var trace = List<Reading>(), celsius = brake.start_c, kmh = 0, meters = 0
+    for stretch in trip.route.stretches[..behind(trip)] {
+      for grade in stretch.grades { meters += grade.meters }
+    }
+
     for at, leg in legs {
       if leg.kmh < kmh { celsius += stop_heat(brake, kmh) - stop_heat(brake, leg.kmh) }
       kmh = leg.kmh
       trace.push(reading(brake, at, meters, celsius, kmh))
-      for grade in trip.route.stretches[at].grades {
+      for grade in ahead(trip)[at].grades {
         effect = driving(trip, brake, grade, leg.kmh, trip.truck.gears[leg.gear])
         celsius = effect.keep * celsius + effect.gain
         meters += grade.meters
@@ -298,7 +306,7 @@ pub fn search(trip: Trip, settings: Settings) -> (Outcome, Effort) {
   heats = all.map(brake => F32(brake.start_c + allowance_c))
   gauges = heats + [heats.max() else panic("there's a brake")]
   var drafts: List<Draft> = [Draft { legs: [], ms: 0, kmh: 0, gauges }], effort = Effort {}
-  for at, stretch in trip.route.stretches {
+  for at, stretch in ahead(trip) {
     moves = driving_moves(trip, all, stretch, settings.step)
     if moves.is_empty() { return (:blocked(:no_gear(at)), effort) }
     next = try_moves(trip, drafts, moves, settings.width, edit effort)
@@ -307,7 +315,7 @@ pub fn search(trip: Trip, settings: Settings) -> (Outcome, Effort) {
     }
 
     drafts = next.sorted_by(draft => draft.ms)
-    if stretch.pullout is some(pullout) and at + 1 < trip.route.stretches.size {
+    if stretch.pullout is some(pullout) and at + 1 < ahead(trip).size {
       waits = waiting_moves(trip, all, pullout.max_minutes)
       drafts.append(try_moves(trip, drafts, waits, settings.width, edit effort))
       drafts.sort_by(draft => draft.ms)
@@ -322,7 +330,7 @@ pub fn search(trip: Trip, settings: Settings) -> (Outcome, Effort) {
 fn near_miss(trip: Trip, all: [Brake], at: Size, drafts: [Draft], moves: [Move]) -> Spot {
   attempts = moves.flat_map(move => {
     leg = move.leg else panic("only driving can block a route")
-    effects = all.map(brake => trip.route.stretches[at].grades.map(grade => {
+    effects = all.map(brake => ahead(trip)[at].grades.map(grade => {
       driving(trip, brake, grade, leg.kmh, trip.truck.gears[leg.gear])
     }))
 

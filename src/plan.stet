@@ -15,18 +15,18 @@ pub type Plan {
   pub readonly legs: List<Leg>,
   pub readonly traces: List<Trace>,
 }
-  claim @legs.size == @trip.route.stretches.size
+  claim @legs.size == @trip.ahead().size
 
   // The truck stops only at a listed pullout, and for no longer than that allows.
   claim every at, leg in @legs {
     if leg.stop_minutes > 0 {
-      @trip.route.stretches[at].pullout is some(pullout) and leg.stop_minutes <= pullout.max_minutes
+      @trip.ahead()[at].pullout is some(pullout) and leg.stop_minutes <= pullout.max_minutes
     }
   }
 
   // The road and the gear both allow each speed.
   claim every at, leg in @legs {
-    @trip.route.stretches[at].min_kmh <= leg.kmh <= @trip.route.stretches[at].max_kmh
+    @trip.ahead()[at].min_kmh <= leg.kmh <= @trip.ahead()[at].max_kmh
       and leg.gear < @trip.truck.gears.size
       and @trip.truck.gears[leg.gear].low_kmh <= leg.kmh <= @trip.truck.gears[leg.gear].high_kmh
   }
@@ -59,15 +59,15 @@ pub fn approve(trip: Trip, legs: [Leg]) -> Plan? {
 
   // Legs that keep the rules are never refused.
   claim if result is none {
-    legs.size != trip.route.stretches.size
-      or (any at, leg in legs { not leg.is_allowed(trip.truck, trip.route.stretches[at]) })
+    legs.size != trip.ahead().size
+      or (any at, leg in legs { not leg.is_allowed(trip.truck, trip.ahead()[at]) })
       or trip.too_hot_axle() is not none
       or not keeps_margin(trip, legs)
   }
 
-  if legs.size != trip.route.stretches.size or trip.too_hot_axle() is not none { return none }
+  if legs.size != trip.ahead().size or trip.too_hot_axle() is not none { return none }
   for at, leg in legs {
-    if not leg.is_allowed(trip.truck, trip.route.stretches[at]) { return none }
+    if not leg.is_allowed(trip.truck, trip.ahead()[at]) { return none }
   }
 
   traces = drive(trip, legs)
@@ -91,7 +91,7 @@ pub fn waiting_ms(minutes: Minutes) -> Int { minutes * 60_000 }
 pub fn Plan.ms(self) -> Int {
   var total = 0
   for at, leg in @legs {
-    total += driving_ms(@trip.route.stretches[at], leg.kmh) + waiting_ms(leg.stop_minutes)
+    total += driving_ms(@trip.ahead()[at], leg.kmh) + waiting_ms(leg.stop_minutes)
   }
 
   total

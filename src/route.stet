@@ -29,6 +29,35 @@ pub fn parse(source: [u8]) -> Route { json.decode_strict<Route>(source) }
 
 pub fn Route.meters(self) -> Int { @stretches.sum(stretch => stretch.meters()) }
 
+// Returns the stretch that ends at the pullout with just this name, if the truck can set off there.
+pub fn Route.find_pullout(self, name: Str) -> Size {
+  claim if succeeds {
+    @can_set_off_after(result)
+      and every at, stretch in @stretches { stretch.has_pullout(name) == (at == result) }
+  }
+
+  found = @stretches.find_where(stretch => stretch.has_pullout(name)) else fail NoStart.unknown
+  if @stretches[found + 1..].any(stretch => stretch.has_pullout(name)) { fail NoStart.ambiguous }
+  if found + 1 == @stretches.size { fail NoStart.at_the_end }
+  found
+}
+
+// Why a name gives no place to set off from.
+pub table NoStart | reason: Str {
+  unknown         | "no pullout has that name"
+  ambiguous       | "several pullouts have that name"
+  at_the_end      | "that pullout is at the end of the route"
+}
+
+// The stretch ends at a pullout, and there's more road after it.
+pub fn Route.can_set_off_after(self, stretch: Size) -> Bool {
+  stretch + 1 < @stretches.size and @stretches[stretch].pullout is not none
+}
+
+fn Stretch.has_pullout(self, name: Str) -> Bool {
+  @pullout is some(pullout) and pullout.name == name
+}
+
 pub fn Stretch.meters(self) -> Int { @grades.sum(grade => grade.meters) }
 
 // How much of each meter along the road is a drop. It's negative on a climb.

@@ -2,7 +2,7 @@
 import random
 import ./convoy { Convoy, Group, at_rest }
 import ./moves { Move, driving_move, tested_speeds, waiting_move }
-import ./physics { Brake, Trip }
+import ./physics { Brake, Stay, Trip }
 import ./route { Grade, Pullout, Route, Stretch }
 import ./rows { Row, row_of }
 import ./shortlist { shortlists }
@@ -114,6 +114,17 @@ pub fn as_measured(trip: Trip, seed: u64) -> Trip {
   })
 
   Trip { ..trip, measured_c: temps }
+}
+
+// The same, at one of the trip's pullouts if it has one to set off from. The truck may have been
+// there for longer than that allows.
+pub fn from_a_pullout(trip: Trip, seed: u64) -> Trip {
+  var rng = random.new(seed ^ 0xf0)
+  measured = as_measured(trip, seed)
+  stretches = List.filled_by(trip.route.stretches.size, at => at)
+  stretch =
+    rng.choice(stretches.filter(at => trip.route.can_set_off_after(at))) else return measured
+  Trip { ..measured, stay: Stay { stretch, waited: [0, 0, 1, 2, 5][rng.below(5)] } }
 }
 
 pub fn driving_moves(trip: Trip, brakes: [Brake], stretch: Stretch, step: Kmh) -> List<Move> {

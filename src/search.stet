@@ -36,7 +36,7 @@ pub fn search(trip: Trip, settings: Settings) -> (Outcome, Effort) {
   brakes = trip.brakes()
   conditions = trip.truck.conditions.size
   var followed = convoy.at_rest(brakes), effort = Effort {}
-  for at, stretch in trip.route.stretches {
+  for at, stretch in trip.ahead() {
     speeds = tested_speeds(stretch, trip.truck.gears, settings.step)
     if speeds.is_empty() { return (:blocked(:no_gear(at)), effort) }
 
@@ -58,7 +58,7 @@ pub fn search(trip: Trip, settings: Settings) -> (Outcome, Effort) {
 
     // There's nothing to cool down for at the end of the route. Plans that drive past stay as they
     // are.
-    if stretch.pullout is some(pullout) and at + 1 < trip.route.stretches.size {
+    if stretch.pullout is some(pullout) and at + 1 < trip.ahead().size {
       effort.lanes += followed.size * pullout.max_minutes * conditions
       waited = try_moves(
         followed,
@@ -106,7 +106,7 @@ fn carry_on(edit followed: Convoy, edit effort: Effort, take lists: List<Shortli
 // Returns the thinnest place on the coolest attempt at a stretch, by any plan at any of the speeds.
 // Which plan that is depends on the speed, and on which brakes the stretch is hard on.
 fn near_miss(trip: Trip, brakes: [Brake], followed: Convoy, at: Size, speeds: [Kmh]) -> Spot {
-  slopes = trip.slopes(trip.route.stretches[at])
+  slopes = trip.slopes(trip.ahead()[at])
   attempts = parallel.map(speeds, kmh => {
     gear = best_gear(trip, brakes, slopes, kmh)
     pace = trip.pace(kmh, trip.truck.gears[gear])

@@ -1,6 +1,6 @@
 import ./model
 import ./plain
-import ./samples { as_measured, example_trip, hilly_trip, simple_trip, wild_trip }
+import ./samples { as_measured, example_trip, from_a_pullout, hilly_trip, simple_trip, wild_trip }
 import ./route
 
 const usual = Settings { step: 5, width: 256 }
@@ -93,6 +93,7 @@ test "a wide search finds the quickest of all plans, however the gears lie" (see
 
 test "a wide search finds the quickest of all plans from measured brakes" (seed: u64) {
   _ = expect_quickest_of_all(as_measured(model.small_trip(seed), seed))
+  _ = expect_quickest_of_all(from_a_pullout(model.small_trip(seed), seed))
 }
 
 test "a refusal shows the coolest of all attempts at the first stretch that none passes" (
@@ -208,7 +209,9 @@ test "the search gives the plain version's answer" (seed: u64, width: u8, step: 
 
 test "measured brakes get the plain version's answer" (seed: u64, width: u8) {
   (trip, step) = each((hilly_trip(seed), Kmh(10)), (wild_trip(seed), Kmh(40)))
-  expect_plain_answer(as_measured(trip, seed), Settings { step, width: 2 + width % 16 })
+  settings = Settings { step, width: 2 + width % 16 }
+  expect_plain_answer(as_measured(trip, seed), settings)
+  expect_plain_answer(from_a_pullout(trip, seed), settings)
 }
 
 test "gears with gaps between them get the plain version's answer" (seed: u64, step: Kmh) {

@@ -45,11 +45,17 @@ fn heading(trip: Trip) -> Text {
 // The lines of the heading that say how the truck stands as the plan begins.
 fn start_lines(trip: Trip) -> List<Text> {
   Trip { truck, route, .. } = trip
-  start = "Start       air at {route.air_c} C, brakes"
-  temps = trip.measured_c else return ["{start} at {route.start_c} C"]
+  var lines = List<Text>()
+  if trip.stay is some(stay) {
+    pullout = trip.pullout_of(stay)
+    parked = "parked {stay.waited} of {pullout.max_minutes} min"
+    lines.push("From        {pullout.name} at km {km(trip.start_meters())}, {parked}")
+  }
 
+  start = "Start       air at {route.air_c} C, brakes"
+  temps = trip.measured_c else return lines + ["{start} at {route.start_c} C"]
   by_axle = List.filled_by(temps.size, at => "{truck.axles[at].name} {temps[at]}")
-  var lines: List<Text> = ["{start} as measured ({by_axle.join(", ")})"]
+  lines.push("{start} as measured ({by_axle.join(", ")})")
   for axle in cold_axles(temps, route.air_c) {
     lines.push("Check       {truck.axles[axle].name} is cold, and may not be braking")
   }
@@ -62,9 +68,9 @@ fn schedule(plan: Plan) -> Text {
     ["At km", "Stretch", "km/h", "Gear", "Takes", "Peak C", "End C", "Margin C"],
   ]
 
-  var meters = 0
+  var meters = plan.trip.start_meters()
   for line in figures.lines(plan) {
-    (stretch, leg) = (plan.trip.route.stretches[line.stretch], plan.legs[line.stretch])
+    (stretch, leg) = (plan.trip.ahead()[line.stretch], plan.legs[line.stretch])
     if line.is_stop {
       pullout = stretch.pullout else panic("a plan stops only at pullouts")
       order = "STOP {leg.stop_minutes} min at {pullout.name}"
@@ -92,7 +98,7 @@ fn places(trip: Trip, listed: [Place]) -> Text {
   for place in listed {
     rows.push([
       km(place.meters),
-      trip.route.stretches[place.stretch].name,
+      trip.ahead()[place.stretch].name,
       trip.truck.axles[place.axle].name,
       trip.truck.conditions[place.condition].name,
       "{place.brake_c}",
@@ -114,12 +120,12 @@ pub fn refusal(trip: Trip, obstacle: Obstacle, effort: Effort) -> Text {
       "{heading(trip)}\nNo plan is offered: {fault}. Let the brakes cool, and measure again."
     }
     :no_gear(at) => {
-      stretch = trip.route.stretches[at]
+      stretch = trip.ahead()[at]
       range = "{stretch.min_kmh} to {stretch.max_kmh} km/h"
       "No plan is offered: no gear runs at the {range} that {stretch.name} allows."
     }
     :too_hot(spot) => {
-      stretch = trip.route.stretches[spot.reading.stretch]
+      stretch = trip.ahead()[spot.reading.stretch]
       verdict = "No plan is offered: none that was tested keeps its margin through {stretch.name}."
       [
         heading(trip),

@@ -30,7 +30,7 @@ pub data Trace { state: State, tallies: List<Tallies> = [], is_safe: Bool = true
 
 // The trace has true tallies for the first `count` legs.
 pub spec fn Trace.sums_up(self, trip: Trip, brake: Brake, legs: [Leg], count: Int) -> Bool {
-  require count <= legs.size <= trip.route.stretches.size
+  require count <= legs.size <= trip.ahead().size
 
   @tallies.size == count
     and every at, tallies in @tallies { tallies.sum_up(run_of(trip, brake, legs, at), at) }
@@ -92,7 +92,7 @@ fn Reading.passes(self, rig: Truck) -> Bool {
 
 // Returns a trace for each of `trip.brakes()`. The legs may cover just the first part of the route.
 pub fn drive(trip: Trip, legs: [Leg]) -> List<Trace> {
-  require legs.size <= trip.route.stretches.size
+  require legs.size <= trip.ahead().size
   claim result.size == trip.truck.conditions.size * trip.truck.axles.size
   claim every trace in result { trace.tallies.size == legs.size }
   claim every number, trace in result {
@@ -105,7 +105,7 @@ pub fn drive(trip: Trip, legs: [Leg]) -> List<Trace> {
     }
   }
 
-  road = List.filled_by(legs.size, at => trip.slopes(trip.route.stretches[at]))
+  road = List.filled_by(legs.size, at => trip.slopes(trip.ahead()[at]))
   parallel.map(trip.brakes(), brake => trace_for(trip, road, legs, brake))
 }
 
@@ -115,26 +115,26 @@ pub spec fn are_slopes_of(trip: Trip, stretch: Stretch, slopes: [Slope]) -> Bool
 }
 
 fn trace_for(trip: Trip, road: [List<Slope>], legs: [Leg], brake: Brake) -> Trace {
-  require road.size == legs.size <= trip.route.stretches.size
-  proved require every at, slopes in road { are_slopes_of(trip, trip.route.stretches[at], slopes) }
+  require road.size == legs.size <= trip.ahead().size
+  proved require every at, slopes in road { are_slopes_of(trip, trip.ahead()[at], slopes) }
   claim result.tallies.size == legs.size
   claim result.is_safe == is_safe_for(trip, brake, legs, legs.size)
   claim if result.is_safe { result.sums_up(trip, brake, legs, legs.size) }
 
-  var trace = Trace { state: State { celsius: brake.start_c, kmh: 0, meters: 0 } }
+  var trace = Trace { state: State { celsius: brake.start_c, kmh: 0, meters: trip.start_meters() } }
   trace.tallies.reserve_exact(legs.size)
   for at, leg in legs {
     // The trace is right about the legs so far, and stands where the last of them ended.
     invariant trace.is_safe == is_safe_for(trip, brake, legs, at)
     invariant if trace.is_safe { trace.sums_up(trip, brake, legs, at) }
     invariant if at == 0 {
-      identical(trace.state, State { celsius: brake.start_c, kmh: 0, meters: 0 })
+      identical(trace.state, State { celsius: brake.start_c, kmh: 0, meters: trip.start_meters() })
     } else {
       trace.state.is_end_of(run_of(trip, brake, legs, at - 1))
     }
 
     prove identical(
-      run_from(trip, brake, trip.route.stretches[at], leg, trace.state),
+      run_from(trip, brake, trip.ahead()[at], leg, trace.state),
       run_of(trip, brake, legs, at),
     )
     trace.follow(trip, brake, at, road[at], leg)
@@ -158,9 +158,9 @@ spec fn State.is_end_of(self, run: Run) -> Bool {
 // Takes a reading as the stretch begins, at the end of each grade, and at both ends of its stop.
 // No point between two readings is hotter than both.
 fn Trace.follow(edit self, trip: Trip, brake: Brake, stretch: Size, slopes: [Slope], leg: Leg) {
-  require slopes.size > 0, stretch < trip.route.stretches.size
-  proved require are_slopes_of(trip, trip.route.stretches[stretch], slopes)
-  spec run = run_from(trip, brake, trip.route.stretches[stretch], leg, old @state)
+  require slopes.size > 0, stretch < trip.ahead().size
+  proved require are_slopes_of(trip, trip.ahead()[stretch], slopes)
+  spec run = run_from(trip, brake, trip.ahead()[stretch], leg, old @state)
   claim @state.is_end_of(run)
   claim @is_safe == (old @is_safe and run.is_safe())
   claim @tallies.size == old @tallies.size + 1
@@ -185,9 +185,9 @@ fn Trace.drive_through(
   slopes: [Slope],
   leg: Leg,
 ) -> Tally {
-  require slopes.size > 0, stretch < trip.route.stretches.size
-  proved require are_slopes_of(trip, trip.route.stretches[stretch], slopes)
-  spec run = run_from(trip, brake, trip.route.stretches[stretch], leg, old @state)
+  require slopes.size > 0, stretch < trip.ahead().size
+  proved require are_slopes_of(trip, trip.ahead()[stretch], slopes)
+  spec run = run_from(trip, brake, trip.ahead()[stretch], leg, old @state)
   claim @state.is_on(run, slopes.size)
   claim @is_safe == (old @is_safe and run.is_safe_until(slopes.size))
   claim if @is_safe { result.sums_up_drive(run, stretch, slopes.size) }

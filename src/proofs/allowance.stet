@@ -314,9 +314,7 @@ proof fn lane_stays_hot(
   k: Lane,
   count: Int,
 ) {
-  require brakes.size > 0,
-    route.size == legs.size,
-    0 <= count <= legs.size <= trip.route.stretches.size
+  require brakes.size > 0, route.size == legs.size, 0 <= count <= legs.size <= trip.ahead().size
 
   spec brake = brake_in(brakes, row, k)
 
