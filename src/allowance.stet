@@ -23,7 +23,7 @@ pub proof fn lanes_never_run_cool(trip: Trip, brakes: [Brake], legs: [Leg], rout
   require every number, brake in brakes { identical(brake, trip.numbered_brake(number)) }
   require every at, moves in route { moves.are_for(trip, brakes, at, legs[at]) }
   require every brake in brakes {
-    every at in 0..legs.size { is_ordinary(run_of(trip, brake, legs, at)) }
+    every at in 0..legs.size { is_ordinary(run_of(trip, brake, 0, legs, at)) }
   }
 
   require every row in 0..rows_for(brakes.size) {
@@ -32,13 +32,13 @@ pub proof fn lanes_never_run_cool(trip: Trip, brakes: [Brake], legs: [Leg], rout
     }
   }
 
-  claim keeps_margin(trip, legs)
+  claim keeps_margin(trip, 0, legs)
 
-  prove every number, brake in brakes { is_safe_for(trip, brake, legs, legs.size) } by {
+  prove every number, brake in brakes { is_safe_for(trip, brake, 0, legs, legs.size) } by {
     lane_stays_hot(trip, brakes, legs, route, number / lanes, number % lanes, legs.size)
   }
 
-  numbers_cover_the_brakes(trip, legs)
+  numbers_cover_the_brakes(trip, 0, legs)
 }
 
 // They're what `driving_move` and `waiting_move` make for the leg.

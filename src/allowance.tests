@@ -5,7 +5,7 @@ import ./samples { wild_trip }
 fn try_legs(_trip: Trip, _legs: [Leg]) {
   tested claim if _legs.size == _trip.route.stretches.size {
     every brake in _trip.brakes() {
-      every at in 0.._legs.size { is_ordinary(run_of(_trip, brake, _legs, at)) }
+      every at in 0.._legs.size { is_ordinary(run_of(_trip, brake, 0, _legs, at)) }
     }
   }
 }

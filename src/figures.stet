@@ -2,21 +2,31 @@
 // readings that it stands for, which is rule 7.
 part proofs/figures
 
-import ./heat { Run, run_of }
+import ./heat { Run, margin_left, run_of, set_off_c }
 import ./margins { Spot, Summary, thinnest_places }
+import ./physics { Brake, Trip }
 import ./plan { Plan }
-import ./tracing { Tallies }
+import ./tracing { Tallies, Tally }
 import ./truck { Celsius, Truck }
 
-// A line of the schedule: the drive through a stretch, or the stop at its end.
-pub data Line { stretch: Size, is_stop: Bool, peak_c: F64, end_c: F64, margin_c: F64 }
+// The wait before the first stretch, the drive through a stretch, or the stop at its end.
+pub type Phase = opening | drive | stop
 
-// Returns a line for each stretch, and after it one for any stop.
+// A line of the schedule.
+pub data Line { stretch: Size, phase: Phase, peak_c: F64, end_c: F64, margin_c: F64 }
+
+// Returns a line for any opening wait, then one for each stretch, and after it one for any stop.
 pub fn lines(plan: Plan) -> List<Line> {
   claim every line in result { line.covers_every_brake(plan) }
-  claim result.map(line => (Int(line.stretch), line.is_stop)) == labels(plan, plan.legs.size)
+  claim result.map(line => (Int(line.stretch), line.phase)) == labels(plan, plan.legs.size)
+
+  // The sheet never begins cooler than a brake was measured.
+  claim if plan.trip.measured_c is some(temps) {
+    result.first() is some(first) and every celsius in temps { first.peak_c >= celsius }
+  }
 
   var all = List<Line>()
+  if plan.opening > 0 { all.push(opening_line(plan)) }
   for at, leg in plan.legs {
     all.push(driving_line(plan, at))
     if leg.stop_minutes > 0 { all.push(stop_line(plan, at)) }
@@ -25,32 +35,37 @@ pub fn lines(plan: Plan) -> List<Line> {
   all
 }
 
-// The stretch of each line for the first `count` legs, and whether it's a stop.
-spec fn labels(plan: Plan, count: Int) -> [(Int, Bool)] {
+// The stretch and the phase of each line, up to the end of the first `count` legs.
+spec fn labels(plan: Plan, count: Int) -> [(Int, Phase)] {
   decreases count
 
-  if not (0 < count <= plan.legs.size) { return [] }
+  if not (0 < count <= plan.legs.size) {
+    return if plan.opening > 0 { [(0, :opening)] } else { [] }
+  }
+
   at = count - 1
-  driven = labels(plan, at) + [(at, false)]
-  if plan.legs[at].stop_minutes > 0 { driven + [(at, true)] } else { driven }
+  driven = labels(plan, at) + [(at, :drive)]
+  if plan.legs[at].stop_minutes > 0 { driven + [(at, :stop)] } else { driven }
 }
 
 pub spec fn Line.covers_every_brake(self, plan: Plan) -> Bool {
   opaque
 
-  @stretch < plan.legs.size
-    and every number in 0..plan.traces.size { @covers(plan.run(number, @stretch)) }
+  @stretch < plan.legs.size and every number in 0..plan.traces.size {
+    if @phase is :opening {
+      brake = plan.trip.numbered_brake(number)
+      @covers_wait(plan.trip, brake, brake.start_c, set_off_c(brake, plan.opening))
+    } else {
+      @covers(plan.run(number, @stretch))
+    }
+  }
 }
 
 // None of the run's readings for this line is hotter than it shows, or has a thinner margin.
 pub spec fn Line.covers(self, run: Run) -> Bool {
   grades = run.stretch.grades.size
-  if @is_stop {
-    @peak_c >= run.pulled_in_c()
-      and @peak_c >= run.end_c()
-      and @end_c >= run.end_c()
-      and @margin_c <= run.margin_c(run.pulled_in_c(), 0)
-      and @margin_c <= run.margin_c(run.end_c(), 0)
+  if @phase is :stop {
+    @covers_wait(run.trip, run.brake, run.pulled_in_c(), run.end_c())
   } else {
     @end_c >= run.moving_c(grades) and every done in 0..=grades {
       @peak_c >= run.moving_c(done) and @margin_c <= run.margin_c(run.moving_c(done), run.leg.kmh)
@@ -58,14 +73,30 @@ pub spec fn Line.covers(self, run: Run) -> Bool {
   }
 }
 
+// The same, for the readings at the two ends of a wait.
+pub spec fn Line.covers_wait(self, trip: Trip, brake: Brake, first_c: F64, last_c: F64) -> Bool {
+  @peak_c >= first_c
+    and @peak_c >= last_c
+    and @end_c >= last_c
+    and @margin_c <= margin_left(trip, brake, first_c, 0)
+    and @margin_c <= margin_left(trip, brake, last_c, 0)
+}
+
+fn opening_line(plan: Plan) -> Line {
+  require plan.opening > 0
+  claim result.stretch == 0 and result.phase is :opening and result.covers_every_brake(plan)
+
+  Line(plan.trip.truck, 0, :opening, margins.opening(plan.traces, plan.trip.truck.axles.size))
+}
+
 fn driving_line(plan: Plan, at: Size) -> Line {
   require at < plan.legs.size
-  claim result.stretch == at and not result.is_stop and result.covers_every_brake(plan)
+  claim result.stretch == at and result.phase is :drive and result.covers_every_brake(plan)
 
   summary = driven_summary(plan, at)
-  line = Line(plan.trip.truck, at, false, summary)
+  line = Line(plan.trip.truck, at, :drive, summary)
   prove every number, trace in plan.traces { line.covers(plan.run(number, at)) } by {
-    covers_run(summary, trace.tallies[at], plan.run(number, at), at, false)
+    covers_run(summary, trace.tallies[at], plan.run(number, at), at, :drive)
   }
 
   line
@@ -73,21 +104,21 @@ fn driving_line(plan: Plan, at: Size) -> Line {
 
 fn stop_line(plan: Plan, at: Size) -> Line {
   require at < plan.legs.size, plan.legs[at].stop_minutes > 0
-  claim result.stretch == at and result.is_stop and result.covers_every_brake(plan)
+  claim result.stretch == at and result.phase is :stop and result.covers_every_brake(plan)
 
   summary = margins.parked(plan.traces, plan.trip.truck.axles.size, at)
-  line = Line(plan.trip.truck, at, true, summary)
+  line = Line(plan.trip.truck, at, :stop, summary)
   prove every number, trace in plan.traces { line.covers(plan.run(number, at)) } by {
-    covers_run(summary, trace.tallies[at], plan.run(number, at), at, true)
+    covers_run(summary, trace.tallies[at], plan.run(number, at), at, :stop)
   }
 
   line
 }
 
-fn Line.new(rig: Truck, stretch: Size, is_stop: Bool, summary: Summary) -> Line {
+fn Line.new(rig: Truck, stretch: Size, phase: Phase, summary: Summary) -> Line {
   Line {
     stretch,
-    is_stop,
+    phase,
     peak_c: shown_heat(summary.peak_c),
     end_c: shown_heat(summary.end_c),
     margin_c: shown_margin(summary.thinnest.reading.margin(rig)),
@@ -146,7 +177,7 @@ pub spec fn Place.is_a_reading_of(self, plan: Plan) -> Bool {
 
   state = plan.trip.truck.conditions.get(@condition) else return false
   if @axle >= plan.trip.truck.axles.size or @stretch >= plan.legs.size { return false }
-  run = run_of(plan.trip, plan.trip.brake_of(state, @axle), plan.legs, @stretch)
+  run = run_of(plan.trip, plan.trip.brake_of(state, @axle), plan.opening, plan.legs, @stretch)
   any done in 0..=run.stretch.grades.size {
     @meters == run.meters(done)
       and @brake_c >= run.moving_c(done)

@@ -3,26 +3,48 @@
 // comes from `physics`.
 import ./physics { Brake, Trip }
 import ./plan { Leg }
-import ./route { Stretch }
+import ./route { Minutes, Stretch }
 import ./tracing { State }
 import ./truck { Speed }
 
 // Rules 1 and 2, at every reading of every axle in every condition.
-pub spec fn keeps_margin(trip: Trip, legs: [Leg]) -> Bool {
+pub spec fn keeps_margin(trip: Trip, opening: Minutes, legs: [Leg]) -> Bool {
   require legs.size <= trip.ahead().size
 
   every state in trip.truck.conditions {
     every axle in 0..trip.truck.axles.size {
-      is_safe_for(trip, trip.brake_of(state, axle), legs, legs.size)
+      is_safe_for(trip, trip.brake_of(state, axle), opening, legs, legs.size)
     }
   }
 }
 
-// The brake is safe on the first `count` legs.
-pub spec fn is_safe_for(trip: Trip, brake: Brake, legs: [Leg], count: Int) -> Bool {
+// The brake is safe in any opening wait, and on the first `count` legs.
+pub spec fn is_safe_for(
+  trip: Trip,
+  brake: Brake,
+  opening: Minutes,
+  legs: [Leg],
+  count: Int,
+) -> Bool {
   require count <= legs.size <= trip.ahead().size
 
-  every at in 0..count { run_of(trip, brake, legs, at).is_safe() }
+  opens_safely(trip, brake, opening)
+    and every at in 0..count { run_of(trip, brake, opening, legs, at).is_safe() }
+}
+
+// An opening wait has a reading at each end. The first is the measurement, which already includes
+// the heat of pulling in.
+pub spec fn opens_safely(trip: Trip, brake: Brake, opening: Minutes) -> Bool {
+  if opening > 0 {
+    has_room(trip, brake, brake.start_c, 0) and has_room(trip, brake, set_off_c(brake, opening), 0)
+  }
+}
+
+// The temperature as the truck sets off, after any opening wait.
+pub spec fn set_off_c(brake: Brake, opening: Minutes) -> F64 {
+  if opening == 0 { return brake.start_c }
+  effect = brake.parked(opening)
+  effect.keep * brake.start_c + effect.gain
 }
 
 // One brake's way through one stretch. It has `start_c` once the truck has slowed for the stretch.
@@ -42,7 +64,7 @@ pub spec fn run_from(trip: Trip, brake: Brake, stretch: Stretch, leg: Leg, state
 }
 
 // The truck sets off from rest, and each run begins as the one before it ended.
-pub spec fn run_of(trip: Trip, brake: Brake, legs: [Leg], at: Int) -> Run {
+pub spec fn run_of(trip: Trip, brake: Brake, opening: Minutes, legs: [Leg], at: Int) -> Run {
   require 0 <= at < legs.size <= trip.ahead().size
   claim identical(result.trip, trip) and identical(result.brake, brake) and result.leg == legs[at]
   claim identical(result.stretch, trip.ahead()[at])
@@ -50,13 +72,13 @@ pub spec fn run_of(trip: Trip, brake: Brake, legs: [Leg], at: Int) -> Run {
   (stretch, leg) = (trip.ahead()[at], legs[at])
   if at == 0 {
     return run_from(trip, brake, stretch, leg, State {
-      celsius: brake.start_c,
+      celsius: set_off_c(brake, opening),
       kmh: 0,
       meters: trip.start_meters(),
     })
   }
 
-  before = run_of(trip, brake, legs, at - 1)
+  before = run_of(trip, brake, opening, legs, at - 1)
   start_c = before.end_c() + brake.slowing_heat(before.end_kmh(), leg.kmh)
   Run {
     trip,
@@ -123,23 +145,31 @@ pub spec fn Run.is_safe_until(self, done: Int) -> Bool {
 }
 
 pub spec fn Run.has_room(self, celsius: F64, kmh: Speed) -> Bool {
-  // Even with no margin, an emergency stop never reaches the limit.
-  claim if result { celsius + @brake.stop_heat(kmh) < @trip.truck.limit_c }
+  has_room(@trip, @brake, celsius, kmh)
+}
 
-  celsius < @trip.truck.limit_c and @margin_c(celsius, kmh) > @trip.truck.margin_c
+pub spec fn Run.margin_c(self, celsius: F64, kmh: Speed) -> F64 {
+  margin_left(@trip, @brake, celsius, kmh)
+}
+
+pub spec fn has_room(trip: Trip, brake: Brake, celsius: F64, kmh: Speed) -> Bool {
+  // Even with no margin, an emergency stop never reaches the limit.
+  claim if result { celsius + brake.stop_heat(kmh) < trip.truck.limit_c }
+
+  celsius < trip.truck.limit_c and margin_left(trip, brake, celsius, kmh) > trip.truck.margin_c
 }
 
 // How far under the limit an emergency stop would leave the brake.
-pub spec fn Run.margin_c(self, celsius: F64, kmh: Speed) -> F64 {
-  @trip.truck.limit_c - (celsius + @brake.stop_heat(kmh))
+pub spec fn margin_left(trip: Trip, brake: Brake, celsius: F64, kmh: Speed) -> F64 {
+  trip.truck.limit_c - (celsius + brake.stop_heat(kmh))
 }
 
 // Going by the numbers in `Trip.brakes` leaves out no axle and no condition.
-pub proof fn numbers_cover_the_brakes(trip: Trip, legs: [Leg]) {
+pub proof fn numbers_cover_the_brakes(trip: Trip, opening: Minutes, legs: [Leg]) {
   require legs.size <= trip.ahead().size
-  claim keeps_margin(trip, legs)
+  claim keeps_margin(trip, opening, legs)
     == every number in 0..trip.truck.conditions.size * trip.truck.axles.size {
-      is_safe_for(trip, trip.numbered_brake(number), legs, legs.size)
+      is_safe_for(trip, trip.numbered_brake(number), opening, legs, legs.size)
     }
 
   axles = trip.truck.axles

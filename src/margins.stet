@@ -80,6 +80,15 @@ pub fn parked(traces: [Trace], axles: Size, leg: Size) -> Summary {
   )
 }
 
+// Sums up the opening wait of a plan that has one.
+pub fn opening(traces: [Trace], axles: Size) -> Summary {
+  claim if every trace in traces { trace.opening is some(tally) and tally.has_numbers() } {
+    every trace in traces { trace.opening is some(tally) and result.covers(tally) }
+  }
+
+  summary(traces.map(trace => trace.opening else panic("an opening wait has readings")), axles)
+}
+
 // Returns up to `count` places, thinnest first, and at most one from each stretch. The foot of one
 // stretch and the head of the next are the same place, so they're listed once.
 pub fn thinnest_places(stretches: [Summary], count: Size) -> List<Spot> {

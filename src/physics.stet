@@ -33,6 +33,12 @@ pub fn Trip.start_meters(self) -> Int {
   @route.stretches[..@stretches_behind()].sum(stretch => stretch.meters())
 }
 
+// The longest wait that a plan may open with: whatever the pullout has left of the stay.
+pub fn Trip.max_opening(self) -> Minutes {
+  stay = @stay else return 0
+  max(@pullout_of(stay).max_minutes - stay.waited, 0)
+}
+
 pub fn Trip.pullout_of(self, stay: Stay) -> read Pullout {
   @route.stretches[stay.stretch].pullout else panic("a stay is at a pullout")
 }

@@ -86,15 +86,29 @@ fn parked(trip: Trip, brake: Brake, minutes: Minutes) -> Effect {
   settle(trip, F64(minutes) * 60.0, brake.parked_rate, 0.0)
 }
 
+// Each brake's readings at the two ends of an opening wait.
+pub fn opening_readings(trip: Trip, minutes: Minutes) -> List<List<Reading>> {
+  brakes(trip).map(brake => {
+    temps: List<F64> = [brake.start_c, set_off_c(trip, brake, minutes)]
+    temps.map(celsius => reading(brake, 0, start_meters(trip), celsius, 0))
+  })
+}
+
+fn set_off_c(trip: Trip, brake: Brake, opening: Minutes) -> F64 {
+  effect = parked(trip, brake, opening)
+  effect.keep * brake.start_c + effect.gain
+}
+
+fn start_meters(trip: Trip) -> Int {
+  trip.route.stretches[..behind(trip)].sum(stretch => stretch.grades.sum(grade => grade.meters))
+}
+
 // Takes a reading as each stretch begins, at the end of each grade, and at both ends of each stop.
 // Returns them for each axle of the first condition, then of the second, and so on.
-pub fn readings(trip: Trip, legs: [Leg]) -> List<List<Reading>> {
+pub fn readings(trip: Trip, legs: [Leg], opening: Minutes = 0) -> List<List<Reading>> {
   brakes(trip).map(brake => {
-    var trace = List<Reading>(), celsius = brake.start_c, kmh = 0, meters = 0
-    for stretch in trip.route.stretches[..behind(trip)] {
-      for grade in stretch.grades { meters += grade.meters }
-    }
-
+    var trace = List<Reading>(), celsius = set_off_c(trip, brake, opening)
+    var kmh = 0, meters = start_meters(trip)
     for at, leg in legs {
       if leg.kmh < kmh { celsius += stop_heat(brake, kmh) - stop_heat(brake, leg.kmh) }
       kmh = leg.kmh

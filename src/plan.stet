@@ -12,6 +12,7 @@ pub data Leg { kmh: Kmh, gear: Size, stop_minutes: Minutes = 0 }
 // There's a trace for each axle in the first condition, then in the second, and so on.
 pub type Plan {
   pub readonly trip: Trip,
+  pub readonly opening: Minutes,  // the wait before the first leg
   pub readonly legs: List<Leg>,
   pub readonly traces: List<Trace>,
 }
@@ -24,6 +25,14 @@ pub type Plan {
     }
   }
 
+  // An opening wait is at the pullout that the truck is in, and never takes the whole stay past
+  // what that allows.
+  claim if @opening > 0 {
+    @trip.stay is some(stay)
+      and @trip.route.stretches[stay.stretch].pullout is some(pullout)
+      and stay.waited + @opening <= pullout.max_minutes
+  }
+
   // The road and the gear both allow each speed.
   claim every at, leg in @legs {
     @trip.ahead()[at].min_kmh <= leg.kmh <= @trip.ahead()[at].max_kmh
@@ -33,47 +42,52 @@ pub type Plan {
 
   // Every axle, in every condition, is under the limit at every reading, and an emergency stop
   // there leaves more than the margin.
-  claim keeps_margin(@trip, @legs)
+  claim keeps_margin(@trip, @opening, @legs)
 
   // The measurements themselves leave more than the margin, however long the brakes then cool.
   claim if @trip.measured_c is some(temps) {
     every celsius in temps { @trip.truck.limit_c - celsius > @trip.truck.margin_c }
   }
 
-  // Each brake has its own trace, which has the worst of its readings on each leg.
+  // Each brake has its own trace, which has the worst of its readings on each leg, and in any
+  // opening wait.
   claim @traces.size == @trip.truck.conditions.size * @trip.truck.axles.size
   claim every number, trace in @traces {
-    trace.sums_up(@trip, @trip.numbered_brake(number), @legs, @legs.size)
+    trace.sums_up(@trip, @trip.numbered_brake(number), @opening, @legs, @legs.size)
   }
 
 // One brake's way through one stretch of the plan.
 pub spec fn Plan.run(self, number: Int, at: Int) -> Run {
   require 0 <= number < @traces.size, 0 <= at < @legs.size
 
-  run_of(@trip, @trip.numbered_brake(number), @legs, at)
+  run_of(@trip, @trip.numbered_brake(number), @opening, @legs, at)
 }
 
-// Returns none if the legs break any rule.
-pub fn approve(trip: Trip, legs: [Leg]) -> Plan? {
-  claim if result is some(plan) { plan.legs == legs and identical(plan.trip, trip) }
+// Returns none if the legs or the opening wait break any rule.
+pub fn approve(trip: Trip, legs: [Leg], opening: Minutes = 0) -> Plan? {
+  claim if result is some(plan) {
+    plan.legs == legs and plan.opening == opening and identical(plan.trip, trip)
+  }
 
   // Legs that keep the rules are never refused.
   claim if result is none {
     legs.size != trip.ahead().size
       or (any at, leg in legs { not leg.is_allowed(trip.truck, trip.ahead()[at]) })
       or trip.too_hot_axle() is not none
-      or not keeps_margin(trip, legs)
+      or opening > trip.max_opening()
+      or not keeps_margin(trip, opening, legs)
   }
 
-  if legs.size != trip.ahead().size or trip.too_hot_axle() is not none { return none }
+  if legs.size != trip.ahead().size { return none }
+  if trip.too_hot_axle() is not none or opening > trip.max_opening() { return none }
   for at, leg in legs {
     if not leg.is_allowed(trip.truck, trip.ahead()[at]) { return none }
   }
 
-  traces = drive(trip, legs)
-  proof numbers_cover_the_brakes(trip, legs)
+  traces = drive(trip, opening, legs)
+  proof numbers_cover_the_brakes(trip, opening, legs)
   if not traces.all(trace => trace.is_safe) { return none }
-  Plan { trip, legs: copy legs, traces }
+  Plan { trip, opening, legs: copy legs, traces }
 }
 
 fn Leg.is_allowed(self, rig: Truck, stretch: Stretch) -> Bool {
@@ -89,7 +103,7 @@ pub fn driving_ms(stretch: Stretch, kmh: Kmh) -> Int { (stretch.meters() * 3600)
 pub fn waiting_ms(minutes: Minutes) -> Int { minutes * 60_000 }
 
 pub fn Plan.ms(self) -> Int {
-  var total = 0
+  var total = waiting_ms(@opening)
   for at, leg in @legs {
     total += driving_ms(@trip.ahead()[at], leg.kmh) + waiting_ms(leg.stop_minutes)
   }

@@ -1,7 +1,8 @@
 import random
 import ./margins
+import ./physics { Stay }
 import ./plain
-import ./samples { hilly_trip, is_close, simple_trip }
+import ./samples { from_a_pullout, hilly_trip, is_close, simple_trip }
 import ./tracing { Reading }
 import ./truck { Condition }
 
@@ -20,15 +21,27 @@ fn uncooled_trip(limit_c: truck.Celsius) -> Trip {
 fn is_approved(trip: Trip) -> Bool { approve(trip, [straight_on, straight_on]) is not none }
 
 // Returns the plain version's readings, having checked that `drive` sums up just those.
-fn readings_of(trip: Trip, legs: [Leg]) -> List<List<Reading>> {
-  readings = plain.readings(trip, legs)
-  traces = drive(trip, legs)
-  expect traces.map(trace => trace.is_safe) == readings.map(own => own.all(each => {
+fn readings_of(trip: Trip, legs: [Leg], opening: Minutes = 0) -> List<List<Reading>> {
+  readings = plain.readings(trip, legs, opening)
+  waited = plain.opening_readings(trip, opening)
+  all = List.filled_by(readings.size, at => if opening > 0 {
+    waited[at] + readings[at]
+  } else {
+    readings[at]
+  })
+
+  traces = drive(trip, opening, legs)
+  expect traces.map(trace => trace.is_safe) == all.map(own => own.all(each => {
     trip.truck.limit_c - each.emergency_c > trip.truck.margin_c
       and each.brake_c < trip.truck.limit_c
   }))
 
   axles = trip.truck.axles.size
+  expect traces.all(trace => (trace.opening is none) == (opening == 0))
+  if opening > 0 {
+    expect margins.opening(traces, axles) == plain.summary(trip, waited, 0, true)
+  }
+
   for at, leg in legs {
     expect margins.driven(traces, axles, at) == plain.summary(trip, readings, at, false)
     expect traces.all(trace => (trace.tallies[at].parked is none) == (leg.stop_minutes == 0))
@@ -40,15 +53,15 @@ fn readings_of(trip: Trip, legs: [Leg]) -> List<List<Reading>> {
 }
 
 test "a drive is summed up as its plain readings would be" (seed: u64) {
-  trip = hilly_trip(seed)
+  trip = each(hilly_trip(seed), from_a_pullout(hilly_trip(seed), seed))
   var rng = random.new(seed)
-  legs = trip.route.stretches.map(_ => {
+  legs = trip.ahead().map(_ => {
     gear = rng.below(trip.truck.gears.size)
     kmh = rng.between(trip.truck.gears[gear].low_kmh, trip.truck.gears[gear].high_kmh)
     Leg { kmh, gear, stop_minutes: rng.below(3) }
   })
 
-  _ = readings_of(trip, legs)
+  _ = readings_of(trip, legs, if trip.stay is none { 0 } else { rng.below(3) })
 }
 
 test "heat is carried from one hill to the next, and pulling in adds to it" {
@@ -109,4 +122,26 @@ test "legs that the road, the gears or the pullouts don't allow are refused" {
   expect approve(trip, [straight_on]) is none
   trip.truck.gears[0].high_kmh = 35
   expect not is_approved(trip)
+}
+
+fn at_the_turnout(celsius: truck.Celsius, waited: Minutes) -> Trip {
+  Trip { ..simple_trip(), measured_c: [celsius], stay: Stay { stretch: 0, waited } }
+}
+
+test "an opening wait has to fit in what's left of the stay" {
+  (waited, left) = each((0, 10), (4, 6), (10, 0), (1440, 0))
+  trip = at_the_turnout(100.0, waited)
+  expect approve(trip, [straight_on], opening: left)?.ms() == left * 60_000 + 10_000
+  expect approve(trip, [straight_on], opening: left + 1) is none
+}
+
+test "a plan opens with a wait only at a pullout" {
+  trip = Trip { ..simple_trip(), measured_c: [20.0] }
+  expect approve(trip, [straight_on, straight_on]) is not none
+  expect approve(trip, [straight_on, straight_on], opening: 1) is none
+}
+
+test "a measurement needs the margin too, though the wait would cool it" {
+  expect approve(at_the_turnout(199.9, 0), [straight_on], opening: 10) is not none
+  expect approve(at_the_turnout(200.0, 0), [straight_on], opening: 10) is none
 }

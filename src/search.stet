@@ -120,7 +120,7 @@ fn near_miss(trip: Trip, brakes: [Brake], followed: Convoy, at: Size, speeds: [K
   })
 
   (_, legs) = attempts.min_by(attempt => attempt.0) else panic("some speed was tried")
-  margins.driven(drive(trip, legs), trip.truck.axles.size, legs.size - 1).thinnest
+  margins.driven(drive(trip, 0, legs), trip.truck.axles.size, legs.size - 1).thinnest
 }
 
 // The most heat that any brake has on the way through its effects, for a plan that arrives with

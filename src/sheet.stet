@@ -4,12 +4,13 @@ import ./figures { Line, Place }
 import ./measured { cold_axles }
 import ./physics { Trip }
 import ./plan { Plan, driving_ms, waiting_ms }
+import ./route { Minutes, Pullout }
 import ./search { Effort, Obstacle }
 
 const places_listed = 5
 
 pub fn planning_sheet(plan: Plan, effort: Effort) -> Text {
-  stopped = plan.legs.sum(leg => leg.stop_minutes)
+  stopped = plan.opening + plan.legs.sum(leg => leg.stop_minutes)
   stops = if stopped > 0 { "{stopped} min of it in pullouts" } else { "with no stops" }
   [
     heading(plan.trip),
@@ -71,21 +72,30 @@ fn schedule(plan: Plan) -> Text {
   var meters = plan.trip.start_meters()
   for line in figures.lines(plan) {
     (stretch, leg) = (plan.trip.ahead()[line.stretch], plan.legs[line.stretch])
-    if line.is_stop {
-      pullout = stretch.pullout else panic("a plan stops only at pullouts")
-      order = "STOP {leg.stop_minutes} min at {pullout.name}"
-      stop: List<Text> = [km(meters), order, "", "", clock(waiting_ms(leg.stop_minutes))]
-      rows.push(stop + heat_cells(line))
-    } else {
-      gear = plan.trip.truck.gears[leg.gear]
-      time = clock(driving_ms(stretch, leg.kmh))
-      drive: List<Text> = [km(meters), stretch.name, "{leg.kmh}", gear.name, time]
-      rows.push(drive + heat_cells(line))
-      meters += stretch.meters()
+    match line.phase {
+      :opening => {
+        stay = plan.trip.stay else panic("a plan opens with a wait only at a pullout")
+        rows.push(stop_cells(meters, plan.trip.pullout_of(stay), plan.opening) + heat_cells(line))
+      }
+      :drive => {
+        gear = plan.trip.truck.gears[leg.gear]
+        time = clock(driving_ms(stretch, leg.kmh))
+        drive: List<Text> = [km(meters), stretch.name, "{leg.kmh}", gear.name, time]
+        rows.push(drive + heat_cells(line))
+        meters += stretch.meters()
+      }
+      :stop => {
+        pullout = stretch.pullout else panic("a plan stops only at pullouts")
+        rows.push(stop_cells(meters, pullout, leg.stop_minutes) + heat_cells(line))
+      }
     }
   }
 
   unicode.format_table(rows, [:right, :left, :right, :left, :right, :right, :right, :right])
+}
+
+fn stop_cells(meters: Int, pullout: Pullout, minutes: Minutes) -> List<Text> {
+  [km(meters), "STOP {minutes} min at {pullout.name}", "", "", clock(waiting_ms(minutes))]
 }
 
 fn heat_cells(line: Line) -> List<Text> { ["{line.peak_c}", "{line.end_c}", "{line.margin_c}"] }

@@ -1,8 +1,10 @@
+import ./physics { Stay }
 import ./plain
 import ./plan { Leg, approve }
 import ./route
 import ./samples { hilly_trip, simple_trip }
 import ./search { Settings, search }
+import ./truck { Celsius }
 
 // By hand: each hill adds 58.57 degrees, and a stop 8.25. Three minutes parked keep 83.5% of the
 // excess over 20. So the readings are 78.57, 86.82, 75.81 and 133.82, with 142.07 in an emergency.
@@ -31,6 +33,38 @@ test "the sheet for two hills and a stop" {
     Ran 1,234 trials, covering every combination of the tested speeds and stops.
 
     """
+}
+
+// By hand: three minutes keep 83.5% of the excess over 20. That takes 150.5 to 129.00, and the hill
+// takes that to 186.48, with 194.73 in an emergency. Brakes at -30 warm to -21.76 instead.
+test "an opening wait is the first row, and takes in the measurement" {
+  (celsius, rows) = each(
+    (
+      150.5,
+      [
+        "0.1|STOP 3 min at the turnout|0:03:00|151|130|49",
+        "0.1|second hill|36|low|0:00:10|187|187|5",
+      ],
+    ),
+    (
+      -30.0,
+      [
+        "0.1|STOP 3 min at the turnout|0:03:00|-21|-21|221",
+        "0.1|second hill|36|low|0:00:10|38|38|154",
+      ],
+    ),
+  )
+
+  trip = Trip {
+    ..simple_trip(),
+    measured_c: [Celsius(celsius)],
+    stay: Stay { stretch: 0, waited: 2 },
+  }
+
+  plan = approve(trip, [Leg { kmh: 36, gear: 0 }], opening: 3) else panic("that's under the limit")
+  sheet = planning_sheet(plan, Effort {})
+  cells = table_in(sheet, "Quickest tested plan: 0:03:10, 3 min of it")
+  expect cells.map(row => row.join("|")) == rows.map(row => "{row}")
 }
 
 // The cells of each row of the table that's under this title.

@@ -1,6 +1,6 @@
 // Drives some legs a grade at a time and in plain code, to take the readings that `heat` defines.
 import parallel
-import ./heat { Run, is_safe_for, run_from, run_of }
+import ./heat { Run, is_safe_for, opens_safely, run_from, run_of, set_off_c }
 import ./physics { Brake, Slope, Trip }
 import ./plan { Leg }
 import ./route { Minutes, Stretch }
@@ -10,12 +10,12 @@ import ./truck { Speed, Truck }
 pub data Reading {
   stretch: Size,
   meters: Int,      // from the start of the route
-  is_parked: Bool,  // in the pullout at the stretch's end
+  is_parked: Bool,  // in the pullout at the stretch's end, or in the opening wait
   brake_c: F64,
   emergency_c: F64,  // what an emergency stop here would bring it to
 }
 
-// The worst of one brake's readings in a stretch, or in the stop at its end.
+// The worst of one brake's readings in a stretch, or in a wait.
 pub data Tally { thinnest: Reading, peak_c: F64, end_c: F64 }
 
 // A leg has a `parked` tally if it ends with a stop.
@@ -26,14 +26,34 @@ pub data State { celsius: F64, kmh: Speed, meters: Int }
 
 // One axle's way along the route, in one condition. Each reading is checked and tallied as it's
 // taken, and none is kept.
-pub data Trace { state: State, tallies: List<Tallies> = [], is_safe: Bool = true }
+pub data Trace {
+  state: State,
+  opening: Tally? = none,
+  tallies: List<Tallies> = [],
+  is_safe: Bool = true,
+}
 
-// The trace has true tallies for the first `count` legs.
-pub spec fn Trace.sums_up(self, trip: Trip, brake: Brake, legs: [Leg], count: Int) -> Bool {
+// The trace has true tallies for any opening wait, and for the first `count` legs.
+pub spec fn Trace.sums_up(
+  self,
+  trip: Trip,
+  brake: Brake,
+  opening: Minutes,
+  legs: [Leg],
+  count: Int,
+) -> Bool {
   require count <= legs.size <= trip.ahead().size
 
-  @tallies.size == count
-    and every at, tallies in @tallies { tallies.sum_up(run_of(trip, brake, legs, at), at) }
+  @sums_up_opening(brake, opening)
+    and @tallies.size == count
+    and every at, tallies in @tallies { tallies.sum_up(run_of(trip, brake, opening, legs, at), at) }
+}
+
+pub spec fn Trace.sums_up_opening(self, brake: Brake, minutes: Minutes) -> Bool {
+  (@opening is not none) == (minutes > 0)
+    and if @opening is some(tally) {
+      tally.has_numbers() and tally.sums_up_wait(brake, brake.start_c, set_off_c(brake, minutes))
+    }
 }
 
 pub spec fn Tallies.sum_up(self, run: Run, stretch: Int) -> Bool {
@@ -63,10 +83,14 @@ pub spec fn Tally.sums_up_drive(self, run: Run, stretch: Int, count: Int) -> Boo
 }
 
 pub spec fn Tally.sums_up_stop(self, run: Run) -> Bool {
-  at_rest = run.brake.stop_heat(0)
-  @peak_c == max(run.pulled_in_c(), run.end_c())
-    and @thinnest.emergency_c == max(run.pulled_in_c() + at_rest, run.end_c() + at_rest)
-    and @end_c == run.end_c()
+  @sums_up_wait(run.brake, run.pulled_in_c(), run.end_c())
+}
+
+pub spec fn Tally.sums_up_wait(self, brake: Brake, first_c: F64, last_c: F64) -> Bool {
+  at_rest = brake.stop_heat(0)
+  @peak_c == max(first_c, last_c)
+    and @thinnest.emergency_c == max(first_c + at_rest, last_c + at_rest)
+    and @end_c == last_c
 }
 
 // A NaN is neither hotter nor cooler than anything, so it would slip past a comparison.
@@ -91,22 +115,22 @@ fn Reading.passes(self, rig: Truck) -> Bool {
 }
 
 // Returns a trace for each of `trip.brakes()`. The legs may cover just the first part of the route.
-pub fn drive(trip: Trip, legs: [Leg]) -> List<Trace> {
+pub fn drive(trip: Trip, opening: Minutes, legs: [Leg]) -> List<Trace> {
   require legs.size <= trip.ahead().size
   claim result.size == trip.truck.conditions.size * trip.truck.axles.size
   claim every trace in result { trace.tallies.size == legs.size }
   claim every number, trace in result {
-    trace.is_safe == is_safe_for(trip, trip.numbered_brake(number), legs, legs.size)
+    trace.is_safe == is_safe_for(trip, trip.numbered_brake(number), opening, legs, legs.size)
   }
 
   claim every number, trace in result {
     if trace.is_safe {
-      trace.sums_up(trip, trip.numbered_brake(number), legs, legs.size)
+      trace.sums_up(trip, trip.numbered_brake(number), opening, legs, legs.size)
     }
   }
 
   road = List.filled_by(legs.size, at => trip.slopes(trip.ahead()[at]))
-  parallel.map(trip.brakes(), brake => trace_for(trip, road, legs, brake))
+  parallel.map(trip.brakes(), brake => trace_for(trip, road, opening, legs, brake))
 }
 
 pub spec fn are_slopes_of(trip: Trip, stretch: Stretch, slopes: [Slope]) -> Bool {
@@ -114,28 +138,39 @@ pub spec fn are_slopes_of(trip: Trip, stretch: Stretch, slopes: [Slope]) -> Bool
     and every at, grade in stretch.grades { identical(slopes[at], trip.slope(grade)) }
 }
 
-fn trace_for(trip: Trip, road: [List<Slope>], legs: [Leg], brake: Brake) -> Trace {
+fn trace_for(
+  trip: Trip,
+  road: [List<Slope>],
+  opening: Minutes,
+  legs: [Leg],
+  brake: Brake,
+) -> Trace {
   require road.size == legs.size <= trip.ahead().size
   proved require every at, slopes in road { are_slopes_of(trip, trip.ahead()[at], slopes) }
   claim result.tallies.size == legs.size
-  claim result.is_safe == is_safe_for(trip, brake, legs, legs.size)
-  claim if result.is_safe { result.sums_up(trip, brake, legs, legs.size) }
+  claim result.is_safe == is_safe_for(trip, brake, opening, legs, legs.size)
+  claim if result.is_safe { result.sums_up(trip, brake, opening, legs, legs.size) }
 
   var trace = Trace { state: State { celsius: brake.start_c, kmh: 0, meters: trip.start_meters() } }
+  if opening > 0 { trace.opening = trace.wait(trip.truck, brake, 0, opening) }
   trace.tallies.reserve_exact(legs.size)
   for at, leg in legs {
     // The trace is right about the legs so far, and stands where the last of them ended.
-    invariant trace.is_safe == is_safe_for(trip, brake, legs, at)
-    invariant if trace.is_safe { trace.sums_up(trip, brake, legs, at) }
+    invariant trace.is_safe == is_safe_for(trip, brake, opening, legs, at)
+    invariant if trace.is_safe { trace.sums_up(trip, brake, opening, legs, at) }
     invariant if at == 0 {
-      identical(trace.state, State { celsius: brake.start_c, kmh: 0, meters: trip.start_meters() })
+      identical(trace.state, State {
+        celsius: set_off_c(brake, opening),
+        kmh: 0,
+        meters: trip.start_meters(),
+      })
     } else {
-      trace.state.is_end_of(run_of(trip, brake, legs, at - 1))
+      trace.state.is_end_of(run_of(trip, brake, opening, legs, at - 1))
     }
 
     prove identical(
       run_from(trip, brake, trip.ahead()[at], leg, trace.state),
-      run_of(trip, brake, legs, at),
+      run_of(trip, brake, opening, legs, at),
     )
     trace.follow(trip, brake, at, road[at], leg)
   }
@@ -246,6 +281,10 @@ fn Trace.pull_in(
 
   @state.celsius += brake.stop_heat(@state.kmh)
   @state.kmh = 0
+  @wait(rig, brake, stretch, minutes)
+}
+
+fn Trace.wait(edit self, rig: Truck, brake: Brake, stretch: Size, minutes: Minutes) -> Tally {
   tally = Tally(@take_reading(rig, brake, stretch))
   @state.celsius = brake.parked(minutes).on(@state.celsius)
   tally.including(@take_reading(rig, brake, stretch))

@@ -319,27 +319,27 @@ proof fn lane_stays_hot(
   spec brake = brake_in(brakes, row, k)
 
   require every at, moves in route { moves.are_for(trip, brakes, at, legs[at]) }
-  require every at in 0..legs.size { is_ordinary(run_of(trip, brake, legs, at)) }
+  require every at in 0..legs.size { is_ordinary(run_of(trip, brake, 0, legs, at)) }
   decreases count
 
   claim if lane_after(brake, legs, route, row, k, count) is some(heat) {
-    is_safe_for(trip, brake, legs, count)
+    is_safe_for(trip, brake, 0, legs, count)
       and if count > 0 {
-        run = run_of(trip, brake, legs, count - 1)
+        run = run_of(trip, brake, 0, legs, count - 1)
         heat.covers(brake, run.end_c(), run.end_kmh())
       }
   }
 
   if count > 0 and lane_after(brake, legs, route, row, k, count - 1) is some(heat) {
     lane_stays_hot(trip, brakes, legs, route, row, k, count - 1)
-    (run, moves) = (run_of(trip, brake, legs, count - 1), route[count - 1])
+    (run, moves) = (run_of(trip, brake, 0, legs, count - 1), route[count - 1])
     prove moves.are_for(trip, brakes, count - 1, legs[count - 1]) and is_ordinary(run)
     if count == 1 {
       prove brake.stop_heat(0) == 0.0
       prove heat.covers(brake, brake.start_c, 0)
       drive_is_hot(run, brakes, moves, row, k, heat, brake.start_c, 0)
     } else {
-      before = run_of(trip, brake, legs, count - 2)
+      before = run_of(trip, brake, 0, legs, count - 2)
       drive_is_hot(run, brakes, moves, row, k, heat, before.end_c(), before.end_kmh())
     }
 

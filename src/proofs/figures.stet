@@ -1,18 +1,18 @@
 // Why the sheet's figures cover the readings.
 part of figures
 
-proof fn covers_run(summary: Summary, tallies: Tallies, run: Run, at: Size, is_stop: Bool) {
+proof fn covers_run(summary: Summary, tallies: Tallies, run: Run, at: Size, phase: Phase) {
   require tallies.sum_up(run, at)
-  require if is_stop {
+  require if phase is :stop {
     tallies.parked is some(tally) and summary.covers(tally)
   } else {
     summary.covers(tallies.driving)
   }
 
-  claim Line(run.trip.truck, at, is_stop, summary).covers(run)
+  claim Line(run.trip.truck, at, phase, summary).covers(run)
 
   (limit_c, worst_c) = (run.trip.truck.limit_c, summary.thinnest.reading.emergency_c)
-  if is_stop {
+  if phase is :stop {
     hotter_is_thinner(limit_c, worst_c, run.pulled_in_c() + run.brake.stop_heat(0))
     hotter_is_thinner(limit_c, worst_c, run.end_c() + run.brake.stop_heat(0))
   } else {
