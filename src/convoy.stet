@@ -10,7 +10,7 @@ import ./allowance { allowance_c, starting_heat }
 import ./history { History, Link }
 import ./moves { Move, brake_in, no_move }
 import ./physics { Brake }
-import ./plan { Leg }
+import ./plan { Orders }
 import ./rows {
   Row, greater_row, greatest, has_no_nan, is_between, lanes, lesser_row, row_in, row_of, takes_in,
   rows_for,
@@ -334,7 +334,7 @@ pub fn Convoy.clear(edit self) {
 pub fn Convoy.prune(edit self) {
   claim @groups.size == old @groups.size
 
-  // Every plan that's being followed has the legs that it had.
+  // Every plan that's being followed has the opening wait and the legs that it had.
   claim every at, was in old @groups {
     identical(@groups[at], Group { ..was, first_link: @groups[at].first_link })
       and every parent in was.parents {
@@ -364,12 +364,12 @@ pub fn Convoy.blocks(self) -> List<Block> {
 }
 
 // Returns the plan that has taken least time, and of several such, the one with the least heat.
-pub fn Convoy.quickest(self) -> List<Leg> { @first_by((ms, heats, _) => (ms, hottest_of(heats))).1 }
+pub fn Convoy.quickest(self) -> Orders { @first_by((ms, heats, _) => (ms, hottest_of(heats))).1 }
 
 // Returns the least key, and the first plan that has it. A key is made from a plan's time, its
 // heats and the square of its speed. It mustn't fall as the time or any heat grows, so that bounds
 // can rule plans out.
-pub fn Convoy.first_by<K: Ordered + Plain>(self, key: fn(Int, [Row], F32) -> K) -> (K, List<Leg>) {
+pub fn Convoy.first_by<K: Ordered + Plain>(self, key: fn(Int, [Row], F32) -> K) -> (K, Orders) {
   var heats = List.filled(@rows, row_of(0.0))
 
   // The slowest plans are among the coolest, so where heat comes first they rule out most others.
@@ -396,7 +396,7 @@ pub fn Convoy.first_by<K: Ordered + Plain>(self, key: fn(Int, [Row], F32) -> K) 
   }
 
   (least, group, parent) = best
-  (least, @history.legs_of(@groups[group].link_of(parent)))
+  (least, @history.orders_of(@groups[group].link_of(parent)))
 }
 
 pub inline fn hottest_of(heats: [Row]) -> F32 {

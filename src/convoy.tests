@@ -2,6 +2,7 @@ import random
 import ./moves { Action }
 import ./physics { Trip }
 import ./plain
+import ./plan { Leg }
 import ./rows { brake_at, lanes }
 import ./samples { driving_moves, example_trip, stages, waiting_moves }
 import ./shortlist { shortlists }
@@ -32,7 +33,7 @@ fn Convoy.plans(self) -> List<(List<Leg>, List<Row>)> {
   @groups.flat_map(group => group.parents.map(parent => {
     var heats = List.filled(@rows, row_of(0.0))
     group.work_out(parent, edit heats)
-    (@history.legs_of(group.link_of(parent)), heats)
+    (@history.orders_of(group.link_of(parent)).legs, heats)
   }))
 }
 
@@ -94,8 +95,8 @@ test "the quickest and the coolest are the ones that a look at every plan finds"
       plans.push((plan.0, times[at], hottest))
     }
 
-    expect stage.convoy.quickest() == plans.min_by(((_, ms, hottest)) => (ms, hottest))?.0
-    coolest = stage.convoy.first_by((ms, heats, _) => (hottest_of(heats), ms)).1
+    expect stage.convoy.quickest().legs == plans.min_by(((_, ms, hottest)) => (ms, hottest))?.0
+    coolest = stage.convoy.first_by((ms, heats, _) => (hottest_of(heats), ms)).1.legs
     expect coolest == plans.min_by(((_, ms, hottest)) => (hottest, ms))?.0
   }
 }

@@ -3,7 +3,7 @@ part proofs/history
 
 import masks
 import ./moves { Action }
-import ./plan { Leg }
+import ./plan { Leg, Orders }
 import ./route { Minutes }
 
 // A plan, as the link for the plan that it came from, and the action that it then took.
@@ -32,14 +32,28 @@ spec fn legs_for(actions: [Action], numbers: [u32], stop_minutes: Minutes) -> [L
   earlier = numbers[..numbers.size - 1]
   action = actions.get(last) else return []
   match action {
+    :wait(0) => legs_for(actions, earlier, stop_minutes)
     :wait(minutes) => legs_for(actions, earlier, minutes)
     :drive(kmh, gear) => legs_for(actions, earlier, 0) + [Leg { kmh, gear, stop_minutes }]
   }
 }
 
-// The plan that comes from the link with this number, by this action.
-pub spec fn History.plan(self, before: Int, action: u32) -> [Leg] {
-  legs_for(@actions, path(@links, before) + [action], 0)
+// The wait that comes before the first of those legs.
+spec fn opening_for(actions: [Action], numbers: [u32], stop_minutes: Minutes) -> Minutes {
+  last = numbers.last() else return stop_minutes
+  earlier = numbers[..numbers.size - 1]
+  action = actions.get(last) else return stop_minutes
+  match action {
+    :wait(0) => opening_for(actions, earlier, stop_minutes)
+    :wait(minutes) => opening_for(actions, earlier, minutes)
+    :drive(_, _) => opening_for(actions, earlier, 0)
+  }
+}
+
+// The opening wait and the legs that come from the link with this number, by this action.
+pub spec fn History.plan(self, before: Int, action: u32) -> (Minutes, [Leg]) {
+  numbers = path(@links, before) + [action]
+  (opening_for(@actions, numbers, 0), legs_for(@actions, numbers, 0))
 }
 
 pub spec fn History.size(self) -> Int { @links.size }
@@ -185,16 +199,20 @@ inline fn set_bit(edit words: [u64], at: Size) {
 inline fn bits_below(bit: Int) -> u64 { (u64(1) << bit) - 1 }
 
 // Follows a plan back to the start.
-pub fn History.legs_of(self, last: Link) -> List<Leg> {
-  claim result == @plan(last.before, last.action)
+pub fn History.orders_of(self, last: Link) -> Orders {
+  spec whole = @plan(last.before, last.action)
+  claim result.opening == whole.0 and result.legs == whole.1
 
   var legs = List<Leg>(), link = last, stop_minutes: Minutes = 0
   loop {
     invariant legs_for(@actions, path(@links, link.before) + [link.action], stop_minutes)
         + legs.reversed()
-      == @plan(last.before, last.action)
+      == whole.1
+    invariant opening_for(@actions, path(@links, link.before) + [link.action], stop_minutes)
+      == whole.0
 
     match @actions[link.action] {
+      :wait(0) => {}  // Every plan begins with this, even one that then waits.
       :wait(minutes) => stop_minutes = minutes
       :drive(kmh, gear) => {
         legs.push(Leg { kmh, gear, stop_minutes })
@@ -207,5 +225,5 @@ pub fn History.legs_of(self, last: Link) -> List<Leg> {
   }
 
   legs.reverse()
-  legs
+  Orders { opening: stop_minutes, legs }
 }

@@ -9,10 +9,11 @@ test "pruning drops just the links that no recent one leads back to" (seed: u64,
   }
 
   first = rng.between(1, count - 1)
-  plans = history.links[first..].map(link => history.legs_of(link))
+  plans = history.links[first..].map(link => history.orders_of(link))
   dropped = history.prune(first)
-  expect history.links[first - dropped..].map(link => history.legs_of(link)) == plans
+  expect history.links[first - dropped..].map(link => history.orders_of(link)) == plans
 
   // Each link has a gear of its own, apart from the root.
-  expect history.links.size == 1 + Set.of(plans.flatten().map(leg => leg.gear)).size
+  expect history.links.size
+    == 1 + Set.of(plans.flat_map(plan => plan.legs).map(leg => leg.gear)).size
 }

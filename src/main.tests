@@ -425,3 +425,81 @@ test "an option that's missing or out of range is named" with scenarios {
     expect ended.stderr.lines()[0].contains(message)
   })
 }
+
+test "a plan from a pullout opens with a wait, if the stay has time left for it" with scenarios {
+  with_tool(() => {
+    write_canyon([upper_canyon(), lower_canyon()])
+    stdout = """
+      Backline rig: Canyon road
+      Load        35400 kg (steer 5400, drive 1 7700, drive 2 7700, trailer 1 7300, trailer 2 7300)
+      Route       15.3 km, 0 m up and 964 m down
+      From        Miner's turnout at km 8.0, parked 5 of 20 min
+      Start       air at 18 C, brakes as measured (steer 170, drive 1 188, drive 2 190, trailer 1 181, trailer 2 183)
+      Limit       260 C, with over 15 C to spare after an emergency stop
+      Conditions  as serviced, worn drums, weak trailer, weak engine brake
+
+      Quickest tested plan: 0:23:25, 15 min of it in pullouts
+      At km  Stretch                         km/h  Gear    Takes  Peak C  End C  Margin C
+        8.0  STOP 15 min at Miner's turnout              0:15:00     190    126        70
+        8.0  Lower canyon                      52  7th   0:08:25     224    224        15
+
+      Thinnest margins
+      At km  Stretch       Axle     Condition          Brakes C  Emergency C  Margin C
+       15.3  Lower canyon  drive 2  weak engine brake       224          245        15
+
+      Ran 252 trials, covering every combination of the tested speeds and stops.
+
+      """
+    expect from_turnout("--temps 170,188,190,181,183 --waited 5") == CommandResult { stdout }
+
+    late = from_turnout("--temps 170,188,190,181,183 --waited 6")
+    expect (late.exit_code, late.stdout) == (1, "")
+    expect late.stderr.contains("keeps its margin through Lower canyon.")
+  })
+}
+
+test "an opening wait works with new loads, cold brakes and a later stop" with scenarios {
+  with_tool(() => {
+    write_canyon([
+      upper_canyon(12),
+      ending_at(road("Middle canyon", 52, 52, [(4000, -7.0)]), "Elk Creek", 15),
+      road("Lower canyon", 50, 52, [(3500, -7.0)]),
+    ])
+
+    stdout = """
+      Backline rig: Canyon road
+      Load        35600 kg (steer 5400, drive 1 7900, drive 2 7900, trailer 1 7200, trailer 2 7200)
+      Route       15.5 km, 0 m up and 1018 m down
+      From        Miner's turnout at km 8.0, parked 0 of 12 min
+      Start       air at 18 C, brakes as measured (steer 109, drive 1 196, drive 2 200, trailer 1 108, trailer 2 31)
+      Check       trailer 1 is cold, and may not be braking
+      Check       trailer 2 is cold, and may not be braking
+      Limit       260 C, with over 15 C to spare after an emergency stop
+      Conditions  as serviced, worn drums, weak trailer, weak engine brake
+
+      Quickest tested plan: 0:31:39, 23 min of it in pullouts
+      At km  Stretch                        km/h  Gear    Takes  Peak C  End C  Margin C
+        8.0  STOP 9 min at Miner's turnout              0:09:00     200    156        60
+        8.0  Middle canyon                    52  7th   0:04:37     222    222        16
+       12.0  STOP 14 min at Elk Creek                   0:14:00     244    164        16
+       12.0  Lower canyon                     52  7th   0:04:02     222    222        16
+
+      Thinnest margins
+      At km  Stretch        Axle     Condition          Brakes C  Emergency C  Margin C
+       12.0  Middle canyon  drive 2  weak engine brake       222          244        16
+       15.5  Lower canyon   drive 2  weak engine brake       222          244        16
+
+      Ran 852 trials, covering every combination of the tested speeds and stops.
+
+      """
+    expect from_turnout("--temps 109,196,200,108,31 --loads 5400,7900,7900,7200,7200")
+      == CommandResult { stdout }
+  })
+}
+
+test "the example's brakes at 210 C need 19 minutes at Miner's turnout" with scenarios {
+  with_tool(() => {
+    expect from_turnout("--temps 210,210,210,210,210").stdout
+      .contains(" 19.0  STOP 19 min at Miner's turnout ")
+  })
+}

@@ -37,7 +37,14 @@ fn braking_watts(trip: Trip, state: Condition, mass: F64, grade: Grade, leg: Leg
 }
 
 // The highest temperature that an emergency stop could bring one axle to, at any step on the way.
-fn hottest(trip: Trip, legs: [Leg], state: Condition, number: Size, steps: Int) -> F64 {
+fn hottest(
+  trip: Trip,
+  opening: Int,
+  legs: [Leg],
+  state: Condition,
+  number: Size,
+  steps: Int,
+) -> F64 {
   axle = trip.truck.axles[number]
   var mass = 0.0, effort = 0.0
   for other in trip.truck.axles {
@@ -49,6 +56,13 @@ fn hottest(trip: Trip, legs: [Leg], state: Condition, number: Size, steps: Int) 
   capacity = axle.capacity_kj_per_c * 10.0 * state.capacity_percent
   start_c = if trip.measured_c is some(temps) { temps[number] } else { trip.route.start_c }
   var celsius: F64 = start_c, worst = celsius, last_stop = 0.0
+  parked = axle.parked_w_per_c * state.cooling_percent / 100.0
+  for _ in 0..steps {
+    celsius =
+      later(celsius, F64(opening) * 60.0 / F64(steps) / capacity, 0.0, parked, trip.route.air_c)
+    worst = max(worst, celsius)
+  }
+
   for at, leg in legs {
     stop = stop_joules(trip, mass, leg.kmh) * share / capacity
     if stop < last_stop { celsius += last_stop - stop }
@@ -69,7 +83,6 @@ fn hottest(trip: Trip, legs: [Leg], state: Condition, number: Size, steps: Int) 
     if leg.stop_minutes > 0 {
       celsius += stop
       last_stop = 0.0
-      parked = axle.parked_w_per_c * state.cooling_percent / 100.0
       seconds = F64(leg.stop_minutes) * 60.0 / F64(steps)
       for _ in 0..steps {
         celsius = later(celsius, seconds / capacity, 0.0, parked, trip.route.air_c)
@@ -90,19 +103,19 @@ fn later(celsius: F64, c_per_watt: F64, watts: F64, cooling: F64, air_c: F64) ->
 }
 
 // The least room under the limit after an emergency stop, with this many steps to each grade.
-pub fn least_margin(trip: Trip, legs: [Leg], steps: Int) -> F64 {
+pub fn least_margin(trip: Trip, legs: [Leg], steps: Int, opening: Int = 0) -> F64 {
   var worst = -F64.infinity()
   for state in trip.truck.conditions {
     for axle in 0..trip.truck.axles.size {
-      worst = max(worst, hottest(trip, legs, state, axle, steps))
+      worst = max(worst, hottest(trip, opening, legs, state, axle, steps))
     }
   }
 
   trip.truck.limit_c - worst
 }
 
-pub fn seconds(trip: Trip, legs: [Leg]) -> F64 {
-  var total = 0.0
+pub fn seconds(trip: Trip, legs: [Leg], opening: Int) -> F64 {
+  var total = F64(opening) * 60.0
   for at, leg in legs {
     for grade in ahead(trip)[at].grades { total += F64(grade.meters) * 3.6 / F64(leg.kmh) }
     total += F64(leg.stop_minutes) * 60.0
@@ -134,22 +147,34 @@ fn all_plans(trip: Trip, stretches: [Stretch], step: Int) -> List<List<Leg>> {
   plans
 }
 
+// Each of those plans, after each wait that keeps the whole stay within what the pullout allows.
+fn all_orders(trip: Trip, stretches: [Stretch], step: Int) -> List<(Int, List<Leg>)> {
+  var openings: List<Int> = [0]
+  if trip.stay is some(stay) and trip.route.stretches[stay.stretch].pullout is some(pullout) {
+    for in_all in stay.waited + 1..=pullout.max_minutes { openings.push(in_all - stay.waited) }
+  }
+
+  all_plans(trip, stretches, step).flat_map(legs => openings.map(opening => (opening, legs)))
+}
+
 // The time of the quickest plan that has the margin, and `spare` degrees more.
 pub fn best_seconds(trip: Trip, step: Int, spare: F64) -> F64? {
-  legs = try all_plans(trip, ahead(trip), step)
-    .sorted_by(legs => seconds(trip, legs))
-    .first_where(legs => least_margin(trip, legs, 12) > trip.truck.margin_c + spare)
-  seconds(trip, legs)
+  best = try all_orders(trip, ahead(trip), step)
+    .sorted_by(((opening, legs)) => seconds(trip, legs, opening))
+    .first_where(
+      ((opening, legs)) => least_margin(trip, legs, 12, opening) > trip.truck.margin_c + spare
+    )
+  seconds(trip, best.1, best.0)
 }
 
 // The most margin that any plan has up to the end of this stretch, if it has to get there with the
 // margin, and `spare` degrees more.
 pub fn best_margin(trip: Trip, step: Int, stretch: Size, spare: F64) -> F64? {
-  all_plans(trip, ahead(trip)[..stretch + 1], step)
-    .filter(
-      legs => stretch == 0 or least_margin(trip, legs[..stretch], 12) > trip.truck.margin_c + spare
-    )
-    .map(legs => least_margin(trip, legs, 12))
+  all_orders(trip, ahead(trip)[..stretch + 1], step)
+    .filter(((opening, legs)) => {
+      stretch == 0 or least_margin(trip, legs[..stretch], 12, opening) > trip.truck.margin_c + spare
+    })
+    .map(((opening, legs)) => least_margin(trip, legs, 12, opening))
     .max()
 }
 

@@ -3,7 +3,7 @@
 // program.
 import ./margins { Spot, Summary }
 import ./physics { Trip }
-import ./plan { Leg }
+import ./plan { Leg, Orders }
 import ./route { Grade, Minutes, Stretch }
 import ./search { Effort, Obstacle, Settings }
 import ./tracing { Reading }
@@ -226,7 +226,7 @@ fn waiting_moves(trip: Trip, all: [Brake], max_minutes: Minutes) -> List<Move> {
 }
 
 // An unfinished plan. It has a gauge for each brake, and last, one for whichever is hottest.
-data Draft { legs: List<Leg>, ms: Int, kmh: Int, gauges: List<F32> }
+data Draft { opening: Minutes = 0, legs: List<Leg>, ms: Int, kmh: Int, gauges: List<F32> }
 
 fn gauges_after(draft: Draft, move: Move) -> List<F32>? {
   kmh = move.leg?.kmh else 0
@@ -291,10 +291,16 @@ fn try_moves(
     if kept.size < passed.size { effort.is_exhaustive = false }
     for at in kept {
       draft = drafts[passed[at]]
-      var legs = copy draft.legs
+      var legs = copy draft.legs, opening = draft.opening
       if move.leg is some(leg) { legs.push(leg) }
-      legs[legs.size - 1].stop_minutes = move.minutes
+      if edit legs.last() is some(last) {
+        last.stop_minutes = move.minutes
+      } else {
+        opening = move.minutes
+      }
+
       next.push(Draft {
+        opening,
         legs,
         ms: draft.ms + move.ms,
         kmh: move.leg?.kmh else 0,
@@ -306,7 +312,7 @@ fn try_moves(
   next
 }
 
-pub type Outcome = found(List<Leg>) | blocked(Obstacle)
+pub type Outcome = found(Orders) | blocked(Obstacle)
 
 pub fn search(trip: Trip, settings: Settings) -> (Outcome, Effort) {
   temps = trip.measured_c else []
@@ -320,6 +326,11 @@ pub fn search(trip: Trip, settings: Settings) -> (Outcome, Effort) {
   heats = all.map(brake => F32(brake.start_c + allowance_c))
   gauges = heats + [heats.max() else panic("there's a brake")]
   var drafts: List<Draft> = [Draft { legs: [], ms: 0, kmh: 0, gauges }], effort = Effort {}
+  if trip.stay is some(stay) and trip.route.stretches[stay.stretch].pullout is some(pullout) {
+    waits = waiting_moves(trip, all, max(pullout.max_minutes - stay.waited, 0))
+    drafts.append(try_moves(trip, drafts, waits, settings.width, edit effort))
+  }
+
   for at, stretch in ahead(trip) {
     moves = driving_moves(trip, all, stretch, settings.step)
     if moves.is_empty() { return (:blocked(:no_gear(at)), effort) }
@@ -337,7 +348,7 @@ pub fn search(trip: Trip, settings: Settings) -> (Outcome, Effort) {
   }
 
   best = drafts.min_by(draft => (draft.ms, draft.gauges[all.size])) else panic("there's a plan")
-  (:found(best.legs), effort)
+  (:found(Orders { opening: best.opening, legs: best.legs }), effort)
 }
 
 // Drives every plan through the stretch by every move, and sums up the attempt that stays coolest.
@@ -360,10 +371,11 @@ fn near_miss(trip: Trip, all: [Brake], at: Size, drafts: [Draft], moves: [Move])
         }
       }
 
-      (peak, draft.legs + [leg])
+      (peak, draft.opening, draft.legs + [leg])
     })
   })
 
-  (_, legs) = attempts.min_by(attempt => attempt.0) else panic("some move was tried")
-  (summary(trip, readings(trip, legs), at, false) else panic("each leg has readings")).thinnest
+  (_, opening, legs) = attempts.min_by(attempt => attempt.0) else panic("some move was tried")
+  (summary(trip, readings(trip, legs, opening), at, false)
+    else panic("each leg has readings")).thinnest
 }

@@ -9,6 +9,9 @@ import ./truck { Kmh, Truck }
 // How to drive one stretch, and how long to wait at its end.
 pub data Leg { kmh: Kmh, gear: Size, stop_minutes: Minutes = 0 }
 
+// What the search proposes: how long to wait before setting off, and the legs after that.
+pub data Orders { opening: Minutes = 0, legs: List<Leg> }
+
 // There's a trace for each axle in the first condition, then in the second, and so on.
 pub type Plan {
   pub readonly trip: Trip,

@@ -5,7 +5,8 @@ import ./convoy { Convoy }
 import ./margins { Spot }
 import ./moves { Move, best_gear, driving_move, tested_speeds, waiting_move }
 import ./physics { Brake, Effect, Trip }
-import ./plan { Leg, Plan, approve }
+import ./plan { Leg, Orders, Plan, approve }
+import ./route { Minutes }
 import ./rows { Row, lanes }
 import ./shortlist { Shortlists, Width, shortlists }
 import ./tracing { drive }
@@ -36,6 +37,7 @@ pub fn search(trip: Trip, settings: Settings) -> (Outcome, Effort) {
   brakes = trip.brakes()
   conditions = trip.truck.conditions.size
   var followed = convoy.at_rest(brakes), effort = Effort {}
+  try_waits(edit followed, edit effort, trip, brakes, trip.max_opening(), settings)
   for at, stretch in trip.ahead() {
     speeds = tested_speeds(stretch, trip.truck.gears, settings.step)
     if speeds.is_empty() { return (:blocked(:no_gear(at)), effort) }
@@ -56,23 +58,30 @@ pub fn search(trip: Trip, settings: Settings) -> (Outcome, Effort) {
     carry_on(edit followed, edit effort, driven)
     followed.prune()
 
-    // There's nothing to cool down for at the end of the route. Plans that drive past stay as they
-    // are.
+    // There's nothing to cool down for at the end of the route.
     if stretch.pullout is some(pullout) and at + 1 < trip.ahead().size {
-      effort.lanes += followed.size * pullout.max_minutes * conditions
-      waited = try_moves(
-        followed,
-        pullout.max_minutes,
-        settings,
-        move => waiting_move(trip, brakes, move + 1),
-      )
-      carry_on(edit followed, edit effort, waited)
+      try_waits(edit followed, edit effort, trip, brakes, pullout.max_minutes, settings)
     }
   }
 
-  plan = approve(trip, followed.quickest())
+  Orders { opening, legs } = followed.quickest()
+  plan = approve(trip, legs, opening)
     else panic("the lanes err on the hot side, so their plan is approved")
   (:found(plan), effort)
+}
+
+// Has each plan wait for each whole minute up to the limit. Those that don't wait stay as they are.
+fn try_waits(
+  edit followed: Convoy,
+  edit effort: Effort,
+  trip: Trip,
+  brakes: [Brake],
+  max_minutes: Minutes,
+  settings: Settings,
+) {
+  effort.lanes += followed.size * max_minutes * trip.truck.conditions.size
+  waited = try_moves(followed, max_minutes, settings, move => waiting_move(trip, brakes, move + 1))
+  carry_on(edit followed, edit effort, waited)
 }
 
 inline fn try_moves(
@@ -114,13 +123,14 @@ fn near_miss(trip: Trip, brakes: [Brake], followed: Convoy, at: Size, speeds: [K
       slopes.map(slope => brake.driving(slope, pace, brake.cooling(kmh, slope.meters)))
     })
 
-    ((peak, _), legs) =
+    ((peak, _), before) =
       followed.first_by((ms, heats, kmh2) => (peak_heat(brakes, effects, kmh, heats, kmh2), ms))
-    (peak, legs + [Leg { kmh, gear }])
+    (peak, Orders { ..before, legs: before.legs + [Leg { kmh, gear }] })
   })
 
-  (_, legs) = attempts.min_by(attempt => attempt.0) else panic("some speed was tried")
-  margins.driven(drive(trip, 0, legs), trip.truck.axles.size, legs.size - 1).thinnest
+  (_, Orders { opening, legs }) =
+    attempts.min_by(attempt => attempt.0) else panic("some speed was tried")
+  margins.driven(drive(trip, opening, legs), trip.truck.axles.size, legs.size - 1).thinnest
 }
 
 // The most heat that any brake has on the way through its effects, for a plan that arrives with

@@ -1,4 +1,5 @@
 import ./model
+import ./physics { Stay }
 import ./plain
 import ./samples { as_measured, example_trip, from_a_pullout, hilly_trip, simple_trip, wild_trip }
 import ./route
@@ -65,10 +66,10 @@ fn expect_quickest_of_all(trip: Trip) -> List<Leg>? {
 
   best = model.best_seconds(trip, 20, 0.02)
   if outcome is :found(plan) {
-    seconds = model.seconds(trip, plan.legs)
+    seconds = model.seconds(trip, plan.legs, plan.opening)
     expect seconds <= (best else F64.infinity()) + 0.01
     expect (F64(plan.ms()) / 1000.0 - seconds).abs() < 0.01
-    expect model.least_margin(trip, plan.legs, 50) > trip.truck.margin_c
+    expect model.least_margin(trip, plan.legs, 50, plan.opening) > trip.truck.margin_c
     plan.legs
   } else {
     expect best is none
@@ -96,10 +97,33 @@ test "a wide search finds the quickest of all plans from measured brakes" (seed:
   _ = expect_quickest_of_all(from_a_pullout(model.small_trip(seed), seed))
 }
 
+test "trips from a pullout include some that need an opening wait, and some that it can't save" {
+  var waited = 0, refused = 0
+  for seed in 0..200 {
+    trip = from_a_pullout(model.small_trip(u64(seed)), u64(seed))
+    if trip.max_opening() == 0 { continue }
+    _ = expect_quickest_of_all(trip)
+    match search(trip, usual).0 {
+      :found(plan) => if plan.opening > 0 { waited += 1 }
+      :blocked(obstacle) => if obstacle is :too_hot(_) { refused += 1 }
+    }
+  }
+
+  expect waited >= 10 and refused >= 10
+}
+
+test "an opening wait is as short as it can be, and only as long as the stay has left" {
+  // The hill has to be begun at under 134.5 degrees. From 180, that takes 5.6 minutes.
+  (waited, opening) = each((0, some(6)), (4, some(6)), (5, none), (11, none))
+  trip = Trip { ..simple_trip(), measured_c: [180.0], stay: Stay { stretch: 0, waited } }
+  expect found(trip, usual)?.opening == opening
+}
+
 test "a refusal shows the coolest of all attempts at the first stretch that none passes" (
   seed: u64,
 ) {
   var trip = if each(false, true) { model.oddly_geared_trip(seed) } else { model.small_trip(seed) }
+  if each(false, true) { trip = from_a_pullout(trip, seed) }
   loop {
     (outcome, effort) = search(trip, Settings { step: 20, width: 100_000 })
     if outcome is :blocked(:too_hot(spot)) {
@@ -111,6 +135,7 @@ test "a refusal shows the coolest of all attempts at the first stretch that none
       return
     }
 
+    if outcome is :blocked(:measured_hot(_)) { return }
     trip.truck.limit_c -= 10.0
   }
 }
@@ -195,7 +220,7 @@ test "the example's plan is safe all the way" {
 fn expect_plain_answer(trip: Trip, settings: Settings) {
   (outcome, effort) = search(trip, settings)
   answer: plain.Outcome = match outcome {
-    :found(plan) => :found(plan.legs)
+    :found(plan) => :found(Orders { opening: plan.opening, legs: plan.legs })
     :blocked(obstacle) => :blocked(obstacle)
   }
 
@@ -253,26 +278,30 @@ test "figures anywhere in their ranges get the plain version's answer" (seed: u6
   expect_plain_answer(wild_trip(seed), Settings { step: 40, width: 2 + width % 8 })
 }
 
-fn hottest_reading(trip: Trip, legs: [Leg]) -> F64 {
-  all = plain.readings(trip, legs).flatten().map(reading => reading.emergency_c)
+fn hottest_reading(trip: Trip, plan: Plan) -> F64 {
+  readings =
+    plain.opening_readings(trip, plan.opening) + plain.readings(trip, plan.legs, plan.opening)
+  all = readings.flatten().map(reading => reading.emergency_c)
   all.max() else panic("each leg has readings")
 }
 
 // If the lanes ran cool, they'd take the same plan under a limit that it only just reaches, and the
 // search would panic. If they ran far too hot, they'd miss it under a limit that it just keeps.
 test "a plan is taken or left by a hair's breadth, whatever the figures" {
+  is_measured = each(false, true)
   var close_calls = 0
   settings = Settings { step: 150, width: 100_000 }
   for seed in 0..300 {
     var trip = wild_trip(u64(seed))
+    if is_measured { trip = from_a_pullout(trip, u64(seed)) }
     plan = found(trip, settings) else continue
-    reached = hottest_reading(trip, plan.legs) + trip.truck.margin_c
+    reached = hottest_reading(trip, plan) + trip.truck.margin_c
     if reached > 999.0 { continue }
 
     close_calls += 1
     trip.truck.limit_c = reached
     if found(trip, settings) is some(other) {
-      expect trip.truck.limit_c - hottest_reading(trip, other.legs) > trip.truck.margin_c
+      expect trip.truck.limit_c - hottest_reading(trip, other) > trip.truck.margin_c
     }
 
     trip.truck.limit_c = reached + 0.02
