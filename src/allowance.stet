@@ -1,10 +1,14 @@
 // The lanes' allowance for rounding, and the proof that it's enough.
 part proofs/allowance
 
-import ./heat { Run, is_safe_for, keeps_margin, numbers_cover_the_brakes, run_of }
+import ./heat {
+  Run, has_room, is_safe_for, keeps_margin, numbers_cover_the_brakes, opens_safely, run_of,
+  set_off_c,
+}
 import ./moves { Move, Passage, Tail, allowed_c, brake_in, effects_of, hottest_start, tail_of }
 import ./physics { Brake, Effect, Slope, Trip }
 import ./plan { Leg }
+import ./route { Minutes }
 import ./rows { Lane, greater, lanes, rows_for }
 import ./tracing { are_slopes_of }
 import ./truck { Speed }
@@ -16,29 +20,42 @@ pub const allowance_c = 0.001
 // The moves for one leg. The wait only counts if the leg has a stop.
 pub spec data Moves { slopes: List<Slope>, drive: Move, wait: Move }
 
-// If every lane gets through the moves for some legs, those legs keep their margin.
-pub proof fn lanes_never_run_cool(trip: Trip, brakes: [Brake], legs: [Leg], route: [Moves]) {
+// The move only counts if there's an opening wait.
+pub spec data Opening { minutes: Minutes, wait: Move }
+
+// If every lane gets through the moves for some opening wait and legs, those keep their margin.
+pub proof fn lanes_never_run_cool(
+  trip: Trip,
+  brakes: [Brake],
+  opening: Opening,
+  legs: [Leg],
+  route: [Moves],
+) {
   require route.size == legs.size <= trip.ahead().size
   require brakes.size == trip.truck.conditions.size * trip.truck.axles.size
   require every number, brake in brakes { identical(brake, trip.numbered_brake(number)) }
+  require if opening.minutes > 0 { opening.wait.waits(trip, brakes, opening.minutes) }
+  require every brake in brakes { opens_ordinarily(brake, opening.minutes) }
   require every at, moves in route { moves.are_for(trip, brakes, at, legs[at]) }
   require every brake in brakes {
-    every at in 0..legs.size { is_ordinary(run_of(trip, brake, 0, legs, at)) }
+    every at in 0..legs.size { is_ordinary(run_of(trip, brake, opening.minutes, legs, at)) }
   }
 
   require every row in 0..rows_for(brakes.size) {
     every k in 0..lanes {
-      lane_after(brake_in(brakes, row, k), legs, route, row, k, legs.size) is not none
+      lane_after(brake_in(brakes, row, k), opening, legs, route, row, k, legs.size) is not none
     }
   }
 
-  claim keeps_margin(trip, 0, legs)
+  claim keeps_margin(trip, opening.minutes, legs)
 
-  prove every number, brake in brakes { is_safe_for(trip, brake, 0, legs, legs.size) } by {
-    lane_stays_hot(trip, brakes, legs, route, number / lanes, number % lanes, legs.size)
+  prove every number, brake in brakes {
+    is_safe_for(trip, brake, opening.minutes, legs, legs.size)
+  } by {
+    lane_stays_hot(trip, brakes, opening, legs, route, number / lanes, number % lanes, legs.size)
   }
 
-  numbers_cover_the_brakes(trip, 0, legs)
+  numbers_cover_the_brakes(trip, opening.minutes, legs)
 }
 
 // They're what `driving_move` and `waiting_move` make for the leg.
@@ -54,9 +71,11 @@ pub spec data Heat { celsius: F32, kmh2: F32 }
 
 pub spec fn starting_heat(brake: Brake) -> F32 { F32(brake.start_c + allowance_c) }
 
-// This brake's lane after the first `count` legs, or none if it doesn't get through them.
+// This brake's lane after any opening wait and the first `count` legs, or none if it doesn't get
+// through them.
 pub spec fn lane_after(
   brake: Brake,
+  opening: Opening,
   legs: [Leg],
   route: [Moves],
   row: Size,
@@ -66,9 +85,12 @@ pub spec fn lane_after(
   require route.size == legs.size
   decreases count
 
-  if not (0 < count <= legs.size) { return Heat { celsius: starting_heat(brake), kmh2: 0.0 } }
+  if not (0 < count <= legs.size) {
+    start = Heat { celsius: starting_heat(brake), kmh2: 0.0 }
+    return if opening.minutes > 0 { start.through(opening.wait, row, k) } else { start }
+  }
 
-  before = lane_after(brake, legs, route, row, k, count - 1) else return none
+  before = lane_after(brake, opening, legs, route, row, k, count - 1) else return none
   driven = before.through(route[count - 1].drive, row, k) else return none
   if legs[count - 1].stop_minutes > 0 {
     driven.through(route[count - 1].wait, row, k)
@@ -100,6 +122,15 @@ pub spec fn is_ordinary(run: Run) -> Bool {
     and is_share(run.brake.parked(run.leg.stop_minutes).keep)
     and (every done in 0..=grades.size { run.moving_c(done) >= -200.0 })
     and run.end_c() >= -200.0
+}
+
+// The same, of an opening wait.
+pub spec fn opens_ordinarily(brake: Brake, minutes: Minutes) -> Bool {
+  if minutes > 0 {
+    0.0 <= brake.stop_c_per_kmh2 <= 1e9
+      and is_share(brake.parked(minutes).keep)
+      and set_off_c(brake, minutes) >= -200.0
+  }
 }
 
 // Any F64 that's 1 less a share is like this.

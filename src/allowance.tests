@@ -1,23 +1,24 @@
 import random
-import ./samples { wild_trip }
+import ./samples { from_a_pullout, wild_trip }
 
 // Stet tries the claim on each call.
-fn try_legs(_trip: Trip, _legs: [Leg]) {
-  tested claim if _legs.size == _trip.route.stretches.size {
+fn try_legs(_trip: Trip, _opening: Minutes, _legs: [Leg]) {
+  tested claim if _legs.size == _trip.ahead().size {
     every brake in _trip.brakes() {
-      every at in 0.._legs.size { is_ordinary(run_of(_trip, brake, 0, _legs, at)) }
+      opens_ordinarily(brake, _opening)
+        and every at in 0.._legs.size { is_ordinary(run_of(_trip, brake, _opening, _legs, at)) }
     }
   }
 }
 
 test "any run is as the lanes' proof takes for granted" (seed: u64) {
-  trip = wild_trip(seed)
+  trip = each(wild_trip(seed), from_a_pullout(wild_trip(seed), seed))
   var rng = random.new(seed)
-  legs = trip.route.stretches.map(stretch => Leg {
+  legs = trip.ahead().map(stretch => Leg {
     kmh: rng.between(stretch.min_kmh, stretch.max_kmh),
     gear: 0,
     stop_minutes: [0, 1, 1440][rng.below(3)],
   })
 
-  try_legs(trip, legs)
+  try_legs(trip, if trip.stay is none { 0 } else { [0, 1, 1440][rng.below(3)] }, legs)
 }

@@ -6,7 +6,8 @@ import ./heat { Run, margin_left, run_of, set_off_c }
 import ./margins { Spot, Summary, thinnest_places }
 import ./physics { Brake, Trip }
 import ./plan { Plan }
-import ./tracing { Tallies, Tally }
+import ./route { Minutes }
+import ./tracing { Tallies, Trace }
 import ./truck { Celsius, Truck }
 
 // The wait before the first stretch, the drive through a stretch, or the stop at its end.
@@ -28,10 +29,17 @@ pub fn lines(plan: Plan) -> List<Line> {
   var all = List<Line>()
   if plan.opening > 0 { all.push(opening_line(plan)) }
   for at, leg in plan.legs {
+    invariant if at > 0 or plan.opening > 0 {
+      all.first() is some(first) and first.comes_first(plan)
+    } else {
+      all.is_empty()
+    }
+
     all.push(driving_line(plan, at))
     if leg.stop_minutes > 0 { all.push(stop_line(plan, at)) }
   }
 
+  proof covers_the_measurements(all[0], plan)
   all
 }
 
@@ -53,8 +61,7 @@ pub spec fn Line.covers_every_brake(self, plan: Plan) -> Bool {
 
   @stretch < plan.legs.size and every number in 0..plan.traces.size {
     if @phase is :opening {
-      brake = plan.trip.numbered_brake(number)
-      @covers_wait(plan.trip, brake, brake.start_c, set_off_c(brake, plan.opening))
+      @covers_opening(plan.trip, plan.trip.numbered_brake(number), plan.opening)
     } else {
       @covers(plan.run(number, @stretch))
     }
@@ -82,11 +89,23 @@ pub spec fn Line.covers_wait(self, trip: Trip, brake: Brake, first_c: F64, last_
     and @margin_c <= margin_left(trip, brake, last_c, 0)
 }
 
+pub spec fn Line.covers_opening(self, trip: Trip, brake: Brake, minutes: Minutes) -> Bool {
+  @covers_wait(trip, brake, brake.start_c, set_off_c(brake, minutes))
+}
+
 fn opening_line(plan: Plan) -> Line {
   require plan.opening > 0
   claim result.stretch == 0 and result.phase is :opening and result.covers_every_brake(plan)
 
-  Line(plan.trip.truck, 0, :opening, margins.opening(plan.traces, plan.trip.truck.axles.size))
+  summary = margins.opening(plan.traces, plan.trip.truck.axles.size)
+  line = Line(plan.trip.truck, 0, :opening, summary)
+  prove every number, trace in plan.traces {
+    line.covers_opening(plan.trip, plan.trip.numbered_brake(number), plan.opening)
+  } by {
+    covers_the_opening(summary, trace, plan.trip, plan.trip.numbered_brake(number), plan.opening)
+  }
+
+  line
 }
 
 fn driving_line(plan: Plan, at: Size) -> Line {

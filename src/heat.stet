@@ -71,11 +71,8 @@ pub spec fn run_of(trip: Trip, brake: Brake, opening: Minutes, legs: [Leg], at: 
 
   (stretch, leg) = (trip.ahead()[at], legs[at])
   if at == 0 {
-    return run_from(trip, brake, stretch, leg, State {
-      celsius: set_off_c(brake, opening),
-      kmh: 0,
-      meters: trip.start_meters(),
-    })
+    start_c = set_off_c(brake, opening) + brake.slowing_heat(0, leg.kmh)
+    return Run { trip, brake, stretch, leg, start_c, start_meters: trip.meters_behind() }
   }
 
   before = run_of(trip, brake, opening, legs, at - 1)

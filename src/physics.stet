@@ -30,7 +30,14 @@ pub fn Trip.ahead(self) -> [Stretch] { @route.stretches[@stretches_behind()..] }
 
 // How far along the route the trip begins.
 pub fn Trip.start_meters(self) -> Int {
+  claim result == @meters_behind()
+
   @route.stretches[..@stretches_behind()].sum(stretch => stretch.meters())
+}
+
+// The same, for claims, whose sums can't overflow.
+pub spec fn Trip.meters_behind(self) -> Int {
+  @route.stretches[..@stretches_behind()].sum(stretch => stretch.grades.sum(grade => grade.meters))
 }
 
 // The longest wait that a plan may open with: whatever the pullout has left of the stay.

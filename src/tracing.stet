@@ -159,11 +159,9 @@ fn trace_for(
     invariant trace.is_safe == is_safe_for(trip, brake, opening, legs, at)
     invariant if trace.is_safe { trace.sums_up(trip, brake, opening, legs, at) }
     invariant if at == 0 {
-      identical(trace.state, State {
-        celsius: set_off_c(brake, opening),
-        kmh: 0,
-        meters: trip.start_meters(),
-      })
+      identical(trace.state.celsius, set_off_c(brake, opening))
+        and trace.state.kmh == 0
+        and trace.state.meters == trip.meters_behind()
     } else {
       trace.state.is_end_of(run_of(trip, brake, opening, legs, at - 1))
     }

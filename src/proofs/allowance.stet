@@ -305,9 +305,49 @@ proof fn wait_is_hot(run: Run, brakes: [Brake], wait: Move, row: Size, k: Lane, 
   }
 }
 
+proof fn start_is_hot(brake: Brake) {
+  require 0.0 <= brake.stop_c_per_kmh2 <= 1e9
+  claim Heat { celsius: starting_heat(brake), kmh2: 0.0 }.covers(brake, brake.start_c, 0)
+
+  prove brake.stop_heat(0) == 0.0
+}
+
+proof fn opening_is_hot(trip: Trip, brakes: [Brake], opening: Opening, row: Size, k: Lane) {
+  require brakes.size > 0
+
+  spec brake = brake_in(brakes, row, k)
+  spec start = Heat { celsius: starting_heat(brake), kmh2: 0.0 }
+
+  require opening.minutes > 0, opening.wait.waits(trip, brakes, opening.minutes)
+  require opens_ordinarily(brake, opening.minutes)
+
+  claim if start.through(opening.wait, row, k) is some(after) {
+    opens_safely(trip, brake, opening.minutes)
+      and after.covers(brake, set_off_c(brake, opening.minutes), 0)
+  }
+
+  if start.through(opening.wait, row, k) is not none {
+    passage = opening.wait.passages[row]
+    effects = [brake.parked(opening.minutes)]
+    temperatures = [F64(brake.start_c), set_off_c(brake, opening.minutes)]
+    prove passage.waits(trip, brakes, row, opening.minutes)
+    prove passage.is_for(k, trip, brake, 0, effects)
+    prove brake.stop_heat(0) == 0.0
+    start_is_hot(brake)
+    prove follows(temperatures, effects)
+    ceiling_is_low(passage, k, trip, brake, 0, effects)
+    entry = passage.entry(k, start.celsius, opening.wait.speedup(start.kmh2))
+    prove opening.wait.speedup(start.kmh2) == 0.0
+    prove entry == start.celsius
+    passage_is_hot(passage, k, trip, brake, 0, effects, temperatures, entry)
+    prove has_room(trip, brake, temperatures[0], 0) and has_room(trip, brake, temperatures[1], 0)
+  }
+}
+
 proof fn lane_stays_hot(
   trip: Trip,
   brakes: [Brake],
+  opening: Opening,
   legs: [Leg],
   route: [Moves],
   row: Size,
@@ -318,34 +358,44 @@ proof fn lane_stays_hot(
 
   spec brake = brake_in(brakes, row, k)
 
+  require if opening.minutes > 0 { opening.wait.waits(trip, brakes, opening.minutes) }
+  require opens_ordinarily(brake, opening.minutes)
   require every at, moves in route { moves.are_for(trip, brakes, at, legs[at]) }
-  require every at in 0..legs.size { is_ordinary(run_of(trip, brake, 0, legs, at)) }
+  require every at in 0..legs.size { is_ordinary(run_of(trip, brake, opening.minutes, legs, at)) }
   decreases count
 
-  claim if lane_after(brake, legs, route, row, k, count) is some(heat) {
-    is_safe_for(trip, brake, 0, legs, count)
+  claim if lane_after(brake, opening, legs, route, row, k, count) is some(heat) {
+    is_safe_for(trip, brake, opening.minutes, legs, count)
       and if count > 0 {
-        run = run_of(trip, brake, 0, legs, count - 1)
+        run = run_of(trip, brake, opening.minutes, legs, count - 1)
         heat.covers(brake, run.end_c(), run.end_kmh())
+      } else if legs.size > 0 {
+        heat.covers(brake, set_off_c(brake, opening.minutes), 0)
+      } else {
+        true
       }
   }
 
-  if count > 0 and lane_after(brake, legs, route, row, k, count - 1) is some(heat) {
-    lane_stays_hot(trip, brakes, legs, route, row, k, count - 1)
-    (run, moves) = (run_of(trip, brake, 0, legs, count - 1), route[count - 1])
+  if count == 0 and opening.minutes > 0 { opening_is_hot(trip, brakes, opening, row, k) }
+  if count == 0 and opening.minutes == 0 and legs.size > 0 {
+    prove is_ordinary(run_of(trip, brake, 0, legs, 0))
+    start_is_hot(brake)
+  }
+
+  if count > 0 and lane_after(brake, opening, legs, route, row, k, count - 1) is some(heat) {
+    lane_stays_hot(trip, brakes, opening, legs, route, row, k, count - 1)
+    (run, moves) = (run_of(trip, brake, opening.minutes, legs, count - 1), route[count - 1])
     prove moves.are_for(trip, brakes, count - 1, legs[count - 1]) and is_ordinary(run)
     if count == 1 {
-      prove brake.stop_heat(0) == 0.0
-      prove heat.covers(brake, brake.start_c, 0)
-      drive_is_hot(run, brakes, moves, row, k, heat, brake.start_c, 0)
+      drive_is_hot(run, brakes, moves, row, k, heat, set_off_c(brake, opening.minutes), 0)
     } else {
-      before = run_of(trip, brake, 0, legs, count - 2)
+      before = run_of(trip, brake, opening.minutes, legs, count - 2)
       drive_is_hot(run, brakes, moves, row, k, heat, before.end_c(), before.end_kmh())
     }
 
     if heat.through(moves.drive, row, k) is some(driven) {
       if run.leg.stop_minutes > 0 { wait_is_hot(run, brakes, moves.wait, row, k, driven) }
-      prove if lane_after(brake, legs, route, row, k, count) is some(after) {
+      prove if lane_after(brake, opening, legs, route, row, k, count) is some(after) {
         run.is_safe() and after.covers(brake, run.end_c(), run.end_kmh())
       }
     }

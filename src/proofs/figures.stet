@@ -20,6 +20,54 @@ proof fn covers_run(summary: Summary, tallies: Tallies, run: Run, at: Size, phas
   }
 }
 
+proof fn covers_the_opening(
+  summary: Summary,
+  trace: Trace,
+  trip: Trip,
+  brake: Brake,
+  minutes: Minutes,
+) {
+  require trace.sums_up_opening(brake, minutes),
+    trace.opening is some(tally) and summary.covers(tally)
+  claim Line(trip.truck, 0, :opening, summary).covers_opening(trip, brake, minutes)
+
+  (limit_c, worst_c) = (trip.truck.limit_c, summary.thinnest.reading.emergency_c)
+  hotter_is_thinner(limit_c, worst_c, brake.start_c + brake.stop_heat(0))
+  hotter_is_thinner(limit_c, worst_c, set_off_c(brake, minutes) + brake.stop_heat(0))
+}
+
+spec fn Line.comes_first(self, plan: Plan) -> Bool {
+  @stretch == 0 and @phase == if plan.opening > 0 { Phase.opening } else { Phase.drive }
+}
+
+// The first condition's brakes are numbered as the axles are, and each starts from its measurement.
+proof fn covers_the_measurements(line: Line, plan: Plan) {
+  require line.comes_first(plan), line.covers_every_brake(plan)
+  claim if plan.trip.measured_c is some(temps) {
+    every celsius in temps { line.peak_c >= celsius }
+  }
+
+  if plan.trip.measured_c is some(temps) {
+    prove every axle, celsius in temps { line.peak_c >= celsius } by {
+      prove axle < plan.traces.size
+      prove axle % plan.trip.truck.axles.size == axle
+      prove plan.trip.numbered_brake(axle).start_c == celsius
+      if plan.opening == 0 {
+        run = plan.run(axle, 0)
+        brake = plan.trip.numbered_brake(axle)
+        prove brake.slowing_heat(0, plan.legs[0].kmh) == 0.0
+        prove identical(run.start_c, brake.start_c + brake.slowing_heat(0, plan.legs[0].kmh)) by {
+          unfold run_of(plan.trip, brake, plan.opening, plan.legs, 0) 1
+        }
+
+        prove run.start_c == celsius
+        prove line.covers(run)
+        prove line.peak_c >= run.moving_c(0)
+      }
+    }
+  }
+}
+
 proof fn hotter_is_thinner(limit_c: Celsius, hotter_c: F64, cooler_c: F64) {
   require hotter_c >= cooler_c
   claim shown_margin(limit_c - hotter_c) <= limit_c - cooler_c
