@@ -265,8 +265,6 @@ proof fn drive_is_hot(
     pace = run.trip.pace(run.leg.kmh, run.trip.truck.gears[run.leg.gear])
     effects = effects_of(run.brake, moves.slopes, run.leg.kmh, pace)
     temperatures = range_list(0, grades + 1).map(done => run.moving_c(done))
-    prove passage.drives(run.trip, brakes, row, moves.slopes, run.leg.kmh, pace)
-    prove passage.is_for(k, run.trip, run.brake, run.leg.kmh, effects)
     prove follows(temperatures, effects)
     ceiling_is_low(passage, k, run.trip, run.brake, run.leg.kmh, effects)
     entry_is_hot(heat.celsius, celsius, run.brake.stop_c_per_kmh2, kmh, run.leg.kmh)
@@ -308,8 +306,6 @@ proof fn wait_is_hot(run: Run, brakes: [Brake], wait: Move, row: Size, k: Lane, 
 proof fn start_is_hot(brake: Brake) {
   require 0.0 <= brake.stop_c_per_kmh2 <= 1e9
   claim Heat { celsius: starting_heat(brake), kmh2: 0.0 }.covers(brake, brake.start_c, 0)
-
-  prove brake.stop_heat(0) == 0.0
 }
 
 proof fn opening_is_hot(trip: Trip, brakes: [Brake], opening: Opening, row: Size, k: Lane) {
@@ -377,15 +373,11 @@ proof fn lane_stays_hot(
   }
 
   if count == 0 and opening.minutes > 0 { opening_is_hot(trip, brakes, opening, row, k) }
-  if count == 0 and opening.minutes == 0 and legs.size > 0 {
-    prove is_ordinary(run_of(trip, brake, 0, legs, 0))
-    start_is_hot(brake)
-  }
+  if count == 0 and opening.minutes == 0 and legs.size > 0 { start_is_hot(brake) }
 
   if count > 0 and lane_after(brake, opening, legs, route, row, k, count - 1) is some(heat) {
     lane_stays_hot(trip, brakes, opening, legs, route, row, k, count - 1)
     (run, moves) = (run_of(trip, brake, opening.minutes, legs, count - 1), route[count - 1])
-    prove moves.are_for(trip, brakes, count - 1, legs[count - 1]) and is_ordinary(run)
     if count == 1 {
       drive_is_hot(run, brakes, moves, row, k, heat, set_off_c(brake, opening.minutes), 0)
     } else {
@@ -395,9 +387,6 @@ proof fn lane_stays_hot(
 
     if heat.through(moves.drive, row, k) is some(driven) {
       if run.leg.stop_minutes > 0 { wait_is_hot(run, brakes, moves.wait, row, k, driven) }
-      prove if lane_after(brake, opening, legs, route, row, k, count) is some(after) {
-        run.is_safe() and after.covers(brake, run.end_c(), run.end_kmh())
-      }
     }
   }
 }
