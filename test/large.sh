@@ -21,3 +21,11 @@ grep -q '^Route  *10000.0 km' sheet
 # Each stretch is listed, and so are five thinnest places. All have the 15 degrees to spare.
 [ "$(grep -c ' hill [0-9]' sheet)" = 2005 ]
 awk '/ hill [0-9]| STOP / && $NF < 15 { print; exit 1 }' sheet
+
+# The same from its first pullout, with a day to wait there and brakes that need some of it.
+sed 's/"turnout", "max_minutes": 45/"first", "max_minutes": 1440/' route.json > parked.json
+timeout 120 "$PROGRAM" "$(dirname "$0")/../examples/truck.json" parked.json \
+  --from first --temps 244,244,244,244,244 > sheet
+grep -q '^ *10.0  STOP [0-9]* min at first .* 244 ' sheet
+[ "$(grep -c ' hill [0-9]' sheet)" = 2003 ]
+awk '/ hill [0-9]| STOP / && $NF < 15 { print; exit 1 }' sheet
