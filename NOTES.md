@@ -18,7 +18,7 @@ None.
 
 ## Other rules
 - The search tries every combination while it can, and after that follows only the best trade-offs between time and heat. Then a quicker plan may exist, or one may exist where none is offered.
-- The search errs hot, by an allowance for rounding of about 0.001 °C a stretch. A plan that passes by less than that may be missed, even if it's the only one.
+- The search errs hot, by an allowance for rounding of about 0.001 °C a stretch. A plan that passes by less than that may be missed, even if it's the only one. That goes for a measurement within 0.003 °C of leaving too little margin, too.
 - A plan holds one speed and one gear through each stretch. Shifting on a downgrade is risky, so the crew decides where it may be done, by how they divide the route.
 - An emergency stop is a full stop from the planned speed, at any point, with no help from the engine, the air or the tires. Every emergency stop and pull-in is reckoned on the whole route's steepest downgrade, even if that's behind the truck.
 - Axles share the braking in proportion to load times grip. Brakes don't fade below the limit.

@@ -37,6 +37,18 @@ On four cores, a night of 800 km in 170 stretches, with five axles and eight con
 | `--step 1 --width 1024` | 0.4 s | 65 MB |
 
 ## Planning from measured brakes
+At a pullout, measure each axle's brakes and plan again:
+
+    tmp/brakes examples/truck.json examples/route.json --from "Miner's turnout" --temps 210,210,210,210,210
+
+    From        Miner's turnout at km 19.0, parked 0 of 20 min
+    ...
+    At km  Stretch                            km/h  Gear    Takes  Peak C  End C  Margin C
+     19.0  STOP 19 min at Miner's turnout                 0:19:00     210    125        50
+     19.0  Lower canyon                         52  7th   0:08:25     223    223        15
+
+The plan may open with a wait there, of up to the pullout's `max_minutes` less `--waited`. If that leaves nothing, it leaves at once. Times count from the measurement, and distances from the route's start. The name has to be that of just one pullout, which isn't at the route's end. `--temps` alone plans the whole route, with no opening wait.
+
 A cold brake among hot ones has often failed. So when the hottest of the `--temps` is at least 50 degrees above the air, each axle that's less than half as far above the air gets a line in the heading:
 
     Check       trailer 2 is cold, and may not be braking
@@ -57,7 +69,7 @@ Both files are JSON, in metric units. Start from the examples, whose numbers are
 
 | Route | |
 |-|-|
-| `name`, `air_c`, `start_c` | The temperatures of the air, and of the brakes as the truck sets off. |
+| `name`, `air_c`, `start_c` | The temperatures of the air, and of the brakes as the truck sets off, unless you give `--temps`. |
 | `stretches` | Each has a `name`, a `max_kmh`, and optionally a `min_kmh`. A plan holds one speed and one gear through a stretch, so divide the route wherever it's safe to shift. |
 | a stretch's `grades` | Each has whole `meters` along the road, and a `percent`. **Downhill is negative.** |
 | a stretch's `pullout` | Optional, and at the stretch's end. It has a `name`, and the `max_minutes` that you may stay. |
@@ -65,17 +77,18 @@ Both files are JSON, in metric units. Start from the examples, whose numbers are
 ## How far to trust it
 The sheet is only as good as your numbers and a simple heat model, which hasn't been compared with real brakes. It says nothing about stopping distance or grip on the road. [NOTES.md](NOTES.md) has its assumptions.
 
-**Even a short steep ramp makes the whole plan more cautious.** Every emergency stop and every pull-in is reckoned on the route's steepest downgrade, however short that is and however far away. So one ramp can mean lower speeds or longer stops anywhere on the route, or no plan at all.
+**Even a short steep ramp makes the whole plan more cautious.** Every emergency stop and every pull-in is reckoned on the route's steepest downgrade, however short that is and however far away, even behind you. So one ramp can mean lower speeds or longer stops anywhere on the route, or no plan at all.
 
-A *reading* is one axle's temperature in one condition. One is taken as each stretch begins, at the end of each grade, and at both ends of each stop. src/heat.stet defines them from the truck, the route and the plan, with the heat carried from each to the next. The proofs take what one grade, wait or stop does from src/physics.stet, which is only tested.
+A *reading* is one axle's temperature in one condition. One is taken as each stretch begins, at the end of each grade, and at both ends of each stop, including an opening wait. With `--temps`, each axle begins at its measurement, in every condition. src/heat.stet defines them from the truck, the route and the plan, with the heat carried from each to the next. The proofs take what one grade, wait or stop does from src/physics.stet, and which stretches are ahead of a pullout. That's only tested.
 
 **Checked on every run, with a proof that no sheet reaches standard output without the check.** The search's answer is driven again, a grade at a time, and is a plan only if:
-- It stops only at listed pullouts, for whole minutes, and no longer than they allow.
+- It stops only at listed pullouts, for whole minutes, and no longer than they allow. An opening wait and `--waited` together are no longer than that pullout allows.
 - Each speed is one that the stretch and the gear allow.
 - Every reading of every axle, in every condition, is under the limit, and leaves more than the margin after an emergency stop.
+- Each measurement is itself under the limit by more than the margin.
 
 **Proved of the sheet's figures,** up to where they're turned into text.
-- The schedule has a line for each stretch and each stop, in order. No reading there is hotter than its Peak or has less than its Margin, and no brake ends hotter than its End.
+- The schedule has a line for any opening wait, and for each stretch ahead and each stop, in order. No reading there is hotter than its Peak or has less than its Margin, and no brake ends hotter than its End. No measurement is hotter than the first line's Peak.
 - Each thinnest place is a reading of the axle and condition that it names, at that distance, and isn't shown cooler than that reading. No reading on the way through its stretch has less margin, and for the first place, none on the way through any stretch.
 
 **Proved of the search's parts.** That they add up to the quickest plan is only tested.
@@ -83,23 +96,24 @@ A *reading* is one axle's temperature in one condition. One is taken as each str
 | Proved | Where the proof stops |
 |-|-|
 | The speeds to be tested are just those that `--step` describes above, each once. So a stretch's slowest crawl is always among them. Each is tried in a gear that leaves no brake more work, on any grade, than another gear would. | That it's the tallest such gear is only tested, and so is that the search goes through the whole list. |
-| The lanes never run cool: legs that get through them keep their margin in the second drive. | It takes for granted at most a million grades in a stretch, and some ranges that `is_ordinary` in src/allowance.stet lists. Those ranges are only tested, and so is that the search keeps each plan's heats with its own legs. If any of that failed, the program could panic, but wouldn't print an unsafe plan. |
+| The lanes never run cool: an opening wait and legs that get through them keep their margin in the second drive. | It takes for granted at most a million grades in a stretch, and some ranges that `is_ordinary` and `opens_ordinarily` in src/allowance.stet list. Those ranges are only tested, and so is that the search keeps each plan's heats with its own legs. If any of that failed, the program could panic, but wouldn't print an unsafe plan. |
 | Each plan's heats are within its block's bounds. Counting the plans that get through a move by those bounds gives what driving each would. | It takes for granted that no heat is NaN, which is tested. |
 | A shortlist is only called complete if it has as many plans as get through its moves. The sheet's "covering every combination" rests on that. | The same. That no plan is in it twice, and that every speed and wait is given a move, are only tested. |
 | Once it's set for a move's bars, the gate never turns away a plan that the move would keep, or a block that has one. Its slack of 0.002 °C covers the rounding. | It takes for granted the ranges that `is_in_range` in src/gate.stet lists, and that a batch's moves have the same brakes. Both are tested, as is the loop that sets the gate and offers the plans. |
-| Pruning the history leaves the legs of each plan that's being followed as they were. | That they were the right legs is only tested. That a new link names an earlier one is checked on every call. |
+| Pruning the history leaves the opening wait and the legs of each plan that's being followed as they were. | That they were the right legs is only tested. That a new link names an earlier one is checked on every call. |
 
 **Only tested.**
 - The heat model, and that nothing between two readings is hotter. They're compared with sums done by hand, and with a separate model that takes small steps of time.
-- That the plan is the quickest tested, and that a plan is found when there is one. On small trips, the search is compared with trying every plan, including trips that are made to need one stop, or two, and trucks with gaps between their gears. On longer ones it follows only the most promising, and the sheet says so.
+- That the plan is the quickest tested, and that a plan is found when there is one. On small trips, the search is compared with trying every plan, including trips that are made to need one stop, or two, trucks with gaps between their gears, and trips from a pullout. On longer ones it follows only the most promising, and the sheet says so.
 - That the lanes run only a shade hot. A plan with 0.02 °C to spare is still found, on short trips with figures from anywhere in their ranges.
 - That the shortcuts together change nothing. The search's plan, its refusal and its count of trials are compared with those of a plain version, src/plain.tests, that drives every trial. They're also compared with answers that were recorded on a whole tour. The order of the plans, the range of their heats and the last choice among them are each compared with a look at every plan.
 - That the sheet's figures are no more cautious than rounding makes them, and which places come after the first.
 - That a refusal shows the coolest attempt. On small trips, it's compared with trying every plan.
-- Reading the files, the times, and the text of the sheet or a refusal.
+- Which brakes get a Check line.
+- Reading the files and the options, the times, and the text of the sheet or a refusal.
 
 ## The code
-In src/, `truck` and `route` read the files, and `physics` is the heat model. `plan` checks the search's answer, which `tracing` drives again to take the readings that `heat` defines. `margins`, `figures` and `sheet` write it up. The longer proofs are in src/proofs/. `search` takes the route a stretch at a time, with these:
+In src/, `truck` and `route` read the files, `measured` reads and judges the measurements, and `physics` is the heat model. `plan` checks the search's answer, which `tracing` drives again to take the readings that `heat` defines. `margins`, `figures` and `sheet` write it up. The longer proofs are in src/proofs/. `search` takes the route a stretch at a time, with these:
 
 | Module | |
 |-|-|
