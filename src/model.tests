@@ -172,7 +172,8 @@ pub fn best_seconds(trip: Trip, step: Int, spare: F64) -> F64? {
 pub fn best_margin(trip: Trip, step: Int, stretch: Size, spare: F64) -> F64? {
   all_orders(trip, ahead(trip)[..stretch + 1], step)
     .filter(((opening, legs)) => {
-      stretch == 0 or least_margin(trip, legs[..stretch], 12, opening) > trip.truck.margin_c + spare
+      (stretch == 0 and opening == 0)
+        or least_margin(trip, legs[..stretch], 12, opening) > trip.truck.margin_c + spare
     })
     .map(((opening, legs)) => least_margin(trip, legs, 12, opening))
     .max()
