@@ -1,7 +1,7 @@
 # Notes
 
 ## Open questions about the spec
-None.
+- What should happen when the rest is longer than its pullout allows? The ticket doesn't say, and doesn't list it as bad input. Rules 3 and 11 forbid the stop and rule 12 forbids a shorter one, so for now no plan is offered, with exit code 1. If `--waited` already covers the rest, there's no stop to forbid, and the truck may leave at once.
 
 ## Rules that must always hold
 1. On a recommended plan, no axle's brakes reach the temperature limit, anywhere on the way, in any of the brake conditions.
@@ -9,12 +9,13 @@ None.
 3. I'm only told to stop at a listed pullout, for whole minutes, and for no longer than it allows.
 4. I'm never told to drive at a speed that the road or the gear doesn't allow.
 5. If no plan passes, I'm not given one.
-6. No tested plan that passes is quicker than the one on the sheet, unless it passes by less than the search's allowance for rounding.
+6. No tested plan that passes, and has any rest that I asked for, is quicker than the one on the sheet, unless it passes by less than the search's allowance for rounding.
 7. The sheet never makes the brakes look cooler, or a margin wider, than was measured or worked out.
 8. In every stretch that's tried, the slowest speed that the road and my gears allow is among those tested.
-9. If the search followed only the most promising plans, the sheet or the refusal says so. A refusal for a stretch that no gear suits needn't, nor one for a measurement that's too hot, since those hold of every plan.
+9. If the search followed only the most promising plans, the sheet or the refusal says so. A refusal for a stretch that no gear suits needn't, nor one for a measurement that's too hot or a rest that's too long, since those hold of every plan.
 10. A plan from measured brakes keeps its margin from those very measurements onward, on every axle and in every condition.
 11. An opening wait never takes my whole stay past what the pullout allows.
+12. A plan that I'm given always has my whole rest, in one piece, at the pullout that I named.
 
 ## Other rules
 - The search tries every combination while it can, and after that follows only the best trade-offs between time and heat. Then a quicker plan may exist, or one may exist where none is offered.
@@ -34,7 +35,10 @@ None.
 - A plan from a pullout sets off from rest, and the measurements already include the heat of pulling in. Only the stretches ahead are driven, so one behind can't cause a refusal, or be a thinnest place.
 - An opening wait is tested for each whole minute, and counted in the trials, like any other. It's the sheet's first STOP row, whose Peak and Margin take in the measurements. It counts toward the total and the minutes in pullouts, and `--waited` counts toward neither.
 - A measurement that leaves too little margin is refused ahead of any other refusal. That names the hottest axle, and the first of them on a tie.
+- At the rest's pullout, each whole minute from the rest, or what `--waited` leaves of it, up to what the pullout allows is tested and counted in the trials. Driving past and shorter waits aren't.
+- A rest that's too long for its pullout is refused ahead of any stretch, with no trials.
+- The rest itself can be what's in the way, if the air is hot enough to use up the margin, or the brakes arrive within the allowance for rounding. That refusal names the pullout, and shows no coolest attempt.
 - A measurement that's just on a threshold, as its decimals are written, counts as on it: 68.1 is 50 above 18.1. So differences of under 0.00000000001 °C are ignored there.
-- A refusal for a stretch that no gear suits is one line. It has no heading, and so no Check lines.
+- A refusal for a stretch that no gear suits is one line. It has no heading, and so no Rest or Check lines.
 - The sheet lists up to five thinnest places, and at most one from each stretch. Where two stretches meet, the place is listed once, with the thinner of their margins. Temperatures are rounded up to whole degrees, and margins down.
 - The number of axles, gears, conditions, stretches and grades isn't limited. Each figure has a wide range, such as speeds up to 300 km/h, temperatures from -100 to 1,000 °C and stops of up to a day, and an error gives the range.
