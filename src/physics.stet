@@ -10,13 +10,30 @@ const turning_parts = 1.05  // Wheels and shafts add to the energy of a moving t
 
 // Any measured temperatures take the place of the route's `start_c`. With a `stay`, the trip begins
 // at that pullout.
-pub data Trip { truck: Truck, route: Route, measured_c: List<Celsius>? = none, stay: Stay? = none }
+pub data Trip {
+  truck: Truck,
+  route: Route,
+  measured_c: List<Celsius>? = none,
+  stay: Stay? = none,
+  rest: DriverRest? = none,
+}
   where (measured_c?.size else truck.axles.size) == truck.axles.size,
-    stay is not some(own) or route.can_set_off_after(own.stretch)
+    stay is not some(own) or route.can_set_off_after(own.stretch),
+    rest is not some(due) or (route.can_set_off_after(due.stretch) and not due.is_behind(stay))
 
 // The truck is in the pullout at the end of this stretch of the route, and had been for `waited`
 // when its brakes were measured.
 pub data Stay { stretch: Size, waited: Minutes }
+
+pub type RestMinutes = Int where 1 <= it <= 1440
+
+// The driver has to spend at least this long in the pullout at the end of this stretch of the
+// route.
+pub data DriverRest { stretch: Size, minutes: RestMinutes }
+
+pub fn DriverRest.is_behind(self, stay: Stay?) -> Bool {
+  stay is some(own) and @stretch < own.stretch
+}
 
 fn Trip.stretches_behind(self) -> Size {
   claim result < @route.stretches.size
@@ -43,11 +60,23 @@ pub spec fn Trip.meters_behind(self) -> Int {
 // The longest wait that a plan may open with: whatever the pullout has left of the stay.
 pub fn Trip.max_opening(self) -> Minutes {
   stay = @stay else return 0
-  max(@pullout_of(stay).max_minutes - stay.waited, 0)
+  max(@pullout_after(stay.stretch).max_minutes - stay.waited, 0)
 }
 
-pub fn Trip.pullout_of(self, stay: Stay) -> read Pullout {
-  @route.stretches[stay.stretch].pullout else panic("a stay is at a pullout")
+// The shortest wait that a plan may open with: whatever is left of a rest at that pullout.
+pub fn Trip.min_opening(self) -> Minutes {
+  (some(stay), some(rest)) = (@stay, @rest) else return 0
+  if rest.stretch == stay.stretch { max(rest.minutes - stay.waited, 0) } else { 0 }
+}
+
+// The shortest stop that a plan may make after this one of the stretches ahead.
+pub fn Trip.min_stop(self, at: Size) -> Minutes {
+  if @rest is some(rest) and rest.stretch == @stretches_behind() + at { rest.minutes } else { 0 }
+}
+
+// The pullout of a stay or a rest, given its stretch of the route.
+pub fn Trip.pullout_after(self, stretch: Size) -> read Pullout {
+  @route.stretches[stretch].pullout else panic("a stay or a rest is at a pullout")
 }
 
 // The axle whose measurement leaves too little margin for any plan, if there's one.

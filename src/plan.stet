@@ -36,6 +36,18 @@ pub type Plan {
       and stay.waited + @opening <= pullout.max_minutes
   }
 
+  // The driver has the whole rest in one piece, at its own pullout. Minutes that were already spent
+  // count only if they were spent there.
+  claim if @trip.rest is some(rest) {
+    if @trip.stay is some(stay) and stay.stretch == rest.stretch {
+      stay.waited + @opening >= rest.minutes
+    } else {
+      // The last leg is for the route's last stretch.
+      at = @legs.size - (@trip.route.stretches.size - rest.stretch)
+      0 <= at < @legs.size and @legs[at].stop_minutes >= rest.minutes
+    }
+  }
+
   // The road and the gear both allow each speed.
   claim every at, leg in @legs {
     @trip.ahead()[at].min_kmh <= leg.kmh <= @trip.ahead()[at].max_kmh
@@ -76,15 +88,19 @@ pub fn approve(trip: Trip, legs: [Leg], opening: Minutes = 0) -> Plan? {
   claim if result is none {
     legs.size != trip.ahead().size
       or (any at, leg in legs { not leg.is_allowed(trip.truck, trip.ahead()[at]) })
+      or (any at, leg in legs { leg.stop_minutes < trip.min_stop(at) })
       or trip.too_hot_axle() is not none
+      or opening < trip.min_opening()
       or opening > trip.max_opening()
       or not keeps_margin(trip, opening, legs)
   }
 
   if legs.size != trip.ahead().size { return none }
-  if trip.too_hot_axle() is not none or opening > trip.max_opening() { return none }
+  if trip.too_hot_axle() is not none { return none }
+  if opening < trip.min_opening() or opening > trip.max_opening() { return none }
   for at, leg in legs {
     if not leg.is_allowed(trip.truck, trip.ahead()[at]) { return none }
+    if leg.stop_minutes < trip.min_stop(at) { return none }
   }
 
   traces = drive(trip, opening, legs)

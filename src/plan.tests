@@ -1,6 +1,6 @@
 import random
 import ./margins
-import ./physics { Stay }
+import ./physics { DriverRest, Stay }
 import ./plain
 import ./samples { from_a_pullout, hilly_trip, is_close, simple_trip }
 import ./tracing { Reading }
@@ -144,4 +144,41 @@ test "a plan opens with a wait only at a pullout" {
 test "a measurement needs the margin too, though the wait would cool it" {
   expect approve(at_the_turnout(199.9, 0), [straight_on], opening: 10) is not none
   expect approve(at_the_turnout(200.0, 0), [straight_on], opening: 10) is none
+}
+
+// Three hills with a pullout after each of the first two, and a rest of six minutes at the second.
+fn resting_trip() -> Trip {
+  var trip = simple_trip()
+  trip.truck.limit_c = 300.0
+  trip.route.stretches.insert(0, trip.route.stretches[0])
+  Trip { ..trip, rest: DriverRest { stretch: 1, minutes: 6 } }
+}
+
+test "a plan needs the whole rest, in one piece, at its own pullout" {
+  (first, second, has_rest) =
+    each((0, 6, true), (2, 10, true), (0, 0, false), (0, 5, false), (3, 3, false), (6, 0, false))
+  plan = approve(resting_trip(), [stopping(first), stopping(second), straight_on])
+  expect (plan is not none) == has_rest
+}
+
+test "minutes already spent at the rest's pullout count toward it" {
+  (waited, owed) = each((0, 6), (5, 1), (6, 0), (1440, 0))
+  trip = Trip { ..resting_trip(), measured_c: [100.0], stay: Stay { stretch: 1, waited } }
+  expect approve(trip, [straight_on], opening: owed) is not none
+  if owed > 0 {
+    expect approve(trip, [straight_on], opening: owed - 1) is none
+  }
+}
+
+test "minutes at an earlier pullout don't count toward the rest" {
+  trip = Trip { ..resting_trip(), measured_c: [100.0], stay: Stay { stretch: 0, waited: 4 } }
+  expect approve(trip, [stopping(6), straight_on]) is not none
+  expect approve(trip, [stopping(5), straight_on], opening: 6) is none
+}
+
+test "a rest doesn't stretch what its pullout allows" {
+  trip = Trip { ..resting_trip(), rest: DriverRest { stretch: 1, minutes: 11 } }
+  expect approve(trip, [straight_on, stopping(each(10, 11)), straight_on]) is none
+  parked = Trip { ..trip, measured_c: [100.0], stay: Stay { stretch: 1, waited: 4 } }
+  expect approve(parked, [straight_on], opening: each(6, 7)) is none
 }

@@ -48,7 +48,7 @@ fn start_lines(trip: Trip) -> List<Text> {
   Trip { truck, route, .. } = trip
   var lines = List<Text>()
   if trip.stay is some(stay) {
-    pullout = trip.pullout_of(stay)
+    pullout = trip.pullout_after(stay.stretch)
     parked = "parked {stay.waited} of {pullout.max_minutes} min"
     lines.push("From        {pullout.name} at km {km(trip.start_meters())}, {parked}")
   }
@@ -75,7 +75,8 @@ fn schedule(plan: Plan) -> Text {
     match line.phase {
       :opening => {
         stay = plan.trip.stay else panic("a plan opens with a wait only at a pullout")
-        rows.push(stop_cells(meters, plan.trip.pullout_of(stay), plan.opening) + heat_cells(line))
+        pullout = plan.trip.pullout_after(stay.stretch)
+        rows.push(stop_cells(meters, pullout, plan.opening) + heat_cells(line))
       }
       :drive => {
         gear = plan.trip.truck.gears[leg.gear]
