@@ -147,14 +147,31 @@ fn all_plans(trip: Trip, stretches: [Stretch], step: Int) -> List<List<Leg>> {
   plans
 }
 
-// Each of those plans, after each wait that keeps the whole stay within what the pullout allows.
+// Whether the truck spends long enough at the rest's pullout, if the legs get that far.
+pub fn has_rest(trip: Trip, opening: Int, legs: [Leg]) -> Bool {
+  rest = trip.rest else return true
+
+  // The minutes spent at the end of each stretch of the route.
+  var spent = List<Int>()
+  if trip.stay is some(stay) {
+    spent = List.filled(stay.stretch, 0) + [stay.waited + opening]
+  }
+
+  for leg in legs { spent.push(leg.stop_minutes) }
+  spent.get(rest.stretch) is not some(minutes) or minutes >= rest.minutes
+}
+
+// Each of those plans, after each wait that keeps the whole stay within what the pullout allows,
+// less those that skimp on the rest.
 fn all_orders(trip: Trip, stretches: [Stretch], step: Int) -> List<(Int, List<Leg>)> {
   var openings: List<Int> = [0]
   if trip.stay is some(stay) and trip.route.stretches[stay.stretch].pullout is some(pullout) {
     for in_all in stay.waited + 1..=pullout.max_minutes { openings.push(in_all - stay.waited) }
   }
 
-  all_plans(trip, stretches, step).flat_map(legs => openings.map(opening => (opening, legs)))
+  all_plans(trip, stretches, step)
+    .flat_map(legs => openings.map(opening => (opening, legs)))
+    .filter(((opening, legs)) => has_rest(trip, opening, legs))
 }
 
 // The time of the quickest plan that has the margin, and `spare` degrees more.

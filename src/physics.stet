@@ -74,6 +74,13 @@ pub fn Trip.min_stop(self, at: Size) -> Minutes {
   if @rest is some(rest) and rest.stretch == @stretches_behind() + at { rest.minutes } else { 0 }
 }
 
+// The rest would take a longer stop, or a longer opening wait, than its pullout allows.
+pub fn Trip.is_rest_too_long(self) -> Bool {
+  rest = @rest else return false
+  if @stay?.stretch == rest.stretch { return @min_opening() > @max_opening() }
+  rest.minutes > @pullout_after(rest.stretch).max_minutes
+}
+
 // The pullout of a stay or a rest, given its stretch of the route.
 pub fn Trip.pullout_after(self, stretch: Size) -> read Pullout {
   @route.stretches[stretch].pullout else panic("a stay or a rest is at a pullout")

@@ -312,6 +312,19 @@ fn try_moves(
   next
 }
 
+// The plans that leave a pullout having spent at least this many minutes there, quickest first.
+fn after_waits(
+  trip: Trip,
+  drafts: [Draft],
+  waits: [Move],
+  least: Int,
+  width: Int,
+  edit effort: Effort,
+) -> List<Draft> {
+  waited = try_moves(trip, drafts, waits.filter(wait => wait.minutes >= least), width, edit effort)
+  (if least == 0 { drafts + waited } else { waited }).sorted_by(draft => draft.ms)
+}
+
 pub type Outcome = found(Orders) | blocked(Obstacle)
 
 pub fn search(trip: Trip, settings: Settings) -> (Outcome, Effort) {
@@ -322,13 +335,25 @@ pub fn search(trip: Trip, settings: Settings) -> (Outcome, Effort) {
     }
   }
 
+  // What's still to be had of any rest.
+  var owed = 0
+  if trip.rest is some(rest) and trip.route.stretches[rest.stretch].pullout is some(pullout) {
+    waited = if trip.stay is some(stay) and stay.stretch == rest.stretch { stay.waited } else { 0 }
+    owed = max(rest.minutes - waited, 0)
+    if owed > 0 and rest.minutes > pullout.max_minutes {
+      return (:blocked(:rest_too_long), Effort {})
+    }
+  }
+
   all = brakes(trip)
   heats = all.map(brake => F32(brake.start_c + allowance_c))
   gauges = heats + [heats.max() else panic("there's a brake")]
   var drafts: List<Draft> = [Draft { legs: [], ms: 0, kmh: 0, gauges }], effort = Effort {}
   if trip.stay is some(stay) and trip.route.stretches[stay.stretch].pullout is some(pullout) {
     waits = waiting_moves(trip, all, max(pullout.max_minutes - stay.waited, 0))
-    drafts.append(try_moves(trip, drafts, waits, settings.width, edit effort))
+    least = if trip.rest?.stretch == stay.stretch { owed } else { 0 }
+    drafts = after_waits(trip, drafts, waits, least, settings.width, edit effort)
+    if drafts.is_empty() { return (:blocked(:hot_rest), effort) }
   }
 
   for at, stretch in ahead(trip) {
@@ -342,8 +367,9 @@ pub fn search(trip: Trip, settings: Settings) -> (Outcome, Effort) {
     drafts = next.sorted_by(draft => draft.ms)
     if stretch.pullout is some(pullout) and at + 1 < ahead(trip).size {
       waits = waiting_moves(trip, all, pullout.max_minutes)
-      drafts.append(try_moves(trip, drafts, waits, settings.width, edit effort))
-      drafts.sort_by(draft => draft.ms)
+      least = if trip.rest?.stretch == behind(trip) + at { owed } else { 0 }
+      drafts = after_waits(trip, drafts, waits, least, settings.width, edit effort)
+      if drafts.is_empty() { return (:blocked(:hot_rest), effort) }
     }
   }
 

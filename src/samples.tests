@@ -2,7 +2,7 @@
 import random
 import ./convoy { Convoy, Group, at_rest }
 import ./moves { Move, driving_move, tested_speeds, waiting_move }
-import ./physics { Brake, Stay, Trip }
+import ./physics { Brake, DriverRest, Stay, Trip }
 import ./route { Grade, Pullout, Route, Stretch }
 import ./rows { Row, row_of }
 import ./shortlist { shortlists }
@@ -125,6 +125,18 @@ pub fn from_a_pullout(trip: Trip, seed: u64) -> Trip {
   stretch =
     rng.choice(stretches.filter(at => trip.route.can_set_off_after(at))) else return measured
   Trip { ..measured, stay: Stay { stretch, waited: [0, 0, 1, 2, 5][rng.below(5)] } }
+}
+
+// The trip with a rest at one of the pullouts that it begins at or passes, if there's any. The rest
+// may be a minute longer than that allows.
+pub fn with_a_rest(trip: Trip, seed: u64) -> Trip {
+  var rng = random.new(seed ^ 0x7e57)
+  stretches = List
+    .filled_by(trip.route.stretches.size, at => at)
+    .filter(at => trip.route.can_set_off_after(at) and at >= (trip.stay?.stretch else 0))
+  stretch = rng.choice(stretches) else return trip
+  minutes = rng.between(1, trip.pullout_after(stretch).max_minutes + 1)
+  Trip { ..trip, rest: DriverRest { stretch, minutes } }
 }
 
 pub fn driving_moves(trip: Trip, brakes: [Brake], stretch: Stretch, step: Kmh) -> List<Move> {

@@ -25,19 +25,34 @@ pub data Effort { lanes: Int = 0, is_exhaustive: Bool = true }
 
 pub type Outcome = found(Plan) | blocked(Obstacle)
 
-// Why no plan set off, or got through a stretch. The spot is where the coolest attempt at it was
-// hottest.
-pub type Obstacle = measured_hot(axle: Size) | no_gear(stretch: Size) | too_hot(Spot)
+// Why no plan set off, or got through a stretch or the driver's rest.
+pub type Obstacle =
+  | measured_hot(axle: Size)
+  | rest_too_long
+  | no_gear(stretch: Size)
+  | too_hot(Spot)  // where the coolest attempt at the stretch was hottest
+  | hot_rest       // a wait can use up the margin, as it does in very hot air
 
 pub fn search(trip: Trip, settings: Settings) -> (Outcome, Effort) {
   claim if result.0 is :found(plan) { identical(plan.trip, trip) }
 
   if trip.too_hot_axle() is some(axle) { return (:blocked(:measured_hot(axle)), Effort {}) }
+  if trip.is_rest_too_long() { return (:blocked(:rest_too_long), Effort {}) }
 
   brakes = trip.brakes()
   conditions = trip.truck.conditions.size
   var followed = convoy.at_rest(brakes), effort = Effort {}
-  try_waits(edit followed, edit effort, trip, brakes, trip.max_opening(), settings)
+  try_waits(
+    edit followed,
+    edit effort,
+    trip,
+    brakes,
+    trip.min_opening(),
+    trip.max_opening(),
+    settings,
+  )
+  if followed.size == 0 { return (:blocked(:hot_rest), effort) }
+
   for at, stretch in trip.ahead() {
     speeds = tested_speeds(stretch, trip.truck.gears, settings.step)
     if speeds.is_empty() { return (:blocked(:no_gear(at)), effort) }
@@ -60,7 +75,16 @@ pub fn search(trip: Trip, settings: Settings) -> (Outcome, Effort) {
 
     // There's nothing to cool down for at the end of the route.
     if stretch.pullout is some(pullout) and at + 1 < trip.ahead().size {
-      try_waits(edit followed, edit effort, trip, brakes, pullout.max_minutes, settings)
+      try_waits(
+        edit followed,
+        edit effort,
+        trip,
+        brakes,
+        trip.min_stop(at),
+        pullout.max_minutes,
+        settings,
+      )
+      if followed.size == 0 { return (:blocked(:hot_rest), effort) }
     }
   }
 
@@ -70,17 +94,24 @@ pub fn search(trip: Trip, settings: Settings) -> (Outcome, Effort) {
   (:found(plan), effort)
 }
 
-// Has each plan wait for each whole minute up to the limit. Those that don't wait stay as they are.
+// Has each plan wait for each whole minute between the limits. If the least is 0, those that don't
+// wait stay as they are. Otherwise they're dropped, which may leave none.
 fn try_waits(
   edit followed: Convoy,
   edit effort: Effort,
   trip: Trip,
   brakes: [Brake],
+  min_minutes: Minutes,
   max_minutes: Minutes,
   settings: Settings,
 ) {
-  effort.lanes += followed.size * max_minutes * trip.truck.conditions.size
-  waited = try_moves(followed, max_minutes, settings, move => waiting_move(trip, brakes, move + 1))
+  require min_minutes <= max_minutes
+
+  shortest = max(min_minutes, 1)
+  count = max_minutes - shortest + 1
+  effort.lanes += followed.size * count * trip.truck.conditions.size
+  waited = try_moves(followed, count, settings, move => waiting_move(trip, brakes, shortest + move))
+  if min_minutes > 0 { followed.clear() }
   carry_on(edit followed, edit effort, waited)
 }
 

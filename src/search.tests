@@ -1,7 +1,9 @@
 import ./model
-import ./physics { Stay }
+import ./physics { DriverRest, Stay }
 import ./plain
-import ./samples { as_measured, example_trip, from_a_pullout, hilly_trip, simple_trip, wild_trip }
+import ./samples {
+  as_measured, example_trip, from_a_pullout, hilly_trip, simple_trip, wild_trip, with_a_rest,
+}
 import ./route
 
 const usual = Settings { step: 5, width: 256 }
@@ -70,6 +72,7 @@ fn expect_quickest_of_all(trip: Trip) -> List<Leg>? {
     expect seconds <= (best else F64.infinity()) + 0.01
     expect (F64(plan.ms()) / 1000.0 - seconds).abs() < 0.01
     expect model.least_margin(trip, plan.legs, 50, plan.opening) > trip.truck.margin_c
+    expect model.has_rest(trip, plan.opening, plan.legs)
     plan.legs
   } else {
     expect best is none
@@ -119,11 +122,98 @@ test "an opening wait is as short as it can be, and only as long as the stay has
   expect found(trip, usual)?.opening == opening
 }
 
+test "a wide search finds the quickest of all plans that have the rest" (seed: u64) {
+  _ = expect_quickest_of_all(with_a_rest(model.small_trip(seed), seed))
+  _ = expect_quickest_of_all(with_a_rest(from_a_pullout(model.small_trip(seed), seed), seed))
+}
+
+test "trips with a rest include some that need a longer one, or another stop as well" {
+  var longer = 0, elsewhere = 0
+  for seed in 0..40 {
+    trip = with_a_rest(model.trip_needing(1 + seed % 2, 20, u64(seed)), u64(seed))
+    rest = trip.rest else panic("these trips have pullouts")
+    legs = expect_quickest_of_all(trip) else continue
+    if legs[rest.stretch].stop_minutes > rest.minutes { longer += 1 }
+    if model.stop_count(legs) > 1 { elsewhere += 1 }
+  }
+
+  expect longer >= 5 and elsewhere >= 5
+}
+
+fn resting(trip: Trip, minutes: physics.RestMinutes) -> Trip {
+  Trip { ..trip, rest: DriverRest { stretch: 0, minutes } }
+}
+
+test "a rest is lengthened only if that's needed, and only as far as its pullout allows" {
+  var trip = simple_trip()
+  expect stops(resting(trip, 1)) == [1, 0]
+  trip.truck.limit_c = 144.0
+  expect stops(resting(trip, each(1, 3))) == [3, 0]
+  expect stops(resting(trip, 10)) == [10, 0]
+  expect search(resting(trip, 11), usual) is (:blocked(:rest_too_long), Effort { lanes: 0, .. })
+}
+
+test "an opening wait makes up what's left of a rest, if the stay has time for it" {
+  (minutes, waited, opening) = each(
+    (6, 0, some(6)),
+    (6, 5, some(1)),
+    (6, 6, some(0)),
+    (10, 9, some(1)),
+    (11, 10, none),
+    (13, 12, none),
+    (12, 12, some(0)),
+  )
+
+  trip = Trip { ..simple_trip(), measured_c: [50.0], stay: Stay { stretch: 0, waited } }
+  expect found(resting(trip, minutes), usual)?.opening == opening
+}
+
+test "a rest in air that uses up the margin is refused, though driving on would do" {
+  // A minute in this air warms the brakes by over 50 degrees.
+  var trip = simple_trip()
+  trip.route.air_c = 1000.0
+  if each(false, true) {
+    trip = Trip { ..trip, measured_c: [100.0], stay: Stay { stretch: 0, waited: 0 } }
+  }
+
+  expect found(trip, usual) is not none
+  expect search(resting(trip, 3), usual).0 is :blocked(:hot_rest)
+  expect_plain_answer(resting(trip, 3), usual)
+}
+
+test "a rest that's reached within the allowance for rounding is taken or refused" {
+  // Pulling in is the hottest point, since the road after the turnout is flat.
+  var trip = resting(simple_trip(), 3), answers = List<Text>()
+  trip.route.stretches[1].grades[0].percent = 0.0
+  reached = hottest_reading(trip, found(trip, usual) else panic("that's well under the limit"))
+  for spare in 0..50 {
+    trip.truck.limit_c = reached + 0.0001 * F64(spare)
+    answers.push(match search(trip, usual).0 {
+      :found(_) => "plan"
+      :blocked(:hot_rest) => "rest"
+      :blocked(_) => "hill"
+    })
+  }
+
+  answers.dedup()
+  expect answers == ["hill", "rest", "plan"]
+}
+
 test "a refusal shows the coolest of all attempts at the first stretch that none passes" (
   seed: u64,
 ) {
   var trip = if each(false, true) { model.oddly_geared_trip(seed) } else { model.small_trip(seed) }
   if each(false, true) { trip = from_a_pullout(trip, seed) }
+  expect_coolest_attempt(trip)
+}
+
+test "a refusal shows the coolest of the attempts that have the rest" (seed: u64) {
+  trip = each(model.small_trip(seed), from_a_pullout(model.small_trip(seed), seed))
+  expect_coolest_attempt(with_a_rest(trip, seed))
+}
+
+// Lowers the limit until the trip is refused.
+fn expect_coolest_attempt(take trip: Trip) {
   loop {
     (outcome, effort) = search(trip, Settings { step: 20, width: 100_000 })
     if outcome is :blocked(:too_hot(spot)) {
@@ -136,6 +226,7 @@ test "a refusal shows the coolest of all attempts at the first stretch that none
     }
 
     if outcome is :blocked(:measured_hot(_)) { return }
+    if trip.rest is not none and outcome is :blocked(:rest_too_long | :hot_rest) { return }
     trip.truck.limit_c -= 10.0
   }
 }
@@ -237,6 +328,13 @@ test "measured brakes get the plain version's answer" (seed: u64, width: u8) {
   settings = Settings { step, width: 2 + width % 16 }
   expect_plain_answer(as_measured(trip, seed), settings)
   expect_plain_answer(from_a_pullout(trip, seed), settings)
+}
+
+test "a trip with a rest gets the plain version's answer" (seed: u64, width: u8, batches: u8) {
+  (trip, step) = each((hilly_trip(seed), Kmh(10)), (wild_trip(seed), Kmh(40)))
+  settings = Settings { step, width: 2 + width % 16, batches: 1 + batches % 9 }
+  expect_plain_answer(with_a_rest(trip, seed), settings)
+  expect_plain_answer(with_a_rest(from_a_pullout(trip, seed), seed), settings)
 }
 
 test "gears with gaps between them get the plain version's answer" (seed: u64, step: Kmh) {

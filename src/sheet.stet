@@ -130,6 +130,11 @@ pub fn refusal(trip: Trip, obstacle: Obstacle, effort: Effort) -> Text {
         "{trip.truck.axles[axle].name} measures {temps[axle]} C, which leaves too little margin"
       "{heading(trip)}\nNo plan is offered: {fault}. Let the brakes cool, and measure again."
     }
+    :rest_too_long => {
+      pullout = rest_pullout(trip)
+      fault = "the rest is longer than the {pullout.max_minutes} min that {pullout.name} allows"
+      "{heading(trip)}\nNo plan is offered: {fault}."
+    }
     :no_gear(at) => {
       stretch = trip.ahead()[at]
       range = "{stretch.min_kmh} to {stretch.max_kmh} km/h"
@@ -144,7 +149,17 @@ pub fn refusal(trip: Trip, obstacle: Obstacle, effort: Effort) -> Text {
         coverage(effort),
       ].join("\n")
     }
+    :hot_rest => {
+      rest = "the rest at {rest_pullout(trip).name}"
+      verdict = "No plan is offered: none that was tested keeps its margin through {rest}.\n"
+      [heading(trip), verdict, coverage(effort)].join("\n")
+    }
   }
+}
+
+fn rest_pullout(trip: Trip) -> read Pullout {
+  rest = trip.rest else panic("only a rest is refused this way")
+  trip.pullout_after(rest.stretch)
 }
 
 fn coverage(effort: Effort) -> Text {
