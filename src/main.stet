@@ -7,7 +7,7 @@ import io
 import json
 import system
 import ./measured
-import ./physics { Stay, Trip }
+import ./physics { DriverRest, RestMinutes, Stay, Trip }
 import ./route { Minutes }
 import ./search { Settings, fewest_batches, search }
 import ./sheet { planning_sheet, refusal }
@@ -31,11 +31,15 @@ data Options {
   temps: Text?,        // the brakes' measured temperatures, in the same order
   from: Text?,         // plan from the pullout with this name, where they were measured
   waited: Minutes?,    // the minutes already spent there by then
+  rest: RestMinutes?,  // the driver rests for at least this many minutes
+  rest_at: Text?,      // at the pullout with this name
   step: Kmh = 5,       // test speeds this many km/h apart
   width: Width = 256,  // follow about this many plans for each brake and speed
 }
   where from is none or temps is not none, "--from needs --temps",
-    waited is none or from is not none, "--waited needs --from"
+    waited is none or from is not none, "--waited needs --from",
+    rest is none or rest_at is not none, "--rest needs --rest-at",
+    rest_at is none or rest is not none, "--rest-at needs --rest"
 
 Options is cli.Cli {
   truck as "TRUCK",
@@ -44,6 +48,8 @@ Options is cli.Cli {
   temps as "--temps C,C,...",
   from as "--from PULLOUT",
   waited as "--waited MIN",
+  rest as "--rest MIN",
+  rest_at as "--rest-at PULLOUT",
   step as "--step KMH"
 }
 
@@ -55,6 +61,19 @@ fn load<T: Owned>(file: cli.File, parse: fn([u8]) -> T fails json.Error) -> T {
 }
 
 fn read_trip(options: Options) -> Trip {
+  // The trip has the rest that was asked for, at the pullout that was named.
+  claim if succeeds and options.rest is some(minutes) {
+    result.rest is some(rest)
+      and rest.minutes == minutes
+      and result.route.stretches[rest.stretch].pullout?.name == options.rest_at
+  }
+
+  // Only the minutes that were given can count toward it, and only where they were spent.
+  claim if succeeds and result.stay is some(stay) {
+    stay.waited == (options.waited else 0)
+      and result.route.stretches[stay.stretch].pullout?.name == options.from
+  }
+
   var rig = load(options.truck, source => truck.parse(source))
   if options.loads is some(loads) {
     count = rig.axles.size.with_noun("load", "loads")
@@ -75,6 +94,19 @@ fn read_trip(options: Options) -> Trip {
     }
 
     trip.stay = Stay { stretch, waited: options.waited else 0 }
+  }
+
+  if options.rest is some(minutes) and options.rest_at is some(name) {
+    stretch = trip.route.find_pullout(name) catch e {
+      fail BadInput { message: "--rest-at: {e.reason}" }
+    }
+
+    rest = DriverRest { stretch, minutes }
+    if rest.is_behind(trip.stay) {
+      fail BadInput { message: "--rest-at: that pullout is behind the truck" }
+    }
+
+    trip.rest = rest
   }
 
   trip

@@ -48,6 +48,9 @@ pub type Plan {
     }
   }
 
+  // So refusing a rest as too long never costs a plan.
+  claim not @trip.is_rest_too_long()
+
   // The road and the gear both allow each speed.
   claim every at, leg in @legs {
     @trip.ahead()[at].min_kmh <= leg.kmh <= @trip.ahead()[at].max_kmh

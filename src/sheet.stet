@@ -43,7 +43,8 @@ fn heading(trip: Trip) -> Text {
     """
 }
 
-// The lines of the heading that say how the truck stands as the plan begins.
+// The lines of the heading that say how the truck stands as the plan begins, and any rest that's
+// due.
 fn start_lines(trip: Trip) -> List<Text> {
   Trip { truck, route, .. } = trip
   var lines = List<Text>()
@@ -51,6 +52,11 @@ fn start_lines(trip: Trip) -> List<Text> {
     pullout = trip.pullout_after(stay.stretch)
     parked = "parked {stay.waited} of {pullout.max_minutes} min"
     lines.push("From        {pullout.name} at km {km(trip.start_meters())}, {parked}")
+  }
+
+  if trip.rest is some(rest) {
+    pullout = trip.pullout_after(rest.stretch)
+    lines.push("Rest        at least {rest.minutes} min at {pullout.name}")
   }
 
   start = "Start       air at {route.air_c} C, brakes"
