@@ -29,3 +29,13 @@ timeout 120 "$PROGRAM" "$(dirname "$0")/../examples/truck.json" parked.json \
 grep -q '^ *10.0  STOP [0-9]* min at first .* 244 ' sheet
 [ "$(grep -c ' hill [0-9]' sheet)" = 2003 ]
 awk '/ hill [0-9]| STOP / && $NF < 15 { print; exit 1 }' sheet
+
+# The same with the longest rest there is, near the end of the route, and with the shortest.
+sed 's/\(.*\)"turnout", "max_minutes": 45\(.*"turnout"\)/\1"motel", "max_minutes": 1440\2/' \
+  parked.json > resting.json
+for minutes in 1440 1; do
+  timeout 120 "$PROGRAM" "$(dirname "$0")/../examples/truck.json" resting.json \
+    --from first --temps 244,244,244,244,244 --rest $minutes --rest-at motel > sheet
+  [ "$(awk '$1 == 9990 && $2 == "STOP" && $6 == "motel" { print $3 }' sheet)" -ge $minutes ]
+  awk '/ hill [0-9]| STOP / && $NF < 15 { print; exit 1 }' sheet
+done
