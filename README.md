@@ -23,10 +23,12 @@ Peak and End are the hottest brake's temperature in any condition. Margin is how
 | `--temps C,C,...` | Each axle's measured temperature, in the same order, from -100 to 1,000. Decimals are allowed. These replace `start_c` in every condition. If one is at or above the limit less the margin, there's no plan: let the brakes cool, and measure again. |
 | `--from PULLOUT` | The truck is parked at the pullout with exactly this name, so only the road after it is planned. It needs `--temps`. |
 | `--waited MIN` | The whole minutes already spent there when the brakes were measured, from 0 (the default) to 1,440. It needs `--from`. |
+| `--rest MIN` | The driver rests for at least this many whole minutes, from 1 to 1,440. It needs `--rest-at`. |
+| `--rest-at PULLOUT` | The rest is at the pullout with exactly this name. It needs `--rest`. |
 | `--step KMH` | Tests each multiple of this speed (5 by default), as well as each stretch's two limits and each gear's top speed, wherever the road and some gear allow them. Whatever the step, it also tests the slowest speed that the stretch and some gear allow. |
 | `--width N` | After each speed or wait, follows up to about this many plans for each brake (256 by default). Time and memory grow with it, and can reach gigabytes near its limit of a million. |
 
-It exits with 0 for a plan, 1 if none passes, 2 for bad input, and 3 if the sheet couldn't be written. With no plan, standard output is empty, and standard error says which stretch or measurement is in the way. A smaller `--step` may still find one.
+It exits with 0 for a plan, 1 if none passes, 2 for bad input, and 3 if the sheet couldn't be written. With no plan, standard output is empty, and standard error says which stretch, measurement or rest is in the way. A smaller `--step` may still find one.
 
 On four cores, a night of 800 km in 170 stretches, with five axles and eight conditions, takes about this much. A route of 10,000 km takes about 0.4 s and 20 MB.
 
@@ -54,6 +56,23 @@ A cold brake among hot ones has often failed. So when the hottest of the `--temp
     Check       trailer 2 is cold, and may not be braking
 
 **That changes neither the plan nor the exit code, so the plan still counts on that axle's brakes.** To plan without them, set the axle's grip to 0 in every condition in the truck's file, as in `"grip_percent": {"trailer 2": 0}`, and run the command again. The other axles then take its share of the heat. Lower `emergency_m_per_s2` too, if the truck can no longer stop that hard.
+
+## Fitting in the driver's rest
+A rest cools the brakes like any stop, so a plan that counts on it can be quicker than one that has it added by hand:
+
+    tmp/brakes examples/truck.json examples/route.json --rest 30 --rest-at "Elk Creek rest area"
+
+    Rest        at least 30 min at Elk Creek rest area
+    ...
+    Quickest tested plan: 1:42:15, 39 min of it in pullouts
+    ...
+     26.3  STOP 30 min at Elk Creek rest area              0:30:00     245    107        15
+
+The plan stops there for longer if that's quicker, or gets it through. The name has to be that of just one pullout, which isn't at the route's end or behind that of `--from`.
+
+If `--from` names the same pullout, `--waited` counts toward the rest, and the opening wait makes up the remainder. If there's none, the truck may leave at once. Time at any other pullout doesn't count.
+
+A rest never overrides a pullout's `max_minutes`. If it would take a longer stay than that, there's no plan.
 
 ## What the crew supplies
 Both files are JSON, in metric units. Start from the examples, whose numbers are made up. An unknown field is refused.
@@ -83,6 +102,7 @@ A *reading* is one axle's temperature in one condition. One is taken as each str
 
 **Checked on every run, with a proof that no sheet reaches standard output without the check.** The search's answer is driven again, a grade at a time, and is a plan only if:
 - It stops only at listed pullouts, for whole minutes, and no longer than they allow. An opening wait and `--waited` together are no longer than that pullout allows.
+- It has the whole of any `--rest` in one stop, at the pullout that `--rest-at` names. If `--from` names that one too, `--waited` and the opening wait add up to at least the rest. It's also proved that no plan could pass these checks with a rest that counts as too long.
 - Each speed is one that the stretch and the gear allow.
 - Every reading of every axle, in every condition, is under the limit, and leaves more than the margin after an emergency stop.
 - Each measurement is itself under the limit by more than the margin.
@@ -104,7 +124,7 @@ A *reading* is one axle's temperature in one condition. One is taken as each str
 
 **Only tested.**
 - The heat model, and that nothing between two readings is hotter. They're compared with sums done by hand, and with a separate model that takes small steps of time.
-- That the plan is the quickest tested, and that a plan is found when there is one. On small trips, the search is compared with trying every plan, including trips that are made to need one stop, or two, trucks with gaps between their gears, and trips from a pullout. On longer ones it follows only the most promising, and the sheet says so.
+- That the plan is the quickest tested, and that a plan is found when there is one. On small trips, the search is compared with trying every plan, including trips that are made to need one stop, or two, trucks with gaps between their gears, trips from a pullout, and trips with a rest. On longer ones it follows only the most promising, and the sheet says so.
 - That the lanes run only a shade hot. A plan with 0.02 °C to spare is still found, on short trips with figures from anywhere in their ranges.
 - That the shortcuts together change nothing. The search's plan, its refusal and its count of trials are compared with those of a plain version, src/plain.tests, that drives every trial. They're also compared with answers that were recorded on a whole tour. The order of the plans, the range of their heats and the last choice among them are each compared with a look at every plan.
 - That the sheet's figures are no more cautious than rounding makes them, and which places come after the first.
