@@ -98,39 +98,48 @@ The sheet is only as good as your numbers and a simple heat model, which hasn't 
 
 **Even a short steep ramp makes the whole plan more cautious.** Every emergency stop and every pull-in is reckoned on the route's steepest downgrade, however short that is and however far away, even behind you. So one ramp can mean lower speeds or longer stops anywhere on the route, or no plan at all.
 
-A *reading* is one axle's temperature in one condition. One is taken as each stretch begins, at the end of each grade, and at both ends of each stop, including an opening wait. With `--temps`, each axle begins at its measurement, in every condition. src/heat.stet defines them from the truck, the route and the plan, with the heat carried from each to the next. The proofs take what one grade, wait or stop does from src/physics.stet, and which stretches are ahead of a pullout. That's only tested.
+A *reading* is one axle's temperature in one condition. One is taken as each stretch begins, at the end of each grade, and at both ends of each stop, including an opening wait. With `--temps`, each axle begins at its measurement, in every condition. src/heat.stet defines the readings, with the heat carried from each to the next.
 
-**Checked on every run, with a proof that no sheet reaches standard output without the check.** The search's answer is driven again, a grade at a time, and is a plan only if:
-- It stops only at listed pullouts, for whole minutes, and no longer than they allow. An opening wait and `--waited` together are no longer than that pullout allows.
-- It has the whole of any `--rest` in one stop, at the pullout that `--rest-at` names. If `--from` names that one too, `--waited` and the opening wait add up to at least the rest. It's also proved that no plan could pass these checks with a rest that counts as too long.
+Everything below that's called checked or proved rests on three things that are only tested:
+- Reading your files and options, and working out which stretches are ahead of a pullout.
+- The heat model in src/physics.stet: each axle's share of the braking, and what a grade, a wait or an emergency stop does to it.
+- Turning the plan and its figures into the sheet's text, including its speeds, gears, minutes and times.
+
+**Checked on every run.** The search's answer is driven again, a grade at a time, and has to keep these rules. It's proved that no sheet is printed otherwise.
+- It stops only at listed pullouts, for whole minutes, and no longer than they allow. If it opens with a wait, that and `--waited` together are no longer than the pullout allows.
+- It has the whole of any `--rest` in one stop, at the pullout that `--rest-at` names. If `--from` names that one too, `--waited` and the opening wait add up to at least the rest.
 - Each speed is one that the stretch and the gear allow.
 - Every reading of every axle, in every condition, is under the limit, and leaves more than the margin after an emergency stop.
 - Each measurement is itself under the limit by more than the margin.
 
-**Proved of the sheet's figures,** up to where they're turned into text.
-- The schedule has a line for any opening wait, and for each stretch ahead and each stop, in order. No reading there is hotter than its Peak or has less than its Margin, and no brake ends hotter than its End. No measurement is hotter than the first line's Peak.
-- Each thinnest place is a reading of the axle and condition that it names, at that distance, and isn't shown cooler than that reading. No reading on the way through its stretch has less margin, and for the first place, none on the way through any stretch.
+It's also proved that the test for a rest that's too long for its pullout never rules out a plan that keeps these rules.
 
-**Proved of the search's parts.** That they add up to the quickest plan is only tested.
+**Proved of the sheet's figures.**
+- The schedule has a row for any opening wait, and for each stretch ahead and each stop, in order. No reading in a row is hotter than its Peak or has less than its Margin, and no brake ends hotter than its End. No measurement is hotter than the first row's Peak.
+- Each thinnest place is a reading of the axle and condition that it names, at that distance, and isn't shown cooler than that reading.
+- No reading on the drive through that place's stretch has less margin than it shows. For the first place, that's true of every stretch.
 
-| Proved | Where the proof stops |
+The thinnest places don't cover stops, so a STOP row can have less margin than any of them. And a place at the end of a stretch may show only that stretch's margin, though the truck has less there once it speeds up for the next. The next stretch's row in the schedule does cover that.
+
+**Proved of the search's parts.** These decide whether a plan is found, and how quick it is. That they add up to the quickest plan is only tested. A fault here could give you a slower plan, no plan or a panic, but the check above would still stop an unsafe plan.
+
+| Proved | Only tested, or taken for granted |
 |-|-|
-| The speeds to be tested are just those that `--step` describes above, each once. So a stretch's slowest crawl is always among them. Each is tried in a gear that leaves no brake more work, on any grade, than another gear would. | That it's the tallest such gear is only tested, and so is that the search goes through the whole list. |
-| The lanes never run cool: an opening wait and legs that get through them keep their margin in the second drive. | It takes for granted at most a million grades in a stretch, and some ranges that `is_ordinary` and `opens_ordinarily` in src/allowance.stet list. Those ranges are only tested, and so is that the search keeps each plan's heats with its own legs. If any of that failed, the program could panic, but wouldn't print an unsafe plan. |
-| Each plan's heats are within its block's bounds. Counting the plans that get through a move by those bounds gives what driving each would. | It takes for granted that no heat is NaN, which is tested. |
-| A shortlist is only called complete if it has as many plans as get through its moves. The sheet's "covering every combination" rests on that. | The same. That no plan is in it twice, and that every speed and wait is given a move, are only tested. |
-| Once it's set for a move's bars, the gate never turns away a plan that the move would keep, or a block that has one. Its slack of 0.002 °C covers the rounding. | It takes for granted the ranges that `is_in_range` in src/gate.stet lists, and that a batch's moves have the same brakes. Both are tested, as is the loop that sets the gate and offers the plans. |
-| Pruning the history leaves the opening wait and the legs of each plan that's being followed as they were. | That they were the right legs is only tested. That a new link names an earlier one is checked on every call. |
+| The speeds to be tested are just those that `--step` describes above, each once, so a stretch's slowest crawl is among them. Each is tried in a gear that spares every brake as much as any other would, on every grade. | That the search tries every one of those speeds, and every wait. That it picks the tallest such gear. |
+| The search's quick sums never make the brakes too cool: a plan that keeps its margin by them keeps it in the check too. | That the search keeps each plan's heats with that plan. That a stretch has at most a million grades, and the figures are in the ranges that `is_ordinary` and `opens_ordinarily` list in src/allowance.stet. |
+| Where the search judges many plans at once, by their least and greatest heats, it counts as many getting through as it would one at a time. | That every heat is a number, and never NaN. |
+| A step of the search only counts toward "covering every combination" if it kept as many plans as got through. | The same, and that no plan is kept twice. |
+| The quick test that skips unpromising plans, once it's set up, never skips one that the search would have kept. | That the search sets it up and uses it rightly, for the same brakes. That the figures are in the ranges that `is_in_range` lists in src/gate.stet. |
+| Forgetting the plans that were dropped changes no speed, gear or wait in those that are still followed. | That those were recorded rightly in the first place. |
 
 **Only tested.**
-- The heat model, and that nothing between two readings is hotter. They're compared with sums done by hand, and with a separate model that takes small steps of time.
+- That nothing between two readings is hotter. That and the heat model are compared with sums done by hand, and with a separate model that takes small steps of time.
 - That the plan is the quickest tested, and that a plan is found when there is one. On small trips, the search is compared with trying every plan, including trips that are made to need one stop, or two, trucks with gaps between their gears, trips from a pullout, and trips with a rest. On longer ones it follows only the most promising, and the sheet says so.
-- That the lanes run only a shade hot. A plan with 0.02 °C to spare is still found, on short trips with figures from anywhere in their ranges.
+- That the search's quick sums run only a shade hot. A plan with 0.02 °C to spare is still found, on short trips with figures from anywhere in their ranges.
 - That the shortcuts together change nothing. The search's plan, its refusal and its count of trials are compared with those of a plain version, src/plain.tests, that drives every trial. They're also compared with answers that were recorded on a whole tour. The order of the plans, the range of their heats and the last choice among them are each compared with a look at every plan.
 - That the sheet's figures are no more cautious than rounding makes them, and which places come after the first.
 - That a refusal shows the coolest attempt. On small trips, it's compared with trying every plan.
-- Which brakes get a Check line.
-- Reading the files and the options, the times, and the text of the sheet or a refusal.
+- Which brakes get a Check line, and the text of a refusal.
 
 ## The code
 In src/, `truck` and `route` read the files, `measured` reads and judges the measurements, and `physics` is the heat model. `plan` checks the search's answer, which `tracing` drives again to take the readings that `heat` defines. `margins`, `figures` and `sheet` write it up. The longer proofs are in src/proofs/. `search` takes the route a stretch at a time, with these:
