@@ -33,3 +33,29 @@ Km 1.0 is listed with a margin of 52, and should have 18. Change the -5 to -4, a
 - **The options' edges:** rests of 0, 1,441 and 30.5, `--waited` on each side of the rest and of the pullout's limit, missing and repeated options, and negative or malformed temperatures.
 - **Files:** repeated and misspelled fields, nulls, a byte order mark, CRLF, names in other scripts, a file cut short, pipes, and a full or closed standard output.
 - **Size:** 10,000 km, 6,400 stretches of 10 m, 800 km with a day allowed at every pullout, and `--width 1000000`. The slowest run took 10 s, to refuse a stretch of 20,000 grades after a day-long pullout, with `--step 1`.
+
+## 2027-01-09, a second look (ff888a2)
+I found no new bug. The code hasn't changed since the review above, so its bug and its questions still stand.
+
+### For the owner to decide
+- **Driving slower than the sheet says can overheat the brakes, and nothing warns of it.** The engine brakes less at lower revs, so a row's km/h isn't a maximum, though a driver may well read it as one. Follow the example's sheet, but take The switchbacks at 25 km/h for 38, still in 6th. The road and the gear both allow that. The brakes leave it at 220 C for 159, and an emergency stop on Riverton grade then reaches 262 C, against a limit of 260. These are the program's own figures, with each stretch's speed pinned, 5th gear removed, the 13 minutes given as a rest, and the limit raised. The plan as printed is safe. Should the sheet or README.md say to shift down when held up, or to measure again?
+- **The default width can cost 45 minutes on a short route.** You accepted following only the most promising plans, and the sheet does say so, but the review above saw a loss of 194 s at most. With the example's truck, this 24 km gets 2:38:56, with 87 minutes at P. `--width 4096` gets 1:54:06, with 42 minutes there, and takes under 0.01 s. It isn't the allowance for rounding: with `margin_c` at 15.1, the two are 2:39:29 and 2:00:37. Such a loss is rare, at over 5 minutes on 8 of 40,000 random routes. Should a short route get a wider search by default?
+
+      {"name": "r", "air_c": 18, "start_c": 60, "stretches": [
+        {"name": "A", "min_kmh": 20, "max_kmh": 80, "grades": [{"meters": 4500, "percent": -4}],
+         "pullout": {"name": "P", "max_minutes": 120}},
+        {"name": "B", "min_kmh": 20, "max_kmh": 100, "grades": [{"meters": 4000, "percent": -5}]},
+        {"name": "C", "min_kmh": 40, "max_kmh": 100, "grades": [{"meters": 3000, "percent": -6}],
+         "pullout": {"name": "Q", "max_minutes": 30}},
+        {"name": "D", "min_kmh": 30, "max_kmh": 60, "grades": [{"meters": 3000, "percent": 3}]},
+        {"name": "E", "min_kmh": 30, "max_kmh": 60, "grades": [{"meters": 4000, "percent": -6}]},
+        {"name": "F", "min_kmh": 50, "max_kmh": 80, "grades": [{"meters": 5500, "percent": -8}]}]}
+
+- **Loads typed in tonnes get a plan at full speed.** The example with `--loads 5,8,8,7,7` exits with 0, with no stops and margins of 199 or more. At those speeds, the example's real load takes the brakes to 539 C. The option does say KG, and the heading shows "Load 35 kg", but that's the only sign. Should a load that no truck could have be refused, or get a Check line?
+
+### What I tried
+- **A new separate model, for the parts of the output that the last review doesn't list:** each row's gear, the thinnest places' axles, conditions, figures and order, and a refusal's stretch and coolest attempt. Where the search covered every combination, it also checked the count of trials and the choice among equally quick plans. That was 30,000 trips of up to 3 stretches, with 1 to 9 axles, 1 to 7 conditions, and shuffled gears with odd engine curves. About 7,100 were refusals. It left out 142 as too large or within 0.02 C of the margin, and agreed on the rest. It didn't judge the known bug.
+- **Changes that shouldn't matter,** on 1,500 trips of 4 to 15 stretches: reordering the axles, gears and conditions, giving each condition twice, cutting each grade in two, and running on one core. No schedule or verdict changed.
+- **Plans that the default width misses.** It never refused a trip that `--width 4096` could plan, in 10,000 with uneven trucks and 40,000 with the example's. On about 1,900 more, I lowered the limit until it refused. `--width 8192` got further by 0.05 C on just one, and by 0.2 C on none.
+- **Text and files:** an axle named twice in `grip_percent`, wrong JSON types, numbers with points or exponents, and pullout names with dashes, joiners or direction marks. Also swapped files, a route given twice in one file, a link and a folder. Each worked, or exited with 2 and said why.
+- **Size, by the truck:** on 800 km, 54 gears with a grade every 10 m took 5 s with `--step 1`. 12 axles in 250 conditions took 5 s, or 34 s with `--step 1`. The tour's truck took 4 s and 240 MB at `--width 65536`.
