@@ -72,6 +72,20 @@ test "bad input exits with 2, and says where it is" with scenarios {
   })
 }
 
+const wrong_loads = "--loads needs 5 loads, one for each axle, in whole kg from 100 to 1000000"
+
+test "loads in tonnes are refused, with the range in kg" with scenarios {
+  with_tool(() => {
+    expect run_command("truck.json route.json --loads 5,8,8,7,7") == refused(wrong_loads)
+    write_file("light.json", edited(truck_json, "5400", "99"))
+    expect run_command("light.json route.json")
+      == refused(`light.json: "axles[0].load_kg": must be 100 to 1000000`)
+    write_file("tonnes.json", edited(truck_json, "5400", "5.4"))
+    expect run_command("tonnes.json route.json")
+      == refused(`tonnes.json: "axles[0].load_kg": must be a whole number, from 100 to 1000000`)
+  })
+}
+
 // The example truck with one more condition, in which only its brakes hold it back.
 fn without_engine_brake() -> Truck {
   var rig = truck.parse(truck_json)
