@@ -86,6 +86,42 @@ test "loads in tonnes are refused, with the range in kg" with scenarios {
   })
 }
 
+// Gives one of the example's axles this load, by --loads and then by the truck's file.
+fn expect_only_loads_in_range(axle: Size, load: Str) {
+  var loads: List<Text> = ["5400", "7700", "7700", "7300", "7300"], rig = truck.parse(truck_json)
+  loads[axle] = load
+  rig.axles[axle].load_kg = 123_456
+  write_file("loaded.json", json.encode(rig).replace("123456", load))
+  write_canyon([road("Flats", 60, 60, [(100, 0.0)])])
+  for (command, source) in [
+    ("truck.json route.json --loads {loads.join(",")}", "--loads"),
+    ("loaded.json route.json", "load_kg"),
+  ] {
+    ended = run_command(command)
+    if load.to_int() is some(kg) and 100 <= kg <= 1_000_000 {
+      expect ended.exit_code <= 1
+      expect (ended.stdout + ended.stderr).lines()[1].contains("{rig.axles[axle].name} {kg}")
+    } else {
+      expect (ended.exit_code, ended.stdout) == (2, "")
+      expect ended.stderr.contains(source) and ended.stderr.contains("100 to 1000000")
+    }
+  }
+}
+
+type ExampleAxle = Int where 0 <= it < 5
+
+test "a load is used only if it's whole kg in range" (axle: ExampleAxle, kg: i32) with scenarios {
+  with_tool(() => {
+    expect_only_loads_in_range(axle, "{kg}")
+    expect_only_loads_in_range(axle, (F64(kg) / 1000.0).to_fixed(1))
+  })
+}
+
+test "that holds at both ends of the range, on every axle" with scenarios {
+  (axle, kg) = (each(0..5), each(99, 100, 1_000_000, 1_000_001))
+  with_tool(() => expect_only_loads_in_range(axle, "{kg}"))
+}
+
 // The example truck with one more condition, in which only its brakes hold it back.
 fn without_engine_brake() -> Truck {
   var rig = truck.parse(truck_json)
