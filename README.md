@@ -19,7 +19,7 @@ Peak and End are the hottest brake's temperature in any condition. Margin is how
 
 | Option | |
 |-|-|
-| `--loads KG,KG,...` | Tonight's axle loads, in the order of the truck's axles. |
+| `--loads KG,KG,...` | Tonight's axle loads, in the order of the truck's axles, in whole kg from 100 to 1,000,000. |
 | `--temps C,C,...` | Each axle's measured temperature, in the same order, from -100 to 1,000. Decimals are allowed. These replace `start_c` in every condition. If one is at or above the limit less the margin, there's no plan: let the brakes cool, and measure again. |
 | `--from PULLOUT` | The truck is parked at the pullout with exactly this name, so only the road after it is planned. It needs `--temps`. |
 | `--waited MIN` | The whole minutes already spent there when the brakes were measured, from 0 (the default) to 1,440. It needs `--from`. |
@@ -80,7 +80,7 @@ Both files are JSON, in metric units. Start from the examples, whose numbers are
 | Truck | |
 |-|-|
 | `name`, `limit_c`, `margin_c` | The temperature limit, and the degrees to keep in hand after an emergency stop. |
-| `axles` | Each has a `name` and a `load_kg`. Its brakes together take `capacity_kj_per_c` to warm by a degree. For each degree above the air, they shed `parked_w_per_c`, and `extra_w_per_c_per_kmh` more for each km/h. |
+| `axles` | Each has a `name`, and a whole `load_kg` from 100 to 1,000,000. Its brakes together take `capacity_kj_per_c` to warm by a degree. For each degree above the air, they shed `parked_w_per_c`, and `extra_w_per_c_per_kmh` more for each km/h. |
 | `gears` | Each has a `name`, and runs from `low_kmh` to `high_kmh`. Its engine braking goes in a straight line from `low_kw` to `high_kw`. |
 | `conditions` | Each has a `name`, and may set `engine_percent`, `cooling_percent`, `capacity_percent`, and `grip_percent` by axle name. All are 100 by default. |
 | `emergency_m_per_s2` | How hard the truck can stop in its worst condition (3 by default). |

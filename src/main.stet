@@ -77,7 +77,8 @@ fn read_trip(options: Options) -> Trip {
   var rig = load(options.truck, source => truck.parse(source))
   if options.loads is some(loads) {
     count = rig.axles.size.with_noun("load", "loads")
-    message = "--loads needs {count}, one for each axle, in whole kg from 1 to 1000000"
+    range = "{truck.min_load_kg} to {truck.max_load_kg}"
+    message = "--loads needs {count}, one for each axle, in whole kg from {range}"
     rig = rig.with_loads(loads) else fail BadInput { message }
   }
 

@@ -55,8 +55,7 @@ test "a lighter load needs no stop, and a heavier one has no plan" with scenario
     expect light.stdout.contains("with no stops")
     heavy = run_command("truck.json route.json --width 16 --loads 5500,9000,9000,9000,9000")
     expect (heavy.exit_code, heavy.stdout) == (1, "")
-    expect run_command("truck.json route.json --loads 5200")
-      == refused("--loads needs 5 loads, one for each axle, in whole kg from 1 to 1000000")
+    expect run_command("truck.json route.json --loads 5200") == refused(wrong_loads)
   })
 }
 
@@ -65,7 +64,7 @@ test "bad input exits with 2, and says where it is" with scenarios {
     expect run_command("x route.json") == refused("x: no such file or folder")
     write_file("bad.json", edited(truck_json, "5400", "0"))
     expect run_command("bad.json route.json")
-      == refused(`bad.json: "axles[0].load_kg": must be 1 to 1000000`)
+      == refused(`bad.json: "axles[0].load_kg": must be 100 to 1000000 kg, in digits alone`)
     expect run_command("truck.json").exit_code == 2
     expect run_command("truck.json route.json --step 0").exit_code == 2
     expect run_command("truck.json route.json --width 1").exit_code == 2
@@ -79,10 +78,10 @@ test "loads in tonnes are refused, with the range in kg" with scenarios {
     expect run_command("truck.json route.json --loads 5,8,8,7,7") == refused(wrong_loads)
     write_file("light.json", edited(truck_json, "5400", "99"))
     expect run_command("light.json route.json")
-      == refused(`light.json: "axles[0].load_kg": must be 100 to 1000000`)
+      == refused(`light.json: "axles[0].load_kg": must be 100 to 1000000 kg, in digits alone`)
     write_file("tonnes.json", edited(truck_json, "5400", "5.4"))
     expect run_command("tonnes.json route.json")
-      == refused(`tonnes.json: "axles[0].load_kg": must be a whole number, from 100 to 1000000`)
+      == refused(`tonnes.json: "axles[0].load_kg": must be 100 to 1000000 kg, in digits alone`)
   })
 }
 

@@ -166,7 +166,7 @@ pub fn wild_trip(seed: u64) -> Trip {
   var rng = random.new(seed)
   axles = List.filled_by(rng.between(1, 3), at => Axle {
     name: "axle {at}",
-    load_kg: any_whole_size(edit rng, 1, 1_000_000),
+    load_kg: any_whole_size(edit rng, 100, 1_000_000),
     capacity_kj_per_c: any_size(edit rng, 1.0, 10_000.0),
     parked_w_per_c: any_size(edit rng, 0.0, 10_000.0),
     extra_w_per_c_per_kmh: any_size(edit rng, 0.0, 10_000.0),

@@ -389,7 +389,7 @@ test "a plan is taken or left by a hair's breadth, whatever the figures" {
   is_measured = each(false, true)
   var close_calls = 0
   settings = Settings { step: 150, width: 100_000 }
-  for seed in 0..300 {
+  for seed in 0..500 {
     var trip = wild_trip(u64(seed))
     if is_measured { trip = from_a_pullout(trip, u64(seed)) }
     plan = found(trip, settings) else continue

@@ -5,9 +5,12 @@
 import json { Json }
 import ./names { Name, are_distinct }
 
+pub const min_load_kg = 100  // A load that's given in tonnes is less than this.
+pub const max_load_kg = 1_000_000
+
 pub type Kmh = Int where 1 <= it <= 300
 pub type Speed = Int where 0 <= it <= 300  // This may be a truck at rest.
-pub type Kilograms = Int where 1 <= it <= 1_000_000
+pub type Kilograms = Int where min_load_kg <= it <= max_load_kg
 pub type Celsius = F64 where -100.0 <= it <= 1000.0
 pub type Percent = F64 where 0.0 <= it <= 1000.0
 type Kilowatts = F64 where 0.0 <= it <= 10_000.0
@@ -59,7 +62,14 @@ pub data Truck {
 pub Truck is Json
 
 // A misspelled field is refused, since it would otherwise leave a condition milder than was meant.
-pub fn parse(source: [u8]) -> Truck { json.decode_strict<Truck>(source) }
+pub fn parse(source: [u8]) -> Truck {
+  json.decode_strict<Truck>(source) catch e {
+    // The reader gives a range only for a whole number, but a load in tonnes may be 5.4.
+    is_load = e.path.starts_with("axles[") and e.path.ends_with("].load_kg")
+    if not is_load or e.cause is not :invalid { fail e }
+    fail json.Error { ..e, reason: "must be {min_load_kg} to {max_load_kg} kg, in digits alone" }
+  }
+}
 
 // Returns the truck with other axle loads, from a list such as "5400,7700". Returns none unless
 // that has a load for each axle, so that no axle keeps an old one by accident.

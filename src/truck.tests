@@ -38,8 +38,8 @@ test "names are printable and can be told apart" {
 
 test "new loads replace all of the old ones, or are refused" {
   rig = parse(truck_json)
-  lighter = rig.with_loads("1, 2,3,4,5") else panic("that's a load for each axle")
-  expect lighter.axles.map(axle => axle.load_kg) == [1, 2, 3, 4, 5]
-  expect rig.with_loads(each("", "1,2,3,4", "1,2,3,4,5,6", "1,2,,4,5", "1,2,0,4,5", "1,2,3t,4,5"))
-    is none
+  lighter = rig.with_loads("100, 200,300,400,500") else panic("that's a load for each axle")
+  expect lighter.axles.map(axle => axle.load_kg) == [100, 200, 300, 400, 500]
+  expect rig.with_loads(each("", "100,200,300,400", "100,200,300,400,500,600")) is none
+  expect rig.with_loads("100,200,{each("", "0", "99", "300t")},400,500") is none
 }
