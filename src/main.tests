@@ -806,3 +806,10 @@ test "a rest's option that's missing or out of range is named" with scenarios {
     expect ended.stderr.lines()[0].contains(message)
   })
 }
+
+test "the example's sheet warns that going slower can be hotter" with scenarios {
+  with_tool(() => {
+    expect run_command("truck.json route.json").stdout
+      .contains("\nThe margins are for these very speeds. Going slower in the same gear can heat")
+  })
+}

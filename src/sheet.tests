@@ -2,7 +2,7 @@ import ./physics { Stay }
 import ./plain
 import ./plan { Leg, approve }
 import ./route
-import ./samples { hilly_trip, simple_trip }
+import ./samples { example_trip, hilly_trip, simple_trip }
 import ./search { Settings, search }
 import ./truck { Celsius }
 
@@ -127,4 +127,19 @@ test "where two stretches meet, the thinner of their margins is listed" {
   }
 
   expect close_calls > 0
+}
+
+// This is why a sheet needs its warning. The legs are those of examples/sheet.txt.
+test "the example's plan overheats if The switchbacks are taken slower in the same gear" {
+  trip = example_trip()
+  var legs = [(55, 3), (52, 2), (52, 2), (60, 3), (55, 3), (38, 1), (70, 3)].map(((kmh, gear)) => {
+    Leg { kmh, gear }
+  })
+
+  legs[1].stop_minutes = 13
+  expect approve(trip, legs) is not none
+
+  legs[5].kmh = 25
+  hottest_c = plain.readings(trip, legs).flatten().map(reading => reading.emergency_c).max()
+  expect hottest_c?.ceil() == 262.0
 }
