@@ -2,7 +2,7 @@ import ./physics { Stay }
 import ./plain
 import ./plan { Leg, approve }
 import ./route
-import ./samples { example_trip, hilly_trip, simple_trip }
+import ./samples { as_measured, example_trip, from_a_pullout, hilly_trip, simple_trip, with_a_rest }
 import ./search { Settings, search }
 import ./truck { Celsius }
 
@@ -142,4 +142,31 @@ test "the example's plan overheats if The switchbacks are taken slower in the sa
   legs[5].kmh = 25
   hottest_c = plain.readings(trip, legs).flatten().map(reading => reading.emergency_c).max()
   expect hottest_c?.ceil() == 262.0
+}
+
+// A hilly trip, planned in each of the ways that the options allow.
+fn each_kind_of_trip(seed: u64) -> Trip {
+  trip = hilly_trip(seed)
+  each(trip, as_measured(trip, seed), from_a_pullout(trip, seed), with_a_rest(trip, seed))
+}
+
+test "every sheet has the warning about speeds after its schedule, and no refusal does" (
+  seed: u64,
+) {
+  trip = each_kind_of_trip(seed)
+  (outcome, effort) = search(trip, Settings { step: 10, width: 8 })
+  match outcome {
+    :found(plan) => {
+      parts = planning_sheet(plan, effort).split_text("\n\n").map(part => "{part}")
+      expect parts[1].starts_with("Quickest tested plan")
+      expect parts[2] == """
+        The margins are for these very speeds. Going slower in the same gear can heat the brakes more.
+        If you're held up downhill, measure the brakes at the next pullout and plan again.
+        """
+      expect parts[3].starts_with("Thinnest margins")
+    }
+    :blocked(obstacle) => {
+      expect not refusal(trip, obstacle, effort).contains("these very speeds")
+    }
+  }
 }
