@@ -16,6 +16,7 @@
 10. A plan from measured brakes keeps its margin from those very measurements onward, on every axle and in every condition.
 11. An opening wait never takes my whole stay past what the pullout allows.
 12. A plan that I'm given always has my whole rest, in one piece, at the pullout that I named.
+13. Every sheet warns me that going slower in the same gear can heat the brakes more.
 
 ## Other rules
 - The search tries every combination while it can, and after that follows only the best trade-offs between time and heat. Then a quicker plan may exist, or one may exist where none is offered.

@@ -17,6 +17,8 @@ The first prints [examples/sheet.txt](examples/sheet.txt), which has this in it:
 
 Peak and End are the hottest brake's temperature in any condition. Margin is how far under the limit the brakes would be after an emergency stop at the row's worst point. A plan passes only if that's always more than `margin_c`.
 
+**The speeds aren't maximums.** The engine brakes less at lower revs, so going slower in the same gear can heat the brakes more. On the example, taking The switchbacks at 25 km/h for 38, still in 6th, lets a later emergency stop reach 262 C, over the limit. If you're held up downhill, measure the brakes at the next pullout and plan again. Every sheet warns of this.
+
 | Option | |
 |-|-|
 | `--loads KG,KG,...` | Tonight's axle loads, in the order of the truck's axles, in whole kg from 100 to 1,000,000. |

@@ -16,6 +16,9 @@ At km  Stretch                         km/h  Gear    Takes  Peak C  End C  Margi
  49.3  The switchbacks                   38  6th   0:08:13     159    159        89
  54.5  Riverton grade                    70  8th   0:08:09     180    154        39
 
+The margins are for these very speeds. Going slower in the same gear can heat the brakes more.
+If you're held up downhill, measure the brakes at the next pullout and plan again.
+
 Thinnest margins
 At km  Stretch           Axle     Condition          Brakes C  Emergency C  Margin C
  26.3  Elk Flats         drive 2  weak engine brake       215          245        15

@@ -160,6 +160,9 @@ test "a hill that takes the slowest crawl has a plan, whatever the step" with sc
       At km  Stretch   km/h  Gear    Takes  Peak C  End C  Margin C
         0.0  The hill    18  5th   0:12:00     239    239        18
 
+      The margins are for these very speeds. Going slower in the same gear can heat the brakes more.
+      If you're held up downhill, measure the brakes at the next pullout and plan again.
+
       Thinnest margins
       At km  Stretch   Axle     Condition        Brakes C  Emergency C  Margin C
         3.6  The hill  drive 2  no engine brake       239          242        18
@@ -176,6 +179,9 @@ test "a crawl that the step already reaches is tried just once" with scenarios {
       Quickest tested plan: 0:11:22, with no stops
       At km  Stretch   km/h  Gear    Takes  Peak C  End C  Margin C
         0.0  The hill    19  5th   0:11:22     242    242        16
+
+      The margins are for these very speeds. Going slower in the same gear can heat the brakes more.
+      If you're held up downhill, measure the brakes at the next pullout and plan again.
 
       Thinnest margins
       At km  Stretch   Axle     Condition        Brakes C  Emergency C  Margin C
@@ -201,6 +207,9 @@ test "where the minimum is between two gears, the crawl is in the taller" with s
       At km  Stretch   km/h  Gear      Takes  Peak C  End C  Margin C
         0.0  The hill    33  middle  0:05:40     236    236        16
 
+      The margins are for these very speeds. Going slower in the same gear can heat the brakes more.
+      If you're held up downhill, measure the brakes at the next pullout and plan again.
+
       Thinnest margins
       At km  Stretch   Axle     Condition        Brakes C  Emergency C  Margin C
         3.1  The hill  drive 2  no engine brake       236          244        16
@@ -222,6 +231,9 @@ test "a crawl can follow a stop" with scenarios {
         0.0  Upper hill                    20  5th   0:09:00     219    219        38
         3.0  STOP 10 min at The turnout              0:10:00     222    167        38
         3.0  Lower hill                    18  5th   0:05:48     242    242        16
+
+      The margins are for these very speeds. Going slower in the same gear can heat the brakes more.
+      If you're held up downhill, measure the brakes at the next pullout and plan again.
 
       Thinnest margins
       At km  Stretch     Axle     Condition        Brakes C  Emergency C  Margin C
@@ -340,6 +352,9 @@ test "each cold brake gets a Check line, and there's still a plan" with scenario
       At km  Stretch   km/h  Gear    Takes  Peak C  End C  Margin C
         0.0  The hill    60  8th   0:04:00     160    149        72
 
+      The margins are for these very speeds. Going slower in the same gear can heat the brakes more.
+      If you're held up downhill, measure the brakes at the next pullout and plan again.
+
       Thinnest margins
       At km  Stretch   Axle     Condition          Brakes C  Emergency C  Margin C
         3.0  The hill  drive 1  weak engine brake       160          188        72
@@ -404,6 +419,9 @@ test "a ramp that's behind isn't driven, but stops are still reckoned on it" wit
       At km  Stretch       km/h  Gear    Takes  Peak C  End C  Margin C
         8.2  Valley grade    52  7th   0:04:37     158    148        78
        12.2  Elk Flats       70  9th   0:03:26     148    120        68
+
+      The margins are for these very speeds. Going slower in the same gear can heat the brakes more.
+      If you're held up downhill, measure the brakes at the next pullout and plan again.
 
       Thinnest margins
       At km  Stretch       Axle     Condition          Brakes C  Emergency C  Margin C
@@ -492,6 +510,9 @@ test "a plan from a pullout opens with a wait, if the stay has time left for it"
         8.0  STOP 15 min at Miner's turnout              0:15:00     190    126        70
         8.0  Lower canyon                      52  7th   0:08:25     224    224        15
 
+      The margins are for these very speeds. Going slower in the same gear can heat the brakes more.
+      If you're held up downhill, measure the brakes at the next pullout and plan again.
+
       Thinnest margins
       At km  Stretch       Axle     Condition          Brakes C  Emergency C  Margin C
        15.3  Lower canyon  drive 2  weak engine brake       224          245        15
@@ -532,6 +553,9 @@ test "an opening wait works with new loads, cold brakes and a later stop" with s
         8.0  Middle canyon                    52  7th   0:04:37     222    222        16
        12.0  STOP 14 min at Elk Creek                   0:14:00     244    164        16
        12.0  Lower canyon                     52  7th   0:04:02     222    222        16
+
+      The margins are for these very speeds. Going slower in the same gear can heat the brakes more.
+      If you're held up downhill, measure the brakes at the next pullout and plan again.
 
       Thinnest margins
       At km  Stretch        Axle     Condition          Brakes C  Emergency C  Margin C
@@ -588,6 +612,9 @@ test "a rest is an ordinary stop, and has a line in the heading" with scenarios 
         8.0  STOP 18 min at Miner's turnout              0:18:00     156     97       104
         8.0  Lower canyon                      52  7th   0:08:25     206    206        32
 
+      The margins are for these very speeds. Going slower in the same gear can heat the brakes more.
+      If you're held up downhill, measure the brakes at the next pullout and plan again.
+
       Thinnest margins
       At km  Stretch       Axle     Condition          Brakes C  Emergency C  Margin C
        15.3  Lower canyon  drive 2  weak engine brake       206          228        32
@@ -617,6 +644,9 @@ test "a rest is made longer if that gets the truck through" with scenarios {
         0.0  Upper canyon                     52  7th   0:09:14     135    135       104
         8.0  STOP 8 min at Miner's turnout              0:08:00     156    126       104
         8.0  Lower canyon                     52  7th   0:08:25     224    224        15
+
+      The margins are for these very speeds. Going slower in the same gear can heat the brakes more.
+      If you're held up downhill, measure the brakes at the next pullout and plan again.
 
       Thinnest margins
       At km  Stretch       Axle     Condition          Brakes C  Emergency C  Margin C
@@ -648,6 +678,9 @@ test "the opening wait makes up the rest that --waited doesn't" with scenarios {
         8.0  STOP 9 min at Miner's turnout              0:09:00      88     71       172
         8.0  Lower canyon                     52  7th   0:08:25     191    191        48
 
+      The margins are for these very speeds. Going slower in the same gear can heat the brakes more.
+      If you're held up downhill, measure the brakes at the next pullout and plan again.
+
       Thinnest margins
       At km  Stretch       Axle     Condition          Brakes C  Emergency C  Margin C
        15.3  Lower canyon  drive 2  weak engine brake       191          212        48
@@ -676,6 +709,9 @@ test "a driver who has had the rest may leave at once" with scenarios {
       Quickest tested plan: 0:08:25, with no stops
       At km  Stretch       km/h  Gear    Takes  Peak C  End C  Margin C
         8.0  Lower canyon    52  7th   0:08:25     201    201        37
+
+      The margins are for these very speeds. Going slower in the same gear can heat the brakes more.
+      If you're held up downhill, measure the brakes at the next pullout and plan again.
 
       Thinnest margins
       At km  Stretch       Axle     Condition          Brakes C  Emergency C  Margin C
@@ -708,6 +744,9 @@ test "time at another pullout doesn't count toward the rest" with scenarios {
         8.0  Lower canyon                          52  7th   0:08:25     223    223        16
        15.3  STOP 30 min at Elk Creek rest area              0:30:00     244    107        16
        15.3  Elk Flats                             80  10th  0:12:00     107     54       102
+
+      The margins are for these very speeds. Going slower in the same gear can heat the brakes more.
+      If you're held up downhill, measure the brakes at the next pullout and plan again.
 
       Thinnest margins
       At km  Stretch       Axle     Condition          Brakes C  Emergency C  Margin C

@@ -9,12 +9,20 @@ import ./search { Effort, Obstacle }
 
 const places_listed = 5
 
+// The engine brakes less at lower revs, so a row's speed isn't a maximum.
+const speed_warning = """
+  The margins are for these very speeds. Going slower in the same gear can heat the brakes more.
+  If you're held up downhill, measure the brakes at the next pullout and plan again.
+
+  """
+
 pub fn planning_sheet(plan: Plan, effort: Effort) -> Text {
   stopped = plan.opening + plan.legs.sum(leg => leg.stop_minutes)
   stops = if stopped > 0 { "{stopped} min of it in pullouts" } else { "with no stops" }
   [
     heading(plan.trip),
     "Quickest tested plan: {clock(plan.ms())}, {stops}\n{schedule(plan)}",
+    speed_warning,
     "Thinnest margins\n{places(plan.trip, figures.places(plan, places_listed))}",
     coverage(effort),
   ].join("\n")

@@ -25,6 +25,9 @@ test "the sheet for two hills and a stop" {
       0.1  STOP 3 min at the turnout              0:03:00      87     76       113
       0.1  second hill                  36  low   0:00:10     134    134        57
 
+    The margins are for these very speeds. Going slower in the same gear can heat the brakes more.
+    If you're held up downhill, measure the brakes at the next pullout and plan again.
+
     Thinnest margins
     At km  Stretch      Axle  Condition  Brakes C  Emergency C  Margin C
       0.2  second hill  only  normal          134          143        57

@@ -1,5 +1,5 @@
 #!/bin/sh
-# Plans the tour in bench/. The answers were recorded from the program before it was tuned. A count
+# Plans the tour in bench/. The plans were recorded from the program before it was tuned. A count
 # of trials adds up every shortlist on the way, so it shows a change that the plan itself might not.
 set -eu
 

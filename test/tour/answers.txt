@@ -70,4 +70,4 @@ exit 1
 No plan is offered: none that was tested keeps its margin through descent 125.
 Ran 3,485,902,056 trials
 exit 1
-2484873382 239940
+3610364709 243162
