@@ -852,3 +852,55 @@ test "the example's sheet warns that going slower can be hotter" with scenarios 
       .contains("\nThe margins are for these very speeds. Going slower in the same gear can heat")
   })
 }
+
+test "the example's sheet says that it counts on a cold trailer 2" with scenarios {
+  with_tool(() => {
+    expect from_turnout("--temps 210,210,210,210,20").stdout.lines()[5]
+      == "Check       trailer 2 is cold, and may not be braking. "
+        + "This plan counts on it, and may be unsafe"
+  })
+}
+
+fn write_route(name: Str, start_c: Celsius, take stretches: List<Stretch>) {
+  write_file("route.json", json.encode(Route { name, air_c: 18.0, start_c, stretches }))
+}
+
+fn write_last_hill() {
+  write_route("Last hill", 40.0, [road("Mill hill", 50, 60, [(3000, -7.0)])])
+}
+
+test "a plan counts on a cold brake unless its grip is 0 in every condition" with scenarios {
+  with_tool(() => {
+    var rig = truck.parse(truck_json)
+    for edit condition in rig.conditions { condition.grip_percent["trailer 2"] = 0.0 }
+    rig.conditions[2].grip_percent["trailer 1"] = 0.0
+    write_file("truck.json", json.encode(rig))
+    write_last_hill()
+    stdout = """
+      Backline rig: Last hill
+      Load        35400 kg (steer 5400, drive 1 7700, drive 2 7700, trailer 1 7300, trailer 2 7300)
+      Route       3.0 km, 0 m up and 209 m down
+      Start       air at 18 C, brakes as measured (steer 110, drive 1 120, drive 2 120, trailer 1 25, trailer 2 20)
+      Check       trailer 1 is cold, and may not be braking. This plan counts on it, and may be unsafe
+      Check       trailer 2 is cold, and may not be braking
+      Limit       260 C, with over 15 C to spare after an emergency stop
+      Conditions  as serviced, worn drums, weak trailer, weak engine brake
+
+      Quickest tested plan: 0:03:28, with no stops
+      At km  Stretch    km/h  Gear    Takes  Peak C  End C  Margin C
+        0.0  Mill hill    52  7th   0:03:28     195    195        38
+
+      The margins are for these very speeds. Going slower in the same gear can heat the brakes more.
+      If you're held up downhill, measure the brakes at the next pullout and plan again.
+
+      Thinnest margins
+      At km  Stretch    Axle     Condition          Brakes C  Emergency C  Margin C
+        3.0  Mill hill  drive 2  weak engine brake       195          222        38
+
+      Ran 16 trials, covering every combination of the tested speeds and stops.
+
+      """
+    expect run_command("truck.json route.json --temps 110,120,120,25,20")
+      == CommandResult { stdout }
+  })
+}
