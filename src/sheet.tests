@@ -1,3 +1,4 @@
+import random
 import ./physics { Stay }
 import ./plain
 import ./plan { Leg, approve }
@@ -172,4 +173,59 @@ test "every sheet has the warning about speeds after its schedule, and no refusa
       expect not refusal(trip, obstacle, effort).contains("these very speeds")
     }
   }
+}
+
+// A trip from measured brakes, where each axle but one may have no grip in some conditions, or all.
+fn trip_with_dead_brakes(seed: u64) -> Trip {
+  var trip = from_a_pullout(hilly_trip(seed), seed), rng = random.new(seed)
+  for axle in trip.truck.axles.map(axle => axle.name).filter(name => name != "drive 1") {
+    chance = [0.0, 0.5, 1.0][rng.below(3)]
+    for edit condition in trip.truck.conditions {
+      if rng.chance(chance) { condition.grip_percent[axle] = 0.0 }
+    }
+  }
+
+  trip
+}
+
+// The plan gives this axle some of the heat of an emergency stop, in some condition.
+fn is_given_heat(plan: Plan, axle: Size) -> Bool {
+  for brake, readings in plain.readings(plan.trip, plan.legs, plan.opening) {
+    is_its_own = brake % plan.trip.truck.axles.size == axle
+    if is_its_own and readings.any(each => each.emergency_c > each.brake_c) { return true }
+  }
+
+  false
+}
+
+test "a Check line says that the plan counts on a brake just when the plan gives it heat" {
+  var counted_on = 0, left_out = 0, refused = 0
+  for seed in 0..400 {
+    trip = trip_with_dead_brakes(u64(seed))
+    (outcome, effort) = search(trip, Settings { step: 10, width: 8 })
+    printed = match outcome {
+      :found(plan) => planning_sheet(plan, effort)
+      :blocked(obstacle) => refusal(trip, obstacle, effort)
+    }
+
+    var expected = List<Text>()
+    for axle in cold_axles(trip.measured_c else panic("it's measured"), trip.route.air_c) {
+      var line = "Check       {trip.truck.axles[axle].name} is cold, and may not be braking"
+      match outcome {
+        :found(plan) if is_given_heat(plan, axle) => {
+          line.add(". This plan counts on it, and may be unsafe")
+          counted_on += 1
+        }
+        :found(_) => left_out += 1
+        :blocked(_) => refused += 1
+      }
+
+      expected.push(line)
+    }
+
+    expect printed.lines().filter(line => line.starts_with("Check")).join("\n")
+      == expected.join("\n")
+  }
+
+  expect counted_on >= 20 and left_out >= 20 and refused >= 20
 }
