@@ -55,9 +55,9 @@ The plan may open with a wait there, of up to the pullout's `max_minutes` less `
 
 A cold brake among hot ones has often failed. So when the hottest of the `--temps` is at least 50 degrees above the air, each axle that's less than half as far above the air gets a line in the heading:
 
-    Check       trailer 2 is cold, and may not be braking
+    Check       trailer 2 is cold, and may not be braking. This plan counts on it, and may be unsafe
 
-**That changes neither the plan nor the exit code, so the plan still counts on that axle's brakes.** To plan without them, set the axle's grip to 0 in every condition in the truck's file, as in `"grip_percent": {"trailer 2": 0}`, and run the command again. The other axles then take its share of the heat. Lower `emergency_m_per_s2` too, if the truck can no longer stop that hard.
+**That changes neither the plan nor the exit code, so the plan still counts on that axle's brakes.** To plan without them, set the axle's grip to 0 in every condition in the truck's file, as in `"grip_percent": {"trailer 2": 0}`, and run the command again. The other axles then take its share of the heat. Lower `emergency_m_per_s2` too, if the truck can no longer stop that hard. The line has no second sentence for such an axle, or in a refusal.
 
 ## Fitting in the driver's rest
 A rest cools the brakes like any stop, so a plan that counts on it can be quicker than one that has it added by hand:
@@ -141,7 +141,8 @@ The thinnest places don't cover stops, so a STOP row can have less margin than a
 - That the shortcuts together change nothing. The search's plan, its refusal and its count of trials are compared with those of a plain version, src/plain.tests, that drives every trial. They're also compared with answers that were recorded on a whole tour. The order of the plans, the range of their heats and the last choice among them are each compared with a look at every plan.
 - That the sheet's figures are no more cautious than rounding makes them, and which places come after the first.
 - That a refusal shows the coolest attempt. On small trips, it's compared with trying every plan.
-- Which brakes get a Check line, and the text of a refusal.
+- Which brakes get a Check line, and whether it says that the plan counts on them.
+- The warning about speeds, and the text of a refusal.
 
 ## The code
 In src/, `truck` and `route` read the files, `measured` reads and judges the measurements, and `physics` is the heat model. `plan` checks the search's answer, which `tracing` drives again to take the readings that `heat` defines. `margins`, `figures` and `sheet` write it up. The longer proofs are in src/proofs/. `search` takes the route a stretch at a time, with these:

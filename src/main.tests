@@ -343,8 +343,8 @@ test "each cold brake gets a Check line, and there's still a plan" with scenario
       Load        35400 kg (steer 5400, drive 1 7700, drive 2 7700, trailer 1 7300, trailer 2 7300)
       Route       4.0 km, 0 m up and 239 m down
       Start       air at -12 C, brakes as measured (steer -12, drive 1 38, drive 2 36.5, trailer 1 13, trailer 2 12.5)
-      Check       steer is cold, and may not be braking
-      Check       trailer 2 is cold, and may not be braking
+      Check       steer is cold, and may not be braking. This plan counts on it, and may be unsafe
+      Check       trailer 2 is cold, and may not be braking. This plan counts on it, and may be unsafe
       Limit       260 C, with over 15 C to spare after an emergency stop
       Conditions  as serviced, worn drums, weak trailer, weak engine brake
 
@@ -542,8 +542,8 @@ test "an opening wait works with new loads, cold brakes and a later stop" with s
       Route       15.5 km, 0 m up and 1018 m down
       From        Miner's turnout at km 8.0, parked 0 of 12 min
       Start       air at 18 C, brakes as measured (steer 109, drive 1 196, drive 2 200, trailer 1 108, trailer 2 31)
-      Check       trailer 1 is cold, and may not be braking
-      Check       trailer 2 is cold, and may not be braking
+      Check       trailer 1 is cold, and may not be braking. This plan counts on it, and may be unsafe
+      Check       trailer 2 is cold, and may not be braking. This plan counts on it, and may be unsafe
       Limit       260 C, with over 15 C to spare after an emergency stop
       Conditions  as serviced, worn drums, weak trailer, weak engine brake
 

@@ -20,7 +20,7 @@ pub fn planning_sheet(plan: Plan, effort: Effort) -> Text {
   stopped = plan.opening + plan.legs.sum(leg => leg.stop_minutes)
   stops = if stopped > 0 { "{stopped} min of it in pullouts" } else { "with no stops" }
   [
-    heading(plan.trip),
+    heading(plan.trip, has_plan: true),
     "Quickest tested plan: {clock(plan.ms())}, {stops}\n{schedule(plan)}",
     speed_warning,
     "Thinnest margins\n{places(plan.trip, figures.places(plan, places_listed))}",
@@ -29,7 +29,7 @@ pub fn planning_sheet(plan: Plan, effort: Effort) -> Text {
 }
 
 // Repeats what was assumed, so that last night's load or a grade's wrong sign gets noticed.
-fn heading(trip: Trip) -> Text {
+fn heading(trip: Trip, has_plan: Bool = false) -> Text {
   Trip { truck, route, .. } = trip
   var up = 0.0, down = 0.0
   for stretch in route.stretches {
@@ -44,7 +44,7 @@ fn heading(trip: Trip) -> Text {
     {truck.name}: {route.name}
     Load        {truck.mass_kg()} kg ({loads})
     Route       {km(route.meters())} km, {up.to_fixed(0)} m up and {down.to_fixed(0)} m down
-    {start_lines(trip).join("\n")}
+    {start_lines(trip, has_plan).join("\n")}
     Limit       {truck.limit_c} C, with over {truck.margin_c} C to spare after an emergency stop
     Conditions  {truck.conditions.map(condition => condition.name).join(", ")}
 
@@ -53,7 +53,7 @@ fn heading(trip: Trip) -> Text {
 
 // The lines of the heading that say how the truck stands as the plan begins, and any rest that's
 // due.
-fn start_lines(trip: Trip) -> List<Text> {
+fn start_lines(trip: Trip, has_plan: Bool) -> List<Text> {
   Trip { truck, route, .. } = trip
   var lines = List<Text>()
   if trip.stay is some(stay) {
@@ -71,8 +71,11 @@ fn start_lines(trip: Trip) -> List<Text> {
   temps = trip.measured_c else return lines + ["{start} at {route.start_c} C"]
   by_axle = List.filled_by(temps.size, at => "{truck.axles[at].name} {temps[at]}")
   lines.push("{start} as measured ({by_axle.join(", ")})")
-  for axle in cold_axles(temps, route.air_c) {
-    lines.push("Check       {truck.axles[axle].name} is cold, and may not be braking")
+  for at in cold_axles(temps, route.air_c) {
+    axle = truck.axles[at]
+    is_counted_on = has_plan and truck.conditions.any(condition => condition.grip(axle) > 0.0)
+    caution = if is_counted_on { ". This plan counts on it, and may be unsafe" } else { "" }
+    lines.push("Check       {axle.name} is cold, and may not be braking{caution}")
   }
 
   lines

@@ -200,7 +200,7 @@ fn is_given_heat(plan: Plan, axle: Size) -> Bool {
 
 test "a Check line says that the plan counts on a brake just when the plan gives it heat" {
   var counted_on = 0, left_out = 0, refused = 0
-  for seed in 0..400 {
+  for seed in 0..600 {
     trip = trip_with_dead_brakes(u64(seed))
     (outcome, effort) = search(trip, Settings { step: 10, width: 8 })
     printed = match outcome {
@@ -217,6 +217,7 @@ test "a Check line says that the plan counts on a brake just when the plan gives
           counted_on += 1
         }
         :found(_) => left_out += 1
+        :blocked(:no_gear(_)) => continue  // This refusal has no heading.
         :blocked(_) => refused += 1
       }
 
