@@ -904,3 +904,43 @@ test "a plan counts on a cold brake unless its grip is 0 in every condition" wit
       == CommandResult { stdout }
   })
 }
+
+// Returns the first line of the error.
+fn refusal_of_options(options: Str) -> Text {
+  ended = run_command("truck.json route.json {options}")
+  expect (ended.exit_code, ended.stdout) == (2, "")
+  ended.stderr.lines()[0]
+}
+
+test "a second rest is refused" with scenarios {
+  with_tool(() => {
+    write_slow_canyon(has_flats: true)
+    expect refusal_of_options("--rest 30{at_elk_creek} --rest 15{at_turnout}")
+      == "brakes: --rest was given twice (see --help)"
+  })
+}
+
+test "any option that's given twice is refused, even with the same value" with scenarios {
+  options = [
+    ("--loads", "5400,7700,7700,7300,7300"),
+    ("--temps", "70,85,88,80,81"),
+    ("--from", `"Miner's turnout"`),
+    ("--waited", "0"),
+    ("--rest", "15"),
+    ("--rest-at", `"Miner's turnout"`),
+    ("--step", "5"),
+    ("--width", "256"),
+  ]
+
+  once = options.map(((name, value)) => "{name} {value}").join(" ")
+  with_tool(() => {
+    write_slow_canyon()
+    expect run_command("truck.json route.json {once}").exit_code == 0
+    for (name, value) in options {
+      expect refusal_of_options("{once} {name} {value}")
+        == "brakes: {name} was given twice (see --help)"
+      expect refusal_of_options("{name}={value} {once}")
+        == "brakes: {name} was given twice (see --help)"
+    }
+  })
+}
