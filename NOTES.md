@@ -18,6 +18,7 @@
 12. A plan that I'm given always has my whole rest, in one piece, at the pullout that I named.
 13. Every sheet warns me that going slower in the same gear can heat the brakes more.
 14. A sheet that counts on a brake that it calls cold says so.
+15. No option that I give is silently replaced by another.
 
 ## Other rules
 - The search tries every combination while it can, and after that follows only the best trade-offs between time and heat. Then a quicker plan may exist, or one may exist where none is offered.

@@ -30,6 +30,8 @@ Peak and End are the hottest brake's temperature in any condition. Margin is how
 | `--step KMH` | Tests each multiple of this speed (5 by default), as well as each stretch's two limits and each gear's top speed, wherever the road and some gear allow them. Whatever the step, it also tests the slowest speed that the stretch and some gear allow. |
 | `--width N` | After each speed or wait, follows up to about this many plans for each brake (256 by default). Time and memory grow with it, and can reach gigabytes near its limit of a million. |
 
+An option that's given twice is bad input, even with the same value.
+
 It exits with 0 for a plan, 1 if none passes, 2 for bad input, and 3 if the sheet couldn't be written. With no plan, standard output is empty, and standard error says which stretch, measurement or rest is in the way. A smaller `--step` may still find one.
 
 On four cores, a night of 800 km in 170 stretches, with five axles and eight conditions, takes about this much. A route of 10,000 km takes about 0.4 s and 20 MB.
@@ -70,7 +72,7 @@ A rest cools the brakes like any stop, so a plan that counts on it can be quicke
     ...
      26.3  STOP 30 min at Elk Creek rest area              0:30:00     245    107        15
 
-The plan stops there for longer if that's quicker, or gets it through. The name has to be that of just one pullout, which isn't at the route's end or behind that of `--from`.
+A run plans one rest. The plan stops there for longer if that's quicker, or gets it through. The name has to be that of just one pullout, which isn't at the route's end or behind that of `--from`.
 
 If `--from` names the same pullout, `--waited` counts toward the rest, and the opening wait makes up the remainder. If there's none, the truck may leave at once. Time at any other pullout doesn't count.
 

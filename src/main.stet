@@ -118,7 +118,7 @@ fn report_error(exit_code: u8, message: Str) -> u8 {
 }
 
 fn main() -> u8 {
-  options = cli.read<Options>("brakes") catch e { return cli.report(e) }
+  options = cli.read<Options>("brakes", reject_repeats: true) catch e { return cli.report(e) }
   trip = read_trip(options) catch e { return report_error(2, e.message) }
   batches = max(cores.count(), fewest_batches)
   (outcome, effort) = search(trip, Settings { step: options.step, width: options.width, batches })
