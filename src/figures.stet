@@ -162,6 +162,8 @@ pub fn places(plan: Plan, count: Size) -> List<Place> {
     place.is_a_reading_of(plan) and place.is_as_thin_as(plan, place.stretch)
   }
 
+  claim every place in result { place.is_thinnest_there(plan) }
+
   claim result.first() is some(first)
     and every at in 0..plan.legs.size { first.is_as_thin_as(plan, at) }
 
@@ -210,6 +212,21 @@ pub spec fn Place.is_as_thin_as(self, plan: Plan, stretch: Int) -> Bool {
 
   0 <= stretch < plan.legs.size
     and every number in 0..plan.traces.size { has_margin(plan.run(number, stretch), @margin_c) }
+}
+
+// No brake has a thinner margin at that distance, on whichever stretch the reading is taken.
+pub spec fn Place.is_thinnest_there(self, plan: Plan) -> Bool {
+  opaque
+
+  every at in 0..plan.legs.size {
+    every number in 0..plan.traces.size { has_margin_at(plan.run(number, at), @meters, @margin_c) }
+  }
+}
+
+spec fn has_margin_at(run: Run, meters: Int, margin_c: F64) -> Bool {
+  every done in 0..=run.stretch.grades.size {
+    if run.meters(done) == meters { margin_c <= run.margin_c(run.moving_c(done), run.leg.kmh) }
+  }
 }
 
 spec fn has_margin(run: Run, margin_c: F64) -> Bool {

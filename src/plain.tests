@@ -156,6 +156,30 @@ pub fn summary(trip: Trip, traces: [List<Reading>], stretch: Size, is_parked: Bo
   }
 }
 
+// Each stretch's thinnest place, listed once, with the thinnest reading on the road there. One
+// that's thinner only by rounding changes just the margin. The thinnest come first.
+pub fn thinnest_places(trip: Trip, traces: [List<Reading>]) -> List<Spot> {
+  var on_the_road = List<Spot>(), places = List<Spot>()
+  for brake, trace in traces {
+    (condition, axle) = (brake / trip.truck.axles.size, brake % trip.truck.axles.size)
+    for each in trace {
+      if not each.is_parked { on_the_road.push(Spot { condition, axle, reading: each }) }
+    }
+  }
+
+  for at in 0..ahead(trip).size {
+    var place = (summary(trip, traces, at, false) else panic("it's driven")).thinnest
+    if places.any(other => other.reading.meters == place.reading.meters) { continue }
+    there = on_the_road.filter(spot => spot.reading.meters == place.reading.meters)
+    thinnest = there.min_by(spot => -spot.reading.emergency_c) else panic("its own is there")
+    if thinnest.reading.emergency_c > place.reading.emergency_c + 1e-9 { place = thinnest }
+    place.reading.emergency_c = thinnest.reading.emergency_c
+    places.push(place)
+  }
+
+  places.sorted_by(spot => -spot.reading.emergency_c)
+}
+
 data Passage { stop_c_per_kmh2: F32, ceiling: F32, keep: F32, gain: F32 }
 
 // A wait has no leg.
