@@ -19,6 +19,7 @@
 13. Every sheet warns me that going slower in the same gear can heat the brakes more.
 14. A sheet that counts on a brake that it calls cold says so.
 15. No option that I give is silently replaced by another.
+16. No listed place shows more margin than I have at that spot, on either stretch that meets there.
 
 ## Other rules
 - The search tries every combination while it can, and after that follows only the best trade-offs between time and heat. Then a quicker plan may exist, or one may exist where none is offered.
@@ -43,5 +44,7 @@
 - The rest itself can be what's in the way, if the air is hot enough to use up the margin, or the brakes arrive within the allowance for rounding. That refusal names the pullout, and shows no coolest attempt.
 - A measurement that's just on a threshold, as its decimals are written, counts as on it: 68.1 is 50 above 18.1. So differences of under 0.00000000001 °C are ignored there.
 - A refusal for a stretch that no gear suits is one line. It has no heading, and so no Rest or Check lines.
-- The sheet lists up to five thinnest places, and at most one from each stretch. Where two stretches meet, the place is listed once, with the thinner of their margins. Temperatures are rounded up to whole degrees, and margins down.
+- Each stretch has one thinnest place. Where that's at the meeting of two stretches that are driven, with or without a stop between, it's listed once, and shows the thinnest reading there from either. So a stretch may be named more than once.
+- If the two margins at a meeting are within 0.000000001 °C, the row names the stretch whose thinnest place it is, or the earlier if it's that of both. It still has the thinner margin.
+- The sheet lists the five places whose rows have the least margin, thinnest first. That goes by the margins before they're rounded, and then by distance. Temperatures are rounded up to whole degrees, and margins down.
 - The number of axles, gears, conditions, stretches and grades isn't limited. Each figure has a wide range, such as speeds up to 300 km/h, temperatures from -100 to 1,000 °C and stops of up to a day, and an error gives the range.

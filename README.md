@@ -121,9 +121,10 @@ It's also proved that the test for a rest that's too long for its pullout never 
 **Proved of the sheet's figures.**
 - The schedule has a row for any opening wait, and for each stretch ahead and each stop, in order. No reading in a row is hotter than its Peak or has less than its Margin, and no brake ends hotter than its End. No measurement is hotter than the first row's Peak.
 - Each thinnest place is a reading of the axle and condition that it names, at that distance, and isn't shown cooler than that reading.
-- No reading on the drive through that place's stretch has less margin than it shows. For the first place, that's true of every stretch.
+- No reading on the road at that distance has less margin than the place shows, on either stretch if two meet there.
+- No reading on the drive through its stretch has less margin than it shows, either. Where two stretches meet, that's true of at least one of them, which may not be the one that's named. For the first place, it's true of every stretch.
 
-The thinnest places don't cover stops, so a STOP row can have less margin than any of them. And a place at the end of a stretch may show only that stretch's margin, though the truck has less there once it speeds up for the next. The next stretch's row in the schedule does cover that.
+The thinnest places don't cover stops or opening waits, so a STOP row can have less margin than any of them.
 
 **Proved of the search's parts.** These decide whether a plan is found, and how quick it is. That they add up to the quickest plan is only tested. A fault here could give you a slower plan, no plan or a panic, but the check above would still stop an unsafe plan.
 
@@ -141,7 +142,7 @@ The thinnest places don't cover stops, so a STOP row can have less margin than a
 - That the plan is the quickest tested, and that a plan is found when there is one. On small trips, the search is compared with trying every plan, including trips that are made to need one stop, or two, trucks with gaps between their gears, trips from a pullout, and trips with a rest. On longer ones it follows only the most promising, and the sheet says so.
 - That the search's quick sums run only a shade hot. A plan with 0.02 °C to spare is still found, on short trips with figures from anywhere in their ranges.
 - That the shortcuts together change nothing. The search's plan, its refusal and its count of trials are compared with those of a plain version, src/plain.tests, that drives every trial. They're also compared with answers that were recorded on a whole tour. The order of the plans, the range of their heats and the last choice among them are each compared with a look at every plan.
-- That the sheet's figures are no more cautious than rounding makes them, and which places come after the first.
+- That the sheet's figures are no more cautious than rounding makes them, which places come after the first, and which stretch is named where two meet. The places are compared with those of the plain version.
 - That a refusal shows the coolest attempt. On small trips, it's compared with trying every plan.
 - Which brakes get a Check line, and whether it says that the plan counts on them.
 - The warning about speeds, and the text of a refusal.

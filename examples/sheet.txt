@@ -23,7 +23,7 @@ Thinnest margins
 At km  Stretch           Axle     Condition          Brakes C  Emergency C  Margin C
  26.3  Elk Flats         drive 2  weak engine brake       215          245        15
  61.0  Riverton grade    drive 2  weak engine brake       180          221        39
- 54.5  The switchbacks   drive 2  weak engine brake       159          171        89
+ 54.5  Riverton grade    drive 2  weak engine brake       159          200        60
  19.0  Upper canyon      drive 2  weak engine brake       135          157       103
  42.3  Crow Ridge climb  drive 2  weak engine brake        93          118       142
 

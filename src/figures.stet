@@ -3,7 +3,7 @@
 part proofs/figures
 
 import ./heat { Run, margin_left, run_of, set_off_c }
-import ./margins { Spot, Summary, thinnest_places }
+import ./margins { Spot, Summary, thinnest_of, thinnest_places }
 import ./physics { Brake, Trip }
 import ./plan { Plan }
 import ./route { Minutes }
@@ -159,37 +159,63 @@ pub data Place {
 pub fn places(plan: Plan, count: Size) -> List<Place> {
   require count > 0
   claim every place in result {
-    place.is_a_reading_of(plan) and place.is_as_thin_as(plan, place.stretch)
+    place.is_a_reading_of(plan) and place.is_thinnest_there(plan)
   }
 
-  claim every place in result { place.is_thinnest_there(plan) }
+  // Each is as thin as the whole of a stretch that it's on. Where two meet, that needn't be the one
+  // that it names.
+  claim every place in result {
+    any at in 0..plan.legs.size { place.is_on(plan, at) and place.is_as_thin_as(plan, at) }
+  }
 
   claim result.first() is some(first)
     and every at in 0..plan.legs.size { first.is_as_thin_as(plan, at) }
 
-  driven = List.filled_by(plan.legs.size, at => driven_summary(plan, at))
-  spots = thinnest_places(driven, count)
+  spots = List.filled_by(plan.legs.size, at => thinnest_spot(plan, at))
+  listed = thinnest_places(spots, count)
   rig = plan.trip.truck
-  prove every spot in spots {
-    Place(rig, spot).is_a_reading_of(plan)
-      and Place(rig, spot).is_as_thin_as(plan, spot.reading.stretch)
-  } by {
-    prove every at, summary in driven {
-      if spot.stands_for(summary.thinnest) {
-        Place(rig, spot).is_a_reading_of(plan)
-          and spot.reading.stretch == at
-          and Place(rig, spot).is_as_thin_as(plan, at)
-      }
-    } by {
-      is_a_reading(plan, at, summary, spot)
-    }
+  prove every at in 0..spots.size { Place(rig, listed[0]).is_as_thin_as(plan, at) } by {
+    is_as_thin(plan, at, listed[0])
   }
 
-  prove every at, summary in driven { Place(rig, spots[0]).is_as_thin_as(plan, at) } by {
-    is_as_thin(plan, at, summary, spots[0])
-  }
+  listed.map(spot => Place(rig, spot))
+}
 
-  spots.map(spot => Place(rig, spot))
+// Finds where a stretch is thinnest. If it meets another there, the reading may be from either.
+fn thinnest_spot(plan: Plan, at: Size) -> Spot {
+  require at < plan.legs.size
+  spec place = Place(plan.trip.truck, result)
+  claim place.is_a_reading_of(plan) and place.is_thinnest_there(plan)
+  claim place.is_on(plan, at) and place.is_as_thin_as(plan, at)
+  claim covers_drive(result, plan, at) and not result.reading.emergency_c.is_nan()
+
+  summary = driven_summary(plan, at)
+  proof is_on_its_stretch(plan, at, summary)
+  var spot = summary.thinnest
+  if at > 0 { spot = spot.or_thinner(foot_spot(plan, at - 1)) }
+  if at + 1 < plan.legs.size { spot = spot.or_thinner(head_spot(plan, at + 1)) }
+  proof is_a_reading(plan, spot)
+  proof is_as_thin(plan, at, spot)
+  proof covers_its_distance(plan, at, spot)
+  spot
+}
+
+fn head_spot(plan: Plan, at: Size) -> Spot {
+  require at < plan.legs.size
+  claim is_thinnest_after(result, plan, at, 0)
+
+  spot = thinnest_of(plan.traces.map(trace => trace.tallies[at].head), plan.trip.truck.axles.size)
+  proof has_true_ends(plan, at)
+  spot
+}
+
+fn foot_spot(plan: Plan, at: Size) -> Spot {
+  require at < plan.legs.size
+  claim is_thinnest_after(result, plan, at, grade_count(plan, at))
+
+  spot = thinnest_of(plan.traces.map(trace => trace.tallies[at].foot), plan.trip.truck.axles.size)
+  proof has_true_ends(plan, at)
+  spot
 }
 
 // The axle that it names has a reading there, in the condition that it names, which is no hotter.
@@ -204,6 +230,14 @@ pub spec fn Place.is_a_reading_of(self, plan: Plan) -> Bool {
       and @brake_c >= run.moving_c(done)
       and @emergency_c >= run.emergency_c(done)
   }
+}
+
+// It's somewhere from the head of that stretch to its foot.
+pub spec fn Place.is_on(self, plan: Plan, stretch: Int) -> Bool {
+  require 0 <= stretch < plan.legs.size
+
+  run = plan.run(0, stretch)
+  run.meters(0) <= @meters <= run.meters(run.stretch.grades.size)
 }
 
 // No brake has a thinner margin at any reading on the way through that stretch.

@@ -89,55 +89,54 @@ pub fn opening(traces: [Trace], axles: Size) -> Summary {
   summary(traces.map(trace => trace.opening else panic("an opening wait has readings")), axles)
 }
 
-// Returns up to `count` places, thinnest first, and at most one from each stretch. The foot of one
-// stretch and the head of the next are the same place, so they're listed once.
-pub fn thinnest_places(stretches: [Summary], count: Size) -> List<Spot> {
-  proved require every stretch in stretches { not stretch.thinnest.reading.emergency_c.is_nan() }
-  claim every spot in result { spot.is_from(stretches) }
-  claim if count > 0 {
-    every stretch in stretches {
-      result.first() is some(first)
-        and first.reading.emergency_c >= stretch.thinnest.reading.emergency_c
-    }
+// Returns the thinnest of one reading from each brake, in the order of `Trip.brakes`.
+pub fn thinnest_of(readings: [Reading], axles: Size) -> Spot {
+  require readings.size > 0, axles > 0
+  claim result.axle < axles and result.brake(axles) < readings.size
+  claim identical(result.reading, readings[result.brake(axles)])
+  claim if every reading in readings { not reading.emergency_c.is_nan() } {
+    every reading in readings { result.reading.emergency_c >= reading.emergency_c }
   }
 
-  var spots = List<Spot>()
-  for at, stretch in stretches {
-    invariant every spot in spots { spot.is_from(stretches) }
-    invariant every done in 0..at { is_covered(stretches[done].thinnest, spots) }
+  brake = readings.find_max_by(reading => reading.emergency_c) else panic("there's a reading")
+  Spot { condition: brake / axles, axle: brake % axles, reading: readings[brake] }
+}
 
-    spot = stretch.thinnest
-    prove spot.stands_for(stretches[at].thinnest)
-    if edit spots.last() is some(last) and last.reading.meters == spot.reading.meters {
-      // Slowing down leaves the margin as it was, apart from rounding. That mustn't decide which
-      // stretch is named, but it can take a degree off the margin that's shown.
-      if spot.reading.emergency_c > last.reading.emergency_c + 1e-9 {
-        last = spot
-      } else {
-        last.reading.emergency_c = max(last.reading.emergency_c, spot.reading.emergency_c)
+// Returns the other spot in place of this one, if it's at the same distance and is thinner.
+pub fn Spot.or_thinner(self, other: Spot) -> Spot {
+  claim if not (@reading.emergency_c.is_nan() or other.reading.emergency_c.is_nan()) {
+    result.reading.emergency_c >= @reading.emergency_c
+      and if other.reading.meters == @reading.meters {
+        result.reading.emergency_c >= other.reading.emergency_c
       }
-    } else {
-      spots.push(spot)
+  }
+
+  if other.reading.meters != @reading.meters { return self }
+
+  // Slowing down leaves the margin as it was, apart from rounding. That mustn't decide which
+  // stretch is named, but it can take a degree off the margin that's shown.
+  if other.reading.emergency_c > @reading.emergency_c + 1e-9 { return other }
+  emergency_c = max(@reading.emergency_c, other.reading.emergency_c)
+  Spot { ..self, reading: Reading { ..@reading, emergency_c } }
+}
+
+// Takes a spot for each stretch, and returns up to `count` of them, thinnest first. A place where
+// two stretches meet is listed once, even if it's the spot of both.
+pub fn thinnest_places(spots: [Spot], count: Size) -> List<Spot> {
+  proved require every spot in spots { not spot.reading.emergency_c.is_nan() }
+  claim every place in result {
+    any spot in spots { identical(place, spot) }
+  }
+
+  claim if count > 0 {
+    every spot in spots {
+      result.first() is some(first) and first.reading.emergency_c >= spot.reading.emergency_c
     }
   }
 
-  spots.sort_by(spot => -spot.reading.emergency_c)
-  spots.truncate(count)
-  spots
-}
-
-spec fn is_covered(spot: Spot, listed: [Spot]) -> Bool {
-  any other in listed { other.reading.emergency_c >= spot.reading.emergency_c }
-}
-
-pub spec fn Spot.is_from(self, stretches: [Summary]) -> Bool {
-  any stretch in stretches { @stands_for(stretch.thinnest) }
-}
-
-// It's the same reading of the same brake, though its margin may be thinner.
-pub spec fn Spot.stands_for(self, other: Spot) -> Bool {
-  (@condition, @axle, @reading.stretch, @reading.meters)
-      == (other.condition, other.axle, other.reading.stretch, other.reading.meters)
-    and identical(@reading.brake_c, other.reading.brake_c)
-    and @reading.emergency_c >= other.reading.emergency_c
+  // Two spots at one place have the same margin, so they're still neighbors after the sort.
+  var places = spots.sorted_by(spot => -spot.reading.emergency_c)
+  places.dedup_by(spot => spot.reading.meters)
+  places.truncate(count)
+  places
 }

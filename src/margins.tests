@@ -11,7 +11,7 @@ fn at_rest(brake_c: F64) -> Reading {
 fn trace_of(driving: Tally, stop: Tally) -> Trace {
   Trace {
     state: State { celsius: 0.0, kmh: 0, meters: 0 },
-    tallies: [Tallies { driving, parked: stop }],
+    tallies: [Tallies { driving, head: driving.thinnest, foot: driving.thinnest, parked: stop }],
   }
 }
 
@@ -39,7 +39,15 @@ test "places come thinnest first, and a shared boundary is listed once" {
     moving(4, 50, 0.0, 60.0),
   ]
 
-  stretches = thinnest.map(each => summary([Tally { thinnest: each, peak_c: 0.0, end_c: 0.0 }], 1))
+  own = thinnest.map(each => thinnest_of([each], 1))
+  stretches = [
+    own[0].or_thinner(own[1]),
+    own[1].or_thinner(own[0]),
+    own[2].or_thinner(own[3]),
+    own[3].or_thinner(own[2]),
+    own[4].or_thinner(own[3]),
+  ]
+
   places = thinnest_places(stretches, 5).map(spot => (spot.reading.stretch, spot.reading.meters))
   expect places == [(3, 30), (0, 10), (4, 50)]
   expect thinnest_places(stretches, 2).size == 2

@@ -18,8 +18,9 @@ pub data Reading {
 // The worst of one brake's readings in a stretch, or in a wait.
 pub data Tally { thinnest: Reading, peak_c: F64, end_c: F64 }
 
-// A leg has a `parked` tally if it ends with a stop.
-pub data Tallies { driving: Tally, parked: Tally? }
+// `head` and `foot` are the drive's first and last readings. A leg has a `parked` tally if it ends
+// with a stop.
+pub data Tallies { driving: Tally, head: Reading, foot: Reading, parked: Tally? = none }
 
 // How one brake stands at some point on the route.
 pub data State { celsius: F64, kmh: Speed, meters: Int }
@@ -64,8 +65,16 @@ pub spec fn Tallies.sum_up(self, run: Run, stretch: Int) -> Bool {
   }
 
   @driving.sums_up_drive(run, stretch, run.stretch.grades.size)
+    and @has_ends_of(run, stretch)
     and (@parked is not none) == (run.leg.stop_minutes > 0)
     and if @parked is some(tally) { tally.sums_up_stop(run) }
+}
+
+pub spec fn Tallies.has_ends_of(self, run: Run, stretch: Int) -> Bool {
+  @head.is_taken_on(run, 0)
+    and @foot.is_taken_on(run, run.stretch.grades.size)
+    and @head.stretch == stretch
+    and @foot.stretch == stretch
 }
 
 // No reading up to the end of this many grades is worse than the tally, and each of the tally's
@@ -200,14 +209,14 @@ fn Trace.follow(edit self, trip: Trip, brake: Brake, stretch: Size, slopes: [Slo
   claim every at, tallies in old @tallies { identical(@tallies[at], tallies) }
   claim if @is_safe { @tallies[old @tallies.size].sum_up(run, stretch) }
 
-  driving = @drive_through(trip, brake, stretch, slopes, leg)
+  driven = @drive_through(trip, brake, stretch, slopes, leg)
   parked = if leg.stop_minutes > 0 {
     @pull_in(trip.truck, brake, stretch, leg.stop_minutes, proof_only(run))
   } else {
     none
   }
 
-  @tallies.push(Tallies { driving, parked })
+  @tallies.push(Tallies { ..driven, parked })
 }
 
 fn Trace.drive_through(
@@ -217,23 +226,26 @@ fn Trace.drive_through(
   stretch: Size,
   slopes: [Slope],
   leg: Leg,
-) -> Tally {
+) -> Tallies {
   require slopes.size > 0, stretch < trip.ahead().size
   proved require are_slopes_of(trip, trip.ahead()[stretch], slopes)
   spec run = run_from(trip, brake, trip.ahead()[stretch], leg, old @state)
   claim @state.is_on(run, slopes.size)
   claim @is_safe == (old @is_safe and run.is_safe_until(slopes.size))
-  claim if @is_safe { result.sums_up_drive(run, stretch, slopes.size) }
+  claim if @is_safe { result.driving.sums_up_drive(run, stretch, slopes.size) }
+  claim result.has_ends_of(run, stretch)
 
   @state.celsius += brake.slowing_heat(@state.kmh, leg.kmh)
   @state.kmh = leg.kmh
-  var tally = Tally(@take_reading(trip.truck, brake, stretch))
+  head = @take_reading(trip.truck, brake, stretch)
+  var tally = Tally(head), reading = head
 
   pace = trip.pace(leg.kmh, trip.truck.gears[leg.gear])
   var meters = slopes[0].meters, cooling = brake.cooling(leg.kmh, meters)
   for at, slope in slopes {
     invariant identical(cooling, brake.cooling(leg.kmh, meters))
     invariant @state.is_on(run, at)
+    invariant reading.is_taken_on(run, at) and reading.stretch == stretch
     invariant @is_safe == (old @is_safe and run.is_safe_until(at))
     invariant if @is_safe { tally.sums_up_drive(run, stretch, at) }
 
@@ -249,7 +261,7 @@ fn Trace.drive_through(
     tally = tally.including(reading)
   }
 
-  tally
+  Tallies { driving: tally, head, foot: reading }
 }
 
 proof fn one_more_grade(tally: Tally, reading: Reading, run: Run, stretch: Int, done: Int) {

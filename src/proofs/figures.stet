@@ -83,20 +83,169 @@ spec fn is_summary_of(summary: Summary, plan: Plan, at: Int) -> Bool {
     and every trace in plan.traces { summary.covers(trace.tallies[at].driving) }
 }
 
-proof fn is_a_reading(plan: Plan, at: Size, summary: Summary, spot: Spot) {
-  require is_summary_of(summary, plan, at), spot.stands_for(summary.thinnest)
-  claim Place(plan.trip.truck, spot).is_a_reading_of(plan) and spot.reading.stretch == at
+spec fn grade_count(plan: Plan, at: Int) -> Int {
+  require 0 <= at < plan.legs.size
 
-  rig = plan.trip.truck
-  number = spot.brake(rig.axles.size)
+  plan.trip.ahead()[at].grades.size
+}
+
+// How far along the route the truck is after this many of a stretch's grades.
+spec fn distance(plan: Plan, at: Int, done: Int) -> Int {
+  require 0 <= at < plan.legs.size, 0 <= done <= grade_count(plan, at)
+
+  plan.run(0, at).meters(done)
+}
+
+proof fn brakes_travel_together(plan: Plan, at: Int) {
+  require 0 <= at < plan.legs.size
+  claim every number in 0..plan.traces.size {
+    plan.run(number, at).start_meters == plan.run(0, at).start_meters
+  }
+
+  if at > 0 { brakes_travel_together(plan, at - 1) }
+}
+
+proof fn grades_lead_on(plan: Plan, at: Int, done: Int) {
+  require 0 <= at < plan.legs.size, 0 <= done <= grade_count(plan, at)
+  claim distance(plan, at, 0) + done <= distance(plan, at, done)
+  claim distance(plan, at, done) + (grade_count(plan, at) - done)
+    <= distance(plan, at, grade_count(plan, at))
+
+  grades = plan.trip.ahead()[at].grades
+  prove grades[..done] + grades[done..] == grades[..grades.size]
+  sum_join(grades[..done], grades[done..], grade => grade.meters)
+}
+
+proof fn stretches_lead_on(plan: Plan, earlier: Int, later: Int) {
+  require 0 <= earlier < later < plan.legs.size
+  claim distance(plan, earlier, grade_count(plan, earlier)) + (later - earlier - 1)
+    <= distance(plan, later, 0)
+
+  prove distance(plan, later, 0) == distance(plan, later - 1, grade_count(plan, later - 1))
+
+  if earlier < later - 1 {
+    stretches_lead_on(plan, earlier, later - 1)
+    grades_lead_on(plan, later - 1, 0)
+  }
+}
+
+// The spot is a reading of the brake that it names, though its margin may be thinner.
+spec fn is_taken(spot: Spot, plan: Plan) -> Bool {
+  axles = plan.trip.truck.axles.size
+  (number, reading) = (spot.brake(axles), spot.reading)
+  if spot.axle >= axles or number >= plan.traces.size { return false }
+  if reading.stretch >= plan.legs.size { return false }
+  run = plan.run(number, reading.stretch)
+  any done in 0..=run.stretch.grades.size {
+    reading.meters == run.meters(done)
+      and reading.brake_c == run.moving_c(done)
+      and reading.emergency_c >= run.emergency_c(done)
+  }
+}
+
+spec fn covers_drive(spot: Spot, plan: Plan, at: Int) -> Bool {
+  0 <= at < plan.legs.size and every trace in plan.traces {
+    spot.reading.emergency_c >= trace.tallies[at].driving.thinnest.emergency_c
+  }
+}
+
+// No brake's margin is thinner after this many of the stretch's grades.
+spec fn covers_after(spot: Spot, plan: Plan, at: Int, done: Int) -> Bool {
+  every number in 0..plan.traces.size {
+    0 <= at < plan.legs.size and spot.reading.emergency_c >= plan.run(number, at).emergency_c(done)
+  }
+}
+
+spec fn is_thinnest_after(spot: Spot, plan: Plan, at: Int, done: Int) -> Bool {
+  require 0 <= at < plan.legs.size, 0 <= done <= grade_count(plan, at)
+
+  is_taken(spot, plan)
+    and spot.reading.meters == distance(plan, at, done)
+    and covers_after(spot, plan, at, done)
+}
+
+spec fn is_within(spot: Spot, plan: Plan, at: Int) -> Bool {
+  require 0 <= at < plan.legs.size
+
+  distance(plan, at, 0) <= spot.reading.meters <= distance(plan, at, grade_count(plan, at))
+}
+
+proof fn has_true_ends(plan: Plan, at: Size) {
+  require at < plan.legs.size
+  claim every number, trace in plan.traces {
+    Tallies { head, foot, .. } = trace.tallies[at]
+    trace.tallies[at].has_ends_of(plan.run(number, at), at)
+      and (head.meters, foot.meters)
+        == (distance(plan, at, 0), distance(plan, at, grade_count(plan, at)))
+      and not (head.brake_c.is_nan() or head.emergency_c.is_nan())
+      and not (foot.brake_c.is_nan() or foot.emergency_c.is_nan())
+  } by {
+    prove trace.tallies[at].sum_up(plan.run(number, at), at)
+    brakes_travel_together(plan, at)
+  }
+}
+
+proof fn is_on_its_stretch(plan: Plan, at: Size, summary: Summary) {
+  require is_summary_of(summary, plan, at)
+  claim is_taken(summary.thinnest, plan) and is_within(summary.thinnest, plan, at)
+
+  number = summary.thinnest.brake(plan.trip.truck.axles.size)
   run = plan.run(number, at)
   prove plan.traces[number].tallies[at].sum_up(run, at)
   prove plan.traces[number].tallies[at].driving.sums_up_drive(run, at, run.stretch.grades.size)
+  brakes_travel_together(plan, at)
+  prove every done in 0..=grade_count(plan, at) {
+    distance(plan, at, 0) <= run.meters(done) <= distance(plan, at, grade_count(plan, at))
+  } by {
+    grades_lead_on(plan, at, done)
+  }
 }
 
-proof fn is_as_thin(plan: Plan, at: Size, summary: Summary, spot: Spot) {
-  require is_summary_of(summary, plan, at),
-    spot.reading.emergency_c >= summary.thinnest.reading.emergency_c
+proof fn is_a_reading(plan: Plan, spot: Spot) {
+  require is_taken(spot, plan)
+  claim Place(plan.trip.truck, spot).is_a_reading_of(plan)
+}
+
+// Only its own stretch, the foot of the one before and the head of the next can have a reading at a
+// spot's distance.
+proof fn covers_its_distance(plan: Plan, at: Size, spot: Spot) {
+  require covers_drive(spot, plan, at), is_within(spot, plan, at)
+  require if at > 0 and spot.reading.meters == distance(plan, at - 1, grade_count(plan, at - 1)) {
+    covers_after(spot, plan, at - 1, grade_count(plan, at - 1))
+  }
+
+  require if at + 1 < plan.legs.size and spot.reading.meters == distance(plan, at + 1, 0) {
+    covers_after(spot, plan, at + 1, 0)
+  }
+
+  claim Place(plan.trip.truck, spot).is_thinnest_there(plan)
+
+  (limit_c, worst_c) = (plan.trip.truck.limit_c, spot.reading.emergency_c)
+  prove every other in 0..plan.legs.size {
+    every number in 0..plan.traces.size {
+      has_margin_at(plan.run(number, other), spot.reading.meters, shown_margin(limit_c - worst_c))
+    }
+  } by {
+    run = plan.run(number, other)
+    brakes_travel_together(plan, other)
+    if other == at {
+      keeps_shown_margin(plan.traces[number].tallies[at], run, at, worst_c)
+    } else {
+      stretches_lead_on(plan, min(at, other), max(at, other))
+      prove every done in 0..=run.stretch.grades.size {
+        if run.meters(done) == spot.reading.meters {
+          shown_margin(limit_c - worst_c) <= limit_c - run.emergency_c(done)
+        }
+      } by {
+        grades_lead_on(plan, other, done)
+        hotter_is_thinner(limit_c, worst_c, run.emergency_c(done))
+      }
+    }
+  }
+}
+
+proof fn is_as_thin(plan: Plan, at: Size, spot: Spot) {
+  require covers_drive(spot, plan, at)
   claim Place(plan.trip.truck, spot).is_as_thin_as(plan, at)
 
   worst_c = spot.reading.emergency_c
