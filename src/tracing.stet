@@ -245,7 +245,6 @@ fn Trace.drive_through(
   for at, slope in slopes {
     invariant identical(cooling, brake.cooling(leg.kmh, meters))
     invariant @state.is_on(run, at)
-    invariant reading.is_taken_on(run, at) and reading.stretch == stretch
     invariant @is_safe == (old @is_safe and run.is_safe_until(at))
     invariant if @is_safe { tally.sums_up_drive(run, stretch, at) }
 

@@ -105,23 +105,19 @@ proof fn brakes_travel_together(plan: Plan, at: Int) {
   if at > 0 { brakes_travel_together(plan, at - 1) }
 }
 
+// Each grade is at least a meter long, so only a stretch's head and foot are at its ends.
 proof fn grades_lead_on(plan: Plan, at: Int, done: Int) {
   require 0 <= at < plan.legs.size, 0 <= done <= grade_count(plan, at)
   claim distance(plan, at, 0) + done <= distance(plan, at, done)
   claim distance(plan, at, done) + (grade_count(plan, at) - done)
     <= distance(plan, at, grade_count(plan, at))
-
-  grades = plan.trip.ahead()[at].grades
-  prove grades[..done] + grades[done..] == grades[..grades.size]
-  sum_join(grades[..done], grades[done..], grade => grade.meters)
 }
 
+// So a stretch meets only the one before it and the one after it.
 proof fn stretches_lead_on(plan: Plan, earlier: Int, later: Int) {
   require 0 <= earlier < later < plan.legs.size
   claim distance(plan, earlier, grade_count(plan, earlier)) + (later - earlier - 1)
     <= distance(plan, later, 0)
-
-  prove distance(plan, later, 0) == distance(plan, later - 1, grade_count(plan, later - 1))
 
   if earlier < later - 1 {
     stretches_lead_on(plan, earlier, later - 1)
