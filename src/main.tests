@@ -1025,3 +1025,33 @@ test "a place after a stop can show the foot of the stretch before it" with scen
       == CommandResult { stdout }
   })
 }
+
+test "a load of 100 kg gets its sheet" with scenarios {
+  with_tool(() => {
+    write_last_hill()
+    stdout = """
+      Backline rig: Last hill
+      Load        28200 kg (steer 5400, drive 1 7700, drive 2 7700, trailer 1 100, trailer 2 7300)
+      Route       3.0 km, 0 m up and 209 m down
+      Start       air at 18 C, brakes at 40 C
+      Limit       260 C, with over 15 C to spare after an emergency stop
+      Conditions  as serviced, worn drums, weak trailer, weak engine brake
+
+      Quickest tested plan: 0:03:00, with no stops
+      At km  Stretch    km/h  Gear    Takes  Peak C  End C  Margin C
+        0.0  Mill hill    60  8th   0:03:00     131    131       100
+
+      The margins are for these very speeds. Going slower in the same gear can heat the brakes more.
+      If you're held up downhill, measure the brakes at the next pullout and plan again.
+
+      Thinnest margins
+      At km  Stretch    Axle     Condition          Brakes C  Emergency C  Margin C
+        3.0  Mill hill  drive 2  weak engine brake       131          160       100
+
+      Ran 16 trials, covering every combination of the tested speeds and stops.
+
+      """
+    expect run_command("truck.json route.json --loads 5400,7700,7700,100,7300")
+      == CommandResult { stdout }
+  })
+}
