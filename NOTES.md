@@ -1,7 +1,7 @@
 # Notes
 
 ## Open questions about the spec
-- What should happen when the rest is longer than its pullout allows? The ticket doesn't say, and doesn't list it as bad input. Rules 3 and 11 forbid the stop and rule 12 forbids a shorter one, so for now no plan is offered, with exit code 1. If `--waited` already covers the rest, there's no stop to forbid, and the truck may leave at once.
+None.
 
 ## Rules that must always hold
 1. On a recommended plan, no axle's brakes reach the temperature limit, anywhere on the way, in any of the brake conditions.
@@ -40,11 +40,12 @@
 - An opening wait is tested for each whole minute, and counted in the trials, like any other. It's the sheet's first STOP row, whose Peak and Margin take in the measurements. It counts toward the total and the minutes in pullouts, and `--waited` counts toward neither.
 - A measurement that leaves too little margin is refused ahead of any other refusal. That names the hottest axle, and the first of them on a tie.
 - At the rest's pullout, each whole minute from the rest, or what `--waited` leaves of it, up to what the pullout allows is tested and counted in the trials. Driving past and shorter waits aren't.
-- A rest that's too long for its pullout is refused ahead of any stretch, with no trials.
+- A rest that's too long for its pullout is refused ahead of any stretch, with exit code 1 and no trials. If `--waited` already covers it, the truck may leave at once.
 - The rest itself can be what's in the way, if the air is hot enough to use up the margin, or the brakes arrive within the allowance for rounding. That refusal names the pullout, and shows no coolest attempt.
 - A measurement that's just on a threshold, as its decimals are written, counts as on it: 68.1 is 50 above 18.1. So differences of under 0.00000000001 °C are ignored there.
+- `--help` prints the help as soon as it's reached, so giving it twice isn't an error.
 - A refusal for a stretch that no gear suits is one line. It has no heading, and so no Rest or Check lines.
-- Each stretch has one thinnest place. Where that's at the meeting of two stretches that are driven, with or without a stop between, it's listed once, and shows the thinnest reading there from either. So a stretch may be named more than once.
+- Each stretch has one thinnest place, and stops and opening waits have none. Where that's at the meeting of two stretches that are driven, with or without a stop between, it's listed once, and shows the thinnest reading there from either. So a stretch may be named more than once.
 - If the two margins at a meeting are within 0.000000001 °C, the row names the stretch whose thinnest place it is, or the earlier if it's that of both. It still has the thinner margin.
 - The sheet lists the five places whose rows have the least margin, thinnest first. That goes by the margins before they're rounded, and then by distance. Temperatures are rounded up to whole degrees, and margins down.
 - The number of axles, gears, conditions, stretches and grades isn't limited. Each figure has a wide range, such as speeds up to 300 km/h, temperatures from -100 to 1,000 °C and stops of up to a day, and an error gives the range.
