@@ -1,7 +1,7 @@
 # Notes
 
 ## Open questions about the spec
-None.
+- Where two stretches meet, do margins that "differ only by rounding" include those that just print as the same whole degree? For now it means only the arithmetic's rounding. So a reading that's half a degree thinner takes the row, even if the margin prints the same.
 
 ## Rules that must always hold
 1. On a recommended plan, no axle's brakes reach the temperature limit, anywhere on the way, in any of the brake conditions.
