@@ -1,5 +1,5 @@
 // The sheet's temperatures and margins, in whole degrees. Each is proved to be no kinder than the
-// readings that it stands for, which is rule 7.
+// readings that it stands for, which is rule 7 in NOTES.md.
 part proofs/figures
 
 import ./heat { Run, margin_left, run_of, set_off_c }

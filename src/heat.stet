@@ -7,7 +7,7 @@ import ./route { Minutes, Stretch }
 import ./tracing { State }
 import ./truck { Speed }
 
-// Rules 1 and 2, at every reading of every axle in every condition.
+// Rule 1 in NOTES.md, at every reading of every axle in every condition.
 pub spec fn keeps_margin(trip: Trip, opening: Minutes, legs: [Leg]) -> Bool {
   require legs.size <= trip.ahead().size
 
