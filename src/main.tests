@@ -14,7 +14,8 @@ fn with_tool(scene: fn()) {
   })
 }
 
-fn refused(message: Str) -> CommandResult {
+// How the command ends when it can't use its input.
+fn bad_input(message: Str) -> CommandResult {
   CommandResult { exit_code: 2, stderr: "brakes: {message}\n" }
 }
 
@@ -55,16 +56,16 @@ test "a lighter load needs no stop, and a heavier one has no plan" with scenario
     expect light.stdout.contains("with no stops")
     heavy = run_command("truck.json route.json --width 16 --loads 5500,9000,9000,9000,9000")
     expect (heavy.exit_code, heavy.stdout) == (1, "")
-    expect run_command("truck.json route.json --loads 5200") == refused(wrong_loads)
+    expect run_command("truck.json route.json --loads 5200") == bad_input(wrong_loads)
   })
 }
 
 test "bad input exits with 2, and says where it is" with scenarios {
   with_tool(() => {
-    expect run_command("x route.json") == refused("x: no such file or folder")
+    expect run_command("x route.json") == bad_input("x: no such file or folder")
     write_file("bad.json", edited(truck_json, "5400", "0"))
     expect run_command("bad.json route.json")
-      == refused(`bad.json: "axles[0].load_kg": must be 100 to 1000000 kg, in digits alone`)
+      == bad_input(`bad.json: "axles[0].load_kg": must be 100 to 1000000 kg, in digits alone`)
     expect run_command("truck.json").exit_code == 2
     expect run_command("truck.json route.json --step 0").exit_code == 2
     expect run_command("truck.json route.json --width 1").exit_code == 2
@@ -75,13 +76,13 @@ const wrong_loads = "--loads needs 5 loads, one for each axle, in whole kg from 
 
 test "loads in tonnes are refused, with the range in kg" with scenarios {
   with_tool(() => {
-    expect run_command("truck.json route.json --loads 5,8,8,7,7") == refused(wrong_loads)
+    expect run_command("truck.json route.json --loads 5,8,8,7,7") == bad_input(wrong_loads)
     write_file("light.json", edited(truck_json, "5400", "99"))
     expect run_command("light.json route.json")
-      == refused(`light.json: "axles[0].load_kg": must be 100 to 1000000 kg, in digits alone`)
+      == bad_input(`light.json: "axles[0].load_kg": must be 100 to 1000000 kg, in digits alone`)
     write_file("tonnes.json", edited(truck_json, "5400", "5.4"))
     expect run_command("tonnes.json route.json")
-      == refused(`tonnes.json: "axles[0].load_kg": must be 100 to 1000000 kg, in digits alone`)
+      == bad_input(`tonnes.json: "axles[0].load_kg": must be 100 to 1000000 kg, in digits alone`)
   })
 }
 
@@ -91,7 +92,7 @@ fn expect_only_loads_in_range(axle: Size, load: Str) {
   loads[axle] = load
   rig.axles[axle].load_kg = 123_456
   write_file("loaded.json", json.encode(rig).replace("123456", load))
-  write_canyon([road("Flats", 60, 60, [(100, 0.0)])])
+  write_route([road("Flats", 60, 60, [(100, 0.0)])])
   for (command, source) in [
     ("truck.json route.json --loads {loads.join(",")}", "--loads"),
     ("loaded.json route.json", "load_kg"),
@@ -128,23 +129,26 @@ fn without_engine_brake() -> Truck {
   rig
 }
 
+// A stretch that drops at 5% all the way.
 fn hill(meters: Int, min_kmh: Kmh = 1, max_kmh: Kmh = 80) -> Stretch {
-  Stretch { name: "The hill", min_kmh, max_kmh, grades: [Grade { meters, percent: -5.0 }] }
+  road("The hill", min_kmh, max_kmh, [(meters, -5.0)])
 }
 
-fn write_trip(rig: Truck, take stretches: List<Stretch>) {
-  write_file("truck.json", json.encode(rig))
-  write_file("route.json", json.encode(Route {
-    name: "Hills",
-    air_c: 18.0,
-    start_c: 60.0,
-    stretches,
-  }))
+fn write_truck(rig: Truck) { write_file("truck.json", json.encode(rig)) }
+
+fn write_route(
+  take stretches: List<Stretch>,
+  name: Str = "Canyon road",
+  air_c: Celsius = 18.0,
+  start_c: Celsius = 60.0,
+) {
+  write_file("route.json", json.encode(Route { name, air_c, start_c, stretches }))
 }
 
 // What a sheet or a refusal says after its heading.
 fn verdict(printed: Str) -> Text { printed.lines()[7..].join("\n") }
 
+// Expects a plan, and returns it.
 fn plan_for(options: Str) -> Text {
   ended = run_command("truck.json route.json {options}")
   expect (ended.exit_code, ended.stderr) == (0, "")
@@ -154,7 +158,8 @@ fn plan_for(options: Str) -> Text {
 test "a hill that takes the slowest crawl has a plan, whatever the step" with scenarios {
   (options, trials) = each(("", 85), ("--step 300", 30))
   with_tool(() => {
-    write_trip(without_engine_brake(), [hill(3600)])
+    write_truck(without_engine_brake())
+    write_route([hill(3600)])
     expect plan_for(options) == """
       Quickest tested plan: 0:12:00, with no stops
       At km  Stretch   km/h  Gear    Takes  Peak C  End C  Margin C
@@ -174,7 +179,8 @@ test "a hill that takes the slowest crawl has a plan, whatever the step" with sc
 
 test "a crawl that the step already reaches is tried just once" with scenarios {
   with_tool(() => {
-    write_trip(without_engine_brake(), [hill(3600)])
+    write_truck(without_engine_brake())
+    write_route([hill(3600)])
     expect plan_for("--step 1") == """
       Quickest tested plan: 0:11:22, with no stops
       At km  Stretch   km/h  Gear    Takes  Peak C  End C  Margin C
@@ -201,7 +207,8 @@ test "where the minimum is between two gears, the crawl is in the taller" with s
       Gear { name: "low", low_kmh: 18, high_kmh: 28, low_kw: 160.0, high_kw: 300.0 },
     ]
 
-    write_trip(rig, [hill(3120, min_kmh: 30)])
+    write_truck(rig)
+    write_route([hill(3120, min_kmh: 30)])
     expect plan_for("") == """
       Quickest tested plan: 0:05:40, with no stops
       At km  Stretch   km/h  Gear      Takes  Peak C  End C  Margin C
@@ -224,7 +231,8 @@ test "a crawl can follow a stop" with scenarios {
     pullout = Pullout { name: "The turnout", max_minutes: 10 }
     upper = Stretch { ..hill(3000, max_kmh: 30), name: "Upper hill", pullout }
     lower = Stretch { ..hill(1740, max_kmh: 30), name: "Lower hill" }
-    write_trip(without_engine_brake(), [upper, lower])
+    write_truck(without_engine_brake())
+    write_route([upper, lower])
     expect plan_for("") == """
       Quickest tested plan: 0:24:48, 10 min of it in pullouts
       At km  Stretch                     km/h  Gear    Takes  Peak C  End C  Margin C
@@ -245,16 +253,18 @@ test "a crawl can follow a stop" with scenarios {
   })
 }
 
-fn refusal_of(stretch: Stretch) -> Text {
-  write_trip(without_engine_brake(), [stretch])
-  ended = run_command("truck.json route.json")
+// Expects no plan, and returns the reason.
+fn no_plan_for(options: Str) -> Text {
+  ended = run_command("truck.json route.json {options}")
   expect (ended.exit_code, ended.stdout) == (1, "")
   verdict(ended.stderr)
 }
 
 test "a crawl that the road doesn't allow isn't offered" with scenarios {
   with_tool(() => {
-    expect refusal_of(hill(3600, min_kmh: 20)) == """
+    write_truck(without_engine_brake())
+    write_route([hill(3600, min_kmh: 20)])
+    expect no_plan_for("") == """
       No plan is offered: none that was tested keeps its margin through The hill.
       The coolest attempt fails here:
       At km  Stretch   Axle     Condition        Brakes C  Emergency C  Margin C
@@ -267,7 +277,9 @@ test "a crawl that the road doesn't allow isn't offered" with scenarios {
 
 test "a crawl can be a refusal's coolest attempt" with scenarios {
   with_tool(() => {
-    expect refusal_of(hill(5000)) == """
+    write_truck(without_engine_brake())
+    write_route([hill(5000)])
+    expect no_plan_for("") == """
       No plan is offered: none that was tested keeps its margin through The hill.
       The coolest attempt fails here:
       At km  Stretch   Axle     Condition        Brakes C  Emergency C  Margin C
@@ -280,7 +292,7 @@ test "a crawl can be a refusal's coolest attempt" with scenarios {
 
 test "measured brakes replace the route's, and the whole route is planned" with scenarios {
   with_tool(() => {
-    write_trip(truck.parse(truck_json), [hill(3600)])
+    write_route([hill(3600)])
     usual = run_command("truck.json route.json").stdout
     heading = "brakes as measured (steer 60, drive 1 60, drive 2 60, trailer 1 60, trailer 2 60)"
     expect run_command("truck.json route.json --temps 60,60,60,60,60")
@@ -293,13 +305,13 @@ test "bad temperatures exit with 2" with scenarios {
   temps = each("60,60,60,60", "60,60,60,60,1001", "60,60,hot,60,60")
   with_tool(() => {
     expect run_command("truck.json route.json --temps {temps}")
-      == refused("--temps needs 5 temperatures, one for each axle, in C from -100 to 1000")
+      == bad_input("--temps needs 5 temperatures, one for each axle, in C from -100 to 1000")
   })
 }
 
 test "a measurement with too little margin is refused, ahead of any other refusal" with scenarios {
   with_tool(() => {
-    write_trip(truck.parse(truck_json), [hill(3600, max_kmh: 10)])
+    write_route([hill(3600, max_kmh: 10)], name: "Hills")
     stderr = """
       Backline rig: Hills
       Load        35400 kg (steer 5400, drive 1 7700, drive 2 7700, trailer 1 7300, trailer 2 7300)
@@ -326,18 +338,9 @@ fn road(name: Str, min_kmh: Kmh, max_kmh: Kmh, grades: [(Int, F64)]) -> Stretch 
   }
 }
 
-fn write_canyon(take stretches: List<Stretch>, air_c: Celsius = 18.0) {
-  write_file("route.json", json.encode(Route {
-    name: "Canyon road",
-    air_c,
-    start_c: 60.0,
-    stretches,
-  }))
-}
-
 test "each cold brake gets a Check line, and there's still a plan" with scenarios {
   with_tool(() => {
-    write_canyon([road("The hill", 50, 60, [(3000, -7.0), (1000, -3.0)])], air_c: -12.0)
+    write_route([road("The hill", 50, 60, [(3000, -7.0), (1000, -3.0)])], air_c: -12.0)
     stdout = """
       Backline rig: Canyon road
       Load        35400 kg (steer 5400, drive 1 7700, drive 2 7700, trailer 1 7300, trailer 2 7300)
@@ -370,7 +373,7 @@ test "each cold brake gets a Check line, and there's still a plan" with scenario
 test "a refusal has its Check lines too" with scenarios {
   hottest = each(244, 245)
   with_tool(() => {
-    write_canyon([road("The hill", 50, 60, [(3000, -7.0)])])
+    write_route([road("The hill", 50, 60, [(3000, -7.0)])])
     ended = run_command("truck.json route.json --temps 200,{hottest},200,200,31")
     expect (ended.exit_code, ended.stdout) == (1, "")
     expect ended.stderr.lines()[4] == "Check       trailer 2 is cold, and may not be braking"
@@ -399,7 +402,7 @@ fn from_turnout(options: Str) -> CommandResult {
 // No gear suits the ramp, but it's the steepest downgrade.
 test "a ramp that's behind isn't driven, but stops are still reckoned on it" with scenarios {
   with_tool(() => {
-    write_canyon([
+    write_route([
       road("Yard ramp", 5, 10, [(200, -12.0)]),
       upper_canyon(),
       ending_at(road("Valley grade", 50, 70, [(3000, -6.0), (1000, -1.0)]), "Elk Creek", 3),
@@ -437,7 +440,7 @@ test "a ramp that's behind isn't driven, but stops are still reckoned on it" wit
 
 test "a refusal from a pullout names a stretch ahead, at its distance on the route" with scenarios {
   with_tool(() => {
-    write_canyon([upper_canyon(), lower_canyon()])
+    write_route([upper_canyon(), lower_canyon()])
     ended = from_turnout("--temps 170,188,190,181,183 --waited 20")
     expect (ended.exit_code, ended.stdout) == (1, "")
     lines = ended.stderr.lines()
@@ -445,7 +448,7 @@ test "a refusal from a pullout names a stretch ahead, at its distance on the rou
     expect lines[8].ends_with("through Lower canyon.")
       and lines[11].starts_with(" 15.3  Lower canyon")
 
-    write_canyon([upper_canyon(), road("Yard ramp", 5, 10, [(200, -12.0)])])
+    write_route([upper_canyon(), road("Yard ramp", 5, 10, [(200, -12.0)])])
     stderr = "No plan is offered: no gear runs at the 5 to 10 km/h that Yard ramp allows.\n"
     expect from_turnout("--temps 60,60,60,60,60") == CommandResult { exit_code: 1, stderr }
   })
@@ -453,7 +456,7 @@ test "a refusal from a pullout names a stretch ahead, at its distance on the rou
 
 test "no wait makes up for a measurement with too little margin" with scenarios {
   with_tool(() => {
-    write_canyon([upper_canyon(1440), lower_canyon()])
+    write_route([upper_canyon(1440), lower_canyon()])
     ended = from_turnout("--temps 170,245,245,181,183")
     expect (ended.exit_code, ended.stdout) == (1, "")
     expect ended.stderr.ends_with(
@@ -467,13 +470,13 @@ test "--from has to name just one pullout, with road after it" with scenarios {
   temps = "--temps 170,188,190,181,183"
   with_tool(() => {
     expect run_command(`truck.json route.json --from "miner's turnout" ` + temps)
-      == refused("--from: no pullout has that name")
-    write_canyon([upper_canyon(), ending_at(lower_canyon(), "Miner's turnout", 10), elk_flats()])
-    expect from_turnout(temps) == refused("--from: several pullouts have that name")
-    write_canyon([upper_canyon(), upper_canyon()])
-    expect from_turnout(temps) == refused("--from: several pullouts have that name")
-    write_canyon([lower_canyon(), upper_canyon()])
-    expect from_turnout(temps) == refused("--from: that pullout is at the end of the route")
+      == bad_input("--from: no pullout has that name")
+    write_route([upper_canyon(), ending_at(lower_canyon(), "Miner's turnout", 10), elk_flats()])
+    expect from_turnout(temps) == bad_input("--from: several pullouts have that name")
+    write_route([upper_canyon(), upper_canyon()])
+    expect from_turnout(temps) == bad_input("--from: several pullouts have that name")
+    write_route([lower_canyon(), upper_canyon()])
+    expect from_turnout(temps) == bad_input("--from: that pullout is at the end of the route")
   })
 }
 
@@ -486,16 +489,12 @@ test "an option that's missing or out of range is named" with scenarios {
     (`--from "Miner's turnout" --temps 60,60,60,60,60 --waited 2.5`, "--waited"),
   )
 
-  with_tool(() => {
-    ended = run_command("truck.json route.json {options}")
-    expect (ended.exit_code, ended.stdout) == (2, "")
-    expect ended.stderr.lines()[0].contains(message)
-  })
+  with_tool(() => { expect option_error(options).contains(message) })
 }
 
 test "a plan from a pullout opens with a wait, if the stay has time left for it" with scenarios {
   with_tool(() => {
-    write_canyon([upper_canyon(), lower_canyon()])
+    write_route([upper_canyon(), lower_canyon()])
     stdout = """
       Backline rig: Canyon road
       Load        35400 kg (steer 5400, drive 1 7700, drive 2 7700, trailer 1 7300, trailer 2 7300)
@@ -530,7 +529,7 @@ test "a plan from a pullout opens with a wait, if the stay has time left for it"
 
 test "an opening wait works with new loads, cold brakes and a later stop" with scenarios {
   with_tool(() => {
-    write_canyon([
+    write_route([
       upper_canyon(12),
       ending_at(road("Middle canyon", 52, 52, [(4000, -7.0)]), "Elk Creek", 15),
       road("Lower canyon", 50, 52, [(3500, -7.0)]),
@@ -587,8 +586,7 @@ fn write_slow_canyon(has_flats: Bool = false, air_c: Celsius = 18.0) {
     stretches.push(lower_canyon())
   }
 
-  route = Route { name: "Canyon road", air_c, start_c: 40.0, stretches }
-  write_file("route.json", json.encode(route))
+  write_route(stretches, air_c: air_c, start_c: 40.0)
 }
 
 const at_turnout = ` --rest-at "Miner's turnout"`
@@ -815,17 +813,17 @@ test "--rest-at has to name just one pullout, between the truck and the end" wit
   with_tool(() => {
     resting = "truck.json route.json --rest 15"
     expect run_command(resting + ` --rest-at "miner's turnout"`)
-      == refused("--rest-at: no pullout has that name")
-    write_canyon([upper_canyon(), upper_canyon(), elk_flats()])
+      == bad_input("--rest-at: no pullout has that name")
+    write_route([upper_canyon(), upper_canyon(), elk_flats()])
     expect run_command(resting + at_turnout)
-      == refused("--rest-at: several pullouts have that name")
-    write_canyon([lower_canyon(), upper_canyon()])
+      == bad_input("--rest-at: several pullouts have that name")
+    write_route([lower_canyon(), upper_canyon()])
     expect run_command(resting + at_turnout)
-      == refused("--rest-at: that pullout is at the end of the route")
+      == bad_input("--rest-at: that pullout is at the end of the route")
     write_slow_canyon(has_flats: true)
     expect run_command(
       resting + at_turnout + ` --from "Elk Creek rest area" --temps 70,85,88,80,81`
-    ) == refused("--rest-at: that pullout is behind the truck")
+    ) == bad_input("--rest-at: that pullout is behind the truck")
   })
 }
 
@@ -840,9 +838,7 @@ test "a rest's option that's missing or out of range is named" with scenarios {
 
   with_tool(() => {
     write_slow_canyon()
-    ended = run_command("truck.json route.json {options}")
-    expect (ended.exit_code, ended.stdout) == (2, "")
-    expect ended.stderr.lines()[0].contains(message)
+    expect option_error(options).contains(message)
   })
 }
 
@@ -861,12 +857,8 @@ test "the example's sheet says that it counts on a cold trailer 2" with scenario
   })
 }
 
-fn write_route(name: Str, start_c: Celsius, take stretches: List<Stretch>) {
-  write_file("route.json", json.encode(Route { name, air_c: 18.0, start_c, stretches }))
-}
-
 fn write_last_hill() {
-  write_route("Last hill", 40.0, [road("Mill hill", 50, 60, [(3000, -7.0)])])
+  write_route([road("Mill hill", 50, 60, [(3000, -7.0)])], name: "Last hill", start_c: 40.0)
 }
 
 test "a plan counts on a cold brake unless its grip is 0 in every condition" with scenarios {
@@ -874,7 +866,7 @@ test "a plan counts on a cold brake unless its grip is 0 in every condition" wit
     var rig = truck.parse(truck_json)
     for edit condition in rig.conditions { condition.grip_percent["trailer 2"] = 0.0 }
     rig.conditions[2].grip_percent["trailer 1"] = 0.0
-    write_file("truck.json", json.encode(rig))
+    write_truck(rig)
     write_last_hill()
     stdout = """
       Backline rig: Last hill
@@ -905,8 +897,8 @@ test "a plan counts on a cold brake unless its grip is 0 in every condition" wit
   })
 }
 
-// Returns the first line of the error.
-fn refusal_of_options(options: Str) -> Text {
+// Expects the options to be bad input, and returns the first line of the error.
+fn option_error(options: Str) -> Text {
   ended = run_command("truck.json route.json {options}")
   expect (ended.exit_code, ended.stdout) == (2, "")
   ended.stderr.lines()[0]
@@ -915,7 +907,7 @@ fn refusal_of_options(options: Str) -> Text {
 test "a second rest is refused" with scenarios {
   with_tool(() => {
     write_slow_canyon(has_flats: true)
-    expect refusal_of_options("--rest 30{at_elk_creek} --rest 15{at_turnout}")
+    expect option_error("--rest 30{at_elk_creek} --rest 15{at_turnout}")
       == "brakes: --rest was given twice (see --help)"
   })
 }
@@ -937,10 +929,8 @@ test "any option that's given twice is refused, even with the same value" with s
     write_slow_canyon()
     expect run_command("truck.json route.json {once}").exit_code == 0
     for (name, value) in options {
-      expect refusal_of_options("{once} {name} {value}")
-        == "brakes: {name} was given twice (see --help)"
-      expect refusal_of_options("{name}={value} {once}")
-        == "brakes: {name} was given twice (see --help)"
+      expect option_error("{once} {name} {value}") == "brakes: {name} was given twice (see --help)"
+      expect option_error("{name}={value} {once}") == "brakes: {name} was given twice (see --help)"
     }
   })
 }
@@ -956,7 +946,7 @@ test "the example's km 54.5 has the margin that's left after speeding up" with s
 test "a place at the foot of a stretch can show the head of the next" with scenarios {
   with_tool(() => {
     stretches = [road("Bends", 1, 25, [(1000, -15.0)]), road("Straight", 1, 100, [(100, -5.0)])]
-    write_route("Bends road", 120.0, stretches)
+    write_route(stretches, name: "Bends road", start_c: 120.0)
     stdout = """
       Backline rig: Bends road
       Load        35400 kg (steer 5400, drive 1 7700, drive 2 7700, trailer 1 7300, trailer 2 7300)
@@ -987,12 +977,13 @@ test "a place at the foot of a stretch can show the head of the next" with scena
 
 test "a place after a stop can show the foot of the stretch before it" with scenarios {
   with_tool(() => {
-    write_route("Dip road", 40.0, [
+    stretches = [
       ending_at(road("Upper grade", 50, 52, [(6000, -7.0), (1000, 0.0)]), "Gravel turnout", 10),
       road("Flats", 60, 60, [(4000, 0.0)]),
       road("Town", 30, 30, [(1000, 0.0)]),
-    ])
+    ]
 
+    write_route(stretches, name: "Dip road", start_c: 40.0)
     stdout = """
       Backline rig: Dip road
       Load        35400 kg (steer 5400, drive 1 7700, drive 2 7700, trailer 1 7300, trailer 2 7300)
