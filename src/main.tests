@@ -1,7 +1,7 @@
 // These tests run the real main on a simulated machine.
 import server/scenarios { CommandResult, run_command, write_file }
 import ./route { Grade, Pullout, Route, Stretch }
-import ./samples { edited, route_json, truck_json }
+import ./samples { edited, expected_warning, route_json, truck_json }
 import ./truck { Celsius, Condition, Gear, Truck }
 
 const example_sheet: [u8] = embed "../examples/sheet.txt"
@@ -165,8 +165,7 @@ test "a hill that takes the slowest crawl has a plan, whatever the step" with sc
       At km  Stretch   km/h  Gear    Takes  Peak C  End C  Margin C
         0.0  The hill    18  5th   0:12:00     239    239        18
 
-      The margins are for these very speeds. Going slower in the same gear can heat the brakes more.
-      If you're held up downhill, measure the brakes at the next pullout and plan again.
+      {expected_warning}
 
       Thinnest margins
       At km  Stretch   Axle     Condition        Brakes C  Emergency C  Margin C
@@ -186,8 +185,7 @@ test "a crawl that the step already reaches is tried just once" with scenarios {
       At km  Stretch   km/h  Gear    Takes  Peak C  End C  Margin C
         0.0  The hill    19  5th   0:11:22     242    242        16
 
-      The margins are for these very speeds. Going slower in the same gear can heat the brakes more.
-      If you're held up downhill, measure the brakes at the next pullout and plan again.
+      {expected_warning}
 
       Thinnest margins
       At km  Stretch   Axle     Condition        Brakes C  Emergency C  Margin C
@@ -214,8 +212,7 @@ test "where the minimum is between two gears, the crawl is in the taller" with s
       At km  Stretch   km/h  Gear      Takes  Peak C  End C  Margin C
         0.0  The hill    33  middle  0:05:40     236    236        16
 
-      The margins are for these very speeds. Going slower in the same gear can heat the brakes more.
-      If you're held up downhill, measure the brakes at the next pullout and plan again.
+      {expected_warning}
 
       Thinnest margins
       At km  Stretch   Axle     Condition        Brakes C  Emergency C  Margin C
@@ -240,8 +237,7 @@ test "a crawl can follow a stop" with scenarios {
         3.0  STOP 10 min at The turnout              0:10:00     222    167        38
         3.0  Lower hill                    18  5th   0:05:48     242    242        16
 
-      The margins are for these very speeds. Going slower in the same gear can heat the brakes more.
-      If you're held up downhill, measure the brakes at the next pullout and plan again.
+      {expected_warning}
 
       Thinnest margins
       At km  Stretch     Axle     Condition        Brakes C  Emergency C  Margin C
@@ -355,8 +351,7 @@ test "each cold brake gets a Check line, and there's still a plan" with scenario
       At km  Stretch   km/h  Gear    Takes  Peak C  End C  Margin C
         0.0  The hill    60  8th   0:04:00     160    149        72
 
-      The margins are for these very speeds. Going slower in the same gear can heat the brakes more.
-      If you're held up downhill, measure the brakes at the next pullout and plan again.
+      {expected_warning}
 
       Thinnest margins
       At km  Stretch   Axle     Condition          Brakes C  Emergency C  Margin C
@@ -423,8 +418,7 @@ test "a ramp that's behind isn't driven, but stops are still reckoned on it" wit
         8.2  Valley grade    52  7th   0:04:37     158    148        78
        12.2  Elk Flats       70  9th   0:03:26     148    120        68
 
-      The margins are for these very speeds. Going slower in the same gear can heat the brakes more.
-      If you're held up downhill, measure the brakes at the next pullout and plan again.
+      {expected_warning}
 
       Thinnest margins
       At km  Stretch       Axle     Condition          Brakes C  Emergency C  Margin C
@@ -509,8 +503,7 @@ test "a plan from a pullout opens with a wait, if the stay has time left for it"
         8.0  STOP 15 min at Miner's turnout              0:15:00     190    126        70
         8.0  Lower canyon                      52  7th   0:08:25     224    224        15
 
-      The margins are for these very speeds. Going slower in the same gear can heat the brakes more.
-      If you're held up downhill, measure the brakes at the next pullout and plan again.
+      {expected_warning}
 
       Thinnest margins
       At km  Stretch       Axle     Condition          Brakes C  Emergency C  Margin C
@@ -553,8 +546,7 @@ test "an opening wait works with new loads, cold brakes and a later stop" with s
        12.0  STOP 14 min at Elk Creek                   0:14:00     244    164        16
        12.0  Lower canyon                     52  7th   0:04:02     222    222        16
 
-      The margins are for these very speeds. Going slower in the same gear can heat the brakes more.
-      If you're held up downhill, measure the brakes at the next pullout and plan again.
+      {expected_warning}
 
       Thinnest margins
       At km  Stretch        Axle     Condition          Brakes C  Emergency C  Margin C
@@ -610,8 +602,7 @@ test "a rest is an ordinary stop, and has a line in the heading" with scenarios 
         8.0  STOP 18 min at Miner's turnout              0:18:00     156     97       104
         8.0  Lower canyon                      52  7th   0:08:25     206    206        32
 
-      The margins are for these very speeds. Going slower in the same gear can heat the brakes more.
-      If you're held up downhill, measure the brakes at the next pullout and plan again.
+      {expected_warning}
 
       Thinnest margins
       At km  Stretch       Axle     Condition          Brakes C  Emergency C  Margin C
@@ -643,8 +634,7 @@ test "a rest is made longer if that gets the truck through" with scenarios {
         8.0  STOP 8 min at Miner's turnout              0:08:00     156    126       104
         8.0  Lower canyon                     52  7th   0:08:25     224    224        15
 
-      The margins are for these very speeds. Going slower in the same gear can heat the brakes more.
-      If you're held up downhill, measure the brakes at the next pullout and plan again.
+      {expected_warning}
 
       Thinnest margins
       At km  Stretch       Axle     Condition          Brakes C  Emergency C  Margin C
@@ -676,8 +666,7 @@ test "the opening wait makes up the rest that --waited doesn't" with scenarios {
         8.0  STOP 9 min at Miner's turnout              0:09:00      88     71       172
         8.0  Lower canyon                     52  7th   0:08:25     191    191        48
 
-      The margins are for these very speeds. Going slower in the same gear can heat the brakes more.
-      If you're held up downhill, measure the brakes at the next pullout and plan again.
+      {expected_warning}
 
       Thinnest margins
       At km  Stretch       Axle     Condition          Brakes C  Emergency C  Margin C
@@ -708,8 +697,7 @@ test "a driver who has had the rest may leave at once" with scenarios {
       At km  Stretch       km/h  Gear    Takes  Peak C  End C  Margin C
         8.0  Lower canyon    52  7th   0:08:25     201    201        37
 
-      The margins are for these very speeds. Going slower in the same gear can heat the brakes more.
-      If you're held up downhill, measure the brakes at the next pullout and plan again.
+      {expected_warning}
 
       Thinnest margins
       At km  Stretch       Axle     Condition          Brakes C  Emergency C  Margin C
@@ -743,8 +731,7 @@ test "time at another pullout doesn't count toward the rest" with scenarios {
        15.3  STOP 30 min at Elk Creek rest area              0:30:00     244    107        16
        15.3  Elk Flats                             80  10th  0:12:00     107     54       102
 
-      The margins are for these very speeds. Going slower in the same gear can heat the brakes more.
-      If you're held up downhill, measure the brakes at the next pullout and plan again.
+      {expected_warning}
 
       Thinnest margins
       At km  Stretch       Axle     Condition          Brakes C  Emergency C  Margin C
@@ -882,8 +869,7 @@ test "a plan counts on a cold brake unless its grip is 0 in every condition" wit
       At km  Stretch    km/h  Gear    Takes  Peak C  End C  Margin C
         0.0  Mill hill    52  7th   0:03:28     195    195        38
 
-      The margins are for these very speeds. Going slower in the same gear can heat the brakes more.
-      If you're held up downhill, measure the brakes at the next pullout and plan again.
+      {expected_warning}
 
       Thinnest margins
       At km  Stretch    Axle     Condition          Brakes C  Emergency C  Margin C
@@ -960,8 +946,7 @@ test "a place at the foot of a stretch can show the head of the next" with scena
         0.0  Bends       25  5th   0:02:24     202    202        52
         1.0  Straight    65  8th   0:00:06     202    202        17
 
-      The margins are for these very speeds. Going slower in the same gear can heat the brakes more.
-      If you're held up downhill, measure the brakes at the next pullout and plan again.
+      {expected_warning}
 
       Thinnest margins
       At km  Stretch   Axle     Condition          Brakes C  Emergency C  Margin C
@@ -1000,8 +985,7 @@ test "a place after a stop can show the foot of the stretch before it" with scen
         7.0  Flats                            60  8th   0:04:00     136    109        95
        11.0  Town                             30  6th   0:02:00     131    120       122
 
-      The margins are for these very speeds. Going slower in the same gear can heat the brakes more.
-      If you're held up downhill, measure the brakes at the next pullout and plan again.
+      {expected_warning}
 
       Thinnest margins
       At km  Stretch      Axle     Condition          Brakes C  Emergency C  Margin C
@@ -1032,8 +1016,7 @@ test "a load of 100 kg gets its sheet" with scenarios {
       At km  Stretch    km/h  Gear    Takes  Peak C  End C  Margin C
         0.0  Mill hill    60  8th   0:03:00     131    131       100
 
-      The margins are for these very speeds. Going slower in the same gear can heat the brakes more.
-      If you're held up downhill, measure the brakes at the next pullout and plan again.
+      {expected_warning}
 
       Thinnest margins
       At km  Stretch    Axle     Condition          Brakes C  Emergency C  Margin C

@@ -1,4 +1,4 @@
-import ./samples { example_trip, is_close, simple_trip }
+import ./samples { example_trip, is_close, simple_trip, uncooled_trip }
 
 fn Trip.brake(self, condition: Size, axle: Size) -> Brake {
   @brakes()[condition * @truck.axles.size + axle]
@@ -8,12 +8,6 @@ fn after_hill(trip: Trip) -> F64 {
   hill = trip.slopes(trip.route.stretches[0])[0]
   brake = trip.brake(0, 0)
   brake.driving(hill, trip.pace(36, trip.truck.gears[0]), brake.cooling(36, 100)).on(20.0)
-}
-
-fn uncooled_trip() -> Trip {
-  var trip = simple_trip()
-  trip.truck.conditions[0].cooling_percent = 0.0
-  trip
 }
 
 test "with no cooling, the height that's lost all becomes heat" {

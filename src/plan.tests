@@ -2,21 +2,13 @@ import random
 import ./margins
 import ./physics { DriverRest, Stay }
 import ./plain
-import ./samples { from_a_pullout, hilly_trip, is_close, simple_trip }
+import ./samples { from_a_pullout, hilly_trip, is_close, simple_trip, uncooled_trip }
 import ./tracing { Reading }
 import ./truck { Condition }
 
 const straight_on = Leg { kmh: 36, gear: 0 }
 
 fn stopping(minutes: Minutes) -> Leg { Leg { ..straight_on, stop_minutes: minutes } }
-
-// The two hills add 58.86 degrees each, and a stop adds 8.25.
-fn uncooled_trip(limit_c: truck.Celsius) -> Trip {
-  var trip = simple_trip()
-  trip.truck.conditions[0].cooling_percent = 0.0
-  trip.truck.limit_c = limit_c
-  trip
-}
 
 fn is_approved(trip: Trip) -> Bool { approve(trip, [straight_on, straight_on]) is not none }
 

@@ -1,4 +1,5 @@
-// Inputs that the tests share.
+// Inputs, expected text and helpers that the tests share.
+import json
 import random
 import ./convoy { Convoy, Group, at_rest }
 import ./moves { Move, driving_move, tested_speeds, waiting_move }
@@ -11,11 +12,29 @@ import ./truck { Axle, Celsius, Condition, Gear, Kmh, Truck }
 pub const truck_json: [u8] = embed "../examples/truck.json"
 pub const route_json: [u8] = embed "../examples/route.json"
 
+// Every sheet has this after its schedule. It's written out here, and not taken from `sheet`, so
+// that a slip there fails the tests.
+pub const expected_warning = """
+  The margins are for these very speeds. Going slower in the same gear can heat the brakes more.
+  If you're held up downhill, measure the brakes at the next pullout and plan again.
+  """
+
 // Returns the text of a sample with one thing changed.
 pub fn edited(source: [u8], from: Str, to: Str) -> Text {
   text = source.utf8() else panic("the samples are UTF-8")
   if not text.contains(from) { panic("the sample doesn't have that text") }
   text.replace(from, to)
+}
+
+// Returns what a parser says of a sample with one thing changed.
+pub fn parse_error<T: Owned>(
+  parse: fn([u8]) -> T fails json.Error,
+  source: [u8],
+  from: Str,
+  to: Str,
+) -> Text {
+  _ = parse(edited(source, from, to)) catch e { return "{e}" }
+  "accepted"
 }
 
 pub fn example_trip() -> Trip {
@@ -59,6 +78,14 @@ pub fn simple_trip() -> Trip {
       stretches: [hill, Stretch { ..hill, name: "second hill", pullout: none }],
     },
   }
+}
+
+// The simple trip with brakes that never cool. Each hill adds 58.86 degrees, and a stop adds 8.25.
+pub fn uncooled_trip(limit_c: Celsius = 200.0) -> Trip {
+  var trip = simple_trip()
+  trip.truck.conditions[0].cooling_percent = 0.0
+  trip.truck.limit_c = limit_c
+  trip
 }
 
 pub fn is_close(a: F64, b: F64) -> Bool { (a - b).abs() < 1e-6 }

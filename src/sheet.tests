@@ -3,7 +3,9 @@ import ./physics { Stay }
 import ./plain
 import ./plan { Leg, approve }
 import ./route
-import ./samples { as_measured, example_trip, from_a_pullout, hilly_trip, simple_trip, with_a_rest }
+import ./samples {
+  as_measured, example_trip, expected_warning, from_a_pullout, hilly_trip, simple_trip, with_a_rest,
+}
 import ./search { Settings, search }
 import ./truck { Celsius }
 
@@ -26,8 +28,7 @@ test "the sheet for two hills and a stop" {
       0.1  STOP 3 min at the turnout              0:03:00      87     76       113
       0.1  second hill                  36  low   0:00:10     134    134        57
 
-    The margins are for these very speeds. Going slower in the same gear can heat the brakes more.
-    If you're held up downhill, measure the brakes at the next pullout and plan again.
+    {expected_warning}
 
     Thinnest margins
     At km  Stretch      Axle  Condition  Brakes C  Emergency C  Margin C
@@ -163,10 +164,7 @@ test "every sheet has the warning about speeds after its schedule, and no refusa
     :found(plan) => {
       parts = planning_sheet(plan, effort).split_text("\n\n").map(part => "{part}")
       expect parts[1].starts_with("Quickest tested plan")
-      expect parts[2] == """
-        The margins are for these very speeds. Going slower in the same gear can heat the brakes more.
-        If you're held up downhill, measure the brakes at the next pullout and plan again.
-        """
+      expect parts[2] == expected_warning
       expect parts[3].starts_with("Thinnest margins")
     }
     :blocked(obstacle) => {

@@ -1,9 +1,4 @@
-import ./samples { edited, truck_json }
-
-fn refusal(from: Str, to: Str) -> Text {
-  _ = parse(edited(truck_json, from, to)) catch e { return "{e}" }
-  "accepted"
-}
+import ./samples { parse_error, truck_json }
 
 test "the example is read" {
   rig = parse(truck_json)
@@ -12,28 +7,32 @@ test "the example is read" {
 }
 
 test "a number out of range is refused" {
-  expect refusal("5400", "0").contains("axles[0].load_kg")
-  expect refusal(`"limit_c": 260`, `"limit_c": "NaN"`).contains("limit_c")
-  expect refusal(`"margin_c": 15`, `"margin_c": -1`).contains("margin_c")
-  expect refusal(`"low_kmh": 18`, `"low_kmh": 28`).contains("has to be below high_kmh")
+  expect parse_error(parse, truck_json, "5400", "0").contains("axles[0].load_kg")
+  expect parse_error(parse, truck_json, `"limit_c": 260`, `"limit_c": "NaN"`).contains("limit_c")
+  expect parse_error(parse, truck_json, `"margin_c": 15`, `"margin_c": -1`).contains("margin_c")
+  expect parse_error(parse, truck_json, `"low_kmh": 18`, `"low_kmh": 28`)
+    .contains("has to be below high_kmh")
 }
 
 test "a slip that would make a condition milder is refused" {
-  expect refusal("engine_percent", "engine_pct").contains("Did you mean engine_percent?")
-  expect refusal(`"trailer 1": 60`, `"trailer one": 60`).contains("unknown axle")
+  expect parse_error(parse, truck_json, "engine_percent", "engine_pct")
+    .contains("Did you mean engine_percent?")
+  expect parse_error(parse, truck_json, `"trailer 1": 60`, `"trailer one": 60`)
+    .contains("unknown axle")
 }
 
 test "some axle has to brake" {
   all_off = `"steer": 0, "drive 1": 0, "drive 2": 0, "trailer 1": 0, "trailer 2": 0`
-  expect refusal(`"trailer 1": 60, "trailer 2": 60`, all_off).contains("no axle braking")
+  expect parse_error(parse, truck_json, `"trailer 1": 60, "trailer 2": 60`, all_off)
+    .contains("no axle braking")
 }
 
 test "names are printable and can be told apart" {
-  expect refusal("Backline rig", `\u001b[2J`).contains("one line of text")
-  expect refusal("Backline rig", " ").contains("not blank")
-  expect refusal("6th", "5th").contains("two gears")
-  expect refusal("drive 2", "drive 1").contains("two axles")
-  expect refusal("worn drums", "as serviced").contains("two conditions")
+  expect parse_error(parse, truck_json, "Backline rig", `\u001b[2J`).contains("one line of text")
+  expect parse_error(parse, truck_json, "Backline rig", " ").contains("not blank")
+  expect parse_error(parse, truck_json, "6th", "5th").contains("two gears")
+  expect parse_error(parse, truck_json, "drive 2", "drive 1").contains("two axles")
+  expect parse_error(parse, truck_json, "worn drums", "as serviced").contains("two conditions")
 }
 
 test "new loads replace all of the old ones, or are refused" {
