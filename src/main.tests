@@ -1,22 +1,23 @@
-// These tests run the real main on a simulated machine.
+// These tests run the real main on a simulated machine. So do those in command/, which has a file
+// for each subject.
 import server/scenarios { CommandResult, run_command, write_file }
-import ./route { Grade, Pullout, Route, Stretch }
+import ./command/helpers {
+  at_elk_creek, at_turnout, bad_input, elk_flats, ending_at, from_turnout, hill, lower_canyon,
+  option_error, plan_for, road, upper_canyon, verdict, write_last_hill, write_route,
+  write_slow_canyon, write_truck,
+}
 import ./samples { edited, expected_warning, route_json, truck_json }
-import ./truck { Celsius, Condition, Gear, Truck }
+import ./truck { Condition, Gear }
 
 const example_sheet: [u8] = embed "../examples/sheet.txt"
 
-fn with_tool(scene: fn()) {
+// Runs the scene on a machine that has the example's truck.json and route.json.
+pub fn with_tool(scene: fn()) {
   scenarios.run(main, autostart: false, () => {
     write_file("truck.json", truck_json)
     write_file("route.json", route_json)
     scene()
   })
-}
-
-// How the command ends when it can't use its input.
-fn bad_input(message: Str) -> CommandResult {
-  CommandResult { exit_code: 2, stderr: "brakes: {message}\n" }
 }
 
 test "the example prints its sheet" with scenarios {
@@ -122,170 +123,6 @@ test "that holds at both ends of the range, on every axle" with scenarios {
   with_tool(() => expect_only_loads_in_range(axle, "{kg}"))
 }
 
-// The example truck with one more condition, in which only its brakes hold it back.
-fn without_engine_brake() -> Truck {
-  var rig = truck.parse(truck_json)
-  rig.conditions.push(Condition { name: "no engine brake", engine_percent: 0.0 })
-  rig
-}
-
-// A stretch that drops at 5% all the way.
-fn hill(meters: Int, min_kmh: Kmh = 1, max_kmh: Kmh = 80) -> Stretch {
-  road("The hill", min_kmh, max_kmh, [(meters, -5.0)])
-}
-
-fn write_truck(rig: Truck) { write_file("truck.json", json.encode(rig)) }
-
-fn write_route(
-  take stretches: List<Stretch>,
-  name: Str = "Canyon road",
-  air_c: Celsius = 18.0,
-  start_c: Celsius = 60.0,
-) {
-  write_file("route.json", json.encode(Route { name, air_c, start_c, stretches }))
-}
-
-// What a sheet or a refusal says after its heading.
-fn verdict(printed: Str) -> Text { printed.lines()[7..].join("\n") }
-
-// Expects a plan, and returns it.
-fn plan_for(options: Str) -> Text {
-  ended = run_command("truck.json route.json {options}")
-  expect (ended.exit_code, ended.stderr) == (0, "")
-  verdict(ended.stdout)
-}
-
-test "a hill that takes the slowest crawl has a plan, whatever the step" with scenarios {
-  (options, trials) = each(("", 85), ("--step 300", 30))
-  with_tool(() => {
-    write_truck(without_engine_brake())
-    write_route([hill(3600)])
-    expect plan_for(options) == """
-      Quickest tested plan: 0:12:00, with no stops
-      At km  Stretch   km/h  Gear    Takes  Peak C  End C  Margin C
-        0.0  The hill    18  5th   0:12:00     239    239        18
-
-      {expected_warning}
-
-      Thinnest margins
-      At km  Stretch   Axle     Condition        Brakes C  Emergency C  Margin C
-        3.6  The hill  drive 2  no engine brake       239          242        18
-
-      Ran {trials} trials, covering every combination of the tested speeds and stops.
-      """
-  })
-}
-
-test "a crawl that the step already reaches is tried just once" with scenarios {
-  with_tool(() => {
-    write_truck(without_engine_brake())
-    write_route([hill(3600)])
-    expect plan_for("--step 1") == """
-      Quickest tested plan: 0:11:22, with no stops
-      At km  Stretch   km/h  Gear    Takes  Peak C  End C  Margin C
-        0.0  The hill    19  5th   0:11:22     242    242        16
-
-      {expected_warning}
-
-      Thinnest margins
-      At km  Stretch   Axle     Condition        Brakes C  Emergency C  Margin C
-        3.6  The hill  drive 2  no engine brake       242          244        16
-
-      Ran 315 trials, covering every combination of the tested speeds and stops.
-      """
-  })
-}
-
-test "where the minimum is between two gears, the crawl is in the taller" with scenarios {
-  with_tool(() => {
-    var rig = without_engine_brake()
-    rig.gears = [
-      Gear { name: "high", low_kmh: 46, high_kmh: 70, low_kw: 160.0, high_kw: 300.0 },
-      Gear { name: "middle", low_kmh: 33, high_kmh: 52, low_kw: 160.0, high_kw: 300.0 },
-      Gear { name: "low", low_kmh: 18, high_kmh: 28, low_kw: 160.0, high_kw: 300.0 },
-    ]
-
-    write_truck(rig)
-    write_route([hill(3120, min_kmh: 30)])
-    expect plan_for("") == """
-      Quickest tested plan: 0:05:40, with no stops
-      At km  Stretch   km/h  Gear      Takes  Peak C  End C  Margin C
-        0.0  The hill    33  middle  0:05:40     236    236        16
-
-      {expected_warning}
-
-      Thinnest margins
-      At km  Stretch   Axle     Condition        Brakes C  Emergency C  Margin C
-        3.1  The hill  drive 2  no engine brake       236          244        16
-
-      Ran 50 trials, covering every combination of the tested speeds and stops.
-      """
-  })
-}
-
-test "a crawl can follow a stop" with scenarios {
-  with_tool(() => {
-    pullout = Pullout { name: "The turnout", max_minutes: 10 }
-    upper = Stretch { ..hill(3000, max_kmh: 30), name: "Upper hill", pullout }
-    lower = Stretch { ..hill(1740, max_kmh: 30), name: "Lower hill" }
-    write_truck(without_engine_brake())
-    write_route([upper, lower])
-    expect plan_for("") == """
-      Quickest tested plan: 0:24:48, 10 min of it in pullouts
-      At km  Stretch                     km/h  Gear    Takes  Peak C  End C  Margin C
-        0.0  Upper hill                    20  5th   0:09:00     219    219        38
-        3.0  STOP 10 min at The turnout              0:10:00     222    167        38
-        3.0  Lower hill                    18  5th   0:05:48     242    242        16
-
-      {expected_warning}
-
-      Thinnest margins
-      At km  Stretch     Axle     Condition        Brakes C  Emergency C  Margin C
-        4.7  Lower hill  drive 2  no engine brake       242          244        16
-        3.0  Upper hill  drive 2  no engine brake       219          222        38
-
-      Ran 1,650 trials, covering every combination of the tested speeds and stops.
-      """
-  })
-}
-
-// Expects no plan, and returns the reason.
-fn no_plan_for(options: Str) -> Text {
-  ended = run_command("truck.json route.json {options}")
-  expect (ended.exit_code, ended.stdout) == (1, "")
-  verdict(ended.stderr)
-}
-
-test "a crawl that the road doesn't allow isn't offered" with scenarios {
-  with_tool(() => {
-    write_truck(without_engine_brake())
-    write_route([hill(3600, min_kmh: 20)])
-    expect no_plan_for("") == """
-      No plan is offered: none that was tested keeps its margin through The hill.
-      The coolest attempt fails here:
-      At km  Stretch   Axle     Condition        Brakes C  Emergency C  Margin C
-        3.6  The hill  drive 2  no engine brake       244          247        13
-
-      Ran 80 trials, covering every combination of the tested speeds and stops.
-      """
-  })
-}
-
-test "a crawl can be a refusal's coolest attempt" with scenarios {
-  with_tool(() => {
-    write_truck(without_engine_brake())
-    write_route([hill(5000)])
-    expect no_plan_for("") == """
-      No plan is offered: none that was tested keeps its margin through The hill.
-      The coolest attempt fails here:
-      At km  Stretch   Axle     Condition        Brakes C  Emergency C  Margin C
-        5.0  The hill  drive 2  no engine brake       288          291       -31
-
-      Ran 85 trials, covering every combination of the tested speeds and stops.
-      """
-  })
-}
-
 test "measured brakes replace the route's, and the whole route is planned" with scenarios {
   with_tool(() => {
     write_route([hill(3600)])
@@ -322,16 +159,6 @@ test "a measurement with too little margin is refused, ahead of any other refusa
     expect run_command("truck.json route.json --temps 245,250.5,250.5,181,183")
       == CommandResult { exit_code: 1, stderr }
   })
-}
-
-// Each grade is its meters and its percent.
-fn road(name: Str, min_kmh: Kmh, max_kmh: Kmh, grades: [(Int, F64)]) -> Stretch {
-  Stretch {
-    name,
-    min_kmh,
-    max_kmh,
-    grades: grades.map(((meters, percent)) => Grade { meters, percent }),
-  }
 }
 
 test "each cold brake gets a Check line, and there's still a plan" with scenarios {
@@ -373,25 +200,6 @@ test "a refusal has its Check lines too" with scenarios {
     expect (ended.exit_code, ended.stdout) == (1, "")
     expect ended.stderr.lines()[4] == "Check       trailer 2 is cold, and may not be braking"
   })
-}
-
-fn ending_at(take stretch: Stretch, name: Str, max_minutes: Minutes) -> Stretch {
-  Stretch { ..stretch, pullout: Pullout { name, max_minutes } }
-}
-
-fn upper_canyon(max_minutes: Minutes = 20) -> Stretch {
-  grades = [(2500, -5.0), (4000, -7.0), (1500, -6.0)]
-  ending_at(road("Upper canyon", 40, 80, grades), "Miner's turnout", max_minutes)
-}
-
-fn lower_canyon() -> Stretch {
-  road("Lower canyon", 50, 55, [(3000, -7.0), (800, -2.0), (3500, -7.0)])
-}
-
-fn elk_flats() -> Stretch { road("Elk Flats", 60, 70, [(4000, -1.0)]) }
-
-fn from_turnout(options: Str) -> CommandResult {
-  run_command(`truck.json route.json --from "Miner's turnout" ` + options)
 }
 
 // No gear suits the ramp, but it's the steepest downgrade.
@@ -567,22 +375,6 @@ test "the example's brakes at 210 C need 19 minutes at Miner's turnout" with sce
       .contains(" 19.0  STOP 19 min at Miner's turnout ")
   })
 }
-
-// The two canyons, each at 50 to 55 km/h. With `has_flats`, a rest area and more road follow.
-fn write_slow_canyon(has_flats: Bool = false, air_c: Celsius = 18.0) {
-  var stretches: List<Stretch> = [Stretch { ..upper_canyon(), min_kmh: 50, max_kmh: 55 }]
-  if has_flats {
-    stretches.push(ending_at(lower_canyon(), "Elk Creek rest area", 35))
-    stretches.push(road("Elk Flats", 60, 80, [(9000, -0.5), (7000, 0.5)]))
-  } else {
-    stretches.push(lower_canyon())
-  }
-
-  write_route(stretches, air_c: air_c, start_c: 40.0)
-}
-
-const at_turnout = ` --rest-at "Miner's turnout"`
-const at_elk_creek = ` --rest-at "Elk Creek rest area"`
 
 test "a rest is an ordinary stop, and has a line in the heading" with scenarios {
   with_tool(() => {
@@ -844,10 +636,6 @@ test "the example's sheet says that it counts on a cold trailer 2" with scenario
   })
 }
 
-fn write_last_hill() {
-  write_route([road("Mill hill", 50, 60, [(3000, -7.0)])], name: "Last hill", start_c: 40.0)
-}
-
 test "a plan counts on a cold brake unless its grip is 0 in every condition" with scenarios {
   with_tool(() => {
     var rig = truck.parse(truck_json)
@@ -881,13 +669,6 @@ test "a plan counts on a cold brake unless its grip is 0 in every condition" wit
     expect run_command("truck.json route.json --temps 110,120,120,25,20")
       == CommandResult { stdout }
   })
-}
-
-// Expects the options to be bad input, and returns the first line of the error.
-fn option_error(options: Str) -> Text {
-  ended = run_command("truck.json route.json {options}")
-  expect (ended.exit_code, ended.stdout) == (2, "")
-  ended.stderr.lines()[0]
 }
 
 test "a second rest is refused" with scenarios {
