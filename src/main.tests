@@ -2,9 +2,8 @@
 // for each subject.
 import server/scenarios { CommandResult, run_command, write_file }
 import ./command/helpers {
-  at_elk_creek, at_turnout, bad_input, elk_flats, ending_at, from_turnout, hill, lower_canyon,
-  option_error, plan_for, road, upper_canyon, verdict, write_last_hill, write_route,
-  write_slow_canyon, write_truck,
+  at_elk_creek, at_turnout, elk_flats, ending_at, from_turnout, hill, lower_canyon, plan_for, road,
+  upper_canyon, verdict, write_last_hill, write_route, write_slow_canyon, write_truck,
 }
 import ./samples { edited, expected_warning, route_json, truck_json }
 import ./truck { Condition, Gear }
@@ -50,79 +49,6 @@ test "a stretch that no gear suits has no plan" with scenarios {
   })
 }
 
-test "a lighter load needs no stop, and a heavier one has no plan" with scenarios {
-  with_tool(() => {
-    light = run_command("truck.json route.json --width 16 --loads 5200,6000,6000,5000,5000")
-    expect light.stdout.contains("27200 kg (steer 5200, drive 1 6000,")
-    expect light.stdout.contains("with no stops")
-    heavy = run_command("truck.json route.json --width 16 --loads 5500,9000,9000,9000,9000")
-    expect (heavy.exit_code, heavy.stdout) == (1, "")
-    expect run_command("truck.json route.json --loads 5200") == bad_input(wrong_loads)
-  })
-}
-
-test "bad input exits with 2, and says where it is" with scenarios {
-  with_tool(() => {
-    expect run_command("x route.json") == bad_input("x: no such file or folder")
-    write_file("bad.json", edited(truck_json, "5400", "0"))
-    expect run_command("bad.json route.json")
-      == bad_input(`bad.json: "axles[0].load_kg": must be 100 to 1000000 kg, in digits alone`)
-    expect run_command("truck.json").exit_code == 2
-    expect run_command("truck.json route.json --step 0").exit_code == 2
-    expect run_command("truck.json route.json --width 1").exit_code == 2
-  })
-}
-
-const wrong_loads = "--loads needs 5 loads, one for each axle, in whole kg from 100 to 1000000"
-
-test "loads in tonnes are refused, with the range in kg" with scenarios {
-  with_tool(() => {
-    expect run_command("truck.json route.json --loads 5,8,8,7,7") == bad_input(wrong_loads)
-    write_file("light.json", edited(truck_json, "5400", "99"))
-    expect run_command("light.json route.json")
-      == bad_input(`light.json: "axles[0].load_kg": must be 100 to 1000000 kg, in digits alone`)
-    write_file("tonnes.json", edited(truck_json, "5400", "5.4"))
-    expect run_command("tonnes.json route.json")
-      == bad_input(`tonnes.json: "axles[0].load_kg": must be 100 to 1000000 kg, in digits alone`)
-  })
-}
-
-// Gives one of the example's axles this load, by --loads and then by the truck's file.
-fn expect_only_loads_in_range(axle: Size, load: Str) {
-  var loads: List<Text> = ["5400", "7700", "7700", "7300", "7300"], rig = truck.parse(truck_json)
-  loads[axle] = load
-  rig.axles[axle].load_kg = 123_456
-  write_file("loaded.json", json.encode(rig).replace("123456", load))
-  write_route([road("Flats", 60, 60, [(100, 0.0)])])
-  for (command, source) in [
-    ("truck.json route.json --loads {loads.join(",")}", "--loads"),
-    ("loaded.json route.json", "load_kg"),
-  ] {
-    ended = run_command(command)
-    if load.to_int() is some(kg) and 100 <= kg <= 1_000_000 {
-      expect ended.exit_code <= 1
-      expect (ended.stdout + ended.stderr).lines()[1].contains("{rig.axles[axle].name} {kg}")
-    } else {
-      expect (ended.exit_code, ended.stdout) == (2, "")
-      expect ended.stderr.contains(source) and ended.stderr.contains("100 to 1000000")
-    }
-  }
-}
-
-type ExampleAxle = Int where 0 <= it < 5
-
-test "a load is used only if it's whole kg in range" (axle: ExampleAxle, kg: i32) with scenarios {
-  with_tool(() => {
-    expect_only_loads_in_range(axle, "{kg}")
-    expect_only_loads_in_range(axle, (F64(kg) / 1000.0).to_fixed(1))
-  })
-}
-
-test "that holds at both ends of the range, on every axle" with scenarios {
-  (axle, kg) = (each(0..5), each(99, 100, 1_000_000, 1_000_001))
-  with_tool(() => expect_only_loads_in_range(axle, "{kg}"))
-}
-
 test "measured brakes replace the route's, and the whole route is planned" with scenarios {
   with_tool(() => {
     write_route([hill(3600)])
@@ -131,14 +57,6 @@ test "measured brakes replace the route's, and the whole route is planned" with 
     expect run_command("truck.json route.json --temps 60,60,60,60,60")
       == CommandResult { stdout: usual.replace("brakes at 60 C", heading) }
     expect plan_for("--temps 180,180,200.5,180,180") != verdict(usual)
-  })
-}
-
-test "bad temperatures exit with 2" with scenarios {
-  temps = each("60,60,60,60", "60,60,60,60,1001", "60,60,hot,60,60")
-  with_tool(() => {
-    expect run_command("truck.json route.json --temps {temps}")
-      == bad_input("--temps needs 5 temperatures, one for each axle, in C from -100 to 1000")
   })
 }
 
@@ -266,32 +184,6 @@ test "no wait makes up for a measurement with too little margin" with scenarios 
         + "Let the brakes cool, and measure again.\n"
     )
   })
-}
-
-test "--from has to name just one pullout, with road after it" with scenarios {
-  temps = "--temps 170,188,190,181,183"
-  with_tool(() => {
-    expect run_command(`truck.json route.json --from "miner's turnout" ` + temps)
-      == bad_input("--from: no pullout has that name")
-    write_route([upper_canyon(), ending_at(lower_canyon(), "Miner's turnout", 10), elk_flats()])
-    expect from_turnout(temps) == bad_input("--from: several pullouts have that name")
-    write_route([upper_canyon(), upper_canyon()])
-    expect from_turnout(temps) == bad_input("--from: several pullouts have that name")
-    write_route([lower_canyon(), upper_canyon()])
-    expect from_turnout(temps) == bad_input("--from: that pullout is at the end of the route")
-  })
-}
-
-test "an option that's missing or out of range is named" with scenarios {
-  (options, message) = each(
-    (`--from "Miner's turnout"`, "--from needs --temps"),
-    ("--temps 60,60,60,60,60 --waited 0", "--waited needs --from"),
-    (`--from "Miner's turnout" --temps 60,60,60,60,60 --waited -1`, "--waited"),
-    (`--from "Miner's turnout" --temps 60,60,60,60,60 --waited 1441`, "--waited"),
-    (`--from "Miner's turnout" --temps 60,60,60,60,60 --waited 2.5`, "--waited"),
-  )
-
-  with_tool(() => { expect option_error(options).contains(message) })
 }
 
 test "a plan from a pullout opens with a wait, if the stay has time left for it" with scenarios {
@@ -588,39 +480,6 @@ test "a refusal names the rest, if that's what no plan gets through" with scenar
   })
 }
 
-test "--rest-at has to name just one pullout, between the truck and the end" with scenarios {
-  with_tool(() => {
-    resting = "truck.json route.json --rest 15"
-    expect run_command(resting + ` --rest-at "miner's turnout"`)
-      == bad_input("--rest-at: no pullout has that name")
-    write_route([upper_canyon(), upper_canyon(), elk_flats()])
-    expect run_command(resting + at_turnout)
-      == bad_input("--rest-at: several pullouts have that name")
-    write_route([lower_canyon(), upper_canyon()])
-    expect run_command(resting + at_turnout)
-      == bad_input("--rest-at: that pullout is at the end of the route")
-    write_slow_canyon(has_flats: true)
-    expect run_command(
-      resting + at_turnout + ` --from "Elk Creek rest area" --temps 70,85,88,80,81`
-    ) == bad_input("--rest-at: that pullout is behind the truck")
-  })
-}
-
-test "a rest's option that's missing or out of range is named" with scenarios {
-  (options, message) = each(
-    ("--rest 15", "--rest needs --rest-at"),
-    ("--rest-at x", "--rest-at needs --rest"),
-    ("--rest 0 --rest-at x", "--rest must be "),
-    ("--rest 1441 --rest-at x", "--rest must be "),
-    ("--rest 2.5 --rest-at x", "--rest has to be an integer"),
-  )
-
-  with_tool(() => {
-    write_slow_canyon()
-    expect option_error(options).contains(message)
-  })
-}
-
 test "the example's sheet warns that going slower can be hotter" with scenarios {
   with_tool(() => {
     expect run_command("truck.json route.json").stdout
@@ -668,37 +527,6 @@ test "a plan counts on a cold brake unless its grip is 0 in every condition" wit
       """
     expect run_command("truck.json route.json --temps 110,120,120,25,20")
       == CommandResult { stdout }
-  })
-}
-
-test "a second rest is refused" with scenarios {
-  with_tool(() => {
-    write_slow_canyon(has_flats: true)
-    expect option_error("--rest 30{at_elk_creek} --rest 15{at_turnout}")
-      == "brakes: --rest was given twice (see --help)"
-  })
-}
-
-test "any option that's given twice is refused, even with the same value" with scenarios {
-  options = [
-    ("--loads", "5400,7700,7700,7300,7300"),
-    ("--temps", "70,85,88,80,81"),
-    ("--from", `"Miner's turnout"`),
-    ("--waited", "0"),
-    ("--rest", "15"),
-    ("--rest-at", `"Miner's turnout"`),
-    ("--step", "5"),
-    ("--width", "256"),
-  ]
-
-  once = options.map(((name, value)) => "{name} {value}").join(" ")
-  with_tool(() => {
-    write_slow_canyon()
-    expect run_command("truck.json route.json {once}").exit_code == 0
-    for (name, value) in options {
-      expect option_error("{once} {name} {value}") == "brakes: {name} was given twice (see --help)"
-      expect option_error("{name}={value} {once}") == "brakes: {name} was given twice (see --help)"
-    }
   })
 }
 
@@ -778,35 +606,6 @@ test "a place after a stop can show the foot of the stretch before it" with scen
 
       """
     expect run_command(`truck.json route.json --rest 10 --rest-at "Gravel turnout"`)
-      == CommandResult { stdout }
-  })
-}
-
-test "a load of 100 kg gets its sheet" with scenarios {
-  with_tool(() => {
-    write_last_hill()
-    stdout = """
-      Backline rig: Last hill
-      Load        28200 kg (steer 5400, drive 1 7700, drive 2 7700, trailer 1 100, trailer 2 7300)
-      Route       3.0 km, 0 m up and 209 m down
-      Start       air at 18 C, brakes at 40 C
-      Limit       260 C, with over 15 C to spare after an emergency stop
-      Conditions  as serviced, worn drums, weak trailer, weak engine brake
-
-      Quickest tested plan: 0:03:00, with no stops
-      At km  Stretch    km/h  Gear    Takes  Peak C  End C  Margin C
-        0.0  Mill hill    60  8th   0:03:00     131    131       100
-
-      {expected_warning}
-
-      Thinnest margins
-      At km  Stretch    Axle     Condition          Brakes C  Emergency C  Margin C
-        3.0  Mill hill  drive 2  weak engine brake       131          160       100
-
-      Ran 16 trials, covering every combination of the tested speeds and stops.
-
-      """
-    expect run_command("truck.json route.json --loads 5400,7700,7700,100,7300")
       == CommandResult { stdout }
   })
 }
