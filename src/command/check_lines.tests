@@ -1,9 +1,8 @@
 // The Check lines, which name each brake that was measured cold among hot ones.
 import server/scenarios { CommandResult, run_command }
 import ../main { with_tool }
-import ../route { Route, Stretch }
 import ../samples { expected_warning, truck_json }
-import ../truck { Condition, Gear }
+import ../truck
 import ./helpers { from_turnout, road, write_last_hill, write_route, write_truck }
 
 test "each cold brake gets a Check line, and there's still a plan" with scenarios {

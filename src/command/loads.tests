@@ -2,9 +2,8 @@
 import json
 import server/scenarios { CommandResult, run_command, write_file }
 import ../main { with_tool }
-import ../route { Route, Stretch }
 import ../samples { edited, expected_warning, truck_json }
-import ../truck { Condition, Gear }
+import ../truck
 import ./helpers { bad_input, road, write_last_hill, write_route }
 
 const wrong_loads = "--loads needs 5 loads, one for each axle, in whole kg from 100 to 1000000"

@@ -1,9 +1,7 @@
 // Planning from measured brakes, at the route's start or from a pullout.
 import server/scenarios { CommandResult, run_command }
 import ../main { with_tool }
-import ../route { Route, Stretch }
 import ../samples { expected_warning }
-import ../truck { Condition, Gear }
 import ./helpers {
   elk_flats, ending_at, from_turnout, hill, lower_canyon, plan_for, road, upper_canyon, verdict,
   write_route,

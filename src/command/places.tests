@@ -1,9 +1,7 @@
 // The list of thinnest places.
 import server/scenarios { CommandResult, run_command }
 import ../main { with_tool }
-import ../route { Route, Stretch }
 import ../samples { expected_warning }
-import ../truck { Condition, Gear }
 import ./helpers { ending_at, road, write_route }
 
 test "the example's km 54.5 has the margin that's left after speeding up" with scenarios {

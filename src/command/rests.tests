@@ -1,9 +1,7 @@
 // Fitting in the driver's rest.
 import server/scenarios { CommandResult, run_command }
 import ../main { with_tool }
-import ../route { Route, Stretch }
 import ../samples { expected_warning }
-import ../truck { Condition, Gear }
 import ./helpers { at_elk_creek, at_turnout, from_turnout, write_slow_canyon }
 
 test "a rest is an ordinary stop, and has a line in the heading" with scenarios {
