@@ -19,6 +19,13 @@ test "bad input exits with 2, and says where it is" with scenarios {
   })
 }
 
+test "a misspelled field is refused, with the name that was meant" with scenarios {
+  with_tool(() => {
+    write_file("truck.json", edited(truck_json, "engine_percent", "engine_pct"))
+    expect option_error("").ends_with("Did you mean engine_percent?")
+  })
+}
+
 test "bad temperatures exit with 2" with scenarios {
   temps = each("60,60,60,60", "60,60,60,60,1001", "60,60,hot,60,60")
   with_tool(() => {

@@ -83,3 +83,86 @@ test "a place after a stop can show the foot of the stretch before it" with scen
       == CommandResult { stdout }
   })
 }
+
+test "only the five thinnest places are listed" with scenarios {
+  with_tool(() => {
+    stretches = [
+      road("First dip", 52, 52, [(2000, -7.0), (4500, 2.0)]),
+      road("Second dip", 50, 52, [(2500, -7.0), (6000, 1.0)]),
+      road("Third dip", 52, 52, [(1500, -8.0), (5000, 3.0)]),
+      road("Fourth dip", 52, 52, [(2200, -7.0), (3900, 0.0)]),
+      road("Fifth dip", 50, 52, [(1800, -8.0), (8000, 2.0)]),
+      road("Sixth dip", 52, 52, [(1000, -7.0), (5000, 1.0)]),
+      ending_at(road("Last dip", 52, 52, [(2400, -7.0), (500, 0.0)]), "Venue yard", 30),
+    ]
+
+    write_route(stretches, name: "Seven dips", start_c: 40.0)
+    stdout = """
+      Backline rig: Seven dips
+      Load        35400 kg (steer 5400, drive 1 7700, drive 2 7700, trailer 1 7300, trailer 2 7300)
+      Route       46.3 km, 510 m up and 968 m down
+      Start       air at 18 C, brakes at 40 C
+      Limit       260 C, with over 15 C to spare after an emergency stop
+      Conditions  as serviced, worn drums, weak trailer, weak engine brake
+
+      Quickest tested plan: 0:53:25, with no stops
+      At km  Stretch     km/h  Gear    Takes  Peak C  End C  Margin C
+        0.0  First dip     52  7th   0:07:30      89     70       149
+        6.5  Second dip    52  7th   0:09:48     125     89       113
+       15.0  Third dip     52  7th   0:07:30     143    106        95
+       21.5  Fourth dip    52  7th   0:07:02     150    119        88
+       27.6  Fifth dip     52  7th   0:11:18     180    111        58
+       37.4  Sixth dip     52  7th   0:06:55     131     98       107
+       43.4  Last dip      52  7th   0:03:21     147    142        91
+
+      {expected_warning}
+
+      Thinnest margins
+      At km  Stretch     Axle     Condition          Brakes C  Emergency C  Margin C
+       29.4  Fifth dip   drive 2  weak engine brake       180          202        58
+       23.7  Fourth dip  drive 2  weak engine brake       150          172        88
+       45.8  Last dip    drive 2  weak engine brake       147          169        91
+       16.5  Third dip   drive 2  weak engine brake       143          165        95
+       38.4  Sixth dip   drive 2  weak engine brake       131          153       107
+
+      Ran 76 trials, covering every combination of the tested speeds and stops.
+
+      """
+    expect run_command("truck.json route.json") == CommandResult { stdout }
+  })
+}
+
+test "a meeting names the thinner stretch, though both margins print the same" with scenarios {
+  with_tool(() => {
+    stretches = [
+      road("Mill bends", 25, 25, [(1000, -14.0)]),
+      road("Mill run-out", 26, 26, [(300, -12.0), (500, 0.0)]),
+    ]
+
+    write_route(stretches, name: "Mill road")
+    stdout = """
+      Backline rig: Mill road
+      Load        35400 kg (steer 5400, drive 1 7700, drive 2 7700, trailer 1 7300, trailer 2 7300)
+      Route       1.8 km, 0 m up and 174 m down
+      Start       air at 18 C, brakes at 60 C
+      Limit       260 C, with over 15 C to spare after an emergency stop
+      Conditions  as serviced, worn drums, weak trailer, weak engine brake
+
+      Quickest tested plan: 0:04:15, with no stops
+      At km  Stretch       km/h  Gear    Takes  Peak C  End C  Margin C
+        0.0  Mill bends      25  5th   0:02:24     134    134       120
+        1.0  Mill run-out    26  5th   0:01:51     145    138       109
+
+      {expected_warning}
+
+      Thinnest margins
+      At km  Stretch       Axle     Condition          Brakes C  Emergency C  Margin C
+        1.3  Mill run-out  drive 2  weak engine brake       145          151       109
+        1.0  Mill run-out  drive 2  weak engine brake       134          140       120
+
+      Ran 8 trials, covering every combination of the tested speeds and stops.
+
+      """
+    expect run_command("truck.json route.json") == CommandResult { stdout }
+  })
+}

@@ -2,6 +2,7 @@
 import server/scenarios { CommandResult, run_command }
 import ../main { with_tool }
 import ../samples { expected_warning }
+import ../truck { Celsius }
 import ./helpers { at_elk_creek, at_turnout, from_turnout, write_slow_canyon }
 
 test "a rest is an ordinary stop, and has a line in the heading" with scenarios {
@@ -202,9 +203,62 @@ test "a rest that's longer than its pullout allows has no plan" with scenarios {
   })
 }
 
-test "a refusal names the rest, if that's what no plan gets through" with scenarios {
+test "a rest that's too long is refused with a heading, and no trials" with scenarios {
   with_tool(() => {
-    write_slow_canyon(air_c: 1000.0)
+    write_slow_canyon()
+    stderr = """
+      Backline rig: Canyon road
+      Load        35400 kg (steer 5400, drive 1 7700, drive 2 7700, trailer 1 7300, trailer 2 7300)
+      Route       15.3 km, 0 m up and 964 m down
+      Rest        at least 21 min at Miner's turnout
+      Start       air at 18 C, brakes at 40 C
+      Limit       260 C, with over 15 C to spare after an emergency stop
+      Conditions  as serviced, worn drums, weak trailer, weak engine brake
+
+      No plan is offered: the rest is longer than the 20 min that Miner's turnout allows.
+
+      """
+    expect run_command("truck.json route.json --rest 21" + at_turnout)
+      == CommandResult { exit_code: 1, stderr }
+  })
+}
+
+test "a rest that --waited covers is had, even if its pullout doesn't allow that long"
+    with scenarios {
+  with_tool(() => {
+    write_slow_canyon()
+    stdout = """
+      Backline rig: Canyon road
+      Load        35400 kg (steer 5400, drive 1 7700, drive 2 7700, trailer 1 7300, trailer 2 7300)
+      Route       15.3 km, 0 m up and 964 m down
+      From        Miner's turnout at km 8.0, parked 25 of 20 min
+      Rest        at least 25 min at Miner's turnout
+      Start       air at 18 C, brakes as measured (steer 70, drive 1 85, drive 2 88, trailer 1 80, trailer 2 81)
+      Limit       260 C, with over 15 C to spare after an emergency stop
+      Conditions  as serviced, worn drums, weak trailer, weak engine brake
+
+      Quickest tested plan: 0:08:25, with no stops
+      At km  Stretch       km/h  Gear    Takes  Peak C  End C  Margin C
+        8.0  Lower canyon    52  7th   0:08:25     201    201        37
+
+      {expected_warning}
+
+      Thinnest margins
+      At km  Stretch       Axle     Condition          Brakes C  Emergency C  Margin C
+       15.3  Lower canyon  drive 2  weak engine brake       201          223        37
+
+      Ran 12 trials, covering every combination of the tested speeds and stops.
+
+      """
+    expect from_turnout("--temps 70,85,88,80,81 --waited 25 --rest 25" + at_turnout)
+      == CommandResult { stdout }
+  })
+}
+
+test "a refusal names the rest, if that's what no plan gets through" with scenarios {
+  air_c = each(600.0, 1000.0)
+  with_tool(() => {
+    write_slow_canyon(air_c: Celsius(air_c))
     ended = from_turnout("--temps 70,85,88,80,81 --rest 18" + at_turnout)
     expect (ended.exit_code, ended.stdout) == (1, "")
     expect ended.stderr.lines()[8..].join("\n") == """
