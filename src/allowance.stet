@@ -6,11 +6,12 @@ import ./heat {
   set_off_c,
 }
 import ./moves { Move, Passage, Tail, allowed_c, brake_in, effects_of, hottest_start, tail_of }
-import ./physics { Brake, Effect, Slope, Trip }
+import ./physics { Brake, Effect, Slope, numbered_brake, pace_of }
 import ./plan { Leg }
 import ./route { Minutes }
 import ./rows { Lane, greater, lanes, rows_for }
 import ./tracing { are_slopes_of }
+import ./trip { Trip }
 import ./truck { Speed }
 
 // The lanes work in F32. Erring this much on the hot side in each move means that whatever passes
@@ -33,7 +34,7 @@ pub proof fn lanes_never_run_cool(
 ) {
   require route.size == legs.size <= trip.ahead().size
   require brakes.size == trip.truck.conditions.size * trip.truck.axles.size
-  require every number, brake in brakes { identical(brake, trip.numbered_brake(number)) }
+  require every number, brake in brakes { identical(brake, numbered_brake(trip, number)) }
   require if opening.minutes > 0 { opening.wait.waits(trip, brakes, opening.minutes) }
   require every brake in brakes { opens_ordinarily(brake, opening.minutes) }
   require every at, moves in route { moves.are_for(trip, brakes, at, legs[at]) }

@@ -1,10 +1,11 @@
 import random
+import ./physics { brakes_of }
 import ./samples { from_a_pullout, wild_trip }
 
 // Stet tries the claim on each call.
 fn try_legs(_trip: Trip, _opening: Minutes, _legs: [Leg]) {
   tested claim if _legs.size == _trip.ahead().size {
-    every brake in _trip.brakes() {
+    every brake in brakes_of(_trip) {
       opens_ordinarily(brake, _opening)
         and every at in 0.._legs.size { is_ordinary(run_of(_trip, brake, _opening, _legs, at)) }
     }

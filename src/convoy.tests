@@ -1,11 +1,12 @@
 import random
 import ./moves { Action }
-import ./physics { Trip }
+import ./physics { brakes_of }
 import ./plain
 import ./plan { Leg }
 import ./rows { brake_at, lanes }
 import ./samples { driving_moves, example_trip, stages, waiting_moves }
 import ./shortlist { shortlists }
+import ./trip { Trip }
 
 fn after_move(legs: [Leg], action: Action) -> List<Leg> {
   var longer = copy legs
@@ -72,7 +73,7 @@ test "each lane is a shade hotter than the plain drive, and never cooler" (seed:
   var trip = example_trip(), rng = random.new(seed)
   trip.truck.limit_c = F64(rng.between(230, 330))
   trip.truck.conditions = rng.sample(trip.truck.conditions, 2)
-  brakes = trip.brakes()
+  brakes = brakes_of(trip)
 
   var convoy = at_rest(brakes)
   for stretch in trip.route.stretches {

@@ -4,10 +4,11 @@ part proofs/figures
 
 import ./heat { Run, margin_left, run_of, set_off_c }
 import ./margins { Spot, Summary, thinnest_of, thinnest_places }
-import ./physics { Brake, Trip }
+import ./physics { Brake, brake_of, numbered_brake }
 import ./plan { Plan }
 import ./route { Minutes }
 import ./tracing { Tallies, Trace }
+import ./trip { Trip }
 import ./truck { Celsius, Truck }
 
 // The wait before the first stretch, the drive through a stretch, or the stop at its end.
@@ -61,7 +62,7 @@ pub spec fn Line.covers_every_brake(self, plan: Plan) -> Bool {
 
   @stretch < plan.legs.size and every number in 0..plan.traces.size {
     if @phase is :opening {
-      @covers_opening(plan.trip, plan.trip.numbered_brake(number), plan.opening)
+      @covers_opening(plan.trip, numbered_brake(plan.trip, number), plan.opening)
     } else {
       @covers(plan.run(number, @stretch))
     }
@@ -100,9 +101,9 @@ fn opening_line(plan: Plan) -> Line {
   summary = margins.opening(plan.traces, plan.trip.truck.axles.size)
   line = Line(plan.trip.truck, 0, :opening, summary)
   prove every number, trace in plan.traces {
-    line.covers_opening(plan.trip, plan.trip.numbered_brake(number), plan.opening)
+    line.covers_opening(plan.trip, numbered_brake(plan.trip, number), plan.opening)
   } by {
-    covers_the_opening(summary, trace, plan.trip, plan.trip.numbered_brake(number), plan.opening)
+    covers_the_opening(summary, trace, plan.trip, numbered_brake(plan.trip, number), plan.opening)
   }
 
   line
@@ -224,7 +225,7 @@ pub spec fn Place.is_a_reading_of(self, plan: Plan) -> Bool {
 
   state = plan.trip.truck.conditions.get(@condition) else return false
   if @axle >= plan.trip.truck.axles.size or @stretch >= plan.legs.size { return false }
-  run = run_of(plan.trip, plan.trip.brake_of(state, @axle), plan.opening, plan.legs, @stretch)
+  run = run_of(plan.trip, brake_of(plan.trip, state, @axle), plan.opening, plan.legs, @stretch)
   any done in 0..=run.stretch.grades.size {
     @meters == run.meters(done)
       and @brake_c >= run.moving_c(done)

@@ -1,10 +1,11 @@
 // How hot a plan makes each brake, at every point where a reading is taken. Nothing here is built:
 // these are the terms that the claims about a plan are stated in. What one grade, wait or stop does
 // comes from `physics`.
-import ./physics { Brake, Trip }
+import ./physics { Brake, brake_of, numbered_brake, pace_of, slope_of }
 import ./plan { Leg }
 import ./route { Minutes, Stretch }
 import ./tracing { State }
+import ./trip { Trip }
 import ./truck { Speed }
 
 // Rule 1 in NOTES.md, at every reading of every axle in every condition.
@@ -13,7 +14,7 @@ pub spec fn keeps_margin(trip: Trip, opening: Minutes, legs: [Leg]) -> Bool {
 
   every state in trip.truck.conditions {
     every axle in 0..trip.truck.axles.size {
-      is_safe_for(trip, trip.brake_of(state, axle), opening, legs, legs.size)
+      is_safe_for(trip, brake_of(trip, state, axle), opening, legs, legs.size)
     }
   }
 }
@@ -102,7 +103,7 @@ pub spec fn Run.moving_c(self, done: Int) -> F64 {
   grade = @stretch.grades[done - 1]
   gear = @trip.truck.gears.get(@leg.gear) else return @start_c
   cooling = @brake.cooling(@leg.kmh, grade.meters)
-  effect = @brake.driving(@trip.slope(grade), @trip.pace(@leg.kmh, gear), cooling)
+  effect = @brake.driving(slope_of(@trip, grade), pace_of(@trip, @leg.kmh, gear), cooling)
   effect.keep * @moving_c(done - 1) + effect.gain
 }
 
@@ -161,19 +162,22 @@ pub spec fn margin_left(trip: Trip, brake: Brake, celsius: F64, kmh: Speed) -> F
   trip.truck.limit_c - (celsius + brake.stop_heat(kmh))
 }
 
-// Going by the numbers in `Trip.brakes` leaves out no axle and no condition.
+// Going by the numbers in `brakes_of` leaves out no axle and no condition.
 pub proof fn numbers_cover_the_brakes(trip: Trip, opening: Minutes, legs: [Leg]) {
   require legs.size <= trip.ahead().size
   claim keeps_margin(trip, opening, legs)
     == every number in 0..trip.truck.conditions.size * trip.truck.axles.size {
-      is_safe_for(trip, trip.numbered_brake(number), opening, legs, legs.size)
+      is_safe_for(trip, numbered_brake(trip, number), opening, legs, legs.size)
     }
 
   axles = trip.truck.axles
   prove every row, state in trip.truck.conditions {
     every column in 0..axles.size {
       0 <= row * axles.size + column < trip.truck.conditions.size * axles.size
-        and identical(trip.brake_of(state, column), trip.numbered_brake(row * axles.size + column))
+        and identical(
+          brake_of(trip, state, column),
+          numbered_brake(trip, row * axles.size + column),
+        )
     }
   }
 }

@@ -7,11 +7,11 @@ import io
 import json
 import system
 import ./measured
-import ./physics { DriverRest, RestMinutes, Stay, Trip }
 import ./route { Minutes }
 import ./search { Settings, fewest_batches, search }
 import ./sheet { planning_sheet, refusal }
 import ./shortlist { Width }
+import ./trip { DriverRest, RestMinutes, Stay, Trip }
 import ./truck { Kmh }
 
 // Apart from the help, all that's printed is the sheet for a Plan, and for the trip that was read.

@@ -4,7 +4,7 @@ import ./tracing { Reading, Tally, Trace }
 // A reading, and whose it is.
 pub data Spot { condition: Size, axle: Size, reading: Reading }
 
-// Its brake's place in `Trip.brakes`.
+// Its brake's place in `brakes_of`.
 pub spec fn Spot.brake(self, axles: Int) -> Int { @condition * axles + @axle }
 
 // The worst of some readings, over all axles and conditions.
@@ -17,7 +17,7 @@ pub spec fn Summary.covers(self, tally: Tally) -> Bool {
     and @end_c >= tally.end_c
 }
 
-// Sums up one tally from each brake, in the order of `Trip.brakes`.
+// Sums up one tally from each brake, in the order of `brakes_of`.
 pub fn summary(tallies: [Tally], axles: Size) -> Summary {
   require tallies.size > 0, axles > 0
   claim result.thinnest.axle < axles and result.thinnest.brake(axles) < tallies.size
@@ -89,7 +89,7 @@ pub fn opening(traces: [Trace], axles: Size) -> Summary {
   summary(traces.map(trace => trace.opening else panic("an opening wait has readings")), axles)
 }
 
-// Returns the thinnest of one reading from each brake, in the order of `Trip.brakes`.
+// Returns the thinnest of one reading from each brake, in the order of `brakes_of`.
 pub fn thinnest_of(readings: [Reading], axles: Size) -> Spot {
   require readings.size > 0, axles > 0
   claim result.axle < axles and result.brake(axles) < readings.size

@@ -1,9 +1,9 @@
 // A slow model of the whole job, which shares no code with the program. It follows the truck in
 // small steps of time, and finds the quickest plan by trying them all.
 import random
-import ./physics { Trip }
 import ./plan { Leg }
 import ./route { Grade, Pullout, Route, Stretch }
+import ./trip { Trip }
 import ./truck { Axle, Condition, Gear, Truck }
 
 fn angle(grade: Grade) -> F64 { (-grade.percent / 100.0).atan() }

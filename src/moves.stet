@@ -6,10 +6,11 @@
 part proofs/moves
 
 import ./allowance { allowance_c }
-import ./physics { Brake, Cooling, Effect, Pace, Slope, Trip, braking_watts }
+import ./physics { Brake, Cooling, Effect, Pace, Slope, braking_watts, pace_of }
 import ./plan { driving_ms, waiting_ms }
 import ./route { Minutes, Pullout, Stretch }
 import ./rows { Lane, Row, brake_at, greater, lanes, row_of, rows_for }
+import ./trip { Trip }
 import ./truck { Gear, Kmh, Speed }
 
 pub type Action = drive(kmh: Kmh, gear: Size) | wait(minutes: Minutes)
@@ -160,7 +161,7 @@ pub fn driving_move(
     action: :drive(kmh, gear),
     ms: driving_ms(stretch, kmh),
     kmh2: F32(kmh * kmh),
-    passages: drive_through(trip, brakes, slopes, kmh, trip.pace(kmh, trip.truck.gears[gear])),
+    passages: drive_through(trip, brakes, slopes, kmh, pace_of(trip, kmh, trip.truck.gears[gear])),
   }
 }
 
@@ -179,10 +180,15 @@ pub fn best_gear(trip: Trip, brakes: [Brake], slopes: [Slope], kmh: Kmh) -> Size
   var best = usable[0]
   for tried, at in usable {
     invariant every done in usable[..tried] {
-      spares_as_much(brakes, slopes, trip.pace(kmh, gears[best]), trip.pace(kmh, gears[done]))
+      spares_as_much(
+        brakes,
+        slopes,
+        pace_of(trip, kmh, gears[best]),
+        pace_of(trip, kmh, gears[done]),
+      )
     }
 
-    (lower, taller) = (trip.pace(kmh, gears[at]), trip.pace(kmh, gears[best]))
+    (lower, taller) = (pace_of(trip, kmh, gears[at]), pace_of(trip, kmh, gears[best]))
     proof more_engine_is_less_work(trip, brakes, slopes, kmh, gears[at], gears[best])
     proof more_engine_is_less_work(trip, brakes, slopes, kmh, gears[best], gears[at])
     if lower.engine_watts > taller.engine_watts and spares_some(brakes, slopes, lower, taller) {
@@ -206,7 +212,7 @@ spec fn spares_most(trip: Trip, brakes: [Brake], slopes: [Slope], kmh: Kmh, gear
   chosen = trip.truck.gears.get(gear) else return false
   every other in trip.truck.gears {
     if runs_at(other, kmh) {
-      spares_as_much(brakes, slopes, trip.pace(kmh, chosen), trip.pace(kmh, other))
+      spares_as_much(brakes, slopes, pace_of(trip, kmh, chosen), pace_of(trip, kmh, other))
     }
   }
 }

@@ -1,8 +1,9 @@
+import ./physics { brakes_of }
 import ./route { Grade, Pullout }
 import ./samples { driving_moves, waiting_moves, example_trip, simple_trip }
 
 fn actions(trip: Trip, stretch: Stretch, step: Kmh) -> List<Action> {
-  driving_moves(trip, trip.brakes(), stretch, step).map(move => move.action)
+  driving_moves(trip, brakes_of(trip), stretch, step).map(move => move.action)
 }
 
 fn slope(percent: F64, min_kmh: Kmh, max_kmh: Kmh) -> Stretch {
@@ -45,7 +46,7 @@ test "only the slowest gear that suits a stretch is tried at its lowest speed" {
 
 test "a pullout offers each whole minute" {
   trip = simple_trip()
-  moves = waiting_moves(trip, trip.brakes(), Pullout { name: "turnout", max_minutes: 3 })
+  moves = waiting_moves(trip, brakes_of(trip), Pullout { name: "turnout", max_minutes: 3 })
   expect moves.map(move => (move.action, move.ms))
     == [(:wait(1), 60_000), (:wait(2), 120_000), (:wait(3), 180_000)]
 }
@@ -54,7 +55,7 @@ test "the ceiling remembers a hot spot in the middle of a stretch" {
   var trip = simple_trip()
   edit stretch = trip.route.stretches[0]
   stretch.grades.push(Grade { meters: 10_000_000, percent: 0.0 })
-  through = driving_moves(trip, trip.brakes(), trip.route.stretches[0], 5)[0].passages[0]
+  through = driving_moves(trip, brakes_of(trip), trip.route.stretches[0], 5)[0].passages[0]
 
   // The hill takes 10 s, and adds 58.57 degrees. The rest cools the brakes to the air's 20.
   expect through.ceiling[0].to_fixed(1) == "142.6"

@@ -1,93 +1,12 @@
 // How brakes heat and cool. Each axle's brakes are one lump of metal, which takes a share of the
 // braking work, and loses heat in proportion to how much warmer it is than the air.
-import ./measured
-import ./route { Grade, Minutes, Pullout, Route, Stretch }
-import ./truck { Celsius, Condition, Gear, Kmh, Truck }
+import ./route { Grade, Minutes, Stretch }
+import ./trip { Trip }
+import ./truck { Celsius, Condition, Gear, Kmh }
 
 const gravity = 9.81
 const air_kg_per_m3 = 0.9   // This is thin air, at about 3,000 m, so drag isn't overrated.
 const turning_parts = 1.05  // Wheels and shafts add to the energy of a moving truck.
-
-// Any measured temperatures take the place of the route's `start_c`. With a `stay`, the trip begins
-// at that pullout.
-pub data Trip {
-  truck: Truck,
-  route: Route,
-  measured_c: List<Celsius>? = none,
-  stay: Stay? = none,
-  rest: DriverRest? = none,
-}
-  where (measured_c?.size else truck.axles.size) == truck.axles.size,
-    stay is not some(own) or route.can_set_off_after(own.stretch),
-    rest is not some(due) or (route.can_set_off_after(due.stretch) and not due.is_behind(stay))
-
-// The truck is in the pullout at the end of this stretch of the route, and had been for `waited`
-// when its brakes were measured.
-pub data Stay { stretch: Size, waited: Minutes }
-
-pub type RestMinutes = Int where 1 <= it <= 1440
-
-// The driver has to spend at least this long in the pullout at the end of this stretch of the
-// route.
-pub data DriverRest { stretch: Size, minutes: RestMinutes }
-
-pub fn DriverRest.is_behind(self, stay: Stay?) -> Bool {
-  stay is some(own) and @stretch < own.stretch
-}
-
-fn Trip.stretches_behind(self) -> Size {
-  claim result < @route.stretches.size
-
-  if @stay is some(stay) { stay.stretch + 1 } else { 0 }
-}
-
-// The stretches that are to be driven. Legs and readings number their stretches from the first of
-// these.
-pub fn Trip.ahead(self) -> [Stretch] { @route.stretches[@stretches_behind()..] }
-
-// How far along the route the trip begins.
-pub fn Trip.start_meters(self) -> Int {
-  claim result == @meters_behind()
-
-  @route.stretches[..@stretches_behind()].sum(stretch => stretch.meters())
-}
-
-// The same, for claims, whose sums can't overflow.
-pub spec fn Trip.meters_behind(self) -> Int {
-  @route.stretches[..@stretches_behind()].sum(stretch => stretch.grades.sum(grade => grade.meters))
-}
-
-// The longest wait that a plan may open with: whatever the pullout has left of the stay.
-pub fn Trip.max_opening(self) -> Minutes {
-  stay = @stay else return 0
-  max(@pullout_after(stay.stretch).max_minutes - stay.waited, 0)
-}
-
-// The shortest wait that a plan may open with: whatever is left of a rest at that pullout.
-pub fn Trip.min_opening(self) -> Minutes {
-  (some(stay), some(rest)) = (@stay, @rest) else return 0
-  if rest.stretch == stay.stretch { max(rest.minutes - stay.waited, 0) } else { 0 }
-}
-
-// The shortest stop that a plan may make after this one of the stretches ahead.
-pub fn Trip.min_stop(self, at: Size) -> Minutes {
-  if @rest is some(rest) and rest.stretch == @stretches_behind() + at { rest.minutes } else { 0 }
-}
-
-// The rest would take a longer stop, or a longer opening wait, than its pullout allows.
-pub fn Trip.is_rest_too_long(self) -> Bool {
-  rest = @rest else return false
-  if @stay?.stretch == rest.stretch { return @min_opening() > @max_opening() }
-  rest.minutes > @pullout_after(rest.stretch).max_minutes
-}
-
-// The pullout of a stay or a rest, given its stretch of the route.
-pub fn Trip.pullout_after(self, stretch: Size) -> read Pullout {
-  @route.stretches[stretch].pullout else panic("a stay or a rest is at a pullout")
-}
-
-// The axle whose measurement leaves too little margin for any plan, if there's one.
-pub fn Trip.too_hot_axle(self) -> Size? { measured.too_hot_axle(@truck, try @measured_c) }
 
 // What some time on the road, or parked, does to a temperature.
 pub data Effect { keep: F64, gain: F64 }
@@ -110,65 +29,69 @@ pub type Brake {
   claim 0.0 <= @engine <= 10.0
 
 // Returns every axle's brakes in the first condition, then in the second, and so on.
-pub fn Trip.brakes(self) -> List<Brake> {
-  claim result.size == @truck.conditions.size * @truck.axles.size
-  claim every number, brake in result { identical(brake, @numbered_brake(number)) }
+pub fn brakes_of(trip: Trip) -> List<Brake> {
+  claim result.size == trip.truck.conditions.size * trip.truck.axles.size
+  claim every number, brake in result { identical(brake, numbered_brake(trip, number)) }
 
-  stop_joules_per_kmh2 = @stop_joules_per_kmh2()
-  axles = @truck.axles.size
-  List.filled_by(@truck.conditions.size * axles, number => {
-    @brake_for(@truck.conditions[number / axles], number % axles, stop_joules_per_kmh2)
+  joules_per_kmh2 = stop_joules_per_kmh2(trip)
+  axles = trip.truck.axles.size
+  List.filled_by(trip.truck.conditions.size * axles, number => {
+    brake_for(trip, trip.truck.conditions[number / axles], number % axles, joules_per_kmh2)
   })
 }
 
-pub spec fn Trip.brake_of(self, state: Condition, axle: Int) -> Brake {
-  require 0 <= axle < @truck.axles.size
+pub spec fn brake_of(trip: Trip, state: Condition, axle: Int) -> Brake {
+  require 0 <= axle < trip.truck.axles.size
 
   // An axle starts from its own measurement, whatever the condition.
-  claim if @measured_c is some(temps) { result.start_c == temps[axle] }
+  claim if trip.measured_c is some(temps) { result.start_c == temps[axle] }
 
-  @brake_for(state, axle, @stop_joules_per_kmh2())
+  brake_for(trip, state, axle, stop_joules_per_kmh2(trip))
 }
 
-pub spec fn Trip.numbered_brake(self, number: Int) -> Brake {
-  require 0 <= number < @truck.conditions.size * @truck.axles.size
+pub spec fn numbered_brake(trip: Trip, number: Int) -> Brake {
+  require 0 <= number < trip.truck.conditions.size * trip.truck.axles.size
 
-  @brake_of(@truck.conditions[number / @truck.axles.size], number % @truck.axles.size)
+  brake_of(
+    trip,
+    trip.truck.conditions[number / trip.truck.axles.size],
+    number % trip.truck.axles.size,
+  )
 }
 
-fn Trip.brake_for(self, state: Condition, axle: Size, stop_joules_per_kmh2: F64) -> Brake {
-  require axle < @truck.axles.size
+fn brake_for(trip: Trip, state: Condition, axle: Size, joules_per_kmh2: F64) -> Brake {
+  require axle < trip.truck.axles.size
 
-  own = @truck.axles[axle]
+  own = trip.truck.axles[axle]
 
   // Work is shared by load, so an axle that grips badly leaves more to the others.
   var all_effort = 0.0
-  for other in @truck.axles { all_effort += F64(other.load_kg) * state.grip(other) }
+  for other in trip.truck.axles { all_effort += F64(other.load_kg) * state.grip(other) }
   share = F64(own.load_kg) * state.grip(own) / all_effort
 
   joules_per_c = own.capacity_kj_per_c * 1000.0 * state.capacity_percent / 100.0
   cooling = state.cooling_percent / 100.0 / joules_per_c
   Brake {
-    start_c: if @measured_c is some(temps) { temps[axle] } else { @route.start_c },
+    start_c: if trip.measured_c is some(temps) { temps[axle] } else { trip.route.start_c },
     engine: state.engine_percent / 100.0,
-    air_c: @route.air_c,
+    air_c: trip.route.air_c,
     c_per_joule: share / joules_per_c,
     parked_rate: own.parked_w_per_c * cooling,
     extra_rate_per_kmh: own.extra_w_per_c_per_kmh * cooling,
-    stop_c_per_kmh2: stop_joules_per_kmh2 * share / joules_per_c,
+    stop_c_per_kmh2: joules_per_kmh2 * share / joules_per_c,
   }
 }
 
 // In a stop, the brakes absorb the truck's motion, and the height that it loses meanwhile. The
 // stop may run on into the next grade, so every stop is reckoned on the whole route's steepest.
-fn Trip.stop_joules_per_kmh2(self) -> F64 {
+fn stop_joules_per_kmh2(trip: Trip) -> F64 {
   var steepest = 0.0
-  for stretch in @route.stretches {
+  for stretch in trip.route.stretches {
     for grade in stretch.grades { steepest = max(steepest, grade.drop()) }
   }
 
-  downhill = gravity * steepest / @truck.emergency_m_per_s2
-  0.5 * F64(@truck.mass_kg()) * (turning_parts + downhill) / (3.6 * 3.6)
+  downhill = gravity * steepest / trip.truck.emergency_m_per_s2
+  0.5 * F64(trip.truck.mass_kg()) * (turning_parts + downhill) / (3.6 * 3.6)
 }
 
 // How far a stop from this speed warms the brakes. The speed is 0 for a truck at rest.
@@ -182,18 +105,18 @@ pub fn Brake.slowing_heat(self, from_kmh: Int, to_kmh: Int) -> F64 {
 // A grade, and the force with which it pulls the truck on, less what the tires hold back.
 pub data Slope { meters: Int, pull: F64 }
 
-pub fn Trip.slopes(self, stretch: Stretch) -> List<Slope> {
+pub fn slopes_of(trip: Trip, stretch: Stretch) -> List<Slope> {
   claim result.size == stretch.grades.size and every slope in result { slope.meters > 0 }
-  claim every at, grade in stretch.grades { identical(result[at], @slope(grade)) }
+  claim every at, grade in stretch.grades { identical(result[at], slope_of(trip, grade)) }
 
-  stretch.grades.map(grade => @slope(grade))
+  stretch.grades.map(grade => slope_of(trip, grade))
 }
 
-pub fn Trip.slope(self, grade: Grade) -> Slope {
+pub fn slope_of(trip: Trip, grade: Grade) -> Slope {
   claim result.meters == grade.meters
 
-  weight = F64(@truck.mass_kg()) * gravity
-  rolling = @truck.rolling_percent / 100.0
+  weight = F64(trip.truck.mass_kg()) * gravity
+  rolling = trip.truck.rolling_percent / 100.0
   drop = grade.drop()
   Slope { meters: grade.meters, pull: weight * (drop - rolling * (1.0 - drop * drop).sqrt()) }
 }
@@ -201,12 +124,12 @@ pub fn Trip.slope(self, grade: Grade) -> Slope {
 // What holds the truck back at one speed and in one gear. The speed is in meters a second.
 pub data Pace { speed: F64, drag: F64, engine_watts: F64 }
 
-pub fn Trip.pace(self, kmh: Kmh, gear: Gear) -> Pace {
+pub fn pace_of(trip: Trip, kmh: Kmh, gear: Gear) -> Pace {
   speed = F64(kmh) / 3.6
   along = F64(kmh - gear.low_kmh) / F64(gear.high_kmh - gear.low_kmh)
   Pace {
     speed,
-    drag: 0.5 * air_kg_per_m3 * @truck.drag_area_m2 * speed * speed,
+    drag: 0.5 * air_kg_per_m3 * trip.truck.drag_area_m2 * speed * speed,
     engine_watts: 1000.0 * (gear.low_kw + along * (gear.high_kw - gear.low_kw)),
   }
 }

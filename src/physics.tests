@@ -1,13 +1,13 @@
 import ./samples { example_trip, is_close, simple_trip, uncooled_trip }
 
 fn Trip.brake(self, condition: Size, axle: Size) -> Brake {
-  @brakes()[condition * @truck.axles.size + axle]
+  brakes_of(self)[condition * @truck.axles.size + axle]
 }
 
 fn after_hill(trip: Trip) -> F64 {
-  hill = trip.slopes(trip.route.stretches[0])[0]
+  hill = slopes_of(trip, trip.route.stretches[0])[0]
   brake = trip.brake(0, 0)
-  brake.driving(hill, trip.pace(36, trip.truck.gears[0]), brake.cooling(36, 100)).on(20.0)
+  brake.driving(hill, pace_of(trip, 36, trip.truck.gears[0]), brake.cooling(36, 100)).on(20.0)
 }
 
 test "with no cooling, the height that's lost all becomes heat" {

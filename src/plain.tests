@@ -2,11 +2,11 @@
 // down to the last bit, so the order of each sum here matters. It shares only types with the
 // program.
 import ./margins { Spot, Summary }
-import ./physics { Trip }
 import ./plan { Leg, Orders }
 import ./route { Grade, Minutes, Stretch }
 import ./search { Effort, Obstacle, Settings }
 import ./tracing { Reading }
+import ./trip { Trip }
 import ./truck { Gear, Kmh }
 
 const allowance_c = 0.001

@@ -1,9 +1,10 @@
 // What makes a plan fit to offer. The search only proposes legs. They're driven again by `tracing`,
 // and only `approve` can make them a Plan.
 import ./heat { Run, keeps_margin, numbers_cover_the_brakes, run_of }
-import ./physics { Trip }
+import ./physics { numbered_brake }
 import ./route { Minutes, Stretch }
 import ./tracing { Trace, drive }
+import ./trip { Trip }
 import ./truck { Kmh, Truck }
 
 // How to drive one stretch, and how long to wait at its end.
@@ -71,14 +72,14 @@ pub type Plan {
   // opening wait.
   claim @traces.size == @trip.truck.conditions.size * @trip.truck.axles.size
   claim every number, trace in @traces {
-    trace.sums_up(@trip, @trip.numbered_brake(number), @opening, @legs, @legs.size)
+    trace.sums_up(@trip, numbered_brake(@trip, number), @opening, @legs, @legs.size)
   }
 
 // One brake's way through one stretch of the plan.
 pub spec fn Plan.run(self, number: Int, at: Int) -> Run {
   require 0 <= number < @traces.size, 0 <= at < @legs.size
 
-  run_of(@trip, @trip.numbered_brake(number), @opening, @legs, at)
+  run_of(@trip, numbered_brake(@trip, number), @opening, @legs, at)
 }
 
 // Returns none if the legs or the opening wait break any rule.

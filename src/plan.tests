@@ -1,9 +1,9 @@
 import random
 import ./margins
-import ./physics { DriverRest, Stay }
 import ./plain
 import ./samples { from_a_pullout, hilly_trip, is_close, simple_trip, uncooled_trip }
 import ./tracing { Reading }
+import ./trip { DriverRest, Stay }
 import ./truck { Condition }
 
 const straight_on = Leg { kmh: 36, gear: 0 }

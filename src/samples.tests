@@ -3,10 +3,11 @@ import json
 import random
 import ./convoy { Convoy, Group, at_rest }
 import ./moves { Move, driving_move, tested_speeds, waiting_move }
-import ./physics { Brake, DriverRest, Stay, Trip }
+import ./physics { Brake, brakes_of, slopes_of }
 import ./route { Grade, Pullout, Route, Stretch }
 import ./rows { Row, row_of }
 import ./shortlist { shortlists }
+import ./trip { DriverRest, Stay, Trip }
 import ./truck { Axle, Celsius, Condition, Gear, Kmh, Truck }
 
 pub const truck_json: [u8] = embed "../examples/truck.json"
@@ -168,7 +169,7 @@ pub fn with_a_rest(trip: Trip, seed: u64) -> Trip {
 
 pub fn driving_moves(trip: Trip, brakes: [Brake], stretch: Stretch, step: Kmh) -> List<Move> {
   speeds = tested_speeds(stretch, trip.truck.gears, step)
-  speeds.map(kmh => driving_move(trip, brakes, stretch, trip.slopes(stretch), kmh))
+  speeds.map(kmh => driving_move(trip, brakes, stretch, slopes_of(trip, stretch), kmh))
 }
 
 pub fn waiting_moves(trip: Trip, brakes: [Brake], pullout: Pullout) -> List<Move> {
@@ -261,7 +262,7 @@ pub fn stages(seed: u64) -> List<Stage> {
     (wild_trip(seed), Kmh(75))
   }
 
-  brakes = trip.brakes()
+  brakes = brakes_of(trip)
   var all = List<Stage>(), convoy = at_rest(brakes)
   for stretch in trip.route.stretches {
     drives = driving_moves(trip, brakes, stretch, step)

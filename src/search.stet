@@ -4,12 +4,13 @@ import parallel
 import ./convoy { Convoy }
 import ./margins { Spot }
 import ./moves { Move, best_gear, driving_move, tested_speeds, waiting_move }
-import ./physics { Brake, Effect, Trip }
+import ./physics { Brake, Effect, brakes_of, pace_of, slopes_of }
 import ./plan { Leg, Orders, Plan, approve }
 import ./route { Minutes }
 import ./rows { Row, lanes }
 import ./shortlist { Shortlists, Width, shortlists }
 import ./tracing { drive }
+import ./trip { Trip }
 import ./truck { Kmh }
 
 // Moves in a batch share much of their work, but each has to look at plans that only the others
@@ -39,7 +40,7 @@ pub fn search(trip: Trip, settings: Settings) -> (Outcome, Effort) {
   if trip.too_hot_axle() is some(axle) { return (:blocked(:measured_hot(axle)), Effort {}) }
   if trip.is_rest_too_long() { return (:blocked(:rest_too_long), Effort {}) }
 
-  brakes = trip.brakes()
+  brakes = brakes_of(trip)
   conditions = trip.truck.conditions.size
   var followed = convoy.at_rest(brakes), effort = Effort {}
   try_waits(
@@ -57,7 +58,7 @@ pub fn search(trip: Trip, settings: Settings) -> (Outcome, Effort) {
     speeds = tested_speeds(stretch, trip.truck.gears, settings.step)
     if speeds.is_empty() { return (:blocked(:no_gear(at)), effort) }
 
-    slopes = trip.slopes(stretch)
+    slopes = slopes_of(trip, stretch)
     effort.lanes += followed.size * speeds.size * conditions
     driven = try_moves(
       followed,
@@ -146,10 +147,10 @@ fn carry_on(edit followed: Convoy, edit effort: Effort, take lists: List<Shortli
 // Returns the thinnest place on the coolest attempt at a stretch, by any plan at any of the speeds.
 // Which plan that is depends on the speed, and on which brakes the stretch is hard on.
 fn near_miss(trip: Trip, brakes: [Brake], followed: Convoy, at: Size, speeds: [Kmh]) -> Spot {
-  slopes = trip.slopes(trip.ahead()[at])
+  slopes = slopes_of(trip, trip.ahead()[at])
   attempts = parallel.map(speeds, kmh => {
     gear = best_gear(trip, brakes, slopes, kmh)
-    pace = trip.pace(kmh, trip.truck.gears[gear])
+    pace = pace_of(trip, kmh, trip.truck.gears[gear])
     effects = brakes.map(brake => {
       slopes.map(slope => brake.driving(slope, pace, brake.cooling(kmh, slope.meters)))
     })

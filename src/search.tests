@@ -1,10 +1,10 @@
 import ./model
-import ./physics { DriverRest, Stay }
 import ./plain
 import ./samples {
   as_measured, example_trip, from_a_pullout, hilly_trip, simple_trip, wild_trip, with_a_rest,
 }
 import ./route
+import ./trip { DriverRest, RestMinutes, Stay }
 
 const usual = Settings { step: 5, width: 256 }
 
@@ -140,7 +140,7 @@ test "trips with a rest include some that need a longer one, or another stop as 
   expect longer >= 5 and elsewhere >= 5
 }
 
-fn resting(trip: Trip, minutes: physics.RestMinutes) -> Trip {
+fn resting(trip: Trip, minutes: RestMinutes) -> Trip {
   Trip { ..trip, rest: DriverRest { stretch: 0, minutes } }
 }
 

@@ -2,10 +2,10 @@
 import unicode
 import ./figures { Line, Place }
 import ./measured { cold_axles }
-import ./physics { Trip }
 import ./plan { Plan, driving_ms, waiting_ms }
 import ./route { Minutes, Pullout }
 import ./search { Effort, Obstacle }
+import ./trip { Trip }
 
 const places_listed = 5
 

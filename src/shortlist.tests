@@ -1,4 +1,5 @@
 import ./moves { no_move }
+import ./physics { brakes_of }
 import ./plain
 import ./samples { simple_trip }
 
@@ -14,7 +15,7 @@ fn shortlist(plans: [(u8, u8)?], width: Width) -> (List<Size>, Bool) {
     picks.push(u32(at), 1, _ => heats)
   }
 
-  var all = convoy.at_rest(simple_trip().brakes()), move = no_move(1)
+  var all = convoy.at_rest(brakes_of(simple_trip())), move = no_move(1)
   all.clear()
   all.add([Group(move, Frozen.of(family), picks)], List.filled(plans.size, Link {
     before: 0,

@@ -1,9 +1,10 @@
 // Drives some legs a grade at a time and in plain code, to take the readings that `heat` defines.
 import parallel
 import ./heat { Run, is_safe_for, opens_safely, run_from, run_of, set_off_c }
-import ./physics { Brake, Slope, Trip }
+import ./physics { Brake, Slope, brakes_of, numbered_brake, pace_of, slope_of, slopes_of }
 import ./plan { Leg }
 import ./route { Minutes, Stretch }
+import ./trip { Trip }
 import ./truck { Speed, Truck }
 
 // One axle's temperature at one point, in one condition.
@@ -123,28 +124,29 @@ fn Reading.passes(self, rig: Truck) -> Bool {
   @margin(rig) > rig.margin_c and @brake_c < rig.limit_c
 }
 
-// Returns a trace for each of `trip.brakes()`. The legs may cover just the first part of the route.
+// Returns a trace for each of `brakes_of(trip)`. The legs may cover just the first part of the
+// route.
 pub fn drive(trip: Trip, opening: Minutes, legs: [Leg]) -> List<Trace> {
   require legs.size <= trip.ahead().size
   claim result.size == trip.truck.conditions.size * trip.truck.axles.size
   claim every trace in result { trace.tallies.size == legs.size }
   claim every number, trace in result {
-    trace.is_safe == is_safe_for(trip, trip.numbered_brake(number), opening, legs, legs.size)
+    trace.is_safe == is_safe_for(trip, numbered_brake(trip, number), opening, legs, legs.size)
   }
 
   claim every number, trace in result {
     if trace.is_safe {
-      trace.sums_up(trip, trip.numbered_brake(number), opening, legs, legs.size)
+      trace.sums_up(trip, numbered_brake(trip, number), opening, legs, legs.size)
     }
   }
 
-  road = List.filled_by(legs.size, at => trip.slopes(trip.ahead()[at]))
-  parallel.map(trip.brakes(), brake => trace_for(trip, road, opening, legs, brake))
+  road = List.filled_by(legs.size, at => slopes_of(trip, trip.ahead()[at]))
+  parallel.map(brakes_of(trip), brake => trace_for(trip, road, opening, legs, brake))
 }
 
 pub spec fn are_slopes_of(trip: Trip, stretch: Stretch, slopes: [Slope]) -> Bool {
   slopes.size == stretch.grades.size
-    and every at, grade in stretch.grades { identical(slopes[at], trip.slope(grade)) }
+    and every at, grade in stretch.grades { identical(slopes[at], slope_of(trip, grade)) }
 }
 
 fn trace_for(
@@ -240,7 +242,7 @@ fn Trace.drive_through(
   head = @take_reading(trip.truck, brake, stretch)
   var tally = Tally(head), reading = head
 
-  pace = trip.pace(leg.kmh, trip.truck.gears[leg.gear])
+  pace = pace_of(trip, leg.kmh, trip.truck.gears[leg.gear])
   var meters = slopes[0].meters, cooling = brake.cooling(leg.kmh, meters)
   for at, slope in slopes {
     invariant identical(cooling, brake.cooling(leg.kmh, meters))

@@ -262,7 +262,7 @@ proof fn drive_is_hot(
 
   if heat.through(moves.drive, row, k) is not none {
     passage = moves.drive.passages[row]
-    pace = run.trip.pace(run.leg.kmh, run.trip.truck.gears[run.leg.gear])
+    pace = pace_of(run.trip, run.leg.kmh, run.trip.truck.gears[run.leg.gear])
     effects = effects_of(run.brake, moves.slopes, run.leg.kmh, pace)
     temperatures = range_list(0, grades + 1).map(done => run.moving_c(done))
     prove follows(temperatures, effects)

@@ -51,10 +51,10 @@ proof fn covers_the_measurements(line: Line, plan: Plan) {
     prove every axle, celsius in temps { line.peak_c >= celsius } by {
       prove axle < plan.traces.size
       prove axle % plan.trip.truck.axles.size == axle
-      prove plan.trip.numbered_brake(axle).start_c == celsius
+      prove numbered_brake(plan.trip, axle).start_c == celsius
       if plan.opening == 0 {
         run = plan.run(axle, 0)
-        brake = plan.trip.numbered_brake(axle)
+        brake = numbered_brake(plan.trip, axle)
         prove brake.slowing_heat(0, plan.legs[0].kmh) == 0.0
         prove identical(run.start_c, brake.start_c + brake.slowing_heat(0, plan.legs[0].kmh)) by {
           unfold run_of(plan.trip, brake, plan.opening, plan.legs, 0) 1

@@ -117,7 +117,7 @@ pub spec fn Move.drives(
       brakes,
       slopes,
       kmh,
-      trip.pace(kmh, chosen),
+      pace_of(trip, kmh, chosen),
     )
 }
 
@@ -182,14 +182,14 @@ proof fn more_engine_is_less_work(
   other: Gear,
 ) {
   require runs_at(gear, kmh), runs_at(other, kmh)
-  claim if not (trip.pace(kmh, gear).engine_watts < trip.pace(kmh, other).engine_watts) {
-    spares_as_much(brakes, slopes, trip.pace(kmh, gear), trip.pace(kmh, other))
+  claim if not (pace_of(trip, kmh, gear).engine_watts < pace_of(trip, kmh, other).engine_watts) {
+    spares_as_much(brakes, slopes, pace_of(trip, kmh, gear), pace_of(trip, kmh, other))
   }
 
   // An infinite figure would give a NaN in a condition that has no engine braking.
   engine_is_finite(trip, kmh, gear)
   engine_is_finite(trip, kmh, other)
-  (pace, weaker) = (trip.pace(kmh, gear), trip.pace(kmh, other))
+  (pace, weaker) = (pace_of(trip, kmh, gear), pace_of(trip, kmh, other))
   prove every brake in brakes {
     every slope in slopes {
       if pace.engine_watts >= weaker.engine_watts {
@@ -215,7 +215,7 @@ proof fn less_excess(pull: F64, engine: F64, watts: F64, other_watts: F64) {
 
 proof fn engine_is_finite(trip: Trip, kmh: Kmh, gear: Gear) {
   require runs_at(gear, kmh)
-  claim -1e11 <= trip.pace(kmh, gear).engine_watts <= 1e11
+  claim -1e11 <= pace_of(trip, kmh, gear).engine_watts <= 1e11
 
   prove 0.0 <= F64(kmh - gear.low_kmh) <= 300.0
     and 1.0 <= F64(gear.high_kmh - gear.low_kmh) <= 300.0
