@@ -15,12 +15,12 @@ import ./truck { Celsius, Truck }
 pub type Phase = opening | drive | stop
 
 // A line of the schedule.
-pub data Line { stretch: Size, phase: Phase, peak_c: F64, end_c: F64, margin_c: F64 }
+pub data Line { leg_number: Size, phase: Phase, peak_c: F64, end_c: F64, margin_c: F64 }
 
 // Returns a line for any opening wait, then one for each stretch, and after it one for any stop.
 pub fn lines(plan: Plan) -> List<Line> {
   claim every line in result { line.covers_every_brake(plan) }
-  claim result.map(line => (Int(line.stretch), line.phase)) == labels(plan, plan.legs.size)
+  claim result.map(line => (Int(line.leg_number), line.phase)) == labels(plan, plan.legs.size)
 
   // The sheet never begins cooler than a brake was measured.
   claim if plan.trip.measured_c is some(temps) {
@@ -44,7 +44,7 @@ pub fn lines(plan: Plan) -> List<Line> {
   all
 }
 
-// The stretch and the phase of each line, up to the end of the first `count` legs.
+// The leg number and the phase of each line, up to the end of the first `count` legs.
 spec fn labels(plan: Plan, count: Int) -> [(Int, Phase)] {
   decreases count
 
@@ -60,11 +60,11 @@ spec fn labels(plan: Plan, count: Int) -> [(Int, Phase)] {
 pub spec fn Line.covers_every_brake(self, plan: Plan) -> Bool {
   opaque
 
-  @stretch < plan.legs.size and every number in 0..plan.traces.size {
+  @leg_number < plan.legs.size and every number in 0..plan.traces.size {
     if @phase is :opening {
       @covers_opening(plan.trip, numbered_brake(plan.trip, number), plan.opening)
     } else {
-      @covers(plan.run(number, @stretch))
+      @covers(plan.run(number, @leg_number))
     }
   }
 }
@@ -96,7 +96,7 @@ pub spec fn Line.covers_opening(self, trip: Trip, brake: Brake, minutes: Minutes
 
 fn opening_line(plan: Plan) -> Line {
   require plan.opening > 0
-  claim result.stretch == 0 and result.phase is :opening and result.covers_every_brake(plan)
+  claim result.leg_number == 0 and result.phase is :opening and result.covers_every_brake(plan)
 
   summary = margins.opening(plan.traces, plan.trip.truck.axles.size)
   line = Line(plan.trip.truck, 0, :opening, summary)
@@ -111,7 +111,7 @@ fn opening_line(plan: Plan) -> Line {
 
 fn driving_line(plan: Plan, at: Size) -> Line {
   require at < plan.legs.size
-  claim result.stretch == at and result.phase is :drive and result.covers_every_brake(plan)
+  claim result.leg_number == at and result.phase is :drive and result.covers_every_brake(plan)
 
   summary = driven_summary(plan, at)
   line = Line(plan.trip.truck, at, :drive, summary)
@@ -124,7 +124,7 @@ fn driving_line(plan: Plan, at: Size) -> Line {
 
 fn stop_line(plan: Plan, at: Size) -> Line {
   require at < plan.legs.size, plan.legs[at].stop_minutes > 0
-  claim result.stretch == at and result.phase is :stop and result.covers_every_brake(plan)
+  claim result.leg_number == at and result.phase is :stop and result.covers_every_brake(plan)
 
   summary = margins.parked(plan.traces, plan.trip.truck.axles.size, at)
   line = Line(plan.trip.truck, at, :stop, summary)
@@ -135,9 +135,9 @@ fn stop_line(plan: Plan, at: Size) -> Line {
   line
 }
 
-fn Line.new(rig: Truck, stretch: Size, phase: Phase, summary: Summary) -> Line {
+fn Line.new(rig: Truck, leg_number: Size, phase: Phase, summary: Summary) -> Line {
   Line {
-    stretch,
+    leg_number,
     phase,
     peak_c: shown_heat(summary.peak_c),
     end_c: shown_heat(summary.end_c),
@@ -147,7 +147,7 @@ fn Line.new(rig: Truck, stretch: Size, phase: Phase, summary: Summary) -> Line {
 
 // A place where the margin is thin, and whose brakes it's thin for.
 pub data Place {
-  stretch: Size,
+  leg_number: Size,
   meters: Int,
   condition: Size,
   axle: Size,
@@ -224,8 +224,8 @@ pub spec fn Place.is_a_reading_of(self, plan: Plan) -> Bool {
   opaque
 
   state = plan.trip.truck.conditions.get(@condition) else return false
-  if @axle >= plan.trip.truck.axles.size or @stretch >= plan.legs.size { return false }
-  run = run_of(plan.trip, brake_of(plan.trip, state, @axle), plan.opening, plan.legs, @stretch)
+  if @axle >= plan.trip.truck.axles.size or @leg_number >= plan.legs.size { return false }
+  run = run_of(plan.trip, brake_of(plan.trip, state, @axle), plan.opening, plan.legs, @leg_number)
   any done in 0..=run.stretch.grades.size {
     @meters == run.meters(done)
       and @brake_c >= run.moving_c(done)
@@ -233,20 +233,20 @@ pub spec fn Place.is_a_reading_of(self, plan: Plan) -> Bool {
   }
 }
 
-// It's somewhere from the head of that stretch to its foot.
-pub spec fn Place.is_on(self, plan: Plan, stretch: Int) -> Bool {
-  require 0 <= stretch < plan.legs.size
+// It's somewhere from the head of that leg's stretch to its foot.
+pub spec fn Place.is_on(self, plan: Plan, leg_number: Int) -> Bool {
+  require 0 <= leg_number < plan.legs.size
 
-  run = plan.run(0, stretch)
+  run = plan.run(0, leg_number)
   run.meters(0) <= @meters <= run.meters(run.stretch.grades.size)
 }
 
-// No brake has a thinner margin at any reading on the way through that stretch.
-pub spec fn Place.is_as_thin_as(self, plan: Plan, stretch: Int) -> Bool {
+// No brake has a thinner margin at any reading on the way through that leg's stretch.
+pub spec fn Place.is_as_thin_as(self, plan: Plan, leg_number: Int) -> Bool {
   opaque
 
-  0 <= stretch < plan.legs.size
-    and every number in 0..plan.traces.size { has_margin(plan.run(number, stretch), @margin_c) }
+  0 <= leg_number < plan.legs.size
+    and every number in 0..plan.traces.size { has_margin(plan.run(number, leg_number), @margin_c) }
 }
 
 // No brake has a thinner margin at that distance, on whichever stretch the reading is taken.
@@ -280,7 +280,7 @@ fn driven_summary(plan: Plan, at: Size) -> Summary {
 pub fn Place.new(rig: Truck, spot: Spot) -> Place {
   Spot { condition, axle, reading } = spot
   Place {
-    stretch: reading.stretch,
+    leg_number: reading.leg_number,
     meters: reading.meters,
     condition,
     axle,

@@ -35,7 +35,7 @@ test "the places are the plain version's" {
     plan = any_plan(u64(seed)) else continue
     all = plain.thinnest_places(plan.trip, plain.readings(plan.trip, plan.legs, plan.opening))
     expect places(plan, 5) == all.first_items(5).map(spot => Place(plan.trip.truck, spot))
-    if Set.of(all.map(spot => spot.reading.stretch)).size < all.size { named_twice += 1 }
+    if Set.of(all.map(spot => spot.reading.leg_number)).size < all.size { named_twice += 1 }
     if all.size > 5 { cut_short += 1 }
   }
 

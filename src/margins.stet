@@ -49,33 +49,33 @@ pub fn summary(tallies: [Tally], axles: Size) -> Summary {
 }
 
 // Sums up the driving on one leg.
-pub fn driven(traces: [Trace], axles: Size, leg: Size) -> Summary {
-  proved require every trace in traces { leg < trace.tallies.size }
+pub fn driven(traces: [Trace], axles: Size, leg_number: Size) -> Summary {
+  proved require every trace in traces { leg_number < trace.tallies.size }
   claim result.thinnest.axle < axles and result.thinnest.brake(axles) < traces.size
   claim identical(
     result.thinnest.reading,
-    traces[result.thinnest.brake(axles)].tallies[leg].driving.thinnest,
+    traces[result.thinnest.brake(axles)].tallies[leg_number].driving.thinnest,
   )
-  claim if every trace in traces { trace.tallies[leg].driving.has_numbers() } {
-    every trace in traces { result.covers(trace.tallies[leg].driving) }
+  claim if every trace in traces { trace.tallies[leg_number].driving.has_numbers() } {
+    every trace in traces { result.covers(trace.tallies[leg_number].driving) }
   }
 
-  summary(traces.map(trace => trace.tallies[leg].driving), axles)
+  summary(traces.map(trace => trace.tallies[leg_number].driving), axles)
 }
 
 // Sums up the stop at the end of a leg that has one.
-pub fn parked(traces: [Trace], axles: Size, leg: Size) -> Summary {
-  proved require every trace in traces { leg < trace.tallies.size }
+pub fn parked(traces: [Trace], axles: Size, leg_number: Size) -> Summary {
+  proved require every trace in traces { leg_number < trace.tallies.size }
   claim if every trace in traces {
-    trace.tallies[leg].parked is some(tally) and tally.has_numbers()
+    trace.tallies[leg_number].parked is some(tally) and tally.has_numbers()
   } {
     every trace in traces {
-      trace.tallies[leg].parked is some(tally) and result.covers(tally)
+      trace.tallies[leg_number].parked is some(tally) and result.covers(tally)
     }
   }
 
   summary(
-    traces.map(trace => trace.tallies[leg].parked else panic("each stop has readings")),
+    traces.map(trace => trace.tallies[leg_number].parked else panic("each stop has readings")),
     axles,
   )
 }

@@ -1,11 +1,11 @@
 import ./tracing { State, Tallies }
 
-fn moving(stretch: Size, meters: Int, brake_c: F64, emergency_c: F64) -> Reading {
-  Reading { stretch, meters, is_parked: false, brake_c, emergency_c }
+fn moving(leg_number: Size, meters: Int, brake_c: F64, emergency_c: F64) -> Reading {
+  Reading { leg_number, meters, is_parked: false, brake_c, emergency_c }
 }
 
 fn at_rest(brake_c: F64) -> Reading {
-  Reading { stretch: 0, meters: 20, is_parked: true, brake_c, emergency_c: brake_c }
+  Reading { leg_number: 0, meters: 20, is_parked: true, brake_c, emergency_c: brake_c }
 }
 
 fn trace_of(driving: Tally, stop: Tally) -> Trace {
@@ -48,7 +48,7 @@ test "places come thinnest first, and a shared boundary is listed once" {
     own[4].or_thinner(own[3]),
   ]
 
-  places = thinnest_places(stretches, 5).map(spot => (spot.reading.stretch, spot.reading.meters))
+  places = thinnest_places(stretches, 5).map(spot => (spot.reading.leg_number, spot.reading.meters))
   expect places == [(3, 30), (0, 10), (4, 50)]
   expect thinnest_places(stretches, 2).size == 2
 }

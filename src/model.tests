@@ -184,13 +184,13 @@ pub fn best_seconds(trip: Trip, step: Int, spare: F64) -> F64? {
   seconds(trip, best.1, best.0)
 }
 
-// The most margin that any plan has up to the end of this stretch, if it has to get there with the
+// The most margin that any plan has up to the end of this leg, if it has to get there with the
 // margin, and `spare` degrees more.
-pub fn best_margin(trip: Trip, step: Int, stretch: Size, spare: F64) -> F64? {
-  all_orders(trip, ahead(trip)[..stretch + 1], step)
+pub fn best_margin(trip: Trip, step: Int, leg_number: Size, spare: F64) -> F64? {
+  all_orders(trip, ahead(trip)[..leg_number + 1], step)
     .filter(((opening, legs)) => {
-      (stretch == 0 and opening == 0)
-        or least_margin(trip, legs[..stretch], 12, opening) > trip.truck.margin_c + spare
+      (leg_number == 0 and opening == 0)
+        or least_margin(trip, legs[..leg_number], 12, opening) > trip.truck.margin_c + spare
     })
     .map(((opening, legs)) => least_margin(trip, legs, 12, opening))
     .max()

@@ -134,17 +134,17 @@ pub fn readings(trip: Trip, legs: [Leg], opening: Minutes = 0) -> List<List<Read
   })
 }
 
-fn reading(brake: Brake, stretch: Size, meters: Int, celsius: F64, kmh: Int) -> Reading {
+fn reading(brake: Brake, leg_number: Size, meters: Int, celsius: F64, kmh: Int) -> Reading {
   emergency_c = celsius + stop_heat(brake, kmh)
-  Reading { stretch, meters, is_parked: kmh == 0, brake_c: celsius, emergency_c }
+  Reading { leg_number, meters, is_parked: kmh == 0, brake_c: celsius, emergency_c }
 }
 
 // The worst of the readings in one stretch, or in the stop at its end.
-pub fn summary(trip: Trip, traces: [List<Reading>], stretch: Size, is_parked: Bool) -> Summary? {
+pub fn summary(trip: Trip, traces: [List<Reading>], leg_number: Size, is_parked: Bool) -> Summary? {
   var spots = List<Spot>(), ends = List<F64>()
   for brake, trace in traces {
     (condition, axle) = (brake / trip.truck.axles.size, brake % trip.truck.axles.size)
-    here = trace.filter(each => each.stretch == stretch and each.is_parked == is_parked)
+    here = trace.filter(each => each.leg_number == leg_number and each.is_parked == is_parked)
     for each in here { spots.push(Spot { condition, axle, reading: each }) }
     ends.push((try here.last()).brake_c)
   }

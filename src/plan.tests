@@ -58,7 +58,7 @@ test "a drive is summed up as its plain readings would be" (seed: u64) {
 
 test "heat is carried from one hill to the next, and pulling in adds to it" {
   trace = readings_of(uncooled_trip(200.0), [stopping(1), straight_on])[0]
-  expect trace.map(reading => (reading.stretch, reading.meters))
+  expect trace.map(reading => (reading.leg_number, reading.meters))
     == [(0, 0), (0, 100), (0, 100), (0, 100), (1, 100), (1, 200)]
   expect trace.map(reading => reading.brake_c.to_fixed(2))
     == ["20.00", "78.86", "87.11", "87.11", "87.11", "145.97"]

@@ -30,7 +30,7 @@ pub type Outcome = found(Plan) | blocked(Obstacle)
 pub type Obstacle =
   | measured_hot(axle: Size)
   | rest_too_long
-  | no_gear(stretch: Size)
+  | no_gear(leg_number: Size)
   | too_hot(Spot)  // where the coolest attempt at the stretch was hottest
   | hot_rest       // a wait can use up the margin, as it does in very hot air
 

@@ -218,10 +218,13 @@ fn expect_coolest_attempt(take trip: Trip) {
     (outcome, effort) = search(trip, Settings { step: 20, width: 100_000 })
     if outcome is :blocked(:too_hot(spot)) {
       expect effort.is_exhaustive
-      (stretch, shown) = (spot.reading.stretch, spot.reading.margin(trip.truck))
+      (leg_number, shown) = (spot.reading.leg_number, spot.reading.margin(trip.truck))
       expect shown < trip.truck.margin_c + 0.02
-      expect model.best_margin(trip, 20, stretch, -0.02) is some(most) and shown < most + 0.02
-      if model.best_margin(trip, 20, stretch, 0.02) is some(least) { expect shown > least - 0.02 }
+      expect model.best_margin(trip, 20, leg_number, -0.02) is some(most) and shown < most + 0.02
+      if model.best_margin(trip, 20, leg_number, 0.02) is some(least) {
+        expect shown > least - 0.02
+      }
+
       return
     }
 

@@ -88,7 +88,7 @@ fn schedule(plan: Plan) -> Text {
 
   var meters = plan.trip.start_meters()
   for line in figures.lines(plan) {
-    (stretch, leg) = (plan.trip.ahead()[line.stretch], plan.legs[line.stretch])
+    (stretch, leg) = (plan.trip.ahead()[line.leg_number], plan.legs[line.leg_number])
     match line.phase {
       :opening => {
         stay = plan.trip.stay else panic("a plan opens with a wait only at a pullout")
@@ -126,7 +126,7 @@ fn places(trip: Trip, listed: [Place]) -> Text {
   for place in listed {
     rows.push([
       km(place.meters),
-      trip.ahead()[place.stretch].name,
+      trip.ahead()[place.leg_number].name,
       trip.truck.axles[place.axle].name,
       trip.truck.conditions[place.condition].name,
       "{place.brake_c}",
@@ -152,13 +152,13 @@ pub fn refusal(trip: Trip, obstacle: Obstacle, effort: Effort) -> Text {
       fault = "the rest is longer than the {pullout.max_minutes} min that {pullout.name} allows"
       "{heading(trip)}\nNo plan is offered: {fault}."
     }
-    :no_gear(at) => {
-      stretch = trip.ahead()[at]
+    :no_gear(leg_number) => {
+      stretch = trip.ahead()[leg_number]
       range = "{stretch.min_kmh} to {stretch.max_kmh} km/h"
       "No plan is offered: no gear runs at the {range} that {stretch.name} allows."
     }
     :too_hot(spot) => {
-      stretch = trip.ahead()[spot.reading.stretch]
+      stretch = trip.ahead()[spot.reading.leg_number]
       verdict = "No plan is offered: none that was tested keeps its margin through {stretch.name}."
       [
         heading(trip),

@@ -9,7 +9,7 @@ import ./truck { Speed, Truck }
 
 // One axle's temperature at one point, in one condition.
 pub data Reading {
-  stretch: Size,
+  leg_number: Size,
   meters: Int,      // from the start of the route
   is_parked: Bool,  // in the pullout at the stretch's end, or in the opening wait
   brake_c: F64,
@@ -58,29 +58,29 @@ pub spec fn Trace.sums_up_opening(self, brake: Brake, minutes: Minutes) -> Bool 
     }
 }
 
-pub spec fn Tallies.sum_up(self, run: Run, stretch: Int) -> Bool {
+pub spec fn Tallies.sum_up(self, run: Run, leg_number: Int) -> Bool {
   opaque
 
   claim if result {
     @driving.has_numbers() and if @parked is some(tally) { tally.has_numbers() }
   }
 
-  @driving.sums_up_drive(run, stretch, run.stretch.grades.size)
-    and @has_ends_of(run, stretch)
+  @driving.sums_up_drive(run, leg_number, run.stretch.grades.size)
+    and @has_ends_of(run, leg_number)
     and (@parked is not none) == (run.leg.stop_minutes > 0)
     and if @parked is some(tally) { tally.sums_up_stop(run) }
 }
 
-pub spec fn Tallies.has_ends_of(self, run: Run, stretch: Int) -> Bool {
+pub spec fn Tallies.has_ends_of(self, run: Run, leg_number: Int) -> Bool {
   @head.is_taken_on(run, 0)
     and @foot.is_taken_on(run, run.stretch.grades.size)
-    and @head.stretch == stretch
-    and @foot.stretch == stretch
+    and @head.leg_number == leg_number
+    and @foot.leg_number == leg_number
 }
 
 // No reading up to the end of this many grades is worse than the tally, and each of the tally's
 // figures is from one of them.
-pub spec fn Tally.sums_up_drive(self, run: Run, stretch: Int, count: Int) -> Bool {
+pub spec fn Tally.sums_up_drive(self, run: Run, leg_number: Int, count: Int) -> Bool {
   require 0 <= count <= run.stretch.grades.size
 
   (every done in 0..=count {
@@ -88,7 +88,7 @@ pub spec fn Tally.sums_up_drive(self, run: Run, stretch: Int, count: Int) -> Boo
   })
     and (any done in 0..=count { @peak_c == run.moving_c(done) })
     and (any done in 0..=count { @thinnest.is_taken_on(run, done) })
-    and @thinnest.stretch == stretch
+    and @thinnest.leg_number == leg_number
     and @end_c == run.moving_c(count)
 }
 
@@ -201,19 +201,19 @@ spec fn State.is_end_of(self, run: Run) -> Bool {
 
 // Takes a reading as the stretch begins, at the end of each grade, and at both ends of its stop.
 // No point between two readings is hotter than both.
-fn Trace.follow(edit self, trip: Trip, brake: Brake, stretch: Size, slopes: [Slope], leg: Leg) {
-  require slopes.size > 0, stretch < trip.ahead().size
-  proved require are_slopes_of(trip, trip.ahead()[stretch], slopes)
-  spec run = run_from(trip, brake, trip.ahead()[stretch], leg, old @state)
+fn Trace.follow(edit self, trip: Trip, brake: Brake, leg_number: Size, slopes: [Slope], leg: Leg) {
+  require slopes.size > 0, leg_number < trip.ahead().size
+  proved require are_slopes_of(trip, trip.ahead()[leg_number], slopes)
+  spec run = run_from(trip, brake, trip.ahead()[leg_number], leg, old @state)
   claim @state.is_end_of(run)
   claim @is_safe == (old @is_safe and run.is_safe())
   claim @tallies.size == old @tallies.size + 1
   claim every at, tallies in old @tallies { identical(@tallies[at], tallies) }
-  claim if @is_safe { @tallies[old @tallies.size].sum_up(run, stretch) }
+  claim if @is_safe { @tallies[old @tallies.size].sum_up(run, leg_number) }
 
-  driven = @drive_through(trip, brake, stretch, slopes, leg)
+  driven = @drive_through(trip, brake, leg_number, slopes, leg)
   parked = if leg.stop_minutes > 0 {
-    @pull_in(trip.truck, brake, stretch, leg.stop_minutes, proof_only(run))
+    @pull_in(trip.truck, brake, leg_number, leg.stop_minutes, proof_only(run))
   } else {
     none
   }
@@ -225,21 +225,21 @@ fn Trace.drive_through(
   edit self,
   trip: Trip,
   brake: Brake,
-  stretch: Size,
+  leg_number: Size,
   slopes: [Slope],
   leg: Leg,
 ) -> Tallies {
-  require slopes.size > 0, stretch < trip.ahead().size
-  proved require are_slopes_of(trip, trip.ahead()[stretch], slopes)
-  spec run = run_from(trip, brake, trip.ahead()[stretch], leg, old @state)
+  require slopes.size > 0, leg_number < trip.ahead().size
+  proved require are_slopes_of(trip, trip.ahead()[leg_number], slopes)
+  spec run = run_from(trip, brake, trip.ahead()[leg_number], leg, old @state)
   claim @state.is_on(run, slopes.size)
   claim @is_safe == (old @is_safe and run.is_safe_until(slopes.size))
-  claim if @is_safe { result.driving.sums_up_drive(run, stretch, slopes.size) }
-  claim result.has_ends_of(run, stretch)
+  claim if @is_safe { result.driving.sums_up_drive(run, leg_number, slopes.size) }
+  claim result.has_ends_of(run, leg_number)
 
   @state.celsius += brake.slowing_heat(@state.kmh, leg.kmh)
   @state.kmh = leg.kmh
-  head = @take_reading(trip.truck, brake, stretch)
+  head = @take_reading(trip.truck, brake, leg_number)
   var tally = Tally(head), reading = head
 
   pace = pace_of(trip, leg.kmh, trip.truck.gears[leg.gear])
@@ -248,7 +248,7 @@ fn Trace.drive_through(
     invariant identical(cooling, brake.cooling(leg.kmh, meters))
     invariant @state.is_on(run, at)
     invariant @is_safe == (old @is_safe and run.is_safe_until(at))
-    invariant if @is_safe { tally.sums_up_drive(run, stretch, at) }
+    invariant if @is_safe { tally.sums_up_drive(run, leg_number, at) }
 
     if slope.meters != meters {
       (meters, cooling) = (slope.meters, brake.cooling(leg.kmh, slope.meters))
@@ -257,26 +257,26 @@ fn Trace.drive_through(
     @state.celsius = brake.driving(slope, pace, cooling).on(@state.celsius)
     @state.meters += slope.meters
     prove @state.is_on(run, at + 1)
-    reading = @take_reading(trip.truck, brake, stretch)
-    proof if @is_safe { one_more_grade(tally, reading, run, stretch, at) }
+    reading = @take_reading(trip.truck, brake, leg_number)
+    proof if @is_safe { one_more_grade(tally, reading, run, leg_number, at) }
     tally = tally.including(reading)
   }
 
   Tallies { driving: tally, head, foot: reading }
 }
 
-proof fn one_more_grade(tally: Tally, reading: Reading, run: Run, stretch: Int, done: Int) {
-  require 0 <= done < run.stretch.grades.size, tally.sums_up_drive(run, stretch, done)
-  require reading.is_taken_on(run, done + 1), reading.stretch == stretch
+proof fn one_more_grade(tally: Tally, reading: Reading, run: Run, leg_number: Int, done: Int) {
+  require 0 <= done < run.stretch.grades.size, tally.sums_up_drive(run, leg_number, done)
+  require reading.is_taken_on(run, done + 1), reading.leg_number == leg_number
   require reading.passes(run.trip.truck)
-  claim tally.including(reading).sums_up_drive(run, stretch, done + 1)
+  claim tally.including(reading).sums_up_drive(run, leg_number, done + 1)
 }
 
 fn Trace.pull_in(
   edit self,
   rig: Truck,
   brake: Brake,
-  stretch: Size,
+  leg_number: Size,
   minutes: Minutes,
   run: ProofOnly<Run>,
 ) -> Tally {
@@ -292,19 +292,19 @@ fn Trace.pull_in(
 
   @state.celsius += brake.stop_heat(@state.kmh)
   @state.kmh = 0
-  @wait(rig, brake, stretch, minutes)
+  @wait(rig, brake, leg_number, minutes)
 }
 
-fn Trace.wait(edit self, rig: Truck, brake: Brake, stretch: Size, minutes: Minutes) -> Tally {
-  tally = Tally(@take_reading(rig, brake, stretch))
+fn Trace.wait(edit self, rig: Truck, brake: Brake, leg_number: Size, minutes: Minutes) -> Tally {
+  tally = Tally(@take_reading(rig, brake, leg_number))
   @state.celsius = brake.parked(minutes).on(@state.celsius)
-  tally.including(@take_reading(rig, brake, stretch))
+  tally.including(@take_reading(rig, brake, leg_number))
 }
 
-inline fn Trace.take_reading(edit self, rig: Truck, brake: Brake, stretch: Size) -> Reading {
+inline fn Trace.take_reading(edit self, rig: Truck, brake: Brake, leg_number: Size) -> Reading {
   State { celsius, kmh, meters } = @state
   emergency_c = celsius + brake.stop_heat(kmh)
-  reading = Reading { stretch, meters, is_parked: kmh == 0, brake_c: celsius, emergency_c }
+  reading = Reading { leg_number, meters, is_parked: kmh == 0, brake_c: celsius, emergency_c }
   if not reading.passes(rig) { @is_safe = false }
   reading
 }

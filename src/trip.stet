@@ -1,5 +1,9 @@
 // What's to be planned: the truck, the route, where the truck stands, and any rest that's due. The
 // rules for how long a plan has to wait, and may wait, are here too.
+//
+// There are two numberings, and each has its own name throughout the program. A number that's
+// called `stretch` counts from the route's start. A *leg* is the drive through one of the stretches
+// that are ahead of the truck, so a `leg_number` counts from the first of those.
 import ./measured
 import ./route { Minutes, Pullout, Route, Stretch }
 import ./truck { Celsius, Truck }
@@ -37,8 +41,7 @@ fn Trip.stretches_behind(self) -> Size {
   if @stay is some(stay) { stay.stretch + 1 } else { 0 }
 }
 
-// The stretches that are to be driven. Legs and readings number their stretches from the first of
-// these.
+// The stretches that are to be driven, by leg number.
 pub fn Trip.ahead(self) -> [Stretch] { @route.stretches[@stretches_behind()..] }
 
 // How far along the route the trip begins.
@@ -65,9 +68,10 @@ pub fn Trip.min_opening(self) -> Minutes {
   if rest.stretch == stay.stretch { max(rest.minutes - stay.waited, 0) } else { 0 }
 }
 
-// The shortest stop that a plan may make after this one of the stretches ahead.
-pub fn Trip.min_stop(self, at: Size) -> Minutes {
-  if @rest is some(rest) and rest.stretch == @stretches_behind() + at { rest.minutes } else { 0 }
+// The shortest stop that a plan may make at the end of this leg.
+pub fn Trip.min_stop(self, leg_number: Size) -> Minutes {
+  rest = @rest else return 0
+  if rest.stretch == @stretches_behind() + leg_number { rest.minutes } else { 0 }
 }
 
 // The rest would take a longer stop, or a longer opening wait, than its pullout allows.

@@ -37,7 +37,7 @@ proof fn covers_the_opening(
 }
 
 spec fn Line.comes_first(self, plan: Plan) -> Bool {
-  @stretch == 0 and @phase == if plan.opening > 0 { Phase.opening } else { Phase.drive }
+  @leg_number == 0 and @phase == if plan.opening > 0 { Phase.opening } else { Phase.drive }
 }
 
 // The first condition's brakes are numbered as the axles are, and each starts from its measurement.
@@ -130,8 +130,8 @@ spec fn is_taken(spot: Spot, plan: Plan) -> Bool {
   axles = plan.trip.truck.axles.size
   (number, reading) = (spot.brake(axles), spot.reading)
   if spot.axle >= axles or number >= plan.traces.size { return false }
-  if reading.stretch >= plan.legs.size { return false }
-  run = plan.run(number, reading.stretch)
+  if reading.leg_number >= plan.legs.size { return false }
+  run = plan.run(number, reading.leg_number)
   any done in 0..=run.stretch.grades.size {
     reading.meters == run.meters(done)
       and reading.brake_c == run.moving_c(done)
