@@ -7,7 +7,7 @@ import ./heat {
 }
 import ./moves { Move, Passage, Tail, allowed_c, brake_in, effects_of, hottest_start, tail_of }
 import ./physics { Brake, Effect, Slope, numbered_brake, pace_of }
-import ./plan { Leg }
+import ./plan { Leg, Orders }
 import ./route { Minutes }
 import ./rows { Lane, greater, lanes, rows_for }
 import ./tracing { are_slopes_of }
@@ -21,42 +21,48 @@ pub const allowance_c = 0.001
 // The moves for one leg. The wait only counts if the leg has a stop.
 pub spec data Moves { slopes: List<Slope>, drive: Move, wait: Move }
 
-// The move only counts if there's an opening wait.
-pub spec data Opening { minutes: Minutes, wait: Move }
-
-// If every lane gets through the moves for some opening wait and legs, those keep their margin.
+// If every lane gets through the moves for some orders, those keep their margin. The move for the
+// opening wait only counts if they have one.
 pub proof fn lanes_never_run_cool(
   trip: Trip,
   brakes: [Brake],
-  opening: Opening,
-  legs: [Leg],
+  orders: Orders,
+  opening_wait: Move,
   route: [Moves],
 ) {
-  require route.size == legs.size <= trip.ahead().size
+  require route.size == orders.legs.size <= trip.ahead().size
   require brakes.size == trip.truck.conditions.size * trip.truck.axles.size
   require every number, brake in brakes { identical(brake, numbered_brake(trip, number)) }
-  require if opening.minutes > 0 { opening.wait.waits(trip, brakes, opening.minutes) }
-  require every brake in brakes { opens_ordinarily(brake, opening.minutes) }
-  require every at, moves in route { moves.are_for(trip, brakes, at, legs[at]) }
+  require if orders.opening > 0 { opening_wait.waits(trip, brakes, orders.opening) }
+  require every brake in brakes { opens_ordinarily(brake, orders.opening) }
+  require every at, moves in route { moves.are_for(trip, brakes, at, orders.legs[at]) }
   require every brake in brakes {
-    every at in 0..legs.size { is_ordinary(run_of(trip, brake, opening.minutes, legs, at)) }
+    every at in 0..orders.legs.size { is_ordinary(run_of(trip, brake, orders, at)) }
   }
 
   require every row in 0..rows_for(brakes.size) {
     every k in 0..lanes {
-      lane_after(brake_in(brakes, row, k), opening, legs, route, row, k, legs.size) is not none
+      lane_after(brake_in(brakes, row, k), orders, opening_wait, route, row, k, orders.legs.size)
+        is not none
     }
   }
 
-  claim keeps_margin(trip, opening.minutes, legs)
+  claim keeps_margin(trip, orders)
 
-  prove every number, brake in brakes {
-    is_safe_for(trip, brake, opening.minutes, legs, legs.size)
-  } by {
-    lane_stays_hot(trip, brakes, opening, legs, route, number / lanes, number % lanes, legs.size)
+  prove every number, brake in brakes { is_safe_for(trip, brake, orders, orders.legs.size) } by {
+    lane_stays_hot(
+      trip,
+      brakes,
+      orders,
+      opening_wait,
+      route,
+      number / lanes,
+      number % lanes,
+      orders.legs.size,
+    )
   }
 
-  numbers_cover_the_brakes(trip, opening.minutes, legs)
+  numbers_cover_the_brakes(trip, orders)
 }
 
 // They're what `driving_move` and `waiting_move` make for the leg.
@@ -76,24 +82,24 @@ pub spec fn starting_heat(brake: Brake) -> F32 { F32(brake.start_c + allowance_c
 // through them.
 pub spec fn lane_after(
   brake: Brake,
-  opening: Opening,
-  legs: [Leg],
+  orders: Orders,
+  opening_wait: Move,
   route: [Moves],
   row: Size,
   k: Lane,
   count: Int,
 ) -> Heat? {
-  require route.size == legs.size
+  require route.size == orders.legs.size
   decreases count
 
-  if not (0 < count <= legs.size) {
+  if not (0 < count <= orders.legs.size) {
     start = Heat { celsius: starting_heat(brake), kmh2: 0.0 }
-    return if opening.minutes > 0 { start.through(opening.wait, row, k) } else { start }
+    return if orders.opening > 0 { start.through(opening_wait, row, k) } else { start }
   }
 
-  before = lane_after(brake, opening, legs, route, row, k, count - 1) else return none
+  before = lane_after(brake, orders, opening_wait, route, row, k, count - 1) else return none
   driven = before.through(route[count - 1].drive, row, k) else return none
-  if legs[count - 1].stop_minutes > 0 {
+  if orders.legs[count - 1].stop_minutes > 0 {
     driven.through(route[count - 1].wait, row, k)
   } else {
     driven

@@ -3,11 +3,11 @@ import ./physics { brakes_of }
 import ./samples { from_a_pullout, wild_trip }
 
 // Stet tries the claim on each call.
-fn try_legs(_trip: Trip, _opening: Minutes, _legs: [Leg]) {
-  tested claim if _legs.size == _trip.ahead().size {
+fn try_orders(_trip: Trip, _orders: Orders) {
+  tested claim if _orders.legs.size == _trip.ahead().size {
     every brake in brakes_of(_trip) {
-      opens_ordinarily(brake, _opening)
-        and every at in 0.._legs.size { is_ordinary(run_of(_trip, brake, _opening, _legs, at)) }
+      opens_ordinarily(brake, _orders.opening)
+        and every at in 0.._orders.legs.size { is_ordinary(run_of(_trip, brake, _orders, at)) }
     }
   }
 }
@@ -21,5 +21,6 @@ test "any run is as the lanes' proof takes for granted" (seed: u64) {
     stop_minutes: [0, 1, 1440][rng.below(3)],
   })
 
-  try_legs(trip, if trip.stay is none { 0 } else { [0, 1, 1440][rng.below(3)] }, legs)
+  opening: Minutes = if trip.stay is none { 0 } else { [0, 1, 1440][rng.below(3)] }
+  try_orders(trip, Orders { opening, legs })
 }

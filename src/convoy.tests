@@ -21,7 +21,7 @@ fn after_move(legs: [Leg], action: Action) -> List<Leg> {
 // Drives the legs in the plain way. Returns each brake's heat at the end, and the least margin.
 fn plain_result(trip: Trip, legs: [Leg]) -> (List<F64>, F64) {
   var heats = List<F64>(), margin = F64.infinity()
-  for trace in plain.readings(trip, legs) {
+  for trace in plain.readings(trip, Orders { legs }) {
     heats.push(trace[trace.size - 1].emergency_c)
     for reading in trace { margin = min(margin, reading.margin(trip.truck)) }
   }

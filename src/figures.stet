@@ -20,7 +20,8 @@ pub data Line { leg_number: Size, phase: Phase, peak_c: F64, end_c: F64, margin_
 // Returns a line for any opening wait, then one for each stretch, and after it one for any stop.
 pub fn lines(plan: Plan) -> List<Line> {
   claim every line in result { line.covers_every_brake(plan) }
-  claim result.map(line => (Int(line.leg_number), line.phase)) == labels(plan, plan.legs.size)
+  claim result.map(line => (Int(line.leg_number), line.phase))
+    == labels(plan, plan.orders.legs.size)
 
   // The sheet never begins cooler than a brake was measured.
   claim if plan.trip.measured_c is some(temps) {
@@ -28,9 +29,9 @@ pub fn lines(plan: Plan) -> List<Line> {
   }
 
   var all = List<Line>()
-  if plan.opening > 0 { all.push(opening_line(plan)) }
-  for at, leg in plan.legs {
-    invariant if at > 0 or plan.opening > 0 {
+  if plan.orders.opening > 0 { all.push(opening_line(plan)) }
+  for at, leg in plan.orders.legs {
+    invariant if at > 0 or plan.orders.opening > 0 {
       all.first() is some(first) and first.comes_first(plan)
     } else {
       all.is_empty()
@@ -48,21 +49,21 @@ pub fn lines(plan: Plan) -> List<Line> {
 spec fn labels(plan: Plan, count: Int) -> [(Int, Phase)] {
   decreases count
 
-  if not (0 < count <= plan.legs.size) {
-    return if plan.opening > 0 { [(0, :opening)] } else { [] }
+  if not (0 < count <= plan.orders.legs.size) {
+    return if plan.orders.opening > 0 { [(0, :opening)] } else { [] }
   }
 
   at = count - 1
   driven = labels(plan, at) + [(at, :drive)]
-  if plan.legs[at].stop_minutes > 0 { driven + [(at, :stop)] } else { driven }
+  if plan.orders.legs[at].stop_minutes > 0 { driven + [(at, :stop)] } else { driven }
 }
 
 pub spec fn Line.covers_every_brake(self, plan: Plan) -> Bool {
   opaque
 
-  @leg_number < plan.legs.size and every number in 0..plan.traces.size {
+  @leg_number < plan.orders.legs.size and every number in 0..plan.traces.size {
     if @phase is :opening {
-      @covers_opening(plan.trip, numbered_brake(plan.trip, number), plan.opening)
+      @covers_opening(plan.trip, numbered_brake(plan.trip, number), plan.orders.opening)
     } else {
       @covers(plan.run(number, @leg_number))
     }
@@ -95,22 +96,28 @@ pub spec fn Line.covers_opening(self, trip: Trip, brake: Brake, minutes: Minutes
 }
 
 fn opening_line(plan: Plan) -> Line {
-  require plan.opening > 0
+  require plan.orders.opening > 0
   claim result.leg_number == 0 and result.phase is :opening and result.covers_every_brake(plan)
 
   summary = margins.opening(plan.traces, plan.trip.truck.axles.size)
   line = Line(plan.trip.truck, 0, :opening, summary)
   prove every number, trace in plan.traces {
-    line.covers_opening(plan.trip, numbered_brake(plan.trip, number), plan.opening)
+    line.covers_opening(plan.trip, numbered_brake(plan.trip, number), plan.orders.opening)
   } by {
-    covers_the_opening(summary, trace, plan.trip, numbered_brake(plan.trip, number), plan.opening)
+    covers_the_opening(
+      summary,
+      trace,
+      plan.trip,
+      numbered_brake(plan.trip, number),
+      plan.orders.opening,
+    )
   }
 
   line
 }
 
 fn driving_line(plan: Plan, at: Size) -> Line {
-  require at < plan.legs.size
+  require at < plan.orders.legs.size
   claim result.leg_number == at and result.phase is :drive and result.covers_every_brake(plan)
 
   summary = driven_summary(plan, at)
@@ -123,7 +130,7 @@ fn driving_line(plan: Plan, at: Size) -> Line {
 }
 
 fn stop_line(plan: Plan, at: Size) -> Line {
-  require at < plan.legs.size, plan.legs[at].stop_minutes > 0
+  require at < plan.orders.legs.size, plan.orders.legs[at].stop_minutes > 0
   claim result.leg_number == at and result.phase is :stop and result.covers_every_brake(plan)
 
   summary = margins.parked(plan.traces, plan.trip.truck.axles.size, at)
@@ -166,13 +173,13 @@ pub fn places(plan: Plan, count: Size) -> List<Place> {
   // Each is as thin as the whole of a stretch that it's on. Where two meet, that needn't be the one
   // that it names.
   claim every place in result {
-    any at in 0..plan.legs.size { place.is_on(plan, at) and place.is_as_thin_as(plan, at) }
+    any at in 0..plan.orders.legs.size { place.is_on(plan, at) and place.is_as_thin_as(plan, at) }
   }
 
   claim result.first() is some(first)
-    and every at in 0..plan.legs.size { first.is_as_thin_as(plan, at) }
+    and every at in 0..plan.orders.legs.size { first.is_as_thin_as(plan, at) }
 
-  spots = List.filled_by(plan.legs.size, at => thinnest_spot(plan, at))
+  spots = List.filled_by(plan.orders.legs.size, at => thinnest_spot(plan, at))
   listed = thinnest_places(spots, count)
   rig = plan.trip.truck
   prove every at in 0..spots.size { Place(rig, listed[0]).is_as_thin_as(plan, at) } by {
@@ -184,7 +191,7 @@ pub fn places(plan: Plan, count: Size) -> List<Place> {
 
 // Finds where a stretch is thinnest. If it meets another there, the reading may be from either.
 fn thinnest_spot(plan: Plan, at: Size) -> Spot {
-  require at < plan.legs.size
+  require at < plan.orders.legs.size
   spec place = Place(plan.trip.truck, result)
   claim place.is_a_reading_of(plan) and place.is_thinnest_there(plan)
   claim place.is_on(plan, at) and place.is_as_thin_as(plan, at)
@@ -194,7 +201,7 @@ fn thinnest_spot(plan: Plan, at: Size) -> Spot {
   proof is_on_its_stretch(plan, at, summary)
   var spot = summary.thinnest
   if at > 0 { spot = spot.or_thinner(foot_spot(plan, at - 1)) }
-  if at + 1 < plan.legs.size { spot = spot.or_thinner(head_spot(plan, at + 1)) }
+  if at + 1 < plan.orders.legs.size { spot = spot.or_thinner(head_spot(plan, at + 1)) }
   proof is_a_reading(plan, spot)
   proof is_as_thin(plan, at, spot)
   proof covers_its_distance(plan, at, spot)
@@ -202,7 +209,7 @@ fn thinnest_spot(plan: Plan, at: Size) -> Spot {
 }
 
 fn head_spot(plan: Plan, at: Size) -> Spot {
-  require at < plan.legs.size
+  require at < plan.orders.legs.size
   claim is_thinnest_after(result, plan, at, 0)
 
   spot = thinnest_of(plan.traces.map(trace => trace.tallies[at].head), plan.trip.truck.axles.size)
@@ -211,7 +218,7 @@ fn head_spot(plan: Plan, at: Size) -> Spot {
 }
 
 fn foot_spot(plan: Plan, at: Size) -> Spot {
-  require at < plan.legs.size
+  require at < plan.orders.legs.size
   claim is_thinnest_after(result, plan, at, grade_count(plan, at))
 
   spot = thinnest_of(plan.traces.map(trace => trace.tallies[at].foot), plan.trip.truck.axles.size)
@@ -224,8 +231,8 @@ pub spec fn Place.is_a_reading_of(self, plan: Plan) -> Bool {
   opaque
 
   state = plan.trip.truck.conditions.get(@condition) else return false
-  if @axle >= plan.trip.truck.axles.size or @leg_number >= plan.legs.size { return false }
-  run = run_of(plan.trip, brake_of(plan.trip, state, @axle), plan.opening, plan.legs, @leg_number)
+  if @axle >= plan.trip.truck.axles.size or @leg_number >= plan.orders.legs.size { return false }
+  run = run_of(plan.trip, brake_of(plan.trip, state, @axle), plan.orders, @leg_number)
   any done in 0..=run.stretch.grades.size {
     @meters == run.meters(done)
       and @brake_c >= run.moving_c(done)
@@ -235,7 +242,7 @@ pub spec fn Place.is_a_reading_of(self, plan: Plan) -> Bool {
 
 // It's somewhere from the head of that leg's stretch to its foot.
 pub spec fn Place.is_on(self, plan: Plan, leg_number: Int) -> Bool {
-  require 0 <= leg_number < plan.legs.size
+  require 0 <= leg_number < plan.orders.legs.size
 
   run = plan.run(0, leg_number)
   run.meters(0) <= @meters <= run.meters(run.stretch.grades.size)
@@ -245,7 +252,7 @@ pub spec fn Place.is_on(self, plan: Plan, leg_number: Int) -> Bool {
 pub spec fn Place.is_as_thin_as(self, plan: Plan, leg_number: Int) -> Bool {
   opaque
 
-  0 <= leg_number < plan.legs.size
+  0 <= leg_number < plan.orders.legs.size
     and every number in 0..plan.traces.size { has_margin(plan.run(number, leg_number), @margin_c) }
 }
 
@@ -253,7 +260,7 @@ pub spec fn Place.is_as_thin_as(self, plan: Plan, leg_number: Int) -> Bool {
 pub spec fn Place.is_thinnest_there(self, plan: Plan) -> Bool {
   opaque
 
-  every at in 0..plan.legs.size {
+  every at in 0..plan.orders.legs.size {
     every number in 0..plan.traces.size { has_margin_at(plan.run(number, at), @meters, @margin_c) }
   }
 }
@@ -271,7 +278,7 @@ spec fn has_margin(run: Run, margin_c: F64) -> Bool {
 }
 
 fn driven_summary(plan: Plan, at: Size) -> Summary {
-  require at < plan.legs.size
+  require at < plan.orders.legs.size
   claim is_summary_of(result, plan, at)
 
   margins.driven(plan.traces, plan.trip.truck.axles.size, at)

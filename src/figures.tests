@@ -1,6 +1,6 @@
 import random
 import ./plain
-import ./plan { Leg, approve }
+import ./plan { Leg, Orders, approve }
 import ./samples { from_a_pullout, hilly_trip }
 
 // Any speeds and stops on a hilly trip, under a limit that's high enough to pass most of them.
@@ -16,12 +16,12 @@ fn any_plan(seed: u64) -> Plan? {
     legs.push(Leg { kmh, gear, stop_minutes })
   }
 
-  approve(trip, legs, trip.max_opening())
+  approve(trip, Orders { opening: trip.max_opening(), legs })
 }
 
 test "no place shows more margin than any reading on the road there" (seed: u64) {
   plan = any_plan(seed) else return
-  readings = plain.readings(plan.trip, plan.legs, plan.opening).flatten()
+  readings = plain.readings(plan.trip, plan.orders).flatten()
   for place in places(plan, 5) {
     for reading in readings.filter(each => each.meters == place.meters and not each.is_parked) {
       expect place.margin_c <= plan.trip.truck.limit_c - reading.emergency_c
@@ -33,7 +33,7 @@ test "the places are the plain version's" {
   var named_twice = 0, cut_short = 0
   for seed in 0..1000 {
     plan = any_plan(u64(seed)) else continue
-    all = plain.thinnest_places(plan.trip, plain.readings(plan.trip, plan.legs, plan.opening))
+    all = plain.thinnest_places(plan.trip, plain.readings(plan.trip, plan.orders))
     expect places(plan, 5) == all.first_items(5).map(spot => Place(plan.trip.truck, spot))
     if Set.of(all.map(spot => spot.reading.leg_number)).size < all.size { named_twice += 1 }
     if all.size > 5 { cut_short += 1 }

@@ -2,35 +2,29 @@
 // these are the terms that the claims about a plan are stated in. What one grade, wait or stop does
 // comes from `physics`.
 import ./physics { Brake, brake_of, numbered_brake, pace_of, slope_of }
-import ./plan { Leg }
+import ./plan { Leg, Orders }
 import ./route { Minutes, Stretch }
 import ./tracing { State }
 import ./trip { Trip }
 import ./truck { Speed }
 
 // Rule 1 in NOTES.md, at every reading of every axle in every condition.
-pub spec fn keeps_margin(trip: Trip, opening: Minutes, legs: [Leg]) -> Bool {
-  require legs.size <= trip.ahead().size
+pub spec fn keeps_margin(trip: Trip, orders: Orders) -> Bool {
+  require orders.legs.size <= trip.ahead().size
 
   every state in trip.truck.conditions {
     every axle in 0..trip.truck.axles.size {
-      is_safe_for(trip, brake_of(trip, state, axle), opening, legs, legs.size)
+      is_safe_for(trip, brake_of(trip, state, axle), orders, orders.legs.size)
     }
   }
 }
 
 // The brake is safe in any opening wait, and on the first `count` legs.
-pub spec fn is_safe_for(
-  trip: Trip,
-  brake: Brake,
-  opening: Minutes,
-  legs: [Leg],
-  count: Int,
-) -> Bool {
-  require count <= legs.size <= trip.ahead().size
+pub spec fn is_safe_for(trip: Trip, brake: Brake, orders: Orders, count: Int) -> Bool {
+  require count <= orders.legs.size <= trip.ahead().size
 
-  opens_safely(trip, brake, opening)
-    and every at in 0..count { run_of(trip, brake, opening, legs, at).is_safe() }
+  opens_safely(trip, brake, orders.opening)
+    and every at in 0..count { run_of(trip, brake, orders, at).is_safe() }
 }
 
 // An opening wait has a reading at each end. The first is the measurement, which already includes
@@ -65,18 +59,20 @@ pub spec fn run_from(trip: Trip, brake: Brake, stretch: Stretch, leg: Leg, state
 }
 
 // The truck sets off from rest, and each run begins as the one before it ended.
-pub spec fn run_of(trip: Trip, brake: Brake, opening: Minutes, legs: [Leg], at: Int) -> Run {
-  require 0 <= at < legs.size <= trip.ahead().size
-  claim identical(result.trip, trip) and identical(result.brake, brake) and result.leg == legs[at]
+pub spec fn run_of(trip: Trip, brake: Brake, orders: Orders, at: Int) -> Run {
+  require 0 <= at < orders.legs.size <= trip.ahead().size
+  claim identical(result.trip, trip)
+    and identical(result.brake, brake)
+    and result.leg == orders.legs[at]
   claim identical(result.stretch, trip.ahead()[at])
 
-  (stretch, leg) = (trip.ahead()[at], legs[at])
+  (stretch, leg) = (trip.ahead()[at], orders.legs[at])
   if at == 0 {
-    start_c = set_off_c(brake, opening) + brake.slowing_heat(0, leg.kmh)
+    start_c = set_off_c(brake, orders.opening) + brake.slowing_heat(0, leg.kmh)
     return Run { trip, brake, stretch, leg, start_c, start_meters: trip.meters_behind() }
   }
 
-  before = run_of(trip, brake, opening, legs, at - 1)
+  before = run_of(trip, brake, orders, at - 1)
   start_c = before.end_c() + brake.slowing_heat(before.end_kmh(), leg.kmh)
   Run {
     trip,
@@ -163,11 +159,11 @@ pub spec fn margin_left(trip: Trip, brake: Brake, celsius: F64, kmh: Speed) -> F
 }
 
 // Going by the numbers in `brakes_of` leaves out no axle and no condition.
-pub proof fn numbers_cover_the_brakes(trip: Trip, opening: Minutes, legs: [Leg]) {
-  require legs.size <= trip.ahead().size
-  claim keeps_margin(trip, opening, legs)
+pub proof fn numbers_cover_the_brakes(trip: Trip, orders: Orders) {
+  require orders.legs.size <= trip.ahead().size
+  claim keeps_margin(trip, orders)
     == every number in 0..trip.truck.conditions.size * trip.truck.axles.size {
-      is_safe_for(trip, numbered_brake(trip, number), opening, legs, legs.size)
+      is_safe_for(trip, numbered_brake(trip, number), orders, orders.legs.size)
     }
 
   axles = trip.truck.axles

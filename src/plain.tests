@@ -105,11 +105,11 @@ fn start_meters(trip: Trip) -> Int {
 
 // Takes a reading as each stretch begins, at the end of each grade, and at both ends of each stop.
 // Returns them for each axle of the first condition, then of the second, and so on.
-pub fn readings(trip: Trip, legs: [Leg], opening: Minutes = 0) -> List<List<Reading>> {
+pub fn readings(trip: Trip, orders: Orders) -> List<List<Reading>> {
   brakes(trip).map(brake => {
-    var trace = List<Reading>(), celsius = set_off_c(trip, brake, opening)
+    var trace = List<Reading>(), celsius = set_off_c(trip, brake, orders.opening)
     var kmh = 0, meters = start_meters(trip)
-    for at, leg in legs {
+    for at, leg in orders.legs {
       if leg.kmh < kmh { celsius += stop_heat(brake, kmh) - stop_heat(brake, leg.kmh) }
       kmh = leg.kmh
       trace.push(reading(brake, at, meters, celsius, kmh))
@@ -421,11 +421,10 @@ fn near_miss(trip: Trip, all: [Brake], at: Size, drafts: [Draft], moves: [Move])
         }
       }
 
-      (peak, draft.opening, draft.legs + [leg])
+      (peak, Orders { opening: draft.opening, legs: draft.legs + [leg] })
     })
   })
 
-  (_, opening, legs) = attempts.min_by(attempt => attempt.0) else panic("some move was tried")
-  (summary(trip, readings(trip, legs, opening), at, false)
-    else panic("each leg has readings")).thinnest
+  (_, orders) = attempts.min_by(attempt => attempt.0) else panic("some move was tried")
+  (summary(trip, readings(trip, orders), at, false) else panic("each leg has readings")).thinnest
 }

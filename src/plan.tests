@@ -10,11 +10,14 @@ const straight_on = Leg { kmh: 36, gear: 0 }
 
 fn stopping(minutes: Minutes) -> Leg { Leg { ..straight_on, stop_minutes: minutes } }
 
-fn is_approved(trip: Trip) -> Bool { approve(trip, [straight_on, straight_on]) is not none }
+fn is_approved(trip: Trip) -> Bool {
+  approve(trip, Orders { legs: [straight_on, straight_on] }) is not none
+}
 
 // Returns the plain version's readings, having checked that `drive` sums up just those.
 fn readings_of(trip: Trip, legs: [Leg], opening: Minutes = 0) -> List<List<Reading>> {
-  readings = plain.readings(trip, legs, opening)
+  orders = Orders { opening, legs: copy legs }
+  readings = plain.readings(trip, orders)
   waited = plain.opening_readings(trip, opening)
   all = List.filled_by(readings.size, at => if opening > 0 {
     waited[at] + readings[at]
@@ -22,7 +25,7 @@ fn readings_of(trip: Trip, legs: [Leg], opening: Minutes = 0) -> List<List<Readi
     readings[at]
   })
 
-  traces = drive(trip, opening, legs)
+  traces = drive(trip, orders)
   expect traces.map(trace => trace.is_safe) == all.map(own => own.all(each => {
     trip.truck.limit_c - each.emergency_c > trip.truck.margin_c
       and each.brake_c < trip.truck.limit_c
@@ -106,12 +109,12 @@ test "brakes that start too hot are refused, though they'd cool" {
 
 test "legs that the road, the gears or the pullouts don't allow are refused" {
   var trip = simple_trip()
-  expect approve(trip, [stopping(10), straight_on])?.ms() == 620_000
-  expect approve(trip, [stopping(11), straight_on]) is none
-  expect approve(trip, [straight_on, stopping(1)]) is none
-  expect approve(trip, [straight_on, Leg { kmh: each(35, 37), gear: 0 }]) is none
-  expect approve(trip, [straight_on, Leg { kmh: 36, gear: 1 }]) is none
-  expect approve(trip, [straight_on]) is none
+  expect approve(trip, Orders { legs: [stopping(10), straight_on] })?.ms() == 620_000
+  expect approve(trip, Orders { legs: [stopping(11), straight_on] }) is none
+  expect approve(trip, Orders { legs: [straight_on, stopping(1)] }) is none
+  expect approve(trip, Orders { legs: [straight_on, Leg { kmh: each(35, 37), gear: 0 }] }) is none
+  expect approve(trip, Orders { legs: [straight_on, Leg { kmh: 36, gear: 1 }] }) is none
+  expect approve(trip, Orders { legs: [straight_on] }) is none
   trip.truck.gears[0].high_kmh = 35
   expect not is_approved(trip)
 }
@@ -123,19 +126,20 @@ fn at_the_turnout(celsius: truck.Celsius, waited: Minutes) -> Trip {
 test "an opening wait has to fit in what's left of the stay" {
   (waited, left) = each((0, 10), (4, 6), (10, 0), (1440, 0))
   trip = at_the_turnout(100.0, waited)
-  expect approve(trip, [straight_on], opening: left)?.ms() == left * 60_000 + 10_000
-  expect approve(trip, [straight_on], opening: left + 1) is none
+  expect approve(trip, Orders { opening: left, legs: [straight_on] })?.ms()
+    == left * 60_000 + 10_000
+  expect approve(trip, Orders { opening: left + 1, legs: [straight_on] }) is none
 }
 
 test "a plan opens with a wait only at a pullout" {
   trip = Trip { ..simple_trip(), measured_c: [20.0] }
-  expect approve(trip, [straight_on, straight_on]) is not none
-  expect approve(trip, [straight_on, straight_on], opening: 1) is none
+  expect approve(trip, Orders { legs: [straight_on, straight_on] }) is not none
+  expect approve(trip, Orders { opening: 1, legs: [straight_on, straight_on] }) is none
 }
 
 test "a measurement needs the margin too, though the wait would cool it" {
-  expect approve(at_the_turnout(199.9, 0), [straight_on], opening: 10) is not none
-  expect approve(at_the_turnout(200.0, 0), [straight_on], opening: 10) is none
+  expect approve(at_the_turnout(199.9, 0), Orders { opening: 10, legs: [straight_on] }) is not none
+  expect approve(at_the_turnout(200.0, 0), Orders { opening: 10, legs: [straight_on] }) is none
 }
 
 // Three hills with a pullout after each of the first two, and a rest of six minutes at the second.
@@ -149,28 +153,28 @@ fn resting_trip() -> Trip {
 test "a plan needs the whole rest, in one piece, at its own pullout" {
   (first, second, has_rest) =
     each((0, 6, true), (2, 10, true), (0, 0, false), (0, 5, false), (3, 3, false), (6, 0, false))
-  plan = approve(resting_trip(), [stopping(first), stopping(second), straight_on])
+  plan = approve(resting_trip(), Orders { legs: [stopping(first), stopping(second), straight_on] })
   expect (plan is not none) == has_rest
 }
 
 test "minutes already spent at the rest's pullout count toward it" {
   (waited, owed) = each((0, 6), (5, 1), (6, 0), (1440, 0))
   trip = Trip { ..resting_trip(), measured_c: [100.0], stay: Stay { stretch: 1, waited } }
-  expect approve(trip, [straight_on], opening: owed) is not none
+  expect approve(trip, Orders { opening: owed, legs: [straight_on] }) is not none
   if owed > 0 {
-    expect approve(trip, [straight_on], opening: owed - 1) is none
+    expect approve(trip, Orders { opening: owed - 1, legs: [straight_on] }) is none
   }
 }
 
 test "minutes at an earlier pullout don't count toward the rest" {
   trip = Trip { ..resting_trip(), measured_c: [100.0], stay: Stay { stretch: 0, waited: 4 } }
-  expect approve(trip, [stopping(6), straight_on]) is not none
-  expect approve(trip, [stopping(5), straight_on], opening: 6) is none
+  expect approve(trip, Orders { legs: [stopping(6), straight_on] }) is not none
+  expect approve(trip, Orders { opening: 6, legs: [stopping(5), straight_on] }) is none
 }
 
 test "a rest doesn't stretch what its pullout allows" {
   trip = Trip { ..resting_trip(), rest: DriverRest { stretch: 1, minutes: 11 } }
-  expect approve(trip, [straight_on, stopping(each(10, 11)), straight_on]) is none
+  expect approve(trip, Orders { legs: [straight_on, stopping(each(10, 11)), straight_on] }) is none
   parked = Trip { ..trip, measured_c: [100.0], stay: Stay { stretch: 1, waited: 4 } }
-  expect approve(parked, [straight_on], opening: each(6, 7)) is none
+  expect approve(parked, Orders { opening: each(6, 7), legs: [straight_on] }) is none
 }

@@ -89,8 +89,7 @@ pub fn search(trip: Trip, settings: Settings) -> (Outcome, Effort) {
     }
   }
 
-  Orders { opening, legs } = followed.quickest()
-  plan = approve(trip, legs, opening)
+  plan = approve(trip, followed.quickest())
     else panic("the lanes err on the hot side, so their plan is approved")
   (:found(plan), effort)
 }
@@ -160,9 +159,8 @@ fn near_miss(trip: Trip, brakes: [Brake], followed: Convoy, at: Size, speeds: [K
     (peak, Orders { ..before, legs: before.legs + [Leg { kmh, gear }] })
   })
 
-  (_, Orders { opening, legs }) =
-    attempts.min_by(attempt => attempt.0) else panic("some speed was tried")
-  margins.driven(drive(trip, opening, legs), trip.truck.axles.size, legs.size - 1).thinnest
+  (_, orders) = attempts.min_by(attempt => attempt.0) else panic("some speed was tried")
+  margins.driven(drive(trip, orders), trip.truck.axles.size, orders.legs.size - 1).thinnest
 }
 
 // The most heat that any brake has on the way through its effects, for a plan that arrives with

@@ -13,7 +13,7 @@ fn found(trip: Trip, settings: Settings) -> Plan? {
 }
 
 fn stops(trip: Trip) -> List<Int>? {
-  (try found(trip, usual)).legs.map(leg => Int(leg.stop_minutes))
+  (try found(trip, usual)).orders.legs.map(leg => Int(leg.stop_minutes))
 }
 
 test "a stop is made only if it's needed, and is as short as it can be" {
@@ -68,12 +68,12 @@ fn expect_quickest_of_all(trip: Trip) -> List<Leg>? {
 
   best = model.best_seconds(trip, 20, 0.02)
   if outcome is :found(plan) {
-    seconds = model.seconds(trip, plan.legs, plan.opening)
+    seconds = model.seconds(trip, plan.orders.legs, plan.orders.opening)
     expect seconds <= (best else F64.infinity()) + 0.01
     expect (F64(plan.ms()) / 1000.0 - seconds).abs() < 0.01
-    expect model.least_margin(trip, plan.legs, 50, plan.opening) > trip.truck.margin_c
-    expect model.has_rest(trip, plan.opening, plan.legs)
-    plan.legs
+    expect model.least_margin(trip, plan.orders.legs, 50, plan.orders.opening) > trip.truck.margin_c
+    expect model.has_rest(trip, plan.orders.opening, plan.orders.legs)
+    plan.orders.legs
   } else {
     expect best is none
     none
@@ -107,7 +107,7 @@ test "trips from a pullout include some that need an opening wait, and some that
     if trip.max_opening() == 0 { continue }
     _ = expect_quickest_of_all(trip)
     match search(trip, usual).0 {
-      :found(plan) => if plan.opening > 0 { waited += 1 }
+      :found(plan) => if plan.orders.opening > 0 { waited += 1 }
       :blocked(obstacle) => if obstacle is :too_hot(_) { refused += 1 }
     }
   }
@@ -119,7 +119,7 @@ test "an opening wait is as short as it can be, and only as long as the stay has
   // The hill has to be begun at under 134.5 degrees. From 180, that takes 5.6 minutes.
   (waited, opening) = each((0, some(6)), (4, some(6)), (5, none), (11, none))
   trip = Trip { ..simple_trip(), measured_c: [180.0], stay: Stay { stretch: 0, waited } }
-  expect found(trip, usual)?.opening == opening
+  expect found(trip, usual)?.orders.opening == opening
 }
 
 test "a wide search finds the quickest of all plans that have the rest" (seed: u64) {
@@ -165,7 +165,7 @@ test "an opening wait makes up what's left of a rest, if the stay has time for i
   )
 
   trip = Trip { ..simple_trip(), measured_c: [50.0], stay: Stay { stretch: 0, waited } }
-  expect found(resting(trip, minutes), usual)?.opening == opening
+  expect found(resting(trip, minutes), usual)?.orders.opening == opening
 }
 
 test "a rest in air that uses up the margin is refused, though driving on would do" {
@@ -242,13 +242,14 @@ test "a route that can be crawled down is never refused, whatever the step" (see
   // The crawl only just passes.
   trip.truck.limit_c += trip.truck.margin_c + 0.05 - model.least_margin(trip, legs, 50)
   plan = found(trip, Settings { step, width: 100_000 })
-  expect plan is some(chosen) and model.least_margin(trip, chosen.legs, 50) > trip.truck.margin_c
+  expect plan is some(chosen)
+    and model.least_margin(trip, chosen.orders.legs, 50) > trip.truck.margin_c
 }
 
 test "however narrow the search, its plan is safe all the way" (seed: u64, width: u8) {
   trip = model.small_trip(seed)
   plan = found(trip, Settings { step: 5, width: 2 + width % 16 }) else return
-  margin = model.least_margin(trip, plan.legs, 50)
+  margin = model.least_margin(trip, plan.orders.legs, 50)
   expect margin > trip.truck.margin_c
 
   // The model also agrees about how much margin there is.
@@ -273,7 +274,7 @@ test "shortlists lose little on small trips, and never the only way through" {
     if best is some(ideal) and narrow is some(plan) {
       expect ideal.ms() <= plan.ms() <= ideal.ms() * 102 / 100
       solved += 1
-      if ideal.legs.any(leg => leg.stop_minutes > 0) { stopped += 1 }
+      if ideal.orders.legs.any(leg => leg.stop_minutes > 0) { stopped += 1 }
     }
   }
 
@@ -290,8 +291,8 @@ test "shortlists lose little on trips that need one stop, or two" {
     (outcome, effort) = search(trip, Settings { step: 10, width: 16 })
     :found(plan) = outcome else panic("a shortlist lost the only way through")
 
-    expect model.stop_count(plan.legs) >= needed
-    expect model.least_margin(trip, plan.legs, 50) > trip.truck.margin_c
+    expect model.stop_count(plan.orders.legs) >= needed
+    expect model.least_margin(trip, plan.orders.legs, 50) > trip.truck.margin_c
     expect_plain_answer(trip, Settings { step: 10, width: 16 })
     expect ideal.ms() <= plan.ms()
     if effort.is_exhaustive { expect plan.ms() == ideal.ms() } else { shortened += 1 }
@@ -308,13 +309,13 @@ test "shortlists lose little on trips that need one stop, or two" {
 test "the example's plan is safe all the way" {
   trip = example_trip()
   plan = found(trip, Settings { step: 5, width: 32 }) else panic("the example has a plan")
-  expect model.least_margin(trip, plan.legs, 50) > trip.truck.margin_c
+  expect model.least_margin(trip, plan.orders.legs, 50) > trip.truck.margin_c
 }
 
 fn expect_plain_answer(trip: Trip, settings: Settings) {
   (outcome, effort) = search(trip, settings)
   answer: plain.Outcome = match outcome {
-    :found(plan) => :found(Orders { opening: plan.opening, legs: plan.legs })
+    :found(plan) => :found(plan.orders)
     :blocked(obstacle) => :blocked(obstacle)
   }
 
@@ -380,8 +381,7 @@ test "figures anywhere in their ranges get the plain version's answer" (seed: u6
 }
 
 fn hottest_reading(trip: Trip, plan: Plan) -> F64 {
-  readings =
-    plain.opening_readings(trip, plan.opening) + plain.readings(trip, plan.legs, plan.opening)
+  readings = plain.opening_readings(trip, plan.orders.opening) + plain.readings(trip, plan.orders)
   all = readings.flatten().map(reading => reading.emergency_c)
   all.max() else panic("each leg has readings")
 }

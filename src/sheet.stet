@@ -17,7 +17,7 @@ const speed_warning = """
   """
 
 pub fn planning_sheet(plan: Plan, effort: Effort) -> Text {
-  stopped = plan.opening + plan.legs.sum(leg => leg.stop_minutes)
+  stopped = plan.orders.opening + plan.orders.legs.sum(leg => leg.stop_minutes)
   stops = if stopped > 0 { "{stopped} min of it in pullouts" } else { "with no stops" }
   [
     heading(plan.trip, has_plan: true),
@@ -88,12 +88,12 @@ fn schedule(plan: Plan) -> Text {
 
   var meters = plan.trip.start_meters()
   for line in figures.lines(plan) {
-    (stretch, leg) = (plan.trip.ahead()[line.leg_number], plan.legs[line.leg_number])
+    (stretch, leg) = (plan.trip.ahead()[line.leg_number], plan.orders.legs[line.leg_number])
     match line.phase {
       :opening => {
         stay = plan.trip.stay else panic("a plan opens with a wait only at a pullout")
         pullout = plan.trip.pullout_after(stay.stretch)
-        rows.push(stop_cells(meters, pullout, plan.opening) + heat_cells(line))
+        rows.push(stop_cells(meters, pullout, plan.orders.opening) + heat_cells(line))
       }
       :drive => {
         gear = plan.trip.truck.gears[leg.gear]

@@ -1,6 +1,6 @@
 import random
 import ./plain
-import ./plan { Leg, approve }
+import ./plan { Leg, Orders, approve }
 import ./route
 import ./samples {
   as_measured, example_trip, expected_warning, from_a_pullout, hilly_trip, simple_trip, with_a_rest,
@@ -13,7 +13,7 @@ import ./truck { Celsius }
 // excess over 20. So the readings are 78.57, 86.82, 75.81 and 133.82, with 142.07 in an emergency.
 test "the sheet for two hills and a stop" {
   legs = [Leg { kmh: 36, gear: 0, stop_minutes: 3 }, Leg { kmh: 36, gear: 0 }]
-  plan = approve(simple_trip(), legs) else panic("that's well under the limit")
+  plan = approve(simple_trip(), Orders { legs }) else panic("that's well under the limit")
   expect planning_sheet(plan, Effort { lanes: 1234 }) == """
     Van: Two hills
     Load        10000 kg (only 10000)
@@ -66,7 +66,8 @@ test "an opening wait is the first row, and takes in the measurement" {
     stay: Stay { stretch: 0, waited: 2 },
   }
 
-  plan = approve(trip, [Leg { kmh: 36, gear: 0 }], opening: 3) else panic("that's under the limit")
+  orders = Orders { opening: 3, legs: [Leg { kmh: 36, gear: 0 }] }
+  plan = approve(trip, orders) else panic("that's under the limit")
   sheet = planning_sheet(plan, Effort {})
   cells = table_in(sheet, "Quickest tested plan: 0:03:10, 3 min of it")
   expect cells.map(row => row.join("|")) == rows.map(row => "{row}")
@@ -87,9 +88,9 @@ fn whole(number: F64) -> Text { "{number.to_int() else panic("it's a temperature
 test "the schedule has the plan's legs, and the worst of the plain readings on each" (seed: u64) {
   trip = hilly_trip(seed)
   (:found(plan), effort) = search(trip, Settings { step: 10, width: 8 }) else return
-  readings = plain.readings(trip, plan.legs)
+  readings = plain.readings(trip, plan.orders)
   var expected = List<List<Text>>()
-  for at, leg in plan.legs {
+  for at, leg in plan.orders.legs {
     for is_stop in [false, true] {
       worst = plain.summary(trip, readings, at, is_stop) else continue
       margin = trip.truck.limit_c - worst.thinnest.reading.emergency_c
@@ -121,12 +122,13 @@ test "where two stretches meet, the thinner of their margins is listed" {
     trip.route.stretches[0].max_kmh = first_kmh
     for kmh in 10..36 {
       legs = [Leg { kmh: first_kmh, gear: 0 }, Leg { kmh, gear: 0 }]
-      [_, foot, head, _] = plain.readings(trip, legs)[0] else panic("each stretch has two readings")
+      [_, foot, head, _] =
+        plain.readings(trip, Orders { legs })[0] else panic("each stretch has two readings")
       trip.truck.limit_c = foot.emergency_c + 20.0
       if head.emergency_c <= foot.emergency_c { continue }
 
       close_calls += 1
-      sheet = planning_sheet(approve(trip, legs) else panic("that has room"), Effort {})
+      sheet = planning_sheet(approve(trip, Orders { legs }) else panic("that has room"), Effort {})
       expect table_in(sheet, "Thinnest margins").map(row => copy row[6]) == ["19"]
     }
   }
@@ -142,10 +144,11 @@ test "the example's plan overheats if The switchbacks are taken slower in the sa
   })
 
   legs[1].stop_minutes = 13
-  expect approve(trip, legs) is not none
+  expect approve(trip, Orders { legs }) is not none
 
   legs[5].kmh = 25
-  hottest_c = plain.readings(trip, legs).flatten().map(reading => reading.emergency_c).max()
+  hottest_c =
+    plain.readings(trip, Orders { legs }).flatten().map(reading => reading.emergency_c).max()
   expect hottest_c?.ceil() == 262.0
 }
 
@@ -188,7 +191,7 @@ fn trip_with_dead_brakes(seed: u64) -> Trip {
 
 // The plan gives this axle some of the heat of an emergency stop, in some condition.
 fn is_given_heat(plan: Plan, axle: Size) -> Bool {
-  for brake, readings in plain.readings(plan.trip, plan.legs, plan.opening) {
+  for brake, readings in plain.readings(plan.trip, plan.orders) {
     is_its_own = brake % plan.trip.truck.axles.size == axle
     if is_its_own and readings.any(each => each.emergency_c > each.brake_c) { return true }
   }

@@ -1,8 +1,8 @@
-// Drives some legs a grade at a time and in plain code, to take the readings that `heat` defines.
+// Drives some orders a grade at a time and in plain code, to take the readings that `heat` defines.
 import parallel
 import ./heat { Run, is_safe_for, opens_safely, run_from, run_of, set_off_c }
 import ./physics { Brake, Slope, brakes_of, numbered_brake, pace_of, slope_of, slopes_of }
-import ./plan { Leg }
+import ./plan { Leg, Orders }
 import ./route { Minutes, Stretch }
 import ./trip { Trip }
 import ./truck { Speed, Truck }
@@ -36,19 +36,12 @@ pub data Trace {
 }
 
 // The trace has true tallies for any opening wait, and for the first `count` legs.
-pub spec fn Trace.sums_up(
-  self,
-  trip: Trip,
-  brake: Brake,
-  opening: Minutes,
-  legs: [Leg],
-  count: Int,
-) -> Bool {
-  require count <= legs.size <= trip.ahead().size
+pub spec fn Trace.sums_up(self, trip: Trip, brake: Brake, orders: Orders, count: Int) -> Bool {
+  require count <= orders.legs.size <= trip.ahead().size
 
-  @sums_up_opening(brake, opening)
+  @sums_up_opening(brake, orders.opening)
     and @tallies.size == count
-    and every at, tallies in @tallies { tallies.sum_up(run_of(trip, brake, opening, legs, at), at) }
+    and every at, tallies in @tallies { tallies.sum_up(run_of(trip, brake, orders, at), at) }
 }
 
 pub spec fn Trace.sums_up_opening(self, brake: Brake, minutes: Minutes) -> Bool {
@@ -126,22 +119,22 @@ fn Reading.passes(self, rig: Truck) -> Bool {
 
 // Returns a trace for each of `brakes_of(trip)`. The legs may cover just the first part of the
 // route.
-pub fn drive(trip: Trip, opening: Minutes, legs: [Leg]) -> List<Trace> {
-  require legs.size <= trip.ahead().size
+pub fn drive(trip: Trip, orders: Orders) -> List<Trace> {
+  require orders.legs.size <= trip.ahead().size
   claim result.size == trip.truck.conditions.size * trip.truck.axles.size
-  claim every trace in result { trace.tallies.size == legs.size }
+  claim every trace in result { trace.tallies.size == orders.legs.size }
   claim every number, trace in result {
-    trace.is_safe == is_safe_for(trip, numbered_brake(trip, number), opening, legs, legs.size)
+    trace.is_safe == is_safe_for(trip, numbered_brake(trip, number), orders, orders.legs.size)
   }
 
   claim every number, trace in result {
     if trace.is_safe {
-      trace.sums_up(trip, numbered_brake(trip, number), opening, legs, legs.size)
+      trace.sums_up(trip, numbered_brake(trip, number), orders, orders.legs.size)
     }
   }
 
-  road = List.filled_by(legs.size, at => slopes_of(trip, trip.ahead()[at]))
-  parallel.map(brakes_of(trip), brake => trace_for(trip, road, opening, legs, brake))
+  road = List.filled_by(orders.legs.size, at => slopes_of(trip, trip.ahead()[at]))
+  parallel.map(brakes_of(trip), brake => trace_for(trip, road, orders, brake))
 }
 
 pub spec fn are_slopes_of(trip: Trip, stretch: Stretch, slopes: [Slope]) -> Bool {
@@ -149,37 +142,34 @@ pub spec fn are_slopes_of(trip: Trip, stretch: Stretch, slopes: [Slope]) -> Bool
     and every at, grade in stretch.grades { identical(slopes[at], slope_of(trip, grade)) }
 }
 
-fn trace_for(
-  trip: Trip,
-  road: [List<Slope>],
-  opening: Minutes,
-  legs: [Leg],
-  brake: Brake,
-) -> Trace {
-  require road.size == legs.size <= trip.ahead().size
+fn trace_for(trip: Trip, road: [List<Slope>], orders: Orders, brake: Brake) -> Trace {
+  require road.size == orders.legs.size <= trip.ahead().size
   proved require every at, slopes in road { are_slopes_of(trip, trip.ahead()[at], slopes) }
-  claim result.tallies.size == legs.size
-  claim result.is_safe == is_safe_for(trip, brake, opening, legs, legs.size)
-  claim if result.is_safe { result.sums_up(trip, brake, opening, legs, legs.size) }
+  claim result.tallies.size == orders.legs.size
+  claim result.is_safe == is_safe_for(trip, brake, orders, orders.legs.size)
+  claim if result.is_safe { result.sums_up(trip, brake, orders, orders.legs.size) }
 
   var trace = Trace { state: State { celsius: brake.start_c, kmh: 0, meters: trip.start_meters() } }
-  if opening > 0 { trace.opening = trace.wait(trip.truck, brake, 0, opening) }
-  trace.tallies.reserve_exact(legs.size)
-  for at, leg in legs {
+  if orders.opening > 0 {
+    trace.opening = trace.wait(trip.truck, brake, 0, orders.opening)
+  }
+
+  trace.tallies.reserve_exact(orders.legs.size)
+  for at, leg in orders.legs {
     // The trace is right about the legs so far, and stands where the last of them ended.
-    invariant trace.is_safe == is_safe_for(trip, brake, opening, legs, at)
-    invariant if trace.is_safe { trace.sums_up(trip, brake, opening, legs, at) }
+    invariant trace.is_safe == is_safe_for(trip, brake, orders, at)
+    invariant if trace.is_safe { trace.sums_up(trip, brake, orders, at) }
     invariant if at == 0 {
-      identical(trace.state.celsius, set_off_c(brake, opening))
+      identical(trace.state.celsius, set_off_c(brake, orders.opening))
         and trace.state.kmh == 0
         and trace.state.meters == trip.meters_behind()
     } else {
-      trace.state.is_end_of(run_of(trip, brake, opening, legs, at - 1))
+      trace.state.is_end_of(run_of(trip, brake, orders, at - 1))
     }
 
     prove identical(
       run_from(trip, brake, trip.ahead()[at], leg, trace.state),
-      run_of(trip, brake, opening, legs, at),
+      run_of(trip, brake, orders, at),
     )
     trace.follow(trip, brake, at, road[at], leg)
   }

@@ -308,32 +308,38 @@ proof fn start_is_hot(brake: Brake) {
   claim Heat { celsius: starting_heat(brake), kmh2: 0.0 }.covers(brake, brake.start_c, 0)
 }
 
-proof fn opening_is_hot(trip: Trip, brakes: [Brake], opening: Opening, row: Size, k: Lane) {
+proof fn opening_is_hot(
+  trip: Trip,
+  brakes: [Brake],
+  minutes: Minutes,
+  wait: Move,
+  row: Size,
+  k: Lane,
+) {
   require brakes.size > 0
 
   spec brake = brake_in(brakes, row, k)
   spec start = Heat { celsius: starting_heat(brake), kmh2: 0.0 }
 
-  require opening.minutes > 0, opening.wait.waits(trip, brakes, opening.minutes)
-  require opens_ordinarily(brake, opening.minutes)
+  require minutes > 0, wait.waits(trip, brakes, minutes)
+  require opens_ordinarily(brake, minutes)
 
-  claim if start.through(opening.wait, row, k) is some(after) {
-    opens_safely(trip, brake, opening.minutes)
-      and after.covers(brake, set_off_c(brake, opening.minutes), 0)
+  claim if start.through(wait, row, k) is some(after) {
+    opens_safely(trip, brake, minutes) and after.covers(brake, set_off_c(brake, minutes), 0)
   }
 
-  if start.through(opening.wait, row, k) is not none {
-    passage = opening.wait.passages[row]
-    effects = [brake.parked(opening.minutes)]
-    temperatures = [F64(brake.start_c), set_off_c(brake, opening.minutes)]
-    prove passage.waits(trip, brakes, row, opening.minutes)
+  if start.through(wait, row, k) is not none {
+    passage = wait.passages[row]
+    effects = [brake.parked(minutes)]
+    temperatures = [F64(brake.start_c), set_off_c(brake, minutes)]
+    prove passage.waits(trip, brakes, row, minutes)
     prove passage.is_for(k, trip, brake, 0, effects)
     prove brake.stop_heat(0) == 0.0
     start_is_hot(brake)
     prove follows(temperatures, effects)
     ceiling_is_low(passage, k, trip, brake, 0, effects)
-    entry = passage.entry(k, start.celsius, opening.wait.speedup(start.kmh2))
-    prove opening.wait.speedup(start.kmh2) == 0.0
+    entry = passage.entry(k, start.celsius, wait.speedup(start.kmh2))
+    prove wait.speedup(start.kmh2) == 0.0
     prove entry == start.celsius
     passage_is_hot(passage, k, trip, brake, 0, effects, temperatures, entry)
     prove has_room(trip, brake, temperatures[0], 0) and has_room(trip, brake, temperatures[1], 0)
@@ -343,45 +349,50 @@ proof fn opening_is_hot(trip: Trip, brakes: [Brake], opening: Opening, row: Size
 proof fn lane_stays_hot(
   trip: Trip,
   brakes: [Brake],
-  opening: Opening,
-  legs: [Leg],
+  orders: Orders,
+  opening_wait: Move,
   route: [Moves],
   row: Size,
   k: Lane,
   count: Int,
 ) {
-  require brakes.size > 0, route.size == legs.size, 0 <= count <= legs.size <= trip.ahead().size
+  require brakes.size > 0,
+    route.size == orders.legs.size,
+    0 <= count <= orders.legs.size <= trip.ahead().size
 
   spec brake = brake_in(brakes, row, k)
 
-  require if opening.minutes > 0 { opening.wait.waits(trip, brakes, opening.minutes) }
-  require opens_ordinarily(brake, opening.minutes)
-  require every at, moves in route { moves.are_for(trip, brakes, at, legs[at]) }
-  require every at in 0..legs.size { is_ordinary(run_of(trip, brake, opening.minutes, legs, at)) }
+  require if orders.opening > 0 { opening_wait.waits(trip, brakes, orders.opening) }
+  require opens_ordinarily(brake, orders.opening)
+  require every at, moves in route { moves.are_for(trip, brakes, at, orders.legs[at]) }
+  require every at in 0..orders.legs.size { is_ordinary(run_of(trip, brake, orders, at)) }
   decreases count
 
-  claim if lane_after(brake, opening, legs, route, row, k, count) is some(heat) {
-    is_safe_for(trip, brake, opening.minutes, legs, count)
+  claim if lane_after(brake, orders, opening_wait, route, row, k, count) is some(heat) {
+    is_safe_for(trip, brake, orders, count)
       and if count > 0 {
-        run = run_of(trip, brake, opening.minutes, legs, count - 1)
+        run = run_of(trip, brake, orders, count - 1)
         heat.covers(brake, run.end_c(), run.end_kmh())
-      } else if legs.size > 0 {
-        heat.covers(brake, set_off_c(brake, opening.minutes), 0)
+      } else if orders.legs.size > 0 {
+        heat.covers(brake, set_off_c(brake, orders.opening), 0)
       } else {
         true
       }
   }
 
-  if count == 0 and opening.minutes > 0 { opening_is_hot(trip, brakes, opening, row, k) }
-  if count == 0 and opening.minutes == 0 and legs.size > 0 { start_is_hot(brake) }
+  if count == 0 and orders.opening > 0 {
+    opening_is_hot(trip, brakes, orders.opening, opening_wait, row, k)
+  }
 
-  if count > 0 and lane_after(brake, opening, legs, route, row, k, count - 1) is some(heat) {
-    lane_stays_hot(trip, brakes, opening, legs, route, row, k, count - 1)
-    (run, moves) = (run_of(trip, brake, opening.minutes, legs, count - 1), route[count - 1])
+  if count == 0 and orders.opening == 0 and orders.legs.size > 0 { start_is_hot(brake) }
+
+  if count > 0 and lane_after(brake, orders, opening_wait, route, row, k, count - 1) is some(heat) {
+    lane_stays_hot(trip, brakes, orders, opening_wait, route, row, k, count - 1)
+    (run, moves) = (run_of(trip, brake, orders, count - 1), route[count - 1])
     if count == 1 {
-      drive_is_hot(run, brakes, moves, row, k, heat, set_off_c(brake, opening.minutes), 0)
+      drive_is_hot(run, brakes, moves, row, k, heat, set_off_c(brake, orders.opening), 0)
     } else {
-      before = run_of(trip, brake, opening.minutes, legs, count - 2)
+      before = run_of(trip, brake, orders, count - 2)
       drive_is_hot(run, brakes, moves, row, k, heat, before.end_c(), before.end_kmh())
     }
 

@@ -37,7 +37,7 @@ proof fn covers_the_opening(
 }
 
 spec fn Line.comes_first(self, plan: Plan) -> Bool {
-  @leg_number == 0 and @phase == if plan.opening > 0 { Phase.opening } else { Phase.drive }
+  @leg_number == 0 and @phase == if plan.orders.opening > 0 { Phase.opening } else { Phase.drive }
 }
 
 // The first condition's brakes are numbered as the axles are, and each starts from its measurement.
@@ -52,12 +52,15 @@ proof fn covers_the_measurements(line: Line, plan: Plan) {
       prove axle < plan.traces.size
       prove axle % plan.trip.truck.axles.size == axle
       prove numbered_brake(plan.trip, axle).start_c == celsius
-      if plan.opening == 0 {
+      if plan.orders.opening == 0 {
         run = plan.run(axle, 0)
         brake = numbered_brake(plan.trip, axle)
-        prove brake.slowing_heat(0, plan.legs[0].kmh) == 0.0
-        prove identical(run.start_c, brake.start_c + brake.slowing_heat(0, plan.legs[0].kmh)) by {
-          unfold run_of(plan.trip, brake, plan.opening, plan.legs, 0) 1
+        prove brake.slowing_heat(0, plan.orders.legs[0].kmh) == 0.0
+        prove identical(
+          run.start_c,
+          brake.start_c + brake.slowing_heat(0, plan.orders.legs[0].kmh),
+        ) by {
+          unfold run_of(plan.trip, brake, plan.orders, 0) 1
         }
 
         prove run.start_c == celsius
@@ -76,7 +79,7 @@ proof fn hotter_is_thinner(limit_c: Celsius, hotter_c: F64, cooler_c: F64) {
 spec fn is_summary_of(summary: Summary, plan: Plan, at: Int) -> Bool {
   axles = plan.trip.truck.axles.size
   number = summary.thinnest.brake(axles)
-  0 <= at < plan.legs.size
+  0 <= at < plan.orders.legs.size
     and summary.thinnest.axle < axles
     and 0 <= number < plan.traces.size
     and identical(summary.thinnest.reading, plan.traces[number].tallies[at].driving.thinnest)
@@ -84,20 +87,20 @@ spec fn is_summary_of(summary: Summary, plan: Plan, at: Int) -> Bool {
 }
 
 spec fn grade_count(plan: Plan, at: Int) -> Int {
-  require 0 <= at < plan.legs.size
+  require 0 <= at < plan.orders.legs.size
 
   plan.trip.ahead()[at].grades.size
 }
 
 // How far along the route the truck is after this many of a stretch's grades.
 spec fn distance(plan: Plan, at: Int, done: Int) -> Int {
-  require 0 <= at < plan.legs.size, 0 <= done <= grade_count(plan, at)
+  require 0 <= at < plan.orders.legs.size, 0 <= done <= grade_count(plan, at)
 
   plan.run(0, at).meters(done)
 }
 
 proof fn brakes_travel_together(plan: Plan, at: Int) {
-  require 0 <= at < plan.legs.size
+  require 0 <= at < plan.orders.legs.size
   claim every number in 0..plan.traces.size {
     plan.run(number, at).start_meters == plan.run(0, at).start_meters
   }
@@ -107,7 +110,7 @@ proof fn brakes_travel_together(plan: Plan, at: Int) {
 
 // Each grade is at least a meter long, so only a stretch's head and foot are at its ends.
 proof fn grades_lead_on(plan: Plan, at: Int, done: Int) {
-  require 0 <= at < plan.legs.size, 0 <= done <= grade_count(plan, at)
+  require 0 <= at < plan.orders.legs.size, 0 <= done <= grade_count(plan, at)
   claim distance(plan, at, 0) + done <= distance(plan, at, done)
   claim distance(plan, at, done) + (grade_count(plan, at) - done)
     <= distance(plan, at, grade_count(plan, at))
@@ -115,7 +118,7 @@ proof fn grades_lead_on(plan: Plan, at: Int, done: Int) {
 
 // So a stretch meets only the one before it and the one after it.
 proof fn stretches_lead_on(plan: Plan, earlier: Int, later: Int) {
-  require 0 <= earlier < later < plan.legs.size
+  require 0 <= earlier < later < plan.orders.legs.size
   claim distance(plan, earlier, grade_count(plan, earlier)) + (later - earlier - 1)
     <= distance(plan, later, 0)
 
@@ -130,7 +133,7 @@ spec fn is_taken(spot: Spot, plan: Plan) -> Bool {
   axles = plan.trip.truck.axles.size
   (number, reading) = (spot.brake(axles), spot.reading)
   if spot.axle >= axles or number >= plan.traces.size { return false }
-  if reading.leg_number >= plan.legs.size { return false }
+  if reading.leg_number >= plan.orders.legs.size { return false }
   run = plan.run(number, reading.leg_number)
   any done in 0..=run.stretch.grades.size {
     reading.meters == run.meters(done)
@@ -140,7 +143,7 @@ spec fn is_taken(spot: Spot, plan: Plan) -> Bool {
 }
 
 spec fn covers_drive(spot: Spot, plan: Plan, at: Int) -> Bool {
-  0 <= at < plan.legs.size and every trace in plan.traces {
+  0 <= at < plan.orders.legs.size and every trace in plan.traces {
     spot.reading.emergency_c >= trace.tallies[at].driving.thinnest.emergency_c
   }
 }
@@ -148,12 +151,13 @@ spec fn covers_drive(spot: Spot, plan: Plan, at: Int) -> Bool {
 // No brake's margin is thinner after this many of the stretch's grades.
 spec fn covers_after(spot: Spot, plan: Plan, at: Int, done: Int) -> Bool {
   every number in 0..plan.traces.size {
-    0 <= at < plan.legs.size and spot.reading.emergency_c >= plan.run(number, at).emergency_c(done)
+    0 <= at < plan.orders.legs.size
+      and spot.reading.emergency_c >= plan.run(number, at).emergency_c(done)
   }
 }
 
 spec fn is_thinnest_after(spot: Spot, plan: Plan, at: Int, done: Int) -> Bool {
-  require 0 <= at < plan.legs.size, 0 <= done <= grade_count(plan, at)
+  require 0 <= at < plan.orders.legs.size, 0 <= done <= grade_count(plan, at)
 
   is_taken(spot, plan)
     and spot.reading.meters == distance(plan, at, done)
@@ -161,13 +165,13 @@ spec fn is_thinnest_after(spot: Spot, plan: Plan, at: Int, done: Int) -> Bool {
 }
 
 spec fn is_within(spot: Spot, plan: Plan, at: Int) -> Bool {
-  require 0 <= at < plan.legs.size
+  require 0 <= at < plan.orders.legs.size
 
   distance(plan, at, 0) <= spot.reading.meters <= distance(plan, at, grade_count(plan, at))
 }
 
 proof fn has_true_ends(plan: Plan, at: Size) {
-  require at < plan.legs.size
+  require at < plan.orders.legs.size
   claim every number, trace in plan.traces {
     Tallies { head, foot, .. } = trace.tallies[at]
     trace.tallies[at].has_ends_of(plan.run(number, at), at)
@@ -210,14 +214,14 @@ proof fn covers_its_distance(plan: Plan, at: Size, spot: Spot) {
     covers_after(spot, plan, at - 1, grade_count(plan, at - 1))
   }
 
-  require if at + 1 < plan.legs.size and spot.reading.meters == distance(plan, at + 1, 0) {
+  require if at + 1 < plan.orders.legs.size and spot.reading.meters == distance(plan, at + 1, 0) {
     covers_after(spot, plan, at + 1, 0)
   }
 
   claim Place(plan.trip.truck, spot).is_thinnest_there(plan)
 
   (limit_c, worst_c) = (plan.trip.truck.limit_c, spot.reading.emergency_c)
-  prove every other in 0..plan.legs.size {
+  prove every other in 0..plan.orders.legs.size {
     every number in 0..plan.traces.size {
       has_margin_at(plan.run(number, other), spot.reading.meters, shown_margin(limit_c - worst_c))
     }
