@@ -43,18 +43,13 @@ pub fn search(trip: Trip, settings: Settings) -> (Outcome, Effort) {
   brakes = brakes_of(trip)
   conditions = trip.truck.conditions.size
   var followed = convoy.at_rest(brakes), effort = Effort {}
-  try_waits(
-    edit followed,
-    edit effort,
-    trip,
-    brakes,
-    trip.min_opening(),
-    trip.max_opening(),
-    settings,
-  )
-  if followed.size == 0 { return (:blocked(:hot_rest), effort) }
-
   for at, stretch in trip.ahead() {
+    (shortest, longest) = trip.waits_before(at)
+    if longest > 0 {
+      try_waits(edit followed, edit effort, trip, brakes, shortest, longest, settings)
+      if followed.size == 0 { return (:blocked(:hot_rest), effort) }
+    }
+
     speeds = tested_speeds(stretch, trip.truck.gears, settings.step)
     if speeds.is_empty() { return (:blocked(:no_gear(at)), effort) }
 
@@ -73,20 +68,6 @@ pub fn search(trip: Trip, settings: Settings) -> (Outcome, Effort) {
     followed.clear()
     carry_on(edit followed, edit effort, driven)
     followed.prune()
-
-    // There's nothing to cool down for at the end of the route.
-    if stretch.pullout is some(pullout) and at + 1 < trip.ahead().size {
-      try_waits(
-        edit followed,
-        edit effort,
-        trip,
-        brakes,
-        trip.min_stop(at),
-        pullout.max_minutes,
-        settings,
-      )
-      if followed.size == 0 { return (:blocked(:hot_rest), effort) }
-    }
   }
 
   plan = approve(trip, followed.quickest())

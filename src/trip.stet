@@ -74,6 +74,13 @@ pub fn Trip.min_stop(self, leg_number: Size) -> Minutes {
   if rest.stretch == @stretches_behind() + leg_number { rest.minutes } else { 0 }
 }
 
+// The shortest and the longest that a plan may wait before this leg. That's the opening wait, or
+// else the stop at the end of the leg before. So a pullout at the end of the route is never used.
+pub fn Trip.waits_before(self, leg_number: Size) -> (Minutes, Minutes) {
+  if leg_number == 0 { return (@min_opening(), @max_opening()) }
+  (@min_stop(leg_number - 1), @ahead()[leg_number - 1].pullout?.max_minutes else 0)
+}
+
 // The rest would take a longer stop, or a longer opening wait, than its pullout allows.
 pub fn Trip.is_rest_too_long(self) -> Bool {
   rest = @rest else return false
