@@ -3,16 +3,13 @@
 part proofs/figures
 
 import ./heat { Run, margin_left, run_of, set_off_c }
-import ./margins { Spot, Summary, thinnest_of, thinnest_places }
+import ./margins { Spot, Summary, summary_of, thinnest_of, thinnest_places }
 import ./physics { Brake, brake_of, numbered_brake }
 import ./plan { Plan }
 import ./route { Minutes }
-import ./tracing { Tallies, Trace }
+import ./tracing { Phase, Tallies }
 import ./trip { Trip }
 import ./truck { Celsius, Truck }
-
-// The wait before the first stretch, the drive through a stretch, or the stop at its end.
-pub type Phase = opening | drive | stop
 
 // A line of the schedule.
 pub data Line { leg_number: Size, phase: Phase, peak_c: F64, end_c: F64, margin_c: F64 }
@@ -29,7 +26,7 @@ pub fn lines(plan: Plan) -> List<Line> {
   }
 
   var all = List<Line>()
-  if plan.orders.opening > 0 { all.push(opening_line(plan)) }
+  if plan.orders.opening > 0 { all.push(line_for(plan, 0, :opening)) }
   for at, leg in plan.orders.legs {
     invariant if at > 0 or plan.orders.opening > 0 {
       all.first() is some(first) and first.comes_first(plan)
@@ -37,8 +34,8 @@ pub fn lines(plan: Plan) -> List<Line> {
       all.is_empty()
     }
 
-    all.push(driving_line(plan, at))
-    if leg.stop_minutes > 0 { all.push(stop_line(plan, at)) }
+    all.push(line_for(plan, at, :drive))
+    if leg.stop_minutes > 0 { all.push(line_for(plan, at, :stop)) }
   }
 
   proof covers_the_measurements(all[0], plan)
@@ -61,12 +58,17 @@ spec fn labels(plan: Plan, count: Int) -> [(Int, Phase)] {
 pub spec fn Line.covers_every_brake(self, plan: Plan) -> Bool {
   opaque
 
-  @leg_number < plan.orders.legs.size and every number in 0..plan.traces.size {
-    if @phase is :opening {
-      @covers_opening(plan.trip, numbered_brake(plan.trip, number), plan.orders.opening)
-    } else {
-      @covers(plan.run(number, @leg_number))
-    }
+  @leg_number < plan.orders.legs.size
+    and every number in 0..plan.traces.size { @covers_brake(plan, number) }
+}
+
+pub spec fn Line.covers_brake(self, plan: Plan, number: Int) -> Bool {
+  require @leg_number < plan.orders.legs.size, 0 <= number < plan.traces.size
+
+  if @phase is :opening {
+    @covers_opening(plan.trip, numbered_brake(plan.trip, number), plan.orders.opening)
+  } else {
+    @covers(plan.run(number, @leg_number))
   }
 }
 
@@ -95,48 +97,20 @@ pub spec fn Line.covers_opening(self, trip: Trip, brake: Brake, minutes: Minutes
   @covers_wait(trip, brake, brake.start_c, set_off_c(brake, minutes))
 }
 
-fn opening_line(plan: Plan) -> Line {
-  require plan.orders.opening > 0
-  claim result.leg_number == 0 and result.phase is :opening and result.covers_every_brake(plan)
-
-  summary = margins.opening(plan.traces, plan.trip.truck.axles.size)
-  line = Line(plan.trip.truck, 0, :opening, summary)
-  prove every number, trace in plan.traces {
-    line.covers_opening(plan.trip, numbered_brake(plan.trip, number), plan.orders.opening)
-  } by {
-    covers_the_opening(
-      summary,
-      trace,
-      plan.trip,
-      numbered_brake(plan.trip, number),
-      plan.orders.opening,
-    )
-  }
-
-  line
-}
-
-fn driving_line(plan: Plan, at: Size) -> Line {
+fn line_for(plan: Plan, at: Size, phase: Phase) -> Line {
   require at < plan.orders.legs.size
-  claim result.leg_number == at and result.phase is :drive and result.covers_every_brake(plan)
-
-  summary = driven_summary(plan, at)
-  line = Line(plan.trip.truck, at, :drive, summary)
-  prove every number, trace in plan.traces { line.covers(plan.run(number, at)) } by {
-    covers_run(summary, trace.tallies[at], plan.run(number, at), at, :drive)
+  require match phase {
+    :opening => plan.orders.opening > 0
+    :drive => true
+    :stop => plan.orders.legs[at].stop_minutes > 0
   }
 
-  line
-}
+  claim result.leg_number == at and result.phase == phase and result.covers_every_brake(plan)
 
-fn stop_line(plan: Plan, at: Size) -> Line {
-  require at < plan.orders.legs.size, plan.orders.legs[at].stop_minutes > 0
-  claim result.leg_number == at and result.phase is :stop and result.covers_every_brake(plan)
-
-  summary = margins.parked(plan.traces, plan.trip.truck.axles.size, at)
-  line = Line(plan.trip.truck, at, :stop, summary)
-  prove every number, trace in plan.traces { line.covers(plan.run(number, at)) } by {
-    covers_run(summary, trace.tallies[at], plan.run(number, at), at, :stop)
+  summary = summary_of(plan.traces, plan.trip.truck.axles.size, at, phase)
+  line = Line(plan.trip.truck, at, phase, summary)
+  prove every number in 0..plan.traces.size { line.covers_brake(plan, number) } by {
+    covers_its_tally(summary, plan, number, at, phase)
   }
 
   line
@@ -281,7 +255,7 @@ fn driven_summary(plan: Plan, at: Size) -> Summary {
   require at < plan.orders.legs.size
   claim is_summary_of(result, plan, at)
 
-  margins.driven(plan.traces, plan.trip.truck.axles.size, at)
+  summary_of(plan.traces, plan.trip.truck.axles.size, at, :drive)
 }
 
 pub fn Place.new(rig: Truck, spot: Spot) -> Place {

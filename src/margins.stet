@@ -1,5 +1,5 @@
 // Sums up a drive's readings: the worst of each stretch and stop, and the thinnest places of all.
-import ./tracing { Reading, Tally, Trace }
+import ./tracing { Phase, Reading, Tally, Trace }
 
 // A reading, and whose it is.
 pub data Spot { condition: Size, axle: Size, reading: Reading }
@@ -18,7 +18,7 @@ pub spec fn Summary.covers(self, tally: Tally) -> Bool {
 }
 
 // Sums up one tally from each brake, in the order of `brakes_of`.
-pub fn summary(tallies: [Tally], axles: Size) -> Summary {
+fn summary(tallies: [Tally], axles: Size) -> Summary {
   require tallies.size > 0, axles > 0
   claim result.thinnest.axle < axles and result.thinnest.brake(axles) < tallies.size
   claim identical(result.thinnest.reading, tallies[result.thinnest.brake(axles)].thinnest)
@@ -48,45 +48,22 @@ pub fn summary(tallies: [Tally], axles: Size) -> Summary {
   }
 }
 
-// Sums up the driving on one leg.
-pub fn driven(traces: [Trace], axles: Size, leg_number: Size) -> Summary {
+// Sums up one phase of a leg. If that's a wait, it has to be one that was made.
+pub fn summary_of(traces: [Trace], axles: Size, leg_number: Size, phase: Phase) -> Summary {
   proved require every trace in traces { leg_number < trace.tallies.size }
   claim result.thinnest.axle < axles and result.thinnest.brake(axles) < traces.size
-  claim identical(
-    result.thinnest.reading,
-    traces[result.thinnest.brake(axles)].tallies[leg_number].driving.thinnest,
-  )
-  claim if every trace in traces { trace.tallies[leg_number].driving.has_numbers() } {
-    every trace in traces { result.covers(trace.tallies[leg_number].driving) }
-  }
-
-  summary(traces.map(trace => trace.tallies[leg_number].driving), axles)
-}
-
-// Sums up the stop at the end of a leg that has one.
-pub fn parked(traces: [Trace], axles: Size, leg_number: Size) -> Summary {
-  proved require every trace in traces { leg_number < trace.tallies.size }
+  claim traces[result.thinnest.brake(axles)].tally(leg_number, phase) is some(tally)
+    and identical(result.thinnest.reading, tally.thinnest)
   claim if every trace in traces {
-    trace.tallies[leg_number].parked is some(tally) and tally.has_numbers()
+    trace.tally(leg_number, phase) is some(tally) and tally.has_numbers()
   } {
     every trace in traces {
-      trace.tallies[leg_number].parked is some(tally) and result.covers(tally)
+      trace.tally(leg_number, phase) is some(tally) and result.covers(tally)
     }
   }
 
-  summary(
-    traces.map(trace => trace.tallies[leg_number].parked else panic("each stop has readings")),
-    axles,
-  )
-}
-
-// Sums up the opening wait of a plan that has one.
-pub fn opening(traces: [Trace], axles: Size) -> Summary {
-  claim if every trace in traces { trace.opening is some(tally) and tally.has_numbers() } {
-    every trace in traces { trace.opening is some(tally) and result.covers(tally) }
-  }
-
-  summary(traces.map(trace => trace.opening else panic("an opening wait has readings")), axles)
+  tallies = traces.map(trace => trace.tally(leg_number, phase) else panic("the wait was made"))
+  summary(tallies, axles)
 }
 
 // Returns the thinnest of one reading from each brake, in the order of `brakes_of`.

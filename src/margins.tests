@@ -24,9 +24,9 @@ test "each figure comes from whichever brake is worst for it" {
   ]
 
   thinnest = Spot { condition: 1, axle: 0, reading: light.thinnest }
-  expect driven(traces, 1, 0) == Summary { thinnest, peak_c: 160.0, end_c: 100.0 }
+  expect summary_of(traces, 1, 0, :drive) == Summary { thinnest, peak_c: 160.0, end_c: 100.0 }
 
-  stop = parked(traces, 1, 0)
+  stop = summary_of(traces, 1, 0, :stop)
   expect (stop.peak_c, stop.end_c) == (120.0, 95.0)
 }
 

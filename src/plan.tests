@@ -1,5 +1,5 @@
 import random
-import ./margins
+import ./margins { summary_of }
 import ./plain
 import ./samples { from_a_pullout, hilly_trip, is_close, simple_trip, uncooled_trip }
 import ./tracing { Reading }
@@ -34,13 +34,13 @@ fn readings_of(trip: Trip, legs: [Leg], opening: Minutes = 0) -> List<List<Readi
   axles = trip.truck.axles.size
   expect traces.all(trace => (trace.opening is none) == (opening == 0))
   if opening > 0 {
-    expect margins.opening(traces, axles) == plain.summary(trip, waited, 0, true)
+    expect summary_of(traces, axles, 0, :opening) == plain.summary(trip, waited, 0, true)
   }
 
   for at, leg in legs {
-    expect margins.driven(traces, axles, at) == plain.summary(trip, readings, at, false)
+    expect summary_of(traces, axles, at, :drive) == plain.summary(trip, readings, at, false)
     expect traces.all(trace => (trace.tallies[at].parked is none) == (leg.stop_minutes == 0))
-    stop = if leg.stop_minutes > 0 { margins.parked(traces, axles, at) } else { none }
+    stop = if leg.stop_minutes > 0 { summary_of(traces, axles, at, :stop) } else { none }
     expect stop == plain.summary(trip, readings, at, true)
   }
 

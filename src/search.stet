@@ -2,7 +2,7 @@
 // shortlist of the results goes on to the next.
 import parallel
 import ./convoy { Convoy }
-import ./margins { Spot }
+import ./margins { Spot, summary_of }
 import ./moves { Move, best_gear, driving_move, tested_speeds, waiting_move }
 import ./physics { Brake, Effect, brakes_of, pace_of, slopes_of }
 import ./plan { Leg, Orders, Plan, approve }
@@ -141,7 +141,7 @@ fn near_miss(trip: Trip, brakes: [Brake], followed: Convoy, at: Size, speeds: [K
   })
 
   (_, orders) = attempts.min_by(attempt => attempt.0) else panic("some speed was tried")
-  margins.driven(drive(trip, orders), trip.truck.axles.size, orders.legs.size - 1).thinnest
+  summary_of(drive(trip, orders), trip.truck.axles.size, orders.legs.size - 1, :drive).thinnest
 }
 
 // The most heat that any brake has on the way through its effects, for a plan that arrives with

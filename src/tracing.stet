@@ -35,6 +35,20 @@ pub data Trace {
   is_safe: Bool = true,
 }
 
+// The wait before the first leg, the drive through a leg's stretch, or the stop at its end.
+pub type Phase = opening | drive | stop
+
+// Returns none for a wait that wasn't made. The opening wait goes with the first leg.
+pub fn Trace.tally(self, leg_number: Size, phase: Phase) -> Tally? {
+  require leg_number < @tallies.size
+
+  match phase {
+    :opening => @opening
+    :drive => @tallies[leg_number].driving
+    :stop => @tallies[leg_number].parked
+  }
+}
+
 // The trace has true tallies for any opening wait, and for the first `count` legs.
 pub spec fn Trace.sums_up(self, trip: Trip, brake: Brake, orders: Orders, count: Int) -> Bool {
   require count <= orders.legs.size <= trip.ahead().size

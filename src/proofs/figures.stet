@@ -1,39 +1,27 @@
 // Why the sheet's figures cover the readings.
 part of figures
 
-proof fn covers_run(summary: Summary, tallies: Tallies, run: Run, at: Size, phase: Phase) {
-  require tallies.sum_up(run, at)
-  require if phase is :stop {
-    tallies.parked is some(tally) and summary.covers(tally)
-  } else {
-    summary.covers(tallies.driving)
-  }
+// A line covers a brake's readings if its summary covers that brake's tally.
+proof fn covers_its_tally(summary: Summary, plan: Plan, number: Int, at: Size, phase: Phase) {
+  require 0 <= number < plan.traces.size, at < plan.orders.legs.size
+  require plan.traces[number].tally(at, phase) is some(tally) and summary.covers(tally)
+  claim Line(plan.trip.truck, at, phase, summary).covers_brake(plan, number)
 
-  claim Line(run.trip.truck, at, phase, summary).covers(run)
-
-  (limit_c, worst_c) = (run.trip.truck.limit_c, summary.thinnest.reading.emergency_c)
-  if phase is :stop {
-    hotter_is_thinner(limit_c, worst_c, run.pulled_in_c() + run.brake.stop_heat(0))
-    hotter_is_thinner(limit_c, worst_c, run.end_c() + run.brake.stop_heat(0))
-  } else {
+  (run, tallies) = (plan.run(number, at), plan.traces[number].tallies[at])
+  prove tallies.sum_up(run, at)
+  (limit_c, worst_c) = (plan.trip.truck.limit_c, summary.thinnest.reading.emergency_c)
+  if phase is :drive {
     keeps_shown_margin(tallies, run, at, worst_c)
+  } else {
+    (first_c, last_c) = if phase is :opening {
+      (F64(run.brake.start_c), set_off_c(run.brake, plan.orders.opening))
+    } else {
+      (run.pulled_in_c(), run.end_c())
+    }
+
+    hotter_is_thinner(limit_c, worst_c, first_c + run.brake.stop_heat(0))
+    hotter_is_thinner(limit_c, worst_c, last_c + run.brake.stop_heat(0))
   }
-}
-
-proof fn covers_the_opening(
-  summary: Summary,
-  trace: Trace,
-  trip: Trip,
-  brake: Brake,
-  minutes: Minutes,
-) {
-  require trace.sums_up_opening(brake, minutes),
-    trace.opening is some(tally) and summary.covers(tally)
-  claim Line(trip.truck, 0, :opening, summary).covers_opening(trip, brake, minutes)
-
-  (limit_c, worst_c) = (trip.truck.limit_c, summary.thinnest.reading.emergency_c)
-  hotter_is_thinner(limit_c, worst_c, brake.start_c + brake.stop_heat(0))
-  hotter_is_thinner(limit_c, worst_c, set_off_c(brake, minutes) + brake.stop_heat(0))
 }
 
 spec fn Line.comes_first(self, plan: Plan) -> Bool {
