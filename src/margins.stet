@@ -26,26 +26,12 @@ fn summary(tallies: [Tally], axles: Size) -> Summary {
     every tally in tallies { result.covers(tally) }
   }
 
-  var thinnest = 0, peak_c = tallies[0].peak_c, end_c = tallies[0].end_c
-  for brake, tally in tallies {
-    invariant if every each in tallies { each.has_numbers() } {
-      not peak_c.is_nan() and not end_c.is_nan() and every each in tallies[..brake] {
-        tallies[thinnest].thinnest.emergency_c >= each.thinnest.emergency_c
-          and peak_c >= each.peak_c
-          and end_c >= each.end_c
-      }
-    }
-
-    if tally.thinnest.emergency_c > tallies[thinnest].thinnest.emergency_c { thinnest = brake }
+  var peak_c = tallies[0].peak_c, end_c = tallies[0].end_c
+  for tally in tallies {
     (peak_c, end_c) = (max(peak_c, tally.peak_c), max(end_c, tally.end_c))
   }
 
-  reading = tallies[thinnest].thinnest
-  Summary {
-    thinnest: Spot { condition: thinnest / axles, axle: thinnest % axles, reading },
-    peak_c,
-    end_c,
-  }
+  Summary { thinnest: thinnest_of(tallies.map(tally => tally.thinnest), axles), peak_c, end_c }
 }
 
 // Sums up one phase of a leg. If that's a wait, it has to be one that was made.
