@@ -3,7 +3,7 @@
 part proofs/figures
 
 import ./heat { Run, margin_left, run_of, set_off_c }
-import ./margins { Spot, Summary, summary_of, thinnest_of, thinnest_places }
+import ./margins { Spot, Summary, ThinPlace, summary_of, thinnest_of, thinnest_places }
 import ./physics { Brake, brake_of, numbered_brake }
 import ./plan { Plan }
 import ./route { Minutes }
@@ -153,33 +153,33 @@ pub fn places(plan: Plan, count: Size) -> List<Place> {
   claim result.first() is some(first)
     and every at in 0..plan.orders.legs.size { first.is_as_thin_as(plan, at) }
 
-  spots = List.filled_by(plan.orders.legs.size, at => thinnest_spot(plan, at))
-  listed = thinnest_places(spots, count)
+  all = List.filled_by(plan.orders.legs.size, at => thinnest_place(plan, at))
+  listed = thinnest_places(all, count)
   rig = plan.trip.truck
-  prove every at in 0..spots.size { Place(rig, listed[0]).is_as_thin_as(plan, at) } by {
+  prove every at in 0..all.size { Place(rig, listed[0]).is_as_thin_as(plan, at) } by {
     is_as_thin(plan, at, listed[0])
   }
 
-  listed.map(spot => Place(rig, spot))
+  listed.map(thin => Place(rig, thin))
 }
 
 // Finds where a stretch is thinnest. If it meets another there, the reading may be from either.
-fn thinnest_spot(plan: Plan, at: Size) -> Spot {
+fn thinnest_place(plan: Plan, at: Size) -> ThinPlace {
   require at < plan.orders.legs.size
   spec place = Place(plan.trip.truck, result)
   claim place.is_a_reading_of(plan) and place.is_thinnest_there(plan)
   claim place.is_on(plan, at) and place.is_as_thin_as(plan, at)
-  claim covers_drive(result, plan, at) and not result.reading.emergency_c.is_nan()
+  claim covers_drive(result, plan, at) and not result.emergency_c.is_nan()
 
   summary = driven_summary(plan, at)
   proof is_on_its_stretch(plan, at, summary)
-  var spot = summary.thinnest
-  if at > 0 { spot = spot.or_thinner(foot_spot(plan, at - 1)) }
-  if at + 1 < plan.orders.legs.size { spot = spot.or_thinner(head_spot(plan, at + 1)) }
-  proof is_a_reading(plan, spot)
-  proof is_as_thin(plan, at, spot)
-  proof covers_its_distance(plan, at, spot)
-  spot
+  var thin = ThinPlace(summary.thinnest)
+  if at > 0 { thin = thin.including(foot_spot(plan, at - 1)) }
+  if at + 1 < plan.orders.legs.size { thin = thin.including(head_spot(plan, at + 1)) }
+  proof is_a_reading(plan, thin)
+  proof is_as_thin(plan, at, thin)
+  proof covers_its_distance(plan, at, thin)
+  thin
 }
 
 fn head_spot(plan: Plan, at: Size) -> Spot {
@@ -258,16 +258,16 @@ fn driven_summary(plan: Plan, at: Size) -> Summary {
   summary_of(plan.traces, plan.trip.truck.axles.size, at, :drive)
 }
 
-pub fn Place.new(rig: Truck, spot: Spot) -> Place {
-  Spot { condition, axle, reading } = spot
+pub fn Place.new(rig: Truck, thin: ThinPlace) -> Place {
+  Spot { condition, axle, reading } = thin.spot
   Place {
     leg_number: reading.leg_number,
     meters: reading.meters,
     condition,
     axle,
     brake_c: shown_heat(reading.brake_c),
-    emergency_c: shown_heat(reading.emergency_c),
-    margin_c: shown_margin(reading.margin(rig)),
+    emergency_c: shown_heat(thin.emergency_c),
+    margin_c: shown_margin(rig.limit_c - thin.emergency_c),
   }
 }
 

@@ -34,8 +34,8 @@ test "the places are the plain version's" {
   for seed in 0..1000 {
     plan = any_plan(u64(seed)) else continue
     all = plain.thinnest_places(plan.trip, plain.readings(plan.trip, plan.orders))
-    expect places(plan, 5) == all.first_items(5).map(spot => Place(plan.trip.truck, spot))
-    if Set.of(all.map(spot => spot.reading.leg_number)).size < all.size { named_twice += 1 }
+    expect places(plan, 5) == all.first_items(5).map(thin => Place(plan.trip.truck, thin))
+    if Set.of(all.map(thin => thin.spot.reading.leg_number)).size < all.size { named_twice += 1 }
     if all.size > 5 { cut_short += 1 }
   }
 

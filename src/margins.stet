@@ -1,6 +1,9 @@
 // Sums up a drive's readings: the worst of each stretch and stop, and the thinnest places of all.
 import ./tracing { Phase, Reading, Tally, Trace }
 
+// Two margins that are this close differ only by the arithmetic's rounding.
+const rounding_c = 1e-9
+
 // A reading, and whose it is.
 pub data Spot { condition: Size, axle: Size, reading: Reading }
 
@@ -65,41 +68,49 @@ pub fn thinnest_of(readings: [Reading], axles: Size) -> Spot {
   Spot { condition: brake / axles, axle: brake % axles, reading: readings[brake] }
 }
 
-// Returns the other spot in place of this one, if it's at the same distance and is thinner.
-pub fn Spot.or_thinner(self, other: Spot) -> Spot {
-  claim if not (@reading.emergency_c.is_nan() or other.reading.emergency_c.is_nan()) {
-    result.reading.emergency_c >= @reading.emergency_c
-      and if other.reading.meters == @reading.meters {
-        result.reading.emergency_c >= other.reading.emergency_c
-      }
+// A thin place on the road. Its row names one spot, but `emergency_c` is the worst of the readings
+// there. Where two stretches meet, that may be another reading's, if it's hotter only by rounding.
+pub data ThinPlace { spot: Spot, emergency_c: F64 }
+
+pub fn ThinPlace.new(spot: Spot) -> ThinPlace {
+  ThinPlace { spot, emergency_c: spot.reading.emergency_c }
+}
+
+// How far along the route it is.
+pub fn ThinPlace.meters(self) -> Int { @spot.reading.meters }
+
+// Takes in another spot, if that's at the same distance.
+pub fn ThinPlace.including(self, other: Spot) -> ThinPlace {
+  claim if not (@emergency_c.is_nan() or other.reading.emergency_c.is_nan()) {
+    result.emergency_c >= @emergency_c
+      and if other.reading.meters == @meters() { result.emergency_c >= other.reading.emergency_c }
   }
 
-  if other.reading.meters != @reading.meters { return self }
+  if other.reading.meters != @meters() { return self }
 
   // Slowing down leaves the margin as it was, apart from rounding. That mustn't decide which
   // stretch is named, but it can take a degree off the margin that's shown.
-  if other.reading.emergency_c > @reading.emergency_c + 1e-9 { return other }
-  emergency_c = max(@reading.emergency_c, other.reading.emergency_c)
-  Spot { ..self, reading: Reading { ..@reading, emergency_c } }
+  if other.reading.emergency_c > @emergency_c + rounding_c { return ThinPlace(other) }
+  ThinPlace { ..self, emergency_c: max(@emergency_c, other.reading.emergency_c) }
 }
 
-// Takes a spot for each stretch, and returns up to `count` of them, thinnest first. A place where
-// two stretches meet is listed once, even if it's the spot of both.
-pub fn thinnest_places(spots: [Spot], count: Size) -> List<Spot> {
-  proved require every spot in spots { not spot.reading.emergency_c.is_nan() }
-  claim every place in result {
-    any spot in spots { identical(place, spot) }
+// Takes a place for each stretch, and returns up to `count` of them, thinnest first. A place where
+// two stretches meet is listed once, even if it's the thinnest of both.
+pub fn thinnest_places(all: [ThinPlace], count: Size) -> List<ThinPlace> {
+  proved require every thin in all { not thin.emergency_c.is_nan() }
+  claim every listed in result {
+    any thin in all { identical(listed, thin) }
   }
 
   claim if count > 0 {
-    every spot in spots {
-      result.first() is some(first) and first.reading.emergency_c >= spot.reading.emergency_c
+    every thin in all {
+      result.first() is some(first) and first.emergency_c >= thin.emergency_c
     }
   }
 
-  // Two spots at one place have the same margin, so they're still neighbors after the sort.
-  var places = spots.sorted_by(spot => -spot.reading.emergency_c)
-  places.dedup_by(spot => spot.reading.meters)
+  // Two at one distance have the same margin, so they're still neighbors after the sort.
+  var places = all.sorted_by(thin => -thin.emergency_c)
+  places.dedup_by(thin => thin.meters())
   places.truncate(count)
   places
 }

@@ -41,14 +41,20 @@ test "places come thinnest first, and a shared boundary is listed once" {
 
   own = thinnest.map(each => thinnest_of([each], 1))
   stretches = [
-    own[0].or_thinner(own[1]),
-    own[1].or_thinner(own[0]),
-    own[2].or_thinner(own[3]),
-    own[3].or_thinner(own[2]),
-    own[4].or_thinner(own[3]),
+    ThinPlace(own[0]).including(own[1]),
+    ThinPlace(own[1]).including(own[0]),
+    ThinPlace(own[2]).including(own[3]),
+    ThinPlace(own[3]).including(own[2]),
+    ThinPlace(own[4]).including(own[3]),
   ]
 
-  places = thinnest_places(stretches, 5).map(spot => (spot.reading.leg_number, spot.reading.meters))
+  places = thinnest_places(stretches, 5).map(thin => (thin.spot.reading.leg_number, thin.meters()))
   expect places == [(3, 30), (0, 10), (4, 50)]
   expect thinnest_places(stretches, 2).size == 2
+}
+
+test "a spot that's hotter only by rounding thins a place's margin, and leaves its reading alone" {
+  foot = thinnest_of([moving(0, 10, 120.0, 150.0)], 1)
+  head = thinnest_of([moving(1, 10, 140.0, 150.0 + 1e-10)], 1)
+  expect ThinPlace(foot).including(head) == ThinPlace { spot: foot, emergency_c: 150.0 + 1e-10 }
 }

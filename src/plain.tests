@@ -1,7 +1,7 @@
 // The planner written plainly, one number at a time. The program has to give exactly its answers,
 // down to the last bit, so the order of each sum here matters. It shares only types with the
 // program.
-import ./margins { Spot, Summary }
+import ./margins { Spot, Summary, ThinPlace }
 import ./plan { Leg, Orders }
 import ./route { Grade, Minutes, Stretch }
 import ./search { Effort, Obstacle, Settings }
@@ -158,8 +158,8 @@ pub fn summary(trip: Trip, traces: [List<Reading>], leg_number: Size, is_parked:
 
 // Each stretch's thinnest place, listed once, with the thinnest reading on the road there. One
 // that's thinner only by rounding changes just the margin. The thinnest come first.
-pub fn thinnest_places(trip: Trip, traces: [List<Reading>]) -> List<Spot> {
-  var on_the_road = List<Spot>(), places = List<Spot>()
+pub fn thinnest_places(trip: Trip, traces: [List<Reading>]) -> List<ThinPlace> {
+  var on_the_road = List<Spot>(), places = List<ThinPlace>()
   for brake, trace in traces {
     (condition, axle) = (brake / trip.truck.axles.size, brake % trip.truck.axles.size)
     for each in trace {
@@ -169,15 +169,14 @@ pub fn thinnest_places(trip: Trip, traces: [List<Reading>]) -> List<Spot> {
 
   for at in 0..ahead(trip).size {
     var place = (summary(trip, traces, at, false) else panic("it's driven")).thinnest
-    if places.any(other => other.reading.meters == place.reading.meters) { continue }
+    if places.any(other => other.spot.reading.meters == place.reading.meters) { continue }
     there = on_the_road.filter(spot => spot.reading.meters == place.reading.meters)
     thinnest = there.min_by(spot => -spot.reading.emergency_c) else panic("its own is there")
     if thinnest.reading.emergency_c > place.reading.emergency_c + 1e-9 { place = thinnest }
-    place.reading.emergency_c = thinnest.reading.emergency_c
-    places.push(place)
+    places.push(ThinPlace { spot: place, emergency_c: thinnest.reading.emergency_c })
   }
 
-  places.sorted_by(spot => -spot.reading.emergency_c)
+  places.sorted_by(place => -place.emergency_c)
 }
 
 data Passage { stop_c_per_kmh2: F32, ceiling: F32, keep: F32, gain: F32 }

@@ -1,6 +1,7 @@
 // The planning sheet, or the reason that there's none, as text.
 import unicode
 import ./figures { Line, Place }
+import ./margins { ThinPlace }
 import ./measured { cold_axles }
 import ./plan { Plan, driving_ms, waiting_ms }
 import ./route { Minutes, Pullout }
@@ -162,7 +163,7 @@ pub fn refusal(trip: Trip, obstacle: Obstacle, effort: Effort) -> Text {
       verdict = "No plan is offered: none that was tested keeps its margin through {stretch.name}."
       [
         heading(trip),
-        "{verdict}\nThe coolest attempt fails here:\n{places(trip, [Place(trip.truck, spot)])}",
+        "{verdict}\nThe coolest attempt fails here:\n{places(trip, [Place(trip.truck, ThinPlace(spot))])}",
         coverage(effort),
       ].join("\n")
     }

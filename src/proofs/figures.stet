@@ -116,7 +116,7 @@ proof fn stretches_lead_on(plan: Plan, earlier: Int, later: Int) {
   }
 }
 
-// The spot is a reading of the brake that it names, though its margin may be thinner.
+// The spot is a reading of the brake that it names.
 spec fn is_taken(spot: Spot, plan: Plan) -> Bool {
   axles = plan.trip.truck.axles.size
   (number, reading) = (spot.brake(axles), spot.reading)
@@ -126,21 +126,20 @@ spec fn is_taken(spot: Spot, plan: Plan) -> Bool {
   any done in 0..=run.stretch.grades.size {
     reading.meters == run.meters(done)
       and reading.brake_c == run.moving_c(done)
-      and reading.emergency_c >= run.emergency_c(done)
+      and reading.emergency_c == run.emergency_c(done)
   }
 }
 
-spec fn covers_drive(spot: Spot, plan: Plan, at: Int) -> Bool {
+spec fn covers_drive(thin: ThinPlace, plan: Plan, at: Int) -> Bool {
   0 <= at < plan.orders.legs.size and every trace in plan.traces {
-    spot.reading.emergency_c >= trace.tallies[at].driving.thinnest.emergency_c
+    thin.emergency_c >= trace.tallies[at].driving.thinnest.emergency_c
   }
 }
 
-// No brake's margin is thinner after this many of the stretch's grades.
-spec fn covers_after(spot: Spot, plan: Plan, at: Int, done: Int) -> Bool {
+// An emergency stop takes no brake past `worst_c`, after this many of the stretch's grades.
+spec fn covers_after(worst_c: F64, plan: Plan, at: Int, done: Int) -> Bool {
   every number in 0..plan.traces.size {
-    0 <= at < plan.orders.legs.size
-      and spot.reading.emergency_c >= plan.run(number, at).emergency_c(done)
+    0 <= at < plan.orders.legs.size and worst_c >= plan.run(number, at).emergency_c(done)
   }
 }
 
@@ -149,7 +148,7 @@ spec fn is_thinnest_after(spot: Spot, plan: Plan, at: Int, done: Int) -> Bool {
 
   is_taken(spot, plan)
     and spot.reading.meters == distance(plan, at, done)
-    and covers_after(spot, plan, at, done)
+    and covers_after(spot.reading.emergency_c, plan, at, done)
 }
 
 spec fn is_within(spot: Spot, plan: Plan, at: Int) -> Bool {
@@ -189,29 +188,29 @@ proof fn is_on_its_stretch(plan: Plan, at: Size, summary: Summary) {
   }
 }
 
-proof fn is_a_reading(plan: Plan, spot: Spot) {
-  require is_taken(spot, plan)
-  claim Place(plan.trip.truck, spot).is_a_reading_of(plan)
+proof fn is_a_reading(plan: Plan, thin: ThinPlace) {
+  require is_taken(thin.spot, plan), thin.emergency_c >= thin.spot.reading.emergency_c
+  claim Place(plan.trip.truck, thin).is_a_reading_of(plan)
 }
 
 // Only its own stretch, the foot of the one before and the head of the next can have a reading at a
-// spot's distance.
-proof fn covers_its_distance(plan: Plan, at: Size, spot: Spot) {
-  require covers_drive(spot, plan, at), is_within(spot, plan, at)
-  require if at > 0 and spot.reading.meters == distance(plan, at - 1, grade_count(plan, at - 1)) {
-    covers_after(spot, plan, at - 1, grade_count(plan, at - 1))
+// place's distance.
+proof fn covers_its_distance(plan: Plan, at: Size, thin: ThinPlace) {
+  require covers_drive(thin, plan, at), is_within(thin.spot, plan, at)
+  require if at > 0 and thin.meters() == distance(plan, at - 1, grade_count(plan, at - 1)) {
+    covers_after(thin.emergency_c, plan, at - 1, grade_count(plan, at - 1))
   }
 
-  require if at + 1 < plan.orders.legs.size and spot.reading.meters == distance(plan, at + 1, 0) {
-    covers_after(spot, plan, at + 1, 0)
+  require if at + 1 < plan.orders.legs.size and thin.meters() == distance(plan, at + 1, 0) {
+    covers_after(thin.emergency_c, plan, at + 1, 0)
   }
 
-  claim Place(plan.trip.truck, spot).is_thinnest_there(plan)
+  claim Place(plan.trip.truck, thin).is_thinnest_there(plan)
 
-  (limit_c, worst_c) = (plan.trip.truck.limit_c, spot.reading.emergency_c)
+  (limit_c, worst_c) = (plan.trip.truck.limit_c, thin.emergency_c)
   prove every other in 0..plan.orders.legs.size {
     every number in 0..plan.traces.size {
-      has_margin_at(plan.run(number, other), spot.reading.meters, shown_margin(limit_c - worst_c))
+      has_margin_at(plan.run(number, other), thin.meters(), shown_margin(limit_c - worst_c))
     }
   } by {
     run = plan.run(number, other)
@@ -221,7 +220,7 @@ proof fn covers_its_distance(plan: Plan, at: Size, spot: Spot) {
     } else {
       stretches_lead_on(plan, min(at, other), max(at, other))
       prove every done in 0..=run.stretch.grades.size {
-        if run.meters(done) == spot.reading.meters {
+        if run.meters(done) == thin.meters() {
           shown_margin(limit_c - worst_c) <= limit_c - run.emergency_c(done)
         }
       } by {
@@ -232,11 +231,11 @@ proof fn covers_its_distance(plan: Plan, at: Size, spot: Spot) {
   }
 }
 
-proof fn is_as_thin(plan: Plan, at: Size, spot: Spot) {
-  require covers_drive(spot, plan, at)
-  claim Place(plan.trip.truck, spot).is_as_thin_as(plan, at)
+proof fn is_as_thin(plan: Plan, at: Size, thin: ThinPlace) {
+  require covers_drive(thin, plan, at)
+  claim Place(plan.trip.truck, thin).is_as_thin_as(plan, at)
 
-  worst_c = spot.reading.emergency_c
+  worst_c = thin.emergency_c
   prove every number, trace in plan.traces {
     has_margin(plan.run(number, at), shown_margin(plan.trip.truck.limit_c - worst_c))
   } by {
