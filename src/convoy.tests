@@ -23,7 +23,9 @@ fn plain_result(trip: Trip, legs: [Leg]) -> (List<F64>, F64) {
   var heats = List<F64>(), margin = F64.infinity()
   for trace in plain.readings(trip, Orders { legs }) {
     heats.push(trace[trace.size - 1].emergency_c)
-    for reading in trace { margin = min(margin, reading.margin(trip.truck)) }
+    for reading in trace {
+      margin = min(margin, trip.truck.limit_c - reading.emergency_c)
+    }
   }
 
   (heats, margin)

@@ -1,11 +1,11 @@
 import ./tracing { State, Tallies }
 
 fn moving(leg_number: Size, meters: Int, brake_c: F64, emergency_c: F64) -> Reading {
-  Reading { leg_number, meters, is_parked: false, brake_c, emergency_c }
+  Reading { leg_number, meters, brake_c, emergency_c }
 }
 
 fn at_rest(brake_c: F64) -> Reading {
-  Reading { leg_number: 0, meters: 20, is_parked: true, brake_c, emergency_c: brake_c }
+  Reading { leg_number: 0, meters: 20, brake_c, emergency_c: brake_c }
 }
 
 fn trace_of(driving: Tally, stop: Tally) -> Trace {

@@ -5,7 +5,7 @@ import ./margins { Spot, Summary, ThinPlace }
 import ./plan { Leg, Orders }
 import ./route { Grade, Minutes, Stretch }
 import ./search { Effort, Obstacle, Settings }
-import ./tracing { Reading }
+import ./tracing
 import ./trip { Trip }
 import ./truck { Gear, Kmh }
 
@@ -86,6 +86,19 @@ fn parked(trip: Trip, brake: Brake, minutes: Minutes) -> Effect {
   settle(trip, F64(minutes) * 60.0, brake.parked_rate, 0.0)
 }
 
+// The program sums its readings up as it goes. These are all kept, so each also says whether it was
+// taken in a stop or an opening wait.
+pub data Reading { leg_number: Size, meters: Int, is_parked: Bool, brake_c: F64, emergency_c: F64 }
+
+fn spot_of(trip: Trip, brake: Size, taken: Reading) -> Spot {
+  Reading { leg_number, meters, brake_c, emergency_c, .. } = taken
+  Spot {
+    condition: brake / trip.truck.axles.size,
+    axle: brake % trip.truck.axles.size,
+    reading: tracing.Reading { leg_number, meters, brake_c, emergency_c },
+  }
+}
+
 // Each brake's readings at the two ends of an opening wait.
 pub fn opening_readings(trip: Trip, minutes: Minutes) -> List<List<Reading>> {
   brakes(trip).map(brake => {
@@ -143,9 +156,8 @@ fn reading(brake: Brake, leg_number: Size, meters: Int, celsius: F64, kmh: Int) 
 pub fn summary(trip: Trip, traces: [List<Reading>], leg_number: Size, is_parked: Bool) -> Summary? {
   var spots = List<Spot>(), ends = List<F64>()
   for brake, trace in traces {
-    (condition, axle) = (brake / trip.truck.axles.size, brake % trip.truck.axles.size)
     here = trace.filter(each => each.leg_number == leg_number and each.is_parked == is_parked)
-    for each in here { spots.push(Spot { condition, axle, reading: each }) }
+    for each in here { spots.push(spot_of(trip, brake, each)) }
     ends.push((try here.last()).brake_c)
   }
 
@@ -161,9 +173,8 @@ pub fn summary(trip: Trip, traces: [List<Reading>], leg_number: Size, is_parked:
 pub fn thinnest_places(trip: Trip, traces: [List<Reading>]) -> List<ThinPlace> {
   var on_the_road = List<Spot>(), places = List<ThinPlace>()
   for brake, trace in traces {
-    (condition, axle) = (brake / trip.truck.axles.size, brake % trip.truck.axles.size)
     for each in trace {
-      if not each.is_parked { on_the_road.push(Spot { condition, axle, reading: each }) }
+      if not each.is_parked { on_the_road.push(spot_of(trip, brake, each)) }
     }
   }
 

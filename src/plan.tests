@@ -1,8 +1,7 @@
 import random
 import ./margins { summary_of }
-import ./plain
+import ./plain { Reading }
 import ./samples { from_a_pullout, hilly_trip, is_close, simple_trip, uncooled_trip }
-import ./tracing { Reading }
 import ./trip { DriverRest, Stay }
 import ./truck { Condition }
 

@@ -10,8 +10,7 @@ import ./truck { Speed, Truck }
 // One axle's temperature at one point, in one condition.
 pub data Reading {
   leg_number: Size,
-  meters: Int,      // from the start of the route
-  is_parked: Bool,  // in the pullout at the stretch's end, or in the opening wait
+  meters: Int,  // from the start of the route
   brake_c: F64,
   emergency_c: F64,  // what an emergency stop here would bring it to
 }
@@ -308,7 +307,7 @@ fn Trace.wait(edit self, rig: Truck, brake: Brake, leg_number: Size, minutes: Mi
 inline fn Trace.take_reading(edit self, rig: Truck, brake: Brake, leg_number: Size) -> Reading {
   State { celsius, kmh, meters } = @state
   emergency_c = celsius + brake.stop_heat(kmh)
-  reading = Reading { leg_number, meters, is_parked: kmh == 0, brake_c: celsius, emergency_c }
+  reading = Reading { leg_number, meters, brake_c: celsius, emergency_c }
   if not reading.passes(rig) { @is_safe = false }
   reading
 }
