@@ -6,7 +6,8 @@ import ./measured { cold_axles }
 import ./plan { Plan, driving_ms, waiting_ms }
 import ./route { Minutes, Pullout }
 import ./search { Effort, Obstacle }
-import ./trip { Trip }
+import ./trip { DriverRest, Stay, Trip }
+import ./truck { Axle }
 
 const places_listed = 5
 
@@ -21,7 +22,7 @@ pub fn planning_sheet(plan: Plan, effort: Effort) -> Text {
   stopped = plan.orders.opening + plan.orders.legs.sum(leg => leg.stop_minutes)
   stops = if stopped > 0 { "{stopped} min of it in pullouts" } else { "with no stops" }
   [
-    heading(plan.trip, has_plan: true),
+    heading(plan.trip, plan_checks(plan)),
     "Quickest tested plan: {clock(plan.ms())}, {stops}\n{schedule(plan)}",
     speed_warning,
     "Thinnest margins\n{places(plan.trip, figures.places(plan, places_listed))}",
@@ -30,7 +31,7 @@ pub fn planning_sheet(plan: Plan, effort: Effort) -> Text {
 }
 
 // Repeats what was assumed, so that last night's load or a grade's wrong sign gets noticed.
-fn heading(trip: Trip, has_plan: Bool = false) -> Text {
+fn heading(trip: Trip, checks: [Text]) -> Text {
   Trip { truck, route, .. } = trip
   var up = 0.0, down = 0.0
   for stretch in route.stretches {
@@ -41,45 +42,53 @@ fn heading(trip: Trip, has_plan: Bool = false) -> Text {
   }
 
   loads = truck.axles.map(axle => "{axle.name} {axle.load_kg}").join(", ")
+  var situation = List<Text>()
+  if trip.stay is some(stay) { situation.push(from_line(trip, stay)) }
+  if trip.rest is some(rest) { situation.push(rest_line(trip, rest)) }
+  situation.push(start_line(trip))
+  situation.extend(checks)
   """
     {truck.name}: {route.name}
     Load        {truck.mass_kg()} kg ({loads})
     Route       {km(route.meters())} km, {up.to_fixed(0)} m up and {down.to_fixed(0)} m down
-    {start_lines(trip, has_plan).join("\n")}
+    {situation.join("\n")}
     Limit       {truck.limit_c} C, with over {truck.margin_c} C to spare after an emergency stop
     Conditions  {truck.conditions.map(condition => condition.name).join(", ")}
 
     """
 }
 
-// The lines of the heading that say how the truck stands as the plan begins, and any rest that's
-// due.
-fn start_lines(trip: Trip, has_plan: Bool) -> List<Text> {
-  Trip { truck, route, .. } = trip
-  var lines = List<Text>()
-  if trip.stay is some(stay) {
-    pullout = trip.pullout_after(stay.stretch)
-    parked = "parked {stay.waited} of {pullout.max_minutes} min"
-    lines.push("From        {pullout.name} at km {km(trip.start_meters())}, {parked}")
-  }
+fn from_line(trip: Trip, stay: Stay) -> Text {
+  pullout = trip.pullout_after(stay.stretch)
+  parked = "parked {stay.waited} of {pullout.max_minutes} min"
+  "From        {pullout.name} at km {km(trip.start_meters())}, {parked}"
+}
 
-  if trip.rest is some(rest) {
-    pullout = trip.pullout_after(rest.stretch)
-    lines.push("Rest        at least {rest.minutes} min at {pullout.name}")
-  }
+fn rest_line(trip: Trip, rest: DriverRest) -> Text {
+  "Rest        at least {rest.minutes} min at {trip.pullout_after(rest.stretch).name}"
+}
 
-  start = "Start       air at {route.air_c} C, brakes"
-  temps = trip.measured_c else return lines + ["{start} at {route.start_c} C"]
-  by_axle = List.filled_by(temps.size, at => "{truck.axles[at].name} {temps[at]}")
-  lines.push("{start} as measured ({by_axle.join(", ")})")
-  for at in cold_axles(temps, route.air_c) {
-    axle = truck.axles[at]
-    is_counted_on = has_plan and truck.conditions.any(condition => condition.grip(axle) > 0.0)
+fn start_line(trip: Trip) -> Text {
+  start = "Start       air at {trip.route.air_c} C, brakes"
+  temps = trip.measured_c else return "{start} at {trip.route.start_c} C"
+  by_axle = List.filled_by(temps.size, at => "{trip.truck.axles[at].name} {temps[at]}")
+  "{start} as measured ({by_axle.join(", ")})"
+}
+
+fn axles_to_check(trip: Trip) -> List<Axle> {
+  temps = trip.measured_c else return []
+  cold_axles(temps, trip.route.air_c).map(at => trip.truck.axles[at])
+}
+
+fn check_line(axle: Axle) -> Text { "Check       {axle.name} is cold, and may not be braking" }
+
+// A plan counts on each axle that has any grip, in any condition.
+fn plan_checks(plan: Plan) -> List<Text> {
+  axles_to_check(plan.trip).map(axle => {
+    is_counted_on = plan.trip.truck.conditions.any(condition => condition.grip(axle) > 0.0)
     caution = if is_counted_on { ". This plan counts on it, and may be unsafe" } else { "" }
-    lines.push("Check       {axle.name} is cold, and may not be braking{caution}")
-  }
-
-  lines
+    "{check_line(axle)}{caution}"
+  })
 }
 
 fn schedule(plan: Plan) -> Text {
@@ -141,39 +150,42 @@ fn places(trip: Trip, listed: [Place]) -> Text {
 
 // Says what's in the way. It gives no speeds or gears, which might be mistaken for a plan.
 pub fn refusal(trip: Trip, obstacle: Obstacle, effort: Effort) -> Text {
+  verdict = "No plan is offered: {reason(trip, obstacle)}."
+  details: Text = match obstacle {
+    :no_gear(_) => return verdict  // This one has no heading.
+    :measured_hot(_) => " Let the brakes cool, and measure again."
+    :rest_too_long => ""
+    :too_hot(spot) => {
+      attempt = places(trip, [Place(trip.truck, ThinPlace(spot))])
+      "\nThe coolest attempt fails here:\n{attempt}\n{coverage(effort)}"
+    }
+    :hot_rest => "\n\n{coverage(effort)}"
+  }
+
+  checks = axles_to_check(trip).map(axle => check_line(axle))
+  "{heading(trip, checks)}\n{verdict}{details}"
+}
+
+fn reason(trip: Trip, obstacle: Obstacle) -> Text {
   match obstacle {
     :measured_hot(axle) => {
       temps = trip.measured_c else panic("only a measurement is refused this way")
-      fault =
-        "{trip.truck.axles[axle].name} measures {temps[axle]} C, which leaves too little margin"
-      "{heading(trip)}\nNo plan is offered: {fault}. Let the brakes cool, and measure again."
+      "{trip.truck.axles[axle].name} measures {temps[axle]} C, which leaves too little margin"
     }
     :rest_too_long => {
       pullout = rest_pullout(trip)
-      fault = "the rest is longer than the {pullout.max_minutes} min that {pullout.name} allows"
-      "{heading(trip)}\nNo plan is offered: {fault}."
+      "the rest is longer than the {pullout.max_minutes} min that {pullout.name} allows"
     }
     :no_gear(leg_number) => {
       stretch = trip.ahead()[leg_number]
-      range = "{stretch.min_kmh} to {stretch.max_kmh} km/h"
-      "No plan is offered: no gear runs at the {range} that {stretch.name} allows."
+      "no gear runs at the {stretch.min_kmh} to {stretch.max_kmh} km/h that {stretch.name} allows"
     }
-    :too_hot(spot) => {
-      stretch = trip.ahead()[spot.reading.leg_number]
-      verdict = "No plan is offered: none that was tested keeps its margin through {stretch.name}."
-      [
-        heading(trip),
-        "{verdict}\nThe coolest attempt fails here:\n{places(trip, [Place(trip.truck, ThinPlace(spot))])}",
-        coverage(effort),
-      ].join("\n")
-    }
-    :hot_rest => {
-      rest = "the rest at {rest_pullout(trip).name}"
-      verdict = "No plan is offered: none that was tested keeps its margin through {rest}.\n"
-      [heading(trip), verdict, coverage(effort)].join("\n")
-    }
+    :too_hot(spot) => none_gets_through(trip.ahead()[spot.reading.leg_number].name)
+    :hot_rest => none_gets_through("the rest at {rest_pullout(trip).name}")
   }
 }
+
+fn none_gets_through(place: Str) -> Text { "none that was tested keeps its margin through {place}" }
 
 fn rest_pullout(trip: Trip) -> read Pullout {
   rest = trip.rest else panic("only a rest is refused this way")

@@ -6,7 +6,6 @@ import ./samples {
   as_measured, example_trip, expected_warning, from_a_pullout, hilly_trip, simple_trip, with_a_rest,
 }
 import ./search { Settings, search }
-import ./trip { Stay }
 import ./truck { Celsius }
 
 // By hand: each hill adds 58.57 degrees, and a stop 8.25. Three minutes parked keep 83.5% of the
