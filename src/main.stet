@@ -7,12 +7,12 @@ import io
 import json
 import system
 import ./measured
-import ./route { Minutes }
+import ./route { Minutes, Route }
 import ./search { Settings, fewest_batches, search }
 import ./sheet { planning_sheet, refusal }
 import ./shortlist { Width }
 import ./trip { DriverRest, RestMinutes, Stay, Trip }
-import ./truck { Kmh }
+import ./truck { Celsius, Kmh, Truck }
 
 // Apart from the help, all that's printed is the sheet for a Plan, and for the trip that was read.
 claim before io.write_stdout(text) {
@@ -74,43 +74,49 @@ fn read_trip(options: Options) -> Trip {
       and result.route.stretches[stay.stretch].pullout?.name == options.from
   }
 
-  var rig = load(options.truck, source => truck.parse(source))
-  if options.loads is some(loads) {
-    count = rig.axles.size.with_noun("load", "loads")
-    range = "{truck.min_load_kg} to {truck.max_load_kg}"
-    message = "--loads needs {count}, one for each axle, in whole kg from {range}"
-    rig = rig.with_loads(loads) else fail BadInput { message }
-  }
-
+  rig = read_truck(options.truck, options.loads)
   var trip = Trip { truck: rig, route: load(options.route, source => route.parse(source)) }
-  if options.temps is some(temps) {
-    count = trip.truck.axles.size.with_noun("temperature", "temperatures")
-    message = "--temps needs {count}, one for each axle, in C from -100 to 1000"
-    trip.measured_c = measured.parse(trip.truck, temps) else fail BadInput { message }
-  }
-
+  if options.temps is some(temps) { trip.measured_c = read_temps(trip.truck, temps) }
   if options.from is some(name) {
-    stretch = trip.route.find_pullout(name) catch e {
-      fail BadInput { message: "--from: {e.reason}" }
-    }
-
+    stretch = find_pullout(trip.route, "--from", name)
     trip.stay = Stay { stretch, waited: options.waited else 0 }
   }
 
   if options.rest is some(minutes) and options.rest_at is some(name) {
-    stretch = trip.route.find_pullout(name) catch e {
-      fail BadInput { message: "--rest-at: {e.reason}" }
-    }
-
-    rest = DriverRest { stretch, minutes }
-    if rest.is_behind(trip.stay) {
-      fail BadInput { message: "--rest-at: that pullout is behind the truck" }
-    }
-
-    trip.rest = rest
+    trip.rest = read_rest(trip, minutes, name)
   }
 
   trip
+}
+
+fn read_truck(file: cli.File, loads: Text?) -> Truck {
+  rig = load(file, source => truck.parse(source))
+  list = loads else return rig
+  count = rig.axles.size.with_noun("load", "loads")
+  range = "{truck.min_load_kg} to {truck.max_load_kg}"
+  message = "--loads needs {count}, one for each axle, in whole kg from {range}"
+  rig.with_loads(list) else fail BadInput { message }
+}
+
+fn read_temps(rig: Truck, list: Str) -> List<Celsius> {
+  count = rig.axles.size.with_noun("temperature", "temperatures")
+  range = "{truck.min_celsius} to {truck.max_celsius}"
+  message = "--temps needs {count}, one for each axle, in C from {range}"
+  measured.parse(rig, list) else fail BadInput { message }
+}
+
+fn read_rest(trip: Trip, minutes: RestMinutes, name: Str) -> DriverRest {
+  rest = DriverRest { stretch: find_pullout(trip.route, "--rest-at", name), minutes }
+  if rest.is_behind(trip.stay) {
+    fail BadInput { message: "--rest-at: that pullout is behind the truck" }
+  }
+
+  rest
+}
+
+// Returns the stretch that ends at the pullout which this option names.
+fn find_pullout(road: Route, option: Str, name: Str) -> Size {
+  road.find_pullout(name) catch e { fail BadInput { message: "{option}: {e.reason}" } }
 }
 
 fn report_error(exit_code: u8, message: Str) -> u8 {

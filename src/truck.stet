@@ -16,6 +16,14 @@ pub type Percent = F64 where 0.0 <= it <= 1000.0
 type Kilowatts = F64 where 0.0 <= it <= 10_000.0
 type Cooling = F64 where 0.0 <= it <= 10_000.0
 
+// Celsius doesn't use these, since the JSON reader would then word its error differently.
+pub const min_celsius = -100.0
+pub const max_celsius = 1000.0
+
+claim every figure: F64 {
+  (Celsius.of(figure) is not none) == (min_celsius <= figure <= max_celsius)
+}
+
 // The heat capacity and the cooling are for all of the axle's brakes together.
 pub data Axle {
   name: Name,

@@ -26,6 +26,14 @@ test "a misspelled field is refused, with the name that was meant" with scenario
   })
 }
 
+test "a file's temperature that's out of range is refused, with the range" with scenarios {
+  with_tool(() => {
+    write_file("truck.json", edited(truck_json, `"limit_c": 260`, `"limit_c": 1001`))
+    expect run_command("truck.json route.json")
+      == bad_input(`truck.json: "limit_c": must be -100.0 to 1000.0`)
+  })
+}
+
 test "bad temperatures exit with 2" with scenarios {
   temps = each("60,60,60,60", "60,60,60,60,1001", "60,60,hot,60,60")
   with_tool(() => {
