@@ -236,10 +236,10 @@ fn wait_through(trip: Trip, brakes: [Brake], row: Size, minutes: Minutes) -> Pas
   require brakes.size > 0
   claim result.waits(trip, brakes, row, minutes)
 
-  var rest = rest_of_nothing(trip, brakes, row, 0)
-  rest.prepend(k => brake_in(brakes, row, k).parked(minutes))
+  var remainder = empty_remainder(trip, brakes, row, 0)
+  remainder.prepend(k => brake_in(brakes, row, k).parked(minutes))
 
-  rest.passage()
+  remainder.passage()
 }
 
 pub inline fn brake_in(brakes: [Brake], row: Size, k: Lane) -> Brake {
@@ -250,9 +250,9 @@ pub inline fn brake_in(brakes: [Brake], row: Size, k: Lane) -> Brake {
 
 type WideRow = [F64; lanes]
 
-// The rest of a move from some point on, for a row of brakes. It's built up back from the end,
+// The remainder of a move from some point on, for a row of brakes. It's built up back from the end,
 // since how hot a brake may be at a point depends on what's still to come.
-data Rest {
+data Remainder {
   stop_c_per_kmh2: WideRow,
   reserve: WideRow,  // the room that an emergency stop needs
   allowed: WideRow,
@@ -261,7 +261,7 @@ data Rest {
   gain: WideRow,
 }
 
-fn rest_of_nothing(trip: Trip, brakes: [Brake], row: Size, kmh: Speed) -> Rest {
+fn empty_remainder(trip: Trip, brakes: [Brake], row: Size, kmh: Speed) -> Remainder {
   require brakes.size > 0
   claim every k in 0..lanes {
     result.is_from(k, trip, brake_in(brakes, row, k), kmh, [], 0)
@@ -274,7 +274,7 @@ fn rest_of_nothing(trip: Trip, brakes: [Brake], row: Size, kmh: Speed) -> Rest {
     allowed[k] = trip.truck.limit_c - trip.truck.margin_c - reserve[k] - allowance_c
   }
 
-  Rest {
+  Remainder {
     stop_c_per_kmh2,
     reserve,
     allowed,
@@ -284,8 +284,8 @@ fn rest_of_nothing(trip: Trip, brakes: [Brake], row: Size, kmh: Speed) -> Rest {
   }
 }
 
-inline fn Rest.prepend(edit self, effect_in: fn(Lane) -> Effect) {
-  claim identical(self, Rest { ..old self, ceiling: @ceiling, keep: @keep, gain: @gain })
+inline fn Remainder.prepend(edit self, effect_in: fn(Lane) -> Effect) {
+  claim identical(self, Remainder { ..old self, ceiling: @ceiling, keep: @keep, gain: @gain })
   claim every k in 0..lanes {
     identical(@tail(k), (old self).tail(k).after(effect_in(k), @allowed[k]))
   }
@@ -306,7 +306,7 @@ pub inline fn hottest_start(effect: Effect, end: F64) -> F64 {
   if effect.keep > 0.0 { start } else { if_forgotten }
 }
 
-inline fn Rest.passage(self) -> Passage {
+inline fn Remainder.passage(self) -> Passage {
   claim every k in 0..lanes {
     result.is_made_of(k, @stop_c_per_kmh2[k], @reserve[k], @tail(k))
   }
@@ -350,7 +350,7 @@ inline fn drive_row(
   slopes: [Slope],
   kmh: Kmh,
   pace: Pace,
-) -> Rest {
+) -> Remainder {
   require brakes.size > 0
   proved require every slope in slopes { slope.meters > 0 }
   claim result.drives(trip, brakes, row, slopes, kmh, pace, 0)
@@ -361,24 +361,24 @@ inline fn drive_row(
     (engine[k], c_per_joule[k]) = (brake.engine, brake.c_per_joule)
   }
 
-  var rest = rest_of_nothing(trip, brakes, row, kmh)
+  var remainder = empty_remainder(trip, brakes, row, kmh)
   zeros = [0.0; lanes]
   var meters = 0
   var coolings = CoolingRow { seconds: 0.0, keep: zeros, from_air: zeros, still_there: zeros }
   for from, slope in reverse slopes {
     invariant meters == 0 or coolings.is_for(brakes, row, kmh, meters)
-    invariant rest.drives(trip, brakes, row, slopes, kmh, pace, from)
+    invariant remainder.drives(trip, brakes, row, slopes, kmh, pace, from)
 
     if slope.meters != meters {
       (meters, coolings) = (slope.meters, cooling_row(brakes, row, kmh, slope.meters))
     }
 
-    rest.prepend(
+    remainder.prepend(
       k => coolings.lane(k).with_heat(braking_watts(slope, pace, engine[k]) * c_per_joule[k])
     )
   }
 
-  rest
+  remainder
 }
 
 data CoolingRow { seconds: F64, keep: WideRow, from_air: WideRow, still_there: WideRow }

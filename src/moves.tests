@@ -57,7 +57,7 @@ test "the ceiling remembers a hot spot in the middle of a stretch" {
   stretch.grades.push(Grade { meters: 10_000_000, percent: 0.0 })
   through = driving_moves(trip, brakes_of(trip), trip.route.stretches[0], 5)[0].passages[0]
 
-  // The hill takes 10 s, and adds 58.57 degrees. The rest cools the brakes to the air's 20.
+  // The hill takes 10 s, and adds 58.57 degrees. The flat then cools the brakes to the air's 20.
   expect through.ceiling[0].to_fixed(1) == "142.6"
   expect through.keep[0] == 0.0
   expect through.gain[0].to_fixed(2) == "28.25"

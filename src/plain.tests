@@ -312,7 +312,7 @@ fn try_moves(
   width: Int,
   edit effort: Effort,
 ) -> List<Draft> {
-  effort.lanes += drafts.size * moves.size * trip.truck.conditions.size
+  effort.trials += drafts.size * moves.size * trip.truck.conditions.size
   var next = List<Draft>()
   for move in moves {
     var passed = List<Size>(), heats = List<List<F32>>()

@@ -21,8 +21,8 @@ pub const fewest_batches = 4
 // answer.
 pub data Settings { step: Kmh, width: Width, batches: Size where it > 0 = fewest_batches }
 
-// `lanes` counts each plan, move and condition that was tried, even where bounds gave the answer.
-pub data Effort { lanes: Int = 0, is_exhaustive: Bool = true }
+// `trials` counts each plan, move and condition that was tried, even where bounds gave the answer.
+pub data Effort { trials: Int = 0, is_exhaustive: Bool = true }
 
 pub type Outcome = found(Plan) | blocked(Obstacle)
 
@@ -54,7 +54,7 @@ pub fn search(trip: Trip, settings: Settings) -> (Outcome, Effort) {
     if speeds.is_empty() { return (:blocked(:no_gear(at)), effort) }
 
     slopes = slopes_of(trip, stretch)
-    effort.lanes += followed.size * speeds.size * conditions
+    effort.trials += followed.size * speeds.size * conditions
     driven = try_moves(
       followed,
       speeds.size,
@@ -90,7 +90,7 @@ fn try_waits(
 
   shortest = max(min_minutes, 1)
   count = max_minutes - shortest + 1
-  effort.lanes += followed.size * count * trip.truck.conditions.size
+  effort.trials += followed.size * count * trip.truck.conditions.size
   waited = try_moves(followed, count, settings, move => waiting_move(trip, brakes, shortest + move))
   if min_minutes > 0 { followed.clear() }
   carry_on(edit followed, edit effort, waited)

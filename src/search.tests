@@ -150,7 +150,7 @@ test "a rest is lengthened only if that's needed, and only as far as its pullout
   trip.truck.limit_c = 144.0
   expect stops(resting(trip, each(1, 3))) == [3, 0]
   expect stops(resting(trip, 10)) == [10, 0]
-  expect search(resting(trip, 11), usual) is (:blocked(:rest_too_long), Effort { lanes: 0, .. })
+  expect search(resting(trip, 11), usual) is (:blocked(:rest_too_long), Effort { trials: 0, .. })
 }
 
 test "an opening wait makes up what's left of a rest, if the stay has time for it" {

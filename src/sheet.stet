@@ -199,7 +199,7 @@ fn coverage(effort: Effort) -> Text {
     "following only the most promising plans. A larger --width follows more"
   }
 
-  "Ran {effort.lanes.with_commas()} trials, {reach}.\n"
+  "Ran {effort.trials.with_commas()} trials, {reach}.\n"
 }
 
 fn km(meters: Int) -> Text { (F64(meters) / 1000.0).to_fixed(1) }

@@ -13,7 +13,7 @@ import ./truck { Celsius }
 test "the sheet for two hills and a stop" {
   legs = [Leg { kmh: 36, gear: 0, stop_minutes: 3 }, Leg { kmh: 36, gear: 0 }]
   plan = approve(simple_trip(), Orders { legs }) else panic("that's well under the limit")
-  expect planning_sheet(plan, Effort { lanes: 1234 }) == """
+  expect planning_sheet(plan, Effort { trials: 1234 }) == """
     Van: Two hills
     Load        10000 kg (only 10000)
     Route       0.2 km, 0 m up and 120 m down
@@ -75,9 +75,9 @@ test "an opening wait is the first row, and takes in the measurement" {
 // The cells of each row of the table that's under this title.
 fn table_in(sheet: Str, title: Str) -> List<List<Text>> {
   all = sheet.lines()
-  rest =
+  below =
     all[(all.find_where(line => line.starts_with(title)) else panic("it has that title")) + 2..]
-  rest[..rest.find_where(line => line.is_empty()) else rest.size].map(line => {
+  below[..below.find_where(line => line.is_empty()) else below.size].map(line => {
     line.split_text("  ").filter(cell => not cell.is_blank()).map(cell => "{cell.trim()}")
   })
 }

@@ -85,25 +85,25 @@ proof fn tail_is_true(allowed: F64, effects: [Effect], temperatures: [F64], from
   prove 0.0 <= drift(from) <= 1e-4
   prove temperatures[from] < allowed + 1e-4
   if from < effects.size {
-    rest = tail_of(allowed, effects, from + 1)
+    later = tail_of(allowed, effects, from + 1)
     tail_is_allowed(allowed, effects, from + 1)
-    stays_under(temperatures[from], effects[from], rest.ceiling, drift(from))
-    prove tail.ceiling <= hottest_start(effects[from], rest.ceiling)
+    stays_under(temperatures[from], effects[from], later.ceiling, drift(from))
+    prove tail.ceiling <= hottest_start(effects[from], later.ceiling)
     prove drift(from) + 2e-11 <= drift(from + 1)
     sum_keeps_order(
       tail.ceiling,
-      hottest_start(effects[from], rest.ceiling),
+      hottest_start(effects[from], later.ceiling),
       drift(from),
       drift(from),
     )
-    sum_keeps_order(rest.ceiling, rest.ceiling, drift(from) + 2e-11, drift(from + 1))
+    sum_keeps_order(later.ceiling, later.ceiling, drift(from) + 2e-11, drift(from + 1))
     tail_is_true(allowed, effects, temperatures, from + 1)
     prove -200.0 <= temperatures[effects.size] < allowed + 1e-4
     prove allowed + 1e-4 <= 1010.0
     sums_agree(
       temperatures[from],
       effects[from],
-      rest,
+      later,
       allowed,
       temperatures[effects.size],
       drift(effects.size - from - 1),

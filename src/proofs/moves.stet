@@ -1,7 +1,7 @@
 // What a move holds for each brake, one lane at a time. `allowance` proves that it never runs cool.
 part of moves
 
-// The rest of a move for one brake, from some point on.
+// The remainder of a move for one brake, from some point on.
 pub spec data Tail { ceiling: F64, keep: F64, gain: F64 }
 
 // The tail that begins one effect earlier.
@@ -128,11 +128,11 @@ pub spec fn Move.waits(self, trip: Trip, brakes: [Brake], minutes: Minutes) -> B
     and every row in 0..rows_for(brakes.size) { @passages[row].waits(trip, brakes, row, minutes) }
 }
 
-spec fn Rest.tail(self, k: Lane) -> Tail {
+spec fn Remainder.tail(self, k: Lane) -> Tail {
   Tail { ceiling: @ceiling[k], keep: @keep[k], gain: @gain[k] }
 }
 
-spec fn Rest.is_from(
+spec fn Remainder.is_from(
   self,
   k: Lane,
   trip: Trip,
@@ -148,7 +148,7 @@ spec fn Rest.is_from(
     and identical(@tail(k), tail_of(allowed, effects, from))
 }
 
-spec fn Rest.drives(
+spec fn Remainder.drives(
   self,
   trip: Trip,
   brakes: [Brake],
