@@ -8,7 +8,7 @@ part proofs/moves
 import ./allowance { allowance_c }
 import ./physics { Brake, Cooling, Effect, Pace, Slope, braking_watts, pace_of }
 import ./plan { driving_ms, waiting_ms }
-import ./route { Minutes, Pullout, Stretch }
+import ./route { Minutes, Stretch }
 import ./rows { Lane, Row, brake_at, greater, lanes, row_of, rows_for }
 import ./trip { Trip }
 import ./truck { Gear, Kmh, Speed }

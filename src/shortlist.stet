@@ -6,9 +6,7 @@
 part proofs/shortlist
 
 import masks
-import ./convoy {
-  Block, Convoy, Family, Group, Parent, Picks, heats_after, hottest_of, still_covers,
-}
+import ./convoy { Block, Convoy, Family, Group, Parent, Picks, hottest_of, still_covers }
 import ./gate { Gate, growth, is_growth_of, is_in_range, would_keep }
 import ./history { Link }
 import ./lineup { Lineup, Member }

@@ -5,7 +5,7 @@
 // have to be driven where some in a block get through and others don't.
 part proofs/spread
 
-import ./convoy { Convoy, Group, block_size, hottest_of }
+import ./convoy { Convoy, Group, block_size }
 import ./moves { Move, Passage, is_under_ceilings }
 import ./rows {
   Lane, Row, all_lanes, greater_row, greatest, has_no_nan, lanes, lanes_below, lesser_row, row_of,

@@ -1,6 +1,6 @@
 // Drives some orders a grade at a time and in plain code, to take the readings that `heat` defines.
 import parallel
-import ./heat { Run, is_safe_for, opens_safely, run_from, run_of, set_off_c }
+import ./heat { Run, is_safe_for, run_from, run_of, set_off_c }
 import ./physics { Brake, Slope, brakes_of, numbered_brake, pace_of, slope_of, slopes_of }
 import ./plan { Leg, Orders }
 import ./route { Minutes, Stretch }
