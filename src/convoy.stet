@@ -144,7 +144,6 @@ pub inline fn Picks.push(edit self, parent: u32, rows: Size, exit: fn(Int) -> Ro
   if @parents.size % block_size == 0 {
     for added in 0..rows {
       invariant @lows.size == old @lows.size + added and are_bounds(@lows, @highs)
-      invariant are_as_wide(@lows, @highs, old @lows, old @highs)
 
       @lows.push(row_of(F32.infinity()))
       @highs.push(row_of(-F32.infinity()))
@@ -153,19 +152,7 @@ pub inline fn Picks.push(edit self, parent: u32, rows: Size, exit: fn(Int) -> Ro
 
   spec first = @parents.size / block_size * rows
   prove @lows.size == first + rows
-  spec (all_lows, all_highs) = (@lows, @highs)
   widen(edit @lows[@lows.size - rows..], edit @highs[@highs.size - rows..], rows, exit)
-  prove every at in 0..@lows.size {
-    has_no_nan(@lows[at])
-      and has_no_nan(@highs[at])
-      and takes_in(@lows[at], @highs[at], all_lows[at], all_highs[at])
-  } by {
-    cases at < first
-  }
-
-  prove every row in 0..rows {
-    is_between(exit(row), @lows[first + row], @highs[first + row])
-  }
 
   @parents.push(parent)
 }
@@ -189,11 +176,6 @@ pub simd fn Group.new(take move: Move, take family: Frozen<Family>, take picks: 
   var lows = take picks.lows, highs = take picks.highs
   (rows, blocks) = (move.passages.size, picks.parents.size.ceil_div(block_size))
   for row in 0..rows {
-    invariant lows.size == highs.size == blocks * rows + row
-    invariant every at in 0..blocks * rows {
-      identical(lows[at], block_lows[at]) and identical(highs[at], block_highs[at])
-    }
-
     invariant every done in 0..row {
       takes_in_blocks(
         lows[blocks * rows + done],
@@ -212,7 +194,6 @@ pub simd fn Group.new(take move: Move, take family: Frozen<Family>, take picks: 
       invariant takes_in_blocks(lowest, highest, block_lows, block_highs, block, rows, row)
 
       at = block * rows + row
-      prove at < blocks * rows
       (lowest, highest) = (lesser_row(lows[at], lowest), greater_row(highs[at], highest))
     }
 

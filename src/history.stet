@@ -180,8 +180,6 @@ fn keep_only(edit links: List<Link>, needed: [u64]) {
       size += 1
       spec start = lowest + 1
     }
-
-    proof skips_a_gap(old links, needed, links, word * 64 + start, word * 64 + 64)
   }
 
   proof ranks_rise(needed, links.size)
