@@ -25,7 +25,6 @@
 - Changing speed takes no time, and the truck is taken to hold its speed uphill. So times are a little short, and a slow climb should be given a low `max_kmh`.
 
 ### The search
-- The search tries every combination while it can, and after that follows only the best trade-offs between time and heat. Then a quicker plan may exist, or one may exist where none is offered.
 - The search errs hot, by an allowance for rounding of about 0.001 °C a stretch. A plan that passes by less than that may be missed, even if it's the only one. That goes for a measurement within 0.003 °C of leaving too little margin, too.
 - At each speed, the gear that spares the brakes most is used. Where that makes no difference, it's the tallest.
 - Each whole minute of a stop or an opening wait is tested, up to what the pullout allows. At the rest's pullout, driving past and waits that leave the rest short aren't. A pullout at the end of the route is never used.
@@ -33,11 +32,10 @@
 - Of equally quick plans that are followed to the end, the one that ends with the most margin is chosen.
 
 ### The sheet
-- Temperatures are rounded up to whole degrees, and margins down.
 - An opening wait is the first STOP row, and its Peak and Margin take in the measurements. It counts toward the total and the minutes in pullouts, and `--waited` counts toward neither.
 - Each stretch that's driven has one thinnest place. Where that's at the meeting of two such stretches, with or without a stop between, it's listed once, and shows the thinnest reading there from either. So a stretch may be named more than once.
 - If the two margins at a meeting differ only by the arithmetic's rounding, which is up to 0.000000001 °C, the row names the stretch whose thinnest place it is, or the earlier if it's that of both. It still has the thinner margin.
-- The five places with the least margin are listed, in order of their unrounded margins, and then of distance.
+- Places are chosen and ordered by their unrounded margins, thinnest first, and then by distance.
 
 ### Refusals
 - A measurement that leaves too little margin is refused ahead of any other refusal. That names the hottest axle, and the first of them on a tie.

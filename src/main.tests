@@ -1,10 +1,11 @@
 // These tests run the real main on a simulated machine. So do those in command/, which has a file
 // for each subject.
 import server/scenarios { CommandResult, run_command, write_file }
-import ./command/helpers { road, write_route }
+import ./command/helpers { plan_for, road, write_route }
 import ./samples { edited, expected_warning, route_json, truck_json }
 
 const example_sheet: [u8] = embed "../examples/sheet.txt"
+const long_stop_json: [u8] = embed "../examples/long_stop.json"
 
 // Runs the scene on a machine that has the example's truck.json and route.json.
 pub fn with_tool(scene: fn()) {
@@ -59,6 +60,14 @@ test "a narrow search finds a slower plan for the example, and says that it was 
 
       """
     expect run_command("truck.json route.json --width 4") == CommandResult { stdout }
+  })
+}
+
+test "a larger width shortens a long stop, as README.md says" with scenarios {
+  with_tool(() => {
+    write_file("route.json", long_stop_json)
+    expect plan_for("").starts_with("Quickest tested plan: 2:38:56,")
+    expect plan_for("--width 4096").starts_with("Quickest tested plan: 1:54:06,")
   })
 }
 
